@@ -1,0 +1,66 @@
+// Names of people, lanes, houses and books, which are never typed quite the same way twice.
+import unicode
+
+// What the treasurer typed. It's safe to print, and has something to tell it from other names.
+pub type Name = Text where is_name(it), "has to have a letter or a digit, and be on one line"
+
+// Two spellings of one name have the same key.
+pub type NameKey = distinct Text
+
+pub fn is_name(text: Str) -> Bool {
+  not text.chars.any(c => c.is_unsafe_to_print())
+    and text.chars.any(c => unicode.is_letter(c) or unicode.is_digit(c))
+}
+
+// Ignores case, spacing, punctuation, leading zeros and the script of a digit. A break between two
+// numbers still counts, since 12/3 and 123 are different houses.
+pub fn key_of(name: Str) -> NameKey { NameKey(words_of(name).join(" ")) }
+
+// Sorts numbers by value and ahead of words, so that house 9 comes before 12, and 12 before 12A.
+pub fn sort_key(name: Str) -> List<(Bool, Int, Text)> {
+  words_of(name)
+    .map(word => if is_number(word) { (false, word.size, word) } else { (true, 0, word) })
+}
+
+fn is_number(word: Str) -> Bool { word.bytes.all(byte => byte.is_digit()) }
+
+// Splits a name into runs of digits and runs of letters.
+fn words_of(name: Str) -> List<Text> {
+  var spaced = "", was_digit = false
+  for c in unicode.name_key(name).chars {
+    if unicode.is_default_ignorable(c) { continue }
+    digit = unicode.digit_value(c)
+    if (digit is not none) != was_digit { spaced.push(' ') }
+    was_digit = digit is not none
+    if digit is some(value) {
+      spaced.add_int(value)
+    } else if c.is_space() or unicode.is_punctuation_or_symbol(c) {
+      spaced.push(' ')
+    } else {
+      spaced.push_char(c)
+    }
+  }
+
+  spaced.words().map(word => without_leading_zeros(word))
+}
+
+fn without_leading_zeros(word: Str) -> Text { word[min(word.skip(0, "0"), word.size - 1)..] }
+
+// The names of one kind that the treasurer has listed. Entries have to use one of them, so that a
+// slip of the finger can't split one collector's cash, or one lane's households, in two.
+pub type Roster { spellings: Map<NameKey, Name> = Map() }
+
+pub fn Roster.new() -> Roster { Roster {} }
+
+// Returns false if the name is already there.
+pub fn Roster.add(edit self, name: Name) -> Bool {
+  key = key_of(name)
+  if @spellings.has(key) { return false }
+  @spellings[key] = name
+  true
+}
+
+// Returns the name as it was first spelled.
+pub fn Roster.find(self, typed: Str) -> Name? { @spellings.get(key_of(typed)) }
+
+pub fn Roster.sorted(self) -> List<Name> { @spellings.values().sorted_by(name => sort_key(name)) }
