@@ -1,0 +1,55 @@
+const monday = Date { year: 2027, month: 9, day: 20 }
+const tuesday = Date { year: 2027, month: 9, day: 21 }
+
+fn stub(amount: Amount, collector: Name = "Arjun") -> Leaf {
+  :used(Stub { amount, collector, address: Address { lane: "Lake Road", house: "12" } })
+}
+
+// One letter for the status of each receipt.
+fn Book.picture(self) -> Text {
+  var letters = ""
+  for number in @first..=@last { letters.add(@leaf(number).status().name[..1]) }
+  letters
+}
+
+test "a skipped receipt is missing until it's explained" {
+  var book = Book.new("1", 101, 107)
+  book.mark(102, stub(51), monday)
+  book.mark(106, :spoiled, tuesday)
+  expect book.picture() == "mummmsb"
+  expect book.leaf(101) == :missing(monday) and book.leaf(103) == :missing(tuesday)
+
+  book.mark(101, stub(11), tuesday)
+  book.mark(103, :blank, tuesday)
+  book.mark(104, :lost, tuesday)
+  expect book.picture() == "uubmmsb"
+  expect book.counts() == Counts { used: 2, spoiled: 1, blank: 2, missing: 2 }
+}
+
+test "a used or spoiled receipt can't be entered again" {
+  var book = Book.new("1", 1, 1)
+  book.mark(1, each(stub(51), Leaf.spoiled), monday)
+  expect book.mark(
+    1,
+    each(stub(51), Leaf.spoiled, Leaf.blank, Leaf.lost),
+    monday,
+  ) fails :already_written(1, _)
+}
+
+test "a lost receipt may still turn up" {
+  var book = Book.new("1", 1, 2)
+  book.mark(1, :lost, monday)
+  book.mark(1, stub(51), tuesday)
+  expect book.picture() == "ub"
+}
+
+test "a skip is found among pages that were once seen blank" {
+  var book = Book.new("1", 1, 7)
+  for number in 1..=4 { book.mark(number, :blank, monday) }
+  book.mark(5, stub(51), monday)
+  expect book.picture() == "bbbbubb"
+
+  book.mark(1, stub(51), tuesday)
+  book.mark(3, stub(51), tuesday)
+  expect book.picture() == "umububb"
+}
