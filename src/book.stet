@@ -1,4 +1,4 @@
-// One paper receipt book, and what has become of each receipt in it.
+// One paper receipt book: who has held it, and what has become of each receipt in it.
 import time { Date }
 import ./households { Address }
 import ./money { Amount, Rupees }
@@ -29,14 +29,36 @@ pub spec fn paise_of(leaf: Leaf, collector: Name) -> Int {
   if leaf is :used(stub) and stub.collector == collector { stub.amount.units } else { 0 }
 }
 
+// A spell with one holder, which begins at a receipt. A holder of none is the treasurer.
+pub data Turn { holder: Name?, start: Int, evening: Date }
+
+// Where a book stands when it changes hands: its next blank receipt, if it has one.
+pub type Next = at(Number) | none_left
+
+Next is Shown {
+  fn text(self) -> Text {
+    if self is :at(number) { "{number}" } else { "none" }
+  }
+}
+
+pub Next is FromText {
+  misfit = "must be a receipt number, or none"
+
+  fn read(text: Str) -> Next? {
+    if text == "none" { :none_left } else { :at(try Number.of(try text.to_int())) }
+  }
+}
+
 pub type Book {
   pub readonly name: Name,
   pub readonly first: Number,
   pub readonly last: Number,
   // The receipts from the first, as far as the book is known to have got. The rest are blank.
   pub readonly leaves: List<Leaf> = [],
+  pub readonly turns: List<Turn> = [],
 }
   claim @first <= @last and @first + @leaves.size <= @last + 1
+  claim every turn in @turns { @first <= turn.start <= @last + 1 }
 
 pub fn Book.new(name: Name, first: Number, last: Number) -> Book {
   proved require first <= last
@@ -108,6 +130,76 @@ fn skip_to(edit leaves: List<Leaf>, at: Size, evening: Date) {
   }
 }
 
+// Who has the book now, or none if the treasurer does.
+pub fn Book.holder(self) -> Name? { (try @turns.last()).holder }
+
+// Who had the book when it was open at this receipt, or none if the treasurer did.
+pub fn Book.holder_at(self, number: Int) -> Name? {
+  (try @turns.last_where(turn => turn.start <= number)).holder
+}
+
+// Gives the book to a collector, or with none to the treasurer. `is_late` says that the new
+// holder's stubs were entered before this handover was, and so have been credited to the last one.
+pub fn Book.hand_over(edit self, to: Name?, next: Next?, is_late: Bool, evening: Date) {
+  claim @first == old @first and @last == old @last
+  claim if fails { identical(self, old self) } else { @holder() == to }
+
+  // Nobody takes over another's cash, or the receipts from before their own turn.
+  claim if not is_late {
+    every collector: Name {
+      @receipted_paise(collector) == (old self).receipted_paise(collector)
+    }
+  }
+
+  claim if succeeds and next is some(:at(start)) {
+    every number in @first..=@last {
+      @holder_at(number) == if number < start { (old self).holder_at(number) } else { to }
+    }
+  }
+
+  // Whatever the last holder hasn't accounted for is missing.
+  claim if succeeds and next is some(:at(start)) {
+    every skipped in @first + old @leaves.size..start { @leaf(skipped) == :missing(evening) }
+  }
+
+  claim if succeeds and next is some(:none_left) {
+    every skipped in @first + old @leaves.size..=@last { @leaf(skipped) == :missing(evening) }
+  }
+
+  previous = @holder()
+  if to == previous { fail Refusal.already_holds(@name, to) }
+
+  start = @start_of_next_turn(next)
+  if not is_late and @has(start) and @leaf(start) is not :blank {
+    fail Refusal.next_not_blank(start, @leaf(start), to)
+  }
+
+  skip_to(edit @leaves, start - @first, evening)
+  if is_late and previous is some(from) and to is some(collector) {
+    for edit leaf in @leaves[start - @first..] {
+      if edit leaf is :used(stub) and stub.collector == from { stub.collector = collector }
+    }
+  }
+
+  @turns.push(Turn { holder: to, start, evening })
+}
+
+fn Book.start_of_next_turn(self, next: Next?) -> Int {
+  earliest = @turns.last()?.start else @first
+  start = match next {
+    some(:at(number)) => if @has(number) { number } else { fail Refusal.not_in_book(number, @name) }
+    some(:none_left) => @last + 1
+    none => if @holder() is some(holder) {
+      fail Refusal.next_needed(@name, holder)
+    } else {
+      earliest
+    }
+  }
+
+  if start < earliest { fail Refusal.before_last_handover(@name, earliest) }
+  start
+}
+
 pub data Counts { used: Int, spoiled: Int, blank: Int, missing: Int }
 
 pub fn Book.counts(self) -> Counts {
@@ -143,3 +235,5 @@ pub fn Leaf.describe(self) -> Text {
     :lost => "missing, and given up as lost"
   }
 }
+
+pub fn describe_holder(holder: Name?) -> Text { holder else "the treasurer" }

@@ -53,3 +53,49 @@ test "a skip is found among pages that were once seen blank" {
   book.mark(3, stub(51), tuesday)
   expect book.picture() == "umububb"
 }
+
+fn with_arjun() -> Book {
+  var book = Book.new("1", 1, 6)
+  book.hand_over("Arjun", none, false, monday)
+  book.mark(1, stub(51), monday)
+  book.mark(2, stub(101), monday)
+  book
+}
+
+test "a handover leaves the last holder to answer for what they skipped" {
+  var book = with_arjun()
+  book.hand_over("Mita", :at(4), false, tuesday)
+  expect book.picture() == "uumbbb" and book.holder() == "Mita"
+  expect book.holder_at(3) == "Arjun" and book.holder_at(4) == "Mita"
+
+  book.hand_over(none, :none_left, false, tuesday)
+  expect book.picture() == "uummmm" and book.holder() is none and book.holder_at(6) == "Mita"
+}
+
+test "a returned book goes out again from where it stopped" {
+  var book = with_arjun()
+  book.hand_over(none, :at(3), false, monday)
+  expect book.holder_at(3) is none
+
+  book.hand_over("Mita", none, false, tuesday)
+  expect book.picture() == "uubbbb" and book.holder_at(2) == "Arjun" and book.holder_at(3) == "Mita"
+}
+
+test "stubs move to the new holder only if the handover is said to be late" {
+  var book = with_arjun()
+  book.mark(3, stub(11, "Rupa"), monday)
+  expect book.hand_over("Mita", :at(2), false, tuesday) fails :next_not_blank(2, _, _)
+
+  book.hand_over("Mita", :at(2), true, tuesday)
+  expect book.leaves == [stub(51), stub(101, "Mita"), stub(11, "Rupa")]
+}
+
+test "a handover has to fit the book's history" {
+  var book = with_arjun()
+  expect book.hand_over("Arjun", :at(3), false, monday) fails :already_holds(_, _)
+  expect book.hand_over("Mita", none, false, monday) fails :next_needed(_, _)
+  expect book.hand_over("Mita", :at(7), false, monday) fails :not_in_book(7, _)
+
+  book.hand_over("Mita", :at(4), false, monday)
+  expect book.hand_over("Rupa", :at(3), true, monday) fails :before_last_handover(_, 4)
+}

@@ -2,11 +2,28 @@
 import ./book { Leaf, Number }
 import ./names { Name }
 
-pub type Refusal = already_listed(Name) | already_written(Number, Leaf)
+pub type Refusal =
+  | already_listed(Name)
+  | already_written(Number, Leaf)
+  | already_holds(book: Name, holder: Name?)
+  | next_needed(book: Name, holder: Name)
+  | next_not_blank(number: Int, leaf: Leaf, to: Name?)
+  | not_in_book(number: Number, book: Name)
+  | before_last_handover(book: Name, start: Int)
 
 pub fn Refusal.message(self) -> Text {
   match self {
     :already_listed(name) => "{name} is already listed"
     :already_written(number, leaf) => "receipt {number} is already {leaf.describe()}"
+    :already_holds(name, holder) => "book {name} is already with {book.describe_holder(holder)}"
+    :next_needed(name, holder) =>
+      "book {name} is with {holder}, so give its next blank receipt with --next"
+    :next_not_blank(number, leaf, to) => {
+      hint = if to is some(name) { ". If {name}'s turn did begin there, add --late" } else { "" }
+      "--next is the next blank receipt, but {number} is {leaf.describe()}{hint}"
+    }
+    :not_in_book(number, name) => "receipt {number} isn't in book {name}"
+    :before_last_handover(name, start) =>
+      "book {name} was already past receipt {start - 1} when it last changed hands"
   }
 }
