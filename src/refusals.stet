@@ -1,9 +1,13 @@
 // Why an entry doesn't fit with those before it, and what the treasurer can do about that.
 import ./book { Leaf, Number }
 import ./names { Name }
+import ./shelf { Span }
 
 pub type Refusal =
-  | already_listed(Name)
+  | already_listed(Text)
+  | no_such_book(Name)
+  | no_such_receipt(Number)
+  | overlaps(book: Name, span: Span)
   | already_written(Number, Leaf)
   | already_holds(book: Name, holder: Name?)
   | next_needed(book: Name, holder: Name)
@@ -14,6 +18,9 @@ pub type Refusal =
 pub fn Refusal.message(self) -> Text {
   match self {
     :already_listed(name) => "{name} is already listed"
+    :no_such_book(name) => "there's no book {name}"
+    :no_such_receipt(number) => "receipt {number} isn't in any book"
+    :overlaps(name, span) => "those numbers overlap book {name}, which has {span}"
     :already_written(number, leaf) => "receipt {number} is already {leaf.describe()}"
     :already_holds(name, holder) => "book {name} is already with {book.describe_holder(holder)}"
     :next_needed(name, holder) =>
