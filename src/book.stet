@@ -4,6 +4,7 @@ import ./households { Address }
 import ./money { Amount, Rupees }
 import ./names { Name }
 import ./refusals { Refusal }
+import ./shelf { Span }
 
 // The number that's printed on a receipt.
 pub type Number = Int where 1 <= it <= 999_999, "has to be from 1 to 999999"
@@ -223,6 +224,27 @@ pub fn Book.counts(self) -> Counts {
   }
 
   counts
+}
+
+// Neighboring receipts that are alike, and were in the same hands. A stub is always by itself.
+pub data Run { numbers: Span, leaf: Leaf, holder: Name? }
+
+pub fn Book.runs(self) -> List<Run> {
+  var runs = List<Run>()
+  for number in @first..=@last {
+    leaf = @leaf(number)
+    holder = @holder_at(number)
+    if leaf is not :used(_)
+        and edit runs.last() is some(run)
+        and run.leaf == leaf
+        and run.holder == holder {
+      run.numbers.last = number
+    } else {
+      runs.push(Run { numbers: Span { first: number, last: number }, leaf, holder })
+    }
+  }
+
+  runs
 }
 
 pub fn Leaf.describe(self) -> Text {

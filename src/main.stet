@@ -7,6 +7,7 @@ import time { Date }
 import zone
 import ./events { Event }
 import ./journal { Conflict, Journal }
+import ./names { Name }
 import ./refusals { Refusal }
 import ./reports
 import ./tally { Tally }
@@ -21,8 +22,10 @@ data Options {
 Options is cli.Cli { evening as "--evening DATE", command as "COMMAND" }
 
 type Command =
-  | enter(Event)  // record one thing that happened
-  | log           // list every entry
+  | enter(Event)      // record one thing that happened
+  | books             // list the books, with their holders and counts
+  | book(name: Name)  // show who has held a book, and each receipt in it
+  | log               // list every entry
 
 // An entry was refused, or the command couldn't be run at all.
 type Failure = refused(Text) | trouble(Text)
@@ -82,6 +85,11 @@ fn run(options: Options) -> Text {
     :enter(event) => update(path, (edit journal, edit tally) => {
       enter(edit journal, edit tally, event, evening)
     })
+    :books => reports.books(load(path).1.shelf)
+    :book(name) => {
+      (_, tally) = load(path)
+      reports.one_book(tally.shelf.book_named(name))
+    }
     :log => reports.log(load(path).0)
   }
 }
@@ -94,6 +102,7 @@ fn main() -> u8 {
   options = cli.read<Options>("puja", reject_repeats: true) catch e { return cli.report(e) }
   reply = run(options) catch e {
     return match e {
+      Refusal(refusal) => complain(1, refusal.message())
       Failure(:refused(message)) => complain(1, message)
       Failure(:trouble(message)) => complain(2, message)
       io.Error(cause) => complain(2, "{cause}")

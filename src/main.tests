@@ -67,3 +67,88 @@ test "two commands at once act as if one ran after the other" with scenarios {
   second = each(Concurrent.all)
   with_tool(() => check_concurrent(first.arguments, second.arguments, reads: ["log"]))
 }
+
+fn enter_all(entries: [Str], evening: Str = "2027-09-20") {
+  for entry in entries { _ = puja("enter {entry}", evening) }
+}
+
+// Starts with eight entries, which leave Arjun holding book 1 and Mita book 2.
+fn with_collection(scene: fn()) {
+  with_tool(() => {
+    enter_all([
+      "collector Arjun", "collector Mita", "lane 'Lake Road'", "lane Kalighat",
+      "book 1 101-150", "book 2 151-200", "give 1 Arjun", "give 2 mita",
+    ])
+    scene()
+  })
+}
+
+test "a book is followed from hand to hand, and a late stub goes to whoever wrote it"
+    with scenarios {
+  with_collection(() => {
+    enter_all(["stub 101 501 'lake road' 12A", "spoiled 102-103", "give 1 Mita --next 106"])
+    enter_all(
+      [
+        "stub 104 1001.50 Kalighat 7",
+        "stub 106 51 Kalighat 8",
+        "stub 107 11 Kalighat 9 --by Arjun",
+        "lost 108",
+        "return 1 --next 110",
+      ],
+      "2027-09-21",
+    )
+    expect puja("book 1") == """
+      Book 1 is with the treasurer.
+      On 2027-09-20 it went to Arjun, at receipt 101.
+      On 2027-09-20 it went to Mita, at receipt 106.
+      On 2027-09-21 it went to the treasurer, at receipt 110.
+
+      101      used, ₹501 from 12A Lake Road by Arjun
+      102-103  spoiled
+      104      used, ₹1,001.50 from 7 Kalighat by Arjun
+      105      missing since 2027-09-20
+      106      used, ₹51 from 8 Kalighat by Mita
+      107      used, ₹11 from 9 Kalighat by Arjun
+      108      missing, and given up as lost
+      109      missing since 2027-09-21
+      110-150  blank
+      """
+    expect puja("books") == """
+      Book  Receipts  With           Used  Spoiled  Blank  Missing
+      1     101-150   the treasurer     4        2     41        3
+      2     151-200   Mita              0        0     50        0
+      """
+  })
+}
+
+test "an entry that doesn't fit is refused, with the reason" with scenarios {
+  with_collection(() => {
+    enter_all(["stub 102 501 Kalighat 7", "return 2 --next 151"])
+    expect refusal("enter stub 102 51 Kalighat 8")
+      == "receipt 102 is already used, ₹501 from 7 Kalighat by Arjun"
+    expect refusal("enter spoiled 101-103").starts_with("receipt 102 is already used")
+    expect refusal("enter stub 103 51 'Lake Rd' 8")
+      == "there's no lane Lake Rd. List it with `enter lane`, or choose from: Kalighat, Lake Road"
+    expect refusal("enter give 2 Arjn").starts_with("there's no collector Arjn")
+    expect refusal("enter stub 151 51 Kalighat 8").starts_with("no collector has had receipt 151")
+    expect refusal("enter stub 201 51 Kalighat 8") == "receipt 201 isn't in any book"
+    expect refusal("enter book 3 200-250") == "those numbers overlap book 2, which has 151-200"
+    expect refusal("enter give 1 Mita --next 102").ends_with("add --late")
+    expect refusal("book 3") == "there's no book 3"
+  })
+}
+
+test "numbers and names are checked on the command line" with scenarios {
+  bad = each(
+    "stub 101 0 Kalighat 7",
+    "stub 101 -5 Kalighat 7",
+    "stub 101 1.005 Kalighat 7",
+    "stub 101 1000000001 Kalighat 7",
+    "stub 0 51 Kalighat 7",
+    "stub 101 51 Kalighat ' '",
+    "spoiled 103-101",
+    "return 1",
+    "return 1 --next soon",
+  )
+  with_collection(() => expect run_command("enter {bad}").exit_code == 2)
+}

@@ -5,6 +5,8 @@ import ./shelf { Span }
 
 pub type Refusal =
   | already_listed(Text)
+  | not_listed(kind: Text, name: Name, listed: List<Name>)
+  | no_holder(Number)
   | no_such_book(Name)
   | no_such_receipt(Number)
   | overlaps(book: Name, span: Span)
@@ -18,6 +20,12 @@ pub type Refusal =
 pub fn Refusal.message(self) -> Text {
   match self {
     :already_listed(name) => "{name} is already listed"
+    :not_listed(kind, name, listed) => {
+      known = if listed.is_empty() { "" } else { ", or choose from: {listed.join(", ")}" }
+      "there's no {kind} {name}. List it with `enter {kind}`{known}"
+    }
+    :no_holder(number) =>
+      "no collector has had receipt {number}. Give its book out, or say who wrote it with --by"
     :no_such_book(name) => "there's no book {name}"
     :no_such_receipt(number) => "receipt {number} isn't in any book"
     :overlaps(name, span) => "those numbers overlap book {name}, which has {span}"
