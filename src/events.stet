@@ -17,6 +17,7 @@ pub type Event =
   | spoiled(numbers: Span)  // receipts were crossed out or damaged
   | blank(numbers: Span)  // skipped receipts were seen, still blank, in their book
   | lost(numbers: Span)  // stop asking about receipts that can't be found
+  | cash(Cash)  // a collector handed in money
 
 pub data Give {
   book: Name,
@@ -38,6 +39,12 @@ pub data StubEntry {
   by: Name?,  // who took the money, if it wasn't the book's holder
 }
 
+pub data Cash {
+  collector: Name,
+  amount: Amount,
+  again: Bool = false,  // they handed in the same sum twice this evening
+}
+
 pub Event is cli.Cli { take_back as "return" }
 pub Event is Json
 Give is cli.Cli { book as "BOOK", to as "COLLECTOR", next as "--next NUMBER" }
@@ -46,6 +53,8 @@ TakeBack is cli.Cli { book as "BOOK", next as "--next NUMBER" }
 StubEntry is cli.Cli {
   number as "NUMBER", amount as "RUPEES", lane as "LANE", house as "HOUSE", by as "--by COLLECTOR"
 }
+
+Cash is cli.Cli { collector as "COLLECTOR", amount as "RUPEES" }
 
 pub fn Event.describe(self) -> Text {
   match self {
@@ -64,6 +73,8 @@ pub fn Event.describe(self) -> Text {
     :spoiled(numbers) => "{numbers} spoiled"
     :blank(numbers) => "{numbers} seen blank"
     :lost(numbers) => "{numbers} given up as lost"
+    :cash(cash) =>
+      "{cash.collector} handed in {money.show(cash.amount)}{if cash.again { " again" } else { "" }}"
   }
 }
 

@@ -23,6 +23,7 @@ Options is cli.Cli { evening as "--evening DATE", command as "COMMAND" }
 
 type Command =
   | enter(Event)      // record one thing that happened
+  | cash              // show what each collector has outstanding
   | books             // list the books, with their holders and counts
   | book(name: Name)  // show who has held a book, and each receipt in it
   | log               // list every entry
@@ -85,6 +86,7 @@ fn run(options: Options) -> Text {
     :enter(event) => update(path, (edit journal, edit tally) => {
       enter(edit journal, edit tally, event, evening)
     })
+    :cash => reports.cash(load(path).1.balances())
     :books => reports.books(load(path).1.shelf)
     :book(name) => {
       (_, tally) = load(path)

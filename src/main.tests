@@ -152,3 +152,35 @@ test "numbers and names are checked on the command line" with scenarios {
   )
   with_collection(() => expect run_command("enter {bad}").exit_code == 2)
 }
+
+test "cash stays with whoever collected it when a book is passed on" with scenarios {
+  with_collection(() => {
+    enter_all([
+      "stub 101 1001 Kalighat 1",
+      "stub 102 0.10 Kalighat 2",
+      "give 1 Mita --next 103",
+      "stub 103 0.20 Kalighat 3",
+      "stub 151 100000 Kalighat 4",
+      "cash arjun 500",
+      "cash Mita 100001",
+    ])
+    expect puja("cash") == """
+      Collector     Receipted  Handed in  Outstanding
+      Arjun         ₹1,001.10       ₹500      ₹501.10
+      Mita       ₹1,00,000.20  ₹1,00,001       -₹0.80
+      Total      ₹1,01,001.30  ₹1,00,501      ₹500.30
+      """
+  })
+}
+
+test "the same sum twice in an evening has to be confirmed" with scenarios {
+  with_collection(() => {
+    enter_all(["cash Arjun 500", "cash Mita 500"])
+    expect refusal("enter cash arjun 500.00")
+      == "Arjun has already handed in ₹500 on 2027-09-20. If this is more, add --again"
+
+    enter_all(["cash Arjun 500 --again"])
+    enter_all(["cash Arjun 500"], "2027-09-21")
+    expect puja("cash").contains("Arjun             ₹0     ₹1,500      -₹1,500")
+  })
+}

@@ -1,5 +1,7 @@
 // Why an entry doesn't fit with those before it, and what the treasurer can do about that.
 import ./book { Leaf, Number }
+import ./cash { HandIn }
+import ./money
 import ./names { Name }
 import ./shelf { Span }
 
@@ -16,6 +18,7 @@ pub type Refusal =
   | next_not_blank(number: Int, leaf: Leaf, to: Name?)
   | not_in_book(number: Number, book: Name)
   | before_last_handover(book: Name, start: Int)
+  | same_hand_in(HandIn)
 
 pub fn Refusal.message(self) -> Text {
   match self {
@@ -40,5 +43,6 @@ pub fn Refusal.message(self) -> Text {
     :not_in_book(number, name) => "receipt {number} isn't in book {name}"
     :before_last_handover(name, start) =>
       "book {name} was already past receipt {start - 1} when it last changed hands"
+    :same_hand_in(HandIn { collector, amount, evening }) => "{collector} has already handed in {money.show(amount)} on {evening}. If this is more, add --again"
   }
 }

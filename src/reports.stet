@@ -1,7 +1,9 @@
 // Everything that's printed for the treasurer to read.
 import unicode
 import ./book { Book }
+import ./cash { Balance }
 import ./journal { Journal }
+import ./money { Rupees }
 import ./shelf { Shelf }
 
 pub fn log(journal: Journal) -> Text {
@@ -11,6 +13,26 @@ pub fn log(journal: Journal) -> Text {
   }
 
   unicode.format_table(rows, [:right])
+}
+
+pub fn cash(balances: [Balance]) -> Text {
+  var rows: List<List<Text>> = [["Collector", "Receipted", "Handed in", "Outstanding"]]
+  for each in balances {
+    rows.push(cash_row(each.collector, [each.receipted, each.handed_in, each.outstanding]))
+  }
+
+  rows.push(cash_row("Total", [
+    balances.sum(each => each.receipted),
+    balances.sum(each => each.handed_in),
+    balances.sum(each => each.outstanding),
+  ]))
+  unicode.format_table(rows, [:left, :right, :right, :right])
+}
+
+fn cash_row(label: Text, amounts: [Rupees]) -> List<Text> {
+  var row: List<Text> = [label]
+  for amount in amounts { row.push(money.show(amount)) }
+  row
 }
 
 pub fn books(shelf: Shelf) -> Text {

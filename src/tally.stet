@@ -1,6 +1,7 @@
 // The state of the whole collection, which is worked out afresh from the journal's entries.
 import time { Date }
 import ./book { Leaf, Stub }
+import ./cash { Balance, CashBox, HandIn }
 import ./events { Event, StubEntry }
 import ./households { Address }
 import ./names { Name, Roster }
@@ -11,6 +12,7 @@ pub type Tally {
   pub readonly collectors: Roster = Roster.new(),
   pub readonly lanes: Roster = Roster.new(),
   pub readonly shelf: Shelf = Shelf.new(),
+  pub readonly cash_box: CashBox = CashBox.new(),
 }
 
 pub fn Tally.new() -> Tally { Tally {} }
@@ -27,7 +29,15 @@ pub fn Tally.apply(edit self, event: Event, evening: Date) {
     :spoiled(numbers) => @mark_all(numbers, :spoiled, evening)
     :blank(numbers) => @mark_all(numbers, :blank, evening)
     :lost(numbers) => @mark_all(numbers, :lost, evening)
+    :cash(entry) => {
+      hand_in = HandIn { collector: @collector(entry.collector), amount: entry.amount, evening }
+      @cash_box.receive(hand_in, entry.again)
+    }
   }
+}
+
+pub fn Tally.balances(self) -> List<Balance> {
+  cash.balances(@collectors.sorted(), @shelf, @cash_box)
 }
 
 fn Tally.collector(self, typed: Name) -> Name {

@@ -1,0 +1,75 @@
+// What each collector has taken, handed in and still holds.
+import time { Date }
+import ./money { Amount, Rupees }
+import ./names { Name }
+import ./refusals { Refusal }
+import ./shelf { Shelf }
+
+pub data HandIn { collector: Name, amount: Amount, evening: Date }
+
+pub type CashBox { pub readonly hand_ins: List<HandIn> = [], seen: Set<HandIn> = Set() }
+
+pub fn CashBox.new() -> CashBox { CashBox {} }
+
+pub spec fn CashBox.handed_in_paise(self, collector: Name) -> Int {
+  @hand_ins.sum(each => if each.collector == collector { each.amount.units } else { 0 })
+}
+
+// Cash has no serial number, so the same sum twice in an evening is taken for a double entry unless
+// `is_again` says otherwise.
+pub fn CashBox.receive(edit self, hand_in: HandIn, is_again: Bool) {
+  claim @hand_ins == if succeeds { old @hand_ins + [hand_in] } else { old @hand_ins }
+
+  if not @seen.add(hand_in) and not is_again { fail Refusal.same_hand_in(hand_in) }
+  @hand_ins.push(hand_in)
+}
+
+// `outstanding` is below zero if the collector has handed in more than their stubs show.
+pub type Balance {
+  pub readonly collector: Name,
+  pub readonly receipted: Rupees,
+  pub readonly handed_in: Rupees,
+  pub readonly outstanding: Rupees,
+}
+  claim @receipted.units == @handed_in.units + @outstanding.units
+
+pub fn balances(collectors: [Name], shelf: Shelf, box: CashBox) -> List<Balance> {
+  claim result.size == collectors.size
+  claim every at, balance in result {
+    balance.collector == collectors[at]
+      and balance.receipted.units == shelf.receipted_paise(balance.collector)
+      and balance.handed_in.units == box.handed_in_paise(balance.collector)
+  }
+
+  all_receipted = receipted_totals(shelf)
+  all_handed_in = handed_in_totals(box)
+  collectors.map(collector => {
+    receipted = total_for(all_receipted, collector)
+    handed_in = total_for(all_handed_in, collector)
+    Balance { collector, receipted, handed_in, outstanding: receipted - handed_in }
+  })
+}
+
+// A collector isn't in the totals until they've had some cash.
+fn total_for(totals: Map<Name, Rupees>, collector: Name) -> Rupees { totals.get(collector) else 0 }
+
+fn receipted_totals(shelf: Shelf) -> Map<Name, Rupees> {
+  claim every name: Name { total_for(result, name).units == shelf.receipted_paise(name) }
+
+  var totals = Map<Name, Rupees>()
+  for each in shelf.books {
+    for leaf in each.leaves {
+      if leaf is :used(stub) { totals.get_or_insert(stub.collector, 0) += stub.amount }
+    }
+  }
+
+  totals
+}
+
+fn handed_in_totals(box: CashBox) -> Map<Name, Rupees> {
+  claim every name: Name { total_for(result, name).units == box.handed_in_paise(name) }
+
+  var totals = Map<Name, Rupees>()
+  for each in box.hand_ins { totals.get_or_insert(each.collector, 0) += each.amount }
+  totals
+}
