@@ -1,6 +1,7 @@
 // Why an entry doesn't fit with those before it, and what the treasurer can do about that.
 import ./book { Leaf, Number }
 import ./cash { HandIn }
+import ./households { Address }
 import ./money
 import ./names { Name }
 import ./shelf { Span }
@@ -19,6 +20,8 @@ pub type Refusal =
   | not_in_book(number: Number, book: Name)
   | before_last_handover(book: Name, start: Int)
   | same_hand_in(HandIn)
+  | has_paid(Address)
+  | has_declined(Address)
 
 pub fn Refusal.message(self) -> Text {
   match self {
@@ -44,5 +47,7 @@ pub fn Refusal.message(self) -> Text {
     :before_last_handover(name, start) =>
       "book {name} was already past receipt {start - 1} when it last changed hands"
     :same_hand_in(HandIn { collector, amount, evening }) => "{collector} has already handed in {money.show(amount)} on {evening}. If this is more, add --again"
+    :has_paid(address) => "{address.describe()} has already paid"
+    :has_declined(address) => "{address.describe()} has declined"
   }
 }
