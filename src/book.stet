@@ -80,6 +80,10 @@ pub spec fn Book.receipted_paise(self, collector: Name) -> Int {
   @leaves.sum(leaf => paise_of(leaf, collector))
 }
 
+pub spec fn Book.has_stub_from(self, address: Address) -> Bool {
+  any leaf in @leaves { leaf is :used(stub) and stub.address == address }
+}
+
 // Records what became of a receipt, and finds any that were skipped on the way to it.
 pub fn Book.mark(edit self, number: Number, leaf: Leaf, evening: Date) {
   require @has(number)
@@ -92,6 +96,12 @@ pub fn Book.mark(edit self, number: Number, leaf: Leaf, evening: Date) {
     every collector: Name {
       @receipted_paise(collector)
         == (old self).receipted_paise(collector) + paise_of(leaf, collector)
+    }
+  }
+
+  claim every address: Address {
+    if @has_stub_from(address) {
+      (old self).has_stub_from(address) or (leaf is :used(stub) and stub.address == address)
     }
   }
 
@@ -144,6 +154,10 @@ pub fn Book.holder_at(self, number: Int) -> Name? {
 pub fn Book.hand_over(edit self, to: Name?, next: Next?, is_late: Bool, evening: Date) {
   claim @first == old @first and @last == old @last
   claim if fails { identical(self, old self) } else { @holder() == to }
+
+  claim every address: Address {
+    if @has_stub_from(address) { (old self).has_stub_from(address) }
+  }
 
   // Nobody takes over another's cash, or the receipts from before their own turn.
   claim if not is_late {

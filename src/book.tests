@@ -2,7 +2,7 @@ const monday = Date { year: 2027, month: 9, day: 20 }
 const tuesday = Date { year: 2027, month: 9, day: 21 }
 
 fn stub(amount: Amount, collector: Name = "Arjun") -> Leaf {
-  :used(Stub { amount, collector, address: Address { lane: "Lake Road", house: "12" } })
+  :used(Stub { amount, collector, address: Address.new("Lake Road", "12") })
 }
 
 // One letter for the status of each receipt.

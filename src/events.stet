@@ -2,10 +2,12 @@
 // comments beside their fields are the help.
 import cli
 import json { Json }
+import time { Date }
 import ./book { Next, Number }
 import ./money { Amount }
 import ./names { Name }
 import ./shelf { Span }
+import ./slots { Slot }
 
 pub type Event =
   | collector(name: Name)  // list a volunteer
@@ -18,6 +20,8 @@ pub type Event =
   | blank(numbers: Span)  // skipped receipts were seen, still blank, in their book
   | lost(numbers: Span)  // stop asking about receipts that can't be found
   | cash(Cash)  // a collector handed in money
+  | promise(PromiseEntry)  // a household asked for a return visit
+  | declined(lane: Name, house: Name)  // a household won't contribute
 
 pub data Give {
   book: Name,
@@ -45,6 +49,16 @@ pub data Cash {
   again: Bool = false,  // they handed in the same sum twice this evening
 }
 
+pub data PromiseEntry {
+  lane: Name,
+  house: Name,
+  on: Date?,        // the day to go back (default: tomorrow)
+  at: Slot?,        // such as 6pm, 18:30, morning, afternoon, evening or night
+  name: Name?,      // who to ask for
+  amount: Amount?,  // what they promised
+  by: Name?,        // who should go
+}
+
 pub Event is cli.Cli { take_back as "return" }
 pub Event is Json
 Give is cli.Cli { book as "BOOK", to as "COLLECTOR", next as "--next NUMBER" }
@@ -55,6 +69,16 @@ StubEntry is cli.Cli {
 }
 
 Cash is cli.Cli { collector as "COLLECTOR", amount as "RUPEES" }
+
+PromiseEntry is cli.Cli {
+  lane as "LANE",
+  house as "HOUSE",
+  on as "--on DATE",
+  at as "--at TIME",
+  name as "--name NAME",
+  amount as "--amount RUPEES",
+  by as "--by COLLECTOR"
+}
 
 pub fn Event.describe(self) -> Text {
   match self {
@@ -75,6 +99,15 @@ pub fn Event.describe(self) -> Text {
     :lost(numbers) => "{numbers} given up as lost"
     :cash(cash) =>
       "{cash.collector} handed in {money.show(cash.amount)}{if cash.again { " again" } else { "" }}"
+    :promise(promise) => [
+      "promise from {promise.house} {promise.lane}",
+      detail("on", promise.on),
+      detail("at", promise.at),
+      detail("ask for", promise.name),
+      detail("expect", promise.amount.map(amount => money.show(amount))),
+      detail("to be visited by", promise.by),
+    ].join("")
+    :declined(lane, house) => "{house} {lane} declined"
   }
 }
 

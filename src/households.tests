@@ -1,7 +1,7 @@
 const monday = Date { year: 2027, month: 9, day: 20 }
 const tuesday = Date { year: 2027, month: 9, day: 21 }
 
-fn house(number: Name) -> Address { Address { lane: "Lake Road", house: number } }
+fn house(number: Name) -> Address { Address.new("Lake Road", number) }
 
 fn promise_for(number: Name, due: Date) -> Promise {
   Promise {

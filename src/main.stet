@@ -24,6 +24,7 @@ Options is cli.Cli { evening as "--evening DATE", command as "COMMAND" }
 type Command =
   | enter(Event)      // record one thing that happened
   | cash              // show what each collector has outstanding
+  | visits            // print tomorrow's return visits
   | books             // list the books, with their holders and counts
   | book(name: Name)  // show who has held a book, and each receipt in it
   | log               // list every entry
@@ -87,6 +88,10 @@ fn run(options: Options) -> Text {
       enter(edit journal, edit tally, event, evening)
     })
     :cash => reports.cash(load(path).1.balances())
+    :visits => {
+      day = tally.day_after(evening)
+      reports.visits(load(path).1.visits(day), day)
+    }
     :books => reports.books(load(path).1.shelf)
     :book(name) => {
       (_, tally) = load(path)

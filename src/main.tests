@@ -184,3 +184,60 @@ test "the same sum twice in an evening has to be confirmed" with scenarios {
     expect puja("cash").contains("Arjun             ₹0     ₹1,500      -₹1,500")
   })
 }
+
+test "tomorrow's visits are grouped by lane and time" with scenarios {
+  with_collection(() => {
+    enter_all(["promise Kalighat 3 --at 9am"], "2027-09-18")
+    enter_all([
+      "promise 'lake road' 12A --at 6pm --name 'Mrs Sen' --amount 1001 --by mita",
+      "promise 'Lake Road' 40",
+      "promise 'Lake Road' 9 --at 18:00",
+      "promise 'Lake Road' 77 --at morning",
+      "promise Kalighat 5 --on 2027-09-22",
+    ])
+    expect puja("visits") == """
+      Return visits for Tuesday 21 September 2027
+
+      Kalighat
+        9:00 am  3  due since 2027-09-19
+
+      Lake Road
+        morning   77
+        6:00 pm   9
+                  12A  ask for Mrs Sen, promised ₹1,001, Mita to go
+        any time  40
+      """
+  })
+}
+
+test "paying or declining ends the visits, however the address is spelled" with scenarios {
+  with_collection(() => {
+    enter_all(["promise 'Lake Road' 12A --amount 1001", "promise Kalighat 12A"])
+    enter_all(["stub 101 51 'LAKE ROAD' 12-a"])
+    expect puja("visits").ends_with("2027\n\nKalighat\n  any time  12A")
+
+    enter_all(["declined kalighat '12 A'"])
+    expect refusal("enter promise 'Lake Road' 12a") == "12a Lake Road has already paid"
+    expect refusal("enter promise Kalighat 12a") == "12a Kalighat has declined"
+    expect puja("visits") == "No return visits for Tuesday 21 September 2027."
+  })
+}
+
+test "a visit can't be for a day that has gone, or that doesn't exist" with scenarios {
+  with_collection(() => {
+    expect refusal("enter promise Kalighat 1 --on 2027-09-19") == "2027-09-19 has already gone by"
+    expect run_command("--evening 9999-12-31 visits").stderr
+      == "puja: the calendar has no day after 9999-12-31\n"
+  })
+}
+
+test "the evening lasts until 4 am, local time" with scenarios {
+  with_collection(() => {
+    midnight_in_kolkata = (Date { year: 2040, month: 10, day: 1 }).start_of_day() - 330m
+    scenarios.move_clock(midnight_in_kolkata + 3h + 59m - Clock.now())
+    expect run_command("TZ=IST-5:30 visits").stdout.ends_with(" 1 October 2040.\n")
+
+    scenarios.move_clock(2m)
+    expect run_command("TZ=IST-5:30 visits").stdout.ends_with(" 2 October 2040.\n")
+  })
+}

@@ -1,4 +1,5 @@
 // Why an entry doesn't fit with those before it, and what the treasurer can do about that.
+import time { Date }
 import ./book { Leaf, Number }
 import ./cash { HandIn }
 import ./households { Address }
@@ -20,6 +21,8 @@ pub type Refusal =
   | not_in_book(number: Number, book: Name)
   | before_last_handover(book: Name, start: Int)
   | same_hand_in(HandIn)
+  | visit_in_past(Date)
+  | no_tomorrow(Date)
   | has_paid(Address)
   | has_declined(Address)
 
@@ -47,6 +50,8 @@ pub fn Refusal.message(self) -> Text {
     :before_last_handover(name, start) =>
       "book {name} was already past receipt {start - 1} when it last changed hands"
     :same_hand_in(HandIn { collector, amount, evening }) => "{collector} has already handed in {money.show(amount)} on {evening}. If this is more, add --again"
+    :visit_in_past(due) => "{due} has already gone by"
+    :no_tomorrow(evening) => "the calendar has no day after {evening}"
     :has_paid(address) => "{address.describe()} has already paid"
     :has_declined(address) => "{address.describe()} has declined"
   }

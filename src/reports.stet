@@ -1,9 +1,13 @@
 // Everything that's printed for the treasurer to read.
+import time { Date }
 import unicode
+import zone
 import ./book { Book }
 import ./cash { Balance }
+import ./households { Promise }
 import ./journal { Journal }
 import ./money { Rupees }
+import ./names
 import ./shelf { Shelf }
 
 pub fn log(journal: Journal) -> Text {
@@ -34,6 +38,48 @@ fn cash_row(label: Text, amounts: [Rupees]) -> List<Text> {
   for amount in amounts { row.push(money.show(amount)) }
   row
 }
+
+// Groups the visits by lane, and within a lane by time.
+pub fn visits(due: [Promise], day: Date) -> Text {
+  if due.is_empty() { return "No return visits for {long_date(day)}.\n" }
+
+  ordered = due.sorted_by(
+    visit => (
+      names.sort_key(visit.address.lane),
+      visit.slot.sort_key(),
+      names.sort_key(visit.address.house),
+    )
+  )
+  var text = "Return visits for {long_date(day)}\n"
+  for lane in ordered.chunks_by(visit => visit.address.lane) {
+    var rows = List<List<Text>>()
+    for group in lane.chunks_by(visit => visit.slot) {
+      for at, visit in group {
+        rows.push([
+          "",
+          if at == 0 { "{visit.slot}" } else { "" },
+          visit.address.house,
+          visit_notes(visit, day),
+        ])
+      }
+    }
+
+    text.add("\n{lane[0].address.lane}\n{unicode.format_table(rows, [])}")
+  }
+
+  text
+}
+
+fn visit_notes(visit: Promise, day: Date) -> Text {
+  var notes = List<Text>()
+  if visit.name is some(name) { notes.push("ask for {name}") }
+  if visit.amount is some(amount) { notes.push("promised {money.show(amount)}") }
+  if visit.collector is some(collector) { notes.push("{collector} to go") }
+  if visit.due < day { notes.push("due since {visit.due}") }
+  notes.join(", ")
+}
+
+fn long_date(day: Date) -> Text { zone.format("%A %-d %B %Y", day.start_of_day()) }
 
 pub fn books(shelf: Shelf) -> Text {
   var rows: List<List<Text>> = [["Book", "Receipts", "With", "Used", "Spoiled", "Blank", "Missing"]]

@@ -1,6 +1,7 @@
 // All the receipt books of the collection, whoever has them.
 import time { Date }
 import ./book { Book, Leaf, Next, Number }
+import ./households { Address }
 import ./names { Name, NameKey }
 import ./refusals { Refusal }
 
@@ -34,6 +35,10 @@ pub fn Shelf.new() -> Shelf { Shelf {} }
 
 pub spec fn Shelf.receipted_paise(self, collector: Name) -> Int {
   @books.sum(each => each.receipted_paise(collector))
+}
+
+pub spec fn Shelf.has_stub_from(self, address: Address) -> Bool {
+  any each in @books { each.has_stub_from(address) }
 }
 
 pub fn Shelf.add(edit self, name: Name, span: Span) {
@@ -78,6 +83,12 @@ pub fn Shelf.mark(edit self, number: Number, leaf: Leaf, evening: Date) {
         + if succeeds { book.paise_of(leaf, collector) } else { 0 }
   }
 
+  claim every address: Address {
+    if @has_stub_from(address) {
+      (old self).has_stub_from(address) or (leaf is :used(stub) and stub.address == address)
+    }
+  }
+
   at = @position(number)
   @books[at].mark(number, leaf, evening)
 }
@@ -94,6 +105,10 @@ pub fn Shelf.hand_over(
     every collector: Name {
       @receipted_paise(collector) == (old self).receipted_paise(collector)
     }
+  }
+
+  claim every address: Address {
+    if @has_stub_from(address) { (old self).has_stub_from(address) }
   }
 
   at = @position_of_book(name)

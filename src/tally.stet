@@ -2,8 +2,8 @@
 import time { Date }
 import ./book { Leaf, Stub }
 import ./cash { Balance, CashBox, HandIn }
-import ./events { Event, StubEntry }
-import ./households { Address }
+import ./events { Event, PromiseEntry, StubEntry }
+import ./households { Address, Door, Households, Promise }
 import ./names { Name, Roster }
 import ./refusals { Refusal }
 import ./shelf { Shelf, Span }
@@ -13,12 +13,21 @@ pub type Tally {
   pub readonly lanes: Roster = Roster.new(),
   pub readonly shelf: Shelf = Shelf.new(),
   pub readonly cash_box: CashBox = CashBox.new(),
+  pub readonly households: Households = Households.new(),
 }
+  // Every household that's named on a stub is off the visit list.
+  claim every address: Address {
+    if @shelf.has_stub_from(address) { @households.is_settled(address.door) }
+  }
 
 pub fn Tally.new() -> Tally { Tally {} }
 
-// A refused range of receipts may be partly marked, so don't use the tally after a refusal.
+// A refused event may be partly applied, so don't use the tally after a refusal.
 pub fn Tally.apply(edit self, event: Event, evening: Date) {
+  claim every door: Door {
+    if (old self).households.is_settled(door) { @households.is_settled(door) }
+  }
+
   match event {
     :collector(name) => if not @collectors.add(name) { fail Refusal.already_listed(name) }
     :lane(name) => if not @lanes.add(name) { fail Refusal.already_listed(name) }
@@ -33,11 +42,24 @@ pub fn Tally.apply(edit self, event: Event, evening: Date) {
       hand_in = HandIn { collector: @collector(entry.collector), amount: entry.amount, evening }
       @cash_box.receive(hand_in, entry.again)
     }
+    :promise(entry) => @add_promise(entry, evening)
+    :declined(lane, house) => @households.decline(@address(lane, house))
   }
 }
 
 pub fn Tally.balances(self) -> List<Balance> {
   cash.balances(@collectors.sorted(), @shelf, @cash_box)
+}
+
+pub fn Tally.visits(self, day: Date) -> List<Promise> {
+  // Nobody is sent back to a door that any stub in any book came from.
+  claim every visit in result {
+    every payer: Address {
+      if @shelf.has_stub_from(payer) { payer.door != visit.address.door }
+    }
+  }
+
+  @households.visits(day)
 }
 
 fn Tally.collector(self, typed: Name) -> Name {
@@ -46,7 +68,7 @@ fn Tally.collector(self, typed: Name) -> Name {
 
 fn Tally.address(self, lane: Name, house: Name) -> Address {
   listed = @lanes.find(lane) else fail Refusal.not_listed("lane", lane, @lanes.sorted())
-  Address { lane: listed, house }
+  Address.new(listed, house)
 }
 
 fn Tally.add_stub(edit self, entry: StubEntry, evening: Date) {
@@ -57,9 +79,30 @@ fn Tally.add_stub(edit self, entry: StubEntry, evening: Date) {
     @shelf.book_with(entry.number).holder_at(entry.number) else fail Refusal.no_holder(entry.number)
   }
 
+  @households.pay(address)
   @shelf.mark(entry.number, :used(Stub { amount: entry.amount, collector, address }), evening)
 }
 
 fn Tally.mark_all(edit self, numbers: Span, leaf: Leaf, evening: Date) {
+  proved require leaf is not :used(_)
+
   for number in numbers.first..=numbers.last { @shelf.mark(number, leaf, evening) }
+}
+
+fn Tally.add_promise(edit self, entry: PromiseEntry, evening: Date) {
+  due = entry.on else day_after(evening)
+  if due < evening { fail Refusal.visit_in_past(due) }
+
+  @households.promise(Promise {
+    address: @address(entry.lane, entry.house),
+    due,
+    slot: entry.at else :any_time,
+    name: entry.name,
+    amount: entry.amount,
+    collector: if entry.by is some(typed) { @collector(typed) } else { none },
+  })
+}
+
+pub fn day_after(evening: Date) -> Date {
+  evening.plus_days(1) else fail Refusal.no_tomorrow(evening)
 }
