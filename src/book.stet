@@ -244,6 +244,13 @@ pub fn Book.counts(self) -> Counts {
 pub data Run { numbers: Span, leaf: Leaf, holder: Name? }
 
 pub fn Book.runs(self) -> List<Run> {
+  // Every receipt is in a run that says what became of it.
+  claim every number in @first..=@last {
+    any run in result {
+      run.numbers.first <= number <= run.numbers.last and run.leaf == @leaf(number)
+    }
+  }
+
   var runs = List<Run>()
   for number in @first..=@last {
     leaf = @leaf(number)

@@ -22,6 +22,11 @@ pub type Event =
   | cash(Cash)  // a collector handed in money
   | promise(PromiseEntry)  // a household asked for a return visit
   | declined(lane: Name, house: Name)  // a household won't contribute
+  | question(text: Remark)  // something to find out, which is printed until it's answered
+  | answer(entry: Int, text: Remark)  // close the question that has this entry number
+
+// A line of free text, which is held to the same rule as a name.
+pub type Remark = Name
 
 pub data Give {
   book: Name,
@@ -108,6 +113,8 @@ pub fn Event.describe(self) -> Text {
       detail("to be visited by", promise.by),
     ].join("")
     :declined(lane, house) => "{house} {lane} declined"
+    :question(text) => "question: {text}"
+    :answer(entry, text) => "answer to entry {entry}: {text}"
   }
 }
 

@@ -19,7 +19,7 @@ pub fn Journal.new() -> Journal { Journal { entries: [] } }
 pub fn Journal.replay(self) -> Tally {
   var tally = Tally.new()
   for at, entry in @entries {
-    tally.apply(entry.event, entry.evening) catch refusal {
+    tally.apply(at + 1, entry.event, entry.evening) catch refusal {
       fail Conflict { entry: at + 1, refusal }
     }
   }
@@ -29,7 +29,7 @@ pub fn Journal.replay(self) -> Tally {
 
 // Adds an entry to this journal and to its tally, and returns the entry's number.
 pub fn Journal.enter(edit self, edit tally: Tally, event: Event, evening: Date) -> Int {
-  tally.apply(event, evening)
+  tally.apply(@entries.size + 1, event, evening)
   @entries.push(Entry { evening, event })
   @entries.size
 }

@@ -8,6 +8,7 @@ import zone
 import ./events { Event }
 import ./journal { Conflict, Journal }
 import ./names { Name }
+import ./questions
 import ./refusals { Refusal }
 import ./reports
 import ./tally { Tally }
@@ -23,6 +24,8 @@ Options is cli.Cli { evening as "--evening DATE", command as "COMMAND" }
 
 type Command =
   | enter(Event)      // record one thing that happened
+  | report            // print the evening's cash, books, questions and visits
+  | questions         // list what's still unexplained
   | cash              // show what each collector has outstanding
   | visits            // print tomorrow's return visits
   | books             // list the books, with their holders and counts
@@ -87,6 +90,8 @@ fn run(options: Options) -> Text {
     :enter(event) => update(path, (edit journal, edit tally) => {
       enter(edit journal, edit tally, event, evening)
     })
+    :report => reports.evening(load(path).1, evening)
+    :questions => reports.questions(questions.open(load(path).1))
     :cash => reports.cash(load(path).1.balances())
     :visits => {
       day = tally.day_after(evening)

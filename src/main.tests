@@ -241,3 +241,60 @@ test "the evening lasts until 4 am, local time" with scenarios {
     expect run_command("TZ=IST-5:30 visits").stdout.ends_with(" 2 October 2040.\n")
   })
 }
+
+test "questions are carried from evening to evening until they're settled" with scenarios {
+  with_collection(() => {
+    enter_all(["stub 104 51 Kalighat 1", "question 'Is stub 104 for 51 or 57?'"])
+    enter_all(["give 1 Mita --next 106", "stub 107 11 Kalighat 2", "cash Arjun 60"], "2027-09-21")
+    expect puja("questions", "2027-09-30") == """
+      Open questions
+        2027-09-20  Where are receipts 101-103? Book 1 was with Arjun.
+        2027-09-20  Is stub 104 for 51 or 57? (entry 10)
+        2027-09-21  Where is receipt 105? Book 1 was with Arjun.
+        2027-09-21  Where is receipt 106? Book 1 was with Mita.
+        2027-09-21  Why has Arjun handed in ₹9 more than the stubs show?
+      """
+
+    enter_all(["stub 102 9 Kalighat 3", "spoiled 101", "lost 105-106", "answer 10 51"])
+    expect puja("questions")
+      == "Open questions\n  2027-09-20  Where is receipt 103? Book 1 was with Arjun."
+    expect refusal("enter answer 10 57") == "entry 10 isn't an open question"
+
+    enter_all(["blank 103"])
+    expect puja("questions") == "No open questions."
+  })
+}
+
+test "the evening's report" with scenarios {
+  with_collection(() => {
+    enter_all([
+      "stub 102 501 Kalighat 1",
+      "cash Arjun 300",
+      "promise Kalighat 2 --at evening",
+      "promise Kalighat 3 --on 2027-09-26 --at 10am",
+    ])
+    expect puja("report") == """
+      Puja collection, evening of Monday 20 September 2027
+
+      Collector  Receipted  Handed in  Outstanding
+      Arjun           ₹501       ₹300         ₹201
+      Mita              ₹0         ₹0           ₹0
+      Total           ₹501       ₹300         ₹201
+
+      Book  Receipts  With   Used  Spoiled  Blank  Missing
+      1     101-150   Arjun     1        0     48        1
+      2     151-200   Mita      0        0     50        0
+
+      Open questions
+        2027-09-20  Where is receipt 101? Book 1 was with Arjun.
+
+      Return visits for Tuesday 21 September 2027
+
+      Kalighat
+        evening  2
+
+      Promised for later days
+        2027-09-26  10:00 am  3 Kalighat
+      """
+  })
+}

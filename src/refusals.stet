@@ -25,6 +25,7 @@ pub type Refusal =
   | no_tomorrow(Date)
   | has_paid(Address)
   | has_declined(Address)
+  | not_a_question(entry: Int)
 
 pub fn Refusal.message(self) -> Text {
   match self {
@@ -54,5 +55,6 @@ pub fn Refusal.message(self) -> Text {
     :no_tomorrow(evening) => "the calendar has no day after {evening}"
     :has_paid(address) => "{address.describe()} has already paid"
     :has_declined(address) => "{address.describe()} has declined"
+    :not_a_question(entry) => "entry {entry} isn't an open question"
   }
 }

@@ -8,7 +8,29 @@ import ./households { Promise }
 import ./journal { Journal }
 import ./money { Rupees }
 import ./names
+import ./questions { Question }
 import ./shelf { Shelf }
+import ./tally { Tally }
+
+pub fn evening(state: Tally, today: Date) -> Text {
+  tomorrow = tally.day_after(today)
+  later = state.households.promises().filter(promise => promise.due > tomorrow)
+  var sections: List<Text> = [
+    "Puja collection, evening of {long_date(today)}\n",
+    cash(state.balances()),
+    books(state.shelf),
+    questions(questions.open(state)),
+    visits(state.visits(tomorrow), tomorrow),
+  ]
+  if not later.is_empty() { sections.push(later_visits(later)) }
+  sections.join("\n")
+}
+
+pub fn questions(open: [Question]) -> Text {
+  if open.is_empty() { return "No open questions.\n" }
+  rows: List<List<Text>> = open.map(question => ["", "{question.since}", question.text])
+  "Open questions\n{unicode.format_table(rows, [])}"
+}
 
 pub fn log(journal: Journal) -> Text {
   var rows = List<List<Text>>()
@@ -68,6 +90,14 @@ pub fn visits(due: [Promise], day: Date) -> Text {
   }
 
   text
+}
+
+// These are printed so that a promise with a mistyped date can't drop out of sight.
+fn later_visits(later: [Promise]) -> Text {
+  rows: List<List<Text>> = later
+    .sorted_by(promise => promise.due)
+    .map(promise => ["", "{promise.due}", "{promise.slot}", promise.address.describe()])
+  "Promised for later days\n{unicode.format_table(rows, [])}"
 }
 
 fn visit_notes(visit: Promise, day: Date) -> Text {

@@ -5,6 +5,7 @@ import ./cash { Balance, CashBox, HandIn }
 import ./events { Event, PromiseEntry, StubEntry }
 import ./households { Address, Door, Households, Promise }
 import ./names { Name, Roster }
+import ./questions { Question }
 import ./refusals { Refusal }
 import ./shelf { Shelf, Span }
 
@@ -14,6 +15,8 @@ pub type Tally {
   pub readonly shelf: Shelf = Shelf.new(),
   pub readonly cash_box: CashBox = CashBox.new(),
   pub readonly households: Households = Households.new(),
+  // The treasurer's own questions, by the numbers of their entries.
+  pub readonly unanswered: Map<Int, Question> = Map(),
 }
   // Every household that's named on a stub is off the visit list.
   claim every address: Address {
@@ -23,7 +26,7 @@ pub type Tally {
 pub fn Tally.new() -> Tally { Tally {} }
 
 // A refused event may be partly applied, so don't use the tally after a refusal.
-pub fn Tally.apply(edit self, event: Event, evening: Date) {
+pub fn Tally.apply(edit self, entry_number: Int, event: Event, evening: Date) {
   claim every door: Door {
     if (old self).households.is_settled(door) { @households.is_settled(door) }
   }
@@ -44,6 +47,10 @@ pub fn Tally.apply(edit self, event: Event, evening: Date) {
     }
     :promise(entry) => @add_promise(entry, evening)
     :declined(lane, house) => @households.decline(@address(lane, house))
+    :question(text) => @unanswered[entry_number] = Question { since: evening, text }
+    :answer(asked, _) => if @unanswered.swap_remove(asked) is none {
+      fail Refusal.not_a_question(asked)
+    }
   }
 }
 
