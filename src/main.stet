@@ -10,7 +10,7 @@ import ./journal { Conflict, Journal }
 import ./names { Name }
 import ./questions
 import ./refusals { Refusal }
-import ./reports
+import ./reports { Overview }
 import ./tally { Tally }
 
 // Follows the receipts, cash and return visits of a Durga Puja collection.
@@ -58,7 +58,7 @@ fn decode(saved: [u8]) -> (Journal, Tally) {
 fn load(path: Path) -> (Journal, Tally) { decode(io.read(path)) }
 
 // Every command that saves goes through here. Other runs wait their turn, and nothing is saved if
-// `change` fails. Returns what `change` has to say.
+// `change` fails. Returns what `change` has to say, and what came of it.
 fn update(path: Path, change: pure fn(edit Journal, edit Tally) -> Text fails Failure) -> Text {
   var reply = ""
   io.update(path, contents => {
@@ -68,7 +68,9 @@ fn update(path: Path, change: pure fn(edit Journal, edit Tally) -> Text fails Fa
       (Journal.new(), Tally.new())
     }
 
+    before = Overview.of(tally)
     reply = change(edit journal, edit tally)
+    reply.add(reports.changes(before, Overview.of(tally)))
     "{json.pretty(json.encode(journal))}\n".into_bytes()
   })
 

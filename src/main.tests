@@ -298,3 +298,18 @@ test "the evening's report" with scenarios {
       """
   })
 }
+
+test "an entry says what it changed" with scenarios {
+  with_collection(() => {
+    expect puja("enter stub 102 501 Kalighat 1") == """
+      Entry 9: stub 102, ₹501 from 1 Kalighat
+      Arjun has ₹501 outstanding.
+      Open question: Where is receipt 101? Book 1 was with Arjun.
+      """
+    expect puja("enter give 1 Mita --next 102 --late") == """
+      Entry 10: book 1 given to Mita, next receipt 102, entered late
+      Arjun has ₹0 outstanding.
+      Mita has ₹501 outstanding.
+      """
+  })
+}

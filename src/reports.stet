@@ -26,6 +26,32 @@ pub fn evening(state: Tally, today: Date) -> Text {
   sections.join("\n")
 }
 
+// The figures that the treasurer should hear about when an entry changes them.
+pub type Overview { balances: List<Balance>, open: List<Question> }
+
+pub fn Overview.of(state: Tally) -> Overview {
+  Overview { balances: state.balances(), open: questions.open(state) }
+}
+
+// Shows a slip, such as a wrong number or an extra zero, while the stub is still in hand.
+pub fn changes(before: Overview, after: Overview) -> Text {
+  var text = ""
+  outstanding_before = Map.of(before.balances, each => (each.collector, each.outstanding))
+  for each in after.balances {
+    was = outstanding_before.get(each.collector) else 0  // A new collector starts with nothing.
+    if each.outstanding != was {
+      text.add("{each.collector} has {money.show(each.outstanding)} outstanding.\n")
+    }
+  }
+
+  asked_before = Set.of(before.open)
+  for question in after.open {
+    if not asked_before.has(question) { text.add("Open question: {question.text}\n") }
+  }
+
+  text
+}
+
 pub fn questions(open: [Question]) -> Text {
   if open.is_empty() { return "No open questions.\n" }
   rows: List<List<Text>> = open.map(question => ["", "{question.since}", question.text])
