@@ -5,9 +5,29 @@ import ./events { Event }
 import ./refusals { Refusal }
 import ./tally { Tally }
 
-pub data Entry { evening: Date, event: Event }
+// `event` is what was first entered, whatever has been corrected since.
+pub data Entry { evening: Date, event: Event, corrections: List<Correction> = [] }
+
+// An event of none strikes the entry out.
+pub data Correction { evening: Date, event: Event? }
+
+pub fn Entry.current(self) -> Event? {
+  if @corrections.last() is some(latest) { latest.event } else { @event }
+}
+
+spec fn Entry.keeps(self, before: Entry) -> Bool {
+  @evening == before.evening
+    and @event == before.event
+    and @corrections.size >= before.corrections.size
+    and @corrections[..before.corrections.size] == before.corrections
+}
 
 pub type Journal { pub readonly entries: List<Entry> }
+  // Nothing that was entered is ever erased or renumbered.
+  claim every method {
+    @entries.size >= old @entries.size
+      and every at, before in old @entries { @entries[at].keeps(before) }
+  }
 
 pub Journal is Json { is_saved = true }
 
@@ -19,7 +39,8 @@ pub fn Journal.new() -> Journal { Journal { entries: [] } }
 pub fn Journal.replay(self) -> Tally {
   var tally = Tally.new()
   for at, entry in @entries {
-    tally.apply(at + 1, entry.event, entry.evening) catch refusal {
+    event = entry.current() else continue
+    tally.apply(at + 1, event, entry.evening) catch refusal {
       fail Conflict { entry: at + 1, refusal }
     }
   }
@@ -32,4 +53,22 @@ pub fn Journal.enter(edit self, edit tally: Tally, event: Event, evening: Date) 
   tally.apply(@entries.size + 1, event, evening)
   @entries.push(Entry { evening, event })
   @entries.size
+}
+
+// Changes what an entry says, in its old place and under its old date, and returns the new tally.
+// The correction is refused if that entry or a later one would no longer fit.
+pub fn Journal.correct(edit self, number: Int, correction: Correction) -> Tally {
+  claim if fails { @entries == old @entries }
+
+  if not 1 <= number <= @entries.size { fail Refusal.no_such_entry(number) }
+  if @entries[number - 1].current() == correction.event { fail Refusal.no_change(number) }
+
+  var corrected = copy self
+  corrected.entries[number - 1].corrections.push(correction)
+  tally = corrected.replay() catch Conflict { entry, refusal } {
+    fail if entry == number { refusal } else { Refusal.breaks_entry(entry, refusal) }
+  }
+
+  self = corrected
+  tally
 }

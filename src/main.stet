@@ -6,7 +6,7 @@ import system
 import time { Date }
 import zone
 import ./events { Event }
-import ./journal { Conflict, Journal }
+import ./journal { Conflict, Correction, Journal }
 import ./names { Name }
 import ./questions
 import ./refusals { Refusal }
@@ -23,14 +23,16 @@ data Options {
 Options is cli.Cli { evening as "--evening DATE", command as "COMMAND" }
 
 type Command =
-  | enter(Event)      // record one thing that happened
-  | report            // print the evening's cash, books, questions and visits
-  | questions         // list what's still unexplained
-  | cash              // show what each collector has outstanding
-  | visits            // print tomorrow's return visits
-  | books             // list the books, with their holders and counts
-  | book(name: Name)  // show who has held a book, and each receipt in it
-  | log               // list every entry
+  | enter(Event)            // record one thing that happened
+  | fix(entry: Int, Event)  // correct an entry, by giving it again in full
+  | strike(entry: Int)      // cancel an entry
+  | report                  // print the evening's cash, books, questions and visits
+  | questions               // list what's still unexplained
+  | cash                    // show what each collector has outstanding
+  | visits                  // print tomorrow's return visits
+  | books                   // list the books, with their holders and counts
+  | book(name: Name)        // show who has held a book, and each receipt in it
+  | log                     // list every entry
 
 // An entry was refused, or the command couldn't be run at all.
 type Failure = refused(Text) | trouble(Text)
@@ -85,6 +87,20 @@ fn enter(edit journal: Journal, edit tally: Tally, event: Event, evening: Date) 
   "Entry {number}: {event.describe()}\n"
 }
 
+fn correct(path: Path, number: Int, correction: Correction) -> Text {
+  update(path, (edit journal, edit tally) => {
+    tally = journal.correct(number, correction) catch refusal {
+      fail Failure.refused(refusal.message())
+    }
+
+    if correction.event is some(event) {
+      "Entry {number} is now: {event.describe()}\n"
+    } else {
+      "Entry {number} is struck out.\n"
+    }
+  })
+}
+
 fn run(options: Options) -> Text {
   path: Path = options.file?.path() else "puja.json"
   evening = options.evening else this_evening()
@@ -92,6 +108,8 @@ fn run(options: Options) -> Text {
     :enter(event) => update(path, (edit journal, edit tally) => {
       enter(edit journal, edit tally, event, evening)
     })
+    :fix(number, event) => correct(path, number, Correction { evening, event })
+    :strike(number) => correct(path, number, Correction { evening, event: none })
     :report => reports.evening(load(path).1, evening)
     :questions => reports.questions(questions.open(load(path).1))
     :cash => reports.cash(load(path).1.balances())

@@ -313,3 +313,43 @@ test "an entry says what it changed" with scenarios {
       """
   })
 }
+
+test "a fix takes back all that a slip led to, and the log keeps both" with scenarios {
+  with_collection(() => {
+    enter_all(["promise Kalighat 1", "promise Kalighat 7", "stub 110 5001 Kalighat 1"])
+    expect puja("fix 11 stub 101 501 Kalighat 7", "2027-09-21")
+      == "Entry 11 is now: stub 101, ₹501 from 7 Kalighat\nArjun has ₹501 outstanding."
+    expect puja("questions") == "No open questions."
+    expect puja("visits").ends_with("2027\n\nKalighat\n  any time  1")
+
+    expect puja("strike 11", "2027-09-22") == "Entry 11 is struck out.\nArjun has ₹0 outstanding."
+    expect puja("enter stub 101 51 Kalighat 9").starts_with("Entry 12:")
+    expect puja("log").lines()[10..14] == [
+      "11  2027-09-20  was: stub 110, ₹5,001 from 1 Kalighat",
+      "    2027-09-21  fixed: stub 101, ₹501 from 7 Kalighat",
+      "    2027-09-22  struck out",
+      "12  2027-09-20  stub 101, ₹51 from 9 Kalighat",
+    ]
+  })
+}
+
+test "fixing a handover moves the later stubs with it" with scenarios {
+  with_collection(() => {
+    enter_all(["stub 101 501 Kalighat 1"])
+    expect puja("fix 7 give 1 Mita")
+      .ends_with("Arjun has ₹0 outstanding.\nMita has ₹501 outstanding.")
+  })
+}
+
+test "a correction can't break another entry" with scenarios {
+  with_collection(() => {
+    enter_all(["stub 101 501 Kalighat 1", "stub 102 51 Kalighat 2"])
+    expect refusal("fix 9 stub 102 501 Kalighat 1")
+      == "entry 10 would no longer fit: receipt 102 is already used, ₹501 from 1 Kalighat by Arjun"
+    expect refusal("fix 10 spoiled 101").starts_with("receipt 101 is already used")
+    expect refusal("strike 5") == "entry 7 would no longer fit: there's no book 1"
+    expect refusal("fix 9 stub 101 501 Kalighat 1") == "that wouldn't change entry 9"
+    expect refusal("strike 0") == "there's no entry 0"
+      and refusal("strike 11") == "there's no entry 11"
+  })
+}

@@ -26,6 +26,9 @@ pub type Refusal =
   | has_paid(Address)
   | has_declined(Address)
   | not_a_question(entry: Int)
+  | no_such_entry(Int)
+  | no_change(entry: Int)
+  | breaks_entry(entry: Int, reason: Refusal)
 
 pub fn Refusal.message(self) -> Text {
   match self {
@@ -56,5 +59,8 @@ pub fn Refusal.message(self) -> Text {
     :has_paid(address) => "{address.describe()} has already paid"
     :has_declined(address) => "{address.describe()} has declined"
     :not_a_question(entry) => "entry {entry} isn't an open question"
+    :no_such_entry(entry) => "there's no entry {entry}"
+    :no_change(entry) => "that wouldn't change entry {entry}"
+    :breaks_entry(entry, reason) => "entry {entry} would no longer fit: {reason.message()}"
   }
 }

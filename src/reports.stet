@@ -61,7 +61,17 @@ pub fn questions(open: [Question]) -> Text {
 pub fn log(journal: Journal) -> Text {
   var rows = List<List<Text>>()
   for at, entry in journal.entries {
-    rows.push(["{at + 1}", "{entry.evening}", entry.event.describe()])
+    mark = if entry.corrections.is_empty() { "" } else { "was: " }
+    rows.push(["{at + 1}", "{entry.evening}", "{mark}{entry.event.describe()}"])
+    for correction in entry.corrections {
+      change = if correction.event is some(event) {
+        "fixed: {event.describe()}"
+      } else {
+        "struck out"
+      }
+
+      rows.push(["", "{correction.evening}", change])
+    }
   }
 
   unicode.format_table(rows, [:right])
