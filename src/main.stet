@@ -11,6 +11,7 @@ import ./names { Name }
 import ./questions
 import ./refusals { Refusal }
 import ./reports { Overview }
+import ./sheets
 import ./tally { Tally }
 
 // Follows the receipts, cash and return visits of a Durga Puja collection.
@@ -23,7 +24,9 @@ data Options {
 Options is cli.Cli { evening as "--evening DATE", command as "COMMAND" }
 
 type Command =
-  | enter(Event)            // record one thing that happened
+  | enter(Event)  // record one thing that happened
+  // record a file of entries, one to a line, or none if any is refused
+  | sheet(file: cli.FileOrDash)
   | fix(entry: Int, Event)  // correct an entry, by giving it again in full
   | strike(entry: Int)      // cancel an entry
   | report                  // print the evening's cash, books, questions and visits
@@ -61,7 +64,10 @@ fn load(path: Path) -> (Journal, Tally) { decode(io.read(path)) }
 
 // Every command that saves goes through here. Other runs wait their turn, and nothing is saved if
 // `change` fails. Returns what `change` has to say, and what came of it.
-fn update(path: Path, change: pure fn(edit Journal, edit Tally) -> Text fails Failure) -> Text {
+fn update(
+  path: Path,
+  change: pure fn(edit Journal, edit Tally) -> Text fails Failure | Refusal,
+) -> Text {
   var reply = ""
   io.update(path, contents => {
     var (journal, tally) = if contents is some(saved) {
@@ -80,19 +86,32 @@ fn update(path: Path, change: pure fn(edit Journal, edit Tally) -> Text fails Fa
 }
 
 fn enter(edit journal: Journal, edit tally: Tally, event: Event, evening: Date) -> Text {
-  number = journal.enter(edit tally, event, evening) catch Refusal(refusal) {
-    fail Failure.refused(refusal.message())
-  }
-
+  number = journal.enter(edit tally, event, evening)
   "Entry {number}: {event.describe()}\n"
+}
+
+fn enter_sheet(path: Path, sheet: [u8], evening: Date) -> Text {
+  text = sheet.utf8() else fail Failure.refused("the sheet has to be saved as UTF-8 text")
+  lines = sheets.parse(text) catch bad { fail refused_line(bad.number, bad.problem) }
+  update(path, (edit journal, edit tally) => {
+    var reply = ""
+    for line in lines {
+      reply.add(enter(edit journal, edit tally, line.event, evening)) catch refusal {
+        fail refused_line(line.number, refusal.message())
+      }
+    }
+
+    reply
+  })
+}
+
+fn refused_line(number: Int, problem: Str) -> Failure {
+  :refused("nothing was entered, because of line {number}: {problem}")
 }
 
 fn correct(path: Path, number: Int, correction: Correction) -> Text {
   update(path, (edit journal, edit tally) => {
-    tally = journal.correct(number, correction) catch refusal {
-      fail Failure.refused(refusal.message())
-    }
-
+    tally = journal.correct(number, correction)
     if correction.event is some(event) {
       "Entry {number} is now: {event.describe()}\n"
     } else {
@@ -108,6 +127,7 @@ fn run(options: Options) -> Text {
     :enter(event) => update(path, (edit journal, edit tally) => {
       enter(edit journal, edit tally, event, evening)
     })
+    :sheet(file) => enter_sheet(path, io.reader_or_stdin(file.path()).read_all(), evening)
     :fix(number, event) => correct(path, number, Correction { evening, event })
     :strike(number) => correct(path, number, Correction { evening, event: none })
     :report => reports.evening(load(path).1, evening)

@@ -353,3 +353,44 @@ test "a correction can't break another entry" with scenarios {
       and refusal("strike 11") == "there's no entry 11"
   })
 }
+
+test "a sheet enters a whole evening" with scenarios {
+  with_collection(() => {
+    write_file(
+      "monday.txt",
+      "\u{feff}# Arjun\r\nstub 102 501 \"Lake Road\" #12\r\n\r\nspoiled 101\r\n  cash Arjun 500",
+    )
+    expect puja("sheet monday.txt") == """
+      Entry 9: stub 102, ₹501 from #12 Lake Road
+      Entry 10: 101 spoiled
+      Entry 11: Arjun handed in ₹500
+      Arjun has ₹1 outstanding.
+      """
+    expect refusal("sheet monday.txt").contains("line 2: receipt 102 is already used")
+  })
+}
+
+test "one bad line refuses the whole sheet" with scenarios {
+  bad = each("stub 101 51 Kalighat 2", "stub 102", "collector D'Souza", "report", "--help")
+  with_collection(() => {
+    expect refusal("sheet -", input: "stub 101 501 Kalighat 1\n{bad}\n")
+      .starts_with("nothing was entered, because of line 2: ")
+  })
+}
+
+test "whatever fails, a sheet or a correction is saved whole or not at all" with scenarios {
+  command = each("sheet monday.txt", "strike 8")
+  with_collection(() => {
+    write_file("monday.txt", "stub 101 501 Kalighat 1\ncash Arjun 500\n")
+    check_all_or_nothing("--evening 2027-09-20 {command}", reads: ["log"])
+  })
+}
+
+test "two treasurers can't both enter one stub, or one hand-in" with scenarios {
+  (first, second) = each(
+    ("enter stub 101 501 Kalighat 1", "enter stub 101 51 Kalighat 2"),
+    ("enter cash Arjun 500", "enter cash Arjun 500"),
+    ("enter stub 101 501 Kalighat 1", "strike 7"),
+  )
+  with_collection(() => check_concurrent(first, second, reads: ["log", "cash"]))
+}
