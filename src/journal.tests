@@ -1,0 +1,240 @@
+// Runs random evenings through the journal and through a plain model of the rules, in a world
+// that's small enough for entries to collide: two collectors, three houses and two books of four
+// receipts.
+import ./book { Next }
+import ./events { Cash, Give, PromiseEntry, StubEntry, TakeBack }
+import ./money { Amount, Rupees }
+import ./names { Name }
+import ./questions
+import ./shelf { Span }
+
+table Person | spelling: Name {
+  arjun      | "Arjun"
+  mita       | "Mita"
+}
+
+type House = Int where 1 <= it <= 3
+type Receipt = Int where 1 <= it <= 8
+type Days = Int where 0 <= it <= 3
+type Outcome = spoiled | blank | lost
+
+type Step =
+  | stub(Receipt, Amount, House, by: Person?)
+  | mark(Receipt, Outcome)
+  | pass(Receipt, to: Person?, is_late: Bool)
+  | cash(Person, Amount)
+  | promise(House, Days)
+  | decline(House)
+
+const today = Date { year: 2027, month: 9, day: 20 }
+
+fn in_days(days: Int) -> Date { Date { ..today, day: 20 + days } }
+
+fn book_of(receipt: Int) -> Name {
+  if receipt <= 4 { "A" } else { "B" }
+}
+
+// Stubs spell a house one way, and promises and refusals another.
+fn Step.event(self) -> Event {
+  match self {
+    :stub(number, amount, house, by) =>
+      :stub(StubEntry { number, amount, lane: "lake road", house: "{house}-a", by: by?.spelling })
+    :mark(number, :spoiled) => :spoiled(Span { first: number, last: number })
+    :mark(number, :blank) => :blank(Span { first: number, last: number })
+    :mark(number, :lost) => :lost(Span { first: number, last: number })
+    :pass(number, some(to), late) =>
+      :give(Give { book: book_of(number), to: to.spelling, next: Next.at(number), late })
+    :pass(number, none, _) => :take_back(TakeBack { book: book_of(number), next: :at(number) })
+    :cash(person, amount) => :cash(Cash { collector: person.spelling, amount, again: true })
+    :promise(house, days) => :promise(PromiseEntry {
+      lane: "Lake Road",
+      house: "{house}A",
+      on: in_days(days),
+      at: none,
+      name: none,
+      amount: none,
+      by: none,
+    })
+    :decline(house) => :declined("Lake Road", "{house} a")
+  }
+}
+
+type Page = untouched | seen_blank | skipped | lost | spoiled | used(Person, Amount)
+
+// The lists are indexed by receipt number, so their first items aren't used.
+type Model {
+  pages: List<Page> = List.filled(9, Page.untouched),
+  keepers: List<Person?> = [none, :arjun, :arjun, :arjun, :arjun, :mita, :mita, :mita, :mita],
+  last_passed_at: Map<Name, Int> = Map(),
+  handed_in: List<(Person, Amount)> = [],
+  paid: Set<Int> = Set(),
+  declined: Set<Int> = Set(),
+  promised: Map<Int, Int> = Map(),
+}
+
+fn Model.pass_over(edit self, receipt: Int, is_reopened: Bool) {
+  var is_in_blank_stretch = is_reopened and @pages[receipt] is :seen_blank
+  for earlier in reverse 1..receipt {
+    if book_of(earlier) != book_of(receipt) { break }
+    is_in_blank_stretch = is_in_blank_stretch and @pages[earlier] is :seen_blank
+    if is_in_blank_stretch or @pages[earlier] is :untouched { @pages[earlier] = :skipped }
+  }
+}
+
+fn Model.write(edit self, receipt: Int, page: Page) -> Bool {
+  if @pages[receipt] is :spoiled | :used(_, _) { return false }
+  @pass_over(receipt, page is not :seen_blank)
+  @pages[receipt] = page
+  true
+}
+
+fn Model.pass(edit self, receipt: Int, to: Person?, is_late: Bool) -> Bool {
+  last = if receipt <= 4 { 4 } else { 8 }
+  from = @keepers[last]
+  if from == to or receipt < (@last_passed_at.get(book_of(receipt)) else 1) { return false }
+  if not is_late and @pages[receipt] is not :untouched | :seen_blank { return false }
+
+  @pass_over(receipt, true)
+  @last_passed_at[book_of(receipt)] = receipt
+  for later in receipt..=last {
+    @keepers[later] = to
+    if is_late
+        and to is some(person)
+        and @pages[later] is :used(writer, amount)
+        and from == writer {
+      @pages[later] = :used(person, amount)
+    }
+  }
+
+  true
+}
+
+// Returns whether the step should be accepted.
+fn Model.follow(edit self, step: Step) -> Bool {
+  match step {
+    :stub(receipt, amount, house, by) => {
+      writer = by else @keepers[receipt] else return false
+      if not @write(receipt, :used(writer, amount)) { return false }
+      @paid.add(house)
+    }
+    :mark(receipt, :spoiled) => return @write(receipt, :spoiled)
+    :mark(receipt, :blank) => return @write(receipt, :seen_blank)
+    :mark(receipt, :lost) => return @write(receipt, :lost)
+    :pass(receipt, to, is_late) => return @pass(receipt, to, is_late and to is not none)
+    :cash(person, amount) => @handed_in.push((person, amount))
+    :promise(house, days) => {
+      if @paid.has(house) or @declined.has(house) { return false }
+      @promised[house] = days
+    }
+    :decline(house) => {
+      if @paid.has(house) { return false }
+      @declined.add(house)
+    }
+  }
+
+  true
+}
+
+table Page.status_name(self) -> Str {
+  :untouched or :seen_blank => "blank"
+  :skipped or :lost         => "missing"
+  :spoiled                  => "spoiled"
+  :used(_, _)               => "used"
+}
+
+fn expect_same(tally: Tally, model: Model) {
+  asked = questions.open(tally).map(question => question.text)
+  for receipt in 1..=8 {
+    page = model.pages[receipt]
+    expect tally.shelf.book_with(receipt).leaf(receipt).status().name == page.status_name()
+    expect asked.any(text => asks_about(text, receipt, model.keepers[receipt]))
+      == (page is :skipped)
+  }
+
+  for at, person in Person.all {
+    receipted = model.pages.sum(page => if page is :used(writer, amount) and writer == person {
+      amount.units
+    } else {
+      0
+    })
+
+    handed_in =
+      model.handed_in.sum(((giver, amount)) => if giver == person { amount.units } else { 0 })
+    expect tally.balances()[at].outstanding == Rupees.units(receipted - handed_in)
+    expect asked.any(text => text.starts_with("Why has {person.spelling}"))
+      == (handed_in > receipted)
+  }
+
+  for house in 1..=3 {
+    is_due = model.promised.get(house) is some(days) and days <= 1
+    is_settled = model.paid.has(house) or model.declined.has(house)
+    expect tally.visits(in_days(1)).count(visit => visit.address.house == "{house}A")
+      == if is_due and not is_settled { 1 } else { 0 }
+  }
+}
+
+// Reads a question such as "Where are receipts 1-3? Book A was with Arjun."
+fn asks_about(text: Str, receipt: Int, keeper: Person?) -> Bool {
+  ["Where", _, _, numbers, ..] = text.words().list() else return false
+  span = Span.read(numbers.trim_suffix("?")) else panic("a question gives its numbers")
+  span.first <= receipt <= span.last
+    and text.ends_with("with {keeper?.spelling else "the treasurer"}.")
+}
+
+fn opening_journal() -> Journal {
+  events: List<Event> = [
+    :collector("Arjun"),
+    :collector("Mita"),
+    :lane("Lake Road"),
+    :book("B", Span { first: 5, last: 8 }),
+    :book("A", Span { first: 1, last: 4 }),
+    :give(Give { book: "A", to: "Arjun", next: none }),
+    :give(Give { book: "B", to: "Mita", next: none }),
+  ]
+  Journal { entries: events.map(event => Entry { evening: today, event }) }
+}
+
+fn is_accepted(edit journal: Journal, event: Event) -> Bool {
+  var tally = journal.replay()
+  _ = journal.enter(edit tally, event, today) catch _ { return false }
+  true
+}
+
+test "the tally agrees with a plain model" (steps: List<Step>) {
+  var journal = opening_journal(), model = Model {}
+  for step in steps {
+    expect is_accepted(edit journal, step.event()) == model.follow(step)
+    expect_same(journal.replay(), model)
+  }
+
+  expect json.decode_saved<Journal>(json.encode(journal)) == journal
+}
+
+test "a correction acts as if the entry had always said that" (
+  steps: List<Step>,
+  place: u8,
+  fixed: Step?,
+) {
+  var journal = opening_journal()
+  first_number = journal.entries.size + 1
+  var accepted = List<Step>()
+  for step in steps {
+    if is_accepted(edit journal, step.event()) { accepted.push(step) }
+  }
+
+  if accepted.is_empty() { return }
+  at = Int(place) % accepted.size
+  var model = Model {}, fits = fixed.map(step => step.event()) != accepted[at].event()
+  if fixed is some(step) { accepted[at] = step } else { _ = accepted.remove(at) }
+  for step in accepted { fits = fits and model.follow(step) }
+
+  correction = Correction { evening: today, event: fixed.map(step => step.event()) }
+  tally = journal.correct(first_number + at, correction) catch _ {
+    expect not fits
+    return
+  }
+
+  expect fits
+  expect_same(tally, model)
+  expect_same(json.decode_saved<Journal>(json.encode(journal)).replay(), model)
+}
