@@ -1,0 +1,43 @@
+#!/bin/sh
+set -eu
+# Runs every command of the built program on a collection far larger than a neighborhood's.
+# RECEIPTS=999999 tries every number that there is.
+receipts=${RECEIPTS:-50000}
+
+# Books of 100 go to 200 collectors. Every tenth receipt is skipped, and its household promises.
+awk -v receipts="$receipts" 'BEGIN {
+  for (i = 0; i < 200; i++) print "collector C" i "\nlane L" i
+  for (n = 1; n <= receipts; n++) {
+    book = int((n - 1) / 100)
+    if (n % 100 == 1) {
+      print "book", book, n "-" (n + 99 > receipts ? receipts : n + 99)
+      print "give", book, "C" book % 200
+    }
+    if (n % 10 == 5) print "promise L" n % 200, n, "--at", n % 12 + 1 "pm"
+    else { print "stub", n, "101.50 L" n % 200, n; stubs++ }
+  }
+  printf "cash C0 0.50\n"
+  printf "%.2f\n", stubs * 101.5 - 0.5 > "outstanding"
+  print receipts - stubs > "skipped"
+}' > sheet.txt
+
+timed() {
+  start=$(date +%s)
+  "$PROGRAM" --evening 2027-09-20 "$@" > out
+  echo "$1 took $(( $(date +%s) - start )) s"
+}
+
+timed sheet sheet.txt
+timed cash
+[ "$(awk '/^Total/ { gsub(/[^0-9.]/, "", $4); printf "%.2f", $4 }' out)" = "$(cat outstanding)" ]
+timed questions
+[ "$(grep -c 'Where is receipt' out)" = "$(cat skipped)" ]
+timed visits
+[ "$(grep -c '^  ' out)" = "$(cat skipped)" ]
+timed enter spoiled 5
+timed fix 403 stub 1 51 L1 1
+timed strike 403
+timed report
+timed books
+timed book 0
+timed log
