@@ -1,7 +1,7 @@
 // One paper receipt book: who has held it, and what has become of each receipt in it.
 import time { Date }
 import ./households { Address }
-import ./money { Amount, Rupees }
+import ./money { Amount }
 import ./names { Name }
 import ./refusals { Refusal }
 import ./shelf { Span }
@@ -90,7 +90,7 @@ pub fn Book.mark(edit self, number: Number, leaf: Leaf, evening: Date) {
   claim @first == old @first and @last == old @last
 
   // A receipt is counted once.
-  claim fails == (old self).leaf(number).is_written()
+  claim fails == ((old self).leaf(number) is :used(_) | :spoiled)
   claim if fails { identical(self, old self) } else { @leaf(number) == leaf }
   claim if succeeds {
     every collector: Name {
@@ -169,6 +169,13 @@ pub fn Book.hand_over(edit self, to: Name?, next: Next?, is_late: Bool, evening:
   claim if succeeds and next is some(:at(start)) {
     every number in @first..=@last {
       @holder_at(number) == if number < start { (old self).holder_at(number) } else { to }
+    }
+  }
+
+  // A handover doesn't free a written receipt to be entered again.
+  claim every number in @first..=@last {
+    if (old self).leaf(number) is :used(_) | :spoiled {
+      @leaf(number).status() == (old self).leaf(number).status()
     }
   }
 

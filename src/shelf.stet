@@ -76,6 +76,10 @@ pub fn Shelf.book_with(self, number: Number) -> read Book { @books[@position(num
 pub fn Shelf.book_named(self, name: Name) -> read Book { @books[@position_of_book(name)] }
 
 pub fn Shelf.mark(edit self, number: Number, leaf: Leaf, evening: Date) {
+  // Any receipt that's in a book and hasn't been written on can be entered, and no other can.
+  claim succeeds
+    == (old @books).any(each => each.has(number) and not each.leaf(number).is_written())
+
   // A stub adds its amount to its collector's receipts once, and nothing else changes them.
   claim every collector: Name {
     @receipted_paise(collector)

@@ -59,6 +59,11 @@ pub fn Tally.balances(self) -> List<Balance> {
 }
 
 pub fn Tally.visits(self, day: Date) -> List<Promise> {
+  // No promise that's due is left out.
+  claim every _, standing in @households.standings {
+    if standing is :promised(promise) and promise.due <= day { result.has(promise) }
+  }
+
   // Nobody is sent back to a door that any stub in any book came from.
   claim every visit in result {
     every payer: Address {
