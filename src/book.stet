@@ -172,6 +172,15 @@ pub fn Book.hand_over(edit self, to: Name?, next: Next?, is_late: Bool, evening:
     }
   }
 
+  // Nor does anybody take over an open question, or the stub that may turn up to answer it.
+  claim if not is_late {
+    every number in @first..=@last {
+      if (old self).leaf(number) is :missing(_) {
+        @holder_at(number) == (old self).holder_at(number)
+      }
+    }
+  }
+
   // A handover doesn't free a written receipt to be entered again.
   claim every number in @first..=@last {
     if (old self).leaf(number) is :used(_) | :spoiled {
@@ -192,8 +201,11 @@ pub fn Book.hand_over(edit self, to: Name?, next: Next?, is_late: Bool, evening:
   if to == previous { fail Refusal.already_holds(@name, to) }
 
   start = @start_of_next_turn(next)
-  if not is_late and @has(start) and @leaf(start) is not :blank {
-    fail Refusal.next_not_blank(start, @leaf(start), to)
+  if not is_late and @has(start) {
+    if @leaf(start) is not :blank { fail Refusal.next_not_blank(start, @leaf(start), to) }
+    for number in start..@first + @leaves.size {
+      if @leaf(number) is :missing(_) { fail Refusal.missing_after_next(number) }
+    }
   }
 
   skip_to(edit @leaves, start - @first, evening)

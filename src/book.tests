@@ -99,3 +99,14 @@ test "a handover has to fit the book's history" {
   book.hand_over("Mita", :at(4), false, monday)
   expect book.hand_over("Rupa", :at(3), true, monday) fails :before_last_handover(_, 4)
 }
+
+test "a handover at an earlier blank page can't pass on a missing receipt" {
+  var book = with_arjun()
+  book.mark(5, stub(11), monday)
+  book.mark(3, :blank, monday)
+  expect book.hand_over("Mita", :at(3), false, tuesday) fails :missing_after_next(4)
+
+  book.mark(4, :blank, monday)
+  book.hand_over("Mita", :at(3), false, tuesday)
+  expect book.picture() == "uubbub" and book.leaf(5) == stub(11)
+}

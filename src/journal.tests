@@ -93,6 +93,7 @@ fn Model.pass(edit self, receipt: Int, to: Person?, is_late: Bool) -> Bool {
   from = @keepers[last]
   if from == to or receipt < (@last_passed_at.get(book_of(receipt)) else 1) { return false }
   if not is_late and @pages[receipt] is not :untouched | :seen_blank { return false }
+  if not is_late and @pages[receipt..last + 1].has(:skipped) { return false }
 
   @pass_over(receipt, true)
   @last_passed_at[book_of(receipt)] = receipt

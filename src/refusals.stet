@@ -18,6 +18,7 @@ pub type Refusal =
   | already_holds(book: Name, holder: Name?)
   | next_needed(book: Name, holder: Name)
   | next_not_blank(number: Int, leaf: Leaf, to: Name?)
+  | missing_after_next(number: Int)
   | not_in_book(number: Number, book: Name)
   | before_last_handover(book: Name, start: Int)
   | same_hand_in(HandIn)
@@ -50,6 +51,8 @@ pub fn Refusal.message(self) -> Text {
       hint = if to is some(name) { ". If {name}'s turn did begin there, add --late" } else { "" }
       "--next is the next blank receipt, but {number} is {leaf.describe()}{hint}"
     }
+    :missing_after_next(number) =>
+      "receipt {number} is still missing, so --next has to come after it"
     :not_in_book(number, name) => "receipt {number} isn't in book {name}"
     :before_last_handover(name, start) =>
       "book {name} was already past receipt {start - 1} when it last changed hands"
