@@ -23,3 +23,26 @@
    always is.
 5. A skipped receipt is asked about every evening until it's explained.
 6. What I entered is saved whole or not at all, and a correction never erases what was there.
+
+## Other rules that a user would notice
+
+- Names match whatever their case, spacing, punctuation or leading zeros, and Bengali digits match
+  Western ones. So 12A and 12-a are one house, but 12/3 and 123 are two. Each flat needs its own
+  house name, such as 12/3.
+- One amount is from ₹0.01 to a hundred crore, and is typed without commas.
+- A receipt is missing if nothing was entered for it, and a later one in its book was, or the book
+  changed hands after it. A blank or lost receipt can still get a stub.
+- A receipt that was seen blank is asked about again if someone goes back to that stretch of blank
+  pages and passes over it.
+- A handover can't be at an earlier receipt than the last one was. Without `--late`, its `--next`
+  has to be blank, with no receipt after it that's still being asked about.
+- A promise stays on the list after its day, until the household pays, declines or promises again.
+  A new promise keeps the last one's name, amount and collector unless it gives its own.
+- A promise is refused from a household that has paid or declined, and so is `declined` for one that
+  has paid. Any household can still pay. If one that declined wants a visit, strike that entry.
+- A time needs am or pm, or two digits for the hour, so 6:30 is refused. Morning, afternoon, evening
+  and night sort at 6 am, noon, 5 pm and 8 pm.
+- Entries take effect in the order that they were entered, whatever their dates. `--evening` dates an
+  entry and chooses "tomorrow", but a report always includes every entry.
+- A fix keeps the entry's number and date, and can bring back one that was struck out. A fix or a
+  strike is refused if a later entry would no longer fit.
