@@ -223,6 +223,67 @@ test "paying or declining ends the visits, however the address is spelled" with 
   })
 }
 
+test "initials match with or without their dots, in houses, lanes, collectors and books"
+    with scenarios {
+  with_tool(() => {
+    write_file(
+      "evening.txt",
+      """
+        collector "Rahul Da"
+        lane "S.N. Roy Road"
+        book "A.B. 1" 101-150
+        give "A.B. 1" "Rahul Da"
+        promise "S.N. Roy Road" "BC 12" --at 6pm
+        promise "S.N. Roy Road" "7 GF" --at 6pm
+        promise "S.N. Roy Road" 12/3 --at 6pm
+        promise "S.N. Roy Road" 9 --at morning
+        stub 101 501 "S.N. Roy Road" "B.C. 12"
+        declined "S.N. Roy Road" "7 G.F."
+        stub 102 101 "S.N. Roy Road" 123
+        """,
+    )
+    expect puja("sheet evening.txt") == """
+      Entry 1: collector Rahul Da
+      Entry 2: lane S.N. Roy Road
+      Entry 3: book A.B. 1, receipts 101-150
+      Entry 4: book A.B. 1 given to Rahul Da
+      Entry 5: promise from BC 12 S.N. Roy Road, at 6:00 pm
+      Entry 6: promise from 7 GF S.N. Roy Road, at 6:00 pm
+      Entry 7: promise from 12/3 S.N. Roy Road, at 6:00 pm
+      Entry 8: promise from 9 S.N. Roy Road, at morning
+      Entry 9: stub 101, ₹501 from B.C. 12 S.N. Roy Road
+      Entry 10: 7 G.F. S.N. Roy Road declined
+      Entry 11: stub 102, ₹101 from 123 S.N. Roy Road
+      Rahul Da has ₹602 outstanding.
+      """
+    expect puja("visits") == """
+      Return visits for Tuesday 21 September 2027
+
+      S.N. Roy Road
+        morning  9
+        6:00 pm  12/3
+      """
+
+    expect puja("enter stub 103 251 'SN Roy Road' 9")
+      == "Entry 12: stub 103, ₹251 from 9 SN Roy Road\nRahul Da has ₹853 outstanding."
+    expect refusal("enter lane 'SN Roy Road'") == "SN Roy Road is already listed"
+    expect refusal("enter promise 'S.N. Roy Road' bc12") == "bc12 S.N. Roy Road has already paid"
+    expect puja("enter cash Rahulda 800")
+      == "Entry 13: Rahulda handed in ₹800\nRahul Da has ₹53 outstanding."
+    expect puja("book AB1") == """
+      Book A.B. 1 is with Rahul Da.
+      On 2027-09-20 it went to Rahul Da, at receipt 101.
+
+      101      used, ₹501 from B.C. 12 S.N. Roy Road by Rahul Da
+      102      used, ₹101 from 123 S.N. Roy Road by Rahul Da
+      103      used, ₹251 from 9 S.N. Roy Road by Rahul Da
+      104-150  blank
+      """
+    expect puja("visits")
+      == "Return visits for Tuesday 21 September 2027\n\nS.N. Roy Road\n  6:00 pm  12/3"
+  })
+}
+
 test "a visit can't be for a day that has gone, or that doesn't exist" with scenarios {
   with_collection(() => {
     expect refusal("enter promise Kalighat 1 --on 2027-09-19") == "2027-09-19 has already gone by"
