@@ -1,17 +1,22 @@
 // Runs random evenings through the journal and through a plain model of the rules, in a world
 // that's small enough for entries to collide: two collectors, three houses and two books of four
-// receipts.
+// receipts. Each step spaces and punctuates its names in its own way, which the model never sees.
 import ./book { Next }
 import ./events { Cash, Give, PromiseEntry, StubEntry, TakeBack }
 import ./money { Amount, Rupees }
 import ./names { Name }
 import ./questions
 import ./shelf { Span }
+import ./spellings { Gaps, spell }
 
-table Person | spelling: Name {
-  arjun      | "Arjun"
-  mita       | "Mita"
+table Person | spelling: Name | parts: Str {
+  arjun      | "Arjun"        | "A r j u n"
+  mita       | "Mita"         | "M i t a"
 }
+
+// The second house differs from the first only in its numbers, and the third only in a letter.
+const house_parts = ["B C 12 3", "B C 1 23", "B D 12 3"]
+const lane_parts = "L a k e R o a d"
 
 type House = Int where 1 <= it <= 3
 type Receipt = Int where 1 <= it <= 8
@@ -25,37 +30,55 @@ type Step =
   | cash(Person, Amount)
   | promise(House, Days)
   | decline(House)
+  | list_again(Listed)
+
+type Listed = collector(Person) | lane | book(Receipt)
+
+type Typed { step: Step, gaps: Gaps }
 
 const today = Date { year: 2027, month: 9, day: 20 }
 
 fn in_days(days: Int) -> Date { Date { ..today, day: 20 + days } }
 
 fn book_of(receipt: Int) -> Name {
-  if receipt <= 4 { "A" } else { "B" }
+  if receipt <= 4 { "A B" } else { "A C" }
 }
 
-// Stubs spell a house one way, and promises and refusals another.
-fn Step.event(self) -> Event {
-  match self {
-    :stub(number, amount, house, by) =>
-      :stub(StubEntry { number, amount, lane: "lake road", house: "{house}-a", by: by?.spelling })
+fn Typed.person(self, person: Person) -> Name { spell(person.parts, @gaps) }
+fn Typed.house(self, house: House) -> Name { spell(house_parts[house - 1], @gaps) }
+fn Typed.book(self, receipt: Receipt) -> Name { spell(book_of(receipt), @gaps) }
+
+// Stubs are in lower case. A promise says whom to ask for, so that its visit can be recognized.
+fn Typed.event(self) -> Event {
+  lane = spell(lane_parts, @gaps)
+  match @step {
+    :stub(number, amount, house, by) => :stub(StubEntry {
+      number,
+      amount,
+      lane: lane.lower_ascii(),
+      house: @house(house).lower_ascii(),
+      by: by.map(person => @person(person)),
+    })
     :mark(number, :spoiled) => :spoiled(Span { first: number, last: number })
     :mark(number, :blank) => :blank(Span { first: number, last: number })
     :mark(number, :lost) => :lost(Span { first: number, last: number })
     :pass(number, some(to), late) =>
-      :give(Give { book: book_of(number), to: to.spelling, next: Next.at(number), late })
-    :pass(number, none, _) => :take_back(TakeBack { book: book_of(number), next: :at(number) })
-    :cash(person, amount) => :cash(Cash { collector: person.spelling, amount, again: true })
+      :give(Give { book: @book(number), to: @person(to), next: Next.at(number), late })
+    :pass(number, none, _) => :take_back(TakeBack { book: @book(number), next: :at(number) })
+    :cash(person, amount) => :cash(Cash { collector: @person(person), amount, again: true })
     :promise(house, days) => :promise(PromiseEntry {
-      lane: "Lake Road",
-      house: "{house}A",
+      lane,
+      house: @house(house),
       on: in_days(days),
       at: none,
-      name: none,
+      name: "Family {house}",
       amount: none,
       by: none,
     })
-    :decline(house) => :declined("Lake Road", "{house} a")
+    :decline(house) => :declined(lane, @house(house))
+    :list_again(:collector(person)) => :collector(@person(person))
+    :list_again(:lane) => :lane(lane)
+    :list_again(:book(number)) => :book(@book(number), Span { first: 9, last: 12 })
   }
 }
 
@@ -131,6 +154,7 @@ fn Model.follow(edit self, step: Step) -> Bool {
       if @paid.has(house) { return false }
       @declined.add(house)
     }
+    :list_again(_) => return false
   }
 
   true
@@ -169,12 +193,12 @@ fn expect_same(tally: Tally, model: Model) {
   for house in 1..=3 {
     is_due = model.promised.get(house) is some(days) and days <= 1
     is_settled = model.paid.has(house) or model.declined.has(house)
-    expect tally.visits(in_days(1)).count(visit => visit.address.house == "{house}A")
+    expect tally.visits(in_days(1)).count(visit => visit.name == "Family {house}")
       == if is_due and not is_settled { 1 } else { 0 }
   }
 }
 
-// Reads a question such as "Where are receipts 1-3? Book A was with Arjun."
+// Reads a question such as "Where are receipts 1-3? Book AB was with Arjun."
 fn asks_about(text: Str, receipt: Int, keeper: Person?) -> Bool {
   ["Where", _, _, numbers, ..] = text.words().list() else return false
   span = Span.read(numbers.trim_suffix("?")) else panic("a question gives its numbers")
@@ -187,10 +211,10 @@ fn opening_journal() -> Journal {
     :collector("Arjun"),
     :collector("Mita"),
     :lane("Lake Road"),
-    :book("B", Span { first: 5, last: 8 }),
-    :book("A", Span { first: 1, last: 4 }),
-    :give(Give { book: "A", to: "Arjun", next: none }),
-    :give(Give { book: "B", to: "Mita", next: none }),
+    :book("AC", Span { first: 5, last: 8 }),
+    :book("AB", Span { first: 1, last: 4 }),
+    :give(Give { book: "AB", to: "Arjun", next: none }),
+    :give(Give { book: "AC", to: "Mita", next: none }),
   ]
   Journal { entries: events.map(event => Entry { evening: today, event }) }
 }
@@ -201,35 +225,54 @@ fn is_accepted(edit journal: Journal, event: Event) -> Bool {
   true
 }
 
-test "the tally agrees with a plain model" (steps: List<Step>) {
+test "the tally agrees with a plain model" (steps: List<Typed>) {
   var journal = opening_journal(), model = Model {}
-  for step in steps {
-    expect is_accepted(edit journal, step.event()) == model.follow(step)
+  for typed in steps {
+    expect is_accepted(edit journal, typed.event()) == model.follow(typed.step)
     expect_same(journal.replay(), model)
   }
 
   expect json.decode_saved<Journal>(json.encode(journal)) == journal
 }
 
+test "a household that has paid or declined is off the list, and its neighbors stay on" (
+  settled: House,
+  has_paid: Bool,
+  promised_as: Gaps,
+  settled_as: Gaps,
+) {
+  var journal = opening_journal()
+  for house in 1..=3 {
+    expect is_accepted(edit journal, Typed { step: :promise(house, 1), gaps: promised_as }.event())
+  }
+
+  step: Step = if has_paid { :stub(1, 51, settled, none) } else { :decline(settled) }
+  expect is_accepted(edit journal, Typed { step, gaps: settled_as }.event())
+  visits = journal.replay().visits(in_days(1))
+  for house in 1..=3 {
+    expect visits.any(visit => visit.name == "Family {house}") == (house != settled)
+  }
+}
+
 test "a correction acts as if the entry had always said that" (
-  steps: List<Step>,
+  steps: List<Typed>,
   place: u8,
-  fixed: Step?,
+  fixed: Typed?,
 ) {
   var journal = opening_journal()
   first_number = journal.entries.size + 1
-  var accepted = List<Step>()
-  for step in steps {
-    if is_accepted(edit journal, step.event()) { accepted.push(step) }
+  var accepted = List<Typed>()
+  for typed in steps {
+    if is_accepted(edit journal, typed.event()) { accepted.push(typed) }
   }
 
   if accepted.is_empty() { return }
   at = Int(place) % accepted.size
-  var model = Model {}, fits = fixed.map(step => step.event()) != accepted[at].event()
-  if fixed is some(step) { accepted[at] = step } else { _ = accepted.remove(at) }
-  for step in accepted { fits = fits and model.follow(step) }
+  var model = Model {}, fits = fixed.map(typed => typed.event()) != accepted[at].event()
+  if fixed is some(typed) { accepted[at] = typed } else { _ = accepted.remove(at) }
+  for typed in accepted { fits = fits and model.follow(typed.step) }
 
-  correction = Correction { evening: today, event: fixed.map(step => step.event()) }
+  correction = Correction { evening: today, event: fixed.map(typed => typed.event()) }
   tally = journal.correct(first_number + at, correction) catch _ {
     expect not fits
     return

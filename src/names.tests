@@ -1,3 +1,5 @@
+import ./spellings { Gap, spell }
+
 test "spellings of one name share a key" {
   expect key_of(each("12a", "12 A", "12-A", " 012/a ", "১২A")) == key_of("12A")
   expect key_of("b k  pal lane") == key_of("B.K. Pal Lane")
@@ -7,6 +9,44 @@ test "spellings of one name share a key" {
 test "different names have different keys" {
   expect key_of(each("123", "1/23", "12/3A", "12")) != key_of("12/3")
   expect key_of("মিতা") != key_of("মাতা")  // They differ only in a vowel sign.
+}
+
+test "short names share a key just when they have the same letters and numbers" {
+  parts = ["a", "b", "ম", "0", "1", "2", "10", "12"]
+  var names = List<Text>()
+  for first in parts {
+    names.push(first)
+    for second in parts {
+      names.push("{first} {second}")
+      for third in parts { names.push("{first} {second} {third}") }
+    }
+  }
+
+  expect Set.of(names.map(name => key_of(name))).size == names.size
+  for name in names {
+    for first in Gap.all {
+      for second in Gap.all {
+        expect key_of(spell(name, [first, second, first])) == key_of(name)
+      }
+    }
+  }
+}
+
+test "every space and punctuation mark is ignored between letters, and counts between numbers" {
+  for code in 0..=0x10ffff {
+    gap = Char.of(u32(code)) else continue
+    if unicode.category(gap).label[0] is not 'P' | 'Z' { continue }
+
+    // The last two are Hangul letters, which become one character when they're side by side.
+    for (left, right) in [("B", "C"), ("বি", "সি"), ("12", "A"), ("\u{1100}", "\u{1161}")] {
+      expect key_of("{left}{gap}{right}") == key_of("{left}{right}")
+    }
+
+    for (left, right) in [("12", "3"), ("১২", "৩"), ("Ⅹ", "Ⅰ")] {
+      expect key_of("{left}{gap}{right}") != key_of("{left}{right}")
+      expect key_of("{left}{gap}{right}") == key_of("{left}/{right}")
+    }
+  }
 }
 
 test "houses sort in walking order" {
