@@ -19,16 +19,19 @@
    twice.
 2. A collector's receipted cash equals cash handed in plus cash outstanding, to the paisa.
 3. Passing a book on doesn't make me answer for the cash that someone else collected.
-4. A household that has paid or declined is never on the visit list, and one whose promise is due
-   always is.
+4. A household that has paid or declined is never on the visit list, however its lane and house were
+   spaced or punctuated, and one whose promise is due always is.
 5. A skipped receipt is asked about every evening until it's explained.
 6. What I entered is saved whole or not at all, and a correction never erases what was there.
+7. Names that differ in a letter or a number are never taken for one.
 
 ## Other rules that a user would notice
 
-- Names match whatever their case, spacing, punctuation or leading zeros, and Bengali digits match
-  Western ones. So 12A and 12-a are one house, but 12/3 and 123 are two. Each flat needs its own
-  house name, such as 12/3.
+- Houses, lanes, collectors and books match whatever their case, spacing, punctuation, symbols or
+  leading zeros, and Bengali digits match Western ones. So B.C. 12 and bc12 are one house, and a
+  second spelling of a listed name is refused as already listed. A break between two numbers counts,
+  so 12/3, 1/23 and 123 are three houses. Each flat needs its own house name, such as 12/3.
+- Names sort word by word, as they're printed, so S.N. Roy Road comes before Sarat Road.
 - One amount is from ₹0.01 to a hundred crore, and is typed without commas.
 - A receipt is missing if nothing was entered for it, and a later one in its book was, or the book
   changed hands after it. A blank or lost receipt can still get a stub.

@@ -14,9 +14,30 @@ pub fn is_name(text: Str) -> Bool {
 
 // Ignores case, spacing, punctuation, leading zeros and the script of a digit. A break between two
 // numbers still counts, since 12/3 and 123 are different houses.
-pub fn key_of(name: Str) -> NameKey { NameKey(words_of(name).join(" ")) }
+pub fn key_of(name: Str) -> NameKey {
+  var key = ""
+  for word in words_of(name) {
+    if ends_in_numeral(key) and starts_with_numeral(word) { key.push(' ') }
+    key.add(word)
+  }
 
-// Sorts numbers by value and ahead of words, so that house 9 comes before 12, and 12 before 12A.
+  NameKey(unicode.nfc(key))  // Some letters combine once there's nothing between them.
+}
+
+fn starts_with_numeral(text: Str) -> Bool { text.chars.first() is some(c) and is_numeral(c) }
+
+fn ends_in_numeral(text: Str) -> Bool {
+  var chars = text.chars
+  chars.next_back() is some(c) and is_numeral(c)
+}
+
+// A digit, or a character such as Ⅹ or ½.
+fn is_numeral(c: Char) -> Bool {
+  unicode.category(c) is :decimal_number | :letter_number | :other_number
+}
+
+// Sorts numbers by value and ahead of words, so that house 9 comes before 12, and 12 before 12A. It
+// goes word by word, so two spellings of one name can sort apart. Match names by `key_of`.
 pub fn sort_key(name: Str) -> List<(Bool, Int, Text)> {
   words_of(name)
     .map(word => if is_number(word) { (false, word.size, word) } else { (true, 0, word) })
