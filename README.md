@@ -101,7 +101,7 @@ Proved, for every input:
 - Unless it's marked `--late`, passing a book on changes nobody's receipted cash, nor who is asked
   about a receipt that was already missing.
 - The visit list has no household that's on a stub or is recorded as having declined, and has every
-  waiting promise that's due.
+  waiting promise that's due. Finding the household from what was typed is only tested.
 - Entering, fixing and striking never erase what an entry said before.
 
 Only tested:
@@ -110,6 +110,7 @@ Only tested:
   including the totals, the open questions and the grouping of visits.
 - Which collector a stub is credited to, what `--late` moves, and that a correction acts as if the
   entry had always said that. Random evenings are compared with a plain model for these.
-- That two spellings of an address are one household.
+- That two spellings of a house, lane, collector or book are one, and that names which differ in a
+  letter or a number are two. The random evenings space and punctuate every name at random.
 - That a command is saved whole or not at all through a kill, a power cut or a failing disk, and
   that two commands at once take turns.

@@ -49,6 +49,51 @@ test "a damaged file is reported, and left as it is" with scenarios {
   })
 }
 
+// A saved entry, with its corrections, as JSON.
+fn saved_entry(event: Str, corrections: Str = "") -> Text {
+  "\{\"evening\":\"2027-09-20\",\"event\":{event},\"corrections\":[{corrections}]}"
+}
+
+// Saves five entries that spell one house in two ways, and then one more.
+fn save_collection_ending_in(last_entry: Text) {
+  events = [
+    `{"collector":"Rahul Da"}`,
+    `{"lane":"S.N. Roy Road"}`,
+    `{"book":["A.B. 1","1-5"]}`,
+    `{"promise":{"lane":"S.N. Roy Road","house":"7 GF"}}`,
+    `{"declined":["S.N. Roy Road","7 G.F."]}`,
+  ]
+  entries = events.map(event => saved_entry(event)).join(",")
+  write_file("puja.json", "\{\"entries\":[{entries},{last_entry}]}")
+}
+
+test "a saved entry that clashes with another spelling is named, and its file left as it is"
+    with scenarios {
+  (event, reason) = each(
+    (`{"collector":"Rahulda"}`, "Rahulda is already listed"),
+    (`{"lane":"SN Roy Road"}`, "SN Roy Road is already listed"),
+    (`{"book":["AB1","6-9"]}`, "book AB1 is already listed"),
+    (`{"promise":{"lane":"S.N. Roy Road","house":"7 GF"}}`, "7 GF S.N. Roy Road has declined"),
+  )
+  with_tool(() => {
+    save_collection_ending_in(saved_entry(event))
+    before = read_file("puja.json")
+    stderr = "puja: the saved collection is damaged at entry 6: {reason}\n"
+    for command in ["visits", "enter collector Mita"] {
+      expect run_command(command) == CommandResult { exit_code: 2, stderr }
+      expect read_file("puja.json") == before
+    }
+  })
+}
+
+test "a saved collection opens if its second spellings fit, or were struck out" with scenarios {
+  with_tool(() => {
+    save_collection_ending_in(saved_entry(`{"lane":"SN Roy Road"}`, `{"evening":"2027-09-20"}`))
+    expect puja("visits") == "No return visits for Tuesday 21 September 2027."
+    expect puja("enter collector Mita") == "Entry 7: collector Mita"
+  })
+}
+
 test "whatever fails, an entry is saved whole or not at all" with scenarios {
   with_tool(() => {
     _ = puja("enter collector Mita")
@@ -281,6 +326,31 @@ test "initials match with or without their dots, in houses, lanes, collectors an
       """
     expect puja("visits")
       == "Return visits for Tuesday 21 September 2027\n\nS.N. Roy Road\n  6:00 pm  12/3"
+  })
+}
+
+test "lists are sorted word by word, as their names are printed" with scenarios {
+  with_tool(() => {
+    enter_all([
+      "lane 'Sarat Road'",
+      "lane 'S.N. Roy Road'",
+      "collector Rahula",
+      "collector 'Rahul Da'",
+      "promise 'Sarat Road' 1",
+      "promise 'SN Roy Road' 'BA 1'",
+      "promise 'SN Roy Road' 'B.C. 12'",
+    ])
+    expect puja("cash").lines()[1].starts_with("Rahul Da ")
+    expect puja("visits") == """
+      Return visits for Tuesday 21 September 2027
+
+      S.N. Roy Road
+        any time  B.C. 12
+                  BA 1
+
+      Sarat Road
+        any time  1
+      """
   })
 }
 
