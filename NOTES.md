@@ -2,21 +2,12 @@
 
 ## Open questions about the spec
 
-- **Can two books carry the same receipt number?** The spec says that a number is never counted
-  twice, so a book whose numbers overlap another's is refused. Books that all start at 1 would need
-  a receipt to be named by its book too.
-- **Can a collector hand in more than their stubs show?** The money is real and a stub may be late,
-  so it's recorded. The outstanding amount goes below zero, and that's an open question until it's
-  explained.
-- **Does a household that paid part of its promise get another visit?** No. The spec says that one
-  that has paid never appears on the list, so any stub ends its visits.
-- **Is every contribution cash?** The spec names no other kind. Enter a cheque or a UPI payment as a
-  stub, and as money handed in.
+None.
 
 ## Rules that must always hold
 
 1. Every receipt number is exactly one of used, spoiled, blank or missing, and is never counted
-   twice.
+   twice. No two books share a receipt number.
 2. A collector's receipted cash equals cash handed in plus cash outstanding, to the paisa.
 3. Passing a book on doesn't make me answer for the cash that someone else collected.
 4. A household that has paid or declined is never on the visit list, however its lane and house were
@@ -32,6 +23,11 @@
   second spelling of a listed name is refused as already listed. A break between two numbers counts,
   so 12/3, 1/23 and 123 are three houses. Each flat needs its own house name, such as 12/3.
 - Names sort word by word, as they're printed, so S.N. Roy Road comes before Sarat Road.
+- Every contribution counts as cash. Enter a cheque or a UPI payment as a stub, and as money handed
+  in.
+- Handing in more than the stubs show is recorded. The outstanding amount goes below zero, and is
+  asked about until it's explained.
+- Any stub ends a household's visits, even for less than it promised.
 - One amount is from ₹0.01 to a hundred crore, and is typed without commas.
 - A receipt is missing if nothing was entered for it, and a later one in its book was, or the book
   changed hands after it. A blank or lost receipt can still get a stub.
@@ -49,3 +45,5 @@
   entry and chooses "tomorrow", but a report always includes every entry.
 - A fix keeps the entry's number and date, and can bring back one that was struck out. A fix or a
   strike is refused if a later entry would no longer fit.
+- A saved collection with an entry that would be refused doesn't open. The message names that entry,
+  and the file is left as it is.
