@@ -2,7 +2,7 @@
 // and punctuates its names in its own way, which the model never sees.
 import ./book { Next }
 import ./events { Cash, Give, PromiseEntry, StubEntry, TakeBack }
-import ./model { House, Model, Person, Receipt, Step, book_of }
+import ./model { House, Model, Opening, Person, Receipt, Step, book_of }
 import ./money { Amount, Rupees }
 import ./names { Name }
 import ./questions
@@ -23,6 +23,14 @@ fn Typed.person(self, person: Person) -> Name { spell(person.parts, @gaps) }
 fn Typed.house(self, house: House) -> Name { spell(house_parts[house - 1], @gaps) }
 fn Typed.book(self, receipt: Receipt) -> Name { spell(book_of(receipt), @gaps) }
 
+fn next_of(receipt: Receipt, opening: Opening) -> Next {
+  match opening {
+    :here => :at(receipt)
+    :none_left => :none_left
+    :in_other_book => :at((receipt + 3) % 8 + 1)
+  }
+}
+
 // Stubs are in lower case. A promise says whom to ask for, so that its visit can be recognized.
 fn Typed.event(self) -> Event {
   lane = spell(lane_parts, @gaps)
@@ -34,12 +42,22 @@ fn Typed.event(self) -> Event {
       house: @house(house).lower_ascii(),
       by: by.map(person => @person(person)),
     })
-    :mark(number, :spoiled) => :spoiled(Span { first: number, last: number })
-    :mark(number, :blank) => :blank(Span { first: number, last: number })
-    :mark(number, :lost) => :lost(Span { first: number, last: number })
-    :pass(number, some(to), late) =>
-      :give(Give { book: @book(number), to: @person(to), next: Next.at(number), late })
-    :pass(number, none, _) => :take_back(TakeBack { book: @book(number), next: :at(number) })
+    :mark(first, length, outcome) => {
+      numbers = Span { first, last: first + length - 1 }
+      match outcome {
+        :spoiled => :spoiled(numbers)
+        :blank => :blank(numbers)
+        :lost => :lost(numbers)
+      }
+    }
+    :give(number, to, next, late) => :give(Give {
+      book: @book(number),
+      to: @person(to),
+      next: next.map(opening => next_of(number, opening)),
+      late,
+    })
+    :take_back(number, next) =>
+      :take_back(TakeBack { book: @book(number), next: next_of(number, next) })
     :cash(person, amount) => :cash(Cash { collector: @person(person), amount, again: true })
     :promise(house, days) => :promise(PromiseEntry {
       lane,
@@ -62,6 +80,7 @@ fn expect_same(tally: Tally, model: Model) {
   for receipt in 1..=8 {
     page = model.pages[receipt]
     expect tally.shelf.book_with(receipt).leaf(receipt).status().name == page.status_name()
+    expect tally.shelf.book_with(receipt).holder() == model.holders.get(book_of(receipt))?.spelling
     expect asked.any(text => asks_about(text, receipt, model.keepers[receipt]))
       == (page is :skipped)
   }
@@ -100,6 +119,7 @@ fn opening_journal() -> Journal {
   events: List<Event> = [
     :collector("Arjun"),
     :collector("Mita"),
+    :collector("Rupa"),
     :lane("Lake Road"),
     :book("AC", Span { first: 5, last: 8 }),
     :book("AB", Span { first: 1, last: 4 }),
