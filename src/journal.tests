@@ -2,7 +2,10 @@
 // and punctuates its names in its own way, which the model never sees.
 import ./book { Next }
 import ./events { Cash, Give, PromiseEntry, StubEntry, TakeBack }
-import ./model { House, Model, Opening, Person, Receipt, Step, book_of }
+import ./households { Address }
+import ./model {
+  Day, Home, Lane, Model, Opening, Person, Receipt, Step, Wish, book_of, date_of, homes,
+}
 import ./money { Amount, Rupees }
 import ./names { Name }
 import ./questions
@@ -11,16 +14,13 @@ import ./spellings { Gaps, spell }
 
 // The second house differs from the first only in its numbers, and the third only in a letter.
 const house_parts = ["B C 12 3", "B C 1 23", "B D 12 3"]
-const lane_parts = "L a k e R o a d"
 
-type Typed { step: Step, gaps: Gaps }
-
-const today = Date { year: 2027, month: 9, day: 20 }
-
-fn in_days(days: Int) -> Date { Date { ..today, day: 20 + days } }
+// The days come in any order, as they do when the treasurer catches up.
+type Typed { step: Step, day: Day = 0, gaps: Gaps }
 
 fn Typed.person(self, person: Person) -> Name { spell(person.parts, @gaps) }
-fn Typed.house(self, house: House) -> Name { spell(house_parts[house - 1], @gaps) }
+fn Typed.lane(self, lane: Lane) -> Name { spell(lane.parts, @gaps) }
+fn Typed.house(self, home: Home) -> Name { spell(house_parts[home.house - 1], @gaps) }
 fn Typed.book(self, receipt: Receipt) -> Name { spell(book_of(receipt), @gaps) }
 
 fn next_of(receipt: Receipt, opening: Opening) -> Next {
@@ -31,15 +31,14 @@ fn next_of(receipt: Receipt, opening: Opening) -> Next {
   }
 }
 
-// Stubs are in lower case. A promise says whom to ask for, so that its visit can be recognized.
-fn Typed.event(self) -> Event {
-  lane = spell(lane_parts, @gaps)
+// Stubs are in lower case.
+fn Typed.event(self, entry: Int) -> Event {
   match @step {
-    :stub(number, amount, house, by) => :stub(StubEntry {
+    :stub(number, sum, home, by) => :stub(StubEntry {
       number,
-      amount,
-      lane: lane.lower_ascii(),
-      house: @house(house).lower_ascii(),
+      amount: sum.amount(),
+      lane: @lane(home.lane).lower_ascii(),
+      house: @house(home).lower_ascii(),
       by: by.map(person => @person(person)),
     })
     :mark(first, length, outcome) => {
@@ -58,19 +57,22 @@ fn Typed.event(self) -> Event {
     })
     :take_back(number, next) =>
       :take_back(TakeBack { book: @book(number), next: next_of(number, next) })
-    :cash(person, amount) => :cash(Cash { collector: @person(person), amount, again: true })
-    :promise(house, days) => :promise(PromiseEntry {
-      lane,
-      house: @house(house),
-      on: in_days(days),
-      at: none,
-      name: "Family {house}",
-      amount: none,
-      by: none,
+    :cash(person, sum, again) =>
+      :cash(Cash { collector: @person(person), amount: sum.amount(), again })
+    :promise(home, wish) => :promise(PromiseEntry {
+      lane: @lane(home.lane),
+      house: @house(home),
+      on: wish.on.map(day => date_of(day)),
+      at: wish.at?.slot,
+      name: wish.name?.spelling,
+      amount: wish.sum?.amount(),
+      by: wish.by.map(person => @person(person)),
     })
-    :decline(house) => :declined(lane, @house(house))
+    :decline(home) => :declined(@lane(home.lane), @house(home))
+    :ask => :question("Who has the stamp?")
+    :answer(ago) => :answer(entry - ago, "Rupa")
     :list_again(:collector(person)) => :collector(@person(person))
-    :list_again(:lane) => :lane(lane)
+    :list_again(:lane(lane)) => :lane(@lane(lane))
     :list_again(:book(number)) => :book(@book(number), Span { first: 9, last: 12 })
   }
 }
@@ -82,7 +84,7 @@ fn expect_same(tally: Tally, model: Model) {
     expect tally.shelf.book_with(receipt).leaf(receipt).status().name == page.status_name()
     expect tally.shelf.book_with(receipt).holder() == model.holders.get(book_of(receipt))?.spelling
     expect asked.any(text => asks_about(text, receipt, model.keepers[receipt]))
-      == (page is :skipped)
+      == (page is :skipped(_))
   }
 
   for at, person in Person.all {
@@ -93,17 +95,32 @@ fn expect_same(tally: Tally, model: Model) {
     })
 
     handed_in =
-      model.handed_in.sum(((giver, amount)) => if giver == person { amount.units } else { 0 })
+      model.handed_in.sum(((giver, amount, _)) => if giver == person { amount.units } else { 0 })
     expect tally.balances()[at].outstanding == Rupees.units(receipted - handed_in)
     expect asked.any(text => text.starts_with("Why has {person.spelling}"))
       == (handed_in > receipted)
   }
 
-  for house in 1..=3 {
-    is_due = model.promised.get(house) is some(days) and days <= 1
-    is_settled = model.paid.has(house) or model.declined.has(house)
-    expect tally.visits(in_days(1)).count(visit => visit.name == "Family {house}")
-      == if is_due and not is_settled { 1 } else { 0 }
+  for day in 0..=4 {
+    visited = tally.visits(date_of(day)).map(visit => home_of(visit.address))
+    for home in homes {
+      is_due = model.waiting(home) is some(promised) and promised.due <= day
+      expect visited.count(each => each == home) == if is_due { 1 } else { 0 }
+    }
+  }
+}
+
+// Tells the houses apart without the code that matches names.
+fn home_of(address: Address) -> Home {
+  Home {
+    lane: if address.lane == "Kalighat" { :kalighat } else { :lake_road },
+    house: if address.house.contains("D") {
+      3
+    } else if address.house.contains("23") {
+      2
+    } else {
+      1
+    },
   }
 }
 
@@ -121,24 +138,27 @@ fn opening_journal() -> Journal {
     :collector("Mita"),
     :collector("Rupa"),
     :lane("Lake Road"),
+    :lane("Kalighat"),
     :book("AC", Span { first: 5, last: 8 }),
     :book("AB", Span { first: 1, last: 4 }),
     :give(Give { book: "AB", to: "Arjun", next: none }),
     :give(Give { book: "AC", to: "Mita", next: none }),
   ]
-  Journal { entries: events.map(event => Entry { evening: today, event }) }
+  Journal { entries: events.map(event => Entry { evening: date_of(0), event }) }
 }
 
-fn is_accepted(edit journal: Journal, event: Event) -> Bool {
+fn is_accepted(edit journal: Journal, typed: Typed) -> Bool {
   var tally = journal.replay()
-  _ = journal.enter(edit tally, event, today) catch _ { return false }
+  event = typed.event(journal.entries.size + 1)
+  _ = journal.enter(edit tally, event, date_of(typed.day)) catch _ { return false }
   true
 }
 
 test "the tally agrees with a plain model" (steps: List<Typed>) {
   var journal = opening_journal(), model = Model {}
   for typed in steps {
-    expect is_accepted(edit journal, typed.event()) == model.follow(typed.step)
+    fits = model.follow(journal.entries.size + 1, typed.step, typed.day)
+    expect is_accepted(edit journal, typed) == fits
     expect_same(journal.replay(), model)
   }
 
@@ -146,21 +166,22 @@ test "the tally agrees with a plain model" (steps: List<Typed>) {
 }
 
 test "a household that has paid or declined is off the list, and its neighbors stay on" (
-  settled: House,
+  settled: Home,
   has_paid: Bool,
   promised_as: Gaps,
   settled_as: Gaps,
 ) {
   var journal = opening_journal()
-  for house in 1..=3 {
-    expect is_accepted(edit journal, Typed { step: :promise(house, 1), gaps: promised_as }.event())
+  wish = Wish { on: none, at: none, name: none, sum: none, by: none }
+  for home in homes {
+    expect is_accepted(edit journal, Typed { step: :promise(home, wish), gaps: promised_as })
   }
 
-  step: Step = if has_paid { :stub(1, 51, settled, none) } else { :decline(settled) }
-  expect is_accepted(edit journal, Typed { step, gaps: settled_as }.event())
-  visits = journal.replay().visits(in_days(1))
-  for house in 1..=3 {
-    expect visits.any(visit => visit.name == "Family {house}") == (house != settled)
+  step: Step = if has_paid { :stub(1, :usual, settled, none) } else { :decline(settled) }
+  expect is_accepted(edit journal, Typed { step, gaps: settled_as })
+  visits = journal.replay().visits(date_of(1))
+  for home in homes {
+    expect visits.any(visit => home_of(visit.address) == home) == (home != settled)
   }
 }
 
@@ -173,17 +194,20 @@ test "a correction acts as if the entry had always said that" (
   first_number = journal.entries.size + 1
   var accepted = List<Typed>()
   for typed in steps {
-    if is_accepted(edit journal, typed.event()) { accepted.push(typed) }
+    if is_accepted(edit journal, typed) { accepted.push(typed) }
   }
 
   if accepted.is_empty() { return }
-  at = Int(place) % accepted.size
-  var model = Model {}, fits = fixed.map(typed => typed.event()) != accepted[at].event()
-  if fixed is some(typed) { accepted[at] = typed } else { _ = accepted.remove(at) }
-  for typed in accepted { fits = fits and model.follow(typed.step) }
+  number = first_number + Int(place) % accepted.size
+  event = fixed.map(typed => typed.event(number))
+  var model = Model {}, fits = event != accepted[number - first_number].event(number)
+  for at, typed in accepted {
+    // The entry keeps its own number and day.
+    step = if first_number + at == number { fixed?.step else continue } else { typed.step }
+    fits = fits and model.follow(first_number + at, step, typed.day)
+  }
 
-  correction = Correction { evening: today, event: fixed.map(typed => typed.event()) }
-  tally = journal.correct(first_number + at, correction) catch _ {
+  tally = journal.correct(number, Correction { evening: date_of(5), event }) catch _ {
     expect not fits
     return
   }

@@ -1,7 +1,9 @@
 // A plain model of the rules, in a world that's small enough for entries to collide: three
-// collectors, three houses and two books of four receipts.
+// collectors, two lanes of three houses, two books of four receipts and a few evenings.
+import time { Date }
 import ./money { Amount }
 import ./names { Name }
+import ./slots { Slot }
 
 pub table Person | spelling: Name | parts: Str {
   arjun          | "Arjun"        | "A r j u n"
@@ -9,62 +11,108 @@ pub table Person | spelling: Name | parts: Str {
   rupa           | "Rupa"         | "R u p a"
 }
 
+pub table Lane | spelling: Name | parts: Str {
+  kalighat     | "Kalighat"     | "K a l i g h a t"
+  lake_road    | "Lake Road"    | "L a k e R o a d"
+}
+
+// These are in the order of the day.
+pub table Time | slot: Slot {
+  nine_am      | :clock(9, 0)
+  evening      | :part(:evening)
+  five_pm      | :clock(17, 0)
+}
+
 pub type House = Int where 1 <= it <= 3
+pub data Home { lane: Lane, house: House }
 pub type Receipt = Int where 1 <= it <= 8
 pub type Length = Int where 1 <= it <= 3
-pub type Days = Int where 0 <= it <= 3
+pub type Day = Int where 0 <= it <= 3
 pub type Outcome = spoiled | blank | lost
 
 // What's given for `--next`: the step's receipt, `none`, or the same page of the other book.
 pub type Opening = here | none_left | in_other_book
 
+// The usual sum is there so that hand-ins repeat, and cancel stubs exactly.
+pub type Sum = usual | other(Amount)
+
+pub fn Sum.amount(self) -> Amount {
+  if self is :other(amount) { amount } else { 501 }
+}
+
+// What a household says when it promises.
+pub data Wish { on: Day?, at: Time?, name: Person?, sum: Sum?, by: Person? }
+
+// An answer counts back to its question's entry.
+pub type EntriesAgo = Int where 0 <= it <= 3
+
 pub type Step =
-  | stub(Receipt, Amount, House, by: Person?)
+  | stub(Receipt, Sum, Home, by: Person?)
   | mark(Receipt, Length, Outcome)  // A range may run into the next book, or past the last.
   | give(Receipt, to: Person, next: Opening?, is_late: Bool)
   | take_back(Receipt, next: Opening)
-  | cash(Person, Amount)
-  | promise(House, Days)
-  | decline(House)
+  | cash(Person, Sum, is_again: Bool)
+  | promise(Home, Wish)
+  | decline(Home)
+  | ask
+  | answer(EntriesAgo)
   | list_again(Listed)
 
-pub type Listed = collector(Person) | lane | book(Receipt)
+pub type Listed = collector(Person) | lane(Lane) | book(Receipt)
+
+pub const homes: List<Home> = Lane.all.flat_map(lane => [
+  Home { lane, house: 1 },
+  Home { lane, house: 2 },
+  Home { lane, house: 3 },
+])
+
+pub fn date_of(day: Int) -> Date { Date { year: 2027, month: 9, day: 20 + day } }
 
 pub fn book_of(receipt: Int) -> Name {
   if receipt <= 4 { "A B" } else { "A C" }
 }
 
-pub type Page = untouched | seen_blank | skipped | lost | spoiled | used(Person, Amount)
+pub type Page = untouched | seen_blank | skipped(Day) | lost | spoiled | used(Person, Amount)
 
-// The lists are indexed by receipt number, so their first items aren't used.
+pub data Promised { entry: Int, home: Home, wish: Wish, due: Int }
+
+// The first two lists are indexed by receipt number, so their first items aren't used.
 pub data Model {
   pages: List<Page> = List.filled(9, Page.untouched),
   keepers: List<Person?> = [none, :arjun, :arjun, :arjun, :arjun, :mita, :mita, :mita, :mita],
   holders: Map<Name, Person> = Map.of_pairs([("A B", :arjun), ("A C", :mita)]),
   last_passed_at: Map<Name, Int> = Map(),
-  handed_in: List<(Person, Amount)> = [],
-  paid: Set<Int> = Set(),
-  declined: Set<Int> = Set(),
-  promised: Map<Int, Int> = Map(),
+  handed_in: List<(Person, Amount, Day)> = [],
+  paid: List<Home> = [],
+  declined: List<Home> = [],
+  promises: List<Promised> = [],  // None is ever removed.
+  unanswered: List<(Int, Day)> = [],
 }
 
-fn Model.pass_over(edit self, receipt: Int, is_reopened: Bool) {
+fn Model.pass_over(edit self, receipt: Int, is_reopened: Bool, day: Day) {
   var is_in_blank_stretch = is_reopened and @pages[receipt] is :seen_blank
   for earlier in reverse 1..receipt {
     if book_of(earlier) != book_of(receipt) { break }
     is_in_blank_stretch = is_in_blank_stretch and @pages[earlier] is :seen_blank
-    if is_in_blank_stretch or @pages[earlier] is :untouched { @pages[earlier] = :skipped }
+    if is_in_blank_stretch or @pages[earlier] is :untouched { @pages[earlier] = :skipped(day) }
   }
 }
 
-fn Model.write(edit self, receipt: Int, page: Page) -> Bool {
+fn Model.write(edit self, receipt: Int, page: Page, day: Day) -> Bool {
   if receipt > 8 or @pages[receipt] is :spoiled | :used(_, _) { return false }
-  @pass_over(receipt, page is not :seen_blank)
+  @pass_over(receipt, page is not :seen_blank, day)
   @pages[receipt] = page
   true
 }
 
-fn Model.pass(edit self, receipt: Int, to: Person?, next: Opening?, is_late: Bool) -> Bool {
+fn Model.pass(
+  edit self,
+  receipt: Int,
+  to: Person?,
+  next: Opening?,
+  is_late: Bool,
+  day: Day,
+) -> Bool {
   book = book_of(receipt)
   (first, last) = if receipt <= 4 { (1, 4) } else { (5, 8) }
   from = @holders.get(book)
@@ -79,11 +127,11 @@ fn Model.pass(edit self, receipt: Int, to: Person?, next: Opening?, is_late: Boo
   if from == to or start < earliest { return false }
   if start <= last {
     if not is_late and @pages[start] is not :untouched | :seen_blank { return false }
-    if not is_late and @pages[start..last + 1].has(:skipped) { return false }
-    @pass_over(start, true)
+    if not is_late and @pages[start..last + 1].any(page => page is :skipped(_)) { return false }
+    @pass_over(start, true, day)
   } else {
     for edit page in @pages[first..last + 1] {
-      if page is :untouched { page = :skipped }
+      if page is :untouched { page = :skipped(day) }
     }
   }
 
@@ -109,33 +157,42 @@ table Outcome.page(self) -> Page {
 }
 
 // Returns whether the step should be accepted. One that's refused changes nothing.
-pub fn Model.follow(edit self, step: Step) -> Bool {
+pub fn Model.follow(edit self, entry: Int, step: Step, day: Day) -> Bool {
   var after = copy self
-  if not after.attempt(step) { return false }
+  if not after.attempt(entry, step, day) { return false }
   self = after
   true
 }
 
-fn Model.attempt(edit self, step: Step) -> Bool {
+fn Model.attempt(edit self, entry: Int, step: Step, day: Day) -> Bool {
   match step {
-    :stub(receipt, amount, house, by) => {
+    :stub(receipt, sum, home, by) => {
       writer = by else @keepers[receipt] else return false
-      if not @write(receipt, :used(writer, amount)) { return false }
-      @paid.add(house)
+      if not @write(receipt, :used(writer, sum.amount()), day) { return false }
+      @paid.push(home)
     }
     :mark(first, length, outcome) => for receipt in first..first + length {
-      if not @write(receipt, outcome.page()) { return false }
+      if not @write(receipt, outcome.page(), day) { return false }
     }
-    :give(receipt, to, next, is_late) => return @pass(receipt, to, next, is_late)
-    :take_back(receipt, next) => return @pass(receipt, none, next, false)
-    :cash(person, amount) => @handed_in.push((person, amount))
-    :promise(house, days) => {
-      if @paid.has(house) or @declined.has(house) { return false }
-      @promised[house] = days
+    :give(receipt, to, next, is_late) => return @pass(receipt, to, next, is_late, day)
+    :take_back(receipt, next) => return @pass(receipt, none, next, false, day)
+    :cash(person, sum, is_again) => {
+      if @handed_in.has((person, sum.amount(), day)) and not is_again { return false }
+      @handed_in.push((person, sum.amount(), day))
     }
-    :decline(house) => {
-      if @paid.has(house) { return false }
-      @declined.add(house)
+    :promise(home, wish) => {
+      due: Int = wish.on else (day + 1)
+      if due < day or @paid.has(home) or @declined.has(home) { return false }
+      @promises.push(Promised { entry, home, wish, due })
+    }
+    :decline(home) => {
+      if @paid.has(home) { return false }
+      @declined.push(home)
+    }
+    :ask => @unanswered.push((entry, day))
+    :answer(ago) => {
+      at = @unanswered.find_where(((asked, _)) => asked == entry - ago) else return false
+      _ = @unanswered.remove(at)
     }
     :list_again(_) => return false
   }
@@ -143,9 +200,20 @@ fn Model.attempt(edit self, step: Step) -> Bool {
   true
 }
 
+// A home's last promise, unless it has paid or declined, with the last of each detail that it gave.
+pub fn Model.waiting(self, home: Home) -> Promised? {
+  if @paid.has(home) or @declined.has(home) { return none }
+  made = @promises.filter(each => each.home == home)
+  var latest = try made.last()
+  latest.wish.name = made.filter_map(each => each.wish.name).last()
+  latest.wish.sum = made.filter_map(each => each.wish.sum).last()
+  latest.wish.by = made.filter_map(each => each.wish.by).last()
+  latest
+}
+
 pub table Page.status_name(self) -> Str {
   :untouched or :seen_blank => "blank"
-  :skipped or :lost         => "missing"
+  :skipped(_) or :lost      => "missing"
   :spoiled                  => "spoiled"
   :used(_, _)               => "used"
 }
