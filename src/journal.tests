@@ -6,9 +6,9 @@ import ./households { Address }
 import ./model {
   Day, Home, Lane, Model, Opening, Person, Receipt, Step, Wish, book_of, date_of, homes,
 }
-import ./money { Amount, Rupees }
+import ./model_printout
 import ./names { Name }
-import ./questions
+import ./reports
 import ./shelf { Span }
 import ./spellings { Gaps, spell }
 
@@ -77,28 +77,14 @@ fn Typed.event(self, entry: Int) -> Event {
   }
 }
 
-fn expect_same(tally: Tally, model: Model) {
-  asked = questions.open(tally).map(question => question.text)
+fn expect_same(journal: Journal, tally: Tally, model: Model, today: Day) {
+  expect model_printout.without_padding(reports.evening(tally, date_of(today)))
+    == model_printout.report(model, today, number => house_promised_in(journal, number))
+
   for receipt in 1..=8 {
     page = model.pages[receipt]
     expect tally.shelf.book_with(receipt).leaf(receipt).status().name == page.status_name()
     expect tally.shelf.book_with(receipt).holder() == model.holders.get(book_of(receipt))?.spelling
-    expect asked.any(text => asks_about(text, receipt, model.keepers[receipt]))
-      == (page is :skipped(_))
-  }
-
-  for at, person in Person.all {
-    receipted = model.pages.sum(page => if page is :used(writer, amount) and writer == person {
-      amount.units
-    } else {
-      0
-    })
-
-    handed_in =
-      model.handed_in.sum(((giver, amount, _)) => if giver == person { amount.units } else { 0 })
-    expect tally.balances()[at].outstanding == Rupees.units(receipted - handed_in)
-    expect asked.any(text => text.starts_with("Why has {person.spelling}"))
-      == (handed_in > receipted)
   }
 
   for day in 0..=4 {
@@ -124,12 +110,9 @@ fn home_of(address: Address) -> Home {
   }
 }
 
-// Reads a question such as "Where are receipts 1-3? Book AB was with Arjun."
-fn asks_about(text: Str, receipt: Int, keeper: Person?) -> Bool {
-  ["Where", _, _, numbers, ..] = text.words().list() else return false
-  span = Span.read(numbers.trim_suffix("?")) else panic("a question gives its numbers")
-  span.first <= receipt <= span.last
-    and text.ends_with("with {keeper?.spelling else "the treasurer"}.")
+fn house_promised_in(journal: Journal, number: Int) -> Name {
+  some(:promise(entry)) = journal.entries[number - 1].current() else panic("that's a promise")
+  entry.house
 }
 
 fn opening_journal() -> Journal {
@@ -159,7 +142,7 @@ test "the tally agrees with a plain model" (steps: List<Typed>) {
   for typed in steps {
     fits = model.follow(journal.entries.size + 1, typed.step, typed.day)
     expect is_accepted(edit journal, typed) == fits
-    expect_same(journal.replay(), model)
+    expect_same(journal, journal.replay(), model, typed.day)
   }
 
   expect json.decode_saved<Journal>(json.encode(journal)) == journal
@@ -213,6 +196,6 @@ test "a correction acts as if the entry had always said that" (
   }
 
   expect fits
-  expect_same(tally, model)
-  expect_same(json.decode_saved<Journal>(json.encode(journal)).replay(), model)
+  expect_same(journal, tally, model, 0)
+  expect_same(journal, json.decode_saved<Journal>(json.encode(journal)).replay(), model, 0)
 }

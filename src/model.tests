@@ -200,6 +200,18 @@ fn Model.attempt(edit self, entry: Int, step: Step, day: Day) -> Bool {
   true
 }
 
+pub fn Model.receipted_paise(self, person: Person) -> Int {
+  @pages.sum(page => if page is :used(writer, amount) and writer == person {
+    amount.units
+  } else {
+    0
+  })
+}
+
+pub fn Model.handed_in_paise(self, person: Person) -> Int {
+  @handed_in.sum(((giver, amount, _)) => if giver == person { amount.units } else { 0 })
+}
+
 // A home's last promise, unless it has paid or declined, with the last of each detail that it gave.
 pub fn Model.waiting(self, home: Home) -> Promised? {
   if @paid.has(home) or @declined.has(home) { return none }
