@@ -183,6 +183,40 @@ test "an entry that doesn't fit is refused, with the reason" with scenarios {
   })
 }
 
+test "a finished book comes back, and what's left in it is asked about" with scenarios {
+  with_collection(() => {
+    enter_all(["spoiled 101-148"])
+    expect puja("enter return 1 --next none", "2027-09-21") == """
+      Entry 10: book 1 returned, next receipt none
+      Open question: Where are receipts 149-150? Book 1 was with Arjun.
+      """
+    expect puja("book 1") == """
+      Book 1 is with the treasurer.
+      On 2027-09-20 it went to Arjun, at receipt 101.
+      On 2027-09-21 it went to the treasurer, with none left.
+
+      101-148  spoiled
+      149-150  missing since 2027-09-21
+      """
+  })
+}
+
+test "a handover that doesn't fit is refused, with the reason" with scenarios {
+  with_collection(() => {
+    enter_all(["stub 104 51 Kalighat 1", "blank 101", "give 2 Arjun --next 155"])
+    expect refusal("enter give 1 Arjun --next 105") == "book 1 is already with Arjun"
+    expect refusal("enter give 1 Mita")
+      == "book 1 is with Arjun, so give its next blank receipt with --next"
+    expect refusal("enter give 1 Mita --next 151") == "receipt 151 isn't in book 1"
+    expect refusal("enter give 1 Mita --next 101")
+      == "receipt 102 is still missing, so --next has to come after it"
+    expect refusal("enter return 1 --next 103")
+      == "--next is the next blank receipt, but 103 is missing since 2027-09-20"
+    expect refusal("enter give 2 Mita --next 154 --late")
+      == "book 2 was already past receipt 154 when it last changed hands"
+  })
+}
+
 test "numbers and names are checked on the command line" with scenarios {
   bad = each(
     "stub 101 0 Kalighat 7",
@@ -506,6 +540,13 @@ test "one bad line refuses the whole sheet" with scenarios {
   with_collection(() => {
     expect refusal("sheet -", input: "stub 101 501 Kalighat 1\n{bad}\n")
       .starts_with("nothing was entered, because of line 2: ")
+  })
+}
+
+test "a sheet that isn't UTF-8 is refused, so that no name is garbled" with scenarios {
+  with_collection(() => {
+    write_file("monday.txt", concat(["collector Ren", [0xe9], "\n"]))
+    expect refusal("sheet monday.txt") == "the sheet has to be saved as UTF-8 text"
   })
 }
 
