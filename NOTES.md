@@ -35,6 +35,8 @@ None.
   pages and passes over it.
 - A handover can't be at an earlier receipt than the last one was. Without `--late`, its `--next`
   has to be blank, with no receipt after it that's still being asked about.
+- `--late` doesn't move a stub that was entered with `--by`, nor one that was already there when the
+  book last changed hands without `--late`.
 - A promise stays on the list after its day, until the household pays, declines or promises again.
   A new promise keeps the last one's name, amount and collector unless it gives its own.
 - A promise is refused from a household that has paid or declined, and so is `declined` for one that

@@ -9,7 +9,9 @@ import ./shelf { Span }
 // The number that's printed on a receipt.
 pub type Number = Int where 1 <= it <= 999_999, "has to be from 1 to 999999"
 
-pub data Stub { amount: Amount, collector: Name, address: Address }
+// `is_presumed` says that the collector is only credited for being thought to have had the book.
+// That's in doubt until the book next changes hands on time, since a handover may be entered late.
+pub data Stub { amount: Amount, collector: Name, address: Address, is_presumed: Bool }
 
 // A receipt is `missing` while it's an open question, and `lost` once the search has been given up.
 pub type Leaf = used(Stub) | spoiled | blank | missing(since: Date) | lost
@@ -197,8 +199,7 @@ pub fn Book.hand_over(edit self, to: Name?, next: Next?, is_late: Bool, evening:
     every skipped in @first + old @leaves.size..=@last { @leaf(skipped) == :missing(evening) }
   }
 
-  previous = @holder()
-  if to == previous { fail Refusal.already_holds(@name, to) }
+  if to == @holder() { fail Refusal.already_holds(@name, to) }
 
   start = @start_of_next_turn(next)
   if not is_late and @has(start) {
@@ -209,9 +210,13 @@ pub fn Book.hand_over(edit self, to: Name?, next: Next?, is_late: Bool, evening:
   }
 
   skip_to(edit @leaves, start - @first, evening)
-  if is_late and previous is some(from) and to is some(collector) {
-    for edit leaf in @leaves[start - @first..] {
-      if edit leaf is :used(stub) and stub.collector == from { stub.collector = collector }
+  for edit leaf in @leaves[start - @first..] {
+    if edit leaf is :used(stub) and stub.is_presumed {
+      if is_late and to is some(collector) {
+        stub.collector = collector
+      } else {
+        stub.is_presumed = false
+      }
     }
   }
 

@@ -1,8 +1,8 @@
 const monday = Date { year: 2027, month: 9, day: 20 }
 const tuesday = Date { year: 2027, month: 9, day: 21 }
 
-fn stub(amount: Amount, collector: Name = "Arjun") -> Leaf {
-  :used(Stub { amount, collector, address: Address.new("Lake Road", "12") })
+fn stub(amount: Amount, collector: Name = "Arjun", is_presumed: Bool = true) -> Leaf {
+  :used(Stub { amount, collector, address: Address.new("Lake Road", "12"), is_presumed })
 }
 
 // One letter for the status of each receipt.
@@ -83,11 +83,11 @@ test "a returned book goes out again from where it stopped" {
 
 test "stubs move to the new holder only if the handover is said to be late" {
   var book = with_arjun()
-  book.mark(3, stub(11, "Rupa"), monday)
+  book.mark(3, stub(11, "Rupa", is_presumed: false), monday)
   expect book.hand_over("Mita", :at(2), false, tuesday) fails :next_not_blank(2, _, _)
 
   book.hand_over("Mita", :at(2), true, tuesday)
-  expect book.leaves == [stub(51), stub(101, "Mita"), stub(11, "Rupa")]
+  expect book.leaves == [stub(51), stub(101, "Mita"), stub(11, "Rupa", is_presumed: false)]
 }
 
 test "a handover has to fit the book's history" {
@@ -108,5 +108,5 @@ test "a handover at an earlier blank page can't pass on a missing receipt" {
 
   book.mark(4, :blank, monday)
   book.hand_over("Mita", :at(3), false, tuesday)
-  expect book.picture() == "uubbub" and book.leaf(5) == stub(11)
+  expect book.picture() == "uubbub" and book.leaf(5) == stub(11, is_presumed: false)
 }

@@ -4,7 +4,7 @@ import ./book { Next }
 import ./events { Cash, Give, PromiseEntry, StubEntry, TakeBack }
 import ./households { Address }
 import ./model {
-  Day, Home, Lane, Model, Opening, Person, Receipt, Step, Wish, book_of, date_of, homes,
+  Day, Home, Lane, Model, Opening, Person, Receipt, Step, Sum, Wish, book_of, date_of, homes,
 }
 import ./model_printout
 import ./names { Name }
@@ -166,6 +166,31 @@ test "a household that has paid or declined is off the list, and its neighbors s
   for home in homes {
     expect visits.any(visit => home_of(visit.address) == home) == (home != settled)
   }
+}
+
+// This doesn't ask the model, which could share a mistake about what `--late` moves.
+test "entering a handover late leaves everyone with the cash that they'd have had anyway" (
+  earlier: List<Typed>,
+  start: Receipt,
+  to: Person,
+  stubs: List<(Receipt, Sum, Person?)>,
+  gaps: Gaps,
+) {
+  var on_time = opening_journal()
+  for typed in earlier { _ = is_accepted(edit on_time, typed) }
+
+  // While the treasurer has a book, its stubs are refused until the handover has been entered.
+  if on_time.replay().shelf.book_with(start).holder() is none { return }
+
+  var late = copy on_time
+  if not is_accepted(edit on_time, Typed { step: :give(start, to, :here, false), gaps }) { return }
+  for (number, sum, by) in stubs {
+    stub = Typed { step: :stub(number, sum, homes[0], by), gaps }
+    expect is_accepted(edit late, stub) == is_accepted(edit on_time, stub)
+  }
+
+  expect is_accepted(edit late, Typed { step: :give(start, to, :here, true), gaps })
+  expect late.replay().balances() == on_time.replay().balances()
 }
 
 test "a correction acts as if the entry had always said that" (

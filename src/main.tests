@@ -252,6 +252,32 @@ test "cash stays with whoever collected it when a book is passed on" with scenar
   })
 }
 
+test "a late handover doesn't move a stub that says who took the money" with scenarios {
+  with_collection(() => {
+    enter_all(["stub 101 11 Kalighat 1", "stub 102 501 Kalighat 2 --by Arjun"])
+    expect puja("enter give 1 Mita --next 101 --late")
+      .ends_with("Arjun has ₹501 outstanding.\nMita has ₹11 outstanding.")
+  })
+}
+
+test "a late handover doesn't move a stub from an earlier turn with the book" with scenarios {
+  with_collection(() => {
+    enter_all(["stub 102 501 Kalighat 2", "blank 101", "return 1 --next 101"])
+    enter_all(["give 1 Arjun", "stub 101 11 Kalighat 1"], "2027-09-21")
+    expect puja("enter give 1 Mita --next 101 --late", "2027-09-21")
+      .ends_with("Arjun has ₹501 outstanding.\nMita has ₹11 outstanding.")
+  })
+}
+
+test "stubs follow a book through two late handovers" with scenarios {
+  with_collection(() => {
+    enter_all(["collector Rupa", "stub 101 11 Kalighat 1", "stub 102 501 Kalighat 2"])
+    enter_all(["give 1 Mita --next 101 --late"])
+    expect puja("enter give 1 Rupa --next 102 --late")
+      .ends_with("Mita has ₹11 outstanding.\nRupa has ₹501 outstanding.")
+  })
+}
+
 test "the same sum twice in an evening has to be confirmed" with scenarios {
   with_collection(() => {
     enter_all(["cash Arjun 500", "cash Mita 500"])

@@ -82,6 +82,8 @@ pub data Model {
   keepers: List<Person?> = [none, :arjun, :arjun, :arjun, :arjun, :mita, :mita, :mita, :mita],
   holders: Map<Name, Person> = Map.of_pairs([("A B", :arjun), ("A C", :mita)]),
   last_passed_at: Map<Name, Int> = Map(),
+  // Stubs that name no collector, and were entered since their book was last passed on time.
+  movable: List<Int> = [],
   handed_in: List<(Person, Amount, Day)> = [],
   paid: List<Home> = [],
   declined: List<Home> = [],
@@ -135,14 +137,12 @@ fn Model.pass(
     }
   }
 
+  if not is_late { @movable.retain(each => book_of(each) != book) }
   @last_passed_at[book] = start
   if to is some(person) { @holders[book] = person } else { _ = @holders.swap_remove(book) }
   for later in start..=last {
     @keepers[later] = to
-    if is_late
-        and to is some(person)
-        and @pages[later] is :used(writer, amount)
-        and from == writer {
+    if @movable.has(later) and to is some(person) and @pages[later] is :used(_, amount) {
       @pages[later] = :used(person, amount)
     }
   }
@@ -169,6 +169,7 @@ fn Model.attempt(edit self, entry: Int, step: Step, day: Day) -> Bool {
     :stub(receipt, sum, home, by) => {
       writer = by else @keepers[receipt] else return false
       if not @write(receipt, :used(writer, sum.amount()), day) { return false }
+      if by is none { @movable.push(receipt) }
       @paid.push(home)
     }
     :mark(first, length, outcome) => for receipt in first..first + length {

@@ -91,8 +91,9 @@ fn Tally.add_stub(edit self, entry: StubEntry, evening: Date) {
     @shelf.book_with(entry.number).holder_at(entry.number) else fail Refusal.no_holder(entry.number)
   }
 
+  stub = Stub { amount: entry.amount, collector, address, is_presumed: entry.by is none }
   @households.pay(address)
-  @shelf.mark(entry.number, :used(Stub { amount: entry.amount, collector, address }), evening)
+  @shelf.mark(entry.number, :used(stub), evening)
 }
 
 fn Tally.mark_all(edit self, numbers: Span, leaf: Leaf, evening: Date) {
