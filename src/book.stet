@@ -86,6 +86,12 @@ pub spec fn Book.has_stub_from(self, address: Address) -> Bool {
   any leaf in @leaves { leaf is :used(stub) and stub.address == address }
 }
 
+// Whether a collector has held this book, or is credited with one of its stubs.
+pub spec fn Book.involves(self, collector: Name) -> Bool {
+  (any turn in @turns { turn.holder == collector })
+    or (any leaf in @leaves { leaf is :used(stub) and stub.collector == collector })
+}
+
 // Records what became of a receipt, and finds any that were skipped on the way to it.
 pub fn Book.mark(edit self, number: Number, leaf: Leaf, evening: Date) {
   require @has(number)
@@ -104,6 +110,12 @@ pub fn Book.mark(edit self, number: Number, leaf: Leaf, evening: Date) {
   claim every address: Address {
     if @has_stub_from(address) {
       (old self).has_stub_from(address) or (leaf is :used(stub) and stub.address == address)
+    }
+  }
+
+  claim every collector: Name {
+    if @involves(collector) {
+      (old self).involves(collector) or (leaf is :used(stub) and stub.collector == collector)
     }
   }
 
@@ -159,6 +171,10 @@ pub fn Book.hand_over(edit self, to: Name?, next: Next?, is_late: Bool, evening:
 
   claim every address: Address {
     if @has_stub_from(address) { (old self).has_stub_from(address) }
+  }
+
+  claim every collector: Name {
+    if @involves(collector) { (old self).involves(collector) or to == collector }
   }
 
   // Nobody takes over another's cash, or the receipts from before their own turn.

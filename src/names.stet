@@ -70,11 +70,30 @@ fn without_leading_zeros(word: Str) -> Text { word[min(word.skip(0, "0"), word.s
 // The names of one kind that the treasurer has listed. Entries have to use one of them, so that a
 // slip of the finger can't split one collector's cash, or one lane's households, in two.
 pub type Roster { spellings: Map<NameKey, Name> = Map() }
+  claim every key, name in @spellings { key_of(name) == key }
+
+  // Once a spelling leads to a listed name, it always does.
+  claim every method { @keeps(old self) }
 
 pub fn Roster.new() -> Roster { Roster {} }
 
+// Whether a name is listed in just this spelling.
+pub spec fn Roster.lists(self, name: Name) -> Bool {
+  any _, listed in @spellings { listed == name }
+}
+
+pub spec fn Roster.keeps(self, before: Roster) -> Bool {
+  every key, name in before.spellings { @spellings.get(key) == name }
+}
+
 // Returns false if the name is already there.
 pub fn Roster.add(edit self, name: Name) -> Bool {
+  claim result == ((old self).find(name) is none)
+  claim if result { @find(name) == name }
+  claim every other: Name {
+    @lists(other) == ((old self).lists(other) or (result and other == name))
+  }
+
   key = key_of(name)
   if @spellings.has(key) { return false }
   @spellings[key] = name
@@ -82,6 +101,15 @@ pub fn Roster.add(edit self, name: Name) -> Bool {
 }
 
 // Returns the name as it was first spelled.
-pub fn Roster.find(self, typed: Str) -> Name? { @spellings.get(key_of(typed)) }
+pub fn Roster.find(self, typed: Str) -> Name? {
+  claim if result is some(name) { @lists(name) and key_of(name) == key_of(typed) }
 
-pub fn Roster.sorted(self) -> List<Name> { @spellings.values().sorted_by(name => sort_key(name)) }
+  @spellings.get(key_of(typed))
+}
+
+pub fn Roster.sorted(self) -> List<Name> {
+  claim every name: Name { result.has(name) == @lists(name) }
+  claim result.all_distinct(name => name)
+
+  @spellings.values().sorted_by(name => sort_key(name))
+}

@@ -41,6 +41,10 @@ pub spec fn Shelf.has_stub_from(self, address: Address) -> Bool {
   any each in @books { each.has_stub_from(address) }
 }
 
+pub spec fn Shelf.involves(self, collector: Name) -> Bool {
+  any each in @books { each.involves(collector) }
+}
+
 pub fn Shelf.add(edit self, name: Name, span: Span) {
   claim every collector: Name {
     @receipted_paise(collector) == (old self).receipted_paise(collector)
@@ -93,6 +97,12 @@ pub fn Shelf.mark(edit self, number: Number, leaf: Leaf, evening: Date) {
     }
   }
 
+  claim every collector: Name {
+    if @involves(collector) {
+      (old self).involves(collector) or (leaf is :used(stub) and stub.collector == collector)
+    }
+  }
+
   at = @position(number)
   @books[at].mark(number, leaf, evening)
 }
@@ -113,6 +123,10 @@ pub fn Shelf.hand_over(
 
   claim every address: Address {
     if @has_stub_from(address) { (old self).has_stub_from(address) }
+  }
+
+  claim every collector: Name {
+    if @involves(collector) { (old self).involves(collector) or to == collector }
   }
 
   at = @position_of_book(name)

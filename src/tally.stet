@@ -23,6 +23,12 @@ pub type Tally {
     if @shelf.has_stub_from(address) { @households.is_settled(address.door) }
   }
 
+  // Books and cash only go to listed collectors, so no money can fall outside the report's rows.
+  claim every name: Name {
+    if @shelf.involves(name) { @collectors.lists(name) }
+  }
+  claim every hand_in in @cash_box.hand_ins { @collectors.lists(hand_in.collector) }
+
 pub fn Tally.new() -> Tally { Tally {} }
 
 // A refused event may be partly applied, so don't use the tally after a refusal.
@@ -55,6 +61,21 @@ pub fn Tally.apply(edit self, entry_number: Int, event: Event, evening: Date) {
 }
 
 pub fn Tally.balances(self) -> List<Balance> {
+  // Everyone who is listed, or has taken or handed in any cash, has a row, and nobody has two.
+  claim every name: Name {
+    if @collectors.lists(name)
+        or @shelf.receipted_paise(name) != 0
+        or @cash_box.handed_in_paise(name) != 0 {
+      any row in result { row.collector == name }
+    }
+  }
+
+  claim result.all_distinct(row => row.collector)
+  claim every row in result {
+    row.receipted.units == @shelf.receipted_paise(row.collector)
+      and row.handed_in.units == @cash_box.handed_in_paise(row.collector)
+  }
+
   cash.balances(@collectors.sorted(), @shelf, @cash_box)
 }
 
