@@ -8,6 +8,7 @@ import ./shelf { Shelf }
 pub data HandIn { collector: Name, amount: Amount, evening: Date }
 
 pub type CashBox { pub readonly hand_ins: List<HandIn> = [], seen: Set<HandIn> = Set() }
+  claim every hand_in: HandIn { @seen.has(hand_in) == @hand_ins.has(hand_in) }
 
 pub fn CashBox.new() -> CashBox { CashBox {} }
 
@@ -18,6 +19,7 @@ pub spec fn CashBox.handed_in_paise(self, collector: Name) -> Int {
 // Cash has no serial number, so the same sum twice in an evening is taken for a double entry unless
 // `is_again` says otherwise.
 pub fn CashBox.receive(edit self, hand_in: HandIn, is_again: Bool) {
+  claim succeeds == (is_again or not (old @hand_ins).has(hand_in))
   claim @hand_ins == if succeeds { old @hand_ins + [hand_in] } else { old @hand_ins }
 
   if not @seen.add(hand_in) and not is_again { fail Refusal.same_hand_in(hand_in) }

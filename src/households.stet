@@ -55,6 +55,7 @@ pub fn Households.pay(edit self, address: Address) {
 }
 
 pub fn Households.decline(edit self, address: Address) {
+  claim fails == ((old @standings).get(address.door) is some(:paid))
   claim @is_settled(address.door)
   claim @is_same_except(old self, address.door)
 
@@ -98,6 +99,7 @@ pub spec fn Households.is_same_except(self, before: Households, changed: Door) -
 
 // Every promise that's still waiting for a visit.
 pub fn Households.promises(self) -> List<Promise> {
+  claim result.all_distinct(promise => promise.address.door)
   claim every promise in result { @standings.get(promise.address.door) == :promised(promise) }
   claim every _, standing in @standings {
     if standing is :promised(promise) { result.has(promise) }
@@ -119,6 +121,9 @@ pub fn Households.visits(self, day: Date) -> List<Promise> {
   claim every _, standing in @standings {
     if standing is :promised(promise) and promise.due <= day { result.has(promise) }
   }
+
+  // No door is listed twice.
+  claim result.all_distinct(visit => visit.address.door)
 
   @promises().filter(promise => promise.due <= day)
 }

@@ -31,10 +31,98 @@ pub type Tally {
 
 pub fn Tally.new() -> Tally { Tally {} }
 
+// The door that an entry is about, if it's about a household in a listed lane.
+pub spec fn Tally.door_in(self, event: Event) -> Door? {
+  (lane, house) = match event {
+    :stub(entry) => (entry.lane, entry.house)
+    :promise(entry) => (entry.lane, entry.house)
+    :declined(lane, house) => (lane, house)
+    else => return none
+  }
+
+  Door { lane: try @lanes.find(lane), house: names.key_of(house) }
+}
+
+// Whether a stub counts for this collector: the one it names, or else who had the book there.
+spec fn Tally.is_credited(self, entry: StubEntry, collector: Name) -> Bool {
+  if entry.by is some(typed) { return @collectors.find(typed) == collector }
+  any each in @shelf.books {
+    each.has(entry.number) and each.holder_at(entry.number) == collector
+  }
+}
+
 // A refused event may be partly applied, so don't use the tally after a refusal.
 pub fn Tally.apply(edit self, entry_number: Int, event: Event, evening: Date) {
   claim every door: Door {
     if (old self).households.is_settled(door) { @households.is_settled(door) }
+  }
+
+  // Paying or declining settles the entry's door, a promise is kept for it, and no other changes.
+  claim if succeeds and event is :stub(_) | :declined(_, _) {
+    (old self).door_in(event) is some(door) and @households.is_settled(door)
+  }
+
+  claim if succeeds and event is :promise(entry) {
+    (old self).door_in(event) is some(door)
+      and @households.standings.get(door) is some(:promised(kept))
+      and kept.due == (entry.on else evening.plus_days(1))
+      and kept.slot == (entry.at else :any_time)
+  }
+
+  claim every door: Door {
+    (old self).door_in(event) == door
+      or @households.standings.get(door) == (old @households).standings.get(door)
+  }
+
+  // A stub's amount reaches its collector and nobody else. Only a late handover moves it again.
+  claim if succeeds and event is :stub(entry) {
+    every name: Name {
+      @shelf.receipted_paise(name) - (old @shelf).receipted_paise(name)
+        == if (old self).is_credited(entry, name) { entry.amount.units } else { 0 }
+    }
+  }
+
+  claim if event is not :stub(_) and not (event is :give(give) and give.late) {
+    every name: Name {
+      @shelf.receipted_paise(name) == (old @shelf).receipted_paise(name)
+    }
+  }
+
+  // Money that's handed in reaches the box once, and nothing else changes what's there.
+  claim if succeeds and event is :cash(entry) {
+    @collectors.find(entry.collector) is some(collector)
+      and @cash_box.hand_ins
+        == old @cash_box.hand_ins + [HandIn { collector, amount: entry.amount, evening }]
+  } else {
+    @cash_box.hand_ins == old @cash_box.hand_ins
+  }
+
+  // None of these is refused without a reason.
+  claim if event is :stub(entry) {
+    succeeds
+      == ((old self).door_in(event) is not none
+        and (any name: Name { (old self).is_credited(entry, name) })
+        and (any each in old @shelf.books {
+          each.has(entry.number) and each.leaf(entry.number) is not :used(_) | :spoiled
+        }))
+  }
+
+  claim if event is :cash(entry) and (old @collectors).find(entry.collector) is some(collector) {
+    succeeds
+      == (entry.again
+        or not (old @cash_box.hand_ins).has(HandIn { collector, amount: entry.amount, evening }))
+  }
+
+  claim if event is :declined(_, _) and (old self).door_in(event) is some(door) {
+    fails == ((old @households).standings.get(door) is some(:paid))
+  }
+
+  claim if event is :promise(entry) and (old self).door_in(event) is some(door) {
+    succeeds
+      == (not (old @households).is_settled(door)
+        and (entry.on else evening.plus_days(1)) is some(due)
+        and due >= evening
+        and (if entry.by is some(typed) { @collectors.find(typed) is not none }))
   }
 
   match event {
@@ -84,6 +172,15 @@ pub fn Tally.visits(self, day: Date) -> List<Promise> {
   claim every _, standing in @households.standings {
     if standing is :promised(promise) and promise.due <= day { result.has(promise) }
   }
+
+  // Nobody who has paid or declined is visited. Each visit is a promise that's waiting and due.
+  claim every visit in result {
+    not @households.is_settled(visit.address.door)
+      and @households.standings.get(visit.address.door) == :promised(visit)
+      and visit.due <= day
+  }
+
+  claim result.all_distinct(visit => visit.address.door)
 
   // Nobody is sent back to a door that any stub in any book came from.
   claim every visit in result {
