@@ -291,6 +291,17 @@ pub fn Book.runs(self) -> List<Run> {
     }
   }
 
+  // No receipt is in two runs, and no run says anything untrue of one.
+  claim every later in 0..result.size {
+    every earlier in 0..later { result[earlier].numbers.last < result[later].numbers.first }
+  }
+
+  claim every run in result {
+    every number in run.numbers.first..=run.numbers.last {
+      @has(number) and run.leaf == @leaf(number) and run.holder == @holder_at(number)
+    }
+  }
+
   var runs = List<Run>()
   for number in @first..=@last {
     leaf = @leaf(number)

@@ -46,7 +46,7 @@ pub fn changes(before: Overview, after: Overview) -> Text {
 
   asked_before = Set.of(before.open)
   for question in after.open {
-    if not asked_before.has(question) { text.add("Open question: {question.text}\n") }
+    if not asked_before.has(question) { text.add("Open question: {question.text()}\n") }
   }
 
   text
@@ -54,7 +54,7 @@ pub fn changes(before: Overview, after: Overview) -> Text {
 
 pub fn questions(open: [Question]) -> Text {
   if open.is_empty() { return "No open questions.\n" }
-  rows: List<List<Text>> = open.map(question => ["", "{question.since}", question.text])
+  rows: List<List<Text>> = open.map(question => ["", "{question.since}", question.text()])
   "Open questions\n{unicode.format_table(rows, [])}"
 }
 

@@ -2,12 +2,13 @@
 import time { Date }
 import ./book { Leaf, Stub }
 import ./cash { Balance, CashBox, HandIn }
-import ./events { Event, PromiseEntry, StubEntry }
+import ./events { Event, PromiseEntry, Remark, StubEntry }
 import ./households { Address, Door, Households, Promise }
 import ./names { Name, Roster }
-import ./questions { Question }
 import ./refusals { Refusal }
 import ./shelf { Shelf, Span }
+
+pub data Asked { since: Date, text: Remark }
 
 pub type Tally {
   pub readonly collectors: Roster = Roster.new(),
@@ -16,7 +17,7 @@ pub type Tally {
   pub readonly cash_box: CashBox = CashBox.new(),
   pub readonly households: Households = Households.new(),
   // The treasurer's own questions, by the numbers of their entries.
-  pub readonly unanswered: Map<Int, Question> = Map(),
+  pub readonly unanswered: Map<Int, Asked> = Map(),
 }
   // Every household that's named on a stub is off the visit list.
   claim every address: Address {
@@ -141,7 +142,7 @@ pub fn Tally.apply(edit self, entry_number: Int, event: Event, evening: Date) {
     }
     :promise(entry) => @add_promise(entry, evening)
     :declined(lane, house) => @households.decline(@address(lane, house))
-    :question(text) => @unanswered[entry_number] = Question { since: evening, text }
+    :question(text) => @unanswered[entry_number] = Asked { since: evening, text }
     :answer(asked, _) => if @unanswered.swap_remove(asked) is none {
       fail Refusal.not_a_question(asked)
     }
