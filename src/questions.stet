@@ -1,7 +1,7 @@
 // What's still unexplained. A question stays open, evening after evening, until an entry settles
 // it.
 import time { Date }
-import ./book { Book }
+import ./book { Book, Number }
 import ./cash { Balance }
 import ./events { Remark }
 import ./money { Rupees }
@@ -28,19 +28,85 @@ pub fn Question.text(self) -> Text {
   }
 }
 
+spec fn Question.is_about(self, number: Int) -> Bool {
+  @subject is :receipts(numbers, _, _) and numbers.first <= number <= numbers.last
+}
+
+// Whether this asks about a missing receipt, with its date, its book and who had it.
+spec fn Question.asks_for(self, each: Book, number: Int) -> Bool {
+  @is_about(number)
+    and each.has(number)
+    and each.leaf(number) == :missing(@since)
+    and @subject is :receipts(_, name, holder)
+    and name == each.name
+    and holder == each.holder_at(number)
+}
+
 // The oldest come first.
 pub fn open(tally: Tally) -> List<Question> {
-  var questions = tally.shelf.books.flat_map(each => about_receipts(each))
-    + tally.balances().filter_map(each => about_cash(tally, each))
-  for number in tally.unanswered.keys().sorted() {
-    asked = tally.unanswered[number]
-    questions.push(Question { since: asked.since, subject: :own(number, asked.text) })
+  // Every missing receipt is asked about, unless it was given up as lost, and no other receipt is.
+  claim every each in tally.shelf.books {
+    every number in each.first..=each.last {
+      if each.leaf(number) is :missing(_) {
+        any question in result { question.asks_for(each, number) }
+      }
+    }
   }
 
+  claim every question in result {
+    every number: Number {
+      if question.is_about(number) {
+        any each in tally.shelf.books { question.asks_for(each, number) }
+      }
+    }
+  }
+
+  // So is all cash that was handed in without a stub, and each of the treasurer's own questions.
+  claim every name: Name {
+    if tally.cash_box.handed_in_paise(name) > tally.shelf.receipted_paise(name) {
+      any question in result {
+        question.subject is :extra_cash(collector, extra)
+          and collector == name
+          and extra.units
+            == tally.cash_box.handed_in_paise(name) - tally.shelf.receipted_paise(name)
+      }
+    }
+  }
+
+  claim every entry, asked in tally.unanswered {
+    result.has(Question { since: asked.since, subject: :own(entry, asked.text) })
+  }
+
+  questions = tally.shelf.books.flat_map(each => about_receipts(each))
+    + tally.balances().filter_map(each => about_cash(tally, each))
+    + own(tally)
   questions.sorted_by(question => question.since)
 }
 
+fn own(tally: Tally) -> List<Question> {
+  claim every question in result { question.subject is :own(_, _) }
+  claim every entry, asked in tally.unanswered {
+    result.has(Question { since: asked.since, subject: :own(entry, asked.text) })
+  }
+
+  tally.unanswered.entry_list()
+    .sorted_by(each => each.key)
+    .map(each => Question { since: each.value.since, subject: :own(each.key, each.value.text) })
+}
+
 fn about_receipts(each: Book) -> List<Question> {
+  claim every number in each.first..=each.last {
+    if each.leaf(number) is :missing(_) {
+      any question in result { question.asks_for(each, number) }
+    }
+  }
+
+  claim every question in result {
+    every number: Number {
+      if question.is_about(number) { question.asks_for(each, number) }
+    }
+  }
+
   each.runs().filter_map(run => {
     :missing(since) = run.leaf else return none
     Question { since, subject: :receipts(run.numbers, each.name, run.holder) }
