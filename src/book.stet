@@ -32,6 +32,15 @@ pub spec fn paise_of(leaf: Leaf, collector: Name) -> Int {
   if leaf is :used(stub) and stub.collector == collector { stub.amount.units } else { 0 }
 }
 
+// A handover closes no question, and doesn't make, lose or alter any payment.
+pub spec fn Leaf.is_handed_over_as(self, after: Leaf) -> Bool {
+  match self {
+    :used(was) => after is :used(now) and now.amount == was.amount and now.address == was.address
+    :blank => after is :blank | :missing(_)
+    :spoiled | :missing(_) | :lost => after == self
+  }
+}
+
 // A spell with one holder, which begins at a receipt. A holder of none is the treasurer.
 pub data Turn { holder: Name?, start: Int, evening: Date }
 
@@ -77,6 +86,9 @@ pub fn Book.leaf(self, number: Int) -> Leaf {
 
   if number < @first + @leaves.size { @leaves[number - @first] } else { :blank }
 }
+
+// Nothing has been entered for this receipt or a later one, and no handover has gone past it.
+pub spec fn Book.is_ahead(self, number: Int) -> Bool { @first + @leaves.size <= number <= @last }
 
 pub spec fn Book.receipted_paise(self, collector: Name) -> Int {
   @leaves.sum(leaf => paise_of(leaf, collector))
@@ -129,6 +141,15 @@ pub fn Book.mark(edit self, number: Number, leaf: Leaf, evening: Date) {
       or @leaf(other) == (old self).leaf(other)
       or (other < number and (old self).leaf(other) is :blank and @leaf(other) is :missing(_))
   }
+
+  // Seeing one receipt blank casts no doubt on another that was.
+  claim if leaf is :blank {
+    every other in @first..@first + old @leaves.size {
+      other == number or @leaf(other) == (old self).leaf(other)
+    }
+  }
+
+  claim if succeeds { @leaves.size == max(old @leaves.size, number - @first + 1) }
 
   before = @leaf(number)
   if before.is_written() { fail Refusal.already_written(number, before) }
@@ -205,6 +226,8 @@ pub fn Book.hand_over(edit self, to: Name?, next: Next?, is_late: Bool, evening:
       @leaf(number).status() == (old self).leaf(number).status()
     }
   }
+
+  claim every number in @first..=@last { (old self).leaf(number).is_handed_over_as(@leaf(number)) }
 
   // Whatever the last holder hasn't accounted for is missing.
   claim if succeeds and next is some(:at(start)) {

@@ -85,6 +85,15 @@ PromiseEntry is cli.Cli {
   by as "--by COLLECTOR"
 }
 
+// Whether this entry says what became of a receipt.
+pub spec fn Event.explains(self, number: Int) -> Bool {
+  match self {
+    :stub(stub) => stub.number == number
+    :spoiled(numbers) | :blank(numbers) | :lost(numbers) => numbers.first <= number <= numbers.last
+    else => false
+  }
+}
+
 pub fn Event.describe(self) -> Text {
   match self {
     :collector(name) => "collector {name}"

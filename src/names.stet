@@ -79,6 +79,7 @@ pub fn Roster.new() -> Roster { Roster {} }
 
 // Whether a name is listed in just this spelling.
 pub spec fn Roster.lists(self, name: Name) -> Bool {
+  opaque
   any _, listed in @spellings { listed == name }
 }
 

@@ -31,10 +31,49 @@ pub type Shelf { pub readonly books: List<Book> = [], first_numbers: Map<NameKey
     every earlier in 0..later { @books[earlier].last < @books[later].first }
   }
 
+  claim every each in @books { @first_numbers.get(names.key_of(each.name)) == each.first }
+
 pub fn Shelf.new() -> Shelf { Shelf {} }
+
+// What became of a receipt, or none if it isn't in any book.
+pub spec fn Shelf.leaf(self, number: Number) -> Leaf? {
+  opaque
+
+  claim every each in @books {
+    if each.has(number) { result == each.leaf(number) }
+  }
+
+  (try @books.first_where(each => each.has(number))).leaf(number)
+}
+
+spec fn Shelf.is_ahead(self, number: Int) -> Bool {
+  any each in @books { each.is_ahead(number) }
+}
+
+// Whether going on to the receipt `reached` jumps over `number` for the first time.
+pub spec fn Shelf.skips(self, number: Int, reached: Number) -> Bool {
+  number < reached and any each in @books { each.has(reached) and each.is_ahead(number) }
+}
+
+pub spec fn Shelf.can_enter(self, number: Number) -> Bool {
+  @leaf(number) is some(:blank | :missing(_) | :lost)
+}
+
+spec fn Shelf.is_same_or_skipped(self, before: Shelf, number: Number) -> Bool {
+  @leaf(number) == before.leaf(number)
+    or (before.leaf(number) is some(:blank) and @leaf(number) is some(:missing(_)))
+}
 
 pub spec fn Shelf.receipted_paise(self, collector: Name) -> Int {
   @books.sum(each => each.receipted_paise(collector))
+}
+
+// Whether handing over this book at `next` jumps over `number` for the first time.
+pub spec fn Shelf.handover_skips(self, number: Int, name: Name, next: Next?) -> Bool {
+  (next is some(:none_left) or (next is some(:at(start)) and number < start))
+    and any each in @books {
+      names.key_of(each.name) == names.key_of(name) and each.is_ahead(number)
+    }
 }
 
 pub spec fn Shelf.has_stub_from(self, address: Address) -> Bool {
@@ -48,6 +87,19 @@ pub spec fn Shelf.involves(self, collector: Name) -> Bool {
 pub fn Shelf.add(edit self, name: Name, span: Span) {
   claim every collector: Name {
     @receipted_paise(collector) == (old self).receipted_paise(collector)
+  }
+
+  claim every number: Number {
+    @leaf(number)
+      == if succeeds and span.first <= number <= span.last {
+        :blank
+      } else {
+        (old self).leaf(number)
+      }
+  }
+
+  claim if succeeds {
+    every number in span.first..=span.last { (old self).leaf(number) is none }
   }
 
   key = names.key_of(name)
@@ -84,6 +136,28 @@ pub fn Shelf.mark(edit self, number: Number, leaf: Leaf, evening: Date) {
   claim succeeds
     == (old @books).any(each => each.has(number) and not each.leaf(number).is_written())
 
+  claim succeeds == (old self).can_enter(number)
+  claim if fails { identical(self, old self) } else { @leaf(number) == leaf }
+
+  // What was jumped over is missing, and nothing else happens to another receipt in any book.
+  claim if succeeds {
+    every other: Number {
+      if (old self).skips(other, number) { @leaf(other) == :missing(evening) }
+    }
+  }
+
+  claim every other: Number { other == number or @is_same_or_skipped(old self, other) }
+
+  claim every other: Number {
+    if leaf is :blank and other != number and not (old self).is_ahead(other) {
+      @leaf(other) == (old self).leaf(other)
+    }
+  }
+
+  claim every other: Number {
+    if succeeds and @is_ahead(other) { other != number and (old self).is_ahead(other) }
+  }
+
   // A stub adds its amount to its collector's receipts once, and nothing else changes them.
   claim every collector: Name {
     @receipted_paise(collector)
@@ -107,6 +181,55 @@ pub fn Shelf.mark(edit self, number: Number, leaf: Leaf, evening: Date) {
   @books[at].mark(number, leaf, evening)
 }
 
+// If one of the receipts is refused, those before it stay marked.
+pub fn Shelf.mark_all(edit self, numbers: Span, leaf: Leaf, evening: Date) {
+  proved require leaf is not :used(_)
+  claim succeeds == every number in numbers.first..=numbers.last { (old self).can_enter(number) }
+  claim if succeeds {
+    every number in numbers.first..=numbers.last { @leaf(number) == leaf }
+  }
+
+  claim every other: Number {
+    if succeeds and (old self).skips(other, numbers.first) { @leaf(other) == :missing(evening) }
+  }
+
+  claim every other: Number {
+    numbers.first <= other <= numbers.last or @is_same_or_skipped(old self, other)
+  }
+
+  claim every collector: Name {
+    @receipted_paise(collector) == (old self).receipted_paise(collector)
+  }
+
+  claim every address: Address {
+    if @has_stub_from(address) { (old self).has_stub_from(address) }
+  }
+
+  claim every collector: Name {
+    if @involves(collector) { (old self).involves(collector) }
+  }
+
+  for number in numbers.first..=numbers.last {
+    invariant every other: Number {
+      if numbers.first <= other < number {
+        (old self).can_enter(other) and @leaf(other) == leaf and not @is_ahead(other)
+      } else {
+        @is_same_or_skipped(old self, other)
+      }
+    }
+
+    invariant if number == numbers.first {
+      identical(self, old self)
+    } else {
+      every other: Number {
+        if (old self).skips(other, numbers.first) { @leaf(other) == :missing(evening) }
+      }
+    }
+
+    @mark(number, leaf, evening)
+  }
+}
+
 pub fn Shelf.hand_over(
   edit self,
   name: Name,
@@ -127,6 +250,20 @@ pub fn Shelf.hand_over(
 
   claim every collector: Name {
     if @involves(collector) { (old self).involves(collector) or to == collector }
+  }
+
+  claim every number: Number {
+    if (old self).leaf(number) is some(before) {
+      @leaf(number) is some(after) and before.is_handed_over_as(after)
+    } else {
+      @leaf(number) is none
+    }
+  }
+
+  claim if succeeds {
+    every number: Number {
+      if (old self).handover_skips(number, name, next) { @leaf(number) == :missing(evening) }
+    }
   }
 
   at = @position_of_book(name)

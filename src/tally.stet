@@ -1,12 +1,12 @@
 // The state of the whole collection, which is worked out afresh from the journal's entries.
 import time { Date }
-import ./book { Leaf, Stub }
+import ./book { Number, Stub }
 import ./cash { Balance, CashBox, HandIn }
 import ./events { Event, PromiseEntry, Remark, StubEntry }
 import ./households { Address, Door, Households, Promise }
 import ./names { Name, Roster }
 import ./refusals { Refusal }
-import ./shelf { Shelf, Span }
+import ./shelf { Shelf }
 
 pub data Asked { since: Date, text: Remark }
 
@@ -49,6 +49,17 @@ spec fn Tally.is_credited(self, entry: StubEntry, collector: Name) -> Bool {
   if entry.by is some(typed) { return @collectors.find(typed) == collector }
   any each in @shelf.books {
     each.has(entry.number) and each.holder_at(entry.number) == collector
+  }
+}
+
+// Whether an entry jumps over a receipt for the first time.
+spec fn Tally.skips(self, event: Event, number: Int) -> Bool {
+  match event {
+    :stub(entry) => @shelf.skips(number, entry.number)
+    :spoiled(numbers) | :blank(numbers) | :lost(numbers) => @shelf.skips(number, numbers.first)
+    :give(give) => @shelf.handover_skips(number, give.book, give.next)
+    :take_back(back) => @shelf.handover_skips(number, back.book, back.next)
+    else => false
   }
 }
 
@@ -98,6 +109,49 @@ pub fn Tally.apply(edit self, entry_number: Int, event: Event, evening: Date) {
     @cash_box.hand_ins == old @cash_box.hand_ins
   }
 
+  // A receipt that's jumped over goes missing, and stays so until an entry explains it.
+  claim every number: Number {
+    if succeeds and (old self).skips(event, number) { @shelf.leaf(number) == :missing(evening) }
+  }
+
+  claim every number: Number {
+    if (old @shelf).leaf(number) is some(:missing(since)) and not event.explains(number) {
+      @shelf.leaf(number) == :missing(since)
+    }
+  }
+
+  // A receipt is used or spoiled just when an entry has said so, and then can't be entered again.
+  claim if succeeds {
+    every number: Number {
+      before = (old @shelf).leaf(number)
+      (@shelf.leaf(number) is some(:used(_)))
+          == (before is some(:used(_)) or (event is :stub(_) and event.explains(number)))
+        and (@shelf.leaf(number) is some(:spoiled))
+          == (before is some(:spoiled) or (event is :spoiled(_) and event.explains(number)))
+    }
+  }
+
+  claim every number: Number {
+    if event.explains(number) and (old @shelf).leaf(number) is some(:used(_) | :spoiled) { fails }
+  }
+
+  // Seeing a receipt blank, or giving it up as lost, closes its question too.
+  claim every number: Number {
+    if succeeds and event.explains(number) {
+      (@shelf.leaf(number) is some(:blank)) == (event is :blank(_))
+        and (@shelf.leaf(number) is some(:lost)) == (event is :lost(_))
+    }
+  }
+
+  // The treasurer's own question stays open until it's answered.
+  claim every entry: Int {
+    @unanswered.get(entry) == match event {
+      :question(text) if entry == entry_number => Asked { since: evening, text }
+      :answer(asked, _) if entry == asked => none
+      else => (old @unanswered).get(entry)
+    }
+  }
+
   // None of these is refused without a reason.
   claim if event is :stub(entry) {
     succeeds
@@ -106,6 +160,10 @@ pub fn Tally.apply(edit self, entry_number: Int, event: Event, evening: Date) {
         and (any each in old @shelf.books {
           each.has(entry.number) and each.leaf(entry.number) is not :used(_) | :spoiled
         }))
+  }
+
+  claim if event is :spoiled(numbers) | :blank(numbers) | :lost(numbers) {
+    succeeds == every number in numbers.first..=numbers.last { (old @shelf).can_enter(number) }
   }
 
   claim if event is :cash(entry) and (old @collectors).find(entry.collector) is some(collector) {
@@ -133,9 +191,9 @@ pub fn Tally.apply(edit self, entry_number: Int, event: Event, evening: Date) {
     :give(give) => @shelf.hand_over(give.book, @collector(give.to), give.next, give.late, evening)
     :take_back(back) => @shelf.hand_over(back.book, none, back.next, false, evening)
     :stub(entry) => @add_stub(entry, evening)
-    :spoiled(numbers) => @mark_all(numbers, :spoiled, evening)
-    :blank(numbers) => @mark_all(numbers, :blank, evening)
-    :lost(numbers) => @mark_all(numbers, :lost, evening)
+    :spoiled(numbers) => @shelf.mark_all(numbers, :spoiled, evening)
+    :blank(numbers) => @shelf.mark_all(numbers, :blank, evening)
+    :lost(numbers) => @shelf.mark_all(numbers, :lost, evening)
     :cash(entry) => {
       hand_in = HandIn { collector: @collector(entry.collector), amount: entry.amount, evening }
       @cash_box.receive(hand_in, entry.again)
@@ -194,6 +252,8 @@ pub fn Tally.visits(self, day: Date) -> List<Promise> {
 }
 
 fn Tally.collector(self, typed: Name) -> Name {
+  claim if succeeds { @collectors.lists(result) }
+
   @collectors.find(typed) else fail Refusal.not_listed("collector", typed, @collectors.sorted())
 }
 
@@ -213,12 +273,6 @@ fn Tally.add_stub(edit self, entry: StubEntry, evening: Date) {
   stub = Stub { amount: entry.amount, collector, address, is_presumed: entry.by is none }
   @households.pay(address)
   @shelf.mark(entry.number, :used(stub), evening)
-}
-
-fn Tally.mark_all(edit self, numbers: Span, leaf: Leaf, evening: Date) {
-  proved require leaf is not :used(_)
-
-  for number in numbers.first..=numbers.last { @shelf.mark(number, leaf, evening) }
 }
 
 fn Tally.add_promise(edit self, entry: PromiseEntry, evening: Date) {
