@@ -13,6 +13,11 @@ pub type Number = Int where 1 <= it <= 999_999, "has to be from 1 to 999999"
 // That's in doubt until the book next changes hands on time, since a handover may be entered late.
 pub data Stub { amount: Amount, collector: Name, address: Address, is_presumed: Bool }
 
+// All that can change about a stub is who was presumed to have written it.
+pub spec fn Stub.keeps(self, before: Stub) -> Bool {
+  @amount == before.amount and @address == before.address and (before.is_presumed or self == before)
+}
+
 // A receipt is `missing` while it's an open question, and `lost` once the search has been given up.
 pub type Leaf = used(Stub) | spoiled | blank | missing(since: Date) | lost
 
@@ -35,7 +40,7 @@ pub spec fn paise_of(leaf: Leaf, collector: Name) -> Int {
 // A handover closes no question, and doesn't make, lose or alter any payment.
 pub spec fn Leaf.is_handed_over_as(self, after: Leaf) -> Bool {
   match self {
-    :used(was) => after is :used(now) and now.amount == was.amount and now.address == was.address
+    :used(was) => after is :used(now) and now.keeps(was)
     :blank => after is :blank | :missing(_)
     :spoiled | :missing(_) | :lost => after == self
   }
@@ -107,7 +112,7 @@ pub spec fn Book.involves(self, collector: Name) -> Bool {
 // Records what became of a receipt, and finds any that were skipped on the way to it.
 pub fn Book.mark(edit self, number: Number, leaf: Leaf, evening: Date) {
   require @has(number)
-  claim @first == old @first and @last == old @last
+  claim @first == old @first and @last == old @last and @turns == old @turns
 
   // A receipt is counted once.
   claim fails == ((old self).leaf(number) is :used(_) | :spoiled)
@@ -140,6 +145,15 @@ pub fn Book.mark(edit self, number: Number, leaf: Leaf, evening: Date) {
     other == number
       or @leaf(other) == (old self).leaf(other)
       or (other < number and (old self).leaf(other) is :blank and @leaf(other) is :missing(_))
+  }
+
+  // Going back to a stretch of blank pages puts those before the one that's used in doubt again.
+  claim if succeeds and leaf is not :blank and not (old self).is_ahead(number) {
+    every from in @first..number {
+      if every between in from..=number { (old self).leaf(between) is :blank } {
+        @leaf(from) == :missing(evening)
+      }
+    }
   }
 
   // Seeing one receipt blank casts no doubt on another that was.
@@ -208,6 +222,27 @@ pub fn Book.hand_over(edit self, to: Name?, next: Next?, is_late: Bool, evening:
   claim if succeeds and next is some(:at(start)) {
     every number in @first..=@last {
       @holder_at(number) == if number < start { (old self).holder_at(number) } else { to }
+    }
+  }
+
+  claim if next is some(:none_left) {
+    every number in @first..=@last { @holder_at(number) == (old self).holder_at(number) }
+  }
+
+  // A late handover moves just the presumed stubs from its start on. One on time confirms them.
+  claim if succeeds and next is some(opening) {
+    every number in @first..=@last {
+      if (old self).leaf(number) is :used(was) {
+        @leaf(number) == :used(
+          if not was.is_presumed or not (opening is :at(start) and start <= number) {
+            was
+          } else if is_late and to is some(collector) {
+            Stub { ..was, collector }
+          } else {
+            Stub { ..was, is_presumed: false }
+          }
+        )
+      }
     }
   }
 

@@ -31,7 +31,11 @@ pub type Shelf { pub readonly books: List<Book> = [], first_numbers: Map<NameKey
     every earlier in 0..later { @books[earlier].last < @books[later].first }
   }
 
+  // A name leads to the book of that name, and to no other.
   claim every each in @books { @first_numbers.get(names.key_of(each.name)) == each.first }
+  claim every key, first in @first_numbers {
+    any each in @books { names.key_of(each.name) == key and each.first == first }
+  }
 
 pub fn Shelf.new() -> Shelf { Shelf {} }
 
@@ -74,6 +78,35 @@ pub spec fn Shelf.handover_skips(self, number: Int, name: Name, next: Next?) -> 
     and any each in @books {
       names.key_of(each.name) == names.key_of(name) and each.is_ahead(number)
     }
+}
+
+// Whether this book is now with `to`, who takes over just the receipts from `next` on, if it's
+// given. Every other book has been through the same hands as before.
+pub spec fn Shelf.has_passed(self, before: Shelf, name: Name, to: Name?, next: Next?) -> Bool {
+  @books.size == before.books.size
+    and (any each in before.books { names.key_of(each.name) == names.key_of(name) })
+    and every at, was in before.books {
+      if names.key_of(was.name) == names.key_of(name) {
+        @books[at].holder() == to and every number in was.first..=was.last {
+          match next {
+            some(:at(start)) if start <= number => @books[at].holder_at(number) == to
+            some(_) => @books[at].holder_at(number) == was.holder_at(number)
+            none => true
+          }
+        }
+      } else {
+        @books[at].turns == was.turns
+      }
+    }
+}
+
+// Whether each receipt that was missing is still put down to the same holder.
+pub spec fn Shelf.asks_same_holders(self, before: Shelf) -> Bool {
+  @books.size == before.books.size and every at, was in before.books {
+    every number in was.first..=was.last {
+      if was.leaf(number) is :missing(_) { @books[at].holder_at(number) == was.holder_at(number) }
+    }
+  }
 }
 
 pub spec fn Shelf.has_stub_from(self, address: Address) -> Bool {
@@ -124,6 +157,13 @@ fn Shelf.position(self, number: Number) -> Int {
 }
 
 fn Shelf.position_of_book(self, name: Name) -> Int {
+  claim succeeds == any each in @books { names.key_of(each.name) == names.key_of(name) }
+  claim if succeeds {
+    0 <= result < @books.size and every at, each in @books {
+      (names.key_of(each.name) == names.key_of(name)) == (at == result)
+    }
+  }
+
   @position(@first_numbers.get(names.key_of(name)) else fail Refusal.no_such_book(name))
 }
 
@@ -265,6 +305,9 @@ pub fn Shelf.hand_over(
       if (old self).handover_skips(number, name, next) { @leaf(number) == :missing(evening) }
     }
   }
+
+  claim if succeeds { @has_passed(old self, name, to, next) }
+  claim if not is_late { @asks_same_holders(old self) }
 
   at = @position_of_book(name)
   @books[at].hand_over(to, next, is_late, evening)

@@ -100,6 +100,13 @@ pub fn Tally.apply(edit self, entry_number: Int, event: Event, evening: Date) {
     }
   }
 
+  // No entry changes a stub's amount or address, nor a collector who wasn't just presumed.
+  claim every number: Number {
+    if succeeds and (old @shelf).leaf(number) is some(:used(was)) {
+      @shelf.leaf(number) is some(:used(now)) and now.keeps(was)
+    }
+  }
+
   // Money that's handed in reaches the box once, and nothing else changes what's there.
   claim if succeeds and event is :cash(entry) {
     @collectors.find(entry.collector) is some(collector)
@@ -107,6 +114,18 @@ pub fn Tally.apply(edit self, entry_number: Int, event: Event, evening: Date) {
         == old @cash_box.hand_ins + [HandIn { collector, amount: entry.amount, evening }]
   } else {
     @cash_box.hand_ins == old @cash_box.hand_ins
+  }
+
+  // A handover passes on the book that it names. Unless it's late, no question goes with it.
+  claim if succeeds and event is :give(give) {
+    @collectors.find(give.to) is some(to)
+      and @shelf.has_passed(old @shelf, give.book, to, give.next)
+      and (give.late or @shelf.asks_same_holders(old @shelf))
+  }
+
+  claim if succeeds and event is :take_back(back) {
+    @shelf.has_passed(old @shelf, back.book, none, back.next)
+      and @shelf.asks_same_holders(old @shelf)
   }
 
   // A receipt that's jumped over goes missing, and stays so until an entry explains it.
