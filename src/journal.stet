@@ -3,7 +3,7 @@ import json { Json }
 import time { Date }
 import ./events { Event }
 import ./refusals { Refusal }
-import ./tally { Tally }
+import ./tally { Tally, effect_lasts }
 
 // `event` is what was first entered, whatever has been corrected since.
 pub data Entry { evening: Date, event: Event, corrections: List<Correction> = [] }
@@ -22,6 +22,10 @@ spec fn Entry.keeps(self, before: Entry) -> Bool {
     and @corrections[..before.corrections.size] == before.corrections
 }
 
+spec fn Entry.is_shown_in(self, tally: Tally) -> Bool {
+  if @current() is some(event) { tally.shows(event) }
+}
+
 pub type Journal { pub readonly entries: List<Entry> }
   // Nothing that was entered is ever erased or renumbered.
   claim every method {
@@ -37,11 +41,25 @@ pub data Conflict { entry: Int, refusal: Refusal }
 pub fn Journal.new() -> Journal { Journal { entries: [] } }
 
 pub fn Journal.replay(self) -> Tally {
+  // Every entry that isn't struck out has had its effect, as it now reads.
+  claim if succeeds {
+    every entry in @entries { entry.is_shown_in(result) }
+  }
+
   var tally = Tally.new()
   for at, entry in @entries {
+    invariant every earlier in @entries[..at] { earlier.is_shown_in(tally) }
+
     event = entry.current() else continue
+    spec before = tally
     tally.apply(at + 1, event, entry.evening) catch refusal {
       fail Conflict { entry: at + 1, refusal }
+    }
+
+    prove every earlier: Event {
+      if before.shows(earlier) { tally.shows(earlier) }
+    } by {
+      effect_lasts(before, tally, earlier)
     }
   }
 
@@ -50,6 +68,9 @@ pub fn Journal.replay(self) -> Tally {
 
 // Adds an entry to this journal and to its tally, and returns the entry's number.
 pub fn Journal.enter(edit self, edit tally: Tally, event: Event, evening: Date) -> Int {
+  claim @entries == if succeeds { old @entries + [Entry { evening, event }] } else { old @entries }
+  claim if succeeds { result == @entries.size and tally.shows(event) }
+
   tally.apply(@entries.size + 1, event, evening)
   @entries.push(Entry { evening, event })
   @entries.size
@@ -59,6 +80,13 @@ pub fn Journal.enter(edit self, edit tally: Tally, event: Event, evening: Date) 
 // The correction is refused if that entry or a later one would no longer fit.
 pub fn Journal.correct(edit self, number: Int, correction: Correction) -> Tally {
   claim if fails { @entries == old @entries }
+  claim if succeeds {
+    @entries.size == old @entries.size and every at, before in old @entries {
+      @entries[at].current() == if at == number - 1 { correction.event } else { before.current() }
+    }
+  }
+
+  claim if succeeds { identical(result, @replay()) }
 
   if not 1 <= number <= @entries.size { fail Refusal.no_such_entry(number) }
   if @entries[number - 1].current() == correction.event { fail Refusal.no_change(number) }

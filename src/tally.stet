@@ -63,6 +63,50 @@ spec fn Tally.skips(self, event: Event, number: Int) -> Bool {
   }
 }
 
+// Whether the lasting effect of an entry can be seen in this tally.
+pub spec fn Tally.shows(self, event: Event) -> Bool {
+  opaque
+  match event {
+    :stub(entry) => @shelf.leaf(entry.number) is some(:used(stub))
+      and stub.amount == entry.amount
+      and @door_in(event) == stub.address.door
+      and @households.is_settled(stub.address.door)
+      and if entry.by is some(typed) {
+        @collectors.find(typed) == stub.collector and not stub.is_presumed
+      }
+    :spoiled(numbers) => every number in numbers.first..=numbers.last {
+      @shelf.leaf(number) is some(:spoiled)
+    }
+    :declined(_, _) => @door_in(event) is some(door) and @households.is_settled(door)
+    :promise(_) => @door_in(event) is some(door) and @households.standings.has(door)
+    else => true
+  }
+}
+
+// Nothing that was listed, written, promised or settled has been forgotten.
+pub spec fn Tally.keeps(self, before: Tally) -> Bool {
+  opaque
+
+  @collectors.keeps(before.collectors)
+    and @lanes.keeps(before.lanes)
+    and (every door, _ in before.households.standings { @households.standings.has(door) })
+    and (every door: Door {
+      if before.households.is_settled(door) { @households.is_settled(door) }
+    })
+    and every number: Number {
+      match before.shelf.leaf(number) {
+        some(:used(was)) => @shelf.leaf(number) is some(:used(now)) and now.keeps(was)
+        some(:spoiled) => @shelf.leaf(number) is some(:spoiled)
+        else => true
+      }
+    }
+}
+
+pub proof fn effect_lasts(before: Tally, after: Tally, event: Event) {
+  require after.keeps(before)
+  claim if before.shows(event) { after.shows(event) }
+}
+
 // A refused event may be partly applied, so don't use the tally after a refusal.
 pub fn Tally.apply(edit self, entry_number: Int, event: Event, evening: Date) {
   claim every door: Door {
@@ -203,6 +247,10 @@ pub fn Tally.apply(edit self, entry_number: Int, event: Event, evening: Date) {
         and (if entry.by is some(typed) { @collectors.find(typed) is not none }))
   }
 
+  // The entry takes effect, and undoes no earlier one.
+  claim if succeeds { @shows(event) }
+  claim if succeeds { @keeps(old self) }
+
   match event {
     :collector(name) => if not @collectors.add(name) { fail Refusal.already_listed(name) }
     :lane(name) => if not @lanes.add(name) { fail Refusal.already_listed(name) }
@@ -282,6 +330,13 @@ fn Tally.address(self, lane: Name, house: Name) -> Address {
 }
 
 fn Tally.add_stub(edit self, entry: StubEntry, evening: Date) {
+  claim if succeeds { @shows(:stub(entry)) }
+  claim if succeeds {
+    @shelf.leaf(entry.number) is some(:used(stub)) and every name: Name {
+      (old self).is_credited(entry, name) == (name == stub.collector)
+    }
+  }
+
   address = @address(entry.lane, entry.house)
   collector = if entry.by is some(typed) {
     @collector(typed)
