@@ -1,6 +1,7 @@
 // The numbered list of all that the treasurer has entered. It's the only thing that's saved.
 import json { Json }
 import time { Date }
+import ./book { Number }
 import ./events { Event }
 import ./refusals { Refusal }
 import ./tally { Tally, effect_lasts }
@@ -26,6 +27,14 @@ spec fn Entry.is_shown_in(self, tally: Tally) -> Bool {
   if @current() is some(event) { tally.shows(event) }
 }
 
+spec fn Entry.is_stub_for(self, number: Int) -> Bool {
+  @current() is some(:stub(stub)) and stub.number == number
+}
+
+spec fn Entry.handed_in_paise(self) -> Int {
+  if @current() is some(:cash(cash)) { cash.amount.units } else { 0 }
+}
+
 pub type Journal { pub readonly entries: List<Entry> }
   // Nothing that was entered is ever erased or renumbered.
   claim every method {
@@ -46,9 +55,29 @@ pub fn Journal.replay(self) -> Tally {
     every entry in @entries { entry.is_shown_in(result) }
   }
 
+  // Nothing is counted twice, or without an entry.
+  claim if succeeds {
+    every number: Number {
+      @entries.count(entry => entry.is_stub_for(number))
+        == if result.shelf.leaf(number) is some(:used(_)) { 1 } else { 0 }
+    }
+  }
+
+  claim if succeeds {
+    result.cash_box.hand_ins.sum(each => each.amount.units)
+      == @entries.sum(entry => entry.handed_in_paise())
+  }
+
   var tally = Tally.new()
   for at, entry in @entries {
     invariant every earlier in @entries[..at] { earlier.is_shown_in(tally) }
+    invariant every number: Number {
+      @entries[..at].count(earlier => earlier.is_stub_for(number))
+        == if tally.shelf.leaf(number) is some(:used(_)) { 1 } else { 0 }
+    }
+
+    invariant tally.cash_box.hand_ins.sum(each => each.amount.units)
+      == @entries[..at].sum(earlier => earlier.handed_in_paise())
 
     event = entry.current() else continue
     spec before = tally

@@ -40,6 +40,9 @@ type Command =
 // An entry was refused, or the command couldn't be run at all.
 type Failure = refused(Text) | trouble(Text)
 
+// Files are only written by `io.update`, which saves all or nothing.
+claim never uses files except [files.read, io.update]
+
 // A treasurer who works past midnight still means the coming morning by "tomorrow".
 const night_ends_after = 4h
 
@@ -121,6 +124,14 @@ fn correct(path: Path, number: Int, correction: Correction) -> Text {
 }
 
 fn run(options: Options) -> Text {
+  // A command saves in one step, and one that only prints doesn't save.
+  claim io.update.calls.size <= 1
+  claim if options.command is :enter(_) | :sheet(_) | :fix(_, _) | :strike(_) {
+    if succeeds { io.update returned _ }
+  } else {
+    io.update never called
+  }
+
   path: Path = options.file?.path() else "puja.json"
   evening = options.evening else this_evening()
   match options.command {
