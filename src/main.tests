@@ -225,6 +225,7 @@ test "numbers and names are checked on the command line" with scenarios {
     "stub 101 1000000001 Kalighat 7",
     "stub 0 51 Kalighat 7",
     "stub 101 51 Kalighat ' '",
+    "stub 101 51 Kalighat 7 --by Arjun --by Mita",
     "spoiled 103-101",
     "return 1",
     "return 1 --next soon",
@@ -558,6 +559,43 @@ test "a sheet enters a whole evening" with scenarios {
       Arjun has ₹1 outstanding.
       """
     expect refusal("sheet monday.txt").contains("line 2: receipt 102 is already used")
+  })
+}
+
+test "every kind of entry is read from a sheet, echoed, and logged as it was entered"
+    with scenarios {
+  cases = [
+    ("stub 104 10.50 Kalighat 7 --by Mita", "stub 104, ₹10.50 from 7 Kalighat, by Mita"),
+    ("blank 101-102", "101-102 seen blank"),
+    ("lost 103", "103 given up as lost"),
+    ("spoiled 105-106", "105-106 spoiled"),
+    ("give 1 Mita --next 104 --late", "book 1 given to Mita, next receipt 104, entered late"),
+    ("give 2 Arjun --next none", "book 2 given to Arjun, next receipt none"),
+    ("return 1 --next 107", "book 1 returned, next receipt 107"),
+    ("cash Mita 5 --again", "Mita handed in ₹5 again"),
+    (
+      "promise Kalighat 8 --on 2027-09-25 --at night",
+      "promise from 8 Kalighat, on 2027-09-25, at night",
+    ),
+    (
+      "promise Kalighat 9 --name Sen --amount 51 --by Arjun",
+      "promise from 9 Kalighat, ask for Sen, expect ₹51, to be visited by Arjun",
+    ),
+    ("declined Kalighat 9", "9 Kalighat declined"),
+    ("question 'Who has the stamp?'", "question: Who has the stamp?"),
+    ("answer 20 Rupa", "answer to entry 20: Rupa"),  // Its question hasn't been saved yet.
+    ("collector Rupa", "collector Rupa"),
+    ("lane Hazra", "lane Hazra"),
+    ("book 3 1-50", "book 3, receipts 1-50"),
+  ]
+  with_collection(() => {
+    write_file("monday.txt", cases.map(case => case.0).join("\n"))
+    echoed = puja("sheet monday.txt")
+    logged = puja("log")
+    for at, (_, described) in cases {
+      expect echoed.lines()[at] == "Entry {at + 9}: {described}"
+      expect logged.lines()[at + 8].trim() == "{at + 9}  2027-09-20  {described}"
+    }
   })
 }
 

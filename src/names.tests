@@ -6,6 +6,12 @@ test "spellings of one name share a key" {
   expect key_of("00") == key_of("0")
 }
 
+test "invisible characters don't tell two names apart" {
+  // Bengali keyboards put in joiners, and pasted text may have a soft hyphen or a word joiner.
+  unseen = each("\u{200c}", "\u{200d}", "\u{ad}", "\u{2060}")
+  expect key_of("র{unseen}\u{09cd}যা 1{unseen}2") == key_of("র্যা 12")
+}
+
 test "different names have different keys" {
   expect key_of(each("123", "1/23", "12/3A", "12")) != key_of("12/3")
   expect key_of("মিতা") != key_of("মাতা")  // They differ only in a vowel sign.
