@@ -34,6 +34,7 @@ spec fn Question.is_about(self, number: Int) -> Bool {
 
 // Whether this asks about a missing receipt, with its date, its book and who had it.
 spec fn Question.asks_for(self, each: Book, number: Int) -> Bool {
+  opaque
   @is_about(number)
     and each.has(number)
     and each.leaf(number) == :missing(@since)
@@ -42,44 +43,43 @@ spec fn Question.asks_for(self, each: Book, number: Int) -> Bool {
     and holder == each.holder_at(number)
 }
 
+spec fn asks_for_all(questions: [Question], each: Book) -> Bool {
+  every number in each.first..=each.last {
+    if each.leaf(number) is :missing(_) {
+      any question in questions { question.asks_for(each, number) }
+    }
+  }
+}
+
+// Whether each receipt that this is about is missing from one of the books.
+spec fn Question.is_warranted(self, books: [Book]) -> Bool {
+  every number: Number {
+    if @is_about(number) {
+      any each in books { @asks_for(each, number) }
+    }
+  }
+}
+
+spec fn asks_about_extra_cash(questions: [Question], tally: Tally, name: Name) -> Bool {
+  paise = tally.cash_box.handed_in_paise(name) - tally.shelf.receipted_paise(name)
+  paise <= 0 or any question in questions {
+    question.subject is :extra_cash(collector, extra) and collector == name and extra.units == paise
+  }
+}
+
 // The oldest come first.
 pub fn open(tally: Tally) -> List<Question> {
   // Every missing receipt is asked about, unless it was given up as lost, and no other receipt is.
-  claim every each in tally.shelf.books {
-    every number in each.first..=each.last {
-      if each.leaf(number) is :missing(_) {
-        any question in result { question.asks_for(each, number) }
-      }
-    }
-  }
-
-  claim every question in result {
-    every number: Number {
-      if question.is_about(number) {
-        any each in tally.shelf.books { question.asks_for(each, number) }
-      }
-    }
-  }
+  claim every each in tally.shelf.books { asks_for_all(result, each) }
+  claim every question in result { question.is_warranted(tally.shelf.books) }
 
   // So is all cash that was handed in without a stub, and each of the treasurer's own questions.
-  claim every name: Name {
-    if tally.cash_box.handed_in_paise(name) > tally.shelf.receipted_paise(name) {
-      any question in result {
-        question.subject is :extra_cash(collector, extra)
-          and collector == name
-          and extra.units
-            == tally.cash_box.handed_in_paise(name) - tally.shelf.receipted_paise(name)
-      }
-    }
-  }
-
+  claim every name: Name { asks_about_extra_cash(result, tally, name) }
   claim every entry, asked in tally.unanswered {
     result.has(Question { since: asked.since, subject: :own(entry, asked.text) })
   }
 
-  questions = tally.shelf.books.flat_map(each => about_receipts(each))
-    + tally.balances().filter_map(each => about_cash(tally, each))
-    + own(tally)
+  questions = about_receipts(tally.shelf.books) + about_cash(tally) + own(tally)
   questions.sorted_by(question => question.since)
 }
 
@@ -94,13 +94,15 @@ fn own(tally: Tally) -> List<Question> {
     .map(each => Question { since: each.value.since, subject: :own(each.key, each.value.text) })
 }
 
-fn about_receipts(each: Book) -> List<Question> {
-  claim every number in each.first..=each.last {
-    if each.leaf(number) is :missing(_) {
-      any question in result { question.asks_for(each, number) }
-    }
-  }
+fn about_receipts(books: [Book]) -> List<Question> {
+  claim every each in books { asks_for_all(result, each) }
+  claim every question in result { question.is_warranted(books) }
 
+  books.flat_map(each => about_book(each))
+}
+
+fn about_book(each: Book) -> List<Question> {
+  claim asks_for_all(result, each)
   claim every question in result {
     every number: Number {
       if question.is_about(number) { question.asks_for(each, number) }
@@ -113,8 +115,15 @@ fn about_receipts(each: Book) -> List<Question> {
   })
 }
 
+fn about_cash(tally: Tally) -> List<Question> {
+  claim every name: Name { asks_about_extra_cash(result, tally, name) }
+  claim every question in result { question.subject is :extra_cash(_, extra) and extra > 0 }
+
+  tally.balances().filter_map(each => about_balance(tally, each))
+}
+
 // This is dated from the collector's latest hand-in.
-fn about_cash(tally: Tally, balance: Balance) -> Question? {
+fn about_balance(tally: Tally, balance: Balance) -> Question? {
   if balance.outstanding >= 0 { return none }
   latest = tally.cash_box.hand_ins.last_where(each => each.collector == balance.collector)
     else panic("only a hand-in takes a balance below zero")

@@ -52,6 +52,14 @@ spec fn Tally.is_credited(self, entry: StubEntry, collector: Name) -> Bool {
   }
 }
 
+spec fn Tally.has_credited(self, before: Tally, entry: StubEntry) -> Bool {
+  opaque
+  every name: Name {
+    @shelf.receipted_paise(name) - before.shelf.receipted_paise(name)
+      == if before.is_credited(entry, name) { entry.amount.units } else { 0 }
+  }
+}
+
 // Whether an entry jumps over a receipt for the first time.
 spec fn Tally.skips(self, event: Event, number: Int) -> Bool {
   match event {
@@ -131,12 +139,7 @@ pub fn Tally.apply(edit self, entry_number: Int, event: Event, evening: Date) {
   }
 
   // A stub's amount reaches its collector and nobody else. Only a late handover moves it again.
-  claim if succeeds and event is :stub(entry) {
-    every name: Name {
-      @shelf.receipted_paise(name) - (old @shelf).receipted_paise(name)
-        == if (old self).is_credited(entry, name) { entry.amount.units } else { 0 }
-    }
-  }
+  claim if succeeds and event is :stub(entry) { @has_credited(old self, entry) }
 
   claim if event is not :stub(_) and not (event is :give(give) and give.late) {
     every name: Name {
@@ -149,6 +152,8 @@ pub fn Tally.apply(edit self, entry_number: Int, event: Event, evening: Date) {
     if succeeds and (old @shelf).leaf(number) is some(:used(was)) {
       @shelf.leaf(number) is some(:used(now)) and now.keeps(was)
     }
+  } by {
+    cases event  // The search is slow unless it takes each kind of entry by itself.
   }
 
   // Money that's handed in reaches the box once, and nothing else changes what's there.
@@ -336,6 +341,8 @@ fn Tally.add_stub(edit self, entry: StubEntry, evening: Date) {
       (old self).is_credited(entry, name) == (name == stub.collector)
     }
   }
+
+  claim if succeeds { @has_credited(old self, entry) }
 
   address = @address(entry.lane, entry.house)
   collector = if entry.by is some(typed) {
