@@ -63,7 +63,7 @@ pub spec fn Shelf.can_enter(self, number: Number) -> Bool {
   @leaf(number) is some(:blank | :missing(_) | :lost)
 }
 
-spec fn Shelf.is_same_or_skipped(self, before: Shelf, number: Number) -> Bool {
+pub spec fn Shelf.is_same_or_skipped(self, before: Shelf, number: Number) -> Bool {
   @leaf(number) == before.leaf(number)
     or (before.leaf(number) is some(:blank) and @leaf(number) is some(:missing(_)))
 }
@@ -83,6 +83,7 @@ pub spec fn Shelf.handover_skips(self, number: Int, name: Name, next: Next?) -> 
 // Whether this book is now with `to`, who takes over just the receipts from `next` on, if it's
 // given. Every other book has been through the same hands as before.
 pub spec fn Shelf.has_passed(self, before: Shelf, name: Name, to: Name?, next: Next?) -> Bool {
+  opaque
   @books.size == before.books.size
     and (any each in before.books { names.key_of(each.name) == names.key_of(name) })
     and every at, was in before.books {
@@ -102,6 +103,7 @@ pub spec fn Shelf.has_passed(self, before: Shelf, name: Name, to: Name?, next: N
 
 // Whether each receipt that was missing is still put down to the same holder.
 pub spec fn Shelf.asks_same_holders(self, before: Shelf) -> Bool {
+  opaque
   @books.size == before.books.size and every at, was in before.books {
     every number in was.first..=was.last {
       if was.leaf(number) is :missing(_) { @books[at].holder_at(number) == was.holder_at(number) }

@@ -44,12 +44,26 @@ pub spec fn Tally.door_in(self, event: Event) -> Door? {
   Door { lane: try @lanes.find(lane), house: names.key_of(house) }
 }
 
+spec fn Tally.is_same_at_other_doors(self, before: Tally, event: Event) -> Bool {
+  every door: Door {
+    before.door_in(event) == door
+      or @households.standings.get(door) == before.households.standings.get(door)
+  }
+}
+
 // Whether a stub counts for this collector: the one it names, or else who had the book there.
 spec fn Tally.is_credited(self, entry: StubEntry, collector: Name) -> Bool {
   if entry.by is some(typed) { return @collectors.find(typed) == collector }
   any each in @shelf.books {
     each.has(entry.number) and each.holder_at(entry.number) == collector
   }
+}
+
+// A stub needs a listed lane, a collector, and a receipt that hasn't been written on.
+spec fn Tally.can_take(self, entry: StubEntry) -> Bool {
+  @lanes.find(entry.lane) is not none
+    and @shelf.can_enter(entry.number)
+    and any name: Name { @is_credited(entry, name) }
 }
 
 spec fn Tally.has_credited(self, before: Tally, entry: StubEntry) -> Bool {
@@ -133,10 +147,7 @@ pub fn Tally.apply(edit self, entry_number: Int, event: Event, evening: Date) {
       and kept.slot == (entry.at else :any_time)
   }
 
-  claim every door: Door {
-    (old self).door_in(event) == door
-      or @households.standings.get(door) == (old @households).standings.get(door)
-  }
+  claim @is_same_at_other_doors(old self, event)
 
   // A stub's amount reaches its collector and nobody else. Only a late handover moves it again.
   claim if succeeds and event is :stub(entry) { @has_credited(old self, entry) }
@@ -152,8 +163,6 @@ pub fn Tally.apply(edit self, entry_number: Int, event: Event, evening: Date) {
     if succeeds and (old @shelf).leaf(number) is some(:used(was)) {
       @shelf.leaf(number) is some(:used(now)) and now.keeps(was)
     }
-  } by {
-    cases event  // The search is slow unless it takes each kind of entry by itself.
   }
 
   // Money that's handed in reaches the box once, and nothing else changes what's there.
@@ -221,15 +230,7 @@ pub fn Tally.apply(edit self, entry_number: Int, event: Event, evening: Date) {
   }
 
   // None of these is refused without a reason.
-  claim if event is :stub(entry) {
-    succeeds
-      == ((old self).door_in(event) is not none
-        and (any name: Name { (old self).is_credited(entry, name) })
-        and (any each in old @shelf.books {
-          each.has(entry.number) and each.leaf(entry.number) is not :used(_) | :spoiled
-        }))
-  }
-
+  claim if event is :stub(entry) { succeeds == (old self).can_take(entry) }
   claim if event is :spoiled(numbers) | :blank(numbers) | :lost(numbers) {
     succeeds == every number in numbers.first..=numbers.last { (old @shelf).can_enter(number) }
   }
@@ -335,6 +336,8 @@ fn Tally.address(self, lane: Name, house: Name) -> Address {
 }
 
 fn Tally.add_stub(edit self, entry: StubEntry, evening: Date) {
+  claim succeeds == (old self).can_take(entry)
+  claim @is_same_at_other_doors(old self, :stub(entry))
   claim if succeeds { @shows(:stub(entry)) }
   claim if succeeds {
     @shelf.leaf(entry.number) is some(:used(stub)) and every name: Name {
@@ -343,6 +346,10 @@ fn Tally.add_stub(edit self, entry: StubEntry, evening: Date) {
   }
 
   claim if succeeds { @has_credited(old self, entry) }
+
+  claim every other: Number {
+    other == entry.number or @shelf.is_same_or_skipped(old @shelf, other)
+  }
 
   address = @address(entry.lane, entry.house)
   collector = if entry.by is some(typed) {
