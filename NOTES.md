@@ -2,7 +2,10 @@
 
 ## Open questions about the spec
 
-None.
+- Should `--late` move a stub that was entered with `--by` the last holder, or that they wrote in an
+  earlier turn with the book? For now it doesn't, because of rule 3.
+- Should a handover be refused if a lost receipt comes after its `--next`? For now it's accepted. If
+  that receipt's stub turns up, it counts for the new holder unless it's entered with `--by`.
 
 ## Rules that must always hold
 
@@ -32,7 +35,7 @@ None.
 - A receipt is missing if nothing was entered for it, and a later one in its book was, or the book
   changed hands after it. A blank or lost receipt can still get a stub.
 - A receipt that was seen blank is asked about again if someone goes back to that stretch of blank
-  pages and passes over it.
+  pages and passes over it. Going on to a receipt beyond the stretch, or `--next none`, doesn't count.
 - A handover can't be at an earlier receipt than the last one was. Without `--late`, its `--next`
   has to be blank, with no receipt after it that's still being asked about.
 - `--late` doesn't move a stub that was entered with `--by`, nor one that was already there when the
@@ -43,6 +46,7 @@ None.
   has paid. Any household can still pay. If one that declined wants a visit, strike that entry.
 - A time needs am or pm, or two digits for the hour, so 6:30 is refused. Morning, afternoon, evening
   and night sort at 6 am, noon, 5 pm and 8 pm.
+- An option that's given twice is refused on the command line. In a sheet, the last one counts.
 - Entries take effect in the order that they were entered, whatever their dates. `--evening` dates an
   entry and chooses "tomorrow", but a report always includes every entry.
 - A fix keeps the entry's number and date, and can bring back one that was struck out. A fix or a

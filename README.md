@@ -91,26 +91,51 @@ carried out but its output was lost.
 
 ## What's proved, and what's tested
 
-Proved, for every input:
+The proofs start from entries that have been read, and stop at the figures and lists that a report is
+printed from. They cover every run that finishes, and take for granted which spellings are one name.
+
+Proved:
 
 - No receipt number is in two books, and a used or spoiled receipt can't be entered again. A book's
   used, spoiled, blank and missing counts add up to its size.
+- Each used receipt has exactly one stub entry, and has that entry's amount and household, whatever
+  has been fixed or struck out.
+- A stub's amount is credited to the collector named by `--by`, or else to whoever had the book at
+  that number, and to nobody else. Money handed in counts once, for the collector named.
+- Everyone who is listed, or has any cash, has exactly one balance. Their receipted cash is the sum
+  of the stubs credited to them, and their cash handed in is the sum of their hand-ins. The first
+  equals the second plus what's outstanding, to the paisa.
+- A handover passes on just the book named, from its `--next` on. Unless it's marked `--late`, it
+  changes nobody's receipted cash, nor who is asked about a receipt that was already missing. Even a
+  late one never moves a stub that was entered with `--by`.
 - A receipt that's jumped over for the first time, by a later receipt or a handover, becomes missing.
-- A collector's receipted cash is the sum of the stubs credited to them, and their cash handed in is
-  the sum of their hand-ins. The first equals the second plus what's outstanding, to the paisa.
-- Unless it's marked `--late`, passing a book on changes nobody's receipted cash, nor who is asked
-  about a receipt that was already missing.
-- The visit list has no household that's on a stub or is recorded as having declined, and has every
-  waiting promise that's due. Finding the household from what was typed is only tested.
-- Entering, fixing and striking never erase what an entry said before.
+  It stays among the open questions, with its date, until it's entered as a stub, or as spoiled,
+  blank or lost. Only missing receipts are asked about.
+- The open questions also have any cash handed in beyond a collector's stubs, and each of your own
+  questions until it's answered.
+- A stub or `declined` takes its household off the visit list for good. A promise is kept, with its
+  day and time, until the next entry about that household. The list has each waiting promise that's
+  due, once, and nothing else.
+- A stub, a spoiled, blank or lost receipt, a hand-in, a promise or `declined` is accepted whenever
+  it fits the rules.
+- Entering, fixing and striking never erase what an entry said before. A fix or a strike changes
+  what just that entry says, and the figures are then worked out from the entries as they now read.
+- A command saves in at most one step, and one that only prints doesn't save.
 
 Only tested:
 
-- Reading commands and sheets, turning each entry into the right change, and all that's printed,
-  including the totals, the open questions and the grouping of visits.
-- Which collector a stub is credited to, what `--late` moves, and that a correction acts as if the
-  entry had always said that. Random evenings are compared with a plain model for these.
+- Reading commands and sheets, the saved file's round trip, and all that's printed, including the
+  totals and the grouping of visits. Random evenings compare each line of the report with a plain
+  model's, across three collectors, two lanes, two books and several dates.
+- When a handover, a new name, an answer or a correction is accepted, where a book starts if it's
+  given out without `--next`, and which name, amount and collector a promise keeps.
+- That a late handover leaves everyone with the cash that they'd have had if it had been entered on
+  time, and that pages once seen blank are asked about when they're passed over again. For these,
+  the proofs stop at one change to one book.
 - That two spellings of a house, lane, collector or book are one, and that names which differ in a
   letter or a number are two. The random evenings space and punctuate every name at random.
-- That a command is saved whole or not at all through a kill, a power cut or a failing disk, and
-  that two commands at once take turns.
+- That a command is saved whole or not at all through a kill, a power cut or a failing disk, that a
+  refused one saves nothing, and that two commands at once take turns.
+
+Checked on every run: that names, amounts and receipt numbers are valid, and that each saved entry
+still fits with those before it.
