@@ -4,6 +4,8 @@
 
 - Should `--late` move a stub that was entered with `--by` the last holder, or that they wrote in an
   earlier turn with the book? For now it doesn't, because of rule 3.
+- Should `--late` move a stub that comes after a page that was seen blank? Either holder may have
+  skipped that page. For now it does, and a fix that adds `--by` moves it back.
 - Should a handover be refused if a lost receipt comes after its `--next`? For now it's accepted. If
   that receipt's stub turns up, it counts for the new holder unless it's entered with `--by`.
 

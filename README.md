@@ -130,8 +130,9 @@ Only tested:
 - When a handover, a new name, an answer or a correction is accepted, where a book starts if it's
   given out without `--next`, and which name, amount and collector a promise keeps.
 - That a late handover leaves everyone with the cash that they'd have had if it had been entered on
-  time, and that pages once seen blank are asked about when they're passed over again. For these,
-  the proofs stop at one change to one book.
+  time, as long as any stub that the last holder had just written beyond its `--next` has `--by`.
+  Also that pages once seen blank are asked about when they're passed over again. For these two, the
+  proofs stop at one change to one book.
 - That two spellings of a house, lane, collector or book are one, and that names which differ in a
   letter or a number are two. The random evenings space and punctuate every name at random.
 - That a command is saved whole or not at all through a kill, a power cut or a failing disk, that a

@@ -168,6 +168,25 @@ test "a household that has paid or declined is off the list, and its neighbors s
   }
 }
 
+// Adds `--by` to the stubs from `start` on that were entered since their book last changed hands on
+// time. Nothing else can tell a late handover that they were written before it.
+fn name_writers_from(edit journal: Journal, start: Receipt) {
+  tally = journal.replay()
+  held = tally.shelf.book_with(start)
+  for number in reverse 1..=journal.entries.size {
+    match journal.entries[number - 1].event {
+      :give(give) if not give.late and tally.shelf.book_named(give.book).has(start) => return
+      :take_back(back) if tally.shelf.book_named(back.book).has(start) => return
+      :stub(entry) if entry.by is none and start <= entry.number <= held.last => {
+        :used(stub) = held.leaf(entry.number) else panic("it has a stub")
+        event: Event = :stub(StubEntry { ..entry, by: stub.collector })
+        _ = journal.correct(number, Correction { evening: date_of(0), event })
+      }
+      else => {}
+    }
+  }
+}
+
 // This doesn't ask the model, which could share a mistake about what `--late` moves.
 test "entering a handover late leaves everyone with the cash that they'd have had anyway" (
   earlier: List<Typed>,
@@ -183,6 +202,7 @@ test "entering a handover late leaves everyone with the cash that they'd have ha
   if on_time.replay().shelf.book_with(start).holder() is none { return }
 
   var late = copy on_time
+  name_writers_from(edit late, start)
   if not is_accepted(edit on_time, Typed { step: :give(start, to, :here, false), gaps }) { return }
   for (number, sum, by) in stubs {
     stub = Typed { step: :stub(number, sum, homes[0], by), gaps }

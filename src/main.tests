@@ -270,6 +270,18 @@ test "a late handover doesn't move a stub from an earlier turn with the book" wi
   })
 }
 
+test "a late handover moves a stub beyond a blank page, until a fix says who wrote it"
+    with scenarios {
+  with_collection(() => {
+    // Either of them may have skipped 101, and the entries would be the same.
+    enter_all(["stub 102 501 Kalighat 2", "blank 101"])
+    expect puja("enter give 1 Mita --next 101 --late")
+      .ends_with("Arjun has ₹0 outstanding.\nMita has ₹501 outstanding.")
+    expect puja("fix 9 stub 102 501 Kalighat 2 --by Arjun")
+      .ends_with("Arjun has ₹501 outstanding.\nMita has ₹0 outstanding.")
+  })
+}
+
 test "stubs follow a book through two late handovers" with scenarios {
   with_collection(() => {
     enter_all(["collector Rupa", "stub 101 11 Kalighat 1", "stub 102 501 Kalighat 2"])
