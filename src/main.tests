@@ -291,6 +291,23 @@ test "stubs follow a book through two late handovers" with scenarios {
   })
 }
 
+test "a receipt that's seen blank after a handover counts for the collector who goes on to use it"
+    with scenarios {
+  entries: List<Str> = each(
+    ["give 1 Mita --next 104", "blank 101-102"],
+    ["return 1 --next 104", "blank 101-102", "give 1 Mita"],
+    ["return 1 --next none", "blank 101-102", "give 1 Mita"],
+  )
+  with_collection(() => {
+    enter_all(["spoiled 103"])
+    enter_all(entries)
+    expect puja("enter stub 102 501 Kalighat 2").lines()[1..] == [
+      "Mita has ₹501 outstanding.",
+      "Open question: Where is receipt 101? Book 1 was with Mita.",
+    ]
+  })
+}
+
 test "the same sum twice in an evening has to be confirmed" with scenarios {
   with_collection(() => {
     enter_all(["cash Arjun 500", "cash Mita 500"])
