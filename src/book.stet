@@ -163,6 +163,13 @@ pub fn Book.mark(edit self, number: Number, leaf: Leaf, evening: Date) {
     }
   }
 
+  // Nobody who has given up the book answers for a receipt that's seen blank in another's hands.
+  claim if succeeds and leaf is :blank and @holder() is not none { @holder_at(number) == @holder() }
+
+  claim every other in @first..=@last {
+    (other == number and leaf is :blank) or @holder_at(other) == (old self).holder_at(other)
+  }
+
   claim if succeeds { @leaves.size == max(old @leaves.size, number - @first + 1) }
 
   before = @leaf(number)

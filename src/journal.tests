@@ -213,6 +213,32 @@ test "entering a handover late leaves everyone with the cash that they'd have ha
   expect late.replay().balances() == on_time.replay().balances()
 }
 
+// Whose cash would go up if this receipt's stub were entered now.
+fn who_would_owe(journal: Journal, receipt: Receipt, gaps: Gaps) -> List<Name> {
+  before = journal.replay().balances()
+  var after = copy journal
+  _ = is_accepted(edit after, Typed { step: :stub(receipt, :usual, homes[0], none), gaps })
+  after.replay().balances().filter(row => not before.has(row)).map(row => row.collector)
+}
+
+test "a receipt counts for the only collector who has had it since it was seen blank" (
+  earlier: List<Typed>,
+  receipt: Receipt,
+  to: Person,
+  gaps: Gaps,
+) {
+  var journal = opening_journal()
+  for typed in earlier { _ = is_accepted(edit journal, typed) }
+  if not is_accepted(edit journal, Typed { step: :mark(receipt, 1, :blank), gaps }) { return }
+
+  if journal.replay().shelf.book_with(receipt).holder() is none {
+    _ = is_accepted(edit journal, Typed { step: :give(receipt, to, none, false), gaps })
+  }
+
+  holder = journal.replay().shelf.book_with(receipt).holder() else return
+  expect who_would_owe(journal, receipt, gaps) == [holder]
+}
+
 test "a correction acts as if the entry had always said that" (
   steps: List<Typed>,
   place: u8,
