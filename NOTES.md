@@ -36,6 +36,8 @@
 - One amount is from ₹0.01 to a hundred crore, and is typed without commas.
 - A receipt is missing if nothing was entered for it, and a later one in its book was, or the book
   changed hands after it. A blank or lost receipt can still get a stub.
+- A receipt that's seen blank while the treasurer has its book goes to the next collector who is given
+  the book. Until then, it counts for whoever had it before.
 - A receipt that was seen blank is asked about again if someone goes back to that stretch of blank
   pages and passes over it. Going on to a receipt beyond the stretch, or `--next none`, doesn't count.
 - A handover can't be at an earlier receipt than the last one was. Without `--late`, its `--next`

@@ -69,7 +69,7 @@ You only need `--evening` to catch up on another day. It's today otherwise, or y
 | `return BOOK --next NUMBER` | A book comes back. Use `--next none` if it's finished |
 | `stub NUMBER RUPEES LANE HOUSE` | A receipt was written. It counts for whoever had the book at that number, or for `--by COLLECTOR` |
 | `spoiled NUMBERS` | One receipt, or a range, was crossed out |
-| `blank NUMBERS` | You've seen that skipped receipts are still blank |
+| `blank NUMBERS` | You've seen that skipped receipts are still blank. They now count for whoever has the book |
 | `lost NUMBERS` | You've given up on receipts. They still count as missing, but aren't asked about |
 | `cash COLLECTOR RUPEES` | Money was handed in. The same sum twice in an evening needs `--again` |
 | `promise LANE HOUSE` | A household wants a visit tomorrow, or `--on DATE`. It also takes `--at TIME`, `--name`, `--amount` and `--by` |
@@ -105,9 +105,10 @@ Proved:
 - Everyone who is listed, or has any cash, has exactly one balance. Their receipted cash is the sum
   of the stubs credited to them, and their cash handed in is the sum of their hand-ins. The first
   equals the second plus what's outstanding, to the paisa.
-- A handover passes on just the book named, from its `--next` on. Unless it's marked `--late`, it
-  changes nobody's receipted cash, nor who is asked about a receipt that was already missing. Even a
-  late one never moves a stub that was entered with `--by`.
+- A handover passes on just the book named, from its `--next` on, with any earlier receipts that are
+  set to go out with it. Unless it's marked `--late`, it changes nobody's receipted cash, nor who is
+  asked about a receipt that was already missing. Even a late one never moves a stub that was
+  entered with `--by`.
 - A receipt that's jumped over for the first time, by a later receipt or a handover, becomes missing.
   It stays among the open questions, with its date, until it's entered as a stub, or as spoiled,
   blank or lost. Only missing receipts are asked about.
@@ -133,6 +134,7 @@ Only tested:
   time, as long as any stub that the last holder had just written beyond its `--next` has `--by`.
   Also that pages once seen blank are asked about when they're passed over again. For these two, the
   proofs stop at one change to one book.
+- That a receipt that's seen blank counts for whoever has its book, or is next given it.
 - That two spellings of a house, lane, collector or book are one, and that names which differ in a
   letter or a number are two. The random evenings space and punctuate every name at random.
 - That a command is saved whole or not at all through a kill, a power cut or a failing disk, that a

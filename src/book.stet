@@ -73,9 +73,16 @@ pub type Book {
   // The receipts from the first, as far as the book is known to have got. The rest are blank.
   pub readonly leaves: List<Leaf> = [],
   pub readonly turns: List<Turn> = [],
+  // Who has each receipt that has been parted from the turn that its number falls in.
+  keepers: Map<Int, Name> = Map(),
+  // Receipts from earlier turns that the treasurer has seen blank since the book came back.
+  seen_since_return: Set<Int> = Set(),
 }
   claim @first <= @last and @first + @leaves.size <= @last + 1
   claim every turn in @turns { @first <= turn.start <= @last + 1 }
+  claim every number, _ in @keepers { number < @start_of_turn() }
+  claim every number in @seen_since_return { @first <= number < @start_of_turn() }
+  claim @holder() is none or @seen_since_return.is_empty()
 
 pub fn Book.new(name: Name, first: Number, last: Number) -> Book {
   proved require first <= last
@@ -95,6 +102,11 @@ pub fn Book.leaf(self, number: Int) -> Leaf {
 // Nothing has been entered for this receipt or a later one, and no handover has gone past it.
 pub spec fn Book.is_ahead(self, number: Int) -> Bool { @first + @leaves.size <= number <= @last }
 
+// Whether a receipt from an earlier turn will go out with the book, since it's known to be blank.
+pub spec fn Book.is_going_out(self, number: Int) -> Bool {
+  @seen_since_return.has(number) and @leaf(number) is :blank
+}
+
 pub spec fn Book.receipted_paise(self, collector: Name) -> Int {
   @leaves.sum(leaf => paise_of(leaf, collector))
 }
@@ -106,6 +118,7 @@ pub spec fn Book.has_stub_from(self, address: Address) -> Bool {
 // Whether a collector has held this book, or is credited with one of its stubs.
 pub spec fn Book.involves(self, collector: Name) -> Bool {
   (any turn in @turns { turn.holder == collector })
+    or (any _, keeper in @keepers { keeper == collector })
     or (any leaf in @leaves { leaf is :used(stub) and stub.collector == collector })
 }
 
@@ -183,6 +196,15 @@ pub fn Book.mark(edit self, number: Number, leaf: Leaf, evening: Date) {
   }
 
   if at < @leaves.size { @leaves[at] = leaf } else { @leaves.push(leaf) }
+
+  // Whoever skipped this receipt can't write on it now that they've given up the book.
+  if leaf is :blank and number < @start_of_turn() {
+    if @holder() is some(collector) {
+      @keepers[number] = collector
+    } else {
+      @seen_since_return.add(number)
+    }
+  }
 }
 
 // Marks as missing the receipts that someone had to pass over to reach the one at `at`.
@@ -200,8 +222,12 @@ fn skip_to(edit leaves: List<Leaf>, at: Size, evening: Date) {
 // Who has the book now, or none if the treasurer does.
 pub fn Book.holder(self) -> Name? { (try @turns.last()).holder }
 
+// The receipt at which the book last changed hands.
+fn Book.start_of_turn(self) -> Int { @turns.last()?.start else @first }
+
 // Who had the book when it was open at this receipt, or none if the treasurer did.
 pub fn Book.holder_at(self, number: Int) -> Name? {
+  if @keepers.get(number) is some(keeper) { return keeper }
   (try @turns.last_where(turn => turn.start <= number)).holder
 }
 
@@ -219,7 +245,7 @@ pub fn Book.hand_over(edit self, to: Name?, next: Next?, is_late: Bool, evening:
     if @involves(collector) { (old self).involves(collector) or to == collector }
   }
 
-  // Nobody takes over another's cash, or the receipts from before their own turn.
+  // Nobody takes over another's cash, or an earlier receipt that another may have written on.
   claim if not is_late {
     every collector: Name {
       @receipted_paise(collector) == (old self).receipted_paise(collector)
@@ -228,12 +254,19 @@ pub fn Book.hand_over(edit self, to: Name?, next: Next?, is_late: Bool, evening:
 
   claim if succeeds and next is some(:at(start)) {
     every number in @first..=@last {
-      @holder_at(number) == if number < start { (old self).holder_at(number) } else { to }
+      is_passed = start <= number or (old self).is_going_out(number)
+      @holder_at(number) == if is_passed { to } else { (old self).holder_at(number) }
     }
   }
 
   claim if next is some(:none_left) {
-    every number in @first..=@last { @holder_at(number) == (old self).holder_at(number) }
+    every number in @first..=@last {
+      (old self).is_going_out(number) or @holder_at(number) == (old self).holder_at(number)
+    }
+  }
+
+  claim every number in @first..=@last {
+    if succeeds and (old self).is_going_out(number) { @holder_at(number) == to }
   }
 
   // A late handover moves just the presumed stubs from its start on. One on time confirms them.
@@ -286,11 +319,24 @@ pub fn Book.hand_over(edit self, to: Name?, next: Next?, is_late: Bool, evening:
   if not is_late and @has(start) {
     if @leaf(start) is not :blank { fail Refusal.next_not_blank(start, @leaf(start), to) }
     for number in start..@first + @leaves.size {
+      invariant every earlier in start..number { @leaf(earlier) is not :missing(_) }
+
       if @leaf(number) is :missing(_) { fail Refusal.missing_after_next(number) }
     }
   }
 
+  @begin_turn(Turn { holder: to, start, evening })
+  prove every number in @first..=@last {
+    if not is_late and (old self).leaf(number) is :missing(_) {
+      @holder_at(number) == (old self).holder_at(number)
+    }
+  }
+
   skip_to(edit @leaves, start - @first, evening)
+  prove every at, leaf in old @leaves {
+    if leaf is :used(_) { @leaves[at] == leaf }
+  }
+
   for edit leaf in @leaves[start - @first..] {
     if edit leaf is :used(stub) and stub.is_presumed {
       if is_late and to is some(collector) {
@@ -300,12 +346,38 @@ pub fn Book.hand_over(edit self, to: Name?, next: Next?, is_late: Bool, evening:
       }
     }
   }
+}
 
-  @turns.push(Turn { holder: to, start, evening })
+fn Book.begin_turn(edit self, turn: Turn) {
+  proved require @start_of_turn() <= turn.start <= @last + 1 and turn.holder != @holder()
+  claim identical(@leaves, old @leaves) and @first == old @first and @last == old @last
+  claim @holder() == turn.holder
+  claim every collector: Name {
+    if @involves(collector) { (old self).involves(collector) or turn.holder == collector }
+  }
+
+  claim every number in @first..=@last {
+    is_passed = turn.start <= number or (old self).is_going_out(number)
+    @holder_at(number) == if is_passed { turn.holder } else { (old self).holder_at(number) }
+  }
+
+  if turn.holder is some(collector) {
+    for number in @seen_since_return {
+      invariant every other: Int {
+        is_done = (old self).is_going_out(other) and not _rest.has(other)
+        @keepers.get(other) == if is_done { collector } else { (old @keepers).get(other) }
+      }
+
+      if @leaf(number) is :blank { @keepers[number] = collector }
+    }
+  }
+
+  @seen_since_return = Set()
+  @turns.push(turn)
 }
 
 fn Book.start_of_next_turn(self, next: Next?) -> Int {
-  earliest = @turns.last()?.start else @first
+  earliest = @start_of_turn()
   start = match next {
     some(:at(number)) => if @has(number) { number } else { fail Refusal.not_in_book(number, @name) }
     some(:none_left) => @last + 1
@@ -369,6 +441,13 @@ pub fn Book.runs(self) -> List<Run> {
 
   var runs = List<Run>()
   for number in @first..=@last {
+    invariant if runs.last() is some(latest) { latest.numbers.last == number - 1 }
+    invariant every done in runs {
+      every inside in done.numbers.first..=done.numbers.last {
+        @has(inside) and done.leaf == @leaf(inside) and done.holder == @holder_at(inside)
+      }
+    }
+
     leaf = @leaf(number)
     holder = @holder_at(number)
     if leaf is not :used(_)

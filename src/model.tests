@@ -84,6 +84,8 @@ pub data Model {
   last_passed_at: Map<Name, Int> = Map(),
   // Stubs that name no collector, and were entered since their book was last passed on time.
   movable: List<Int> = [],
+  // Receipts that were seen blank while the treasurer had their book, until it goes out again.
+  on_desk: List<Int> = [],
   handed_in: List<(Person, Amount, Day)> = [],
   paid: List<Home> = [],
   declined: List<Home> = [],
@@ -104,6 +106,11 @@ fn Model.write(edit self, receipt: Int, page: Page, day: Day) -> Bool {
   if receipt > 8 or @pages[receipt] is :spoiled | :used(_, _) { return false }
   @pass_over(receipt, page is not :seen_blank, day)
   @pages[receipt] = page
+  if page is :seen_blank {
+    holder = @holders.get(book_of(receipt))
+    if holder is none { @on_desk.push(receipt) } else { @keepers[receipt] = holder }
+  }
+
   true
 }
 
@@ -127,6 +134,11 @@ fn Model.pass(
   }
 
   if from == to or start < earliest { return false }
+  for each in first..earliest {
+    if @on_desk.has(each) and @pages[each] is :seen_blank { @keepers[each] = to }
+  }
+
+  @on_desk.retain(each => book_of(each) != book)
   if start <= last {
     if not is_late and @pages[start] is not :untouched | :seen_blank { return false }
     if not is_late and @pages[start..last + 1].any(page => page is :skipped(_)) { return false }

@@ -81,7 +81,7 @@ pub spec fn Shelf.handover_skips(self, number: Int, name: Name, next: Next?) -> 
 }
 
 // Whether this book is now with `to`, who takes over just the receipts from `next` on, if it's
-// given. Every other book has been through the same hands as before.
+// given, and any that were going out. Every other book has been through the same hands as before.
 pub spec fn Shelf.has_passed(self, before: Shelf, name: Name, to: Name?, next: Next?) -> Bool {
   opaque
   @books.size == before.books.size
@@ -90,6 +90,7 @@ pub spec fn Shelf.has_passed(self, before: Shelf, name: Name, to: Name?, next: N
       if names.key_of(was.name) == names.key_of(name) {
         @books[at].holder() == to and every number in was.first..=was.last {
           match next {
+            _ if was.is_going_out(number) => @books[at].holder_at(number) == to
             some(:at(start)) if start <= number => @books[at].holder_at(number) == to
             some(_) => @books[at].holder_at(number) == was.holder_at(number)
             none => true
