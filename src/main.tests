@@ -308,6 +308,20 @@ test "a receipt that's seen blank after a handover counts for the collector who 
   })
 }
 
+test "a lost receipt's stub counts for the collector who lost it, wherever the book has gone"
+    with scenarios {
+  handovers: List<Str> = each(
+    ["give 1 Mita --next 101"],
+    ["return 1 --next 101"],
+    ["return 1 --next 101", "give 1 Arjun", "give 1 Mita --next 101 --late"],
+  )
+  with_collection(() => {
+    enter_all(["lost 102", "blank 101"])
+    enter_all(handovers)
+    expect puja("enter stub 102 501 Kalighat 2").ends_with("\nArjun has ₹501 outstanding.")
+  })
+}
+
 test "the same sum twice in an evening has to be confirmed" with scenarios {
   with_collection(() => {
     enter_all(["cash Arjun 500", "cash Mita 500"])
