@@ -107,6 +107,10 @@ pub spec fn Book.is_going_out(self, number: Int) -> Bool {
   @seen_since_return.has(number) and @leaf(number) is :blank
 }
 
+pub spec fn Book.is_lost_by_collector(self, number: Int) -> Bool {
+  @leaf(number) is :lost and @holder_at(number) is not none
+}
+
 pub spec fn Book.receipted_paise(self, collector: Name) -> Int {
   @leaves.sum(leaf => paise_of(leaf, collector))
 }
@@ -290,6 +294,15 @@ pub fn Book.hand_over(edit self, to: Name?, next: Next?, is_late: Bool, evening:
   claim if not is_late {
     every number in @first..=@last {
       if (old self).leaf(number) is :missing(_) {
+        @holder_at(number) == (old self).holder_at(number)
+      }
+    }
+  }
+
+  // A receipt that a collector has lost isn't there to be passed on.
+  claim if not is_late {
+    every number in @first..=@last {
+      if (old self).is_lost_by_collector(number) {
         @holder_at(number) == (old self).holder_at(number)
       }
     }

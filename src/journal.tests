@@ -239,6 +239,41 @@ test "a receipt counts for the only collector who has had it since it was seen b
   expect who_would_owe(journal, receipt, gaps) == [holder]
 }
 
+// Where the book is open, and who gets it. That's the treasurer if it's nobody.
+type Handover { next: Receipt, to: Person?, is_late: Bool }
+
+test "no handovers change who owes for a lost receipt, once one is entered on time" (
+  earlier: List<Typed>,
+  receipt: Receipt,
+  handovers: List<Handover>,
+  gaps: Gaps,
+) {
+  var journal = opening_journal()
+  for typed in earlier { _ = is_accepted(edit journal, typed) }
+  if not is_accepted(edit journal, Typed { step: :mark(receipt, 1, :lost), gaps }) { return }
+  [loser] = who_would_owe(journal, receipt, gaps) else return
+
+  // This lets the book change hands at an earlier page.
+  for page in 1..receipt {
+    _ = is_accepted(edit journal, Typed { step: :mark(page, 1, :blank), gaps })
+  }
+
+  var has_changed_hands = false
+  for Handover { next, to, is_late } in handovers {
+    step: Step = if to is some(person) {
+      :give(next, person, :here, is_late and has_changed_hands)
+    } else {
+      :take_back(next, :here)
+    }
+
+    if is_accepted(edit journal, Typed { step, gaps }) and book_of(next) == book_of(receipt) {
+      has_changed_hands = true
+    }
+
+    expect who_would_owe(journal, receipt, gaps) == [loser]
+  }
+}
+
 test "a correction acts as if the entry had always said that" (
   steps: List<Typed>,
   place: u8,
