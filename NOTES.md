@@ -6,8 +6,6 @@
   earlier turn with the book? For now it doesn't, because of rule 3.
 - Should `--late` move a stub that comes after a page that was seen blank? Either holder may have
   skipped that page. For now it does, and a fix that adds `--by` moves it back.
-- Should a handover be refused if a lost receipt comes after its `--next`? For now it's accepted. If
-  that receipt's stub turns up, it counts for the new holder unless it's entered with `--by`.
 
 ## Rules that must always hold
 
@@ -42,6 +40,8 @@
   pages and passes over it. Going on to a receipt beyond the stretch, or `--next none`, doesn't count.
 - A handover can't be at an earlier receipt than the last one was. Without `--late`, its `--next`
   has to be blank, with no receipt after it that's still being asked about.
+- A receipt that a collector has lost stays theirs when they give up the book, unless that handover
+  is `--late` and the receipt is at or after its `--next`.
 - `--late` doesn't move a stub that was entered with `--by`, nor one that was already there when the
   book last changed hands without `--late`.
 - A promise stays on the list after its day, until the household pays, declines or promises again.

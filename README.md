@@ -106,9 +106,9 @@ Proved:
   of the stubs credited to them, and their cash handed in is the sum of their hand-ins. The first
   equals the second plus what's outstanding, to the paisa.
 - A handover passes on just the book named, from its `--next` on, with any earlier receipts that are
-  set to go out with it. Unless it's marked `--late`, it changes nobody's receipted cash, nor who is
-  asked about a receipt that was already missing. Even a late one never moves a stub that was
-  entered with `--by`.
+  set to go out with it. Unless it's marked `--late`, it changes nobody's receipted cash, nor who
+  answers for a receipt that was already missing, or that a collector had lost. Even a late one
+  never moves a stub that was entered with `--by`.
 - A receipt that's jumped over for the first time, by a later receipt or a handover, becomes missing.
   It stays among the open questions, with its date, until it's entered as a stub, or as spoiled,
   blank or lost. Only missing receipts are asked about.

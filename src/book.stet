@@ -80,7 +80,9 @@ pub type Book {
 }
   claim @first <= @last and @first + @leaves.size <= @last + 1
   claim every turn in @turns { @first <= turn.start <= @last + 1 }
-  claim every number, _ in @keepers { number < @start_of_turn() }
+  claim every number, _ in @keepers {
+    @has(number) and (number < @start_of_turn() or @leaf(number) is not :blank)
+  }
   claim every number in @seen_since_return { @first <= number < @start_of_turn() }
   claim @holder() is none or @seen_since_return.is_empty()
 
@@ -109,6 +111,12 @@ pub spec fn Book.is_going_out(self, number: Int) -> Bool {
 
 pub spec fn Book.is_lost_by_collector(self, number: Int) -> Bool {
   @leaf(number) is :lost and @holder_at(number) is not none
+}
+
+// Whether a receipt goes to the new holder, when the book changes hands at `start`.
+pub spec fn Book.passes_on(self, number: Int, start: Int, is_late: Bool) -> Bool {
+  stays_behind = @keepers.has(number) or (not is_late and @is_lost_by_collector(number))
+  @is_going_out(number) or (start <= number and not stays_behind)
 }
 
 pub spec fn Book.receipted_paise(self, collector: Name) -> Int {
@@ -193,6 +201,8 @@ pub fn Book.mark(edit self, number: Number, leaf: Leaf, evening: Date) {
   if before.is_written() { fail Refusal.already_written(number, before) }
 
   at = number - @first
+  holder = @holder()
+  is_in_this_turn = number >= @start_of_turn()
   if leaf is :blank {
     @leaves.grow_to(at, :missing(evening))
   } else {
@@ -201,9 +211,11 @@ pub fn Book.mark(edit self, number: Number, leaf: Leaf, evening: Date) {
 
   if at < @leaves.size { @leaves[at] = leaf } else { @leaves.push(leaf) }
 
-  // Whoever skipped this receipt can't write on it now that they've given up the book.
-  if leaf is :blank and number < @start_of_turn() {
-    if @holder() is some(collector) {
+  // Whoever skipped or lost this receipt can't write on it once they've given up the book.
+  if leaf is :blank {
+    if is_in_this_turn {
+      _ = @keepers.swap_remove(number)
+    } else if holder is some(collector) {
       @keepers[number] = collector
     } else {
       @seen_since_return.add(number)
@@ -258,7 +270,7 @@ pub fn Book.hand_over(edit self, to: Name?, next: Next?, is_late: Bool, evening:
 
   claim if succeeds and next is some(:at(start)) {
     every number in @first..=@last {
-      is_passed = start <= number or (old self).is_going_out(number)
+      is_passed = (old self).passes_on(number, start, is_late)
       @holder_at(number) == if is_passed { to } else { (old self).holder_at(number) }
     }
   }
@@ -338,7 +350,7 @@ pub fn Book.hand_over(edit self, to: Name?, next: Next?, is_late: Bool, evening:
     }
   }
 
-  @begin_turn(Turn { holder: to, start, evening })
+  @begin_turn(Turn { holder: to, start, evening }, is_late)
   prove every number in @first..=@last {
     if not is_late and (old self).leaf(number) is :missing(_) {
       @holder_at(number) == (old self).holder_at(number)
@@ -361,7 +373,7 @@ pub fn Book.hand_over(edit self, to: Name?, next: Next?, is_late: Bool, evening:
   }
 }
 
-fn Book.begin_turn(edit self, turn: Turn) {
+fn Book.begin_turn(edit self, turn: Turn, is_late: Bool) {
   proved require @start_of_turn() <= turn.start <= @last + 1 and turn.holder != @holder()
   claim identical(@leaves, old @leaves) and @first == old @first and @last == old @last
   claim @holder() == turn.holder
@@ -370,11 +382,20 @@ fn Book.begin_turn(edit self, turn: Turn) {
   }
 
   claim every number in @first..=@last {
-    is_passed = turn.start <= number or (old self).is_going_out(number)
+    is_passed = (old self).passes_on(number, turn.start, is_late)
     @holder_at(number) == if is_passed { turn.holder } else { (old self).holder_at(number) }
   }
 
-  if turn.holder is some(collector) {
+  if @holder() is some(leaving) and not is_late {
+    for number in turn.start..@first + @leaves.size {
+      invariant every other: Int {
+        is_done = turn.start <= other < number and @leaf(other) is :lost
+        @keepers.get(other) == ((old @keepers).get(other) else if is_done { leaving } else { none })
+      }
+
+      if @leaf(number) is :lost and not @keepers.has(number) { @keepers[number] = leaving }
+    }
+  } else if turn.holder is some(collector) {
     for number in @seen_since_return {
       invariant every other: Int {
         is_done = (old self).is_going_out(other) and not _rest.has(other)

@@ -86,6 +86,8 @@ pub data Model {
   movable: List<Int> = [],
   // Receipts that were seen blank while the treasurer had their book, until it goes out again.
   on_desk: List<Int> = [],
+  // Receipts that a collector had lost when they gave up the book.
+  left_behind: List<Int> = [],
   handed_in: List<(Person, Amount, Day)> = [],
   paid: List<Home> = [],
   declined: List<Home> = [],
@@ -108,7 +110,14 @@ fn Model.write(edit self, receipt: Int, page: Page, day: Day) -> Bool {
   @pages[receipt] = page
   if page is :seen_blank {
     holder = @holders.get(book_of(receipt))
-    if holder is none { @on_desk.push(receipt) } else { @keepers[receipt] = holder }
+    is_in_this_turn = receipt >= (@last_passed_at.get(book_of(receipt)) else 1)
+    if holder is not none or is_in_this_turn {
+      @keepers[receipt] = holder
+    } else {
+      @on_desk.push(receipt)
+    }
+
+    @left_behind.retain(each => each != receipt)
   }
 
   true
@@ -153,6 +162,9 @@ fn Model.pass(
   @last_passed_at[book] = start
   if to is some(person) { @holders[book] = person } else { _ = @holders.swap_remove(book) }
   for later in start..=last {
+    if not is_late and from is not none and @pages[later] is :lost { @left_behind.push(later) }
+    if @left_behind.has(later) { continue }
+
     @keepers[later] = to
     if @movable.has(later) and to is some(person) and @pages[later] is :used(_, amount) {
       @pages[later] = :used(person, amount)

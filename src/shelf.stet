@@ -80,9 +80,16 @@ pub spec fn Shelf.handover_skips(self, number: Int, name: Name, next: Next?) -> 
     }
 }
 
-// Whether this book is now with `to`, who takes over just the receipts from `next` on, if it's
-// given, and any that were going out. Every other book has been through the same hands as before.
-pub spec fn Shelf.has_passed(self, before: Shelf, name: Name, to: Name?, next: Next?) -> Bool {
+// Whether this book is now with `to`, who takes over just the receipts that pass on at `next`, if
+// it's given. Every other book is as it was.
+pub spec fn Shelf.has_passed(
+  self,
+  before: Shelf,
+  name: Name,
+  to: Name?,
+  next: Next?,
+  is_late: Bool,
+) -> Bool {
   opaque
   @books.size == before.books.size
     and (any each in before.books { names.key_of(each.name) == names.key_of(name) })
@@ -91,23 +98,27 @@ pub spec fn Shelf.has_passed(self, before: Shelf, name: Name, to: Name?, next: N
         @books[at].holder() == to and every number in was.first..=was.last {
           match next {
             _ if was.is_going_out(number) => @books[at].holder_at(number) == to
-            some(:at(start)) if start <= number => @books[at].holder_at(number) == to
+            some(:at(start)) if was.passes_on(number, start, is_late) =>
+              @books[at].holder_at(number) == to
             some(_) => @books[at].holder_at(number) == was.holder_at(number)
             none => true
           }
         }
       } else {
-        @books[at].turns == was.turns
+        identical(@books[at], was)
       }
     }
 }
 
-// Whether each receipt that was missing is still put down to the same holder.
+// Whether each receipt that was missing, or that a collector lost, is still put down to the same
+// holder.
 pub spec fn Shelf.asks_same_holders(self, before: Shelf) -> Bool {
   opaque
   @books.size == before.books.size and every at, was in before.books {
     every number in was.first..=was.last {
-      if was.leaf(number) is :missing(_) { @books[at].holder_at(number) == was.holder_at(number) }
+      if was.leaf(number) is :missing(_) or was.is_lost_by_collector(number) {
+        @books[at].holder_at(number) == was.holder_at(number)
+      }
     }
   }
 }
@@ -309,7 +320,7 @@ pub fn Shelf.hand_over(
     }
   }
 
-  claim if succeeds { @has_passed(old self, name, to, next) }
+  claim if succeeds { @has_passed(old self, name, to, next, is_late) }
   claim if not is_late { @asks_same_holders(old self) }
 
   at = @position_of_book(name)

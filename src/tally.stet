@@ -177,12 +177,12 @@ pub fn Tally.apply(edit self, entry_number: Int, event: Event, evening: Date) {
   // A handover passes on the book that it names. Unless it's late, no question goes with it.
   claim if succeeds and event is :give(give) {
     @collectors.find(give.to) is some(to)
-      and @shelf.has_passed(old @shelf, give.book, to, give.next)
+      and @shelf.has_passed(old @shelf, give.book, to, give.next, give.late)
       and (give.late or @shelf.asks_same_holders(old @shelf))
   }
 
   claim if succeeds and event is :take_back(back) {
-    @shelf.has_passed(old @shelf, back.book, none, back.next)
+    @shelf.has_passed(old @shelf, back.book, none, back.next, false)
       and @shelf.asks_same_holders(old @shelf)
   }
 
