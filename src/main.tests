@@ -642,6 +642,21 @@ test "every kind of entry is read from a sheet, echoed, and logged as it was ent
   })
 }
 
+test "a sheet keeps the apostrophes and backslashes in its names" with scenarios {
+  with_collection(() => {
+    enter_all([`collector "D'Souza"`, "promise Kalighat 12/3", "promise Kalighat 123"])
+    lines = [
+      `stub 101 501 Kalighat Sen's --by D'Souza`,
+      `stub 102 51 Kalighat 12\3`,
+      `promise Kalighat D'Cruz --at 6pm --name D'Cruz`,
+    ]
+    write_file("monday.txt", lines.join("\n"))
+    expect puja("sheet monday.txt")
+      .ends_with("Arjun has ₹51 outstanding.\nD'Souza has ₹501 outstanding.")
+    expect puja("visits").ends_with("Kalighat\n  6:00 pm   D'Cruz  ask for D'Cruz\n  any time  123")
+  })
+}
+
 test "one bad line refuses the whole sheet" with scenarios {
   bad = each("stub 101 51 Kalighat 2", "stub 102", "collector D'Souza", "report", "--help")
   with_collection(() => {
