@@ -1,0 +1,31 @@
+import ./events { PromiseEntry }
+import ./names { Name }
+
+fn promise_from(house: Name, name: Name) -> List<Line> {
+  entry = PromiseEntry { lane: "Hazra", house, on: none, at: none, name, amount: none, by: none }
+  [Line { number: 1, event: :promise(entry) }]
+}
+
+test "names are read just as they were typed, whatever marks they have" {
+  marks = `!"#$%&'()*+,-./:;<=>?@[\]^_{|}~’।` + "`"
+  for first in marks.chars {
+    for second in marks.chars {
+      for quote in ["", "'", "\""] {
+        if quote == "{first}" or quote == "{second}" { continue }
+
+        house = "12{first}3"
+        name = "Sen{second}"
+        expect parse("promise Hazra {quote}{house}{quote} --name {quote}{name}{quote}")
+          == promise_from(house, name)
+      }
+    }
+  }
+}
+
+test "any names are read back from between quotes" (house: Name, name: Name) {
+  quote = each("'", "\"")
+  if house.contains(quote) or name.contains(quote) { return }
+
+  expect parse("promise\t--name={quote}{name}{quote}  -- Hazra {quote}{house}{quote} ")
+    == promise_from(house, name)
+}
