@@ -50,6 +50,8 @@
   has paid. Any household can still pay. If one that declined wants a visit, strike that entry.
 - A time needs am or pm, or two digits for the hour, so 6:30 is refused. Morning, afternoon, evening
   and night sort at 6 am, noon, 5 pm and 8 pm.
+- In a sheet, quotes go around a whole name or an option's value. Any other quote or backslash is part
+  of the name, so D'Souza needs no quotes.
 - An option that's given twice is refused on the command line. In a sheet, the last one counts.
 - Entries take effect in the order that they were entered, whatever their dates. `--evening` dates an
   entry and chooses "tomorrow", but a report always includes every entry.

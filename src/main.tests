@@ -658,7 +658,7 @@ test "a sheet keeps the apostrophes and backslashes in its names" with scenarios
 }
 
 test "one bad line refuses the whole sheet" with scenarios {
-  bad = each("stub 101 51 Kalighat 2", "stub 102", "collector D'Souza", "report", "--help")
+  bad = each("stub 101 51 Kalighat 2", "stub 102", "collector 'Rahul Da", "report", "--help")
   with_collection(() => {
     expect refusal("sheet -", input: "stub 101 501 Kalighat 1\n{bad}\n")
       .starts_with("nothing was entered, because of line 2: ")

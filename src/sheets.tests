@@ -29,3 +29,17 @@ test "any names are read back from between quotes" (house: Name, name: Name) {
   expect parse("promise\t--name={quote}{name}{quote}  -- Hazra {quote}{house}{quote} ")
     == promise_from(house, name)
 }
+
+test "a quote that's left open, or closed inside a word, is refused" {
+  line = each(
+    `lane "Lake Road`,
+    `lane 'Lake Road"`,
+    `promise Hazra "Flat 1 --name "Sen"`,
+    `promise Hazra 'Flat 1 --name D'Cruz`,
+    `declined "Lake Road"12`,
+  )
+  expect parse(line) fails BadLine {
+    number: 1,
+    problem: "a quote has to be closed at the end of a word",
+  }
+}
