@@ -665,6 +665,13 @@ test "one bad line refuses the whole sheet" with scenarios {
   })
 }
 
+test "a sheet can't name two collectors for one stub" with scenarios {
+  with_collection(() => {
+    expect refusal("sheet -", input: "stub 101 501 Kalighat 1 --by Arjun --by Mita")
+      == "nothing was entered, because of line 1: --by was given twice"
+  })
+}
+
 test "a sheet that isn't UTF-8 is refused, so that no name is garbled" with scenarios {
   with_collection(() => {
     write_file("monday.txt", concat(["collector Ren", [0xe9], "\n"]))
