@@ -43,3 +43,28 @@ test "a quote that's left open, or closed inside a word, is refused" {
     problem: "a quote has to be closed at the end of a word",
   }
 }
+
+test "two options are refused just when they're the same one, however they're written" {
+  options = [
+    ("--on", "2027-09-25"),
+    ("--at", "6pm"),
+    ("--name", "Sen"),
+    ("--amount", "51"),
+    ("--by", "Sen"),
+  ]
+  (first, first_value) = each(options)
+  (second, second_value) = each(options)
+  before = "{first}{each(" ", "=")}{first_value}"
+  after = "{second}{each(" ", "=")}{second_value}"
+  line = "promise {before} Hazra 12 {after}"
+  if first == second {
+    expect parse(line) fails BadLine { number: 1, .. }
+  } else {
+    expect parse(line).size == 1
+  }
+}
+
+test "a flag can't be repeated, but a name may look like one" {
+  expect parse("cash Mita 5 --again --again") fails BadLine { number: 1, .. }
+  expect parse("promise --at 6pm --name=--at -- --at --at").size == 1
+}
