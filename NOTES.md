@@ -52,7 +52,7 @@
   and night sort at 6 am, noon, 5 pm and 8 pm.
 - In a sheet, quotes go around a whole name or an option's value. Any other quote or backslash is part
   of the name, so D'Souza needs no quotes.
-- An option that's given twice is refused on the command line. In a sheet, the last one counts.
+- An option that's given twice is refused, on the command line or in a sheet.
 - Entries take effect in the order that they were entered, whatever their dates. `--evening` dates an
   entry and chooses "tomorrow", but a report always includes every entry.
 - A fix keeps the entry's number and date, and can bring back one that was struck out. A fix or a

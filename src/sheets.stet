@@ -21,10 +21,26 @@ pub fn parse(sheet: Str) -> List<Line> {
       fail BadLine { number, problem: "{e}" }
     }
 
+    if repeated_option(words) is some(option) {
+      fail BadLine { number, problem: "{option} was given twice" }
+    }
+
     lines.push(Line { number, event })
   }
 
   lines
+}
+
+// `cli.parse` would keep the last value, and drop the others without a word.
+fn repeated_option(words: [Text]) -> Text? {
+  var seen = Set<Text>()
+  for word in words {
+    if word == "--" { break }
+    (option, _) = word.cut('=')
+    if option.starts_with("--") and not seen.add(option) { return option }
+  }
+
+  none
 }
 
 const spaces = ascii_set(" \t\r")
