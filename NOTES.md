@@ -6,6 +6,19 @@
   earlier turn with the book? For now it doesn't, because of rule 3.
 - Should `--late` move a stub that comes after a page that was seen blank? Either holder may have
   skipped that page. For now it does, and a fix that adds `--by` moves it back.
+- Who wrote a skipped receipt, if the book changed hands after it was last seen blank? Either holder
+  may have. For now its stub counts for the earlier one, unless it has `--by`. It could count for
+  the later one, or be refused without `--by`.
+- Should `--next none`, or a receipt beyond them, reopen pages that were seen blank? For now it
+  doesn't, so after `blank 102-150` and `return 1 --next none`, nobody is asked for those 49 stubs.
+  Reopening them would also ask again about pages that really were left blank.
+- Should an older evening's promise, entered to catch up, replace a newer one? For now it does,
+  which can take a visit off tomorrow's list. The later date could win instead.
+- Should a sheet be refused if it was already entered on another evening? For now it goes in again
+  unless one of its entries is refused, so a sheet of nothing but hand-ins counts twice.
+- Should there be a way to respell a listed name that other entries use, or to enter a forgotten
+  handover from before the latest one? For now both are refused. That turn's stubs can be given
+  `--by`.
 
 ## Rules that must always hold
 
@@ -34,10 +47,11 @@
 - One amount is from ₹0.01 to a hundred crore, and is typed without commas.
 - A receipt is missing if nothing was entered for it, and a later one in its book was, or the book
   changed hands after it. A blank or lost receipt can still get a stub.
-- A receipt that's seen blank while the treasurer has its book goes to the next collector who is given
-  the book. Until then, it counts for whoever had it before.
+- A receipt that's seen blank while the treasurer has its book goes to the next collector who is
+  given the book. Until then, it counts for whoever had it before.
 - A receipt that was seen blank is asked about again if someone goes back to that stretch of blank
-  pages and passes over it. Going on to a receipt beyond the stretch, or `--next none`, doesn't count.
+  pages and passes over it. Going on to a receipt beyond the stretch, or `--next none`, doesn't
+  count.
 - A handover can't be at an earlier receipt than the last one was. Without `--late`, its `--next`
   has to be blank, with no receipt after it that's still being asked about.
 - A receipt that a collector has lost stays theirs when they give up the book, unless that handover
@@ -50,11 +64,11 @@
   has paid. Any household can still pay. If one that declined wants a visit, strike that entry.
 - A time needs am or pm, or two digits for the hour, so 6:30 is refused. Morning, afternoon, evening
   and night sort at 6 am, noon, 5 pm and 8 pm.
-- In a sheet, quotes go around a whole name or an option's value. Any other quote or backslash is part
-  of the name, so D'Souza needs no quotes.
+- In a sheet, quotes go around a whole name or an option's value. Any other quote or backslash is
+  part of the name, so D'Souza needs no quotes.
 - An option that's given twice is refused, on the command line or in a sheet.
-- Entries take effect in the order that they were entered, whatever their dates. `--evening` dates an
-  entry and chooses "tomorrow", but a report always includes every entry.
+- Entries take effect in the order that they were entered, whatever their dates. `--evening` dates
+  an entry and chooses "tomorrow", but a report always includes every entry.
 - A fix keeps the entry's number and date, and can bring back one that was struck out. A fix or a
   strike is refused if a later entry would no longer fit.
 - A saved collection with an entry that would be refused doesn't open. The message names that entry,

@@ -105,13 +105,14 @@ Proved:
 - Everyone who is listed, or has any cash, has exactly one balance. Their receipted cash is the sum
   of the stubs credited to them, and their cash handed in is the sum of their hand-ins. The first
   equals the second plus what's outstanding, to the paisa.
-- A handover passes on just the book named, from its `--next` on, with any earlier receipts that are
-  set to go out with it. Unless it's marked `--late`, it changes nobody's receipted cash, nor who
-  answers for a receipt that was already missing, or that a collector had lost. Even a late one
-  never moves a stub that was entered with `--by`.
-- A receipt that's jumped over for the first time, by a later receipt or a handover, becomes missing.
-  It stays among the open questions, with its date, until it's entered as a stub, or as spoiled,
-  blank or lost. Only missing receipts are asked about.
+- A handover passes on just the book named. Apart from receipts that have been lost or seen blank,
+  it passes on just those from its `--next` on.
+- Unless a handover is marked `--late`, it changes nobody's receipted cash, nor who answers for a
+  receipt that was already missing, or that a collector had lost. Even a late one never moves a stub
+  that was entered with `--by`.
+- A receipt that's jumped over for the first time, by a later receipt or a handover, becomes
+  missing. It stays among the open questions, with its date, until it's entered as a stub, or as
+  spoiled, blank or lost. Only missing receipts are asked about.
 - The open questions also have any cash handed in beyond a collector's stubs, and each of your own
   questions until it's answered.
 - A stub or `declined` takes its household off the visit list for good. A promise is kept, with its
@@ -134,7 +135,11 @@ Only tested:
   time, as long as any stub that the last holder had just written beyond its `--next` has `--by`.
   Also that pages once seen blank are asked about when they're passed over again. For these two, the
   proofs stop at one change to one book.
-- That a receipt that's seen blank counts for whoever has its book, or is next given it.
+- That a receipt that's seen blank counts for whoever has its book, or is next given it, and that
+  one lost in an earlier turn stays with its collector through a late handover.
+- That a receipt goes missing only if it was jumped over.
+- That saved entries keep their own dates and numbers when the figures are worked out again. The
+  rules on whose cash it is, handovers, questions and promises are proved for one entry at a time.
 - That two spellings of a house, lane, collector or book are one, and that names which differ in a
   letter or a number are two. The random evenings space and punctuate every name at random.
 - That a command is saved whole or not at all through a kill, a power cut or a failing disk, that a
