@@ -500,6 +500,18 @@ test "questions are carried from evening to evening until they're settled" with 
   })
 }
 
+test "starting where a book was handed over doesn't reopen the blank pages before that"
+    with scenarios {
+  entries: List<Str> = each(
+    ["return 1 --next 104", "blank 101-150", "give 1 Mita"],
+    ["give 1 Mita --next 104", "blank 101-150", "stub 104 51 Kalighat 1"],
+  )
+  with_collection(() => {
+    enter_all(entries)
+    expect puja("questions") == "No open questions."
+  })
+}
+
 test "the evening's report" with scenarios {
   with_collection(() => {
     enter_all([
