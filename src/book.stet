@@ -119,6 +119,13 @@ pub spec fn Book.passes_on(self, number: Int, start: Int, is_late: Bool) -> Bool
   @is_going_out(number) or (start <= number and not stays_behind)
 }
 
+// Whether all that was known of the receipts before the holder's turn still stands.
+spec fn Book.keeps_earlier_turns(self, before: Book) -> Bool {
+  every at, leaf in before.leaves {
+    if before.first + at < before.start_of_turn() { @leaves.get(at) == leaf }
+  }
+}
+
 pub spec fn Book.receipted_paise(self, collector: Name) -> Int {
   @leaves.sum(leaf => paise_of(leaf, collector))
 }
@@ -180,6 +187,9 @@ pub fn Book.mark(edit self, number: Number, leaf: Leaf, evening: Date) {
       }
     }
   }
+
+  // Nobody passes over the receipts that come before the one they were given the book at.
+  claim if number >= @start_of_turn() { @keeps_earlier_turns(old self) }
 
   // Seeing one receipt blank casts no doubt on another that was.
   claim if leaf is :blank {
@@ -328,6 +338,8 @@ pub fn Book.hand_over(edit self, to: Name?, next: Next?, is_late: Bool, evening:
   }
 
   claim every number in @first..=@last { (old self).leaf(number).is_handed_over_as(@leaf(number)) }
+
+  claim @keeps_earlier_turns(old self)
 
   // Whatever the last holder hasn't accounted for is missing.
   claim if succeeds and next is some(:at(start)) {
