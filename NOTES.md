@@ -51,7 +51,7 @@
   given the book. Until then, it counts for whoever had it before.
 - A receipt that was seen blank is asked about again if someone goes back to that stretch of blank
   pages and passes over it. Going on to a receipt beyond the stretch, or `--next none`, doesn't
-  count.
+  count. Going on from where the book last changed hands passes over nothing before that.
 - A handover can't be at an earlier receipt than the last one was. Without `--late`, its `--next`
   has to be blank, with no receipt after it that's still being asked about.
 - A receipt that a collector has lost stays theirs when they give up the book, unless that handover

@@ -181,7 +181,8 @@ pub fn Book.mark(edit self, number: Number, leaf: Leaf, evening: Date) {
 
   // Going back to a stretch of blank pages puts those before the one that's used in doubt again.
   claim if succeeds and leaf is not :blank and not (old self).is_ahead(number) {
-    every from in @first..number {
+    earliest = if number >= @start_of_turn() { @start_of_turn() } else { @first }
+    every from in earliest..number {
       if every between in from..=number { (old self).leaf(between) is :blank } {
         @leaf(from) == :missing(evening)
       }
@@ -213,10 +214,11 @@ pub fn Book.mark(edit self, number: Number, leaf: Leaf, evening: Date) {
   at = number - @first
   holder = @holder()
   is_in_this_turn = number >= @start_of_turn()
+  opened_at = if is_in_this_turn { @start_of_turn() - @first } else { 0 }
   if leaf is :blank {
     @leaves.grow_to(at, :missing(evening))
   } else {
-    skip_to(edit @leaves, at, evening)
+    skip_to(edit @leaves, opened_at, at, evening)
   }
 
   if at < @leaves.size { @leaves[at] = leaf } else { @leaves.push(leaf) }
@@ -233,13 +235,13 @@ pub fn Book.mark(edit self, number: Number, leaf: Leaf, evening: Date) {
   }
 }
 
-// Marks as missing the receipts that someone had to pass over to reach the one at `at`.
-fn skip_to(edit leaves: List<Leaf>, at: Size, evening: Date) {
+// Marks as missing the receipts that someone had to pass over to get from `opened_at` to `at`.
+fn skip_to(edit leaves: List<Leaf>, opened_at: Size, at: Size, evening: Date) {
   if at >= leaves.size { return leaves.grow_to(at, :missing(evening)) }
   if leaves[at] is not :blank { return }
 
   // They've gone back to pages that were seen blank, so those just before may no longer be.
-  for earlier in reverse 0..at {
+  for earlier in reverse opened_at..at {
     if leaves[earlier] is not :blank { break }
     leaves[earlier] = :missing(evening)
   }
@@ -362,6 +364,7 @@ pub fn Book.hand_over(edit self, to: Name?, next: Next?, is_late: Bool, evening:
     }
   }
 
+  opened_at = @start_of_turn() - @first
   @begin_turn(Turn { holder: to, start, evening }, is_late)
   prove every number in @first..=@last {
     if not is_late and (old self).leaf(number) is :missing(_) {
@@ -369,7 +372,7 @@ pub fn Book.hand_over(edit self, to: Name?, next: Next?, is_late: Bool, evening:
     }
   }
 
-  skip_to(edit @leaves, start - @first, evening)
+  skip_to(edit @leaves, opened_at, start - @first, evening)
   prove every at, leaf in old @leaves {
     if leaf is :used(_) { @leaves[at] == leaf }
   }

@@ -99,7 +99,9 @@ fn Model.pass_over(edit self, receipt: Int, is_reopened: Bool, day: Day) {
   var is_in_blank_stretch = is_reopened and @pages[receipt] is :seen_blank
   for earlier in reverse 1..receipt {
     if book_of(earlier) != book_of(receipt) { break }
-    is_in_blank_stretch = is_in_blank_stretch and @pages[earlier] is :seen_blank
+    is_in_blank_stretch = is_in_blank_stretch
+      and @pages[earlier] is :seen_blank
+      and @last_passed_at.get(book_of(receipt)) != earlier + 1
     if is_in_blank_stretch or @pages[earlier] is :untouched { @pages[earlier] = :skipped(day) }
   }
 }
