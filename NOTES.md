@@ -4,8 +4,8 @@
 
 - Should `--late` move a stub that was entered with `--by` the last holder, or that they wrote in an
   earlier turn with the book? For now it doesn't, because of rule 3.
-- Should `--late` move a stub that comes after a page that was seen blank? Either holder may have
-  skipped that page. For now it does, and a fix that adds `--by` moves it back.
+- Should `--late` move a stub or a lost receipt that comes after a page that was seen blank? Either
+  holder may have skipped that page. For now it does, and `--by` on the stub moves the cash back.
 - Who wrote a skipped receipt, if the book changed hands after it was last seen blank? Either holder
   may have. For now its stub counts for the earlier one, unless it has `--by`. It could count for
   the later one, or be refused without `--by`.

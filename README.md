@@ -132,9 +132,9 @@ Only tested:
 - When a handover, a new name, an answer or a correction is accepted, where a book starts if it's
   given out without `--next`, and which name, amount and collector a promise keeps.
 - That a late handover leaves everyone with the cash that they'd have had if it had been entered on
-  time, as long as any stub that the last holder had just written beyond its `--next` has `--by`.
-  Also that pages once seen blank are asked about when they're passed over again. For these two, the
-  proofs stop at one change to one book.
+  time. If the last holder had just written or lost a receipt beyond its `--next`, that stub needs
+  `--by`.
+- That pages once seen blank are asked about when they're passed over again.
 - That a receipt that's seen blank counts for whoever has its book, or is next given it, and that
   one lost in an earlier turn stays with its collector through a late handover.
 - That a receipt goes missing only if it was jumped over.

@@ -199,14 +199,21 @@ test "entering a handover late leaves everyone with the cash that they'd have ha
   for typed in earlier { _ = is_accepted(edit on_time, typed) }
 
   // While the treasurer has a book, its stubs are refused until the handover has been entered.
-  if on_time.replay().shelf.book_with(start).holder() is none { return }
+  tally = on_time.replay()
+  held = tally.shelf.book_with(start)
+  from = Person.all.first_where(person => held.holder() == person.spelling) else return
 
   var late = copy on_time
   name_writers_from(edit late, start)
   if not is_accepted(edit on_time, Typed { step: :give(start, to, :here, false), gaps }) { return }
   for (number, sum, by) in stubs {
-    stub = Typed { step: :stub(number, sum, homes[0], by), gaps }
-    expect is_accepted(edit late, stub) == is_accepted(edit on_time, stub)
+    // A late handover can't tell that a receipt beyond its start was lost before it.
+    needs_name = start <= number <= held.last
+      and held.leaf(number) is :lost
+      and held.holder_at(number) == from.spelling
+    named: Person? = if needs_name { by else from } else { by }
+    expect is_accepted(edit late, Typed { step: :stub(number, sum, homes[0], named), gaps })
+      == is_accepted(edit on_time, Typed { step: :stub(number, sum, homes[0], by), gaps })
   }
 
   expect is_accepted(edit late, Typed { step: :give(start, to, :here, true), gaps })

@@ -282,6 +282,14 @@ test "a late handover moves a stub beyond a blank page, until a fix says who wro
   })
 }
 
+test "a late handover takes a receipt beyond its start to have been lost by the new holder"
+    with scenarios {
+  with_collection(() => {
+    enter_all(["lost 101-102", "blank 101", "give 1 Mita --next 101 --late"])
+    expect puja("enter stub 102 501 Kalighat 2").ends_with("\nMita has ₹501 outstanding.")
+  })
+}
+
 test "stubs follow a book through two late handovers" with scenarios {
   with_collection(() => {
     enter_all(["collector Rupa", "stub 101 11 Kalighat 1", "stub 102 501 Kalighat 2"])
