@@ -330,6 +330,15 @@ test "a lost receipt's stub counts for the collector who lost it, wherever the b
   })
 }
 
+test "a late handover doesn't move the stub of a receipt that was lost in an earlier turn"
+    with scenarios {
+  with_collection(() => {
+    enter_all(["collector Rupa", "lost 102", "blank 101", "give 1 Mita --next 101"])
+    enter_all(["stub 102 501 Kalighat 2", "give 1 Rupa --next 101 --late"])
+    expect puja("book 1").contains("₹501 from 2 Kalighat by Arjun")
+  })
+}
+
 test "the same sum twice in an evening has to be confirmed" with scenarios {
   with_collection(() => {
     enter_all(["cash Arjun 500", "cash Mita 500"])
