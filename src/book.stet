@@ -323,6 +323,13 @@ pub fn Book.hand_over(edit self, to: Name?, next: Next?, is_late: Bool, evening:
     }
   }
 
+  // Cash only ever moves to someone who had the receipt.
+  claim every number in @first..=@last {
+    if (old self).leaf(number) is :used(was) and @leaf(number) is :used(now) {
+      now.collector == was.collector or @holder_at(number) == now.collector
+    }
+  }
+
   // A receipt that a collector has lost isn't there to be passed on.
   claim if not is_late {
     every number in @first..=@last {
