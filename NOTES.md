@@ -57,7 +57,7 @@
 - A receipt that a collector has lost stays theirs when they give up the book, unless that handover
   is `--late` and the receipt is at or after its `--next`.
 - `--late` doesn't move a stub that was entered with `--by`, nor one that was already there when the
-  book last changed hands without `--late`.
+  book last changed hands without `--late`, or whose receipt a collector had lost by then.
 - A promise stays on the list after its day, until the household pays, declines or promises again.
   A new promise keeps the last one's name, amount and collector unless it gives its own.
 - A promise is refused from a household that has paid or declined, and so is `declined` for one that

@@ -297,12 +297,13 @@ pub fn Book.hand_over(edit self, to: Name?, next: Next?, is_late: Bool, evening:
     if succeeds and (old self).is_going_out(number) { @holder_at(number) == to }
   }
 
-  // A late handover moves just the presumed stubs from its start on. One on time confirms them.
+  // A late handover moves just the presumed stubs that it passes on. One on time confirms them.
   claim if succeeds and next is some(opening) {
     every number in @first..=@last {
       if (old self).leaf(number) is :used(was) {
+        is_passed = opening is :at(start) and (old self).passes_on(number, start, is_late)
         @leaf(number) == :used(
-          if not was.is_presumed or not (opening is :at(start) and start <= number) {
+          if not was.is_presumed or not is_passed {
             was
           } else if is_late and to is some(collector) {
             Stub { ..was, collector }
@@ -384,8 +385,8 @@ pub fn Book.hand_over(edit self, to: Name?, next: Next?, is_late: Bool, evening:
     if leaf is :used(_) { @leaves[at] == leaf }
   }
 
-  for edit leaf in @leaves[start - @first..] {
-    if edit leaf is :used(stub) and stub.is_presumed {
+  for offset, edit leaf in @leaves[start - @first..] {
+    if edit leaf is :used(stub) and stub.is_presumed and not @keepers.has(start + offset) {
       if is_late and to is some(collector) {
         stub.collector = collector
       } else {
@@ -406,6 +407,10 @@ fn Book.begin_turn(edit self, turn: Turn, is_late: Bool) {
   claim every number in @first..=@last {
     is_passed = (old self).passes_on(number, turn.start, is_late)
     @holder_at(number) == if is_passed { turn.holder } else { (old self).holder_at(number) }
+  }
+
+  claim every number in turn.start..=@last {
+    @keepers.has(number) != (old self).passes_on(number, turn.start, is_late)
   }
 
   if @holder() is some(leaving) and not is_late {
