@@ -316,6 +316,16 @@ test "a receipt that's seen blank after a handover counts for the collector who 
   })
 }
 
+test "a page that the treasurer sees blank goes to the next collector, though they start beyond it"
+    with scenarios {
+  with_collection(() => {
+    enter_all(["return 1 --next 101", "spoiled 102", "blank 101", "blank 103-150"])
+    expect puja("enter give 1 Mita --next 104")
+      .ends_with("\nOpen question: Where is receipt 103? Book 1 was with the treasurer.")
+    expect puja("enter stub 101 501 Kalighat 2").ends_with("\nMita has ₹501 outstanding.")
+  })
+}
+
 test "a lost receipt's stub counts for the collector who lost it, wherever the book has gone"
     with scenarios {
   handovers: List<Str> = each(
