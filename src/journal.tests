@@ -231,19 +231,34 @@ fn who_would_owe(journal: Journal, receipt: Receipt, gaps: Gaps) -> List<Name> {
 test "a receipt counts for the only collector who has had it since it was seen blank" (
   earlier: List<Typed>,
   receipt: Receipt,
+  is_returned: Bool,
   to: Person,
   gaps: Gaps,
 ) {
-  var journal = opening_journal()
-  for typed in earlier { _ = is_accepted(edit journal, typed) }
-  if not is_accepted(edit journal, Typed { step: :mark(receipt, 1, :blank), gaps }) { return }
-
-  if journal.replay().shelf.book_with(receipt).holder() is none {
-    _ = is_accepted(edit journal, Typed { step: :give(receipt, to, none, false), gaps })
+  var seen = opening_journal()
+  for typed in earlier { _ = is_accepted(edit seen, typed) }
+  if is_returned {
+    _ = is_accepted(edit seen, Typed { step: :take_back(receipt, :here), gaps })
   }
 
-  holder = journal.replay().shelf.book_with(receipt).holder() else return
-  expect who_would_owe(journal, receipt, gaps) == [holder]
+  if not is_accepted(edit seen, Typed { step: :mark(receipt, 1, :blank), gaps }) { return }
+
+  var gives: List<Step> = [:give(receipt, to, none, false), :give(receipt, to, :none_left, false)]
+  for start in 1..=8 { gives.push(:give(start, to, :here, false)) }
+  for step in gives {
+    var journal = copy seen
+    if journal.replay().shelf.book_with(receipt).holder() is none {
+      _ = is_accepted(edit journal, Typed { step, gaps })
+    }
+
+    // A `--next` that passes over the receipt says that it's no longer there to be given out.
+    tally = journal.replay()
+    held = tally.shelf.book_with(receipt)
+    if step is :give(_, _, some(_), _) and held.leaf(receipt) is :missing(_) { continue }
+
+    holder = held.holder() else continue
+    expect who_would_owe(journal, receipt, gaps) == [holder]
+  }
 }
 
 // Where the book is open, and who gets it. That's the treasurer if it's nobody.
