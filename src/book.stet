@@ -75,7 +75,7 @@ pub type Book {
   pub readonly turns: List<Turn> = [],
   // Who has each receipt that has been parted from the turn that its number falls in.
   keepers: Map<Int, Name> = Map(),
-  // Receipts from earlier turns that the treasurer has seen blank since the book came back.
+  // Receipts that the treasurer has seen blank since the book came back.
   seen_since_return: Set<Int> = Set(),
 }
   claim @first <= @last and @first + @leaves.size <= @last + 1
@@ -83,7 +83,7 @@ pub type Book {
   claim every number, _ in @keepers {
     @has(number) and (number < @start_of_turn() or @leaf(number) is not :blank)
   }
-  claim every number in @seen_since_return { @first <= number < @start_of_turn() }
+  claim every number in @seen_since_return { @has(number) }
   claim @holder() is none or @seen_since_return.is_empty()
 
 pub fn Book.new(name: Name, first: Number, last: Number) -> Book {
@@ -104,9 +104,9 @@ pub fn Book.leaf(self, number: Int) -> Leaf {
 // Nothing has been entered for this receipt or a later one, and no handover has gone past it.
 pub spec fn Book.is_ahead(self, number: Int) -> Bool { @first + @leaves.size <= number <= @last }
 
-// Whether a receipt from an earlier turn will go out with the book, since it's known to be blank.
-pub spec fn Book.is_going_out(self, number: Int) -> Bool {
-  @seen_since_return.has(number) and @leaf(number) is :blank
+// Whether the treasurer has seen a receipt blank, and it's still so `after` the book goes out.
+pub spec fn Book.is_going_out(self, after: Book, number: Int) -> Bool {
+  @seen_since_return.has(number) and after.has(number) and after.leaf(number) is :blank
 }
 
 pub spec fn Book.is_lost_by_collector(self, number: Int) -> Bool {
@@ -114,9 +114,9 @@ pub spec fn Book.is_lost_by_collector(self, number: Int) -> Bool {
 }
 
 // Whether a receipt goes to the new holder, when the book changes hands at `start`.
-pub spec fn Book.passes_on(self, number: Int, start: Int, is_late: Bool) -> Bool {
+pub spec fn Book.passes_on(self, after: Book, number: Int, start: Int, is_late: Bool) -> Bool {
   stays_behind = @keepers.has(number) or (not is_late and @is_lost_by_collector(number))
-  @is_going_out(number) or (start <= number and not stays_behind)
+  @is_going_out(after, number) or (start <= number and not stays_behind)
 }
 
 // Whether all that was known of the receipts before the holder's turn still stands.
@@ -229,9 +229,9 @@ pub fn Book.mark(edit self, number: Number, leaf: Leaf, evening: Date) {
       _ = @keepers.swap_remove(number)
     } else if holder is some(collector) {
       @keepers[number] = collector
-    } else {
-      @seen_since_return.add(number)
     }
+
+    if holder is none { @seen_since_return.add(number) }
   }
 }
 
@@ -282,26 +282,26 @@ pub fn Book.hand_over(edit self, to: Name?, next: Next?, is_late: Bool, evening:
 
   claim if succeeds and next is some(:at(start)) {
     every number in @first..=@last {
-      is_passed = (old self).passes_on(number, start, is_late)
+      is_passed = (old self).passes_on(self, number, start, is_late)
       @holder_at(number) == if is_passed { to } else { (old self).holder_at(number) }
     }
   }
 
   claim if next is some(:none_left) {
     every number in @first..=@last {
-      (old self).is_going_out(number) or @holder_at(number) == (old self).holder_at(number)
+      (old self).is_going_out(self, number) or @holder_at(number) == (old self).holder_at(number)
     }
   }
 
   claim every number in @first..=@last {
-    if succeeds and (old self).is_going_out(number) { @holder_at(number) == to }
+    if succeeds and (old self).is_going_out(self, number) { @holder_at(number) == to }
   }
 
   // A late handover moves just the presumed stubs that it passes on. One on time confirms them.
   claim if succeeds and next is some(opening) {
     every number in @first..=@last {
       if (old self).leaf(number) is :used(was) {
-        is_passed = opening is :at(start) and (old self).passes_on(number, start, is_late)
+        is_passed = opening is :at(start) and (old self).passes_on(self, number, start, is_late)
         @leaf(number) == :used(
           if not was.is_presumed or not is_passed {
             was
@@ -372,17 +372,16 @@ pub fn Book.hand_over(edit self, to: Name?, next: Next?, is_late: Bool, evening:
     }
   }
 
-  opened_at = @start_of_turn() - @first
+  skip_to(edit @leaves, @start_of_turn() - @first, start - @first, evening)
+  prove every at, leaf in old @leaves {
+    if leaf is :used(_) { @leaves[at] == leaf }
+  }
+
   @begin_turn(Turn { holder: to, start, evening }, is_late)
   prove every number in @first..=@last {
     if not is_late and (old self).leaf(number) is :missing(_) {
       @holder_at(number) == (old self).holder_at(number)
     }
-  }
-
-  skip_to(edit @leaves, opened_at, start - @first, evening)
-  prove every at, leaf in old @leaves {
-    if leaf is :used(_) { @leaves[at] == leaf }
   }
 
   for offset, edit leaf in @leaves[start - @first..] {
@@ -405,15 +404,18 @@ fn Book.begin_turn(edit self, turn: Turn, is_late: Bool) {
   }
 
   claim every number in @first..=@last {
-    is_passed = (old self).passes_on(number, turn.start, is_late)
+    is_passed = (old self).passes_on(self, number, turn.start, is_late)
     @holder_at(number) == if is_passed { turn.holder } else { (old self).holder_at(number) }
   }
 
   claim every number in turn.start..=@last {
-    @keepers.has(number) != (old self).passes_on(number, turn.start, is_late)
+    @keepers.has(number) != (old self).passes_on(self, number, turn.start, is_late)
   }
 
-  if @holder() is some(leaving) and not is_late {
+  last_holder = @holder()
+  seen = replace(edit @seen_since_return, Set())
+  @turns.push(turn)
+  if last_holder is some(leaving) and not is_late {
     for number in turn.start..@first + @leaves.size {
       invariant every other: Int {
         is_done = turn.start <= other < number and @leaf(other) is :lost
@@ -423,18 +425,16 @@ fn Book.begin_turn(edit self, turn: Turn, is_late: Bool) {
       if @leaf(number) is :lost and not @keepers.has(number) { @keepers[number] = leaving }
     }
   } else if turn.holder is some(collector) {
-    for number in @seen_since_return {
+    for number in seen {
       invariant every other: Int {
-        is_done = (old self).is_going_out(other) and not _rest.has(other)
+        is_done =
+          other < turn.start and (old self).is_going_out(old self, other) and not _rest.has(other)
         @keepers.get(other) == if is_done { collector } else { (old @keepers).get(other) }
       }
 
-      if @leaf(number) is :blank { @keepers[number] = collector }
+      if number < turn.start and @leaf(number) is :blank { @keepers[number] = collector }
     }
   }
-
-  @seen_since_return = Set()
-  @turns.push(turn)
 }
 
 fn Book.start_of_next_turn(self, next: Next?) -> Int {

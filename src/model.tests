@@ -113,12 +113,8 @@ fn Model.write(edit self, receipt: Int, page: Page, day: Day) -> Bool {
   if page is :seen_blank {
     holder = @holders.get(book_of(receipt))
     is_in_this_turn = receipt >= (@last_passed_at.get(book_of(receipt)) else 1)
-    if holder is not none or is_in_this_turn {
-      @keepers[receipt] = holder
-    } else {
-      @on_desk.push(receipt)
-    }
-
+    if holder is not none or is_in_this_turn { @keepers[receipt] = holder }
+    if holder is none { @on_desk.push(receipt) }
     @left_behind.retain(each => each != receipt)
   }
 
@@ -145,11 +141,6 @@ fn Model.pass(
   }
 
   if from == to or start < earliest { return false }
-  for each in first..earliest {
-    if @on_desk.has(each) and @pages[each] is :seen_blank { @keepers[each] = to }
-  }
-
-  @on_desk.retain(each => book_of(each) != book)
   if start <= last {
     if not is_late and @pages[start] is not :untouched | :seen_blank { return false }
     if not is_late and @pages[start..last + 1].any(page => page is :skipped(_)) { return false }
@@ -160,6 +151,11 @@ fn Model.pass(
     }
   }
 
+  for each in first..=last {
+    if @on_desk.has(each) and @pages[each] is :seen_blank { @keepers[each] = to }
+  }
+
+  @on_desk.retain(each => book_of(each) != book)
   if not is_late { @movable.retain(each => book_of(each) != book) }
   @last_passed_at[book] = start
   if to is some(person) { @holders[book] = person } else { _ = @holders.swap_remove(book) }

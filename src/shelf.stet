@@ -97,8 +97,8 @@ pub spec fn Shelf.has_passed(
       if names.key_of(was.name) == names.key_of(name) {
         @books[at].holder() == to and every number in was.first..=was.last {
           match next {
-            _ if was.is_going_out(number) => @books[at].holder_at(number) == to
-            some(:at(start)) if was.passes_on(number, start, is_late) =>
+            _ if was.is_going_out(@books[at], number) => @books[at].holder_at(number) == to
+            some(:at(start)) if was.passes_on(@books[at], number, start, is_late) =>
               @books[at].holder_at(number) == to
             some(_) => @books[at].holder_at(number) == was.holder_at(number)
             none => true
