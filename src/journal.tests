@@ -221,10 +221,10 @@ test "entering a handover late leaves everyone with the cash that they'd have ha
 }
 
 // Whose cash would go up if this receipt's stub were entered now.
-fn who_would_owe(journal: Journal, receipt: Receipt, gaps: Gaps) -> List<Name> {
+fn who_would_owe(journal: Journal, receipt: Receipt, gaps: Gaps, by: Person? = none) -> List<Name> {
   before = journal.replay().balances()
   var after = copy journal
-  _ = is_accepted(edit after, Typed { step: :stub(receipt, :usual, homes[0], none), gaps })
+  _ = is_accepted(edit after, Typed { step: :stub(receipt, :usual, homes[0], by), gaps })
   after.replay().balances().filter(row => not before.has(row)).map(row => row.collector)
 }
 
@@ -263,6 +263,40 @@ test "a receipt counts for the only collector who has had it since it was seen b
 
 // Where the book is open, and who gets it. That's the treasurer if it's nobody.
 type Handover { next: Receipt, to: Person?, is_late: Bool }
+
+test "a blank page that two collectors have had counts only for the one who is named" (
+  earlier: List<Typed>,
+  receipt: Receipt,
+  handovers: List<(Handover, Opening)>,
+  named: Person,
+  gaps: Gaps,
+) {
+  var journal = opening_journal()
+  for typed in earlier { _ = is_accepted(edit journal, typed) }
+
+  // This lets the book change hands at a later page, without passing over the blank one.
+  _ = is_accepted(edit journal, Typed { step: :mark(receipt % 8 + 1, 1, :spoiled), gaps })
+  if not is_accepted(edit journal, Typed { step: :mark(receipt, 1, :blank), gaps }) { return }
+
+  first_holder = journal.replay().shelf.book_with(receipt).holder() else return
+  var is_shared = false
+  for (Handover { next, to, is_late }, opening) in handovers {
+    if book_of(next) != book_of(receipt) or (opening is :here and next <= receipt) { continue }
+    step: Step = if to is some(person) {
+      :give(next, person, opening, is_late)
+    } else {
+      :take_back(next, opening)
+    }
+
+    if not is_accepted(edit journal, Typed { step, gaps }) { continue }
+    is_blank = journal.replay().shelf.book_with(receipt).leaf(receipt) is :blank
+    if is_blank and to is some(person) and person.spelling != first_holder { is_shared = true }
+
+    owing: List<Name> = if is_shared { [] } else { [first_holder] }
+    expect who_would_owe(journal, receipt, gaps) == owing
+    expect who_would_owe(journal, receipt, gaps, named) == [named.spelling]
+  }
+}
 
 test "no handovers change who owes for a lost receipt, once one is entered on time" (
   earlier: List<Typed>,
