@@ -6,9 +6,6 @@
   earlier turn with the book? For now it doesn't, because of rule 3.
 - Should `--late` move a stub or a lost receipt that comes after a page that was seen blank? Either
   holder may have skipped that page. For now it does, and `--by` on the stub moves the cash back.
-- Who wrote a skipped receipt, if the book changed hands after it was last seen blank? Either holder
-  may have. For now its stub counts for the earlier one, unless it has `--by`. It could count for
-  the later one, or be refused without `--by`.
 - Should `--next none`, or a receipt beyond them, reopen pages that were seen blank? For now it
   doesn't, so after `blank 102-150` and `return 1 --next none`, nobody is asked for those 49 stubs.
   Reopening them would also ask again about pages that really were left blank.
@@ -31,6 +28,8 @@
 5. A skipped receipt is asked about every evening until it's explained.
 6. What I entered is saved whole or not at all, and a correction never erases what was there.
 7. Names that differ in a letter or a number are never taken for one.
+8. A new stub for a blank page that either of two collectors could have used counts only for the one
+   I name.
 
 ## Other rules that a user would notice
 
@@ -48,7 +47,13 @@
 - A receipt is missing if nothing was entered for it, and a later one in its book was, or the book
   changed hands after it. A blank or lost receipt can still get a stub.
 - A receipt that's seen blank while the treasurer has its book goes to the next collector who is
-  given the book. Until then, it counts for whoever had it before.
+  given the book, unless that handover makes it missing. Until then, it counts for whoever had it
+  before.
+- A stub needs `--by` once its book has been given to a collector while its page, before their
+  starting receipt, stayed blank and counted for a different collector. That lasts until the page is
+  seen blank again, even if it goes missing or the book goes back.
+- Only the stub that's being entered or fixed is checked for that, and a fixed one at its own place
+  among the entries. Any other counts for whoever had the book at that number.
 - A receipt that was seen blank is asked about again if someone goes back to that stretch of blank
   pages and passes over it. Going on to a receipt beyond the stretch, or `--next none`, doesn't
   count. Going on from where the book last changed hands passes over nothing before that.

@@ -77,6 +77,8 @@ pub type Book {
   keepers: Map<Int, Name> = Map(),
   // Receipts that the treasurer has seen blank since the book came back.
   seen_since_return: Set<Int> = Set(),
+  // Receipts that either of two collectors could have written, since they were last seen blank.
+  pub readonly disputed: Set<Int> = Set(),
 }
   claim @first <= @last and @first + @leaves.size <= @last + 1
   claim every turn in @turns { @first <= turn.start <= @last + 1 }
@@ -206,6 +208,11 @@ pub fn Book.mark(edit self, number: Number, leaf: Leaf, evening: Date) {
     (other == number and leaf is :blank) or @holder_at(other) == (old self).holder_at(other)
   }
 
+  claim every other: Int {
+    is_seen_blank = succeeds and other == number and leaf is :blank
+    @disputed.has(other) == ((old @disputed).has(other) and not is_seen_blank)
+  }
+
   claim if succeeds { @leaves.size == max(old @leaves.size, number - @first + 1) }
 
   before = @leaf(number)
@@ -232,6 +239,7 @@ pub fn Book.mark(edit self, number: Number, leaf: Leaf, evening: Date) {
     }
 
     if holder is none { @seen_since_return.add(number) }
+    _ = @disputed.swap_remove(number)
   }
 }
 
@@ -340,6 +348,15 @@ pub fn Book.hand_over(edit self, to: Name?, next: Next?, is_late: Bool, evening:
     }
   }
 
+  // The new collector could use a blank page that counts for another, and it's then disputed.
+  claim if succeeds {
+    every number in @first..=@last {
+      is_anothers = to is not none and @holder_at(number) is some(other) and other != to
+      @disputed.has(number)
+        == ((old @disputed).has(number) or (@leaf(number) is :blank and is_anothers))
+    }
+  }
+
   // A handover doesn't free a written receipt to be entered again.
   claim every number in @first..=@last {
     if (old self).leaf(number) is :used(_) | :spoiled {
@@ -392,6 +409,30 @@ pub fn Book.hand_over(edit self, to: Name?, next: Next?, is_late: Bool, evening:
         stub.is_presumed = false
       }
     }
+  }
+
+  @find_disputes()
+}
+
+// Whether a page that comes before one collector's turn is blank, and counts for another.
+fn Book.is_open_to_two(self, number: Int) -> Bool {
+  require @has(number)
+
+  number < @start_of_turn()
+    and @leaf(number) is :blank
+    and @holder() is some(collector)
+    and @holder_at(number) is some(other)
+    and other != collector
+}
+
+fn Book.find_disputes(edit self) {
+  claim identical(self, Book { ..old self, disputed: @disputed })
+  claim every number in @first..=@last {
+    @disputed.has(number) == ((old @disputed).has(number) or @is_open_to_two(number))
+  }
+
+  for number in @first..@start_of_turn() {
+    if @is_open_to_two(number) { @disputed.add(number) }
   }
 }
 

@@ -99,8 +99,12 @@ pub fn Journal.replay(self) -> Tally {
 pub fn Journal.enter(edit self, edit tally: Tally, event: Event, evening: Date) -> Int {
   claim @entries == if succeeds { old @entries + [Entry { evening, event }] } else { old @entries }
   claim if succeeds { result == @entries.size and tally.shows(event) }
+  claim if event is :stub(entry) {
+    succeeds == ((old tally).can_take(entry) and not (old tally).lacks_writer(event))
+  }
 
   tally.apply(@entries.size + 1, event, evening)
+  tally.check_writer(event)
   @entries.push(Entry { evening, event })
   @entries.size
 }
@@ -116,6 +120,7 @@ pub fn Journal.correct(edit self, number: Int, correction: Correction) -> Tally 
   }
 
   claim if succeeds { identical(result, @replay()) }
+  claim if succeeds and correction.event is some(event) { not result.lacks_writer(event) }
 
   if not 1 <= number <= @entries.size { fail Refusal.no_such_entry(number) }
   if @entries[number - 1].current() == correction.event { fail Refusal.no_change(number) }
@@ -126,6 +131,7 @@ pub fn Journal.correct(edit self, number: Int, correction: Correction) -> Tally 
     fail if entry == number { refusal } else { Refusal.breaks_entry(entry, refusal) }
   }
 
+  if correction.event is some(event) { tally.check_writer(event) }
   self = corrected
   tally
 }

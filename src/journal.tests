@@ -140,7 +140,8 @@ fn is_accepted(edit journal: Journal, typed: Typed) -> Bool {
 test "the tally agrees with a plain model" (steps: List<Typed>) {
   var journal = opening_journal(), model = Model {}
   for typed in steps {
-    fits = model.follow(journal.entries.size + 1, typed.step, typed.day)
+    fits = not model.needs_name(typed.step)
+      and model.follow(journal.entries.size + 1, typed.step, typed.day)
     expect is_accepted(edit journal, typed) == fits
     expect_same(journal, journal.replay(), model, typed.day)
   }
@@ -206,14 +207,18 @@ test "entering a handover late leaves everyone with the cash that they'd have ha
   var late = copy on_time
   name_writers_from(edit late, start)
   if not is_accepted(edit on_time, Typed { step: :give(start, to, :here, false), gaps }) { return }
+  disputed = on_time.replay().shelf.book_with(start).disputed.difference(held.disputed)
   for (number, sum, by) in stubs {
     // A late handover can't tell that a receipt beyond its start was lost before it.
     needs_name = start <= number <= held.last
       and held.leaf(number) is :lost
       and held.holder_at(number) == from.spelling
-    named: Person? = if needs_name { by else from } else { by }
+
+    // Nor can a stub be refused for a dispute that only the handover will start.
+    said: Person? = if disputed.has(number) { by else to } else { by }
+    named: Person? = if needs_name { said else from } else { said }
     expect is_accepted(edit late, Typed { step: :stub(number, sum, homes[0], named), gaps })
-      == is_accepted(edit on_time, Typed { step: :stub(number, sum, homes[0], by), gaps })
+      == is_accepted(edit on_time, Typed { step: :stub(number, sum, homes[0], said), gaps })
   }
 
   expect is_accepted(edit late, Typed { step: :give(start, to, :here, true), gaps })
@@ -349,6 +354,7 @@ test "a correction acts as if the entry had always said that" (
   for at, typed in accepted {
     // The entry keeps its own number and day.
     step = if first_number + at == number { fixed?.step else continue } else { typed.step }
+    if first_number + at == number and model.needs_name(step) { fits = false }
     fits = fits and model.follow(first_number + at, step, typed.day)
   }
 

@@ -88,6 +88,8 @@ pub data Model {
   on_desk: List<Int> = [],
   // Receipts that a collector had lost when they gave up the book.
   left_behind: List<Int> = [],
+  // Receipts that went to one collector blank, while they counted for another.
+  in_doubt: List<Int> = [],
   handed_in: List<(Person, Amount, Day)> = [],
   paid: List<Home> = [],
   declined: List<Home> = [],
@@ -116,6 +118,7 @@ fn Model.write(edit self, receipt: Int, page: Page, day: Day) -> Bool {
     if holder is not none or is_in_this_turn { @keepers[receipt] = holder }
     if holder is none { @on_desk.push(receipt) }
     @left_behind.retain(each => each != receipt)
+    @in_doubt.retain(each => each != receipt)
   }
 
   true
@@ -155,6 +158,11 @@ fn Model.pass(
     if @on_desk.has(each) and @pages[each] is :seen_blank { @keepers[each] = to }
   }
 
+  for each in first..start {
+    is_anothers = to is not none and @keepers[each] is not none and @keepers[each] != to
+    if is_anothers and @pages[each] is :seen_blank { @in_doubt.push(each) }
+  }
+
   @on_desk.retain(each => book_of(each) != book)
   if not is_late { @movable.retain(each => book_of(each) != book) }
   @last_passed_at[book] = start
@@ -176,6 +184,11 @@ table Outcome.page(self) -> Page {
   :spoiled => :spoiled
   :blank   => :seen_blank
   :lost    => :lost
+}
+
+// Such a step can't be entered or given as a fix, but it's followed if it's already there.
+pub fn Model.needs_name(self, step: Step) -> Bool {
+  step is :stub(receipt, _, _, none) and @in_doubt.has(receipt)
 }
 
 // Returns whether the step should be accepted. One that's refused changes nothing.

@@ -11,6 +11,7 @@ pub type Refusal =
   | already_listed(Text)
   | not_listed(kind: Text, name: Name, listed: List<Name>)
   | no_holder(Number)
+  | writer_needed(Number)
   | no_such_book(Name)
   | no_such_receipt(Number)
   | overlaps(book: Name, span: Span)
@@ -40,6 +41,8 @@ pub fn Refusal.message(self) -> Text {
     }
     :no_holder(number) =>
       "no collector has had receipt {number}. Give its book out, or say who wrote it with --by"
+    :writer_needed(number) =>
+      "receipt {number} was blank when its book changed hands, so say who wrote it with --by"
     :no_such_book(name) => "there's no book {name}"
     :no_such_receipt(number) => "receipt {number} isn't in any book"
     :overlaps(name, span) => "those numbers overlap book {name}, which has {span}"

@@ -123,6 +123,11 @@ pub spec fn Shelf.asks_same_holders(self, before: Shelf) -> Bool {
   }
 }
 
+pub spec fn Shelf.is_disputed(self, number: Int) -> Bool {
+  opaque
+  any each in @books { each.has(number) and each.disputed.has(number) }
+}
+
 pub spec fn Shelf.has_stub_from(self, address: Address) -> Bool {
   any each in @books { each.has_stub_from(address) }
 }
@@ -148,6 +153,8 @@ pub fn Shelf.add(edit self, name: Name, span: Span) {
   claim if succeeds {
     every number in span.first..=span.last { (old self).leaf(number) is none }
   }
+
+  claim every number: Number { @is_disputed(number) == (old self).is_disputed(number) }
 
   key = names.key_of(name)
   if @first_numbers.has(key) { fail Refusal.already_listed("book {name}") }
@@ -231,6 +238,11 @@ pub fn Shelf.mark(edit self, number: Number, leaf: Leaf, evening: Date) {
     }
   }
 
+  claim every other: Number {
+    is_seen_blank = succeeds and other == number and leaf is :blank
+    @is_disputed(other) == ((old self).is_disputed(other) and not is_seen_blank)
+  }
+
   at = @position(number)
   @books[at].mark(number, leaf, evening)
 }
@@ -261,6 +273,13 @@ pub fn Shelf.mark_all(edit self, numbers: Span, leaf: Leaf, evening: Date) {
 
   claim every collector: Name {
     if @involves(collector) { (old self).involves(collector) }
+  }
+
+  claim if succeeds {
+    every other: Number {
+      is_seen_blank = numbers.first <= other <= numbers.last and leaf is :blank
+      @is_disputed(other) == ((old self).is_disputed(other) and not is_seen_blank)
+    }
   }
 
   for number in numbers.first..=numbers.last {
@@ -322,6 +341,9 @@ pub fn Shelf.hand_over(
 
   claim if succeeds { @has_passed(old self, name, to, next, is_late) }
   claim if not is_late { @asks_same_holders(old self) }
+  claim every number: Number {
+    if (old self).is_disputed(number) { @is_disputed(number) }
+  }
 
   at = @position_of_book(name)
   @books[at].hand_over(to, next, is_late, evening)

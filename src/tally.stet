@@ -60,10 +60,15 @@ spec fn Tally.is_credited(self, entry: StubEntry, collector: Name) -> Bool {
 }
 
 // A stub needs a listed lane, a collector, and a receipt that hasn't been written on.
-spec fn Tally.can_take(self, entry: StubEntry) -> Bool {
+pub spec fn Tally.can_take(self, entry: StubEntry) -> Bool {
   @lanes.find(entry.lane) is not none
     and @shelf.can_enter(entry.number)
     and any name: Name { @is_credited(entry, name) }
+}
+
+// Whether this is a stub that either of two collectors could have written, and it names nobody.
+pub spec fn Tally.lacks_writer(self, event: Event) -> Bool {
+  event is :stub(entry) and entry.by is none and @shelf.is_disputed(entry.number)
 }
 
 spec fn Tally.has_credited(self, before: Tally, entry: StubEntry) -> Bool {
@@ -220,6 +225,17 @@ pub fn Tally.apply(edit self, entry_number: Int, event: Event, evening: Date) {
     }
   }
 
+  // Only a handover starts a dispute, and only seeing the receipt blank ends one.
+  claim every number: Number {
+    if succeeds and @shelf.is_disputed(number) != (old @shelf).is_disputed(number) {
+      if @shelf.is_disputed(number) {
+        event is :give(_) | :take_back(_)
+      } else {
+        event is :blank(_) and event.explains(number)
+      }
+    }
+  }
+
   // The treasurer's own question stays open until it's answered.
   claim every entry: Int {
     @unanswered.get(entry) == match event {
@@ -277,6 +293,18 @@ pub fn Tally.apply(edit self, entry_number: Int, event: Event, evening: Date) {
     :answer(asked, _) => if @unanswered.swap_remove(asked) is none {
       fail Refusal.not_a_question(asked)
     }
+  }
+}
+
+// Checks an event that has been applied. This isn't part of `apply`, since a saved stub has to go
+// on counting. A written receipt stays as disputed as it was, so later entries don't change the
+// answer.
+pub fn Tally.check_writer(self, event: Event) {
+  claim if @shows(event) { fails == @lacks_writer(event) }
+
+  :stub(entry) = event else return
+  if entry.by is none and @shelf.book_with(entry.number).disputed.has(entry.number) {
+    fail Refusal.writer_needed(entry.number)
   }
 }
 
