@@ -201,6 +201,31 @@ test "a finished book comes back, and what's left in it is asked about" with sce
   })
 }
 
+test "a finished book's last pages are asked about, though they were once seen blank"
+    with scenarios {
+  handover = each("return 1", "give 1 Mita", "give 1 Mita --late")
+  with_collection(() => {
+    enter_all(["stub 101 501 Kalighat 1", "blank 102-150"])
+    enter_all(["{handover} --next none"], "2027-09-21")
+    expect puja("questions")
+      == "Open questions\n  2027-09-21  Where are receipts 102-150? Book 1 was with Arjun."
+  })
+}
+
+test "a finished book's blank pages stay so, outside the run that ends its last turn"
+    with scenarios {
+  (sheet, question) = each(
+    ("blank 101-150\nspoiled 101\nlost 103\nblank 102", "104-150? Book 1 was with Arjun."),
+    ("blank 101-140", "141-150? Book 1 was with Arjun."),
+    ("give 1 Mita --next 110\nblank 101-150", "110-150? Book 1 was with Mita."),
+  )
+  with_collection(() => {
+    write_file("monday.txt", "{sheet}\nreturn 1 --next none")
+    _ = puja("sheet monday.txt")
+    expect puja("questions") == "Open questions\n  2027-09-20  Where are receipts {question}"
+  })
+}
+
 test "a handover that doesn't fit is refused, with the reason" with scenarios {
   with_collection(() => {
     enter_all(["stub 104 51 Kalighat 1", "blank 101", "give 2 Arjun --next 155"])
