@@ -106,6 +106,13 @@ pub fn Book.leaf(self, number: Int) -> Leaf {
 // Nothing has been entered for this receipt or a later one, and no handover has gone past it.
 pub spec fn Book.is_ahead(self, number: Int) -> Bool { @first + @leaves.size <= number <= @last }
 
+// Whether this receipt is in the holder's turn, and has been seen blank along with all after it.
+spec fn Book.is_in_last_blank_run(self, number: Int) -> Bool {
+  @start_of_turn() <= number
+    and not @is_ahead(@last)
+    and every later in number..=@last { @leaf(later) is :blank }
+}
+
 // Whether the treasurer has seen a receipt blank, and it's still so `after` the book goes out.
 pub spec fn Book.is_going_out(self, after: Book, number: Int) -> Bool {
   @seen_since_return.has(number) and after.has(number) and after.leaf(number) is :blank
@@ -375,6 +382,19 @@ pub fn Book.hand_over(edit self, to: Name?, next: Next?, is_late: Bool, evening:
 
   claim if succeeds and next is some(:none_left) {
     every skipped in @first + old @leaves.size..=@last { @leaf(skipped) == :missing(evening) }
+  }
+
+  // A book with none left doesn't end in blank pages of the last turn. Any others stay as they
+  // were.
+  claim if succeeds and next is some(:none_left) {
+    every number in @first..@first + old @leaves.size {
+      @leaf(number)
+        == if (old self).is_in_last_blank_run(number) {
+          :missing(evening)
+        } else {
+          (old self).leaf(number)
+        }
+    }
   }
 
   if to == @holder() { fail Refusal.already_holds(@name, to) }
