@@ -4,7 +4,8 @@ import ./book { Next }
 import ./events { Cash, Give, PromiseEntry, StubEntry, TakeBack }
 import ./households { Address }
 import ./model {
-  Day, Home, Lane, Model, Opening, Person, Receipt, Step, Sum, Wish, book_of, date_of, homes,
+  Day, Home, Lane, Model, Opening, Outcome, Person, Receipt, Step, Sum, Wish, book_of, date_of,
+  homes,
 }
 import ./model_printout
 import ./names { Name }
@@ -333,6 +334,33 @@ test "no handovers change who owes for a lost receipt, once one is entered on ti
 
     expect who_would_owe(journal, receipt, gaps) == [loser]
   }
+}
+
+test "entries that the first edition saved leave everyone with the cash that it gave them" (
+  earlier: List<Step>,
+  marks: List<(Receipt, Outcome)>,
+  later: List<Step>,
+  gaps: Gaps,
+) {
+  // The first book ends in blank pages, comes back finished, and goes out again.
+  var steps = copy earlier
+  for receipt in 1..=4 { steps.push(:mark(receipt, 1, :blank)) }
+  steps.push(:take_back(1, :none_left))
+  for (receipt, outcome) in marks { steps.push(:mark(receipt % 4 + 1, 1, outcome)) }
+  steps.push(:give(1, :rupa, none, false))
+  steps.extend(later)
+  for receipt in 1..=8 { steps.push(:stub(receipt, :usual, homes[0], none)) }
+
+  var journal = opening_journal(), model = Model {}
+  for step in steps {
+    number = journal.entries.size + 1
+    if model.follow(number, step, 0) {
+      journal.entries.push(Entry { evening: date_of(0), event: Typed { step, gaps }.event(number) })
+    }
+  }
+
+  expect journal.replay().balances().map(row => row.receipted.units)
+    == Person.all.map(person => model.receipted_paise(person))
 }
 
 test "a correction acts as if the entry had always said that" (

@@ -94,6 +94,36 @@ test "a saved collection opens if its second spellings fit, or were struck out" 
   })
 }
 
+// The cash is what the first edition printed for these files.
+test "a collection that the first edition saved opens with the same cash" with scenarios {
+  finished = `{"take_back":{"book":"1","next":"none"}}`
+  to_mita = `{"give":{"book":"1","to":"Mita","next":"none"}}`
+  (middle, writer): (List<Str>, Str) = each(
+    ([`{"spoiled":"3"}`, `{"blank":"2"}`], "Arjun"),
+    ([finished], "Arjun"),
+    ([finished, `{"blank":"2"}`], "Mita"),
+    ([finished, `{"blank":"2"}`, `{"spoiled":"4"}`], "Arjun"),
+    ([finished, `{"blank":"3"}`, `{"lost":"4"}`, `{"blank":"2"}`, `{"lost":"3"}`], "Mita"),
+  )
+  var events: List<Str> = [
+    `{"collector":"Arjun"}`,
+    `{"collector":"Mita"}`,
+    `{"lane":"Kalighat"}`,
+    `{"book":["1","1-5"]}`,
+    `{"give":{"book":"1","to":"Arjun"}}`,
+    `{"blank":"1-5"}`,
+  ]
+  events.extend(middle)
+  events.extend([to_mita, `{"stub":{"number":2,"amount":501,"lane":"Kalighat","house":"1"}}`])
+  with_tool(() => {
+    write_file("puja.json", "\{\"entries\":[{events.map(event => saved_entry(event)).join(",")}]}")
+    expect puja("enter cash {writer} 1").ends_with("\n{writer} has ₹500 outstanding.")
+
+    // By now the file has been saved again.
+    expect puja("book 1").contains("₹501 from 1 Kalighat by {writer}")
+  })
+}
+
 test "whatever fails, an entry is saved whole or not at all" with scenarios {
   with_tool(() => {
     _ = puja("enter collector Mita")
