@@ -6,9 +6,6 @@
   earlier turn with the book? For now it doesn't, because of rule 3.
 - Should `--late` move a stub or a lost receipt that comes after a page that was seen blank? Either
   holder may have skipped that page. For now it does, and `--by` on the stub moves the cash back.
-- Should `--next none`, or a receipt beyond them, reopen pages that were seen blank? For now it
-  doesn't, so after `blank 102-150` and `return 1 --next none`, nobody is asked for those 49 stubs.
-  Reopening them would also ask again about pages that really were left blank.
 - Should an older evening's promise, entered to catch up, replace a newer one? For now it does,
   which can take a visit off tomorrow's list. The later date could win instead.
 - Should a sheet be refused if it was already entered on another evening? For now it goes in again
@@ -30,6 +27,7 @@
 7. Names that differ in a letter or a number are never taken for one.
 8. A new stub for a blank page that either of two collectors could have used counts only for the one
    I name.
+9. Every saved collection that once opened still opens, with the same cash for each collector.
 
 ## Other rules that a user would notice
 
@@ -55,8 +53,13 @@
 - Only the stub that's being entered or fixed is checked for that, and a fixed one at its own place
   among the entries. Any other counts for whoever had the book at that number.
 - A receipt that was seen blank is asked about again if someone goes back to that stretch of blank
-  pages and passes over it. Going on to a receipt beyond the stretch, or `--next none`, doesn't
-  count. Going on from where the book last changed hands passes over nothing before that.
+  pages and passes over it. Going on from where the book last changed hands passes over nothing
+  before that.
+- `--next none` reopens the unbroken run of pages seen blank that ends the book, back to the start of
+  that turn at most. They're missing from that evening, and whoever gave up the book is asked, even
+  the treasurer. A run that stops short of the book's last page stays blank.
+- That also goes for a collection that was saved before this rule. But an entry from then that went
+  back to a reopened page still passes over the blank pages just before it, because of rule 9.
 - A handover can't be at an earlier receipt than the last one was. Without `--late`, its `--next`
   has to be blank, with no receipt after it that's still being asked about.
 - A receipt that a collector has lost stays theirs when they give up the book, unless that handover

@@ -66,6 +66,11 @@ pub Next is FromText {
   }
 }
 
+// The edition of this program that made an entry. In the first, `--next none` reopened no pages.
+pub type Edition = first | second
+
+pub const this_edition = Edition.second
+
 pub type Book {
   pub readonly name: Name,
   pub readonly first: Number,
@@ -79,9 +84,12 @@ pub type Book {
   seen_since_return: Set<Int> = Set(),
   // Receipts that either of two collectors could have written, since they were last seen blank.
   pub readonly disputed: Set<Int> = Set(),
+  // Positions in `leaves` that `--next none` reopened, and that the first edition had as blank.
+  reopened: Set<Int> = Set(),
 }
   claim @first <= @last and @first + @leaves.size <= @last + 1
   claim every turn in @turns { @first <= turn.start <= @last + 1 }
+  claim @start_of_turn() <= @first + @leaves.size
   claim every number, _ in @keepers {
     @has(number) and (number < @start_of_turn() or @leaf(number) is not :blank)
   }
@@ -108,9 +116,9 @@ pub spec fn Book.is_ahead(self, number: Int) -> Bool { @first + @leaves.size <= 
 
 // Whether this receipt is in the holder's turn, and has been seen blank along with all after it.
 spec fn Book.is_in_last_blank_run(self, number: Int) -> Bool {
-  @start_of_turn() <= number
-    and not @is_ahead(@last)
-    and every later in number..=@last { @leaf(later) is :blank }
+  @start_of_turn() <= number and not @is_ahead(@last) and every at, leaf in @leaves {
+    if number <= @first + at { leaf is :blank }
+  }
 }
 
 // Whether the treasurer has seen a receipt blank, and it's still so `after` the book goes out.
@@ -151,7 +159,13 @@ pub spec fn Book.involves(self, collector: Name) -> Bool {
 }
 
 // Records what became of a receipt, and finds any that were skipped on the way to it.
-pub fn Book.mark(edit self, number: Number, leaf: Leaf, evening: Date) {
+pub fn Book.mark(
+  edit self,
+  number: Number,
+  leaf: Leaf,
+  evening: Date,
+  edition: Edition = this_edition,
+) {
   require @has(number)
   claim @first == old @first and @last == old @last and @turns == old @turns
 
@@ -231,6 +245,8 @@ pub fn Book.mark(edit self, number: Number, leaf: Leaf, evening: Date) {
   opened_at = if is_in_this_turn { @start_of_turn() - @first } else { 0 }
   if leaf is :blank {
     @leaves.grow_to(at, :missing(evening))
+  } else if edition is :first and @start_of_turn() > @last {
+    skip_as_first_edition(edit @leaves, edit @reopened, at, evening)
   } else {
     skip_to(edit @leaves, opened_at, at, evening)
   }
@@ -259,6 +275,44 @@ fn skip_to(edit leaves: List<Leaf>, opened_at: Size, at: Size, evening: Date) {
   for earlier in reverse opened_at..at {
     if leaves[earlier] is not :blank { break }
     leaves[earlier] = :missing(evening)
+  }
+}
+
+// A book that has none left can't end in blank pages, so whoever gave it up is asked about them.
+fn reopen_last_run(
+  edit leaves: List<Leaf>,
+  edit reopened: Set<Int>,
+  opened_at: Size,
+  evening: Date,
+) {
+  claim leaves.size == old leaves.size and every at, was in old leaves {
+    is_in_run = opened_at <= at and every later in at..leaves.size { (old leaves)[later] is :blank }
+    leaves[at] == if is_in_run { :missing(evening) } else { was }
+  }
+
+  for at in reverse opened_at..leaves.size {
+    if leaves[at] is not :blank { break }
+    leaves[at] = :missing(evening)
+    reopened.add(at)
+  }
+}
+
+// `skip_to` in a finished book, where the stretch of blank pages takes in the reopened ones. A
+// saved entry has to pass over what it did when it was made. Otherwise other pages would be blank
+// when the book next goes out, and their stubs would count for another collector.
+fn skip_as_first_edition(
+  edit leaves: List<Leaf>,
+  edit reopened: Set<Int>,
+  at: Size,
+  evening: Date,
+) {
+  for page in reverse 0..at + 1 {
+    was_reopened = reopened.swap_remove(page)
+    if leaves[page] is :blank {
+      leaves[page] = :missing(evening)
+    } else if not was_reopened {
+      break
+    }
   }
 }
 
@@ -409,7 +463,12 @@ pub fn Book.hand_over(edit self, to: Name?, next: Next?, is_late: Bool, evening:
     }
   }
 
-  skip_to(edit @leaves, @start_of_turn() - @first, start - @first, evening)
+  opened_at = @start_of_turn() - @first
+  skip_to(edit @leaves, opened_at, start - @first, evening)
+  if start > @last {
+    reopen_last_run(edit @leaves, edit @reopened, opened_at, evening)
+  }
+
   prove every at, leaf in old @leaves {
     if leaf is :used(_) { @leaves[at] == leaf }
   }
@@ -457,7 +516,8 @@ fn Book.find_disputes(edit self) {
 }
 
 fn Book.begin_turn(edit self, turn: Turn, is_late: Bool) {
-  proved require @start_of_turn() <= turn.start <= @last + 1 and turn.holder != @holder()
+  proved require @start_of_turn() <= turn.start <= @first + @leaves.size
+    and turn.holder != @holder()
   claim identical(@leaves, old @leaves) and @first == old @first and @last == old @last
   claim @holder() == turn.holder
   claim every collector: Name {

@@ -1,13 +1,18 @@
 // The numbered list of all that the treasurer has entered. It's the only thing that's saved.
 import json { Json }
 import time { Date }
-import ./book { Number }
+import ./book { Edition, Number, this_edition }
 import ./events { Event }
 import ./refusals { Refusal }
 import ./tally { Tally, effect_lasts }
 
 // `event` is what was first entered, whatever has been corrected since.
-pub data Entry { evening: Date, event: Event, corrections: List<Correction> = [] }
+pub data Entry {
+  evening: Date,
+  event: Event,
+  corrections: List<Correction> = [],
+  edition: Edition = :first,
+}
 
 // An event of none strikes the entry out.
 pub data Correction { evening: Date, event: Event? }
@@ -81,7 +86,7 @@ pub fn Journal.replay(self) -> Tally {
 
     event = entry.current() else continue
     spec before = tally
-    tally.apply(at + 1, event, entry.evening) catch refusal {
+    tally.apply(at + 1, event, entry.evening, entry.edition) catch refusal {
       fail Conflict { entry: at + 1, refusal }
     }
 
@@ -97,15 +102,21 @@ pub fn Journal.replay(self) -> Tally {
 
 // Adds an entry to this journal and to its tally, and returns the entry's number.
 pub fn Journal.enter(edit self, edit tally: Tally, event: Event, evening: Date) -> Int {
-  claim @entries == if succeeds { old @entries + [Entry { evening, event }] } else { old @entries }
+  claim @entries
+    == if succeeds {
+      old @entries + [Entry { evening, event, edition: this_edition }]
+    } else {
+      old @entries
+    }
+
   claim if succeeds { result == @entries.size and tally.shows(event) }
   claim if event is :stub(entry) {
     succeeds == ((old tally).can_take(entry) and not (old tally).lacks_writer(event))
   }
 
-  tally.apply(@entries.size + 1, event, evening)
+  tally.apply(@entries.size + 1, event, evening, this_edition)
   tally.check_writer(event)
-  @entries.push(Entry { evening, event })
+  @entries.push(Entry { evening, event, edition: this_edition })
   @entries.size
 }
 

@@ -351,7 +351,7 @@ test "entries that the first edition saved leave everyone with the cash that it 
   steps.extend(later)
   for receipt in 1..=8 { steps.push(:stub(receipt, :usual, homes[0], none)) }
 
-  var journal = opening_journal(), model = Model {}
+  var journal = opening_journal(), model = Model { is_first_edition: true }
   for step in steps {
     number = journal.entries.size + 1
     if model.follow(number, step, 0) {

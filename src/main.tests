@@ -54,8 +54,8 @@ fn saved_entry(event: Str, corrections: Str = "") -> Text {
   "\{\"evening\":\"2027-09-20\",\"event\":{event},\"corrections\":[{corrections}]}"
 }
 
-// Saves five entries that spell one house in two ways, and then one more.
-fn save_collection_ending_in(last_entry: Text) {
+// Saves five entries that spell one house in two ways, and then these.
+fn save_collection_ending_in(last_entries: Text) {
   events = [
     `{"collector":"Rahul Da"}`,
     `{"lane":"S.N. Roy Road"}`,
@@ -64,7 +64,7 @@ fn save_collection_ending_in(last_entry: Text) {
     `{"declined":["S.N. Roy Road","7 G.F."]}`,
   ]
   entries = events.map(event => saved_entry(event)).join(",")
-  write_file("puja.json", "\{\"entries\":[{entries},{last_entry}]}")
+  write_file("puja.json", "\{\"entries\":[{entries},{last_entries}]}")
 }
 
 test "a saved entry that clashes with another spelling is named, and its file left as it is"
@@ -121,6 +121,18 @@ test "a collection that the first edition saved opens with the same cash" with s
 
     // By now the file has been saved again.
     expect puja("book 1").contains("₹501 from 1 Kalighat by {writer}")
+  })
+}
+
+test "a finished book that the first edition saved has its last pages asked about" with scenarios {
+  events = [
+    `{"give":{"book":"AB1","to":"Rahul Da"}}`,
+    `{"blank":"1-5"}`,
+    `{"take_back":{"book":"AB1","next":"none"}}`,
+  ]
+  with_tool(() => {
+    save_collection_ending_in(events.map(event => saved_entry(event)).join(","))
+    expect puja("questions").ends_with("Where are receipts 1-5? Book A.B. 1 was with Rahul Da.")
   })
 }
 
@@ -253,6 +265,16 @@ test "a finished book's blank pages stay so, outside the run that ends its last 
     write_file("monday.txt", "{sheet}\nreturn 1 --next none")
     _ = puja("sheet monday.txt")
     expect puja("questions") == "Open questions\n  2027-09-20  Where are receipts {question}"
+  })
+}
+
+test "explaining one of a finished book's last pages casts no doubt on another" with scenarios {
+  with_collection(() => {
+    enter_all(["blank 101-150", "return 1 --next none", "blank 101-149", "spoiled 150"])
+    expect puja("questions") == "No open questions."
+
+    enter_all(["give 1 Mita"])
+    expect puja("enter stub 101 501 Kalighat 1").ends_with("\nMita has ₹501 outstanding.")
   })
 }
 

@@ -78,6 +78,7 @@ pub data Promised { entry: Int, home: Home, wish: Wish, due: Int }
 
 // The first two lists are indexed by receipt number, so their first items aren't used.
 pub data Model {
+  is_first_edition: Bool = false,  // In that, `--next none` reopened nothing.
   pages: List<Page> = List.filled(9, Page.untouched),
   keepers: List<Person?> = [none, :arjun, :arjun, :arjun, :arjun, :mita, :mita, :mita, :mita],
   holders: Map<Name, Person> = Map.of_pairs([("A B", :arjun), ("A C", :mita)]),
@@ -149,6 +150,12 @@ fn Model.pass(
     if not is_late and @pages[start..last + 1].any(page => page is :skipped(_)) { return false }
     @pass_over(start, true, day)
   } else {
+    for each in earliest..=last {
+      if not @is_first_edition and @pages[each..last + 1].all(page => page is :seen_blank) {
+        @pages[each] = :skipped(day)
+      }
+    }
+
     for edit page in @pages[first..last + 1] {
       if page is :untouched { page = :skipped(day) }
     }

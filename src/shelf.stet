@@ -1,6 +1,6 @@
 // All the receipt books of the collection, whoever has them.
 import time { Date }
-import ./book { Book, Leaf, Next, Number }
+import ./book { Book, Edition, Leaf, Next, Number, this_edition }
 import ./households { Address }
 import ./names { Name, NameKey }
 import ./refusals { Refusal }
@@ -192,7 +192,13 @@ pub fn Shelf.book_with(self, number: Number) -> read Book { @books[@position(num
 
 pub fn Shelf.book_named(self, name: Name) -> read Book { @books[@position_of_book(name)] }
 
-pub fn Shelf.mark(edit self, number: Number, leaf: Leaf, evening: Date) {
+pub fn Shelf.mark(
+  edit self,
+  number: Number,
+  leaf: Leaf,
+  evening: Date,
+  edition: Edition = this_edition,
+) {
   // Any receipt that's in a book and hasn't been written on can be entered, and no other can.
   claim succeeds
     == (old @books).any(each => each.has(number) and not each.leaf(number).is_written())
@@ -244,11 +250,11 @@ pub fn Shelf.mark(edit self, number: Number, leaf: Leaf, evening: Date) {
   }
 
   at = @position(number)
-  @books[at].mark(number, leaf, evening)
+  @books[at].mark(number, leaf, evening, edition)
 }
 
 // If one of the receipts is refused, those before it stay marked.
-pub fn Shelf.mark_all(edit self, numbers: Span, leaf: Leaf, evening: Date) {
+pub fn Shelf.mark_all(edit self, numbers: Span, leaf: Leaf, evening: Date, edition: Edition) {
   proved require leaf is not :used(_)
   claim succeeds == every number in numbers.first..=numbers.last { (old self).can_enter(number) }
   claim if succeeds {
@@ -299,7 +305,7 @@ pub fn Shelf.mark_all(edit self, numbers: Span, leaf: Leaf, evening: Date) {
       }
     }
 
-    @mark(number, leaf, evening)
+    @mark(number, leaf, evening, edition)
   }
 }
 

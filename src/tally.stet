@@ -1,6 +1,6 @@
 // The state of the whole collection, which is worked out afresh from the journal's entries.
 import time { Date }
-import ./book { Number, Stub }
+import ./book { Edition, Number, Stub }
 import ./cash { Balance, CashBox, HandIn }
 import ./events { Event, PromiseEntry, Remark, StubEntry }
 import ./households { Address, Door, Households, Promise }
@@ -135,7 +135,7 @@ pub proof fn effect_lasts(before: Tally, after: Tally, event: Event) {
 }
 
 // A refused event may be partly applied, so don't use the tally after a refusal.
-pub fn Tally.apply(edit self, entry_number: Int, event: Event, evening: Date) {
+pub fn Tally.apply(edit self, entry_number: Int, event: Event, evening: Date, edition: Edition) {
   claim every door: Door {
     if (old self).households.is_settled(door) { @households.is_settled(door) }
   }
@@ -279,10 +279,10 @@ pub fn Tally.apply(edit self, entry_number: Int, event: Event, evening: Date) {
     :book(name, numbers) => @shelf.add(name, numbers)
     :give(give) => @shelf.hand_over(give.book, @collector(give.to), give.next, give.late, evening)
     :take_back(back) => @shelf.hand_over(back.book, none, back.next, false, evening)
-    :stub(entry) => @add_stub(entry, evening)
-    :spoiled(numbers) => @shelf.mark_all(numbers, :spoiled, evening)
-    :blank(numbers) => @shelf.mark_all(numbers, :blank, evening)
-    :lost(numbers) => @shelf.mark_all(numbers, :lost, evening)
+    :stub(entry) => @add_stub(entry, evening, edition)
+    :spoiled(numbers) => @shelf.mark_all(numbers, :spoiled, evening, edition)
+    :blank(numbers) => @shelf.mark_all(numbers, :blank, evening, edition)
+    :lost(numbers) => @shelf.mark_all(numbers, :lost, evening, edition)
     :cash(entry) => {
       hand_in = HandIn { collector: @collector(entry.collector), amount: entry.amount, evening }
       @cash_box.receive(hand_in, entry.again)
@@ -363,7 +363,7 @@ fn Tally.address(self, lane: Name, house: Name) -> Address {
   Address.new(listed, house)
 }
 
-fn Tally.add_stub(edit self, entry: StubEntry, evening: Date) {
+fn Tally.add_stub(edit self, entry: StubEntry, evening: Date, edition: Edition) {
   claim succeeds == (old self).can_take(entry)
   claim @is_same_at_other_doors(old self, :stub(entry))
   claim if succeeds { @shows(:stub(entry)) }
@@ -388,7 +388,7 @@ fn Tally.add_stub(edit self, entry: StubEntry, evening: Date) {
 
   stub = Stub { amount: entry.amount, collector, address, is_presumed: entry.by is none }
   @households.pay(address)
-  @shelf.mark(entry.number, :used(stub), evening)
+  @shelf.mark(entry.number, :used(stub), evening, edition)
 }
 
 fn Tally.add_promise(edit self, entry: PromiseEntry, evening: Date) {
