@@ -512,6 +512,25 @@ test "tomorrow's visits are grouped by lane and time" with scenarios {
   })
 }
 
+test "catching up on an older promise only adds the details that no later one gave" with scenarios {
+  with_collection(() => {
+    enter_all(["promise Kalighat 16A --at 6pm --name 'Mrs Sen'"], "2027-09-22")
+    enter_all(["promise Kalighat 16-a --on 2027-09-28 --at 9am --name Sen --amount 51 --by Mita"])
+    enter_all(["promise Kalighat 16a --amount 501"], "2027-09-21")
+    expect puja("visits", "2027-09-22")
+      .ends_with("\n  6:00 pm  16A  ask for Mrs Sen, promised ₹501, Mita to go")
+    expect puja("log").contains("10  2027-09-20  promise from 16-a Kalighat, on 2027-09-28")
+  })
+}
+
+test "a later day's promises are listed in the order of their first evenings" with scenarios {
+  with_collection(() => {
+    enter_all(["promise Kalighat 1 --on 2027-09-28"], "2027-09-22")
+    enter_all(["promise Kalighat 2 --on 2027-09-28", "promise Kalighat 1"])
+    expect puja("report").ends_with("any time  2 Kalighat\n  2027-09-28  any time  1 Kalighat")
+  })
+}
+
 test "paying or declining ends the visits, however the address is spelled" with scenarios {
   with_collection(() => {
     enter_all(["promise 'Lake Road' 12A --amount 1001", "promise Kalighat 12A"])
