@@ -170,6 +170,22 @@ test "a household that has paid or declined is off the list, and its neighbors s
   }
 }
 
+fn reports_after(promises: [(Home, Wish, Day, Gaps)]) -> List<Text> {
+  var journal = opening_journal()
+  for (home, wish, day, gaps) in promises {
+    expect is_accepted(edit journal, Typed { step: :promise(home, wish), day, gaps })
+      == ((wish.on else day) >= day)
+  }
+
+  List.filled_by(4, today => reports.evening(journal.replay(), date_of(today)))
+}
+
+test "promises make the same reports in whatever order their evenings are entered" (
+  promises: List<(Home, Wish, Day, Gaps)>,
+) {
+  expect reports_after(promises) == reports_after(promises.sorted_by(((_, _, day, _)) => day))
+}
+
 // Adds `--by` to the stubs from `start` on that were entered since their book last changed hands on
 // time. Nothing else can tell a late handover that they were written before it.
 fn name_writers_from(edit journal: Journal, start: Receipt) {
