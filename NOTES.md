@@ -6,8 +6,6 @@
   earlier turn with the book? For now it doesn't, because of rule 3.
 - Should `--late` move a stub or a lost receipt that comes after a page that was seen blank? Either
   holder may have skipped that page. For now it does, and `--by` on the stub moves the cash back.
-- Should an older evening's promise, entered to catch up, replace a newer one? For now it does,
-  which can take a visit off tomorrow's list. The later date could win instead.
 - Should a sheet be refused if it was already entered on another evening? For now it goes in again
   unless one of its entries is refused, so a sheet of nothing but hand-ins counts twice.
 - Should there be a way to respell a listed name that other entries use, or to enter a forgotten
@@ -28,6 +26,7 @@
 8. A new stub for a blank page that either of two collectors could have used counts only for the one
    I name.
 9. Every saved collection that once opened still opens, with the same cash for each collector.
+10. The order in which I catch up on evenings' promises never changes the visit list.
 
 ## Other rules that a user would notice
 
@@ -68,6 +67,8 @@
   book last changed hands without `--late`, or whose receipt a collector had lost by then.
 - A promise stays on the list after its day, until the household pays, declines or promises again.
   A new promise keeps the last one's name, amount and collector unless it gives its own.
+- Promises count in the order of their evenings, and within one evening as they were entered. Those
+  for one later day are printed in the order that their households first promised, counted that way.
 - A promise is refused from a household that has paid or declined, and so is `declined` for one that
   has paid. Any household can still pay. If one that declined wants a visit, strike that entry.
 - A time needs am or pm, or two digits for the hour, so 6:30 is refused. Morning, afternoon, evening
@@ -75,8 +76,8 @@
 - In a sheet, quotes go around a whole name or an option's value. Any other quote or backslash is
   part of the name, so D'Souza needs no quotes.
 - An option that's given twice is refused, on the command line or in a sheet.
-- Entries take effect in the order that they were entered, whatever their dates. `--evening` dates
-  an entry and chooses "tomorrow", but a report always includes every entry.
+- Apart from that order of promises, entries take effect as they were entered, whatever their dates.
+  `--evening` dates an entry and chooses "tomorrow", but a report always includes every entry.
 - A fix keeps the entry's number and date, and can bring back one that was struck out. A fix or a
   strike is refused if a later entry would no longer fit.
 - A saved collection with an entry that would be refused doesn't open. The message names that entry,

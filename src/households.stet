@@ -17,13 +17,50 @@ pub fn Address.new(lane: Name, house: Name) -> Address {
 
 pub fn Address.describe(self) -> Text { "{@house} {@lane}" }
 
+// Something that a household said, and when.
+pub data Detail<T> { value: T, evening: Date }
+
+// All that a household has promised. The address, day and time are as it gave them on `evening`.
 pub data Promise {
   address: Address,
+  evening: Date,
   due: Date,
   slot: Slot,
-  name: Name?,
-  amount: Amount?,
-  collector: Name?,
+  name: Detail<Name>?,
+  amount: Detail<Amount>?,
+  collector: Detail<Name>?,
+  first_made: (Date, Int),  // The evening and the entry number of its earliest promise.
+}
+
+// The later evening's promise takes the place of the other, and keeps the details that it doesn't
+// give. Within one evening, that's the one which was entered next.
+fn Promise.merged(self, next: Promise) -> Promise {
+  latest = if next.evening < @evening { self } else { next }
+  Promise {
+    ..latest,
+    name: latest_detail(@name, next.name),
+    amount: latest_detail(@amount, next.amount),
+    collector: latest_detail(@collector, next.collector),
+    first_made: min(@first_made, next.first_made),
+  }
+}
+
+fn latest_detail<T: Copy>(kept: Detail<T>?, next: Detail<T>?) -> Detail<T>? {
+  said = next else return kept
+  if kept is some(known) and said.evening < known.evening { known } else { said }
+}
+
+// Two evenings' promises can be entered in either order, whatever was entered before them.
+pub proof fn order_of_evenings_is_ignored(kept: Promise, one: Promise, other: Promise) {
+  require one.is_of_one_evening(), other.is_of_one_evening(), one.evening != other.evening
+  claim one.merged(other) == other.merged(one)
+  claim kept.merged(one).merged(other) == kept.merged(other).merged(one)
+}
+
+spec fn Promise.is_of_one_evening(self) -> Bool {
+  (@name?.evening else @evening) == @evening
+    and (@amount?.evening else @evening) == @evening
+    and (@collector?.evening else @evening) == @evening
 }
 
 pub type Standing = promised(Promise) | paid | declined
@@ -64,13 +101,11 @@ pub fn Households.decline(edit self, address: Address) {
   @standings[door] = :declined
 }
 
-// A new promise takes the place of the last one, and keeps the details that it doesn't give.
 pub fn Households.promise(edit self, promise: Promise) {
+  proved require promise.is_of_one_evening()
   claim fails == (old self).is_settled(promise.address.door)
   claim if succeeds {
-    @standings.get(promise.address.door) is some(:promised(kept))
-      and kept.due == promise.due
-      and kept.slot == promise.slot
+    @has_taken(old self, promise.address.door, promise.evening, promise.due, promise.slot)
   }
 
   claim @is_same_except(old self, promise.address.door)
@@ -79,16 +114,28 @@ pub fn Households.promise(edit self, promise: Promise) {
   latest = match @standings.get(door) {
     some(:paid) => fail Refusal.has_paid(promise.address)
     some(:declined) => fail Refusal.has_declined(promise.address)
-    some(:promised(earlier)) => Promise {
-      ..promise,
-      name: promise.name else earlier.name,
-      amount: promise.amount else earlier.amount,
-      collector: promise.collector else earlier.collector,
-    }
+    some(:promised(kept)) => kept.merged(promise)
     none => promise
   }
 
   @standings[door] = :promised(latest)
+}
+
+// Whether a door's visit is now at this day and time, unless a later evening had set them.
+pub spec fn Households.has_taken(
+  self,
+  before: Households,
+  door: Door,
+  evening: Date,
+  due: Date,
+  slot: Slot,
+) -> Bool {
+  some(:promised(kept)) = @standings.get(door) else return false
+  if before.standings.get(door) is some(:promised(was)) and evening < was.evening {
+    kept.evening == was.evening and kept.due == was.due and kept.slot == was.slot
+  } else {
+    kept.evening == evening and kept.due == due and kept.slot == slot
+  }
 }
 
 pub spec fn Households.is_same_except(self, before: Households, changed: Door) -> Bool {

@@ -6,11 +6,13 @@ fn house(number: Name) -> Address { Address.new("Lake Road", number) }
 fn promise_for(number: Name, due: Date) -> Promise {
   Promise {
     address: house(number),
+    evening: monday,
     due,
     slot: :any_time,
     name: none,
     amount: none,
     collector: none,
+    first_made: (monday, 1),
   }
 }
 
@@ -41,7 +43,13 @@ test "a household that has paid or declined can't be put back on the list" {
 
 test "putting off a visit keeps its details" {
   var households = Households.new()
-  first = Promise { ..promise_for("1", monday), name: "Sen", amount: 501, collector: "Mita" }
+  first = Promise {
+    ..promise_for("1", monday),
+    name: Detail { value: "Sen", evening: monday },
+    amount: Detail { value: 501, evening: monday },
+    collector: Detail { value: "Mita", evening: monday },
+  }
+
   households.promise(Promise { ..first, slot: :part(:night) })
   households.promise(promise_for("1", tuesday))
   expect households.visits(monday).is_empty()

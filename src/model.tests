@@ -74,7 +74,7 @@ pub fn book_of(receipt: Int) -> Name {
 
 pub type Page = untouched | seen_blank | skipped(Day) | lost | spoiled | used(Person, Amount)
 
-pub data Promised { entry: Int, home: Home, wish: Wish, due: Int }
+pub data Promised { entry: Int, day: Day, home: Home, wish: Wish, due: Int }
 
 // The first two lists are indexed by receipt number, so their first items aren't used.
 pub data Model {
@@ -226,7 +226,7 @@ fn Model.attempt(edit self, entry: Int, step: Step, day: Day) -> Bool {
     :promise(home, wish) => {
       due: Int = wish.on else (day + 1)
       if due < day or @paid.has(home) or @declined.has(home) { return false }
-      @promises.push(Promised { entry, home, wish, due })
+      @promises.push(Promised { entry, day, home, wish, due })
     }
     :decline(home) => {
       if @paid.has(home) { return false }
@@ -258,7 +258,7 @@ pub fn Model.handed_in_paise(self, person: Person) -> Int {
 // A home's last promise, unless it has paid or declined, with the last of each detail that it gave.
 pub fn Model.waiting(self, home: Home) -> Promised? {
   if @paid.has(home) or @declined.has(home) { return none }
-  made = @promises.filter(each => each.home == home)
+  made = @promises.filter(each => each.home == home).sorted_by(each => each.day)
   var latest = try made.last()
   latest.wish.name = made.filter_map(each => each.wish.name).last()
   latest.wish.sum = made.filter_map(each => each.wish.sum).last()

@@ -120,12 +120,11 @@ fn notes(promised: Promised, day: Int) -> Text {
 
 // Those of one day are in the order that the households first promised.
 fn later_visits(model: Model, day: Int, house_in: fn(Int) -> Name) -> List<Text> {
+  in_order = model.promises.sorted_by(each => each.day)
   later = homes
     .filter_map(home => model.waiting(home))
     .filter(each => each.due > day)
-    .sorted_by(
-      each => (each.due, model.promises.find_where(first => first.home == each.home) else 0)
-    )
+    .sorted_by(each => (each.due, in_order.find_where(first => first.home == each.home) else 0))
   var lines = List<Text>()
   if not later.is_empty() { lines.push("Promised for later days") }
   for each in later {

@@ -131,16 +131,16 @@ pub fn visits(due: [Promise], day: Date) -> Text {
 // These are printed so that a promise with a mistyped date can't drop out of sight.
 fn later_visits(later: [Promise]) -> Text {
   rows: List<List<Text>> = later
-    .sorted_by(promise => promise.due)
+    .sorted_by(promise => (promise.due, promise.first_made))
     .map(promise => ["", "{promise.due}", "{promise.slot}", promise.address.describe()])
   "Promised for later days\n{unicode.format_table(rows, [])}"
 }
 
 fn visit_notes(visit: Promise, day: Date) -> Text {
   var notes = List<Text>()
-  if visit.name is some(name) { notes.push("ask for {name}") }
-  if visit.amount is some(amount) { notes.push("promised {money.show(amount)}") }
-  if visit.collector is some(collector) { notes.push("{collector} to go") }
+  if visit.name is some(name) { notes.push("ask for {name.value}") }
+  if visit.amount is some(amount) { notes.push("promised {money.show(amount.value)}") }
+  if visit.collector is some(collector) { notes.push("{collector.value} to go") }
   if visit.due < day { notes.push("due since {visit.due}") }
   notes.join(", ")
 }

@@ -3,7 +3,7 @@ import time { Date }
 import ./book { Edition, Number, Stub }
 import ./cash { Balance, CashBox, HandIn }
 import ./events { Event, PromiseEntry, Remark, StubEntry }
-import ./households { Address, Door, Households, Promise }
+import ./households { Address, Detail, Door, Households, Promise }
 import ./names { Name, Roster }
 import ./refusals { Refusal }
 import ./shelf { Shelf }
@@ -147,9 +147,8 @@ pub fn Tally.apply(edit self, entry_number: Int, event: Event, evening: Date, ed
 
   claim if succeeds and event is :promise(entry) {
     (old self).door_in(event) is some(door)
-      and @households.standings.get(door) is some(:promised(kept))
-      and kept.due == (entry.on else evening.plus_days(1))
-      and kept.slot == (entry.at else :any_time)
+      and (entry.on else evening.plus_days(1)) is some(due)
+      and @households.has_taken(old @households, door, evening, due, entry.at else :any_time)
   }
 
   claim @is_same_at_other_doors(old self, event)
@@ -287,7 +286,7 @@ pub fn Tally.apply(edit self, entry_number: Int, event: Event, evening: Date, ed
       hand_in = HandIn { collector: @collector(entry.collector), amount: entry.amount, evening }
       @cash_box.receive(hand_in, entry.again)
     }
-    :promise(entry) => @add_promise(entry, evening)
+    :promise(entry) => @add_promise(entry_number, entry, evening)
     :declined(lane, house) => @households.decline(@address(lane, house))
     :question(text) => @unanswered[entry_number] = Asked { since: evening, text }
     :answer(asked, _) => if @unanswered.swap_remove(asked) is none {
@@ -391,17 +390,19 @@ fn Tally.add_stub(edit self, entry: StubEntry, evening: Date, edition: Edition) 
   @shelf.mark(entry.number, :used(stub), evening, edition)
 }
 
-fn Tally.add_promise(edit self, entry: PromiseEntry, evening: Date) {
+fn Tally.add_promise(edit self, entry_number: Int, entry: PromiseEntry, evening: Date) {
   due = entry.on else day_after(evening)
   if due < evening { fail Refusal.visit_in_past(due) }
 
   @households.promise(Promise {
     address: @address(entry.lane, entry.house),
+    evening,
     due,
     slot: entry.at else :any_time,
-    name: entry.name,
-    amount: entry.amount,
-    collector: if entry.by is some(typed) { @collector(typed) } else { none },
+    name: entry.name.map(value => Detail { value, evening }),
+    amount: entry.amount.map(value => Detail { value, evening }),
+    collector: entry.by.map(typed => Detail { value: @collector(typed), evening }),
+    first_made: (evening, entry_number),
   })
 }
 
