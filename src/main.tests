@@ -789,6 +789,14 @@ test "a sheet enters a whole evening" with scenarios {
   })
 }
 
+test "a sheet's lines can end in a carriage return alone" with scenarios {
+  with_collection(() => {
+    write_file("monday.txt", "# Monday\r\rspoiled 101\r")
+    expect puja("sheet monday.txt") == "Entry 9: 101 spoiled"
+    expect refusal("sheet monday.txt").ends_with("line 3: receipt 101 is already spoiled")
+  })
+}
+
 test "every kind of entry is read from a sheet, echoed, and logged as it was entered"
     with scenarios {
   cases = [
