@@ -68,3 +68,34 @@ test "a flag can't be repeated, but a name may look like one" {
   expect parse("cash Mita 5 --again --again") fails BadLine { number: 1, .. }
   expect parse("promise --at 6pm --name=--at -- --at --at").size == 1
 }
+
+table Ending | text: Str {
+  cr         | "\r"
+  lf         | "\n"
+  cr_lf      | "\r\n"
+}
+
+table Content | text: Str {
+  empty       | ""
+  comment     | "# Monday"
+  entry       | "lane Hazra"
+}
+
+test "every entry is read with its line's number, in any mix of line ends" (
+  lines: List<(Content, Ending)>,
+  unended: Content,
+) {
+  var sheet = "", number = 1, expected = List<Line>()
+  for (content, ending) in lines {
+    if content is :entry { expected.push(Line { number, event: :lane("Hazra") }) }
+    sheet.add(content.text)
+    if not (sheet.ends_with("\r") and ending is :lf) { number += 1 }
+    sheet.add(ending.text)
+  }
+
+  expect parse("{sheet}lane") fails BadLine { .. }
+  expect (parse("{sheet}lane").size catch bad { bad.number }) == number
+
+  if unended is :entry { expected.push(Line { number, event: :lane("Hazra") }) }
+  expect parse(sheet + unended.text) == expected
+}
