@@ -9,7 +9,7 @@ pub data BadLine { number: Int, problem: Text }
 
 pub fn parse(sheet: Str) -> List<Line> {
   var lines = List<Line>()
-  for at, text in sheet.trim_prefix("\u{feff}").lines() {
+  for at, text in sheet.trim_prefix("\u{feff}").replace("\r\n", "\n").replace("\r", "\n").lines() {
     number = at + 1
 
     // Only a whole line can be a comment, since a house may be written as #12.
@@ -43,7 +43,7 @@ fn repeated_option(words: [Text]) -> Text? {
   none
 }
 
-const spaces = ascii_set(" \t\r")
+const spaces = ascii_set(" \t")
 const letters = ascii_set_where(c => c is 'a'..='z')
 
 // Only a quote that begins a word, or follows `--option=`, joins words. Unlike in a shell, any
