@@ -294,6 +294,14 @@ test "a handover that doesn't fit is refused, with the reason" with scenarios {
   })
 }
 
+test "a book whose first receipt is spoiled needs --next, and not --late" with scenarios {
+  with_collection(() => {
+    enter_all(["book 3 301-350", "spoiled 301"])
+    expect refusal("enter give 3 Arjun")
+      == "receipt 301 is spoiled, so give the book's next blank receipt with --next"
+  })
+}
+
 test "numbers and names are checked on the command line" with scenarios {
   bad = each(
     "stub 101 0 Kalighat 7",
