@@ -302,6 +302,27 @@ test "a book whose first receipt is spoiled needs --next, and not --late" with s
   })
 }
 
+test "a book that can't go out from where it stopped is refused with advice that works"
+    with scenarios {
+  (entry, status, hint) = each(
+    ("spoiled 151", "spoiled", ""),
+    ("spoiled 152", "missing since 2027-09-20", ""),
+    ("lost 151", "missing, and given up as lost", ""),
+    (
+      "stub 151 51 Kalighat 1 --by Arjun",
+      "used, ₹51 from 1 Kalighat by Arjun",
+      ". If Arjun's turn did begin there, add --late",
+    ),
+  )
+  option = if hint.is_empty() { "--next 153" } else { each("--next 153", "--late") }
+  with_collection(() => {
+    enter_all(["return 2 --next 151", entry])
+    expect refusal("enter give 2 Arjun")
+      == "receipt 151 is {status}, so give the book's next blank receipt with --next{hint}"
+    enter_all(["give 2 Arjun {option}"])
+  })
+}
+
 test "numbers and names are checked on the command line" with scenarios {
   bad = each(
     "stub 101 0 Kalighat 7",
