@@ -19,6 +19,7 @@ pub type Refusal =
   | already_holds(book: Name, holder: Name?)
   | next_needed(book: Name, holder: Name)
   | next_not_blank(number: Int, leaf: Leaf, to: Name?)
+  | start_not_blank(number: Int, leaf: Leaf, to: Name?)
   | missing_after_next(number: Int)
   | not_in_book(number: Number, book: Name)
   | before_last_handover(book: Name, start: Int)
@@ -50,9 +51,12 @@ pub fn Refusal.message(self) -> Text {
     :already_holds(name, holder) => "book {name} is already with {book.describe_holder(holder)}"
     :next_needed(name, holder) =>
       "book {name} is with {holder}, so give its next blank receipt with --next"
-    :next_not_blank(number, leaf, to) => {
-      hint = if to is some(name) { ". If {name}'s turn did begin there, add --late" } else { "" }
-      "--next is the next blank receipt, but {number} is {leaf.describe()}{hint}"
+    :next_not_blank(number, leaf, to) =>
+      "--next is the next blank receipt, but {number} is {leaf.describe()}{late_hint(to)}"
+    :start_not_blank(number, leaf, to) => {
+      advice = "give the book's next blank receipt with --next"
+      hint = if leaf is :used(_) { late_hint(to) } else { "" }
+      "receipt {number} is {leaf.describe()}, so {advice}{hint}"
     }
     :missing_after_next(number) =>
       "receipt {number} is still missing, so --next has to come after it"
@@ -69,4 +73,8 @@ pub fn Refusal.message(self) -> Text {
     :no_change(entry) => "that wouldn't change entry {entry}"
     :breaks_entry(entry, reason) => "entry {entry} would no longer fit: {reason.message()}"
   }
+}
+
+fn late_hint(to: Name?) -> Text {
+  if to is some(name) { ". If {name}'s turn did begin there, add --late" } else { "" }
 }
