@@ -13,9 +13,9 @@ fn puja(arguments: Str, evening: Str = "2027-09-20") -> Text {
 }
 
 // Runs a command that has to be refused and to save nothing, and returns the reason.
-fn refusal(arguments: Str, input: Str = "") -> Text {
+fn refusal(arguments: Str, input: Str = "", evening: Str = "2027-09-20") -> Text {
   before = read_file("puja.json")
-  ran = run_command("--evening 2027-09-20 {arguments}", input: input)
+  ran = run_command("--evening {evening} {arguments}", input: input)
   expect ran.stdout == "" and ran.exit_code == 1 and read_file("puja.json") == before
   ran.stderr.trim_prefix("puja: ").trim_suffix("\n")
 }
@@ -915,4 +915,145 @@ test "two treasurers can't both enter one stub, or one hand-in" with scenarios {
     ("enter stub 101 501 Kalighat 1", "strike 7"),
   )
   with_collection(() => check_concurrent(first, second, reads: ["log", "cash"]))
+}
+
+test "an evening with a disputed page, a finished book, an older promise and a spoiled start"
+    with scenarios {
+  with_tool(() => {
+    write_file(
+      "evening.txt",
+      """
+        collector Arjun
+        collector Mita
+        lane "Lake Road"
+        book 1 101-150
+        book 2 201-250
+        book 3 301-350
+        give 1 Arjun
+        stub 101 501 "Lake Road" 1
+        stub 103 101 "Lake Road" 2
+        blank 102
+        give 1 Mita --next 104
+        give 2 Arjun
+        stub 201 251 "Lake Road" 3
+        spoiled 203
+        blank 202
+        blank 204-250
+        spoiled 301
+        promise "Lake Road" 16 --at 6pm --name "Mrs Sen"
+        """,
+    )
+    expect puja("sheet evening.txt", "2027-09-22") == """
+      Entry 1: collector Arjun
+      Entry 2: collector Mita
+      Entry 3: lane Lake Road
+      Entry 4: book 1, receipts 101-150
+      Entry 5: book 2, receipts 201-250
+      Entry 6: book 3, receipts 301-350
+      Entry 7: book 1 given to Arjun
+      Entry 8: stub 101, ₹501 from 1 Lake Road
+      Entry 9: stub 103, ₹101 from 2 Lake Road
+      Entry 10: 102 seen blank
+      Entry 11: book 1 given to Mita, next receipt 104
+      Entry 12: book 2 given to Arjun
+      Entry 13: stub 201, ₹251 from 3 Lake Road
+      Entry 14: 203 spoiled
+      Entry 15: 202 seen blank
+      Entry 16: 204-250 seen blank
+      Entry 17: 301 spoiled
+      Entry 18: promise from 16 Lake Road, at 6:00 pm, ask for Mrs Sen
+      Arjun has ₹853 outstanding.
+      """
+    expect refusal("enter stub 102 2000 'Lake Road' 4", evening: "2027-09-22").contains("--by")
+
+    write_file(
+      "more.txt",
+      """
+        stub 102 2000 "Lake Road" 4 --by Mita
+        return 2 --next none
+        """,
+    )
+    expect puja("sheet more.txt", "2027-09-22") == """
+      Entry 19: stub 102, ₹2,000 from 4 Lake Road, by Mita
+      Entry 20: book 2 returned, next receipt none
+      Mita has ₹2,000 outstanding.
+      Open question: Where are receipts 204-250? Book 2 was with Arjun.
+      """
+    expect puja(
+      "enter promise 'Lake Road' 16 --on 2027-09-28 --at morning --name 'Mr Sen' --amount 501",
+      "2027-09-20",
+    )
+      == "Entry 21: promise from 16 Lake Road, on 2027-09-28, at morning, ask for Mr Sen, expect ₹501"
+    expect refusal("enter give 3 Arjun", evening: "2027-09-22").contains("with --next")
+    expect puja("report", "2027-09-22") == """
+      Puja collection, evening of Wednesday 22 September 2027
+
+      Collector  Receipted  Handed in  Outstanding
+      Arjun           ₹853         ₹0         ₹853
+      Mita          ₹2,000         ₹0       ₹2,000
+      Total         ₹2,853         ₹0       ₹2,853
+
+      Book  Receipts  With           Used  Spoiled  Blank  Missing
+      1     101-150   Mita              3        0     47        0
+      2     201-250   the treasurer     1        1      1       47
+      3     301-350   the treasurer     0        1     49        0
+
+      Open questions
+        2027-09-22  Where are receipts 204-250? Book 2 was with Arjun.
+
+      Return visits for Thursday 23 September 2027
+
+      Lake Road
+        6:00 pm  16  ask for Mrs Sen, promised ₹501
+      """
+  })
+}
+
+test "two evenings of pages seen blank, from a sheet with mixed line ends" with scenarios {
+  with_tool(() => {
+    write_file(
+      "monday.txt",
+      "# Monday\rcollector Arjun\rlane Kalighat\r\rbook 1 101-150\r\ngive 1 Arjun\n# Stubs\rstub 101 501 Kalighat 1\r",
+    )
+    expect puja("sheet monday.txt", "2027-09-20") == """
+      Entry 1: collector Arjun
+      Entry 2: lane Kalighat
+      Entry 3: book 1, receipts 101-150
+      Entry 4: book 1 given to Arjun
+      Entry 5: stub 101, ₹501 from 1 Kalighat
+      Arjun has ₹501 outstanding.
+      """
+
+    write_file(
+      "more.txt",
+      """
+        collector Mita
+        spoiled 103
+        spoiled 105
+        blank 102
+        blank 104
+        return 1 --next 106
+        give 1 Arjun
+        stub 102 101 Kalighat 2
+        give 1 Mita --next 106
+        blank 104
+        stub 104 251 Kalighat 3
+        """,
+    )
+    expect puja("sheet more.txt", "2027-09-21") == """
+      Entry 6: collector Mita
+      Entry 7: 103 spoiled
+      Entry 8: 105 spoiled
+      Entry 9: 102 seen blank
+      Entry 10: 104 seen blank
+      Entry 11: book 1 returned, next receipt 106
+      Entry 12: book 1 given to Arjun
+      Entry 13: stub 102, ₹101 from 2 Kalighat
+      Entry 14: book 1 given to Mita, next receipt 106
+      Entry 15: 104 seen blank
+      Entry 16: stub 104, ₹251 from 3 Kalighat
+      Arjun has ₹602 outstanding.
+      Mita has ₹251 outstanding.
+      """
+  })
 }
