@@ -41,3 +41,11 @@ timed report
 timed books
 timed book 0
 timed log
+
+# One book has every number, all seen blank. Half of it is then disputed, and the rest reopened.
+rm puja.json
+printf '%s\r' '# One book' 'collector A' 'collector B' 'lane L' 'book 1 1-999999' 'give 1 A' \
+  'spoiled 500000' 'blank 1-499999' 'blank 500001-999999' 'give 1 B --next none' > sheet.txt
+timed sheet sheet.txt
+grep -q 'Where are receipts 500001-999999? Book 1 was with A' out
+"$PROGRAM" enter stub 499999 51 L 1 2>&1 | grep -q 'say who wrote it with --by'
