@@ -2,15 +2,7 @@
 
 ## Open questions about the spec
 
-- Should `--late` move a stub that was entered with `--by` the last holder, or that they wrote in an
-  earlier turn with the book? For now it doesn't, because of rule 3.
-- Should `--late` move a stub or a lost receipt that comes after a page that was seen blank? Either
-  holder may have skipped that page. For now it does, and `--by` on the stub moves the cash back.
-- Should a sheet be refused if it was already entered on another evening? For now it goes in again
-  unless one of its entries is refused, so a sheet of nothing but hand-ins counts twice.
-- Should there be a way to respell a listed name that other entries use, or to enter a forgotten
-  handover from before the latest one? For now both are refused. That turn's stubs can be given
-  `--by`.
+None.
 
 ## Rules that must always hold
 
@@ -80,5 +72,5 @@
   `--evening` dates an entry and chooses "tomorrow", but a report always includes every entry.
 - A fix keeps the entry's number and date, and can bring back one that was struck out. A fix or a
   strike is refused if a later entry would no longer fit.
-- A saved collection with an entry that would be refused doesn't open. The message names that entry,
-  and the file is left as it is.
+- A saved collection with an entry that would be refused doesn't open, unless that's just for rule 8.
+  The message names that entry, and the file is left as it is.

@@ -66,13 +66,13 @@ You only need `--evening` to catch up on another day. It's today otherwise, or y
 | `collector NAME`, `lane NAME` | Before you first use that name, so that a misspelling is caught |
 | `book NAME FIRST-LAST` | For each book. Numbers run from 1 to 999999 |
 | `give BOOK COLLECTOR` | A book goes out. If another collector has it, add `--next` with its next blank receipt, or `none`. If you've already entered the new holder's stubs, add `--late` to move them |
-| `return BOOK --next NUMBER` | A book comes back. Use `--next none` if it's finished |
-| `stub NUMBER RUPEES LANE HOUSE` | A receipt was written. It counts for whoever had the book at that number, or for `--by COLLECTOR` |
+| `return BOOK --next NUMBER` | A book comes back. Use `--next none` if it's finished. As in `give`, the blank pages that end it are then asked about |
+| `stub NUMBER RUPEES LANE HOUSE` | A receipt was written. It counts for whoever had the book at that number, or for `--by COLLECTOR`. You need `--by` if its page was left blank when the book went to another collector beyond it, until it's seen blank again |
 | `spoiled NUMBERS` | One receipt, or a range, was crossed out |
 | `blank NUMBERS` | You've seen that skipped receipts are still blank. They now count for whoever has the book |
 | `lost NUMBERS` | You've given up on receipts. They still count as missing, but aren't asked about |
 | `cash COLLECTOR RUPEES` | Money was handed in. The same sum twice in an evening needs `--again` |
-| `promise LANE HOUSE` | A household wants a visit tomorrow, or `--on DATE`. It also takes `--at TIME`, `--name`, `--amount` and `--by` |
+| `promise LANE HOUSE` | A household wants a visit tomorrow, or `--on DATE`. It also takes `--at TIME`, `--name`, `--amount` and `--by`. The latest evening's promise counts, in whatever order you enter them |
 | `declined LANE HOUSE` | A household won't contribute |
 | `question TEXT`, `answer ENTRY TEXT` | There's something else to find out, or you've found it out |
 
@@ -89,6 +89,26 @@ Everything is kept in `puja.json` in the current folder, or in `--file PATH`. Th
 an entry is refused, 2 for a wrong command line or trouble with a file, and 3 if the command was
 carried out but its output was lost.
 
+## Limits, and what you can do
+
+- **`--late` doesn't move a stub that has `--by`, or that's from an earlier turn.** If the new holder
+  wrote it, `fix` it with `--by` and their name.
+- **`--late` does move a stub or a lost receipt beyond a page seen blank,** though it may be the last
+  holder's. `fix` that stub with `--by` and their name. If the lost receipt's stub turns up, enter it
+  with `--by`.
+- **Going on to a receipt beyond a run of pages seen blank doesn't reopen them.** `puja book 1` shows
+  which pages are taken to be blank. Check them when you next see the book, and enter any that aren't
+  as a stub, or as spoiled or lost. A `question` will remind you.
+- **A sheet of hand-ins alone counts again on another evening,** since a collector may hand in the
+  same sum daily. Look in `puja log` if you aren't sure that a sheet went in, and `strike` each
+  hand-in that went in twice.
+- **A listed name that's in use can't be respelled,** apart from its case, spacing and punctuation.
+  `fix` it before any entry uses it. After that, go on with the listed spelling, since a second name
+  would be another collector, lane or book.
+- **A forgotten handover can't go before the latest one.** Enter or `fix` that turn's stubs with
+  `--by`, so that the cash is right. Its missing receipts are still put down to the holder before,
+  so note who to ask in a `question`.
+
 ## What's proved, and what's tested
 
 The proofs start from entries that have been read, and stop at the figures and lists that a report is
@@ -102,6 +122,8 @@ Proved:
   has been fixed or struck out.
 - A stub's amount is credited to the collector named by `--by`, or else to whoever had the book at
   that number, and to nobody else. Money handed in counts once, for the collector named.
+- A page is disputed just when its book is given to one collector while it stays blank and counts for
+  another, and until it's seen blank again. A stub for it can't be entered or fixed without `--by`.
 - Everyone who is listed, or has any cash, has exactly one balance. Their receipted cash is the sum
   of the stubs credited to them, and their cash handed in is the sum of their hand-ins. The first
   equals the second plus what's outstanding, to the paisa.
@@ -113,11 +135,15 @@ Proved:
 - A receipt that's jumped over for the first time, by a later receipt or a handover, becomes
   missing. It stays among the open questions, with its date, until it's entered as a stub, or as
   spoiled, blank or lost. Only missing receipts are asked about.
+- `--next none` makes the run of pages seen blank that ends the book missing from that evening, back
+  to the start of the turn at most. It reopens no other page.
 - The open questions also have any cash handed in beyond a collector's stubs, and each of your own
   questions until it's answered.
 - A stub or `declined` takes its household off the visit list for good. A promise is kept, with its
-  day and time, until the next entry about that household. The list has each waiting promise that's
-  due, once, and nothing else.
+  day and time, unless the household has one from a later evening, and only another entry about that
+  household changes it. The list has each waiting promise that's due, once, and nothing else.
+- Two promises from different evenings merge into the same visit, with the same details, in either
+  order.
 - A stub, a spoiled, blank or lost receipt, a hand-in, a promise or `declined` is accepted whenever
   it fits the rules.
 - Entering, fixing and striking never erase what an entry said before. A fix or a strike changes
@@ -133,13 +159,17 @@ Only tested:
   given out without `--next`, and which name, amount and collector a promise keeps.
 - That a late handover leaves everyone with the cash that they'd have had if it had been entered on
   time. If the last holder had just written or lost a receipt beyond its `--next`, that stub needs
-  `--by`.
+  `--by`. So does one that was already entered for a page which the handover would have disputed.
 - That pages once seen blank are asked about when they're passed over again.
 - That a receipt that's seen blank counts for whoever has its book, or is next given it, and that
   one lost in an earlier turn stays with its collector through a late handover.
-- That a receipt goes missing only if it was jumped over.
+- That a receipt goes missing only if it was jumped over, or was left at the end of a finished book.
+- That any number of promises make the same report, in whatever order their evenings are entered.
+- That a collection which the first edition saved opens with the same cash for each collector, and
+  that a stub which is already saved needs no `--by`.
 - That saved entries keep their own dates and numbers when the figures are worked out again. The
-  rules on whose cash it is, handovers, questions and promises are proved for one entry at a time.
+  rules on whose cash it is, handovers, disputes, questions and promises are proved for one entry at
+  a time. What a handover disputes or reopens is proved for one book, and not for the whole shelf.
 - That two spellings of a house, lane, collector or book are one, and that names which differ in a
   letter or a number are two. The random evenings space and punctuate every name at random.
 - That a command is saved whole or not at all through a kill, a power cut or a failing disk, that a
