@@ -268,6 +268,16 @@ test "a finished book's blank pages stay so, outside the run that ends its last 
   })
 }
 
+test "the treasurer is asked about the last pages of a book that they give out finished"
+    with scenarios {
+  with_collection(() => {
+    enter_all(["return 1 --next 101", "blank 101-150"])
+    expect puja("enter give 1 Mita --next none")
+      .ends_with("Where are receipts 101-150? Book 1 was with the treasurer.")
+    expect refusal("enter stub 103 51 Kalighat 1").starts_with("no collector has had receipt 103")
+  })
+}
+
 test "explaining one of a finished book's last pages casts no doubt on another" with scenarios {
   with_collection(() => {
     enter_all(["blank 101-150", "return 1 --next none", "blank 101-149", "spoiled 150"])

@@ -78,7 +78,8 @@ pub data Promised { entry: Int, day: Day, home: Home, wish: Wish, due: Int }
 
 // The first two lists are indexed by receipt number, so their first items aren't used.
 pub data Model {
-  is_first_edition: Bool = false,  // In that, `--next none` reopened nothing.
+  // In that, `--next none` reopened nothing, and only earlier turns' pages were ever `on_desk`.
+  is_first_edition: Bool = false,
   pages: List<Page> = List.filled(9, Page.untouched),
   keepers: List<Person?> = [none, :arjun, :arjun, :arjun, :arjun, :mita, :mita, :mita, :mita],
   holders: Map<Name, Person> = Map.of_pairs([("A B", :arjun), ("A C", :mita)]),
@@ -117,7 +118,7 @@ fn Model.write(edit self, receipt: Int, page: Page, day: Day) -> Bool {
     holder = @holders.get(book_of(receipt))
     is_in_this_turn = receipt >= (@last_passed_at.get(book_of(receipt)) else 1)
     if holder is not none or is_in_this_turn { @keepers[receipt] = holder }
-    if holder is none { @on_desk.push(receipt) }
+    if holder is none and not (@is_first_edition and is_in_this_turn) { @on_desk.push(receipt) }
     @left_behind.retain(each => each != receipt)
     @in_doubt.retain(each => each != receipt)
   }
