@@ -2,7 +2,10 @@
 
 ## Open questions about the spec
 
-None.
+- Should a space between the digits of a UPI reference count? It's matched as a name is, so
+  `4471 2210` and `44712210` are two references, and one payment typed both ways isn't caught.
+- What if a bounced payment reaches the bank after its receipt was repaid? Only the latest payment
+  counts, so there's no entry for the first. A `question` can keep it in sight.
 
 ## Rules that must always hold
 
@@ -11,7 +14,8 @@ None.
 2. A collector's receipted cash equals cash handed in plus cash outstanding, to the paisa.
 3. Passing a book on doesn't make me answer for the cash that someone else collected.
 4. A household that has paid or declined is never on the visit list, however its lane and house were
-   spaced or punctuated, and one whose promise is due always is.
+   spaced or punctuated, and one whose promise is due always is. One whose receipts are all bounced
+   hasn't paid.
 5. A skipped receipt is asked about every evening until it's explained.
 6. What I entered is saved whole or not at all, and a correction never erases what was there.
 7. Names that differ in a letter or a number are never taken for one.
@@ -19,6 +23,11 @@ None.
    I name.
 9. Every saved collection that once opened still opens, with the same cash for each collector.
 10. The order in which I catch up on evenings' promises never changes the visit list.
+11. Every used receipt's amount is in exactly one place: one collector's receipted cash, or cleared,
+    awaited or bounced. Together they equal all the stubs, to the paisa.
+12. A bounce puts its household back on the visit list, unless it has ever declined or has a receipt
+    that isn't bounced.
+13. No UPI reference pays for two receipts.
 
 ## Other rules that a user would notice
 
@@ -27,11 +36,19 @@ None.
   second spelling of a listed name is refused as already listed. A break between two numbers counts,
   so 12/3, 1/23 and 123 are three houses. Each flat needs its own house name, such as 12/3.
 - Names sort word by word, as they're printed, so S.N. Roy Road comes before Sarat Road.
-- Every contribution counts as cash. Enter a cheque or a UPI payment as a stub, and as money handed
-  in.
+- A UPI reference stays with its receipt after it has bounced or been repaid, and can be given again
+  for that receipt alone. Only fixing or striking the entries that give it frees it. A cheque's
+  number never clashes with a UPI reference.
+- `repaid` without `--by`, or a REF with no letter or digit, is a wrong command line.
+- A bounce counts among a household's promises by its evening, because of rule 10. So the visit
+  keeps the name, amount and collector promised before the stub, and a promise from a later evening
+  keeps its day and time. Otherwise the house is spelled as on the bounced stub.
+- Of a household's several bounces, the one that counts as its promise is the last to be entered,
+  whatever their dates.
 - Handing in more than the stubs show is recorded. The outstanding amount goes below zero, and is
   asked about until it's explained.
-- Any stub ends a household's visits, even for less than it promised.
+- Any stub that isn't bounced ends a household's visits, even for less than it promised or than
+  another that bounced.
 - One amount is from ₹0.01 to a hundred crore, and is typed without commas.
 - A receipt is missing if nothing was entered for it, and a later one in its book was, or the book
   changed hands after it. A blank or lost receipt can still get a stub.
@@ -61,8 +78,9 @@ None.
   A new promise keeps the last one's name, amount and collector unless it gives its own.
 - Promises count in the order of their evenings, and within one evening as they were entered. Those
   for one later day are printed in the order that their households first promised, counted that way.
-- A promise is refused from a household that has paid or declined, and so is `declined` for one that
-  has paid. Any household can still pay. If one that declined wants a visit, strike that entry.
+- A promise is refused from a household that has paid or has ever declined, and so is `declined` for
+  one that has paid. Any household can still pay. If one that declined wants a visit, even after a
+  bounce, strike that entry.
 - A time needs am or pm, or two digits for the hour, so 6:30 is refused. Morning, afternoon, evening
   and night sort at 6 am, noon, 5 pm and 8 pm.
 - In a sheet, quotes go around a whole name or an option's value. Any other quote or backslash is
