@@ -1,6 +1,6 @@
 // One paper receipt book: who has held it, and what has become of each receipt in it.
 import time { Date }
-import ./households { Address }
+import ./households { Address, Door }
 import ./money { Amount }
 import ./names { Name }
 import ./refusals { Refusal }
@@ -35,6 +35,10 @@ pub fn Leaf.is_written(self) -> Bool { self is :used(_) | :spoiled }
 
 pub spec fn paise_of(leaf: Leaf, collector: Name) -> Int {
   if leaf is :used(stub) and stub.collector == collector { stub.amount.units } else { 0 }
+}
+
+pub spec fn Leaf.payments_from(self, door: Door) -> Int {
+  if self is :used(stub) and stub.address.door == door { 1 } else { 0 }
 }
 
 // A handover closes no question, and doesn't make, lose or alter any payment.
@@ -147,8 +151,8 @@ pub spec fn Book.receipted_paise(self, collector: Name) -> Int {
   @leaves.sum(leaf => paise_of(leaf, collector))
 }
 
-pub spec fn Book.has_stub_from(self, address: Address) -> Bool {
-  any leaf in @leaves { leaf is :used(stub) and stub.address == address }
+pub spec fn Book.payments_from(self, door: Door) -> Int {
+  @leaves.sum(leaf => leaf.payments_from(door))
 }
 
 // Whether a collector has held this book, or is credited with one of its stubs.
@@ -179,10 +183,9 @@ pub fn Book.mark(
     }
   }
 
-  claim every address: Address {
-    if @has_stub_from(address) {
-      (old self).has_stub_from(address) or (leaf is :used(stub) and stub.address == address)
-    }
+  claim every door: Door {
+    @payments_from(door)
+      == (old self).payments_from(door) + if succeeds { leaf.payments_from(door) } else { 0 }
   }
 
   claim every collector: Name {
@@ -334,9 +337,7 @@ pub fn Book.hand_over(edit self, to: Name?, next: Next?, is_late: Bool, evening:
   claim @first == old @first and @last == old @last
   claim if fails { identical(self, old self) } else { @holder() == to }
 
-  claim every address: Address {
-    if @has_stub_from(address) { (old self).has_stub_from(address) }
-  }
+  claim every door: Door { @payments_from(door) == (old self).payments_from(door) }
 
   claim every collector: Name {
     if @involves(collector) { (old self).involves(collector) or to == collector }

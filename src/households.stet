@@ -63,62 +63,80 @@ spec fn Promise.is_of_one_evening(self) -> Bool {
     and (@collector?.evening else @evening) == @evening
 }
 
-pub type Standing = promised(Promise) | paid | declined
+// All that's known of one door. Its promise is kept once it has paid, since a payment can fail.
+pub data Household { payments: Size = 0, has_declined: Bool = false, promise: Promise? = none }
 
-pub type Households { pub readonly standings: Map<Door, Standing> = Map() }
-  claim every door, standing in @standings {
-    if standing is :promised(promise) { promise.address.door == door }
+pub fn Household.is_settled(self) -> Bool { @payments > 0 or @has_declined }
+
+// The promise, if it's still waiting for a visit.
+pub fn Household.waiting(self) -> Promise? {
+  if @is_settled() { none } else { @promise }
+}
+
+pub type Households { by_door: Map<Door, Household> = Map() }
+  claim every door, household in @by_door {
+    if household.promise is some(promise) { promise.address.door == door }
   }
 
-  // Once a household has paid or declined, that lasts.
+  // Once a household has declined, that lasts.
   claim every method {
     every door: Door {
-      if (old self).is_settled(door) { @is_settled(door) }
+      if (old self).at(door).has_declined { @at(door).has_declined }
     }
   }
 
 pub fn Households.new() -> Households { Households {} }
 
-pub spec fn Households.is_settled(self, door: Door) -> Bool {
-  @standings.get(door) is some(:paid | :declined)
-}
+pub fn Households.at(self, door: Door) -> Household { @by_door.get(door) else Household {} }
+
+pub fn Households.is_settled(self, door: Door) -> Bool { @at(door).is_settled() }
 
 // A household may pay after it has declined, and may pay more than once.
 pub fn Households.pay(edit self, address: Address) {
-  claim @is_settled(address.door)
+  spec was = (old self).at(address.door)
+  claim @at(address.door).payments == was.payments + 1
+  claim @at(address.door).has_said_same(was)
   claim @is_same_except(old self, address.door)
 
-  @standings[address.door] = :paid
+  @by_door.get_or_insert(address.door, Household {}).payments += 1
 }
 
 pub fn Households.decline(edit self, address: Address) {
-  claim fails == ((old @standings).get(address.door) is some(:paid))
-  claim @is_settled(address.door)
+  spec was = (old self).at(address.door)
+  claim fails == (was.payments > 0)
+  claim @at(address.door) == if fails { was } else { Household { ..was, has_declined: true } }
   claim @is_same_except(old self, address.door)
 
-  door = address.door
-  if @standings.get(door) is some(:paid) { fail Refusal.has_paid(address) }
-  @standings[door] = :declined
+  edit household = @by_door.get_or_insert(address.door, Household {})
+  if household.payments > 0 { fail Refusal.has_paid(address) }
+  household.has_declined = true
 }
 
 pub fn Households.promise(edit self, promise: Promise) {
   proved require promise.is_of_one_evening()
-  claim fails == (old self).is_settled(promise.address.door)
+  spec was = (old self).at(promise.address.door)
+  claim fails == was.is_settled()
   claim if succeeds {
     @has_taken(old self, promise.address.door, promise.evening, promise.due, promise.slot)
   }
 
+  claim Household { ..@at(promise.address.door), promise: was.promise } == was
   claim @is_same_except(old self, promise.address.door)
 
-  door = promise.address.door
-  latest = match @standings.get(door) {
-    some(:paid) => fail Refusal.has_paid(promise.address)
-    some(:declined) => fail Refusal.has_declined(promise.address)
-    some(:promised(kept)) => kept.merged(promise)
-    none => promise
-  }
+  edit household = @by_door.get_or_insert(promise.address.door, Household {})
+  if household.payments > 0 { fail Refusal.has_paid(promise.address) }
+  if household.has_declined { fail Refusal.has_declined(promise.address) }
+  household.promise = if household.promise is some(kept) { kept.merged(promise) } else { promise }
+}
 
-  @standings[door] = :promised(latest)
+pub spec fn Household.keeps(self, before: Household) -> Bool {
+  @payments >= before.payments
+    and (@has_declined or not before.has_declined)
+    and (@promise is not none or before.promise is none)
+}
+
+pub spec fn Household.has_said_same(self, before: Household) -> Bool {
+  @has_declined == before.has_declined and @promise == before.promise
 }
 
 // Whether a door's visit is now at this day and time, unless a later evening had set them.
@@ -130,8 +148,8 @@ pub spec fn Households.has_taken(
   due: Date,
   slot: Slot,
 ) -> Bool {
-  some(:promised(kept)) = @standings.get(door) else return false
-  if before.standings.get(door) is some(:promised(was)) and evening < was.evening {
+  kept = @at(door).waiting() else return false
+  if before.at(door).promise is some(was) and evening < was.evening {
     kept.evening == was.evening and kept.due == was.due and kept.slot == was.slot
   } else {
     kept.evening == evening and kept.due == due and kept.slot == slot
@@ -139,24 +157,18 @@ pub spec fn Households.has_taken(
 }
 
 pub spec fn Households.is_same_except(self, before: Households, changed: Door) -> Bool {
-  every door: Door {
-    door == changed or @standings.get(door) == before.standings.get(door)
-  }
+  every door: Door { door == changed or @at(door) == before.at(door) }
 }
 
 // Every promise that's still waiting for a visit.
 pub fn Households.promises(self) -> List<Promise> {
   claim result.all_distinct(promise => promise.address.door)
-  claim every promise in result { @standings.get(promise.address.door) == :promised(promise) }
-  claim every _, standing in @standings {
-    if standing is :promised(promise) { result.has(promise) }
+  claim every promise in result { @at(promise.address.door).waiting() == promise }
+  claim every door: Door {
+    if @at(door).waiting() is some(promise) { result.has(promise) }
   }
 
-  @standings.filter_map((_, standing) => if standing is :promised(promise) {
-    promise
-  } else {
-    none
-  })
+  @by_door.filter_map((_, household) => household.waiting())
 }
 
 // A promise whose day has gone by stays on the list.
@@ -165,8 +177,8 @@ pub fn Households.visits(self, day: Date) -> List<Promise> {
   claim every visit in result { not @is_settled(visit.address.door) and visit.due <= day }
 
   // No promise that's due is forgotten.
-  claim every _, standing in @standings {
-    if standing is :promised(promise) and promise.due <= day { result.has(promise) }
+  claim every door: Door {
+    if @at(door).waiting() is some(promise) and promise.due <= day { result.has(promise) }
   }
 
   // No door is listed twice.

@@ -1,7 +1,7 @@
 // All the receipt books of the collection, whoever has them.
 import time { Date }
 import ./book { Book, Edition, Leaf, Next, Number, this_edition }
-import ./households { Address }
+import ./households { Door }
 import ./names { Name, NameKey }
 import ./refusals { Refusal }
 
@@ -128,8 +128,8 @@ pub spec fn Shelf.is_disputed(self, number: Int) -> Bool {
   any each in @books { each.has(number) and each.disputed.has(number) }
 }
 
-pub spec fn Shelf.has_stub_from(self, address: Address) -> Bool {
-  any each in @books { each.has_stub_from(address) }
+pub spec fn Shelf.payments_from(self, door: Door) -> Int {
+  @books.sum(each => each.payments_from(door))
 }
 
 pub spec fn Shelf.involves(self, collector: Name) -> Bool {
@@ -232,10 +232,9 @@ pub fn Shelf.mark(
         + if succeeds { book.paise_of(leaf, collector) } else { 0 }
   }
 
-  claim every address: Address {
-    if @has_stub_from(address) {
-      (old self).has_stub_from(address) or (leaf is :used(stub) and stub.address == address)
-    }
+  claim every door: Door {
+    @payments_from(door)
+      == (old self).payments_from(door) + if succeeds { leaf.payments_from(door) } else { 0 }
   }
 
   claim every collector: Name {
@@ -273,9 +272,7 @@ pub fn Shelf.mark_all(edit self, numbers: Span, leaf: Leaf, evening: Date, editi
     @receipted_paise(collector) == (old self).receipted_paise(collector)
   }
 
-  claim every address: Address {
-    if @has_stub_from(address) { (old self).has_stub_from(address) }
-  }
+  claim every door: Door { @payments_from(door) == (old self).payments_from(door) }
 
   claim every collector: Name {
     if @involves(collector) { (old self).involves(collector) }
@@ -323,9 +320,7 @@ pub fn Shelf.hand_over(
     }
   }
 
-  claim every address: Address {
-    if @has_stub_from(address) { (old self).has_stub_from(address) }
-  }
+  claim every door: Door { @payments_from(door) == (old self).payments_from(door) }
 
   claim every collector: Name {
     if @involves(collector) { (old self).involves(collector) or to == collector }

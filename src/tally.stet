@@ -19,10 +19,8 @@ pub type Tally {
   // The treasurer's own questions, by the numbers of their entries.
   pub readonly unanswered: Map<Int, Asked> = Map(),
 }
-  // Every household that's named on a stub is off the visit list.
-  claim every address: Address {
-    if @shelf.has_stub_from(address) { @households.is_settled(address.door) }
-  }
+  // A household has paid just as many times as the books' stubs say.
+  claim every door: Door { @households.at(door).payments == @shelf.payments_from(door) }
 
   // Books and cash only go to listed collectors, so no money can fall outside the report's rows.
   claim every name: Name {
@@ -46,8 +44,7 @@ pub spec fn Tally.door_in(self, event: Event) -> Door? {
 
 spec fn Tally.is_same_at_other_doors(self, before: Tally, event: Event) -> Bool {
   every door: Door {
-    before.door_in(event) == door
-      or @households.standings.get(door) == before.households.standings.get(door)
+    before.door_in(event) == door or @households.at(door) == before.households.at(door)
   }
 }
 
@@ -104,8 +101,8 @@ pub spec fn Tally.shows(self, event: Event) -> Bool {
     :spoiled(numbers) => every number in numbers.first..=numbers.last {
       @shelf.leaf(number) is some(:spoiled)
     }
-    :declined(_, _) => @door_in(event) is some(door) and @households.is_settled(door)
-    :promise(_) => @door_in(event) is some(door) and @households.standings.has(door)
+    :declined(_, _) => @door_in(event) is some(door) and @households.at(door).has_declined
+    :promise(_) => @door_in(event) is some(door) and @households.at(door).promise is not none
     else => true
   }
 }
@@ -116,10 +113,7 @@ pub spec fn Tally.keeps(self, before: Tally) -> Bool {
 
   @collectors.keeps(before.collectors)
     and @lanes.keeps(before.lanes)
-    and (every door, _ in before.households.standings { @households.standings.has(door) })
-    and (every door: Door {
-      if before.households.is_settled(door) { @households.is_settled(door) }
-    })
+    and (every door: Door { @households.at(door).keeps(before.households.at(door)) })
     and every number: Number {
       match before.shelf.leaf(number) {
         some(:used(was)) => @shelf.leaf(number) is some(:used(now)) and now.keeps(was)
@@ -257,7 +251,7 @@ pub fn Tally.apply(edit self, entry_number: Int, event: Event, evening: Date, ed
   }
 
   claim if event is :declined(_, _) and (old self).door_in(event) is some(door) {
-    fails == ((old @households).standings.get(door) is some(:paid))
+    fails == ((old @households).at(door).payments > 0)
   }
 
   claim if event is :promise(entry) and (old self).door_in(event) is some(door) {
@@ -328,25 +322,23 @@ pub fn Tally.balances(self) -> List<Balance> {
 
 pub fn Tally.visits(self, day: Date) -> List<Promise> {
   // No promise that's due is left out.
-  claim every _, standing in @households.standings {
-    if standing is :promised(promise) and promise.due <= day { result.has(promise) }
+  claim every door: Door {
+    if @households.at(door).waiting() is some(promise) and promise.due <= day {
+      result.has(promise)
+    }
   }
 
   // Nobody who has paid or declined is visited. Each visit is a promise that's waiting and due.
   claim every visit in result {
     not @households.is_settled(visit.address.door)
-      and @households.standings.get(visit.address.door) == :promised(visit)
+      and @households.at(visit.address.door).promise == visit
       and visit.due <= day
   }
 
   claim result.all_distinct(visit => visit.address.door)
 
   // Nobody is sent back to a door that any stub in any book came from.
-  claim every visit in result {
-    every payer: Address {
-      if @shelf.has_stub_from(payer) { payer.door != visit.address.door }
-    }
-  }
+  claim every visit in result { @shelf.payments_from(visit.address.door) == 0 }
 
   @households.visits(day)
 }
