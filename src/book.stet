@@ -3,6 +3,7 @@ import time { Date }
 import ./households { Address, Door }
 import ./money { Amount }
 import ./names { Name }
+import ./payments { BankPayment }
 import ./refusals { Refusal }
 import ./shelf { Span }
 
@@ -11,11 +12,20 @@ pub type Number = Int where 1 <= it <= 999_999, "has to be from 1 to 999999"
 
 // `is_presumed` says that the collector is only credited for being thought to have had the book.
 // That's in doubt until the book next changes hands on time, since a handover may be entered late.
-pub data Stub { amount: Amount, collector: Name, address: Address, is_presumed: Bool }
+pub data Stub {
+  amount: Amount,
+  collector: Name,
+  address: Address,
+  is_presumed: Bool,
+  bank: BankPayment? = none,  // This is none if it was paid in cash.
+}
 
 // All that can change about a stub is who was presumed to have written it.
 pub spec fn Stub.keeps(self, before: Stub) -> Bool {
-  @amount == before.amount and @address == before.address and (before.is_presumed or self == before)
+  @amount == before.amount
+    and @address == before.address
+    and @bank == before.bank
+    and (before.is_presumed or self == before)
 }
 
 // A receipt is `missing` while it's an open question, and `lost` once the search has been given up.
@@ -34,7 +44,11 @@ pub table Leaf.status(self) -> Status {
 pub fn Leaf.is_written(self) -> Bool { self is :used(_) | :spoiled }
 
 pub spec fn paise_of(leaf: Leaf, collector: Name) -> Int {
-  if leaf is :used(stub) and stub.collector == collector { stub.amount.units } else { 0 }
+  if leaf is :used(stub) and stub.bank is none and stub.collector == collector {
+    stub.amount.units
+  } else {
+    0
+  }
 }
 
 pub spec fn Leaf.payments_from(self, door: Door) -> Int {
@@ -650,10 +664,14 @@ pub fn Book.runs(self) -> List<Run> {
   runs
 }
 
+pub fn Stub.describe(self) -> Text {
+  payment = if @bank is some(bank) { ", {bank.describe()}" } else { "" }
+  "{money.show(@amount)} from {@address.describe()} by {@collector}{payment}"
+}
+
 pub fn Leaf.describe(self) -> Text {
   match self {
-    :used(stub) =>
-      "used, {money.show(stub.amount)} from {stub.address.describe()} by {stub.collector}"
+    :used(stub) => "used, {stub.describe()}"
     :spoiled => "spoiled"
     :blank => "blank"
     :missing(since) => "missing since {since}"

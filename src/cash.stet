@@ -61,7 +61,9 @@ fn receipted_totals(shelf: Shelf) -> Map<Name, Rupees> {
   var totals = Map<Name, Rupees>()
   for each in shelf.books {
     for leaf in each.leaves {
-      if leaf is :used(stub) { totals.get_or_insert(stub.collector, 0) += stub.amount }
+      if leaf is :used(stub) and stub.bank is none {
+        totals.get_or_insert(stub.collector, 0) += stub.amount
+      }
     }
   }
 

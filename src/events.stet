@@ -6,6 +6,7 @@ import time { Date }
 import ./book { Next, Number }
 import ./money { Amount }
 import ./names { Name }
+import ./payments { Method, Reference }
 import ./shelf { Span }
 import ./slots { Slot }
 
@@ -45,7 +46,9 @@ pub data StubEntry {
   amount: Amount,
   lane: Name,
   house: Name,
-  by: Name?,  // who took the money, if it wasn't the book's holder
+  by: Name?,                  // who took the money, if it wasn't the book's holder
+  upi: Reference? = none,     // it was paid by UPI, with this reference
+  cheque: Reference? = none,  // it was paid by a cheque, with this number
 }
 
 pub data Cash {
@@ -70,7 +73,13 @@ Give is cli.Cli { book as "BOOK", to as "COLLECTOR", next as "--next NUMBER" }
 TakeBack is cli.Cli { book as "BOOK", next as "--next NUMBER" }
 
 StubEntry is cli.Cli {
-  number as "NUMBER", amount as "RUPEES", lane as "LANE", house as "HOUSE", by as "--by COLLECTOR"
+  number as "NUMBER",
+  amount as "RUPEES",
+  lane as "LANE",
+  house as "HOUSE",
+  by as "--by COLLECTOR",
+  upi as "--upi REF",
+  cheque as "--cheque REF"
 }
 
 Cash is cli.Cli { collector as "COLLECTOR", amount as "RUPEES" }
@@ -84,6 +93,8 @@ PromiseEntry is cli.Cli {
   amount as "--amount RUPEES",
   by as "--by COLLECTOR"
 }
+
+pub spec fn StubEntry.is_cash(self) -> Bool { @upi is none and @cheque is none }
 
 // Whether this entry says what became of a receipt.
 pub spec fn Event.explains(self, number: Int) -> Bool {
@@ -106,7 +117,7 @@ pub fn Event.describe(self) -> Text {
     :take_back(back) => "book {back.book} returned, next receipt {back.next}"
     :stub(stub) => {
       payment = "{money.show(stub.amount)} from {stub.house} {stub.lane}"
-      "stub {stub.number}, {payment}{detail("by", stub.by)}"
+      "stub {stub.number}, {payment}{detail("by", stub.by)}{references(stub.upi, stub.cheque)}"
     }
     :spoiled(numbers) => "{numbers} spoiled"
     :blank(numbers) => "{numbers} seen blank"
@@ -125,6 +136,10 @@ pub fn Event.describe(self) -> Text {
     :question(text) => "question: {text}"
     :answer(entry, text) => "answer to entry {entry}: {text}"
   }
+}
+
+fn references(upi: Reference?, cheque: Reference?) -> Text {
+  detail(Method.upi.label, upi) + detail(Method.cheque.label, cheque)
 }
 
 fn detail<T: Shown>(label: Str, value: T?) -> Text {

@@ -4,8 +4,8 @@ import ./book { Next }
 import ./events { Cash, Give, PromiseEntry, StubEntry, TakeBack }
 import ./households { Address }
 import ./model {
-  Day, Home, Lane, Model, Opening, Outcome, Person, Receipt, Step, Sum, Wish, book_of, date_of,
-  homes,
+  Day, Home, Lane, Means, Model, Opening, Outcome, Person, Receipt, Step, Sum, Wish, book_of,
+  date_of, homes,
 }
 import ./model_printout
 import ./names { Name }
@@ -24,6 +24,14 @@ fn Typed.lane(self, lane: Lane) -> Name { spell(lane.parts, @gaps) }
 fn Typed.house(self, home: Home) -> Name { spell(house_parts[home.house - 1], @gaps) }
 fn Typed.book(self, receipt: Receipt) -> Name { spell(book_of(receipt), @gaps) }
 
+fn Typed.upi(self, means: Means) -> Name? {
+  if means is :upi(reference) | :both(reference) { spell("A X {reference}", @gaps) } else { none }
+}
+
+fn Typed.cheque(self, means: Means) -> Name? {
+  if means is :cheque(number) | :both(number) { spell("A X {number}", @gaps) } else { none }
+}
+
 fn next_of(receipt: Receipt, opening: Opening) -> Next {
   match opening {
     :here => :at(receipt)
@@ -35,12 +43,16 @@ fn next_of(receipt: Receipt, opening: Opening) -> Next {
 // Stubs are in lower case.
 fn Typed.event(self, entry: Int) -> Event {
   match @step {
-    :stub(number, sum, home, by) => :stub(StubEntry {
+    :stub(number, sum, home, by) =>
+      Typed { ..self, step: :stub_with(:cash, number, sum, home, by) }.event(entry)
+    :stub_with(means, number, sum, home, by) => :stub(StubEntry {
       number,
       amount: sum.amount(),
       lane: @lane(home.lane).lower_ascii(),
       house: @house(home).lower_ascii(),
       by: by.map(person => @person(person)),
+      upi: @upi(means),
+      cheque: @cheque(means),
     })
     :mark(first, length, outcome) => {
       numbers = Span { first, last: first + length - 1 }

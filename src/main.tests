@@ -342,6 +342,8 @@ test "numbers and names are checked on the command line" with scenarios {
     "stub 0 51 Kalighat 7",
     "stub 101 51 Kalighat ' '",
     "stub 101 51 Kalighat 7 --by Arjun --by Mita",
+    "stub 101 51 Kalighat 7 --upi ' '",
+    "stub 101 51 Kalighat 7 --cheque 1 --cheque 2",
     "spoiled 103-101",
     "return 1",
     "return 1 --next soon",
@@ -1083,5 +1085,28 @@ test "two evenings of pages seen blank, from a sheet with mixed line ends" with 
       Arjun has ₹602 outstanding.
       Mita has ₹251 outstanding.
       """
+  })
+}
+
+test "a stub by UPI or cheque uses its receipt, and is no part of its collector's cash"
+    with scenarios {
+  (option, ending) = each(("--upi ax-04471", "UPI ax-04471"), ("--cheque 000123", "cheque 000123"))
+  with_collection(() => {
+    line = "stub 101, ₹501 from 1 Kalighat, {ending}"
+    expect puja("enter stub 101 501 Kalighat 1 {option}") == "Entry 9: {line}"
+    expect puja("log").ends_with(line)
+    expect refusal("enter promise Kalighat 1") == "1 Kalighat has already paid"
+
+    enter_all(["give 1 Mita --next 101 --late"])
+    expect puja("book 1").contains("used, ₹501 from 1 Kalighat by Mita, {ending}, awaited\n")
+    expect puja("cash").ends_with("Total             ₹0         ₹0           ₹0")
+  })
+}
+
+test "a stub can't be by both UPI and cheque" with scenarios {
+  stub = "stub 101 501 Kalighat 1 --upi 1 --cheque 2"
+  with_collection(() => {
+    expect refusal(each("enter {stub}", "fix 8 {stub}", "sheet -"), input: stub)
+      .ends_with("a payment takes --upi or --cheque, and not both")
   })
 }

@@ -43,11 +43,16 @@ pub fn Sum.amount(self) -> Amount {
 // What a household says when it promises.
 pub data Wish { on: Day?, at: Time?, name: Person?, sum: Sum?, by: Person? }
 
+// What's given for `--upi` and `--cheque`. There are few references, so that they repeat.
+pub type Reference = Int where 1 <= it <= 3
+pub type Means = cash | upi(Reference) | cheque(Reference) | both(Reference)
+
 // An answer counts back to its question's entry.
 pub type EntriesAgo = Int where 0 <= it <= 3
 
 pub type Step =
   | stub(Receipt, Sum, Home, by: Person?)
+  | stub_with(Means, Receipt, Sum, Home, by: Person?)
   | mark(Receipt, Length, Outcome)  // A range may run into the next book, or past the last.
   | give(Receipt, to: Person, next: Opening?, is_late: Bool)
   | take_back(Receipt, next: Opening)
@@ -76,6 +81,11 @@ pub type Page = untouched | seen_blank | skipped(Day) | lost | spoiled | used(Pe
 
 pub data Promised { entry: Int, day: Day, home: Home, wish: Wish, due: Int }
 
+pub type Fate = in_hand | cleared | awaited | bounced
+
+// What one entry said of a receipt's money.
+pub data Payment { entry: Int, day: Day, receipt: Receipt, home: Home, means: Means, fate: Fate }
+
 // The first two lists are indexed by receipt number, so their first items aren't used.
 pub data Model {
   // In that, `--next none` reopened nothing, and only earlier turns' pages were ever `on_desk`.
@@ -93,7 +103,7 @@ pub data Model {
   // Receipts that went to one collector blank, while they counted for another.
   in_doubt: List<Int> = [],
   handed_in: List<(Person, Amount, Day)> = [],
-  paid: List<Home> = [],
+  payments: List<Payment> = [],  // None is ever removed.
   declined: List<Home> = [],
   promises: List<Promised> = [],  // None is ever removed.
   unanswered: List<(Int, Day)> = [],
@@ -188,6 +198,30 @@ fn Model.pass(
   true
 }
 
+fn Model.pay(edit self, entry: Int, receipt: Receipt, home: Home, means: Means, day: Day) -> Bool {
+  if means is :both(_) { return false }
+  fate: Fate = if means is :cash { :in_hand } else { :awaited }
+  @payments.push(Payment { entry, day, receipt, home, means, fate })
+  true
+}
+
+pub fn Model.latest_payment(self, receipt: Int) -> Payment? {
+  @payments.last_where(each => each.receipt == receipt)
+}
+
+// These are in the order of their receipts.
+pub fn Model.latest_payments(self) -> List<Payment> {
+  List.filled_by(9, receipt => receipt).filter_map(receipt => @latest_payment(receipt))
+}
+
+fn Model.has_paid(self, home: Home) -> Bool { @latest_payments().any(each => each.home == home) }
+
+// Who a payment counts for, and its amount.
+pub fn Model.stub_of(self, payment: Payment) -> (Person, Amount) {
+  :used(writer, amount) = @pages[payment.receipt] else panic("it has a stub")
+  (writer, amount)
+}
+
 table Outcome.page(self) -> Page {
   :spoiled => :spoiled
   :blank   => :seen_blank
@@ -196,7 +230,7 @@ table Outcome.page(self) -> Page {
 
 // Such a step can't be entered or given as a fix, but it's followed if it's already there.
 pub fn Model.needs_name(self, step: Step) -> Bool {
-  step is :stub(receipt, _, _, none) and @in_doubt.has(receipt)
+  step is :stub(receipt, _, _, none) | :stub_with(_, receipt, _, _, none) and @in_doubt.has(receipt)
 }
 
 // Returns whether the step should be accepted. One that's refused changes nothing.
@@ -209,11 +243,13 @@ pub fn Model.follow(edit self, entry: Int, step: Step, day: Day) -> Bool {
 
 fn Model.attempt(edit self, entry: Int, step: Step, day: Day) -> Bool {
   match step {
-    :stub(receipt, sum, home, by) => {
+    :stub(receipt, sum, home, by) =>
+      return @attempt(entry, :stub_with(:cash, receipt, sum, home, by), day)
+    :stub_with(means, receipt, sum, home, by) => {
       writer = by else @keepers[receipt] else return false
       if not @write(receipt, :used(writer, sum.amount()), day) { return false }
       if by is none { @movable.push(receipt) }
-      @paid.push(home)
+      return @pay(entry, receipt, home, means, day)
     }
     :mark(first, length, outcome) => for receipt in first..first + length {
       if not @write(receipt, outcome.page(), day) { return false }
@@ -226,11 +262,11 @@ fn Model.attempt(edit self, entry: Int, step: Step, day: Day) -> Bool {
     }
     :promise(home, wish) => {
       due: Int = wish.on else (day + 1)
-      if due < day or @paid.has(home) or @declined.has(home) { return false }
+      if due < day or @has_paid(home) or @declined.has(home) { return false }
       @promises.push(Promised { entry, day, home, wish, due })
     }
     :decline(home) => {
-      if @paid.has(home) { return false }
+      if @has_paid(home) { return false }
       @declined.push(home)
     }
     :ask => @unanswered.push((entry, day))
@@ -245,10 +281,9 @@ fn Model.attempt(edit self, entry: Int, step: Step, day: Day) -> Bool {
 }
 
 pub fn Model.receipted_paise(self, person: Person) -> Int {
-  @pages.sum(page => if page is :used(writer, amount) and writer == person {
-    amount.units
-  } else {
-    0
+  @latest_payments().sum(each => {
+    (writer, amount) = @stub_of(each)
+    if each.fate is :in_hand and writer == person { amount.units } else { 0 }
   })
 }
 
@@ -258,7 +293,7 @@ pub fn Model.handed_in_paise(self, person: Person) -> Int {
 
 // A home's last promise, unless it has paid or declined, with the last of each detail that it gave.
 pub fn Model.waiting(self, home: Home) -> Promised? {
-  if @paid.has(home) or @declined.has(home) { return none }
+  if @has_paid(home) or @declined.has(home) { return none }
   made = @promises.filter(each => each.home == home).sorted_by(each => each.day)
   var latest = try made.last()
   latest.wish.name = made.filter_map(each => each.wish.name).last()

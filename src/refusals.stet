@@ -23,6 +23,7 @@ pub type Refusal =
   | missing_after_next(number: Int)
   | not_in_book(number: Number, book: Name)
   | before_last_handover(book: Name, start: Int)
+  | upi_and_cheque
   | same_hand_in(HandIn)
   | visit_in_past(Date)
   | no_tomorrow(Date)
@@ -63,6 +64,7 @@ pub fn Refusal.message(self) -> Text {
     :not_in_book(number, name) => "receipt {number} isn't in book {name}"
     :before_last_handover(name, start) =>
       "book {name} was already past receipt {start - 1} when it last changed hands"
+    :upi_and_cheque => "a payment takes --upi or --cheque, and not both"
     :same_hand_in(HandIn { collector, amount, evening }) => "{collector} has already handed in {money.show(amount)} on {evening}. If this is more, add --again"
     :visit_in_past(due) => "{due} has already gone by"
     :no_tomorrow(evening) => "the calendar has no day after {evening}"

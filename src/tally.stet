@@ -5,6 +5,7 @@ import ./cash { Balance, CashBox, HandIn }
 import ./events { Event, PromiseEntry, Remark, StubEntry }
 import ./households { Address, Detail, Door, Households, Promise }
 import ./names { Name, Roster }
+import ./payments { BankPayment }
 import ./refusals { Refusal }
 import ./shelf { Shelf }
 
@@ -56,10 +57,11 @@ spec fn Tally.is_credited(self, entry: StubEntry, collector: Name) -> Bool {
   }
 }
 
-// A stub needs a listed lane, a collector, and a receipt that hasn't been written on.
+// A stub needs a listed lane, a collector, one way of paying and a receipt that isn't written on.
 pub spec fn Tally.can_take(self, entry: StubEntry) -> Bool {
   @lanes.find(entry.lane) is not none
     and @shelf.can_enter(entry.number)
+    and (entry.upi is none or entry.cheque is none)
     and any name: Name { @is_credited(entry, name) }
 }
 
@@ -72,7 +74,7 @@ spec fn Tally.has_credited(self, before: Tally, entry: StubEntry) -> Bool {
   opaque
   every name: Name {
     @shelf.receipted_paise(name) - before.shelf.receipted_paise(name)
-      == if before.is_credited(entry, name) { entry.amount.units } else { 0 }
+      == if entry.is_cash() and before.is_credited(entry, name) { entry.amount.units } else { 0 }
   }
 }
 
@@ -147,7 +149,7 @@ pub fn Tally.apply(edit self, entry_number: Int, event: Event, evening: Date, ed
 
   claim @is_same_at_other_doors(old self, event)
 
-  // A stub's amount reaches its collector and nobody else. Only a late handover moves it again.
+  // A stub's cash reaches its collector and nobody else. Only a late handover moves it again.
   claim if succeeds and event is :stub(entry) { @has_credited(old self, entry) }
 
   claim if event is not :stub(_) and not (event is :give(give) and give.late) {
@@ -377,9 +379,10 @@ fn Tally.add_stub(edit self, entry: StubEntry, evening: Date, edition: Edition) 
     @shelf.book_with(entry.number).holder_at(entry.number) else fail Refusal.no_holder(entry.number)
   }
 
-  stub = Stub { amount: entry.amount, collector, address, is_presumed: entry.by is none }
-  @households.pay(address)
+  bank = BankPayment.entered(entry.upi, entry.cheque, evening)
+  stub = Stub { amount: entry.amount, collector, address, is_presumed: entry.by is none, bank }
   @shelf.mark(entry.number, :used(stub), evening, edition)
+  @households.pay(address)
 }
 
 fn Tally.add_promise(edit self, entry_number: Int, entry: PromiseEntry, evening: Date) {
