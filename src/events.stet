@@ -96,6 +96,14 @@ PromiseEntry is cli.Cli {
 
 pub spec fn StubEntry.is_cash(self) -> Bool { @upi is none and @cheque is none }
 
+// The UPI reference that an entry gives, and the receipt that it's for.
+pub spec fn Event.upi(self) -> (Reference, Number)? {
+  match self {
+    :stub(stub) => (try stub.upi, stub.number)
+    else => none
+  }
+}
+
 // Whether this entry says what became of a receipt.
 pub spec fn Event.explains(self, number: Int) -> Bool {
   match self {

@@ -3,6 +3,7 @@ import json { Json }
 import time { Date }
 import ./book { Edition, Number, this_edition }
 import ./events { Event }
+import ./names
 import ./refusals { Refusal }
 import ./tally { Tally, effect_lasts }
 
@@ -40,6 +41,14 @@ spec fn Entry.handed_in_paise(self) -> Int {
   if @current() is some(:cash(cash)) { cash.amount.units } else { 0 }
 }
 
+// Whether two entries give one UPI reference for different receipts.
+spec fn Entry.shares_upi_with(self, other: Entry) -> Bool {
+  @current()?.upi() is some((reference, number))
+    and other.current()?.upi() is some((other_reference, other_number))
+    and names.key_of(reference) == names.key_of(other_reference)
+    and number != other_number
+}
+
 pub type Journal { pub readonly entries: List<Entry> }
   // Nothing that was entered is ever erased or renumbered.
   claim every method {
@@ -71,6 +80,13 @@ pub fn Journal.replay(self) -> Tally {
   claim if succeeds {
     result.cash_box.hand_ins.sum(each => each.amount.units)
       == @entries.sum(entry => entry.handed_in_paise())
+  }
+
+  // No UPI reference pays for two receipts.
+  claim if succeeds {
+    every one in @entries {
+      every other in @entries { not one.shares_upi_with(other) }
+    }
   }
 
   var tally = Tally.new()

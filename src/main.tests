@@ -942,6 +942,7 @@ test "two treasurers can't both enter one stub, or one hand-in" with scenarios {
   (first, second) = each(
     ("enter stub 101 501 Kalighat 1", "enter stub 101 51 Kalighat 2"),
     ("enter cash Arjun 500", "enter cash Arjun 500"),
+    ("enter stub 101 51 Kalighat 1 --upi 7", "enter stub 151 51 Kalighat 2 --upi 7"),
     ("enter stub 101 501 Kalighat 1", "strike 7"),
   )
   with_collection(() => check_concurrent(first, second, reads: ["log", "cash"]))
@@ -1108,5 +1109,21 @@ test "a stub can't be by both UPI and cheque" with scenarios {
   with_collection(() => {
     expect refusal(each("enter {stub}", "fix 8 {stub}", "sheet -"), input: stub)
       .ends_with("a payment takes --upi or --cheque, and not both")
+  })
+}
+
+test "a UPI reference is for one receipt, however it's spelled, but a cheque's number isn't"
+    with scenarios {
+  with_collection(() => {
+    enter_all(["stub 101 51 Kalighat 1 --cheque AX-7", "stub 102 51 Kalighat 2 --upi AX-7"])
+    enter_all(["stub 103 51 Kalighat 3 --cheque AX-7"])
+    expect refusal("enter stub 104 51 Kalighat 4 --upi 'ax 0৭'")
+      == "UPI ax 0৭ is already entered for receipt 102, so it can't pay for 104"
+    expect refusal("fix 9 stub 101 51 Kalighat 1 --upi ax7")
+      .ends_with("fit: UPI AX-7 is already entered for receipt 101, so it can't pay for 102")
+
+    _ = puja("fix 10 stub 102 501 Kalighat 2 --upi AX-7")
+    _ = puja("strike 10")
+    enter_all(["stub 104 51 Kalighat 4 --upi AX-7"])
   })
 }

@@ -200,6 +200,10 @@ fn Model.pass(
 
 fn Model.pay(edit self, entry: Int, receipt: Receipt, home: Home, means: Means, day: Day) -> Bool {
   if means is :both(_) { return false }
+  if means is :upi(_) and @payments.any(each => each.means == means and each.receipt != receipt) {
+    return false
+  }
+
   fate: Fate = if means is :cash { :in_hand } else { :awaited }
   @payments.push(Payment { entry, day, receipt, home, means, fate })
   true

@@ -1,6 +1,7 @@
 // Money that goes straight to the bank, and so is never in a collector's cash.
 import time { Date }
-import ./names { Name }
+import ./book { Number }
+import ./names { Name, NameKey }
 import ./refusals { Refusal }
 
 pub table Method | label: Str {
@@ -29,3 +30,29 @@ pub fn BankPayment.entered(upi: Reference?, cheque: Reference?, evening: Date) -
 }
 
 pub fn BankPayment.describe(self) -> Text { "{@method.label} {@reference}, {@stage.name}" }
+
+// Every UPI reference that has been entered, whatever became of its payment.
+pub type UpiRegister { receipts: Map<NameKey, Number> = Map() }
+  claim every method { @keeps(old self) }
+
+pub fn UpiRegister.new() -> UpiRegister { UpiRegister {} }
+
+pub spec fn UpiRegister.receipt_for(self, reference: Reference) -> Number? {
+  @receipts.get(names.key_of(reference))
+}
+
+pub spec fn UpiRegister.allows(self, reference: Reference, number: Number) -> Bool {
+  (@receipt_for(reference) else number) == number
+}
+
+pub spec fn UpiRegister.keeps(self, before: UpiRegister) -> Bool {
+  every key, number in before.receipts { @receipts.get(key) == number }
+}
+
+pub fn UpiRegister.add(edit self, reference: Reference, number: Number) {
+  claim succeeds == (old self).allows(reference, number)
+  claim if succeeds { @receipt_for(reference) == number }
+
+  owner = @receipts.get_or_insert(names.key_of(reference), number)
+  if owner != number { fail Refusal.upi_taken(reference, number, owner) }
+}

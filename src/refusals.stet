@@ -5,6 +5,7 @@ import ./cash { HandIn }
 import ./households { Address }
 import ./money
 import ./names { Name }
+import ./payments { Reference }
 import ./shelf { Span }
 
 pub type Refusal =
@@ -24,6 +25,7 @@ pub type Refusal =
   | not_in_book(number: Number, book: Name)
   | before_last_handover(book: Name, start: Int)
   | upi_and_cheque
+  | upi_taken(reference: Reference, number: Number, owner: Number)
   | same_hand_in(HandIn)
   | visit_in_past(Date)
   | no_tomorrow(Date)
@@ -65,6 +67,8 @@ pub fn Refusal.message(self) -> Text {
     :before_last_handover(name, start) =>
       "book {name} was already past receipt {start - 1} when it last changed hands"
     :upi_and_cheque => "a payment takes --upi or --cheque, and not both"
+    :upi_taken(reference, number, owner) =>
+      "UPI {reference} is already entered for receipt {owner}, so it can't pay for {number}"
     :same_hand_in(HandIn { collector, amount, evening }) => "{collector} has already handed in {money.show(amount)} on {evening}. If this is more, add --again"
     :visit_in_past(due) => "{due} has already gone by"
     :no_tomorrow(evening) => "the calendar has no day after {evening}"

@@ -5,7 +5,7 @@ import ./cash { Balance, CashBox, HandIn }
 import ./events { Event, PromiseEntry, Remark, StubEntry }
 import ./households { Address, Detail, Door, Households, Promise }
 import ./names { Name, Roster }
-import ./payments { BankPayment }
+import ./payments { BankPayment, Reference, UpiRegister }
 import ./refusals { Refusal }
 import ./shelf { Shelf }
 
@@ -16,6 +16,7 @@ pub type Tally {
   pub readonly lanes: Roster = Roster.new(),
   pub readonly shelf: Shelf = Shelf.new(),
   pub readonly cash_box: CashBox = CashBox.new(),
+  pub readonly upi_register: UpiRegister = UpiRegister.new(),
   pub readonly households: Households = Households.new(),
   // The treasurer's own questions, by the numbers of their entries.
   pub readonly unanswered: Map<Int, Asked> = Map(),
@@ -57,11 +58,15 @@ spec fn Tally.is_credited(self, entry: StubEntry, collector: Name) -> Bool {
   }
 }
 
-// A stub needs a listed lane, a collector, one way of paying and a receipt that isn't written on.
+spec fn Tally.can_pay(self, number: Number, upi: Reference?, cheque: Reference?) -> Bool {
+  if upi is some(reference) { cheque is none and @upi_register.allows(reference, number) }
+}
+
+// A stub needs a listed lane, a collector, a way of paying and a receipt that isn't written on.
 pub spec fn Tally.can_take(self, entry: StubEntry) -> Bool {
   @lanes.find(entry.lane) is not none
     and @shelf.can_enter(entry.number)
-    and (entry.upi is none or entry.cheque is none)
+    and @can_pay(entry.number, entry.upi, entry.cheque)
     and any name: Name { @is_credited(entry, name) }
 }
 
@@ -92,6 +97,10 @@ spec fn Tally.skips(self, event: Event, number: Int) -> Bool {
 // Whether the lasting effect of an entry can be seen in this tally.
 pub spec fn Tally.shows(self, event: Event) -> Bool {
   opaque
+  if event.upi() is some((reference, number)) and @upi_register.receipt_for(reference) != number {
+    return false
+  }
+
   match event {
     :stub(entry) => @shelf.leaf(entry.number) is some(:used(stub))
       and stub.amount == entry.amount
@@ -115,6 +124,7 @@ pub spec fn Tally.keeps(self, before: Tally) -> Bool {
 
   @collectors.keeps(before.collectors)
     and @lanes.keeps(before.lanes)
+    and @upi_register.keeps(before.upi_register)
     and (every door: Door { @households.at(door).keeps(before.households.at(door)) })
     and every number: Number {
       match before.shelf.leaf(number) {
@@ -383,6 +393,7 @@ fn Tally.add_stub(edit self, entry: StubEntry, evening: Date, edition: Edition) 
   stub = Stub { amount: entry.amount, collector, address, is_presumed: entry.by is none, bank }
   @shelf.mark(entry.number, :used(stub), evening, edition)
   @households.pay(address)
+  if entry.upi is some(reference) { @upi_register.add(reference, entry.number) }
 }
 
 fn Tally.add_promise(edit self, entry_number: Int, entry: PromiseEntry, evening: Date) {
