@@ -20,12 +20,21 @@ pub data Stub {
   bank: BankPayment? = none,  // This is none if it was paid in cash.
 }
 
-// All that can change about a stub is who was presumed to have written it.
+pub fn Stub.is_bounced(self) -> Bool { @bank?.stage is some(:bounced) }
+
+// All that a handover can change about a stub is who was presumed to have written it.
 pub spec fn Stub.keeps(self, before: Stub) -> Bool {
   @amount == before.amount
     and @address == before.address
     and @bank == before.bank
     and (before.is_presumed or self == before)
+}
+
+// No entry changes a stub's amount or address, nor more of a cash stub than a handover can.
+pub spec fn Stub.follows_from(self, before: Stub) -> Bool {
+  @amount == before.amount
+    and @address == before.address
+    and if before.bank is none { @keeps(before) }
 }
 
 // A receipt is `missing` while it's an open question, and `lost` once the search has been given up.
@@ -52,7 +61,7 @@ pub spec fn paise_of(leaf: Leaf, collector: Name) -> Int {
 }
 
 pub spec fn Leaf.payments_from(self, door: Door) -> Int {
-  if self is :used(stub) and stub.address.door == door { 1 } else { 0 }
+  if self is :used(stub) and stub.address.door == door and not stub.is_bounced() { 1 } else { 0 }
 }
 
 // A handover closes no question, and doesn't make, lose or alter any payment.
@@ -281,6 +290,33 @@ pub fn Book.mark(
     if holder is none { @seen_since_return.add(number) }
     _ = @disputed.swap_remove(number)
   }
+}
+
+// Changes how a used receipt stands paid.
+pub fn Book.amend(edit self, number: Number, stub: Stub) {
+  proved require @has(number) and @leaf(number) is :used(was) and stub.follows_from(was)
+  claim identical(self, Book { ..old self, leaves: @leaves }) and @leaves.size == old @leaves.size
+  claim every other in @first..=@last {
+    @leaf(other) == if other == number { :used(stub) } else { (old self).leaf(other) }
+  }
+
+  claim every collector: Name {
+    @receipted_paise(collector) - (old self).receipted_paise(collector)
+      == paise_of(:used(stub), collector) - paise_of((old self).leaf(number), collector)
+  }
+
+  claim every door: Door {
+    @payments_from(door) - (old self).payments_from(door)
+      == Leaf.used(stub).payments_from(door) - (old self).leaf(number).payments_from(door)
+  }
+
+  claim every collector: Name {
+    if @involves(collector) {
+      (old self).involves(collector) or stub.collector == collector
+    }
+  }
+
+  @leaves[number - @first] = :used(stub)
 }
 
 // Marks as missing the receipts that someone had to pass over to get from `opened_at` to `at`.

@@ -21,6 +21,8 @@ pub type Event =
   | blank(numbers: Span)  // skipped receipts were seen, still blank, in their book
   | lost(numbers: Span)  // stop asking about receipts that can't be found
   | cash(Cash)  // a collector handed in money
+  | cleared(number: Number)  // a receipt's UPI payment or cheque is in the bank
+  | bounced(number: Number)  // a receipt's UPI payment or cheque failed, or never came
   | promise(PromiseEntry)  // a household asked for a return visit
   | declined(lane: Name, house: Name)  // a household won't contribute
   | question(text: Remark)  // something to find out, which is printed until it's answered
@@ -113,6 +115,14 @@ pub spec fn Event.explains(self, number: Int) -> Bool {
   }
 }
 
+// The used receipt whose payment this entry follows up.
+pub spec fn Event.follows_up(self) -> Number? {
+  match self {
+    :cleared(number) | :bounced(number) => number
+    else => none
+  }
+}
+
 pub fn Event.describe(self) -> Text {
   match self {
     :collector(name) => "collector {name}"
@@ -132,6 +142,8 @@ pub fn Event.describe(self) -> Text {
     :lost(numbers) => "{numbers} given up as lost"
     :cash(cash) =>
       "{cash.collector} handed in {money.show(cash.amount)}{if cash.again { " again" } else { "" }}"
+    :cleared(number) => "{number} cleared"
+    :bounced(number) => "{number} bounced"
     :promise(promise) => [
       "promise from {promise.house} {promise.lane}",
       detail("on", promise.on),

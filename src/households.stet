@@ -32,6 +32,20 @@ pub data Promise {
   first_made: (Date, Int),  // The evening and the entry number of its earliest promise.
 }
 
+// A promise with no time or details.
+pub fn Promise.plain(address: Address, entry_number: Int, evening: Date, due: Date) -> Promise {
+  Promise {
+    address,
+    evening,
+    due,
+    slot: :any_time,
+    name: none,
+    amount: none,
+    collector: none,
+    first_made: (evening, entry_number),
+  }
+}
+
 // The later evening's promise takes the place of the other, and keeps the details that it doesn't
 // give. Within one evening, that's the one which was entered next.
 fn Promise.merged(self, next: Promise) -> Promise {
@@ -101,6 +115,17 @@ pub fn Households.pay(edit self, address: Address) {
   @by_door.get_or_insert(address.door, Household {}).payments += 1
 }
 
+// Takes back one payment, which has bounced.
+pub fn Households.undo_payment(edit self, address: Address) {
+  spec was = (old self).at(address.door)
+  claim @at(address.door).payments == was.payments - 1
+  claim @at(address.door).has_said_same(was)
+  claim @is_same_except(old self, address.door)
+
+  edit household = @by_door.get(address.door) else panic("only a payment can bounce")
+  household.payments -= 1
+}
+
 pub fn Households.decline(edit self, address: Address) {
   spec was = (old self).at(address.door)
   claim fails == (was.payments > 0)
@@ -130,9 +155,7 @@ pub fn Households.promise(edit self, promise: Promise) {
 }
 
 pub spec fn Household.keeps(self, before: Household) -> Bool {
-  @payments >= before.payments
-    and (@has_declined or not before.has_declined)
-    and (@promise is not none or before.promise is none)
+  (@has_declined or not before.has_declined) and (@promise is not none or before.promise is none)
 }
 
 pub spec fn Household.has_said_same(self, before: Household) -> Bool {

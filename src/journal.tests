@@ -5,7 +5,7 @@ import ./events { Cash, Give, PromiseEntry, StubEntry, TakeBack }
 import ./households { Address }
 import ./model {
   Day, Home, Lane, Means, Model, Opening, Outcome, Person, Receipt, Step, Sum, Wish, book_of,
-  date_of, homes,
+  date_of, homes, no_wish,
 }
 import ./model_printout
 import ./names { Name }
@@ -72,6 +72,8 @@ fn Typed.event(self, entry: Int) -> Event {
       :take_back(TakeBack { book: @book(number), next: next_of(number, next) })
     :cash(person, sum, again) =>
       :cash(Cash { collector: @person(person), amount: sum.amount(), again })
+    :clear(number) => :cleared(number)
+    :bounce(number) => :bounced(number)
     :promise(home, wish) => :promise(PromiseEntry {
       lane: @lane(home.lane),
       house: @house(home),
@@ -124,8 +126,13 @@ fn home_of(address: Address) -> Home {
 }
 
 fn house_promised_in(journal: Journal, number: Int) -> Name {
-  some(:promise(entry)) = journal.entries[number - 1].current() else panic("that's a promise")
-  entry.house
+  event = journal.entries[number - 1].current()
+  if event is some(:promise(entry)) { return entry.house }
+  for entry in journal.entries {
+    if entry.current() is some(:stub(stub)) and event == :bounced(stub.number) { return stub.house }
+  }
+
+  panic("that's a promise or a bounce")
 }
 
 fn opening_journal() -> Journal {
@@ -150,7 +157,7 @@ fn is_accepted(edit journal: Journal, typed: Typed) -> Bool {
   true
 }
 
-test "the tally agrees with a plain model" (steps: List<Typed>) {
+fn expect_model_agrees(steps: [Typed]) {
   var journal = opening_journal(), model = Model {}
   for typed in steps {
     fits = not model.needs_name(typed.step)
@@ -162,6 +169,51 @@ test "the tally agrees with a plain model" (steps: List<Typed>) {
   expect json.decode_saved<Journal>(json.encode(journal)) == journal
 }
 
+test "the tally agrees with a plain model" (steps: List<Typed>) { expect_model_agrees(steps) }
+
+// Steps about one book and two homes, so that most payments are followed up several times.
+type FirstBookReceipt = Int where 1 <= it <= 4
+type Neighbor = Int where 0 <= it <= 1
+
+type PaymentStep =
+  | clear(FirstBookReceipt)
+  | bounce(FirstBookReceipt)
+  | promise(Neighbor, Wish)
+  | decline(Neighbor)
+  | give_late(FirstBookReceipt, Person)
+
+fn PaymentStep.step(self) -> Step {
+  match self {
+    :clear(receipt) => :clear(receipt)
+    :bounce(receipt) => :bounce(receipt)
+    :promise(neighbor, wish) => :promise(homes[neighbor], wish)
+    :decline(neighbor) => :decline(homes[neighbor])
+    :give_late(receipt, to) => :give(receipt, to, :here, true)
+  }
+}
+
+type Payer { means: Means, sum: Sum, neighbor: Neighbor, by: Person?, day: Day, gaps: Gaps }
+
+// The first book's stubs, and what comes before and after them.
+type BankStory {
+  earlier: (PaymentStep, Day, Gaps),
+  payers: [Payer; 4],
+  later: List<(PaymentStep, Day, Gaps)>,
+}
+
+fn BankStory.steps(self) -> List<Typed> {
+  var steps: List<Typed> = [Typed { step: @earlier.0.step(), day: @earlier.1, gaps: @earlier.2 }]
+  for at, Payer { means, sum, neighbor, by, day, gaps } in @payers {
+    steps.push(Typed { step: :stub_with(means, at + 1, sum, homes[neighbor], by), day, gaps })
+  }
+
+  steps + @later.map(((step, day, gaps)) => Typed { step: step.step(), day, gaps })
+}
+
+test "payments that are followed to the bank agree with a plain model" (story: BankStory) {
+  expect_model_agrees(story.steps())
+}
+
 test "a household that has paid or declined is off the list, and its neighbors stay on" (
   settled: Home,
   has_paid: Bool,
@@ -169,9 +221,8 @@ test "a household that has paid or declined is off the list, and its neighbors s
   settled_as: Gaps,
 ) {
   var journal = opening_journal()
-  wish = Wish { on: none, at: none, name: none, sum: none, by: none }
   for home in homes {
-    expect is_accepted(edit journal, Typed { step: :promise(home, wish), gaps: promised_as })
+    expect is_accepted(edit journal, Typed { step: :promise(home, no_wish), gaps: promised_as })
   }
 
   step: Step = if has_paid { :stub(1, :usual, settled, none) } else { :decline(settled) }
@@ -396,6 +447,18 @@ test "a correction acts as if the entry had always said that" (
   place: u8,
   fixed: Typed?,
 ) {
+  expect_correction_agrees(steps, place, fixed)
+}
+
+test "a correction among payments acts as if the entry had always said that" (
+  story: BankStory,
+  place: u8,
+  fixed: Typed?,
+) {
+  expect_correction_agrees(story.steps(), place, fixed)
+}
+
+fn expect_correction_agrees(steps: [Typed], place: u8, fixed: Typed?) {
   var journal = opening_journal()
   first_number = journal.entries.size + 1
   var accepted = List<Typed>()

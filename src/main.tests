@@ -1127,3 +1127,78 @@ test "a UPI reference is for one receipt, however it's spelled, but a cheque's n
     enter_all(["stub 104 51 Kalighat 4 --upi AX-7"])
   })
 }
+
+test "a payment clears or bounces in either order, but not twice running" with scenarios {
+  (first, second) = each(("cleared", "bounced"), ("bounced", "cleared"))
+  with_collection(() => {
+    enter_all(["stub 101 501 Kalighat 1 --cheque 77"])
+    expect puja("enter {first} 101") == "Entry 10: 101 {first}"
+    expect refusal("enter {first} 101") == "receipt 101 has already {first}"
+
+    enter_all(["{second} 101"])
+    expect refusal("enter spoiled 101")
+      == "receipt 101 is already used, ₹501 from 1 Kalighat by Arjun, cheque 77, {second}"
+    expect refusal("fix 9 stub 101 501 Kalighat 1").starts_with("entry 10 would no longer fit")
+  })
+}
+
+test "only a payment by UPI or cheque can clear or bounce" with scenarios {
+  word = each("cleared", "bounced")
+  with_collection(() => {
+    enter_all(["stub 101 501 Kalighat 1"])
+    expect refusal("enter {word} 101")
+      == "receipt 101 isn't paid by UPI or cheque. It's used, ₹501 from 1 Kalighat by Arjun"
+    expect refusal("enter {word} 102") == "receipt 102 isn't paid by UPI or cheque. It's blank"
+    expect refusal("enter {word} 201") == "receipt 201 isn't in any book"
+  })
+}
+
+test "a household is visited once all its receipts have bounced, until one clears" with scenarios {
+  with_collection(() => {
+    enter_all([
+      "stub 101 51 Kalighat 1A --upi 1",
+      "stub 102 11 Kalighat 1-a --upi 2",
+      "bounced 102",
+    ])
+    expect puja("visits").starts_with("No return visits")
+    expect refusal("enter declined Kalighat 1A") == "1A Kalighat has already paid"
+
+    enter_all(["bounced 101"])
+    expect puja("visits").contains("\n  any time  1A")
+
+    enter_all(["promise Kalighat 1A --at 6pm"])
+    expect puja("visits").contains("\n  6:00 pm  1A")
+
+    enter_all([each("cleared 102", "declined Kalighat 1A", "stub 103 5 Kalighat 1A")])
+    expect puja("visits").starts_with("No return visits")
+  })
+}
+
+test "a household that has ever declined stays off the list after a bounce" with scenarios {
+  with_collection(() => {
+    enter_all([
+      "promise Kalighat 1",
+      "declined Kalighat 1",
+      "stub 101 51 Kalighat 1 --upi 1",
+      "bounced 101",
+    ])
+    expect puja("visits").starts_with("No return visits")
+    expect refusal("enter promise Kalighat 1") == "1 Kalighat has declined"
+
+    _ = puja("strike 10")
+    expect puja("visits").contains("\n  any time  1")
+  })
+}
+
+test "a bounce takes its place among a household's promises by its evening" with scenarios {
+  (promised_on, ending) = each(
+    ("2027-09-21", "ask for Sen"),
+    ("2027-09-22", "ask for Sen"),
+    ("2027-09-23", "Promised for later days\n  2027-09-28  6:00 pm  1 Kalighat"),
+  )
+  with_collection(() => {
+    enter_all(["promise Kalighat 1 --on 2027-09-28 --at 6pm --name Sen"], promised_on)
+    enter_all(["stub 101 51 Kalighat 1 --upi 1", "bounced 101"], "2027-09-22")
+    expect puja("report", "2027-09-22").ends_with(ending)
+  })
+}

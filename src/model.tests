@@ -43,6 +43,8 @@ pub fn Sum.amount(self) -> Amount {
 // What a household says when it promises.
 pub data Wish { on: Day?, at: Time?, name: Person?, sum: Sum?, by: Person? }
 
+pub const no_wish = Wish { on: none, at: none, name: none, sum: none, by: none }
+
 // What's given for `--upi` and `--cheque`. There are few references, so that they repeat.
 pub type Reference = Int where 1 <= it <= 3
 pub type Means = cash | upi(Reference) | cheque(Reference) | both(Reference)
@@ -57,6 +59,8 @@ pub type Step =
   | give(Receipt, to: Person, next: Opening?, is_late: Bool)
   | take_back(Receipt, next: Opening)
   | cash(Person, Sum, is_again: Bool)
+  | clear(Receipt)
+  | bounce(Receipt)
   | promise(Home, Wish)
   | decline(Home)
   | ask
@@ -218,7 +222,9 @@ pub fn Model.latest_payments(self) -> List<Payment> {
   List.filled_by(9, receipt => receipt).filter_map(receipt => @latest_payment(receipt))
 }
 
-fn Model.has_paid(self, home: Home) -> Bool { @latest_payments().any(each => each.home == home) }
+fn Model.has_paid(self, home: Home) -> Bool {
+  @latest_payments().any(each => each.home == home and each.fate != :bounced)
+}
 
 // Who a payment counts for, and its amount.
 pub fn Model.stub_of(self, payment: Payment) -> (Person, Amount) {
@@ -263,6 +269,15 @@ fn Model.attempt(edit self, entry: Int, step: Step, day: Day) -> Bool {
     :cash(person, sum, is_again) => {
       if @handed_in.has((person, sum.amount(), day)) and not is_again { return false }
       @handed_in.push((person, sum.amount(), day))
+    }
+    :clear(receipt) | :bounce(receipt) => {
+      fate: Fate = if step is :clear(_) { :cleared } else { :bounced }
+      latest = @latest_payment(receipt) else return false
+      if latest.means is :cash or latest.fate == fate { return false }
+      @payments.push(Payment { ..latest, entry, day, fate })
+
+      // This is refused unless the household is left unpaid, and has never declined.
+      _ = @attempt(entry, :promise(latest.home, no_wish), day)
     }
     :promise(home, wish) => {
       due: Int = wish.on else (day + 1)

@@ -29,6 +29,18 @@ pub fn BankPayment.entered(upi: Reference?, cheque: Reference?, evening: Date) -
   BankPayment { method, reference, stage: :awaited, since: evening }
 }
 
+// Whether a payment has just the reference that was given, and is awaited from this evening.
+pub spec fn is_as_entered(
+  payment: BankPayment?,
+  upi: Reference?,
+  cheque: Reference?,
+  evening: Date,
+) -> Bool {
+  bank = payment else return upi is none and cheque is none
+  (given, other) = if bank.method is :upi { (upi, cheque) } else { (cheque, upi) }
+  given == bank.reference and other is none and bank.stage is :awaited and bank.since == evening
+}
+
 pub fn BankPayment.describe(self) -> Text { "{@method.label} {@reference}, {@stage.name}" }
 
 // Every UPI reference that has been entered, whatever became of its payment.

@@ -5,7 +5,7 @@ import ./cash { HandIn }
 import ./households { Address }
 import ./money
 import ./names { Name }
-import ./payments { Reference }
+import ./payments { Reference, Stage }
 import ./shelf { Span }
 
 pub type Refusal =
@@ -26,6 +26,8 @@ pub type Refusal =
   | before_last_handover(book: Name, start: Int)
   | upi_and_cheque
   | upi_taken(reference: Reference, number: Number, owner: Number)
+  | no_bank_payment(Number, Leaf)
+  | already_at_stage(Number, Stage)
   | same_hand_in(HandIn)
   | visit_in_past(Date)
   | no_tomorrow(Date)
@@ -69,6 +71,9 @@ pub fn Refusal.message(self) -> Text {
     :upi_and_cheque => "a payment takes --upi or --cheque, and not both"
     :upi_taken(reference, number, owner) =>
       "UPI {reference} is already entered for receipt {owner}, so it can't pay for {number}"
+    :no_bank_payment(number, leaf) =>
+      "receipt {number} isn't paid by UPI or cheque. It's {leaf.describe()}"
+    :already_at_stage(number, stage) => "receipt {number} has already {stage.name}"
     :same_hand_in(HandIn { collector, amount, evening }) => "{collector} has already handed in {money.show(amount)} on {evening}. If this is more, add --again"
     :visit_in_past(due) => "{due} has already gone by"
     :no_tomorrow(evening) => "the calendar has no day after {evening}"

@@ -1,6 +1,6 @@
 // All the receipt books of the collection, whoever has them.
 import time { Date }
-import ./book { Book, Edition, Leaf, Next, Number, this_edition }
+import ./book { Book, Edition, Leaf, Next, Number, Stub, this_edition }
 import ./households { Door }
 import ./names { Name, NameKey }
 import ./refusals { Refusal }
@@ -304,6 +304,35 @@ pub fn Shelf.mark_all(edit self, numbers: Span, leaf: Leaf, evening: Date, editi
 
     @mark(number, leaf, evening, edition)
   }
+}
+
+// Changes how a used receipt stands paid.
+pub fn Shelf.amend(edit self, number: Number, stub: Stub) {
+  proved require @leaf(number) is some(:used(was)) and stub.follows_from(was)
+  claim every other: Number {
+    @leaf(other) == if other == number { :used(stub) } else { (old self).leaf(other) }
+  }
+
+  claim (old self).leaf(number) is some(before) and every collector: Name {
+    @receipted_paise(collector) - (old self).receipted_paise(collector)
+      == book.paise_of(:used(stub), collector) - book.paise_of(before, collector)
+  }
+
+  claim (old self).leaf(number) is some(before) and every door: Door {
+    @payments_from(door) - (old self).payments_from(door)
+      == Leaf.used(stub).payments_from(door) - before.payments_from(door)
+  }
+
+  claim every collector: Name {
+    if @involves(collector) {
+      (old self).involves(collector) or stub.collector == collector
+    }
+  }
+
+  claim every other: Number { @is_disputed(other) == (old self).is_disputed(other) }
+
+  at = @position(number)
+  @books[at].amend(number, stub)
 }
 
 pub fn Shelf.hand_over(

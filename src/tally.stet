@@ -5,7 +5,7 @@ import ./cash { Balance, CashBox, HandIn }
 import ./events { Event, PromiseEntry, Remark, StubEntry }
 import ./households { Address, Detail, Door, Households, Promise }
 import ./names { Name, Roster }
-import ./payments { BankPayment, Reference, UpiRegister }
+import ./payments { BankPayment, Reference, Stage, UpiRegister }
 import ./refusals { Refusal }
 import ./shelf { Shelf }
 
@@ -21,7 +21,7 @@ pub type Tally {
   // The treasurer's own questions, by the numbers of their entries.
   pub readonly unanswered: Map<Int, Asked> = Map(),
 }
-  // A household has paid just as many times as the books' stubs say.
+  // A household has paid once for each of its stubs that isn't bounced.
   claim every door: Door { @households.at(door).payments == @shelf.payments_from(door) }
 
   // Books and cash only go to listed collectors, so no money can fall outside the report's rows.
@@ -32,13 +32,17 @@ pub type Tally {
 
 pub fn Tally.new() -> Tally { Tally {} }
 
-// The door that an entry is about, if it's about a household in a listed lane.
+spec fn Tally.stub_at(self, number: Number) -> Stub? {
+  if @shelf.leaf(number) is some(:used(stub)) { stub } else { none }
+}
+
+// The door that an entry is about, if it's about a household in a listed lane or a used receipt.
 pub spec fn Tally.door_in(self, event: Event) -> Door? {
   (lane, house) = match event {
     :stub(entry) => (entry.lane, entry.house)
     :promise(entry) => (entry.lane, entry.house)
     :declined(lane, house) => (lane, house)
-    else => return none
+    else => return (try @stub_at(try event.follows_up())).address.door
   }
 
   Door { lane: try @lanes.find(lane), house: names.key_of(house) }
@@ -83,6 +87,25 @@ spec fn Tally.has_credited(self, before: Tally, entry: StubEntry) -> Bool {
   }
 }
 
+// Whether a receipt's latest payment is by UPI or cheque, and isn't at this stage already.
+spec fn Tally.can_reach(self, number: Number, stage: Stage) -> Bool {
+  @stub_at(number) is some(stub) and stub.bank is some(bank) and bank.stage != stage
+}
+
+// Whether a payment has come to this stage on this evening, with the rest of its stub as it was.
+spec fn Tally.has_reached(
+  self,
+  before: Tally,
+  number: Number,
+  stage: Stage,
+  evening: Date,
+) -> Bool {
+  before.stub_at(number) is some(was)
+    and was.bank is some(bank)
+    and bank.stage != stage
+    and @stub_at(number) == Stub { ..was, bank: BankPayment { ..bank, stage, since: evening } }
+}
+
 // Whether an entry jumps over a receipt for the first time.
 spec fn Tally.skips(self, event: Event, number: Int) -> Bool {
   match event {
@@ -105,8 +128,8 @@ pub spec fn Tally.shows(self, event: Event) -> Bool {
     :stub(entry) => @shelf.leaf(entry.number) is some(:used(stub))
       and stub.amount == entry.amount
       and @door_in(event) == stub.address.door
-      and @households.is_settled(stub.address.door)
-      and if entry.by is some(typed) {
+      and (stub.bank is none or not entry.is_cash())
+      and if entry.is_cash() and entry.by is some(typed) {
         @collectors.find(typed) == stub.collector and not stub.is_presumed
       }
     :spoiled(numbers) => every number in numbers.first..=numbers.last {
@@ -118,7 +141,7 @@ pub spec fn Tally.shows(self, event: Event) -> Bool {
   }
 }
 
-// Nothing that was listed, written, promised or settled has been forgotten.
+// Nothing that was listed, written, promised or declined has been forgotten.
 pub spec fn Tally.keeps(self, before: Tally) -> Bool {
   opaque
 
@@ -128,7 +151,7 @@ pub spec fn Tally.keeps(self, before: Tally) -> Bool {
     and (every door: Door { @households.at(door).keeps(before.households.at(door)) })
     and every number: Number {
       match before.shelf.leaf(number) {
-        some(:used(was)) => @shelf.leaf(number) is some(:used(now)) and now.keeps(was)
+        some(:used(was)) => @shelf.leaf(number) is some(:used(now)) and now.follows_from(was)
         some(:spoiled) => @shelf.leaf(number) is some(:spoiled)
         else => true
       }
@@ -143,7 +166,9 @@ pub proof fn effect_lasts(before: Tally, after: Tally, event: Event) {
 // A refused event may be partly applied, so don't use the tally after a refusal.
 pub fn Tally.apply(edit self, entry_number: Int, event: Event, evening: Date, edition: Edition) {
   claim every door: Door {
-    if (old self).households.is_settled(door) { @households.is_settled(door) }
+    if event is not :bounced(_) and (old self).households.is_settled(door) {
+      @households.is_settled(door)
+    }
   }
 
   // Paying or declining settles the entry's door, a promise is kept for it, and no other changes.
@@ -157,6 +182,18 @@ pub fn Tally.apply(edit self, entry_number: Int, event: Event, evening: Date, ed
       and @households.has_taken(old @households, door, evening, due, entry.at else :any_time)
   }
 
+  // A bounce is a promise for tomorrow, unless the household has declined or has another payment.
+  claim if succeeds and event is :bounced(_) {
+    (old self).door_in(event) is some(door)
+      and if (old @households).at(door).has_declined or @shelf.payments_from(door) > 0 {
+        @households.is_settled(door)
+          and @households.at(door).has_said_same((old @households).at(door))
+      } else {
+        evening.plus_days(1) is some(due)
+          and @households.has_taken(old @households, door, evening, due, :any_time)
+      }
+  }
+
   claim @is_same_at_other_doors(old self, event)
 
   // A stub's cash reaches its collector and nobody else. Only a late handover moves it again.
@@ -168,9 +205,25 @@ pub fn Tally.apply(edit self, entry_number: Int, event: Event, evening: Date, ed
     }
   }
 
-  // No entry changes a stub's amount or address, nor a collector who wasn't just presumed.
+  // A stub has its collector and its way of paying, and then stands as the bank last said.
+  claim if succeeds and event is :stub(entry) {
+    @stub_at(entry.number) is some(stub)
+      and (old self).is_credited(entry, stub.collector)
+      and payments.is_as_entered(stub.bank, entry.upi, entry.cheque, evening)
+  }
+
+  claim if event is :cleared(number) | :bounced(number) {
+    stage: Stage = if event is :cleared(_) { :cleared } else { :bounced }
+    if succeeds {
+      @has_reached(old self, number, stage, evening)
+    } else {
+      not (old self).can_reach(number, stage) or evening.plus_days(1) is none
+    }
+  }
+
+  // No other entry changes a stub, apart from a collector who was just presumed.
   claim every number: Number {
-    if succeeds and (old @shelf).leaf(number) is some(:used(was)) {
+    if succeeds and event.follows_up() != number and (old @shelf).leaf(number) is some(:used(was)) {
       @shelf.leaf(number) is some(:used(now)) and now.keeps(was)
     }
   }
@@ -292,6 +345,8 @@ pub fn Tally.apply(edit self, entry_number: Int, event: Event, evening: Date, ed
       hand_in = HandIn { collector: @collector(entry.collector), amount: entry.amount, evening }
       @cash_box.receive(hand_in, entry.again)
     }
+    :cleared(number) => _ = @set_stage(number, :cleared, evening)
+    :bounced(number) => @bounce(entry_number, number, evening)
     :promise(entry) => @add_promise(entry_number, entry, evening)
     :declined(lane, house) => @households.decline(@address(lane, house))
     :question(text) => @unanswered[entry_number] = Asked { since: evening, text }
@@ -349,7 +404,7 @@ pub fn Tally.visits(self, day: Date) -> List<Promise> {
 
   claim result.all_distinct(visit => visit.address.door)
 
-  // Nobody is sent back to a door that any stub in any book came from.
+  // Nobody is sent back to a door that any stub in any book came from, unless it's bounced.
   claim every visit in result { @shelf.payments_from(visit.address.door) == 0 }
 
   @households.visits(day)
@@ -396,19 +451,39 @@ fn Tally.add_stub(edit self, entry: StubEntry, evening: Date, edition: Edition) 
   if entry.upi is some(reference) { @upi_register.add(reference, entry.number) }
 }
 
+// Brings a receipt's payment to a new stage, and returns the address on its stub.
+fn Tally.set_stage(edit self, number: Number, stage: Stage, evening: Date) -> Address {
+  claim succeeds == (old self).can_reach(number, stage)
+  claim if succeeds { @has_reached(old self, number, stage, evening) }
+
+  leaf = @shelf.book_with(number).leaf(number)
+  :used(was) = leaf else fail Refusal.no_bank_payment(number, leaf)
+  bank = was.bank else fail Refusal.no_bank_payment(number, leaf)
+  if bank.stage == stage { fail Refusal.already_at_stage(number, stage) }
+
+  @shelf.amend(number, Stub { ..was, bank: BankPayment { ..bank, stage, since: evening } })
+  if was.is_bounced() { @households.pay(was.address) }
+  if stage is :bounced { @households.undo_payment(was.address) }
+  was.address
+}
+
+fn Tally.bounce(edit self, entry_number: Int, number: Number, evening: Date) {
+  address = @set_stage(number, :bounced, evening)
+  if not @households.is_settled(address.door) {
+    @households.promise(Promise.plain(address, entry_number, evening, day_after(evening)))
+  }
+}
+
 fn Tally.add_promise(edit self, entry_number: Int, entry: PromiseEntry, evening: Date) {
   due = entry.on else day_after(evening)
   if due < evening { fail Refusal.visit_in_past(due) }
 
   @households.promise(Promise {
-    address: @address(entry.lane, entry.house),
-    evening,
-    due,
+    ..Promise.plain(@address(entry.lane, entry.house), entry_number, evening, due),
     slot: entry.at else :any_time,
     name: entry.name.map(value => Detail { value, evening }),
     amount: entry.amount.map(value => Detail { value, evening }),
     collector: entry.by.map(typed => Detail { value: @collector(typed), evening }),
-    first_made: (evening, entry_number),
   })
 }
 
