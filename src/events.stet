@@ -23,6 +23,7 @@ pub type Event =
   | cash(Cash)  // a collector handed in money
   | cleared(number: Number)  // a receipt's UPI payment or cheque is in the bank
   | bounced(number: Number)  // a receipt's UPI payment or cheque failed, or never came
+  | repaid(Repaid)  // a bounced receipt was paid again, in full
   | promise(PromiseEntry)  // a household asked for a return visit
   | declined(lane: Name, house: Name)  // a household won't contribute
   | question(text: Remark)  // something to find out, which is printed until it's answered
@@ -59,6 +60,13 @@ pub data Cash {
   again: Bool = false,  // they handed in the same sum twice this evening
 }
 
+pub data Repaid {
+  number: Number,
+  by: Name,            // who took the money
+  upi: Reference?,     // it was paid by UPI, with this reference
+  cheque: Reference?,  // it was paid by a cheque, with this number
+}
+
 pub data PromiseEntry {
   lane: Name,
   house: Name,
@@ -86,6 +94,10 @@ StubEntry is cli.Cli {
 
 Cash is cli.Cli { collector as "COLLECTOR", amount as "RUPEES" }
 
+Repaid is cli.Cli {
+  number as "NUMBER", by as "--by COLLECTOR", upi as "--upi REF", cheque as "--cheque REF"
+}
+
 PromiseEntry is cli.Cli {
   lane as "LANE",
   house as "HOUSE",
@@ -102,6 +114,7 @@ pub spec fn StubEntry.is_cash(self) -> Bool { @upi is none and @cheque is none }
 pub spec fn Event.upi(self) -> (Reference, Number)? {
   match self {
     :stub(stub) => (try stub.upi, stub.number)
+    :repaid(repaid) => (try repaid.upi, repaid.number)
     else => none
   }
 }
@@ -119,6 +132,7 @@ pub spec fn Event.explains(self, number: Int) -> Bool {
 pub spec fn Event.follows_up(self) -> Number? {
   match self {
     :cleared(number) | :bounced(number) => number
+    :repaid(repaid) => repaid.number
     else => none
   }
 }
@@ -144,6 +158,8 @@ pub fn Event.describe(self) -> Text {
       "{cash.collector} handed in {money.show(cash.amount)}{if cash.again { " again" } else { "" }}"
     :cleared(number) => "{number} cleared"
     :bounced(number) => "{number} bounced"
+    :repaid(repaid) =>
+      "{repaid.number} repaid, by {repaid.by}{references(repaid.upi, repaid.cheque)}"
     :promise(promise) => [
       "promise from {promise.house} {promise.lane}",
       detail("on", promise.on),

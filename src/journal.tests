@@ -1,7 +1,7 @@
 // Runs random evenings through the journal and through a plain model of the rules. Each step spaces
 // and punctuates its names in its own way, which the model never sees.
 import ./book { Next }
-import ./events { Cash, Give, PromiseEntry, StubEntry, TakeBack }
+import ./events { Cash, Give, PromiseEntry, Repaid, StubEntry, TakeBack }
 import ./households { Address }
 import ./model {
   Day, Home, Lane, Means, Model, Opening, Outcome, Person, Receipt, Step, Sum, Wish, book_of,
@@ -74,6 +74,8 @@ fn Typed.event(self, entry: Int) -> Event {
       :cash(Cash { collector: @person(person), amount: sum.amount(), again })
     :clear(number) => :cleared(number)
     :bounce(number) => :bounced(number)
+    :repay(number, by, means) =>
+      :repaid(Repaid { number, by: @person(by), upi: @upi(means), cheque: @cheque(means) })
     :promise(home, wish) => :promise(PromiseEntry {
       lane: @lane(home.lane),
       house: @house(home),
@@ -178,6 +180,7 @@ type Neighbor = Int where 0 <= it <= 1
 type PaymentStep =
   | clear(FirstBookReceipt)
   | bounce(FirstBookReceipt)
+  | repay(FirstBookReceipt, Person, Means)
   | promise(Neighbor, Wish)
   | decline(Neighbor)
   | give_late(FirstBookReceipt, Person)
@@ -186,6 +189,7 @@ fn PaymentStep.step(self) -> Step {
   match self {
     :clear(receipt) => :clear(receipt)
     :bounce(receipt) => :bounce(receipt)
+    :repay(receipt, by, means) => :repay(receipt, by, means)
     :promise(neighbor, wish) => :promise(homes[neighbor], wish)
     :decline(neighbor) => :decline(homes[neighbor])
     :give_late(receipt, to) => :give(receipt, to, :here, true)

@@ -344,6 +344,7 @@ test "numbers and names are checked on the command line" with scenarios {
     "stub 101 51 Kalighat 7 --by Arjun --by Mita",
     "stub 101 51 Kalighat 7 --upi ' '",
     "stub 101 51 Kalighat 7 --cheque 1 --cheque 2",
+    "repaid 101",
     "spoiled 103-101",
     "return 1",
     "return 1 --next soon",
@@ -1201,4 +1202,51 @@ test "a bounce takes its place among a household's promises by its evening" with
     enter_all(["stub 101 51 Kalighat 1 --upi 1", "bounced 101"], "2027-09-22")
     expect puja("report", "2027-09-22").ends_with(ending)
   })
+}
+
+// Goes on to entry 10, when the UPI payment for Arjun's receipt 101 has bounced.
+fn with_bounce(scene: fn()) {
+  with_collection(() => {
+    enter_all(["stub 101 501 Kalighat 1 --upi 5510", "bounced 101"])
+    scene()
+  })
+}
+
+test "a receipt that's repaid in cash is its named collector's, whoever had the book"
+    with scenarios {
+  with_bounce(() => {
+    expect puja("enter repaid 101 --by arjun")
+      == "Entry 11: 101 repaid, by arjun\nArjun has ₹501 outstanding."
+    expect puja("visits").starts_with("No return visits")
+    expect refusal("enter bounced 101").starts_with("receipt 101 isn't paid by UPI or cheque")
+
+    enter_all(["give 1 Mita --next 101 --late"])
+    expect puja("book 1").contains("used, ₹501 from 1 Kalighat by Arjun\n")
+  })
+}
+
+test "a repayment that doesn't fit is refused, with the reason" with scenarios {
+  with_bounce(() => {
+    expect refusal("enter repaid 101 --by Mita --upi 1 --cheque 2").ends_with("and not both")
+    expect refusal("enter repaid 101 --by Rupa").starts_with("there's no collector Rupa")
+    expect refusal("enter repaid 102 --by Mita") == "receipt 102 isn't bounced. It's blank"
+
+    enter_all([each("cleared 101", "repaid 101 --by Mita", "repaid 101 --by Mita --upi 5510")])
+    expect refusal("enter repaid 101 --by Mita").starts_with("receipt 101 isn't bounced. It's used")
+  })
+}
+
+test "a UPI reference stays with its receipt after a bounce and a repayment" with scenarios {
+  reference = each("5510", "5511")
+  with_bounce(() => {
+    enter_all(["repaid 101 --by Mita --upi 5511", "stub 102 5 Kalighat 2 --upi 1", "bounced 102"])
+    for entry in ["stub 103 5 Kalighat 3", "repaid 102 --by Mita"] {
+      expect refusal("enter {entry} --upi {reference}").contains("already entered for receipt 101")
+    }
+  })
+}
+
+test "two treasurers can't both settle one bounce" with scenarios {
+  other = each("enter repaid 101 --by Arjun", "enter cleared 101")
+  with_bounce(() => check_concurrent("enter repaid 101 --by Mita", other, reads: ["log", "cash"]))
 }

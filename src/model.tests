@@ -61,6 +61,7 @@ pub type Step =
   | cash(Person, Sum, is_again: Bool)
   | clear(Receipt)
   | bounce(Receipt)
+  | repay(Receipt, by: Person, Means)
   | promise(Home, Wish)
   | decline(Home)
   | ask
@@ -278,6 +279,14 @@ fn Model.attempt(edit self, entry: Int, step: Step, day: Day) -> Bool {
 
       // This is refused unless the household is left unpaid, and has never declined.
       _ = @attempt(entry, :promise(latest.home, no_wish), day)
+    }
+    :repay(receipt, by, means) => {
+      latest = @latest_payment(receipt) else return false
+      if latest.fate != :bounced { return false }
+      (_, amount) = @stub_of(latest)
+      @pages[receipt] = :used(by, amount)
+      @movable.retain(each => each != receipt)
+      return @pay(entry, receipt, latest.home, means, day)
     }
     :promise(home, wish) => {
       due: Int = wish.on else (day + 1)

@@ -28,6 +28,7 @@ pub type Refusal =
   | upi_taken(reference: Reference, number: Number, owner: Number)
   | no_bank_payment(Number, Leaf)
   | already_at_stage(Number, Stage)
+  | not_bounced(Number, Leaf)
   | same_hand_in(HandIn)
   | visit_in_past(Date)
   | no_tomorrow(Date)
@@ -74,6 +75,7 @@ pub fn Refusal.message(self) -> Text {
     :no_bank_payment(number, leaf) =>
       "receipt {number} isn't paid by UPI or cheque. It's {leaf.describe()}"
     :already_at_stage(number, stage) => "receipt {number} has already {stage.name}"
+    :not_bounced(number, leaf) => "receipt {number} isn't bounced. It's {leaf.describe()}"
     :same_hand_in(HandIn { collector, amount, evening }) => "{collector} has already handed in {money.show(amount)} on {evening}. If this is more, add --again"
     :visit_in_past(due) => "{due} has already gone by"
     :no_tomorrow(evening) => "the calendar has no day after {evening}"

@@ -2,7 +2,7 @@
 import time { Date }
 import ./book { Edition, Number, Stub }
 import ./cash { Balance, CashBox, HandIn }
-import ./events { Event, PromiseEntry, Remark, StubEntry }
+import ./events { Event, PromiseEntry, Remark, Repaid, StubEntry }
 import ./households { Address, Detail, Door, Households, Promise }
 import ./names { Name, Roster }
 import ./payments { BankPayment, Reference, Stage, UpiRegister }
@@ -106,6 +106,26 @@ spec fn Tally.has_reached(
     and @stub_at(number) == Stub { ..was, bank: BankPayment { ..bank, stage, since: evening } }
 }
 
+spec fn Tally.can_repay(self, entry: Repaid) -> Bool {
+  @stub_at(entry.number) is some(stub)
+    and stub.is_bounced()
+    and @collectors.find(entry.by) is not none
+    and @can_pay(entry.number, entry.upi, entry.cheque)
+}
+
+// Whether a stub now names this collector and payment, with any cash credited to them alone.
+spec fn Tally.has_repaid(self, before: Tally, entry: Repaid, evening: Date) -> Bool {
+  opaque
+  @stub_at(entry.number) is some(stub)
+    and @collectors.find(entry.by) == stub.collector
+    and not stub.is_presumed
+    and payments.is_as_entered(stub.bank, entry.upi, entry.cheque, evening)
+    and every name: Name {
+      @shelf.receipted_paise(name) - before.shelf.receipted_paise(name)
+        == if stub.bank is none and name == stub.collector { stub.amount.units } else { 0 }
+    }
+}
+
 // Whether an entry jumps over a receipt for the first time.
 spec fn Tally.skips(self, event: Event, number: Int) -> Bool {
   match event {
@@ -172,7 +192,7 @@ pub fn Tally.apply(edit self, entry_number: Int, event: Event, evening: Date, ed
   }
 
   // Paying or declining settles the entry's door, a promise is kept for it, and no other changes.
-  claim if succeeds and event is :stub(_) | :declined(_, _) {
+  claim if succeeds and event is :stub(_) | :cleared(_) | :repaid(_) | :declined(_, _) {
     (old self).door_in(event) is some(door) and @households.is_settled(door)
   }
 
@@ -199,7 +219,7 @@ pub fn Tally.apply(edit self, entry_number: Int, event: Event, evening: Date, ed
   // A stub's cash reaches its collector and nobody else. Only a late handover moves it again.
   claim if succeeds and event is :stub(entry) { @has_credited(old self, entry) }
 
-  claim if event is not :stub(_) and not (event is :give(give) and give.late) {
+  claim if event is not :stub(_) | :repaid(_) and not (event is :give(give) and give.late) {
     every name: Name {
       @shelf.receipted_paise(name) == (old @shelf).receipted_paise(name)
     }
@@ -219,6 +239,11 @@ pub fn Tally.apply(edit self, entry_number: Int, event: Event, evening: Date, ed
     } else {
       not (old self).can_reach(number, stage) or evening.plus_days(1) is none
     }
+  }
+
+  claim if event is :repaid(entry) {
+    succeeds == (old self).can_repay(entry)
+      and if succeeds { @has_repaid(old self, entry, evening) }
   }
 
   // No other entry changes a stub, apart from a collector who was just presumed.
@@ -347,6 +372,7 @@ pub fn Tally.apply(edit self, entry_number: Int, event: Event, evening: Date, ed
     }
     :cleared(number) => _ = @set_stage(number, :cleared, evening)
     :bounced(number) => @bounce(entry_number, number, evening)
+    :repaid(entry) => @repay(entry, evening)
     :promise(entry) => @add_promise(entry_number, entry, evening)
     :declined(lane, house) => @households.decline(@address(lane, house))
     :question(text) => @unanswered[entry_number] = Asked { since: evening, text }
@@ -472,6 +498,21 @@ fn Tally.bounce(edit self, entry_number: Int, number: Number, evening: Date) {
   if not @households.is_settled(address.door) {
     @households.promise(Promise.plain(address, entry_number, evening, day_after(evening)))
   }
+}
+
+fn Tally.repay(edit self, entry: Repaid, evening: Date) {
+  claim succeeds == (old self).can_repay(entry)
+  claim if succeeds { @has_repaid(old self, entry, evening) }
+
+  leaf = @shelf.book_with(entry.number).leaf(entry.number)
+  :used(was) = leaf else fail Refusal.not_bounced(entry.number, leaf)
+  if not was.is_bounced() { fail Refusal.not_bounced(entry.number, leaf) }
+
+  collector = @collector(entry.by)
+  bank = BankPayment.entered(entry.upi, entry.cheque, evening)
+  @shelf.amend(entry.number, Stub { ..was, collector, is_presumed: false, bank })
+  @households.pay(was.address)
+  if entry.upi is some(reference) { @upi_register.add(reference, entry.number) }
 }
 
 fn Tally.add_promise(edit self, entry_number: Int, entry: PromiseEntry, evening: Date) {
