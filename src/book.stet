@@ -3,7 +3,7 @@ import time { Date }
 import ./households { Address, Door }
 import ./money { Amount }
 import ./names { Name }
-import ./payments { BankPayment }
+import ./payments { BankPayment, Place }
 import ./refusals { Refusal }
 import ./shelf { Span }
 
@@ -18,6 +18,10 @@ pub data Stub {
   address: Address,
   is_presumed: Bool,
   bank: BankPayment? = none,  // This is none if it was paid in cash.
+}
+
+pub fn Stub.place(self) -> Place {
+  if @bank is some(bank) { :bank(bank.method, bank.stage) } else { :cash }
 }
 
 pub fn Stub.is_bounced(self) -> Bool { @bank?.stage is some(:bounced) }
@@ -58,6 +62,14 @@ pub spec fn paise_of(leaf: Leaf, collector: Name) -> Int {
   } else {
     0
   }
+}
+
+pub spec fn Leaf.stub_paise(self) -> Int {
+  if self is :used(stub) { stub.amount.units } else { 0 }
+}
+
+pub spec fn Leaf.paise_in(self, place: Place) -> Int {
+  if self is :used(stub) and stub.place() == place { stub.amount.units } else { 0 }
 }
 
 pub spec fn Leaf.payments_from(self, door: Door) -> Int {
@@ -174,6 +186,10 @@ pub spec fn Book.receipted_paise(self, collector: Name) -> Int {
   @leaves.sum(leaf => paise_of(leaf, collector))
 }
 
+pub spec fn Book.stub_paise(self) -> Int { @leaves.sum(leaf => leaf.stub_paise()) }
+
+pub spec fn Book.paise_in(self, place: Place) -> Int { @leaves.sum(leaf => leaf.paise_in(place)) }
+
 pub spec fn Book.payments_from(self, door: Door) -> Int {
   @leaves.sum(leaf => leaf.payments_from(door))
 }
@@ -210,6 +226,8 @@ pub fn Book.mark(
     @payments_from(door)
       == (old self).payments_from(door) + if succeeds { leaf.payments_from(door) } else { 0 }
   }
+
+  claim @stub_paise() == (old self).stub_paise() + if succeeds { leaf.stub_paise() } else { 0 }
 
   claim every collector: Name {
     if @involves(collector) {
@@ -316,6 +334,8 @@ pub fn Book.amend(edit self, number: Number, stub: Stub) {
     }
   }
 
+  claim @stub_paise() == (old self).stub_paise()
+
   @leaves[number - @first] = :used(stub)
 }
 
@@ -387,6 +407,7 @@ pub fn Book.hand_over(edit self, to: Name?, next: Next?, is_late: Bool, evening:
   claim @first == old @first and @last == old @last
   claim if fails { identical(self, old self) } else { @holder() == to }
 
+  claim @stub_paise() == (old self).stub_paise()
   claim every door: Door { @payments_from(door) == (old self).payments_from(door) }
 
   claim every collector: Name {

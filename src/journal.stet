@@ -37,6 +37,10 @@ spec fn Entry.is_stub_for(self, number: Int) -> Bool {
   @current() is some(:stub(stub)) and stub.number == number
 }
 
+spec fn Entry.stub_paise(self) -> Int {
+  if @current() is some(:stub(stub)) { stub.amount.units } else { 0 }
+}
+
 spec fn Entry.handed_in_paise(self) -> Int {
   if @current() is some(:cash(cash)) { cash.amount.units } else { 0 }
 }
@@ -78,6 +82,10 @@ pub fn Journal.replay(self) -> Tally {
   }
 
   claim if succeeds {
+    result.shelf.stub_paise() == @entries.sum(entry => entry.stub_paise())
+  }
+
+  claim if succeeds {
     result.cash_box.hand_ins.sum(each => each.amount.units)
       == @entries.sum(entry => entry.handed_in_paise())
   }
@@ -97,6 +105,7 @@ pub fn Journal.replay(self) -> Tally {
         == if tally.shelf.leaf(number) is some(:used(_)) { 1 } else { 0 }
     }
 
+    invariant tally.shelf.stub_paise() == @entries[..at].sum(earlier => earlier.stub_paise())
     invariant tally.cash_box.hand_ins.sum(each => each.amount.units)
       == @entries[..at].sum(earlier => earlier.handed_in_paise())
 

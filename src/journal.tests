@@ -96,7 +96,12 @@ fn Typed.event(self, entry: Int) -> Event {
 
 fn expect_same(journal: Journal, tally: Tally, model: Model, today: Day) {
   expect model_printout.without_padding(reports.evening(tally, date_of(today)))
-    == model_printout.report(model, today, number => house_promised_in(journal, number))
+    == model_printout.report(
+      model,
+      today,
+      number => house_in(journal, number),
+      number => reference_in(journal, number),
+    )
 
   for receipt in 1..=8 {
     page = model.pages[receipt]
@@ -127,14 +132,25 @@ fn home_of(address: Address) -> Home {
   }
 }
 
-fn house_promised_in(journal: Journal, number: Int) -> Name {
+fn house_in(journal: Journal, number: Int) -> Name {
   event = journal.entries[number - 1].current()
   if event is some(:promise(entry)) { return entry.house }
+  if event is some(:stub(entry)) { return entry.house }
   for entry in journal.entries {
     if entry.current() is some(:stub(stub)) and event == :bounced(stub.number) { return stub.house }
   }
 
-  panic("that's a promise or a bounce")
+  panic("that's a promise, a stub or a bounce")
+}
+
+fn reference_in(journal: Journal, number: Int) -> Name {
+  reference = match journal.entries[number - 1].current() {
+    some(:stub(entry)) => entry.upi else entry.cheque
+    some(:repaid(entry)) => entry.upi else entry.cheque
+    else => none
+  }
+
+  reference else panic("that's a payment by UPI or cheque")
 }
 
 fn opening_journal() -> Journal {

@@ -29,9 +29,10 @@ type Command =
   | sheet(file: cli.FileOrDash)
   | fix(entry: Int, Event)  // correct an entry, by giving it again in full
   | strike(entry: Int)      // cancel an entry
-  | report                  // print the evening's cash, books, questions and visits
+  | report                  // print the evening's cash, bank, books, questions and visits
   | questions               // list what's still unexplained
   | cash                    // show what each collector has outstanding
+  | bank                    // show which UPI payments and cheques are in the bank
   | visits                  // print tomorrow's return visits
   | books                   // list the books, with their holders and counts
   | book(name: Name)        // show who has held a book, and each receipt in it
@@ -144,6 +145,7 @@ fn run(options: Options) -> Text {
     :report => reports.evening(load(path).1, evening)
     :questions => reports.questions(questions.open(load(path).1))
     :cash => reports.cash(load(path).1.balances())
+    :bank => reports.bank(load(path).1.shelf)
     :visits => {
       day = tally.day_after(evening)
       reports.visits(load(path).1.visits(day), day)

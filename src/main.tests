@@ -1250,3 +1250,23 @@ test "two treasurers can't both settle one bounce" with scenarios {
   other = each("enter repaid 101 --by Arjun", "enter cleared 101")
   with_bounce(() => check_concurrent("enter repaid 101 --by Mita", other, reads: ["log", "cash"]))
 }
+
+test "the bank counts a receipt under its latest payment alone" with scenarios {
+  with_bounce(() => {
+    enter_all(["repaid 101 --by Mita --cheque 77", "cleared 101", "stub 102 0.50 Kalighat 2"])
+    expect puja("bank") == """
+      Paid by  Receipted  Cleared  Awaited  Bounced
+      UPI             ₹0       ₹0       ₹0       ₹0
+      Cheque        ₹501     ₹501       ₹0       ₹0
+      Total         ₹501     ₹501       ₹0       ₹0
+
+      Collected, in cash or cleared: ₹501.50
+      """
+    expect puja("report").contains("{puja("cash")}\n\n{puja("bank")}\n\n{puja("books")}")
+
+    enter_all(["bounced 101", "repaid 101 --by Mita"])
+    expect puja("bank")
+      .ends_with("₹0       ₹0       ₹0       ₹0\n\nCollected, in cash or cleared: ₹501.50")
+    expect puja("report").contains("{puja("cash")}\n\n{puja("books")}")
+  })
+}

@@ -1,6 +1,6 @@
 // What the plain model expects to see printed, with no empty lines and no padding. Writing an
 // amount or a time, and the order of house names, are the program's own and have their own tests.
-import ./model { Day, Lane, Model, Page, Person, Promised, book_of, date_of, homes }
+import ./model { Day, Fate, Lane, Model, Page, Payment, Person, Promised, book_of, date_of, homes }
 import ./money { Rupees }
 import ./names { Name }
 
@@ -8,10 +8,15 @@ pub fn without_padding(text: Str) -> List<Text> {
   text.lines().filter(line => not line.is_blank()).map(line => line.words().list().join(" "))
 }
 
-// `house_in` says how the house was spelled in an entry.
-pub fn report(model: Model, today: Day, house_in: fn(Int) -> Name) -> List<Text> {
+// `house_in` and `reference_in` say how those were spelled in an entry.
+pub fn report(
+  model: Model,
+  today: Day,
+  house_in: fn(Int) -> Name,
+  reference_in: fn(Int) -> Name,
+) -> List<Text> {
   var lines: List<Text> = ["Puja collection, evening of {long_date(today)}"]
-  lines += cash(model) + books(model) + questions(model)
+  lines += cash(model) + bank(model, house_in, reference_in) + books(model) + questions(model)
   lines + visits(model, today + 1, house_in) + later_visits(model, today + 1, house_in)
 }
 
@@ -32,6 +37,45 @@ fn cash_row(model: Model, label: Str, people: [Person]) -> Text {
   receipted = people.sum(person => model.receipted_paise(person))
   handed_in = people.sum(person => model.handed_in_paise(person))
   "{label} {rupees(receipted)} {rupees(handed_in)} {rupees(receipted - handed_in)}"
+}
+
+fn bank(model: Model, house_in: fn(Int) -> Name, reference_in: fn(Int) -> Name) -> List<Text> {
+  banked = model.latest_payments().filter(each => each.means != :cash)
+  if banked.is_empty() { return [] }
+
+  collected = sum_of(model, model.latest_payments(), [:in_hand, :cleared])
+  var lines: List<Text> = [
+    "Paid by Receipted Cleared Awaited Bounced",
+    "UPI {bank_row(model, banked.filter(each => each.means is :upi(_)))}",
+    "Cheque {bank_row(model, banked.filter(each => each.means is :cheque(_)))}",
+    "Total {bank_row(model, banked)}",
+    "Collected, in cash or cleared: {collected}",
+  ]
+  if banked.any(each => each.fate != :cleared) { lines.push("Not in the bank") }
+  for latest in banked.filter(each => each.fate != :cleared).sorted_by(each => each.day) {
+    made = model.payments.filter(each => each.receipt == latest.receipt and each.fate is :awaited)
+    (writer, amount) = model.stub_of(latest)
+    payer = "{house_in(made[0].entry)} {latest.home.lane.spelling}"
+    means = if latest.means is :upi(_) { "UPI" } else { "cheque" }
+    parts: List<Text> = [
+      "{date_of(latest.day)} receipt {latest.receipt}",
+      "{rupees(amount.units)} from {payer} by {writer.spelling}",
+      "{means} {reference_in(made[made.size - 1].entry)}",
+      latest.fate.name,
+    ]
+    lines += without_padding(parts.join(", "))
+  }
+
+  lines
+}
+
+fn bank_row(model: Model, payments: [Payment]) -> Text {
+  columns: List<List<Fate>> = [[:cleared, :awaited, :bounced], [:cleared], [:awaited], [:bounced]]
+  columns.map(fates => sum_of(model, payments, fates)).join(" ")
+}
+
+fn sum_of(model: Model, payments: [Payment], fates: [Fate]) -> Text {
+  rupees(payments.filter(each => fates.has(each.fate)).sum(each => model.stub_of(each).1.units))
 }
 
 fn book_name(receipt: Int) -> Text { book_of(receipt).replace(" ", "") }

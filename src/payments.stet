@@ -14,6 +14,9 @@ pub type Reference = Name
 
 pub type Stage = cleared | awaited | bounced
 
+// Where a used receipt's amount is counted.
+pub type Place = cash | bank(Method, Stage)
+
 // `since` is the evening of the entry that brought it to this stage.
 pub data BankPayment { method: Method, reference: Reference, stage: Stage, since: Date }
 

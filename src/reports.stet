@@ -2,6 +2,7 @@
 import time { Date }
 import unicode
 import zone
+import ./bank { Statement, Totals }
 import ./book { Book }
 import ./cash { Balance }
 import ./households { Promise }
@@ -18,6 +19,9 @@ pub fn evening(state: Tally, today: Date) -> Text {
   var sections: List<Text> = [
     "Puja collection, evening of {long_date(today)}\n",
     cash(state.balances()),
+  ]
+  if Statement.of(state.shelf).total().receipted() != 0 { sections.push(bank(state.shelf)) }
+  sections += [
     books(state.shelf),
     questions(questions.open(state)),
     visits(state.visits(tomorrow), tomorrow),
@@ -80,10 +84,10 @@ pub fn log(journal: Journal) -> Text {
 pub fn cash(balances: [Balance]) -> Text {
   var rows: List<List<Text>> = [["Collector", "Receipted", "Handed in", "Outstanding"]]
   for each in balances {
-    rows.push(cash_row(each.collector, [each.receipted, each.handed_in, each.outstanding]))
+    rows.push(money_row(each.collector, [each.receipted, each.handed_in, each.outstanding]))
   }
 
-  rows.push(cash_row("Total", [
+  rows.push(money_row("Total", [
     balances.sum(each => each.receipted),
     balances.sum(each => each.handed_in),
     balances.sum(each => each.outstanding),
@@ -91,10 +95,34 @@ pub fn cash(balances: [Balance]) -> Text {
   unicode.format_table(rows, [:left, :right, :right, :right])
 }
 
-fn cash_row(label: Text, amounts: [Rupees]) -> List<Text> {
+fn money_row(label: Text, amounts: [Rupees]) -> List<Text> {
   var row: List<Text> = [label]
   for amount in amounts { row.push(money.show(amount)) }
   row
+}
+
+pub fn bank(shelf: Shelf) -> Text {
+  statement = Statement.of(shelf)
+  rows: List<List<Text>> = [
+    ["Paid by", "Receipted", "Cleared", "Awaited", "Bounced"],
+    bank_row("UPI", statement.upi),
+    bank_row("Cheque", statement.cheque),
+    bank_row("Total", statement.total()),
+  ]
+  var text = unicode.format_table(rows, [:left, :right, :right, :right, :right])
+  text.add("\nCollected, in cash or cleared: {money.show(statement.collected())}\n")
+
+  unbanked = bank.unbanked(shelf).sorted_by(each => (each.payment.since, each.number))
+  if not unbanked.is_empty() { text.add("\nNot in the bank\n") }
+  for each in unbanked {
+    text.add("  {each.payment.since}  receipt {each.number}, {each.stub.describe()}\n")
+  }
+
+  text
+}
+
+fn bank_row(label: Text, totals: Totals) -> List<Text> {
+  money_row(label, [totals.receipted(), totals.cleared, totals.awaited, totals.bounced])
 }
 
 // Groups the visits by lane, and within a lane by time.

@@ -3,6 +3,7 @@ import time { Date }
 import ./book { Book, Edition, Leaf, Next, Number, Stub, this_edition }
 import ./households { Door }
 import ./names { Name, NameKey }
+import ./payments { Place }
 import ./refusals { Refusal }
 
 // A run of receipts, written as 101-150, or as 101 if it's just one.
@@ -128,6 +129,10 @@ pub spec fn Shelf.is_disputed(self, number: Int) -> Bool {
   any each in @books { each.has(number) and each.disputed.has(number) }
 }
 
+pub spec fn Shelf.stub_paise(self) -> Int { @books.sum(each => each.stub_paise()) }
+
+pub spec fn Shelf.paise_in(self, place: Place) -> Int { @books.sum(each => each.paise_in(place)) }
+
 pub spec fn Shelf.payments_from(self, door: Door) -> Int {
   @books.sum(each => each.payments_from(door))
 }
@@ -237,6 +242,8 @@ pub fn Shelf.mark(
       == (old self).payments_from(door) + if succeeds { leaf.payments_from(door) } else { 0 }
   }
 
+  claim @stub_paise() == (old self).stub_paise() + if succeeds { leaf.stub_paise() } else { 0 }
+
   claim every collector: Name {
     if @involves(collector) {
       (old self).involves(collector) or (leaf is :used(stub) and stub.collector == collector)
@@ -272,6 +279,7 @@ pub fn Shelf.mark_all(edit self, numbers: Span, leaf: Leaf, evening: Date, editi
     @receipted_paise(collector) == (old self).receipted_paise(collector)
   }
 
+  claim @stub_paise() == (old self).stub_paise()
   claim every door: Door { @payments_from(door) == (old self).payments_from(door) }
 
   claim every collector: Name {
@@ -330,6 +338,7 @@ pub fn Shelf.amend(edit self, number: Number, stub: Stub) {
   }
 
   claim every other: Number { @is_disputed(other) == (old self).is_disputed(other) }
+  claim @stub_paise() == (old self).stub_paise()
 
   at = @position(number)
   @books[at].amend(number, stub)
@@ -349,6 +358,7 @@ pub fn Shelf.hand_over(
     }
   }
 
+  claim @stub_paise() == (old self).stub_paise()
   claim every door: Door { @payments_from(door) == (old self).payments_from(door) }
 
   claim every collector: Name {

@@ -225,6 +225,12 @@ pub fn Tally.apply(edit self, entry_number: Int, event: Event, evening: Date, ed
     }
   }
 
+  // However it's paid, and whatever becomes of the payment, its amount is in the books once.
+  claim if succeeds {
+    @shelf.stub_paise()
+      == (old @shelf).stub_paise() + if event is :stub(entry) { entry.amount.units } else { 0 }
+  }
+
   // A stub has its collector and its way of paying, and then stands as the bank last said.
   claim if succeeds and event is :stub(entry) {
     @stub_at(entry.number) is some(stub)
@@ -409,6 +415,9 @@ pub fn Tally.balances(self) -> List<Balance> {
     row.receipted.units == @shelf.receipted_paise(row.collector)
       and row.handed_in.units == @cash_box.handed_in_paise(row.collector)
   }
+
+  // Between them, they have all the cash stubs.
+  claim result.sum(row => row.receipted.units) == @shelf.paise_in(:cash)
 
   cash.balances(@collectors.sorted(), @shelf, @cash_box)
 }

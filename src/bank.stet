@@ -1,0 +1,80 @@
+// What has reached the bank, and what hasn't. A receipt counts under its latest payment alone.
+import ./book { Book, Stub }
+import ./money { Rupees }
+import ./payments { BankPayment, Method, Place }
+import ./shelf { Shelf }
+
+pub data Totals { cleared: Rupees, awaited: Rupees, bounced: Rupees }
+
+pub fn Totals.receipted(self) -> Rupees { @cleared + @awaited + @bounced }
+
+// `cash` is all the collectors' receipted cash.
+pub data Statement { cash: Rupees, upi: Totals, cheque: Totals }
+
+pub fn Statement.of(shelf: Shelf) -> Statement {
+  claim result.cash.units == shelf.paise_in(:cash)
+  claim result.upi.counts(shelf, :upi) and result.cheque.counts(shelf, :cheque)
+
+  // Every stub's amount is in exactly one place.
+  claim result.cash.units + result.total().receipted().units == shelf.stub_paise()
+
+  Statement {
+    cash: amount_in(shelf, :cash),
+    upi: totals_by(shelf, :upi),
+    cheque: totals_by(shelf, :cheque),
+  }
+}
+
+pub fn Statement.total(self) -> Totals {
+  Totals {
+    cleared: @upi.cleared + @cheque.cleared,
+    awaited: @upi.awaited + @cheque.awaited,
+    bounced: @upi.bounced + @cheque.bounced,
+  }
+}
+
+pub fn Statement.collected(self) -> Rupees { @cash + @total().cleared }
+
+spec fn Totals.counts(self, shelf: Shelf, method: Method) -> Bool {
+  @cleared.units == shelf.paise_in(:bank(method, :cleared))
+    and @awaited.units == shelf.paise_in(:bank(method, :awaited))
+    and @bounced.units == shelf.paise_in(:bank(method, :bounced))
+}
+
+fn totals_by(shelf: Shelf, method: Method) -> Totals {
+  Totals {
+    cleared: amount_in(shelf, :bank(method, :cleared)),
+    awaited: amount_in(shelf, :bank(method, :awaited)),
+    bounced: amount_in(shelf, :bank(method, :bounced)),
+  }
+}
+
+fn amount_in(shelf: Shelf, place: Place) -> Rupees {
+  claim result.units == shelf.paise_in(place)
+
+  var total: Rupees = 0
+  for each in shelf.books {
+    for leaf in each.leaves {
+      if leaf is :used(stub) and stub.place() == place { total += stub.amount }
+    }
+  }
+
+  total
+}
+
+// A receipt whose payment is awaited or bounced.
+pub data Unbanked { number: Int, stub: Stub, payment: BankPayment }
+
+// These are in the order of their numbers.
+pub fn unbanked(shelf: Shelf) -> List<Unbanked> { shelf.books.flat_map(each => unbanked_in(each)) }
+
+fn unbanked_in(each: Book) -> List<Unbanked> {
+  var found = List<Unbanked>()
+  for at, leaf in each.leaves {
+    if leaf is :used(stub) and stub.bank is some(payment) and payment.stage is not :cleared {
+      found.push(Unbanked { number: each.first + at, stub, payment })
+    }
+  }
+
+  found
+}
