@@ -148,7 +148,7 @@ fn run(options: Options) -> Text {
     :bank => reports.bank(load(path).1.shelf)
     :visits => {
       day = tally.day_after(evening)
-      reports.visits(load(path).1.visits(day), day)
+      reports.visits(load(path).1, day)
     }
     :books => reports.books(load(path).1.shelf)
     :book(name) => {

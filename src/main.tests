@@ -1165,10 +1165,11 @@ test "a household is visited once all its receipts have bounced, until one clear
     expect refusal("enter declined Kalighat 1A") == "1A Kalighat has already paid"
 
     enter_all(["bounced 101"])
-    expect puja("visits").contains("\n  any time  1A")
+    notes = "₹51 bounced on receipt 101, ₹11 bounced on receipt 102"
+    expect puja("visits").ends_with("\n  any time  1A  {notes}")
 
     enter_all(["promise Kalighat 1A --at 6pm"])
-    expect puja("visits").contains("\n  6:00 pm  1A")
+    expect puja("visits").ends_with("\n  6:00 pm  1A  {notes}")
 
     enter_all([each("cleared 102", "declined Kalighat 1A", "stub 103 5 Kalighat 1A")])
     expect puja("visits").starts_with("No return visits")

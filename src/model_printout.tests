@@ -146,15 +146,21 @@ fn visits(model: Model, day: Int, house_in: fn(Int) -> Name) -> List<Text> {
     if not here.is_empty() { lines.push(lane.spelling) }
     for at, each in here {
       time = if at > 0 and here[at - 1].wish.at == each.wish.at { "" } else { time_of(each) }
-      lines += without_padding("{time} {house_in(each.entry)} {notes(each, day)}")
+      lines += without_padding("{time} {house_in(each.entry)} {notes(model, each, day)}")
     }
   }
 
   lines
 }
 
-fn notes(promised: Promised, day: Int) -> Text {
+fn notes(model: Model, promised: Promised, day: Int) -> Text {
   var parts = List<Text>()
+  for each in model.latest_payments() {
+    if each.home == promised.home and each.fate is :bounced {
+      parts.push("{rupees(model.stub_of(each).1.units)} bounced on receipt {each.receipt}")
+    }
+  }
+
   if promised.wish.name is some(person) { parts.push("ask for {person.spelling}") }
   if promised.wish.sum is some(sum) { parts.push("promised {rupees(sum.amount().units)}") }
   if promised.wish.by is some(person) { parts.push("{person.spelling} to go") }

@@ -5,7 +5,7 @@ import zone
 import ./bank { Statement, Totals }
 import ./book { Book }
 import ./cash { Balance }
-import ./households { Promise }
+import ./households { Door, Promise }
 import ./journal { Journal }
 import ./money { Rupees }
 import ./names
@@ -21,11 +21,7 @@ pub fn evening(state: Tally, today: Date) -> Text {
     cash(state.balances()),
   ]
   if Statement.of(state.shelf).total().receipted() != 0 { sections.push(bank(state.shelf)) }
-  sections += [
-    books(state.shelf),
-    questions(questions.open(state)),
-    visits(state.visits(tomorrow), tomorrow),
-  ]
+  sections += [books(state.shelf), questions(questions.open(state)), visits(state, tomorrow)]
   if not later.is_empty() { sections.push(later_visits(later)) }
   sections.join("\n")
 }
@@ -126,7 +122,8 @@ fn bank_row(label: Text, totals: Totals) -> List<Text> {
 }
 
 // Groups the visits by lane, and within a lane by time.
-pub fn visits(due: [Promise], day: Date) -> Text {
+pub fn visits(state: Tally, day: Date) -> Text {
+  due = state.visits(day)
   if due.is_empty() { return "No return visits for {long_date(day)}.\n" }
 
   ordered = due.sorted_by(
@@ -136,6 +133,7 @@ pub fn visits(due: [Promise], day: Date) -> Text {
       names.sort_key(visit.address.house),
     )
   )
+  bounces = bounce_notes(state.shelf)
   var text = "Return visits for {long_date(day)}\n"
   for lane in ordered.chunks_by(visit => visit.address.lane) {
     var rows = List<List<Text>>()
@@ -145,7 +143,7 @@ pub fn visits(due: [Promise], day: Date) -> Text {
           "",
           if at == 0 { "{visit.slot}" } else { "" },
           visit.address.house,
-          visit_notes(visit, day),
+          visit_notes(visit, day, bounces),
         ])
       }
     }
@@ -164,8 +162,21 @@ fn later_visits(later: [Promise]) -> Text {
   "Promised for later days\n{unicode.format_table(rows, [])}"
 }
 
-fn visit_notes(visit: Promise, day: Date) -> Text {
+fn bounce_notes(shelf: Shelf) -> Map<Door, List<Text>> {
+  var notes = Map<Door, List<Text>>()
+  for each in bank.unbanked(shelf) {
+    if each.stub.is_bounced() {
+      note = "{money.show(each.stub.amount)} bounced on receipt {each.number}"
+      notes.get_or_insert(each.stub.address.door, []).push(note)
+    }
+  }
+
+  notes
+}
+
+fn visit_notes(visit: Promise, day: Date, bounces: Map<Door, List<Text>>) -> Text {
   var notes = List<Text>()
+  if bounces.get(visit.address.door) is some(bounced) { notes.extend(bounced) }
   if visit.name is some(name) { notes.push("ask for {name.value}") }
   if visit.amount is some(amount) { notes.push("promised {money.show(amount.value)}") }
   if visit.collector is some(collector) { notes.push("{collector.value} to go") }
