@@ -1271,3 +1271,162 @@ test "the bank counts a receipt under its latest payment alone" with scenarios {
     expect puja("report").contains("{puja("cash")}\n\n{puja("books")}")
   })
 }
+
+test "three evenings of UPI payments and cheques that clear, bounce and are repaid" with scenarios {
+  with_tool(() => {
+    write_file(
+      "evening.txt",
+      """
+        collector Arjun
+        collector Mita
+        lane "Lake Road"
+        book 1 101-150
+        give 1 Arjun
+        promise "Lake Road" 14 --at 6pm --name "Mrs Sen"
+        declined "Lake Road" 17
+        stub 101 501 "Lake Road" 12A
+        stub 102 1001 "Lake Road" 13 --upi AX-4471
+        stub 103 5001 "Lake Road" 14 --cheque 000123
+        stub 104 251.50 "Lake Road" 17 --upi 9902
+        stub 105 2001 "Lake Road" 12A --cheque 000123
+        stub 106 301 "Lake Road" 18 --upi 5510 --by Arjun
+        give 1 Mita --next 105 --late
+        """,
+    )
+    expect puja("sheet evening.txt", "2027-09-20") == """
+      Entry 1: collector Arjun
+      Entry 2: collector Mita
+      Entry 3: lane Lake Road
+      Entry 4: book 1, receipts 101-150
+      Entry 5: book 1 given to Arjun
+      Entry 6: promise from 14 Lake Road, at 6:00 pm, ask for Mrs Sen
+      Entry 7: 17 Lake Road declined
+      Entry 8: stub 101, ₹501 from 12A Lake Road
+      Entry 9: stub 102, ₹1,001 from 13 Lake Road, UPI AX-4471
+      Entry 10: stub 103, ₹5,001 from 14 Lake Road, cheque 000123
+      Entry 11: stub 104, ₹251.50 from 17 Lake Road, UPI 9902
+      Entry 12: stub 105, ₹2,001 from 12A Lake Road, cheque 000123
+      Entry 13: stub 106, ₹301 from 18 Lake Road, by Arjun, UPI 5510
+      Entry 14: book 1 given to Mita, next receipt 105, entered late
+      Arjun has ₹501 outstanding.
+      """
+
+    write_file(
+      "evening.txt",
+      """
+        cleared 102
+        bounced 104
+        bounced 103
+        cleared 105
+        bounced 105
+        """,
+    )
+    expect puja("sheet evening.txt", "2027-09-22") == """
+      Entry 15: 102 cleared
+      Entry 16: 104 bounced
+      Entry 17: 103 bounced
+      Entry 18: 105 cleared
+      Entry 19: 105 bounced
+      """
+
+    expect puja("report", "2027-09-22") == """
+      Puja collection, evening of Wednesday 22 September 2027
+
+      Collector  Receipted  Handed in  Outstanding
+      Arjun           ₹501         ₹0         ₹501
+      Mita              ₹0         ₹0           ₹0
+      Total           ₹501         ₹0         ₹501
+
+      Paid by  Receipted  Cleared  Awaited    Bounced
+      UPI      ₹1,553.50   ₹1,001     ₹301    ₹251.50
+      Cheque      ₹7,002       ₹0       ₹0     ₹7,002
+      Total    ₹8,555.50   ₹1,001     ₹301  ₹7,253.50
+
+      Collected, in cash or cleared: ₹1,502
+
+      Not in the bank
+        2027-09-20  receipt 106, ₹301 from 18 Lake Road by Arjun, UPI 5510, awaited
+        2027-09-22  receipt 103, ₹5,001 from 14 Lake Road by Arjun, cheque 000123, bounced
+        2027-09-22  receipt 104, ₹251.50 from 17 Lake Road by Arjun, UPI 9902, bounced
+        2027-09-22  receipt 105, ₹2,001 from 12A Lake Road by Mita, cheque 000123, bounced
+
+      Book  Receipts  With  Used  Spoiled  Blank  Missing
+      1     101-150   Mita     6        0     44        0
+
+      No open questions.
+
+      Return visits for Thursday 23 September 2027
+
+      Lake Road
+        any time  14  ₹5,001 bounced on receipt 103, ask for Mrs Sen
+      """
+
+    expect refusal("enter stub 107 1001 'Lake Road' 21 --upi 'ax 4471'", evening: "2027-09-23")
+      .contains("102")
+
+    expect refusal("enter repaid 106 --by Mita", evening: "2027-09-23").contains("106")
+
+    write_file(
+      "evening.txt",
+      """
+        repaid 103 --by Mita
+        repaid 104 --by Mita --cheque 77
+        bounced 106
+        promise "Lake Road" 18 --at 6pm
+        cleared 105
+        """,
+    )
+    expect puja("sheet evening.txt", "2027-09-23") == """
+      Entry 20: 103 repaid, by Mita
+      Entry 21: 104 repaid, by Mita, cheque 77
+      Entry 22: 106 bounced
+      Entry 23: promise from 18 Lake Road, at 6:00 pm
+      Entry 24: 105 cleared
+      Mita has ₹5,001 outstanding.
+      """
+
+    expect puja("report", "2027-09-23") == """
+      Puja collection, evening of Thursday 23 September 2027
+
+      Collector  Receipted  Handed in  Outstanding
+      Arjun           ₹501         ₹0         ₹501
+      Mita          ₹5,001         ₹0       ₹5,001
+      Total         ₹5,502         ₹0       ₹5,502
+
+      Paid by  Receipted  Cleared  Awaited  Bounced
+      UPI         ₹1,302   ₹1,001       ₹0     ₹301
+      Cheque   ₹2,252.50   ₹2,001  ₹251.50       ₹0
+      Total    ₹3,554.50   ₹3,002  ₹251.50     ₹301
+
+      Collected, in cash or cleared: ₹8,504
+
+      Not in the bank
+        2027-09-23  receipt 104, ₹251.50 from 17 Lake Road by Mita, cheque 77, awaited
+        2027-09-23  receipt 106, ₹301 from 18 Lake Road by Arjun, UPI 5510, bounced
+
+      Book  Receipts  With  Used  Spoiled  Blank  Missing
+      1     101-150   Mita     6        0     44        0
+
+      No open questions.
+
+      Return visits for Friday 24 September 2027
+
+      Lake Road
+        6:00 pm  18  ₹301 bounced on receipt 106
+      """
+
+    expect puja("book 1", "2027-09-23") == """
+      Book 1 is with Mita.
+      On 2027-09-20 it went to Arjun, at receipt 101.
+      On 2027-09-20 it went to Mita, at receipt 105.
+
+      101      used, ₹501 from 12A Lake Road by Arjun
+      102      used, ₹1,001 from 13 Lake Road by Arjun, UPI AX-4471, cleared
+      103      used, ₹5,001 from 14 Lake Road by Mita
+      104      used, ₹251.50 from 17 Lake Road by Mita, cheque 77, awaited
+      105      used, ₹2,001 from 12A Lake Road by Mita, cheque 000123, cleared
+      106      used, ₹301 from 18 Lake Road by Arjun, UPI 5510, bounced
+      107-150  blank
+      """
+  })
+}
