@@ -49,3 +49,25 @@ printf '%s\r' '# One book' 'collector A' 'collector B' 'lane L' 'book 1 1-999999
 timed sheet sheet.txt
 grep -q 'Where are receipts 500001-999999? Book 1 was with A' out
 "$PROGRAM" enter stub 499999 51 L 1 2>&1 | grep -q 'say who wrote it with --by'
+
+# Every receipt is paid by UPI and bounces. The odd ones are from one household, and stay bounced.
+# The even ones are repaid by cheque, and clear.
+rm puja.json
+awk -v receipts="$receipts" 'BEGIN {
+  print "collector A\nlane L\nbook 1 1-" receipts "\ngive 1 A"
+  for (n = 1; n <= receipts; n++) print "stub", n, "1 L", (n % 2 ? 1 : n), "--upi U" n
+  for (n = 1; n <= receipts; n++) print "bounced", n
+  for (n = 2; n <= receipts; n += 2) print "repaid", n, "--by A --cheque 7\ncleared", n
+}' > sheet.txt
+bounced=$(( (receipts + 1) / 2 ))
+timed sheet sheet.txt
+timed bank
+[ "$(grep -c ', bounced$' out)" = "$bounced" ]
+[ "$(grep '^Collected' out | tr -cd 0-9)" = $(( receipts - bounced )) ]
+timed visits
+[ "$(tr , '\n' < out | grep -c 'bounced on receipt')" = "$bounced" ]
+timed report
+timed book 1
+timed fix 5 stub 1 2 L 1 --upi U1
+timed enter repaid 1 --by A
+grep -q 'A has ₹2 outstanding' out
