@@ -18,10 +18,11 @@ pub fn Statement.of(shelf: Shelf) -> Statement {
   // Every stub's amount is in exactly one place.
   claim result.cash.units + result.total().receipted().units == shelf.stub_paise()
 
+  sums = sums_by_place(shelf)
   Statement {
-    cash: amount_in(shelf, :cash),
-    upi: totals_by(shelf, :upi),
-    cheque: totals_by(shelf, :cheque),
+    cash: sum_in(sums, :cash),
+    upi: totals_by(sums, :upi),
+    cheque: totals_by(sums, :cheque),
   }
 }
 
@@ -41,25 +42,28 @@ spec fn Totals.counts(self, shelf: Shelf, method: Method) -> Bool {
     and @bounced.units == shelf.paise_in(:bank(method, :bounced))
 }
 
-fn totals_by(shelf: Shelf, method: Method) -> Totals {
+fn totals_by(sums: Map<Place, Rupees>, method: Method) -> Totals {
   Totals {
-    cleared: amount_in(shelf, :bank(method, :cleared)),
-    awaited: amount_in(shelf, :bank(method, :awaited)),
-    bounced: amount_in(shelf, :bank(method, :bounced)),
+    cleared: sum_in(sums, :bank(method, :cleared)),
+    awaited: sum_in(sums, :bank(method, :awaited)),
+    bounced: sum_in(sums, :bank(method, :bounced)),
   }
 }
 
-fn amount_in(shelf: Shelf, place: Place) -> Rupees {
-  claim result.units == shelf.paise_in(place)
+// A place isn't in the sums unless a receipt counts there.
+fn sum_in(sums: Map<Place, Rupees>, place: Place) -> Rupees { sums.get(place) else 0 }
 
-  var total: Rupees = 0
+fn sums_by_place(shelf: Shelf) -> Map<Place, Rupees> {
+  claim every place: Place { sum_in(result, place).units == shelf.paise_in(place) }
+
+  var sums = Map<Place, Rupees>()
   for each in shelf.books {
     for leaf in each.leaves {
-      if leaf is :used(stub) and stub.place() == place { total += stub.amount }
+      if leaf is :used(stub) { sums.get_or_insert(stub.place(), 0) += stub.amount }
     }
   }
 
-  total
+  sums
 }
 
 // A receipt whose payment is awaited or bounced.
