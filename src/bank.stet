@@ -18,6 +18,7 @@ pub fn Statement.of(shelf: Shelf) -> Statement {
   // Every stub's amount is in exactly one place.
   claim result.cash.units + result.total().receipted().units == shelf.stub_paise()
 
+  proof places_cover_shelf(shelf)
   sums = sums_by_place(shelf)
   Statement {
     cash: sum_in(sums, :cash),
@@ -34,7 +35,44 @@ pub fn Statement.total(self) -> Totals {
   }
 }
 
-pub fn Statement.collected(self) -> Rupees { @cash + @total().cleared }
+pub fn Statement.collected(self) -> Rupees {
+  claim result.units == @cash.units + @upi.cleared.units + @cheque.cleared.units
+
+  @cash + @total().cleared
+}
+
+spec fn in_all_places(paise_in: fn(Place) -> Int) -> Int {
+  paise_in(:cash)
+    + paise_in(:bank(:upi, :cleared))
+    + paise_in(:bank(:upi, :awaited))
+    + paise_in(:bank(:upi, :bounced))
+    + paise_in(:bank(:cheque, :cleared))
+    + paise_in(:bank(:cheque, :awaited))
+    + paise_in(:bank(:cheque, :bounced))
+}
+
+proof fn places_cover_sum<T: Exact>(
+  items: [T],
+  paise: fn(T) -> Int,
+  paise_in: fn(T, Place) -> Int,
+) {
+  require every item in items { paise(item) == in_all_places(place => paise_in(item, place)) }
+  claim items.sum(paise) == in_all_places(place => items.sum(item => paise_in(item, place)))
+
+  if not items.is_empty() { places_cover_sum(items[..items.size - 1], paise, paise_in) }
+}
+
+proof fn places_cover_shelf(shelf: Shelf) {
+  claim shelf.stub_paise() == in_all_places(place => shelf.paise_in(place))
+
+  prove every each in shelf.books {
+    each.stub_paise() == in_all_places(place => each.paise_in(place))
+  } by {
+    places_cover_sum(each.leaves, leaf => leaf.stub_paise(), (leaf, place) => leaf.paise_in(place))
+  }
+
+  places_cover_sum(shelf.books, each => each.stub_paise(), (each, place) => each.paise_in(place))
+}
 
 spec fn Totals.counts(self, shelf: Shelf, method: Method) -> Bool {
   @cleared.units == shelf.paise_in(:bank(method, :cleared))
@@ -69,10 +107,35 @@ fn sums_by_place(shelf: Shelf) -> Map<Place, Rupees> {
 // A receipt whose payment is awaited or bounced.
 pub data Unbanked { number: Int, stub: Stub, payment: BankPayment }
 
+spec fn Unbanked.is_in(self, each: Book) -> Bool {
+  each.has(@number)
+    and each.leaf(@number) == :used(@stub)
+    and @stub.bank == @payment
+    and @payment.stage is :awaited | :bounced
+}
+
+spec fn lists_all(items: [Unbanked], each: Book) -> Bool {
+  every at, leaf in each.leaves {
+    if leaf is :used(stub) and stub.place() is :bank(_, :awaited | :bounced) {
+      any item in items { item.number == each.first + at }
+    }
+  }
+}
+
 // These are in the order of their numbers.
-pub fn unbanked(shelf: Shelf) -> List<Unbanked> { shelf.books.flat_map(each => unbanked_in(each)) }
+pub fn unbanked(shelf: Shelf) -> List<Unbanked> {
+  claim every each in shelf.books { lists_all(result, each) }
+  claim every item in result {
+    any each in shelf.books { item.is_in(each) }
+  }
+
+  shelf.books.flat_map(each => unbanked_in(each))
+}
 
 fn unbanked_in(each: Book) -> List<Unbanked> {
+  claim lists_all(result, each)
+  claim every item in result { item.is_in(each) }
+
   var found = List<Unbanked>()
   for at, leaf in each.leaves {
     if leaf is :used(stub) and stub.bank is some(payment) and payment.stage is not :cleared {

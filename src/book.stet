@@ -339,8 +339,25 @@ pub fn Book.amend(edit self, number: Number, stub: Stub) {
   @leaves[number - @first] = :used(stub)
 }
 
+// Whether the stretch of blank pages that leads up to `at` has gone missing.
+spec fn has_passed_over_blanks(
+  before: [Leaf],
+  after: [Leaf],
+  opened_at: Size,
+  at: Size,
+  evening: Date,
+) -> Bool {
+  at >= before.size or every from in opened_at..at {
+    if every between in from..=at { before[between] is :blank } {
+      after.get(from) == :missing(evening)
+    }
+  }
+}
+
 // Marks as missing the receipts that someone had to pass over to get from `opened_at` to `at`.
 fn skip_to(edit leaves: List<Leaf>, opened_at: Size, at: Size, evening: Date) {
+  claim has_passed_over_blanks(old leaves, leaves, opened_at, at, evening)
+
   if at >= leaves.size { return leaves.grow_to(at, :missing(evening)) }
   if leaves[at] is not :blank { return }
 
@@ -379,6 +396,8 @@ fn skip_as_first_edition(
   at: Size,
   evening: Date,
 ) {
+  claim has_passed_over_blanks(old leaves, leaves, 0, at, evening)
+
   for page in reverse 0..at + 1 {
     was_reopened = reopened.swap_remove(page)
     if leaves[page] is :blank {

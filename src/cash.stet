@@ -1,5 +1,6 @@
 // What each collector has taken, handed in and still holds.
 import time { Date }
+import ./book { Book, Leaf, paise_of }
 import ./money { Amount, Rupees }
 import ./names { Name }
 import ./refusals { Refusal }
@@ -43,6 +44,12 @@ pub fn balances(collectors: [Name], shelf: Shelf, box: CashBox) -> List<Balance>
       and balance.handed_in.units == box.handed_in_paise(balance.collector)
   }
 
+  claim if lists_everyone_once(collectors, shelf) {
+    result.sum(balance => balance.receipted.units) == shelf.paise_in(:cash)
+  } by {
+    cash_is_shared_out(collectors, shelf)
+  }
+
   all_receipted = receipted_totals(shelf)
   all_handed_in = handed_in_totals(box)
   collectors.map(collector => {
@@ -50,6 +57,64 @@ pub fn balances(collectors: [Name], shelf: Shelf, box: CashBox) -> List<Balance>
     handed_in = total_for(all_handed_in, collector)
     Balance { collector, receipted, handed_in, outstanding: receipted - handed_in }
   })
+}
+
+spec fn lists_everyone_once(collectors: [Name], shelf: Shelf) -> Bool {
+  collectors.all_distinct(name => name) and every name: Name {
+    if shelf.involves(name) { collectors.has(name) }
+  }
+}
+
+proof fn cash_is_shared_out(collectors: [Name], shelf: Shelf) {
+  require lists_everyone_once(collectors, shelf)
+  claim collectors.sum(name => shelf.receipted_paise(name)) == shelf.paise_in(:cash)
+
+  prove every each in shelf.books {
+    collectors.sum(name => each.receipted_paise(name)) == each.paise_in(:cash)
+  } by {
+    book_is_shared_out(collectors, each)
+  }
+
+  sum_by_rows_or_columns(
+    collectors,
+    shelf.books,
+    (name, each) => each.receipted_paise(name),
+    name => shelf.receipted_paise(name),
+    each => each.paise_in(:cash),
+  )
+}
+
+proof fn book_is_shared_out(collectors: [Name], each: Book) {
+  require collectors.all_distinct(name => name)
+  require every leaf in each.leaves {
+    if leaf is :used(stub) { collectors.has(stub.collector) }
+  }
+
+  claim collectors.sum(name => each.receipted_paise(name)) == each.paise_in(:cash)
+
+  prove every leaf in each.leaves {
+    collectors.sum(name => paise_of(leaf, name)) == leaf.paise_in(:cash)
+  } by {
+    stub_is_credited_once(collectors, leaf)
+  }
+
+  sum_by_rows_or_columns(
+    collectors,
+    each.leaves,
+    (name, leaf) => paise_of(leaf, name),
+    name => each.receipted_paise(name),
+    leaf => leaf.paise_in(:cash),
+  )
+}
+
+proof fn stub_is_credited_once(collectors: [Name], leaf: Leaf) {
+  require collectors.all_distinct(name => name)
+  claim collectors.sum(name => paise_of(leaf, name))
+    == if leaf is :used(stub) and collectors.has(stub.collector) { leaf.paise_in(:cash) } else { 0 }
+
+  if not collectors.is_empty() {
+    stub_is_credited_once(collectors[..collectors.size - 1], leaf)
+  }
 }
 
 // A collector isn't in the totals until they've had some cash.

@@ -137,6 +137,32 @@ pub spec fn Shelf.payments_from(self, door: Door) -> Int {
   @books.sum(each => each.payments_from(door))
 }
 
+pub proof fn payment_is_counted(shelf: Shelf, number: Number, door: Door) {
+  claim if shelf.leaf(number) is some(leaf) {
+    shelf.payments_from(door) >= leaf.payments_from(door)
+  }
+
+  prove every each in shelf.books { each.payments_from(door) >= 0 }
+  prove every each in shelf.books {
+    if each.has(number) {
+      each.payments_from(door) >= each.leaf(number).payments_from(door)
+    }
+  }
+}
+
+// Whether all that may have changed is how one used receipt stands paid.
+pub spec fn Shelf.is_same_but_for_stub(self, before: Shelf, amended: Number) -> Bool {
+  @stub_paise() == before.stub_paise()
+    and (every number: Number { @is_disputed(number) == before.is_disputed(number) })
+    and every number: Number {
+      if number == amended and before.leaf(number) is some(:used(was)) {
+        @leaf(number) is some(:used(now)) and now.follows_from(was)
+      } else {
+        @leaf(number) == before.leaf(number)
+      }
+    }
+}
+
 pub spec fn Shelf.involves(self, collector: Name) -> Bool {
   any each in @books { each.involves(collector) }
 }

@@ -7,7 +7,7 @@ import ./households { Address, Detail, Door, Households, Promise }
 import ./names { Name, Roster }
 import ./payments { BankPayment, Reference, Stage, UpiRegister }
 import ./refusals { Refusal }
-import ./shelf { Shelf }
+import ./shelf { Shelf, payment_is_counted }
 
 pub data Asked { since: Date, text: Remark }
 
@@ -235,6 +235,7 @@ pub fn Tally.apply(edit self, entry_number: Int, event: Event, evening: Date, ed
   claim if succeeds and event is :stub(entry) {
     @stub_at(entry.number) is some(stub)
       and (old self).is_credited(entry, stub.collector)
+      and stub.is_presumed == (entry.by is none)
       and payments.is_as_entered(stub.bank, entry.upi, entry.cheque, evening)
   }
 
@@ -243,7 +244,8 @@ pub fn Tally.apply(edit self, entry_number: Int, event: Event, evening: Date, ed
     if succeeds {
       @has_reached(old self, number, stage, evening)
     } else {
-      not (old self).can_reach(number, stage) or evening.plus_days(1) is none
+      not (old self).can_reach(number, stage)
+        or (stage is :bounced and evening.plus_days(1) is none)
     }
   }
 
@@ -459,7 +461,11 @@ fn Tally.address(self, lane: Name, house: Name) -> Address {
 fn Tally.add_stub(edit self, entry: StubEntry, evening: Date, edition: Edition) {
   claim succeeds == (old self).can_take(entry)
   claim @is_same_at_other_doors(old self, :stub(entry))
-  claim if succeeds { @shows(:stub(entry)) }
+  claim every door: Door {
+    if (old @households).is_settled(door) { @households.is_settled(door) }
+  }
+
+  claim if succeeds { @shows(:stub(entry)) and @keeps(old self) }
   claim if succeeds {
     @shelf.leaf(entry.number) is some(:used(stub)) and every name: Name {
       (old self).is_credited(entry, name) == (name == stub.collector)
@@ -467,7 +473,23 @@ fn Tally.add_stub(edit self, entry: StubEntry, evening: Date, edition: Edition) 
   }
 
   claim if succeeds { @has_credited(old self, entry) }
+  claim if succeeds {
+    @stub_at(entry.number) is some(stub)
+      and stub.is_presumed == (entry.by is none)
+      and payments.is_as_entered(stub.bank, entry.upi, entry.cheque, evening)
+  }
 
+  claim if succeeds {
+    @shelf.stub_paise() == (old @shelf).stub_paise() + entry.amount.units
+  }
+
+  claim every other: Number {
+    if succeeds and (old @shelf).skips(other, entry.number) {
+      @shelf.leaf(other) == :missing(evening)
+    }
+  }
+
+  claim every other: Number { @shelf.is_disputed(other) == (old @shelf).is_disputed(other) }
   claim every other: Number {
     other == entry.number or @shelf.is_same_or_skipped(old @shelf, other)
   }
@@ -489,7 +511,23 @@ fn Tally.add_stub(edit self, entry: StubEntry, evening: Date, edition: Edition) 
 // Brings a receipt's payment to a new stage, and returns the address on its stub.
 fn Tally.set_stage(edit self, number: Number, stage: Stage, evening: Date) -> Address {
   claim succeeds == (old self).can_reach(number, stage)
-  claim if succeeds { @has_reached(old self, number, stage, evening) }
+  claim if succeeds {
+    @has_reached(old self, number, stage, evening)
+  } else {
+    identical(self, old self)
+  }
+
+  claim if succeeds { (old self).stub_at(number)?.address == result }
+  claim @shelf.is_same_but_for_stub(old @shelf, number)
+  claim every name: Name {
+    @shelf.receipted_paise(name) == (old @shelf).receipted_paise(name)
+  }
+
+  claim if succeeds {
+    @households.is_same_except(old @households, result.door)
+      and @households.at(result.door).has_said_same((old @households).at(result.door))
+      and (stage is :bounced or @households.is_settled(result.door))
+  }
 
   leaf = @shelf.book_with(number).leaf(number)
   :used(was) = leaf else fail Refusal.no_bank_payment(number, leaf)
@@ -499,10 +537,24 @@ fn Tally.set_stage(edit self, number: Number, stage: Stage, evening: Date) -> Ad
   @shelf.amend(number, Stub { ..was, bank: BankPayment { ..bank, stage, since: evening } })
   if was.is_bounced() { @households.pay(was.address) }
   if stage is :bounced { @households.undo_payment(was.address) }
+  proof payment_is_counted(@shelf, number, was.address.door)
   was.address
 }
 
 fn Tally.bounce(edit self, entry_number: Int, number: Number, evening: Date) {
+  claim if fails {
+    not (old self).can_reach(number, :bounced) or evening.plus_days(1) is none
+  }
+
+  claim if succeeds {
+    @has_reached(old self, number, :bounced, evening) and @keeps(old self)
+  }
+
+  claim @shelf.is_same_but_for_stub(old @shelf, number)
+  claim every name: Name {
+    @shelf.receipted_paise(name) == (old @shelf).receipted_paise(name)
+  }
+
   address = @set_stage(number, :bounced, evening)
   if not @households.is_settled(address.door) {
     @households.promise(Promise.plain(address, entry_number, evening, day_after(evening)))
@@ -511,7 +563,15 @@ fn Tally.bounce(edit self, entry_number: Int, number: Number, evening: Date) {
 
 fn Tally.repay(edit self, entry: Repaid, evening: Date) {
   claim succeeds == (old self).can_repay(entry)
-  claim if succeeds { @has_repaid(old self, entry, evening) }
+  claim if succeeds {
+    @has_repaid(old self, entry, evening) and @shows(:repaid(entry)) and @keeps(old self)
+  }
+
+  claim @shelf.is_same_but_for_stub(old @shelf, entry.number)
+  claim @is_same_at_other_doors(old self, :repaid(entry))
+  claim every door: Door {
+    if (old @households).is_settled(door) { @households.is_settled(door) }
+  }
 
   leaf = @shelf.book_with(entry.number).leaf(entry.number)
   :used(was) = leaf else fail Refusal.not_bounced(entry.number, leaf)
