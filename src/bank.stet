@@ -65,12 +65,6 @@ proof fn places_cover_sum<T: Exact>(
 proof fn places_cover_shelf(shelf: Shelf) {
   claim shelf.stub_paise() == in_all_places(place => shelf.paise_in(place))
 
-  prove every each in shelf.books {
-    each.stub_paise() == in_all_places(place => each.paise_in(place))
-  } by {
-    places_cover_sum(each.leaves, leaf => leaf.stub_paise(), (leaf, place) => leaf.paise_in(place))
-  }
-
   places_cover_sum(shelf.books, each => each.stub_paise(), (each, place) => each.paise_in(place))
 }
 

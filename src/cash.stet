@@ -92,12 +92,6 @@ proof fn book_is_shared_out(collectors: [Name], each: Book) {
 
   claim collectors.sum(name => each.receipted_paise(name)) == each.paise_in(:cash)
 
-  prove every leaf in each.leaves {
-    collectors.sum(name => paise_of(leaf, name)) == leaf.paise_in(:cash)
-  } by {
-    stub_is_credited_once(collectors, leaf)
-  }
-
   sum_by_rows_or_columns(
     collectors,
     each.leaves,
@@ -105,16 +99,6 @@ proof fn book_is_shared_out(collectors: [Name], each: Book) {
     name => each.receipted_paise(name),
     leaf => leaf.paise_in(:cash),
   )
-}
-
-proof fn stub_is_credited_once(collectors: [Name], leaf: Leaf) {
-  require collectors.all_distinct(name => name)
-  claim collectors.sum(name => paise_of(leaf, name))
-    == if leaf is :used(stub) and collectors.has(stub.collector) { leaf.paise_in(:cash) } else { 0 }
-
-  if not collectors.is_empty() {
-    stub_is_credited_once(collectors[..collectors.size - 1], leaf)
-  }
 }
 
 // A collector isn't in the totals until they've had some cash.
