@@ -21,10 +21,19 @@ pub data Stub {
 }
 
 pub fn Stub.place(self) -> Place {
+  claim match result {
+    :cash => @bank is none
+    :bank(method, stage) => @bank?.method == method and @bank?.stage == stage
+  }
+
   if @bank is some(bank) { :bank(bank.method, bank.stage) } else { :cash }
 }
 
-pub fn Stub.is_bounced(self) -> Bool { @bank?.stage is some(:bounced) }
+pub fn Stub.is_bounced(self) -> Bool {
+  claim result == (@place() is :bank(_, :bounced))
+
+  @bank?.stage is some(:bounced)
+}
 
 // All that a handover can change about a stub is who was presumed to have written it.
 pub spec fn Stub.keeps(self, before: Stub) -> Bool {

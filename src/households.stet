@@ -77,13 +77,14 @@ spec fn Promise.is_of_one_evening(self) -> Bool {
     and (@collector?.evening else @evening) == @evening
 }
 
-// All that's known of one door. Its promise is kept once it has paid, since a payment can fail.
+// All that's known of one door. Its promise is kept once it has paid, since a payment can bounce,
+// and is then no longer counted.
 pub data Household { payments: Size = 0, has_declined: Bool = false, promise: Promise? = none }
 
 pub fn Household.is_settled(self) -> Bool { @payments > 0 or @has_declined }
 
 // The promise, if it's still waiting for a visit.
-pub fn Household.waiting(self) -> Promise? {
+fn Household.waiting(self) -> Promise? {
   if @is_settled() { none } else { @promise }
 }
 
@@ -103,7 +104,13 @@ pub fn Households.new() -> Households { Households {} }
 
 pub fn Households.at(self, door: Door) -> Household { @by_door.get(door) else Household {} }
 
-pub fn Households.is_settled(self, door: Door) -> Bool { @at(door).is_settled() }
+pub spec fn Households.is_settled(self, door: Door) -> Bool {
+  @at(door).payments > 0 or @at(door).has_declined
+}
+
+pub spec fn Households.waiting_at(self, door: Door) -> Promise? {
+  if @is_settled(door) { none } else { @at(door).promise }
+}
 
 // A household may pay after it has declined, and may pay more than once.
 pub fn Households.pay(edit self, address: Address) {
@@ -171,7 +178,7 @@ pub spec fn Households.has_taken(
   due: Date,
   slot: Slot,
 ) -> Bool {
-  kept = @at(door).waiting() else return false
+  kept = @waiting_at(door) else return false
   if before.at(door).promise is some(was) and evening < was.evening {
     kept.evening == was.evening and kept.due == was.due and kept.slot == was.slot
   } else {
@@ -186,9 +193,9 @@ pub spec fn Households.is_same_except(self, before: Households, changed: Door) -
 // Every promise that's still waiting for a visit.
 pub fn Households.promises(self) -> List<Promise> {
   claim result.all_distinct(promise => promise.address.door)
-  claim every promise in result { @at(promise.address.door).waiting() == promise }
+  claim every promise in result { @waiting_at(promise.address.door) == promise }
   claim every door: Door {
-    if @at(door).waiting() is some(promise) { result.has(promise) }
+    if @waiting_at(door) is some(promise) { result.has(promise) }
   }
 
   @by_door.filter_map((_, household) => household.waiting())
@@ -201,7 +208,7 @@ pub fn Households.visits(self, day: Date) -> List<Promise> {
 
   // No promise that's due is forgotten.
   claim every door: Door {
-    if @at(door).waiting() is some(promise) and promise.due <= day { result.has(promise) }
+    if @waiting_at(door) is some(promise) and promise.due <= day { result.has(promise) }
   }
 
   // No door is listed twice.

@@ -427,9 +427,7 @@ pub fn Tally.balances(self) -> List<Balance> {
 pub fn Tally.visits(self, day: Date) -> List<Promise> {
   // No promise that's due is left out.
   claim every door: Door {
-    if @households.at(door).waiting() is some(promise) and promise.due <= day {
-      result.has(promise)
-    }
+    if @households.waiting_at(door) is some(promise) and promise.due <= day { result.has(promise) }
   }
 
   // Nobody who has paid or declined is visited. Each visit is a promise that's waiting and due.
@@ -556,7 +554,7 @@ fn Tally.bounce(edit self, entry_number: Int, number: Number, evening: Date) {
   }
 
   address = @set_stage(number, :bounced, evening)
-  if not @households.is_settled(address.door) {
+  if not @households.at(address.door).is_settled() {
     @households.promise(Promise.plain(address, entry_number, evening, day_after(evening)))
   }
 }
