@@ -2,7 +2,7 @@
 
 Follows every numbered receipt and every cash handover in a neighborhood's Durga Puja collection.
 Each evening the treasurer enters what came in, and `puja` prints what each collector still holds,
-which receipts are unexplained, and where to go back tomorrow.
+what has reached the bank, which receipts are unexplained, and where to go back tomorrow.
 
 Build it with `stet build -o tmp/puja`, and put `tmp/puja` on your PATH.
 
@@ -67,18 +67,20 @@ You only need `--evening` to catch up on another day. It's today otherwise, or y
 | `book NAME FIRST-LAST` | For each book. Numbers run from 1 to 999999 |
 | `give BOOK COLLECTOR` | A book goes out. If another collector has it, add `--next` with its next blank receipt, or `none`. If you've already entered the new holder's stubs, add `--late` to move them |
 | `return BOOK --next NUMBER` | A book comes back. Use `--next none` if it's finished. As in `give`, the blank pages that end it are then asked about |
-| `stub NUMBER RUPEES LANE HOUSE` | A receipt was written. It counts for whoever had the book at that number, or for `--by COLLECTOR`. You need `--by` if its page was left blank when the book went to another collector beyond it, until it's seen blank again |
+| `stub NUMBER RUPEES LANE HOUSE` | A receipt was written. It counts for whoever had the book at that number, or for `--by COLLECTOR`. You need `--by` if its page was left blank when the book went to another collector beyond it, until it's seen blank again. It's cash, unless you add `--upi REF` or `--cheque REF` |
 | `spoiled NUMBERS` | One receipt, or a range, was crossed out |
 | `blank NUMBERS` | You've seen that skipped receipts are still blank. They now count for whoever has the book |
 | `lost NUMBERS` | You've given up on receipts. They still count as missing, but aren't asked about |
 | `cash COLLECTOR RUPEES` | Money was handed in. The same sum twice in an evening needs `--again` |
+| `cleared NUMBER`, `bounced NUMBER` | A receipt's UPI payment or cheque is in the bank, or it failed or never came. Either may follow the other |
+| `repaid NUMBER --by COLLECTOR` | A bounced receipt was paid again in full, and now counts for that collector. It's cash, unless you add `--upi REF` or `--cheque REF` |
 | `promise LANE HOUSE` | A household wants a visit tomorrow, or `--on DATE`. It also takes `--at TIME`, `--name`, `--amount` and `--by`. The latest evening's promise counts, in whatever order you enter them |
 | `declined LANE HOUSE` | A household won't contribute |
 | `question TEXT`, `answer ENTRY TEXT` | There's something else to find out, or you've found it out |
 
-`puja cash`, `books`, `questions` and `visits` each print one part of the report. `puja book 1`
-shows a book's holders and each of its receipts, and `puja log` lists the entries by number. To
-correct one, give it again in full, or strike it out. The log keeps what it said before.
+`puja cash`, `bank`, `books`, `questions` and `visits` each print one part of the report.
+`puja book 1` shows a book's holders and each of its receipts, and `puja log` lists the entries by
+number. To correct one, give it again in full, or strike it out. The log keeps what it said before.
 
 ```sh
 puja fix 6 stub 101 551 "Lake Road" 12A
@@ -89,8 +91,46 @@ Everything is kept in `puja.json` in the current folder, or in `--file PATH`. Th
 an entry is refused, 2 for a wrong command line or trouble with a file, and 3 if the command was
 carried out but its output was lost.
 
+## UPI payments and cheques
+
+These are no part of a collector's cash. Each is awaited until you say that it has cleared or
+bounced. To go on from the evening's first sheet:
+
+```sh
+puja --evening 2027-09-22 sheet - <<END
+stub 106 1001 "Lake Road" 13 --upi AX-4471
+stub 107 5001 "Lake Road" 16 --cheque 000123
+cleared 106
+bounced 107
+END
+puja bank
+```
+
+```text
+Paid by  Receipted  Cleared  Awaited  Bounced
+UPI         ₹1,001   ₹1,001       ₹0       ₹0
+Cheque      ₹5,001       ₹0       ₹0   ₹5,001
+Total       ₹6,002   ₹1,001       ₹0   ₹5,001
+
+Collected, in cash or cleared: ₹2,754
+
+Not in the bank
+  2027-09-22  receipt 107, ₹5,001 from 16 Lake Road by Mita, cheque 000123, bounced
+```
+
+Each receipt counts under its latest payment alone, and the report has this section unless its total
+is ₹0. A UPI reference can be entered for only one receipt, though cheque numbers may repeat.
+
+A household whose receipts are all bounced hasn't paid. The last bounce counts as its promise for the
+next day, unless it has ever declined, and the visit's notes say what bounced.
+
+If you once entered such a payment as cash, `fix` its stub with `--upi` or `--cheque`, and `strike`
+the made-up hand-in.
+
 ## Limits, and what you can do
 
+- **A UPI reference is matched as a name is,** so `AX-4471` is `ax 4471`, but `4471 2210` isn't
+  `44712210`. Type a reference's digits without breaks.
 - **`--late` doesn't move a stub that has `--by`, or that's from an earlier turn.** If the new holder
   wrote it, `fix` it with `--by` and their name.
 - **`--late` does move a stub or a lost receipt beyond a page seen blank,** though it may be the last
@@ -120,18 +160,25 @@ Proved:
   used, spoiled, blank and missing counts add up to its size.
 - Each used receipt has exactly one stub entry, and has that entry's amount and household, whatever
   has been fixed or struck out.
-- A stub's amount is credited to the collector named by `--by`, or else to whoever had the book at
-  that number, and to nobody else. Money handed in counts once, for the collector named.
+- A stub counts for the collector named by `--by`, or else for whoever had the book at that number.
+  If it's cash, it's credited to them and to nobody else. Money handed in counts once, for the
+  collector named.
+- Each used receipt's amount is in exactly one place: one collector's receipted cash, or cleared,
+  awaited or bounced, by UPI or by cheque. Together they equal all the stub entries, to the paisa.
+- A UPI payment or a cheque is awaited, and then stands as the last `cleared` or `bounced` says, with
+  that entry's date. `repaid` gives a bounced receipt its new payment and collector. The receipts
+  that aren't in the bank are just those that are awaited or bounced.
+- No two entries give one UPI reference for different receipts, whatever has been fixed or struck out.
 - A page is disputed just when its book is given to one collector while it stays blank and counts for
   another, and until it's seen blank again. A stub for it can't be entered or fixed without `--by`.
 - Everyone who is listed, or has any cash, has exactly one balance. Their receipted cash is the sum
-  of the stubs credited to them, and their cash handed in is the sum of their hand-ins. The first
-  equals the second plus what's outstanding, to the paisa.
+  of the cash stubs credited to them, and their cash handed in is the sum of their hand-ins. The
+  first equals the second plus what's outstanding, to the paisa.
 - A handover passes on just the book named. Apart from receipts that have been lost or seen blank,
   it passes on just those from its `--next` on.
 - Unless a handover is marked `--late`, it changes nobody's receipted cash, nor who answers for a
   receipt that was already missing, or that a collector had lost. Even a late one never moves a stub
-  that was entered with `--by`.
+  that was entered or repaid with `--by`.
 - A receipt that's jumped over for the first time, by a later receipt or a handover, becomes
   missing. It stays among the open questions, with its date, until it's entered as a stub, or as
   spoiled, blank or lost. Only missing receipts are asked about.
@@ -139,13 +186,16 @@ Proved:
   to the start of the turn at most. It reopens no other page.
 - The open questions also have any cash handed in beyond a collector's stubs, and each of your own
   questions until it's answered.
-- A stub or `declined` takes its household off the visit list for good. A promise is kept, with its
-  day and time, unless the household has one from a later evening, and only another entry about that
-  household changes it. The list has each waiting promise that's due, once, and nothing else.
+- `declined` takes a household off the visit list for good, and a stub does while it isn't bounced. A
+  bounce is a promise for the next day, unless the household has declined or has a receipt that
+  isn't bounced.
+- A promise is kept, with its day and time, unless the household has one from a later evening, and
+  only another entry about that household changes it. The list has each waiting promise that's due,
+  once, and nothing else.
 - Two promises from different evenings merge into the same visit, with the same details, in either
   order.
-- A stub, a spoiled, blank or lost receipt, a hand-in, a promise or `declined` is accepted whenever
-  it fits the rules.
+- A stub, a spoiled, blank or lost receipt, a hand-in, a promise, `declined`, `cleared`, `bounced`
+  or `repaid` is accepted whenever it fits the rules.
 - Entering, fixing and striking never erase what an entry said before. A fix or a strike changes
   what just that entry says, and the figures are then worked out from the entries as they now read.
 - A command saves in at most one step, and one that only prints doesn't save.
@@ -153,8 +203,9 @@ Proved:
 Only tested:
 
 - Reading commands and sheets, the saved file's round trip, and all that's printed, including the
-  totals and the grouping of visits. Random evenings compare each line of the report with a plain
-  model's, across three collectors, two lanes, two books and several dates.
+  totals, the order of the bank's list, and the grouping and notes of visits. Random evenings compare
+  each line of the report with a plain model's, across three collectors, two lanes, two books and
+  several dates.
 - When a handover, a new name, an answer or a correction is accepted, where a book starts if it's
   given out without `--next`, and which name, amount and collector a promise keeps.
 - That a late handover leaves everyone with the cash that they'd have had if it had been entered on
@@ -168,10 +219,12 @@ Only tested:
 - That a collection which the first edition saved opens with the same cash for each collector, and
   that a stub which is already saved needs no `--by`.
 - That saved entries keep their own dates and numbers when the figures are worked out again. The
-  rules on whose cash it is, handovers, disputes, questions and promises are proved for one entry at
-  a time. What a handover disputes or reopens is proved for one book, and not for the whole shelf.
-- That two spellings of a house, lane, collector or book are one, and that names which differ in a
-  letter or a number are two. The random evenings space and punctuate every name at random.
+  rules on whose cash it is, handovers, disputes, questions, promises and how a payment stands are
+  proved for one entry at a time. What a handover disputes or reopens is proved for one book, and
+  not for the whole shelf.
+- That two spellings of a house, lane, collector, book or UPI reference are one, and that names
+  which differ in a letter or a number are two. The random evenings space and punctuate every name
+  at random.
 - That a command is saved whole or not at all through a kill, a power cut or a failing disk, that a
   refused one saves nothing, and that two commands at once take turns.
 
