@@ -122,7 +122,7 @@ fn expect_same(journal: Journal, tally: Tally, model: Model, today: Day) {
 fn home_of(address: Address) -> Home {
   Home {
     lane: if address.lane == "Kalighat" { :kalighat } else { :lake_road },
-    house: if address.house.contains("D") {
+    house: if address.house.upper_ascii().contains("D") {
       3
     } else if address.house.contains("23") {
       2
@@ -188,6 +188,11 @@ fn expect_model_agrees(steps: [Typed]) {
 }
 
 test "the tally agrees with a plain model" (steps: List<Typed>) { expect_model_agrees(steps) }
+
+test "a visit that a bounce makes is spelled as on its stub" {
+  steps: List<Step> = [:stub_with(:cheque(1), 1, :usual, homes[5], none), :bounce(1)]
+  expect_model_agrees(steps.map(step => Typed { step, gaps: [:nothing, :nothing, :nothing] }))
+}
 
 // Steps about one book and two homes, so that most payments are followed up several times.
 type FirstBookReceipt = Int where 1 <= it <= 4
