@@ -79,13 +79,17 @@ spec fn Promise.is_of_one_evening(self) -> Bool {
 
 // All that's known of one door. Its promise is kept once it has paid, since a payment can bounce,
 // and is then no longer counted.
-pub data Household { payments: Size = 0, has_declined: Bool = false, promise: Promise? = none }
+pub data Household {
+  payments: Size = 0,
+  has_declined: Bool = false,
+  promise: Frozen<Promise>? = none,  // A promise is large, and most households never make one.
+}
 
 pub fn Household.is_settled(self) -> Bool { @payments > 0 or @has_declined }
 
 // The promise, if it's still waiting for a visit.
 fn Household.waiting(self) -> Promise? {
-  if @is_settled() { none } else { @promise }
+  if @is_settled() { none } else { @promise?.value }
 }
 
 pub type Households { by_door: Map<Door, Household> = Map() }
@@ -109,7 +113,7 @@ pub spec fn Households.is_settled(self, door: Door) -> Bool {
 }
 
 pub spec fn Households.waiting_at(self, door: Door) -> Promise? {
-  if @is_settled(door) { none } else { @at(door).promise }
+  if @is_settled(door) { none } else { @at(door).promise?.value }
 }
 
 // A household may pay after it has declined, and may pay more than once.
@@ -158,7 +162,8 @@ pub fn Households.promise(edit self, promise: Promise) {
   edit household = @by_door.get_or_insert(promise.address.door, Household {})
   if household.payments > 0 { fail Refusal.has_paid(promise.address) }
   if household.has_declined { fail Refusal.has_declined(promise.address) }
-  household.promise = if household.promise is some(kept) { kept.merged(promise) } else { promise }
+  household.promise =
+    Frozen.of(if household.promise is some(kept) { kept.merged(promise) } else { promise })
 }
 
 pub spec fn Household.keeps(self, before: Household) -> Bool {

@@ -433,7 +433,7 @@ pub fn Tally.visits(self, day: Date) -> List<Promise> {
   // Nobody who has paid or declined is visited. Each visit is a promise that's waiting and due.
   claim every visit in result {
     not @households.is_settled(visit.address.door)
-      and @households.at(visit.address.door).promise == visit
+      and @households.at(visit.address.door).promise?.value == visit
       and visit.due <= day
   }
 
