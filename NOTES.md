@@ -2,10 +2,9 @@
 
 ## Open questions about the spec
 
-- Should a space between the digits of a UPI reference count? It's matched as a name is, so
-  `4471 2210` and `44712210` are two references, and one payment typed both ways isn't caught.
-- What if a bounced payment reaches the bank after its receipt was repaid? Only the latest payment
-  counts, so there's no entry for the first. A `question` can keep it in sight.
+- A collection that was saved earlier may have one UPI reference on two receipts, grouped in two
+  ways. May either be repaid under it? It's the receipt's own reference, but another's too. For now
+  that's refused, because of rule 13, until the other receipt's entries are fixed or struck out.
 
 ## Rules that must always hold
 
@@ -27,7 +26,9 @@
     awaited or bounced. Together they equal all the stubs, to the paisa.
 12. A bounce puts its household back on the visit list, unless it has ever declined or has a receipt
     that isn't bounced.
-13. No UPI reference pays for two receipts.
+13. No UPI reference pays for two receipts: I can't enter one for a second receipt by grouping its
+    digits differently. Two that were already saved that way both count, because of rule 9.
+14. UPI references that differ in a letter or a digit, leading zeros aside, are never taken for one.
 
 ## Other rules that a user would notice
 
@@ -36,6 +37,8 @@
   second spelling of a listed name is refused as already listed. A break between two numbers counts,
   so 12/3, 1/23 and 123 are three houses. Each flat needs its own house name, such as 12/3.
 - Names sort word by word, as they're printed, so S.N. Roy Road comes before Sarat Road.
+- A UPI reference matches as a name would with all its spaces, punctuation and symbols taken out,
+  even those between numerals such as ① or Ⅹ. A number that's all zeros is 0, so A00 is A0, not A.
 - A UPI reference stays with its receipt after it has bounced or been repaid, and can be given again
   for that receipt alone. Only fixing or striking the entries that give it frees it. A cheque's
   number never clashes with a UPI reference.
@@ -90,5 +93,6 @@
   `--evening` dates an entry and chooses "tomorrow", but a report always includes every entry.
 - A fix keeps the entry's number and date, and can bring back one that was struck out. A fix or a
   strike is refused if a later entry would no longer fit.
-- A saved collection with an entry that would be refused doesn't open, unless that's just for rule 8.
-  The message names that entry, and the file is left as it is.
+- A saved collection with an entry that would be refused doesn't open, unless that's just for rule 8,
+  or for another receipt's UPI reference with its digits grouped differently. The message names that
+  entry, and the file is left as it is.
