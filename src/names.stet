@@ -7,6 +7,9 @@ pub type Name = Text where is_name(it), "has to have a letter or a digit, and be
 // Two spellings of one name have the same key.
 pub type NameKey = distinct Text
 
+// Two spellings of one UPI reference have the same key.
+pub type UpiKey = distinct NameKey
+
 pub fn is_name(text: Str) -> Bool {
   not text.chars.any(c => c.is_unsafe_to_print())
     and text.chars.any(c => unicode.is_letter(c) or unicode.is_digit(c))
@@ -23,6 +26,20 @@ pub fn key_of(name: Str) -> NameKey {
 
   NameKey(unicode.nfc(key))  // Some letters combine once there's nothing between them.
 }
+
+// As `key_of`, but no break counts. So 4471 0210 is one number, and its zero isn't a leading one.
+pub fn upi_key_of(reference: Str) -> UpiKey { UpiKey(key_of(without_gaps(reference))) }
+
+fn without_gaps(text: Str) -> Text {
+  var joined = ""
+  for c in text.chars {
+    if not is_gap(c) { joined.push_char(c) }
+  }
+
+  joined
+}
+
+fn is_gap(c: Char) -> Bool { c.is_space() or unicode.is_punctuation_or_symbol(c) }
 
 fn starts_with_numeral(text: Str) -> Bool { text.chars.first() is some(c) and is_numeral(c) }
 
@@ -55,7 +72,7 @@ fn words_of(name: Str) -> List<Text> {
     was_digit = digit is not none
     if digit is some(value) {
       spaced.add_int(value)
-    } else if c.is_space() or unicode.is_punctuation_or_symbol(c) {
+    } else if is_gap(c) {
       spaced.push(' ')
     } else {
       spaced.push_char(c)

@@ -55,6 +55,60 @@ test "every space and punctuation mark is ignored between letters, and counts be
   }
 }
 
+test "spellings of one UPI reference share a key" {
+  for spellings in [
+    ["447102109034", "4471 0210 9034", "447102-109034", "0 0৪৪৭১.০২১০.৯০৩৪"],
+    ["ax123", "AX 12/3", "ax0123", "A.X. 0-01 + 23"],
+    ["a0b10", "A 0 0 B 1 0", "a00b010", "a0b1\u{200d} \u{ad}0"],
+  ] {
+    expect spellings.all(spelling => upi_key_of(spelling) == upi_key_of(spellings[0]))
+  }
+}
+
+test "different UPI references have different keys" {
+  expect upi_key_of("4471 210 9034") != upi_key_of("4471 0210 9034")
+  expect upi_key_of(each("12ax3", "ay123", "ax1230", "ax132", "123")) != upi_key_of("ax123")
+  expect upi_key_of("মি 1") != upi_key_of("মা 1")
+  expect upi_key_of("{"9".repeat(40)} 1") != upi_key_of("{"9".repeat(40)} 2")
+}
+
+test "every space, punctuation mark and symbol is ignored in a UPI reference" {
+  for code in 0..=0x10ffff {
+    gap = Char.of(u32(code)) else continue
+    if unicode.category(gap).label[0] is not 'P' | 'S' | 'Z' { continue }
+    expect upi_key_of("A{gap}X{gap}0{gap}1{gap}০{gap}{gap}2") == upi_key_of("ax102")
+  }
+}
+
+type Part = letter(Char) | number(Int)
+
+// Reads a reference as its letters and the values of its numbers, without the code for keys.
+fn parts_in(reference: Str) -> List<Part> {
+  var parts = List<Part>()
+  for c in reference.chars {
+    if c is 'a'..='z' { parts.push(:letter(c)) }
+    digit = c.to_digit(10) else continue
+    if parts.last() is some(:number(value)) {
+      parts[parts.size - 1] = :number(value * 10 + digit)
+    } else {
+      parts.push(:number(digit))
+    }
+  }
+
+  parts
+}
+
+test "short UPI references share a key just when they have the same letters and whole numbers" {
+  var references: List<Text> = [""]
+  for _ in 0..6 {
+    references = references.flat_map(start => "ab012-".chars.map(c => "{start}{c}"))
+  }
+
+  pairs = Set.of(references.map(reference => (upi_key_of(reference), parts_in(reference))))
+  expect Set.of(pairs.map(((key, _)) => key)).size == pairs.size
+  expect Set.of(pairs.map(((_, parts)) => parts)).size == pairs.size
+}
+
 test "houses sort in walking order" {
   expect ["12A", "Flat 1", "100", "9", "12/2", "12"].sorted_by(house => sort_key(house))
     == ["9", "12", "12/2", "12A", "100", "Flat 1"]
