@@ -3,7 +3,7 @@ import json { Json }
 import time { Date }
 import ./book { Edition, Number, this_edition }
 import ./events { Event }
-import ./names
+import ./payments
 import ./refusals { Refusal }
 import ./tally { Tally, effect_lasts }
 
@@ -45,11 +45,11 @@ spec fn Entry.handed_in_paise(self) -> Int {
   if @current() is some(:cash(cash)) { cash.amount.units } else { 0 }
 }
 
-// Whether two entries give one UPI reference for different receipts.
-spec fn Entry.shares_upi_with(self, other: Entry) -> Bool {
+// Whether two entries give one UPI reference, grouped in the same way, for different receipts.
+spec fn Entry.repeats_upi_of(self, other: Entry) -> Bool {
   @current()?.upi() is some((reference, number))
     and other.current()?.upi() is some((other_reference, other_number))
-    and names.key_of(reference) == names.key_of(other_reference)
+    and payments.is_same_grouping(reference, other_reference)
     and number != other_number
 }
 
@@ -90,10 +90,10 @@ pub fn Journal.replay(self) -> Tally {
       == @entries.sum(entry => entry.handed_in_paise())
   }
 
-  // No UPI reference pays for two receipts.
+  // Even in an old collection, no UPI reference pays for two receipts in one grouping.
   claim if succeeds {
     every one in @entries {
-      every other in @entries { not one.shares_upi_with(other) }
+      every other in @entries { not one.repeats_upi_of(other) }
     }
   }
 
@@ -136,11 +136,14 @@ pub fn Journal.enter(edit self, edit tally: Tally, event: Event, evening: Date) 
 
   claim if succeeds { result == @entries.size and tally.shows(event) }
   claim if event is :stub(entry) {
-    succeeds == ((old tally).can_take(entry) and not (old tally).lacks_writer(event))
+    succeeds
+      == ((old tally).can_take(entry)
+        and not (old tally).lacks_writer(event)
+        and not (old tally).reuses_upi(event))
   }
 
   tally.apply(@entries.size + 1, event, evening, this_edition)
-  tally.check_writer(event)
+  tally.check_new(event)
   @entries.push(Entry { evening, event, edition: this_edition })
   @entries.size
 }
@@ -167,7 +170,7 @@ pub fn Journal.correct(edit self, number: Int, correction: Correction) -> Tally 
     fail if entry == number { refusal } else { Refusal.breaks_entry(entry, refusal) }
   }
 
-  if correction.event is some(event) { tally.check_writer(event) }
+  if correction.event is some(event) { tally.check_new(event) }
   self = corrected
   tally
 }

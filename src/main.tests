@@ -944,6 +944,7 @@ test "two treasurers can't both enter one stub, or one hand-in" with scenarios {
     ("enter stub 101 501 Kalighat 1", "enter stub 101 51 Kalighat 2"),
     ("enter cash Arjun 500", "enter cash Arjun 500"),
     ("enter stub 101 51 Kalighat 1 --upi 7", "enter stub 151 51 Kalighat 2 --upi 7"),
+    ("enter stub 101 51 Kalighat 1 --upi 7-01", "enter stub 151 51 Kalighat 2 --upi 701"),
     ("enter stub 101 501 Kalighat 1", "strike 7"),
   )
   with_collection(() => check_concurrent(first, second, reads: ["log", "cash"]))
@@ -1244,6 +1245,101 @@ test "a UPI reference stays with its receipt after a bounce and a repayment" wit
     for entry in ["stub 103 5 Kalighat 3", "repaid 102 --by Mita"] {
       expect refusal("enter {entry} --upi {reference}").contains("already entered for receipt 101")
     }
+  })
+}
+
+test "a fix can regroup its own UPI reference, but not an earlier or a later receipt's"
+    with scenarios {
+  with_bounce(() => {
+    enter_all(["stub 102 5 Kalighat 2 --upi 6601", "repaid 101 --by Mita --upi 7701"])
+    enter_all(["stub 103 5 Kalighat 3 --upi 8801"])
+    expect refusal("fix 9 stub 101 501 Kalighat 1 --upi 66-01")
+      == "UPI 66-01 is already entered for receipt 102, so it can't pay for 101"
+    expect refusal("fix 11 stub 102 5 Kalighat 2 --upi 77-01").contains("for receipt 101,")
+    expect refusal("fix 12 repaid 101 --by Mita --upi 66-01").contains("for receipt 102,")
+    expect refusal("fix 12 repaid 101 --by Mita --upi 88-01").contains("for receipt 103,")
+
+    _ = puja("fix 12 repaid 101 --by Mita --upi 55-10")
+    _ = puja("fix 13 stub 104 5 Kalighat 3 --upi 88-01")
+    _ = puja("strike 11")
+    enter_all(["stub 105 5 Kalighat 5 --upi 66-01"])
+    expect refusal("fix 11 stub 102 5 Kalighat 2 --upi 6601").contains("for receipt 105,")
+  })
+}
+
+test "a sheet can't group one UPI reference in two ways for two receipts" with scenarios {
+  sheet = "stub 101 5 Kalighat 1 --upi 4471-0210\nstub 102 5 Kalighat 2 --upi 44710210"
+  with_collection(() => {
+    expect refusal("sheet -", input: sheet)
+      .ends_with("line 2: UPI 44710210 is already entered for receipt 101, so it can't pay for 102")
+  })
+}
+
+// Entries 6 and 7 pay for receipts 1 and 2 with these UPI references, and entry 8 for 3 in cash.
+fn save_upi_stubs(first: Str, second: Str) {
+  details = `"amount":501,"lane":"S.N. Roy Road","house":"1","by":"Rahul Da"`
+  events = [
+    "\{\"stub\":\{\"number\":1,{details},\"upi\":\"{first}\"}}",
+    "\{\"stub\":\{\"number\":2,{details},\"upi\":\"{second}\"}}",
+    "\{\"stub\":\{\"number\":3,{details}}}",
+  ]
+  save_collection_ending_in(events.map(event => saved_entry(event)).join(","))
+}
+
+test "a collection that was saved with one UPI reference in two groupings opens with the same cash"
+    with scenarios {
+  with_tool(() => {
+    save_upi_stubs("4471 2210 9034", "447122109034")
+    expect puja("enter cash 'Rahul Da' 1").ends_with("Rahul Da has ₹500 outstanding.")
+
+    enter_all(["cleared 1", "bounced 2", "stub 4 1 'SN Roy Road' 4 --by 'Rahul Da' --upi 77"])
+    _ = puja("fix 9 cash 'Rahul Da' 2")
+    _ = puja("strike 12")
+    expect puja("bank").contains("UPI         ₹1,002     ₹501       ₹0     ₹501\n")
+  })
+}
+
+fn already_entered(reference: Str, owner: Int, number: Int) -> Text {
+  "UPI {reference} is already entered for receipt {owner}, so it can't pay for {number}"
+}
+
+test "a UPI reference that two saved receipts share is refused until one gives it up"
+    with scenarios {
+  (own, other) = each((1, 2), (2, 1))
+  details = "51 'SN Roy Road' 1 --by 'Rahul Da'"
+  reference = each("4471-2210", "44712210", "44-71-22-10")
+  commands = [
+    "fix {own + 5} stub {own} {details} --upi {reference}",
+    "enter repaid {own} --by 'Rahul Da' --upi {reference}",
+  ]
+  with_tool(() => {
+    save_upi_stubs("4471-2210", "44712210")
+    enter_all(["bounced {own}"])
+    expect refusal("enter stub 4 {details} --upi {reference}").contains("is already entered")
+    for command in commands {
+      // A fix to a later entry's own grouping is refused from that entry's side.
+      expect refusal(command)
+        == if command.starts_with("fix 6") and reference == "44712210" {
+          "entry 7 would no longer fit: {already_entered(reference, 1, 2)}"
+        } else {
+          already_entered(reference, other, own)
+        }
+    }
+
+    _ = puja(each("strike {other + 5}", "fix {other + 5} stub {other} {details} --upi 77"))
+    for command in commands { _ = puja(command) }
+  })
+}
+
+test "a saved collection is damaged if it repeats a UPI reference as no edition could have"
+    with scenarios {
+  with_tool(() => {
+    save_upi_stubs("AX 44-71", "ax44 71")
+    ran = run_command("cash")
+    expect ran.exit_code == 2 and ran.stderr.contains("damaged at entry 7: UPI ax44 71 is already")
+
+    save_upi_stubs("4471 0210", "4471 210")
+    expect puja("bank").contains("UPI         ₹1,002")
   })
 }
 

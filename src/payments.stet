@@ -1,7 +1,7 @@
 // Money that goes straight to the bank, and so is never in a collector's cash.
 import time { Date }
 import ./book { Number }
-import ./names { Name, NameKey }
+import ./names { Name, UpiKey }
 import ./refusals { Refusal }
 
 pub table Method | label: Str {
@@ -9,7 +9,7 @@ pub table Method | label: Str {
   cheque         | "cheque"
 }
 
-// A UPI reference or a cheque's number, which is typed and matched as a name is.
+// A UPI reference or a cheque's number, which is typed as a name is.
 pub type Reference = Name
 
 pub type Stage = cleared | awaited | bounced
@@ -46,28 +46,82 @@ pub spec fn is_as_entered(
 
 pub fn BankPayment.describe(self) -> Text { "{@method.label} {@reference}, {@stage.name}" }
 
-// Every UPI reference that has been entered, whatever became of its payment.
-pub type UpiRegister { receipts: Map<NameKey, Number> = Map() }
-  claim every method { @keeps(old self) }
+// A UPI reference as it was typed, and the receipt that it was given for.
+data UpiUse { reference: Reference, number: Number }
+
+// Every UPI reference that has been entered, whatever became of its payment. One may be here for
+// several receipts, since its groupings once counted as different references.
+pub type UpiRegister { uses_by_key: Map<UpiKey, List<UpiUse>> = Map() }
 
 pub fn UpiRegister.new() -> UpiRegister { UpiRegister {} }
 
-pub spec fn UpiRegister.receipt_for(self, reference: Reference) -> Number? {
-  @receipts.get(names.key_of(reference))
+// Whether a reference was given for this receipt, in just this spelling.
+pub spec fn UpiRegister.has(self, reference: Reference, number: Number) -> Bool {
+  opaque
+  @uses_by_key.get(names.upi_key_of(reference)) is some(given)
+    and given.has(UpiUse { reference, number })
 }
 
+// Whether another receipt has this reference, in any spelling.
+pub spec fn UpiRegister.is_anothers(self, reference: Reference, number: Number) -> Bool {
+  any spelling: Reference {
+    any owner: Number {
+      owner != number and @has(spelling, owner) and is_same_upi(spelling, reference)
+    }
+  }
+}
+
+// Whether no other receipt has this reference with its digits grouped in the same way.
 pub spec fn UpiRegister.allows(self, reference: Reference, number: Number) -> Bool {
-  (@receipt_for(reference) else number) == number
+  every spelling: Reference {
+    every owner: Number {
+      if @has(spelling, owner) and is_same_grouping(spelling, reference) { owner == number }
+    }
+  }
+}
+
+pub spec fn is_same_upi(one: Reference, other: Reference) -> Bool {
+  names.upi_key_of(one) == names.upi_key_of(other)
+}
+
+pub spec fn is_same_grouping(one: Reference, other: Reference) -> Bool {
+  is_same_upi(one, other) and names.key_of(one) == names.key_of(other)
 }
 
 pub spec fn UpiRegister.keeps(self, before: UpiRegister) -> Bool {
-  every key, number in before.receipts { @receipts.get(key) == number }
+  every reference: Reference {
+    every number: Number {
+      if before.has(reference, number) { @has(reference, number) }
+    }
+  }
 }
 
+// Refuses only what no edition could have saved. A new entry has to pass `check_unshared` too.
 pub fn UpiRegister.add(edit self, reference: Reference, number: Number) {
   claim succeeds == (old self).allows(reference, number)
-  claim if succeeds { @receipt_for(reference) == number }
+  claim every spelling: Reference {
+    every owner: Number {
+      @has(spelling, owner)
+        == ((old self).has(spelling, owner)
+          or (succeeds and spelling == reference and owner == number))
+    }
+  }
 
-  owner = @receipts.get_or_insert(names.key_of(reference), number)
-  if owner != number { fail Refusal.upi_taken(reference, number, owner) }
+  edit given = @uses_by_key.get_or_insert(names.upi_key_of(reference), [])
+  for other in given {
+    if other.number != number and names.key_of(other.reference) == names.key_of(reference) {
+      fail Refusal.upi_taken(reference, number, other.number)
+    }
+  }
+
+  given.push_unique(UpiUse { reference, number })
+}
+
+pub fn UpiRegister.check_unshared(self, reference: Reference, number: Number) {
+  claim fails == @is_anothers(reference, number)
+
+  given = @uses_by_key.get(names.upi_key_of(reference)) else return
+  for other in given {
+    if other.number != number { fail Refusal.upi_taken(reference, number, other.number) }
+  }
 }

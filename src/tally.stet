@@ -79,6 +79,11 @@ pub spec fn Tally.lacks_writer(self, event: Event) -> Bool {
   event is :stub(entry) and entry.by is none and @shelf.is_disputed(entry.number)
 }
 
+// Whether an entry gives a UPI reference that another receipt has, in any spelling.
+pub spec fn Tally.reuses_upi(self, event: Event) -> Bool {
+  event.upi() is some((reference, number)) and @upi_register.is_anothers(reference, number)
+}
+
 spec fn Tally.has_credited(self, before: Tally, entry: StubEntry) -> Bool {
   opaque
   every name: Name {
@@ -140,7 +145,7 @@ spec fn Tally.skips(self, event: Event, number: Int) -> Bool {
 // Whether the lasting effect of an entry can be seen in this tally.
 pub spec fn Tally.shows(self, event: Event) -> Bool {
   opaque
-  if event.upi() is some((reference, number)) and @upi_register.receipt_for(reference) != number {
+  if event.upi() is some((reference, number)) and not @upi_register.has(reference, number) {
     return false
   }
 
@@ -390,10 +395,27 @@ pub fn Tally.apply(edit self, entry_number: Int, event: Event, evening: Date, ed
   }
 }
 
-// Checks an event that has been applied. This isn't part of `apply`, since a saved stub has to go
-// on counting. A written receipt stays as disputed as it was, so later entries don't change the
-// answer.
-pub fn Tally.check_writer(self, event: Event) {
+// Checks an event that's being entered or fixed, once it has been applied. This isn't part of
+// `apply`, since an entry that was saved before these rules has to go on counting.
+pub fn Tally.check_new(self, event: Event) {
+  claim if @shows(event) { fails == (@reuses_upi(event) or @lacks_writer(event)) }
+
+  @check_upi(event)
+  @check_writer(event)
+}
+
+fn Tally.check_upi(self, event: Event) {
+  (upi, number) = match event {
+    :stub(entry) => (entry.upi, entry.number)
+    :repaid(entry) => (entry.upi, entry.number)
+    else => return
+  }
+
+  if upi is some(reference) { @upi_register.check_unshared(reference, number) }
+}
+
+// A written receipt stays as disputed as it was, so later entries don't change the answer.
+fn Tally.check_writer(self, event: Event) {
   claim if @shows(event) { fails == @lacks_writer(event) }
 
   :stub(entry) = event else return
