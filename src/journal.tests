@@ -11,10 +11,13 @@ import ./model_printout
 import ./names { Name }
 import ./reports
 import ./shelf { Span }
-import ./spellings { Gaps, spell }
+import ./spellings { Gaps, group, spell }
 
 // The second house differs from the first only in its numbers, and the third only in a letter.
 const house_parts = ["B C 12 3", "B C 1 23", "B D 12 3"]
+
+// The second UPI reference differs from the first only in a zero, and the third only in a letter.
+const upi_references = ["AX102", "AX12", "AY102"]
 
 // The days come in any order, as they do when the treasurer catches up.
 type Typed { step: Step, day: Day = 0, gaps: Gaps }
@@ -25,7 +28,11 @@ fn Typed.house(self, home: Home) -> Name { spell(house_parts[home.house - 1], @g
 fn Typed.book(self, receipt: Receipt) -> Name { spell(book_of(receipt), @gaps) }
 
 fn Typed.upi(self, means: Means) -> Name? {
-  if means is :upi(reference) | :both(reference) { spell("A X {reference}", @gaps) } else { none }
+  if means is :upi(reference) | :both(reference) {
+    group(upi_references[reference - 1], @gaps)
+  } else {
+    none
+  }
 }
 
 fn Typed.cheque(self, means: Means) -> Name? {

@@ -1526,3 +1526,102 @@ test "three evenings of UPI payments and cheques that clear, bounce and are repa
       """
   })
 }
+
+test "three evenings of UPI references whose digits are grouped in different ways" with scenarios {
+  with_tool(() => {
+    write_file(
+      "evening.txt",
+      """
+        collector Arjun
+        collector Mita
+        lane "Lake Road"
+        book 1 801-850
+        give 1 Arjun
+        stub 801 1001 "Lake Road" 12/3 --upi "4471 0210 9034"
+        stub 802 501 "Lake Road" 14 --upi 551077660001
+        stub 803 251 "Lake Road" 15 --upi "AX 12/3"
+        stub 804 2001 "Lake Road" 16 --cheque 000123
+        """,
+    )
+    expect puja("sheet evening.txt", "2027-09-20") == """
+      Entry 1: collector Arjun
+      Entry 2: collector Mita
+      Entry 3: lane Lake Road
+      Entry 4: book 1, receipts 801-850
+      Entry 5: book 1 given to Arjun
+      Entry 6: stub 801, ₹1,001 from 12/3 Lake Road, UPI 4471 0210 9034
+      Entry 7: stub 802, ₹501 from 14 Lake Road, UPI 551077660001
+      Entry 8: stub 803, ₹251 from 15 Lake Road, UPI AX 12/3
+      Entry 9: stub 804, ₹2,001 from 16 Lake Road, cheque 000123
+      """
+
+    expect refusal("enter stub 805 1001 'Lake Road' 17 --upi 447102-109034", evening: "2027-09-21")
+      == already_entered("447102-109034", 801, 805)
+
+    sheet = "bounced 804\nrepaid 804 --by Mita --upi \"৫৫১০ ৭৭৬৬ ০০০১\"\n"
+    expect refusal("sheet -", sheet, "2027-09-21")
+      .ends_with(already_entered("৫৫১০ ৭৭৬৬ ০০০১", 802, 804))
+    expect refusal("fix 7 stub 802 501 'Lake Road' 14 --upi ax0123", evening: "2027-09-21")
+      == already_entered("ax0123", 803, 802)
+
+    write_file(
+      "evening.txt",
+      """
+        bounced 801
+        repaid 801 --by Mita --upi 447102109034
+        stub 805 301 "Lake Road" 17 --upi "4471 210 9034"
+        stub 806 101 "Lake Road" 18 --cheque "000 123"
+        bounced 802
+        repaid 802 --by Mita
+        promise "Lake Road" 123 --at 6pm
+        """,
+    )
+    expect puja("sheet evening.txt", "2027-09-22") == """
+      Entry 10: 801 bounced
+      Entry 11: 801 repaid, by Mita, UPI 447102109034
+      Entry 12: stub 805, ₹301 from 17 Lake Road, UPI 4471 210 9034
+      Entry 13: stub 806, ₹101 from 18 Lake Road, cheque 000 123
+      Entry 14: 802 bounced
+      Entry 15: 802 repaid, by Mita
+      Entry 16: promise from 123 Lake Road, at 6:00 pm
+      Mita has ₹501 outstanding.
+      """
+
+    expect refusal(
+      "enter stub 807 501 'Lake Road' 19 --upi '0 0551.077.660.001'",
+      evening: "2027-09-22",
+    ) == already_entered("0 0551.077.660.001", 802, 807)
+    expect puja("report", "2027-09-22") == """
+      Puja collection, evening of Wednesday 22 September 2027
+
+      Collector  Receipted  Handed in  Outstanding
+      Arjun             ₹0         ₹0           ₹0
+      Mita            ₹501         ₹0         ₹501
+      Total           ₹501         ₹0         ₹501
+
+      Paid by  Receipted  Cleared  Awaited  Bounced
+      UPI         ₹1,553       ₹0   ₹1,553       ₹0
+      Cheque      ₹2,102       ₹0   ₹2,102       ₹0
+      Total       ₹3,655       ₹0   ₹3,655       ₹0
+
+      Collected, in cash or cleared: ₹501
+
+      Not in the bank
+        2027-09-20  receipt 803, ₹251 from 15 Lake Road by Arjun, UPI AX 12/3, awaited
+        2027-09-20  receipt 804, ₹2,001 from 16 Lake Road by Arjun, cheque 000123, awaited
+        2027-09-22  receipt 801, ₹1,001 from 12/3 Lake Road by Mita, UPI 447102109034, awaited
+        2027-09-22  receipt 805, ₹301 from 17 Lake Road by Arjun, UPI 4471 210 9034, awaited
+        2027-09-22  receipt 806, ₹101 from 18 Lake Road by Arjun, cheque 000 123, awaited
+
+      Book  Receipts  With   Used  Spoiled  Blank  Missing
+      1     801-850   Arjun     6        0     44        0
+
+      No open questions.
+
+      Return visits for Thursday 23 September 2027
+
+      Lake Road
+        6:00 pm  123
+      """
+  })
+}

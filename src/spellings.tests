@@ -25,3 +25,10 @@ pub fn spell(parts: Str, gaps: Gaps) -> Name {
 
   spelled
 }
+
+// Puts a gap after each character of a UPI reference, even inside a number.
+pub fn group(reference: Str, gaps: Gaps) -> Name {
+  var grouped = ""
+  for at, c in reference.char_list() { grouped.add("{c}{gaps[at % gaps.size].text}") }
+  grouped
+}
