@@ -3,7 +3,7 @@ import json { Json }
 import time { Date }
 import ./book { Edition, Number, this_edition }
 import ./events { Event }
-import ./payments
+import ./payments { Reference }
 import ./refusals { Refusal }
 import ./tally { Tally, effect_lasts }
 
@@ -53,6 +53,24 @@ spec fn Entry.repeats_upi_of(self, other: Entry) -> Bool {
     and number != other_number
 }
 
+// Whether an event gives this entry's UPI reference, in any spelling, for a different receipt.
+spec fn Entry.shares_upi_with(self, event: Event) -> Bool {
+  @current()?.upi() is some((reference, number))
+    and event.upi() is some((other_reference, other_number))
+    and payments.is_same_upi(reference, other_reference)
+    and number != other_number
+}
+
+// Whether a tally has just the UPI references that these entries now give.
+spec fn are_registered(entries: [Entry], tally: Tally) -> Bool {
+  every reference: Reference {
+    every number: Number {
+      tally.upi_register.has(reference, number)
+        == any entry in entries { entry.current()?.upi() == (reference, number) }
+    }
+  }
+}
+
 pub type Journal { pub readonly entries: List<Entry> }
   // Nothing that was entered is ever erased or renumbered.
   claim every method {
@@ -90,6 +108,8 @@ pub fn Journal.replay(self) -> Tally {
       == @entries.sum(entry => entry.handed_in_paise())
   }
 
+  claim if succeeds { are_registered(@entries, result) }
+
   // Even in an old collection, no UPI reference pays for two receipts in one grouping.
   claim if succeeds {
     every one in @entries {
@@ -100,6 +120,7 @@ pub fn Journal.replay(self) -> Tally {
   var tally = Tally.new()
   for at, entry in @entries {
     invariant every earlier in @entries[..at] { earlier.is_shown_in(tally) }
+    invariant are_registered(@entries[..at], tally)
     invariant every number: Number {
       @entries[..at].count(earlier => earlier.is_stub_for(number))
         == if tally.shelf.leaf(number) is some(:used(_)) { 1 } else { 0 }
@@ -119,6 +140,12 @@ pub fn Journal.replay(self) -> Tally {
       if before.shows(earlier) { tally.shows(earlier) }
     } by {
       effect_lasts(before, tally, earlier)
+    }
+  }
+
+  prove every entry in @entries {
+    if entry.current()?.upi() is some((reference, number)) {
+      tally.upi_register.has(reference, number) and tally.upi_register.allows(reference, number)
     }
   }
 
@@ -142,6 +169,15 @@ pub fn Journal.enter(edit self, edit tally: Tally, event: Event, evening: Date) 
         and not (old tally).reuses_upi(event))
   }
 
+  claim if event is :repaid(entry) {
+    succeeds == ((old tally).can_repay(entry) and not (old tally).reuses_upi(event))
+  }
+
+  // No UPI reference is entered for a second receipt, on this line of a sheet or on the next.
+  claim if succeeds and are_registered(old @entries, old tally) {
+    are_registered(@entries, tally) and every entry in @entries { not entry.shares_upi_with(event) }
+  }
+
   tally.apply(@entries.size + 1, event, evening, this_edition)
   tally.check_new(event)
   @entries.push(Entry { evening, event, edition: this_edition })
@@ -160,6 +196,11 @@ pub fn Journal.correct(edit self, number: Int, correction: Correction) -> Tally 
 
   claim if succeeds { identical(result, @replay()) }
   claim if succeeds and correction.event is some(event) { not result.lacks_writer(event) }
+
+  // A fix never takes another receipt's UPI reference, whether that was entered earlier or later.
+  claim if succeeds and correction.event is some(event) {
+    every entry in @entries { not entry.shares_upi_with(event) }
+  }
 
   if not 1 <= number <= @entries.size { fail Refusal.no_such_entry(number) }
   if @entries[number - 1].current() == correction.event { fail Refusal.no_change(number) }

@@ -30,14 +30,15 @@ pub fn key_of(name: Str) -> NameKey {
 // As `key_of`, but no break counts. So 4471 0210 is one number, and its zero isn't a leading one.
 pub fn upi_key_of(reference: Str) -> UpiKey { UpiKey(key_of(without_gaps(reference))) }
 
-fn without_gaps(text: Str) -> Text {
-  var joined = ""
-  for c in text.chars {
-    if not is_gap(c) { joined.push_char(c) }
-  }
+// References that have the same characters, apart from their gaps, are one.
+pub proof fn grouping_is_ignored(one: Str, other: Str) {
+  require one.char_list().filter(c => not is_gap(c)) == other.char_list().filter(c => not is_gap(c))
+  claim upi_key_of(one) == upi_key_of(other)
 
-  joined
+  prove without_gaps(one) == without_gaps(other)
 }
+
+fn without_gaps(text: Str) -> Text { Text.from_chars(text.char_list().filter(c => not is_gap(c))) }
 
 fn is_gap(c: Char) -> Bool { c.is_space() or unicode.is_punctuation_or_symbol(c) }
 

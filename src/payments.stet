@@ -52,8 +52,26 @@ data UpiUse { reference: Reference, number: Number }
 // Every UPI reference that has been entered, whatever became of its payment. One may be here for
 // several receipts, since its groupings once counted as different references.
 pub type UpiRegister { uses_by_key: Map<UpiKey, List<UpiUse>> = Map() }
+  claim @is_filed_by_key()
+  claim @repeats_no_grouping()
 
 pub fn UpiRegister.new() -> UpiRegister { UpiRegister {} }
+
+spec fn UpiRegister.is_filed_by_key(self) -> Bool {
+  opaque
+  every key, given in @uses_by_key {
+    every each in given { names.upi_key_of(each.reference) == key }
+  }
+}
+
+spec fn UpiRegister.repeats_no_grouping(self) -> Bool {
+  opaque
+  every reference: Reference {
+    every number: Number {
+      if @has(reference, number) { @allows(reference, number) }
+    }
+  }
+}
 
 // Whether a reference was given for this receipt, in just this spelling.
 pub spec fn UpiRegister.has(self, reference: Reference, number: Number) -> Bool {
@@ -64,6 +82,7 @@ pub spec fn UpiRegister.has(self, reference: Reference, number: Number) -> Bool 
 
 // Whether another receipt has this reference, in any spelling.
 pub spec fn UpiRegister.is_anothers(self, reference: Reference, number: Number) -> Bool {
+  opaque
   any spelling: Reference {
     any owner: Number {
       owner != number and @has(spelling, owner) and is_same_upi(spelling, reference)
@@ -73,6 +92,7 @@ pub spec fn UpiRegister.is_anothers(self, reference: Reference, number: Number) 
 
 // Whether no other receipt has this reference with its digits grouped in the same way.
 pub spec fn UpiRegister.allows(self, reference: Reference, number: Number) -> Bool {
+  opaque
   every spelling: Reference {
     every owner: Number {
       if @has(spelling, owner) and is_same_grouping(spelling, reference) { owner == number }
@@ -89,6 +109,7 @@ pub spec fn is_same_grouping(one: Reference, other: Reference) -> Bool {
 }
 
 pub spec fn UpiRegister.keeps(self, before: UpiRegister) -> Bool {
+  opaque
   every reference: Reference {
     every number: Number {
       if before.has(reference, number) { @has(reference, number) }
@@ -96,25 +117,31 @@ pub spec fn UpiRegister.keeps(self, before: UpiRegister) -> Bool {
   }
 }
 
+// Whether this has all that it had before, and nothing else but `added`.
+pub spec fn UpiRegister.has_gained(self, before: UpiRegister, added: (Reference, Number)?) -> Bool {
+  opaque
+  every reference: Reference {
+    every number: Number {
+      @has(reference, number) == (before.has(reference, number) or added == (reference, number))
+    }
+  }
+}
+
 // Refuses only what no edition could have saved. A new entry has to pass `check_unshared` too.
 pub fn UpiRegister.add(edit self, reference: Reference, number: Number) {
   claim succeeds == (old self).allows(reference, number)
-  claim every spelling: Reference {
-    every owner: Number {
-      @has(spelling, owner)
-        == ((old self).has(spelling, owner)
-          or (succeeds and spelling == reference and owner == number))
-    }
-  }
+  claim if succeeds { @has_gained(old self, (reference, number)) }
 
   edit given = @uses_by_key.get_or_insert(names.upi_key_of(reference), [])
   for other in given {
+    prove (old self).has(other.reference, other.number)
     if other.number != number and names.key_of(other.reference) == names.key_of(reference) {
       fail Refusal.upi_taken(reference, number, other.number)
     }
   }
 
   given.push_unique(UpiUse { reference, number })
+  prove @has_gained(old self, (reference, number))
 }
 
 pub fn UpiRegister.check_unshared(self, reference: Reference, number: Number) {
@@ -122,6 +149,7 @@ pub fn UpiRegister.check_unshared(self, reference: Reference, number: Number) {
 
   given = @uses_by_key.get(names.upi_key_of(reference)) else return
   for other in given {
+    prove @has(other.reference, other.number)
     if other.number != number { fail Refusal.upi_taken(reference, number, other.number) }
   }
 }

@@ -111,7 +111,7 @@ spec fn Tally.has_reached(
     and @stub_at(number) == Stub { ..was, bank: BankPayment { ..bank, stage, since: evening } }
 }
 
-spec fn Tally.can_repay(self, entry: Repaid) -> Bool {
+pub spec fn Tally.can_repay(self, entry: Repaid) -> Bool {
   @stub_at(entry.number) is some(stub)
     and stub.is_bounced()
     and @collectors.find(entry.by) is not none
@@ -368,6 +368,7 @@ pub fn Tally.apply(edit self, entry_number: Int, event: Event, evening: Date, ed
   // The entry takes effect, and undoes no earlier one.
   claim if succeeds { @shows(event) }
   claim if succeeds { @keeps(old self) }
+  claim if succeeds { @upi_register.has_gained(old @upi_register, event.upi()) }
 
   match event {
     :collector(name) => if not @collectors.add(name) { fail Refusal.already_listed(name) }
@@ -492,6 +493,10 @@ fn Tally.add_stub(edit self, entry: StubEntry, evening: Date, edition: Edition) 
     }
   }
 
+  claim if succeeds {
+    @upi_register.has_gained(old @upi_register, Event.stub(entry).upi())
+  }
+
   claim if succeeds { @has_credited(old self, entry) }
   claim if succeeds {
     @stub_at(entry.number) is some(stub)
@@ -585,6 +590,10 @@ fn Tally.repay(edit self, entry: Repaid, evening: Date) {
   claim succeeds == (old self).can_repay(entry)
   claim if succeeds {
     @has_repaid(old self, entry, evening) and @shows(:repaid(entry)) and @keeps(old self)
+  }
+
+  claim if succeeds {
+    @upi_register.has_gained(old @upi_register, Event.repaid(entry).upi())
   }
 
   claim @shelf.is_same_but_for_stub(old @shelf, entry.number)
