@@ -34,8 +34,6 @@ pub fn upi_key_of(reference: Str) -> UpiKey { UpiKey(key_of(without_gaps(referen
 pub proof fn grouping_is_ignored(one: Str, other: Str) {
   require one.char_list().filter(c => not is_gap(c)) == other.char_list().filter(c => not is_gap(c))
   claim upi_key_of(one) == upi_key_of(other)
-
-  prove without_gaps(one) == without_gaps(other)
 }
 
 fn without_gaps(text: Str) -> Text { Text.from_chars(text.char_list().filter(c => not is_gap(c))) }
