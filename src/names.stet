@@ -38,7 +38,10 @@ pub proof fn grouping_is_ignored(one: Str, other: Str) {
 
 fn without_gaps(text: Str) -> Text { Text.from_chars(text.char_list().filter(c => not is_gap(c))) }
 
-fn is_gap(c: Char) -> Bool { c.is_space() or unicode.is_punctuation_or_symbol(c) }
+fn is_gap(c: Char) -> Bool {
+  if c.is_digit() { return false }  // This saves a search of Unicode's table.
+  c.is_space() or unicode.is_punctuation_or_symbol(c)
+}
 
 fn starts_with_numeral(text: Str) -> Bool { text.chars.first() is some(c) and is_numeral(c) }
 

@@ -71,3 +71,5 @@ timed book 1
 timed fix 5 stub 1 2 L 1 --upi U1
 timed enter repaid 1 --by A
 grep -q 'A has ₹2 outstanding' out
+"$PROGRAM" fix 5 stub 1 2 L 1 --upi "U$(echo "$receipts" | sed 's/./ &/g')" 2>&1 |
+  grep -q "is already entered for receipt $receipts,"
