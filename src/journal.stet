@@ -5,7 +5,7 @@ import ./book { Edition, Number, this_edition }
 import ./events { Event }
 import ./payments { Reference }
 import ./refusals { Refusal }
-import ./tally { Tally, effect_lasts }
+import ./tally { Tally, effect_lasts, reuse_is_unchanged }
 
 // `event` is what was first entered, whatever has been corrected since.
 pub data Entry {
@@ -179,8 +179,19 @@ pub fn Journal.enter(edit self, edit tally: Tally, event: Event, evening: Date) 
   }
 
   tally.apply(@entries.size + 1, event, evening, this_edition)
+  proof reuse_is_unchanged(old tally, tally, event)
   tally.check_new(event)
   @entries.push(Entry { evening, event, edition: this_edition })
+
+  // The check saw every entry's reference, since the register has them all.
+  prove if are_registered(old @entries, old tally) {
+    every entry in @entries {
+      if entry.current()?.upi() is some((reference, number)) {
+        tally.upi_register.has(reference, number)
+      }
+    }
+  }
+
   @entries.size
 }
 

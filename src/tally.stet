@@ -188,6 +188,12 @@ pub proof fn effect_lasts(before: Tally, after: Tally, event: Event) {
   claim if before.shows(event) { after.shows(event) }
 }
 
+// An entry's own reference doesn't count against it, so it can be checked after it's applied.
+pub proof fn reuse_is_unchanged(before: Tally, after: Tally, event: Event) {
+  require after.upi_register.has_gained(before.upi_register, event.upi())
+  claim after.reuses_upi(event) == before.reuses_upi(event)
+}
+
 // A refused event may be partly applied, so don't use the tally after a refusal.
 pub fn Tally.apply(edit self, entry_number: Int, event: Event, evening: Date, edition: Edition) {
   claim every door: Door {
@@ -482,6 +488,10 @@ fn Tally.address(self, lane: Name, house: Name) -> Address {
 fn Tally.add_stub(edit self, entry: StubEntry, evening: Date, edition: Edition) {
   claim succeeds == (old self).can_take(entry)
   claim @is_same_at_other_doors(old self, :stub(entry))
+  claim if succeeds {
+    (old self).door_in(:stub(entry)) is some(door) and @households.is_settled(door)
+  }
+
   claim every door: Door {
     if (old @households).is_settled(door) { @households.is_settled(door) }
   }
@@ -598,6 +608,10 @@ fn Tally.repay(edit self, entry: Repaid, evening: Date) {
 
   claim @shelf.is_same_but_for_stub(old @shelf, entry.number)
   claim @is_same_at_other_doors(old self, :repaid(entry))
+  claim if succeeds {
+    (old self).door_in(:repaid(entry)) is some(door) and @households.is_settled(door)
+  }
+
   claim every door: Door {
     if (old @households).is_settled(door) { @households.is_settled(door) }
   }
