@@ -119,7 +119,12 @@ Not in the bank
 ```
 
 Each receipt counts under its latest payment alone, and the report has this section unless its total
-is ₹0. A UPI reference can be entered for only one receipt, though cheque numbers may repeat.
+is ₹0.
+
+A UPI reference can be entered for only one receipt, though cheque numbers may repeat. Its case,
+spaces, punctuation and symbols don't count, and Bengali digits match Western ones. So
+`4471 0210 9034` is `447102109034`. Only the zeros that begin a whole number are ignored, so `ax0123`
+is `AX 12/3`, but `4471 210 9034` isn't `4471 0210 9034`. References are printed as they were typed.
 
 A household whose receipts are all bounced hasn't paid. The last bounce counts as its promise for the
 next day, unless it has ever declined, and the visit's notes say what bounced.
@@ -129,8 +134,13 @@ the made-up hand-in.
 
 ## Limits, and what you can do
 
-- **A UPI reference is matched as a name is,** so `AX-4471` is `ax 4471`, but `4471 2210` isn't
-  `44712210`. Type a reference's digits without breaks.
+- **There's no entry for a bounced payment that reaches the bank after its receipt was repaid.** Keep
+  it in sight by a `question` until the household has its money back.
+- **An older collection may have one UPI reference on two receipts,** with its digits grouped in two
+  ways. It still opens and counts both, and the report doesn't point them out, so look in `puja log`.
+  If one payment was receipted twice, `strike` the spare receipt's later entries, last first, and
+  `fix` its stub as `spoiled`. If a reference was mistyped, `fix` it. Until then, neither receipt can
+  be fixed or repaid with that reference.
 - **`--late` doesn't move a stub that has `--by`, or that's from an earlier turn.** If the new holder
   wrote it, `fix` it with `--by` and their name.
 - **`--late` does move a stub or a lost receipt beyond a page seen blank,** though it may be the last
@@ -168,7 +178,11 @@ Proved:
 - A UPI payment or a cheque is awaited, and then stands as the last `cleared` or `bounced` says, with
   that entry's date. `repaid` gives a bounced receipt its new payment and collector. The receipts
   that aren't in the bank are just those that are awaited or bounced.
-- No two entries give one UPI reference for different receipts, whatever has been fixed or struck out.
+- A stub or a `repaid` can't be entered or fixed with a UPI reference that any entry now gives for
+  another receipt. Two references are one if they differ only in spaces, punctuation or symbols,
+  though which characters those are is only tested.
+- Even in an older collection, no two entries give one UPI reference, with its digits grouped in the
+  same way, for different receipts.
 - A page is disputed just when its book is given to one collector while it stays blank and counts for
   another, and until it's seen blank again. A stub for it can't be entered or fixed without `--by`.
 - Everyone who is listed, or has any cash, has exactly one balance. Their receipted cash is the sum
@@ -218,6 +232,8 @@ Only tested:
 - That any number of promises make the same report, in whatever order their evenings are entered.
 - That a collection which the first edition saved opens with the same cash for each collector, and
   that a stub which is already saved needs no `--by`.
+- That a collection which has one UPI reference on two receipts, in two groupings, opens with the
+  same cash.
 - That saved entries keep their own dates and numbers when the figures are worked out again. The
   rules on whose cash it is, handovers, disputes, questions, promises and how a payment stands are
   proved for one entry at a time. What a handover disputes or reopens is proved for one book, and
@@ -225,6 +241,8 @@ Only tested:
 - That two spellings of a house, lane, collector, book or UPI reference are one, and that names
   which differ in a letter or a number are two. The random evenings space and punctuate every name
   at random.
+- That UPI references which differ in a letter or a digit, leading zeros aside, are two. Every
+  reference of up to six characters from `ab012-` is compared with a plain reading of it.
 - That a command is saved whole or not at all through a kill, a power cut or a failing disk, that a
   refused one saves nothing, and that two commands at once take turns.
 
