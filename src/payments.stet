@@ -54,6 +54,7 @@ data UpiUse { reference: Reference, number: Number }
 pub type UpiRegister { uses_by_key: Map<UpiKey, List<UpiUse>> = Map() }
   claim @is_filed_by_key()
   claim @repeats_no_grouping()
+  claim every method { @keeps(old self) }
 
 pub fn UpiRegister.new() -> UpiRegister { UpiRegister {} }
 
