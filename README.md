@@ -164,55 +164,57 @@ the made-up hand-in.
 The proofs start from entries that have been read, and stop at the figures and lists that a report is
 printed from. They cover every run that finishes, and take for granted which spellings are one name.
 
-Proved:
+Proved for the whole collection, whatever has been fixed or struck out:
 
-- No receipt number is in two books, and a used or spoiled receipt can't be entered again. A book's
-  used, spoiled, blank and missing counts add up to its size.
-- Each used receipt has exactly one stub entry, and has that entry's amount and household, whatever
-  has been fixed or struck out.
-- A stub counts for the collector named by `--by`, or else for whoever had the book at that number.
-  If it's cash, it's credited to them and to nobody else. Money handed in counts once, for the
-  collector named.
+- No receipt number is in two books. A book's used, spoiled, blank and missing counts add up to its
+  size.
+- Each used receipt has exactly one stub entry, and has that entry's amount and household.
 - Each used receipt's amount is in exactly one place: one collector's receipted cash, or cleared,
   awaited or bounced, by UPI or by cheque. Together they equal all the stub entries, to the paisa.
-- A UPI payment or a cheque is awaited, and then stands as the last `cleared` or `bounced` says, with
-  that entry's date. `repaid` gives a bounced receipt its new payment and collector. The receipts
-  that aren't in the bank are just those that are awaited or bounced.
+- Everyone who is listed, or has any cash, has exactly one balance. The cash stubs that count for
+  them equal their hand-ins plus what's outstanding, to the paisa.
+- The receipts that aren't in the bank are just those that are awaited or bounced.
 - A stub or a `repaid` can't be entered or fixed with a UPI reference that any entry now gives for
   another receipt. Two references are one if they differ only in spaces, punctuation or symbols,
   though which characters those are is only tested.
-- Even in an older collection, no two entries give one UPI reference, with its digits grouped in the
-  same way, for different receipts.
-- A page is disputed just when its book is given to one collector while it stays blank and counts for
-  another, and until it's seen blank again. A stub for it can't be entered or fixed without `--by`.
-- Everyone who is listed, or has any cash, has exactly one balance. Their receipted cash is the sum
-  of the cash stubs credited to them, and their cash handed in is the sum of their hand-ins. The
-  first equals the second plus what's outstanding, to the paisa.
+- Even in an older collection, no two receipts have one UPI reference with its digits grouped in the
+  same way.
+- The open questions have each missing receipt that you haven't given up as lost, with its date, and
+  no other receipt. They also have any cash handed in beyond a collector's cash stubs.
+- A household is never on the visit list if it has declined, or has a stub that isn't bounced. The
+  list has every other household whose promise is due, once, and nothing else.
+- Entering, fixing and striking never erase what an entry said before. A fix or a strike changes
+  what just that entry says.
+- A command saves in at most one step, and one that only prints doesn't save.
+
+Each command works the figures out again from the saved entries. That it takes them all, in order and
+under their own dates and numbers, is only tested. These rules are proved for one entry at a time:
+
+- A used or spoiled receipt can't be entered again.
+- A stub counts for the collector named by `--by`, or else for whoever had the book at that number.
+  If it's cash, it's credited to them and to nobody else. Money handed in counts once, for the
+  collector named.
+- A UPI payment or a cheque is awaited, and then stands as the last `cleared` or `bounced` that you
+  entered says, even if that's dated earlier than the one before. `repaid` gives a bounced receipt
+  its new payment and collector.
 - A handover passes on just the book named. Apart from receipts that have been lost or seen blank,
   it passes on just those from its `--next` on.
 - Unless a handover is marked `--late`, it changes nobody's receipted cash, nor who answers for a
   receipt that was already missing, or that a collector had lost. Even a late one never moves a stub
   that was entered or repaid with `--by`.
-- A receipt that's jumped over for the first time, by a later receipt or a handover, becomes
-  missing. It stays among the open questions, with its date, until it's entered as a stub, or as
-  spoiled, blank or lost. Only missing receipts are asked about.
-- `--next none` makes the run of pages seen blank that ends the book missing from that evening, back
-  to the start of the turn at most. It reopens no other page.
-- The open questions also have any cash handed in beyond a collector's stubs, and each of your own
-  questions until it's answered.
-- `declined` takes a household off the visit list for good, and a stub does while it isn't bounced. A
-  bounce is a promise for the next day, unless the household has declined or has a receipt that
-  isn't bounced.
-- A promise is kept, with its day and time, unless the household has one from a later evening, and
-  only another entry about that household changes it. The list has each waiting promise that's due,
-  once, and nothing else.
-- Two promises from different evenings merge into the same visit, with the same details, in either
-  order.
+- A page is disputed just when its book is given to one collector while it stays blank and counts for
+  another, and until it's seen blank again. A stub for it can't be entered or fixed without `--by`.
+- A receipt that's jumped over, by a later receipt or a handover, becomes missing if nothing was
+  ever entered for it. It's asked about until it's entered as a stub, or as spoiled, blank or lost.
+- If a book ends in a run of pages seen blank, `--next none` makes them missing from that evening,
+  back to where the book last changed hands at most. It reopens no other page.
+- Each of your own questions stays open until it's answered.
+- A promise sets its household's day and time, unless it has one from a later evening. Only another
+  entry about that household changes them.
+- A bounce counts as a promise for the next day, unless the household has declined or has a receipt
+  that isn't bounced.
 - A stub, a spoiled, blank or lost receipt, a hand-in, a promise, `declined`, `cleared`, `bounced`
   or `repaid` is accepted whenever it fits the rules.
-- Entering, fixing and striking never erase what an entry said before. A fix or a strike changes
-  what just that entry says, and the figures are then worked out from the entries as they now read.
-- A command saves in at most one step, and one that only prints doesn't save.
 
 Only tested:
 
@@ -220,24 +222,24 @@ Only tested:
   totals, the order of the bank's list, and the grouping and notes of visits. Random evenings compare
   each line of the report with a plain model's, across three collectors, two lanes, two books and
   several dates.
-- When a handover, a new name, an answer or a correction is accepted, where a book starts if it's
-  given out without `--next`, and which name, amount and collector a promise keeps.
+- When a handover, a new name, an answer or a correction is accepted, and where a book starts if it's
+  given out without `--next`.
 - That a late handover leaves everyone with the cash that they'd have had if it had been entered on
-  time. If the last holder had just written or lost a receipt beyond its `--next`, that stub needs
-  `--by`. So does one that was already entered for a page which the handover would have disputed.
+  time. That holds only if you give `--by` for two kinds of stub, and nothing prompts you to: the
+  last holder's from `--next` on, and the new holder's before it.
 - That pages once seen blank are asked about when they're passed over again.
 - That a receipt that's seen blank counts for whoever has its book, or is next given it, and that
   one lost in an earlier turn stays with its collector through a late handover.
 - That a receipt goes missing only if it was jumped over, or was left at the end of a finished book.
-- That any number of promises make the same report, in whatever order their evenings are entered.
+- Which name, amount and collector a visit keeps, and that promises make the same report in whatever
+  order their evenings are entered. (The rule for merging two evenings' promises is proved to ignore
+  their order, but not that it's the rule which gives a visit those details.)
 - That a collection which the first edition saved opens with the same cash for each collector, and
   that a stub which is already saved needs no `--by`.
 - That a collection which has one UPI reference on two receipts, in two groupings, opens with the
   same cash.
-- That saved entries keep their own dates and numbers when the figures are worked out again. The
-  rules on whose cash it is, handovers, disputes, questions, promises and how a payment stands are
-  proved for one entry at a time. What a handover disputes or reopens is proved for one book, and
-  not for the whole shelf.
+- That the rules above on disputed pages and `--next none` hold for a book in a collection. Which
+  pages a handover disputes or reopens is proved just for a book by itself.
 - That two spellings of a house, lane, collector, book or UPI reference are one, and that names
   which differ in a letter or a number are two. The random evenings space and punctuate every name
   at random.
@@ -247,4 +249,5 @@ Only tested:
   refused one saves nothing, and that two commands at once take turns.
 
 Checked on every run: that names, amounts and receipt numbers are valid, and that each saved entry
-still fits with those before it.
+still fits with those before it. A saved entry isn't checked again for a disputed page, nor for
+another receipt's UPI reference in a different grouping.
