@@ -2,9 +2,7 @@
 
 ## Open questions about the spec
 
-- A collection that was saved earlier may have one UPI reference on two receipts, grouped in two
-  ways. May either be repaid under it? It's the receipt's own reference, but another's too. For now
-  that's refused, because of rule 13, until the other receipt's entries are fixed or struck out.
+None.
 
 ## Rules that must always hold
 
@@ -42,6 +40,8 @@
 - A UPI reference stays with its receipt after it has bounced or been repaid, and can be given again
   for that receipt alone. Only fixing or striking the entries that give it frees it. A cheque's
   number never clashes with a UPI reference.
+- If an older collection has one UPI reference on two receipts, neither may be repaid under it until
+  the other's entries are fixed or struck out.
 - `repaid` without `--by`, or a REF with no letter or digit, is a wrong command line.
 - A bounce counts among a household's promises by its evening, because of rule 10. So the visit
   keeps the name, amount and collector promised before the stub, and a promise from a later evening
