@@ -1625,3 +1625,16 @@ test "three evenings of UPI references whose digits are grouped in different way
       """
   })
 }
+
+const cheque_stub = "stub 101 5001 Kalighat 1 --cheque 7"
+
+test "catching up on a clearing doesn't collect a cheque that bounced later" with scenarios {
+  with_collection(() => {
+    enter_all([cheque_stub])
+    enter_all(["bounced 101"], "2027-09-25")
+    command = each("enter cleared 101", "sheet -")
+    expect refusal(command, "spoiled 102\ncleared 101", "2027-09-22").contains("2027-09-25")
+    expect puja("bank").contains("Collected, in cash or cleared: ₹0\n")
+    expect puja("visits", "2027-09-25").ends_with("₹5,001 bounced on receipt 101")
+  })
+}
