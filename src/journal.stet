@@ -71,6 +71,19 @@ spec fn are_registered(entries: [Entry], tally: Tally) -> Bool {
   }
 }
 
+spec fn Entry.follows_up(self) -> Number? { @current()?.follows_up() }
+
+// Whether a `cleared`, `bounced` or `repaid` at this position is in date order with its receipt's
+// others.
+spec fn is_in_date_order(entries: [Entry], at: Int) -> Bool {
+  own = entries.get(at) else return false
+  every other, entry in entries {
+    if own.follows_up() is some(number) and entry.follows_up() == number {
+      if other < at { entry.evening <= own.evening } else { own.evening <= entry.evening }
+    }
+  }
+}
+
 pub type Journal { pub readonly entries: List<Entry> }
   // Nothing that was entered is ever erased or renumbered.
   claim every method {
@@ -212,6 +225,8 @@ pub fn Journal.correct(edit self, number: Int, correction: Correction) -> Tally 
   claim if succeeds and correction.event is some(event) {
     every entry in @entries { not entry.shares_upi_with(event) }
   }
+
+  claim if succeeds { is_in_date_order(@entries, number - 1) }
 
   if not 1 <= number <= @entries.size { fail Refusal.no_such_entry(number) }
   if @entries[number - 1].current() == correction.event { fail Refusal.no_change(number) }

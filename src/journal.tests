@@ -185,8 +185,7 @@ fn is_accepted(edit journal: Journal, typed: Typed) -> Bool {
 fn expect_model_agrees(steps: [Typed]) {
   var journal = opening_journal(), model = Model {}
   for typed in steps {
-    fits = not model.needs_name(typed.step)
-      and model.follow(journal.entries.size + 1, typed.step, typed.day)
+    fits = model.enter(journal.entries.size + 1, typed.step, typed.day)
     expect is_accepted(edit journal, typed) == fits
     expect_same(journal, journal.replay(), model, typed.day)
   }
@@ -198,7 +197,7 @@ test "the tally agrees with a plain model" (steps: List<Typed>) { expect_model_a
 
 test "a visit that a bounce makes is spelled as on its stub" {
   steps: List<Step> = [:stub_with(:cheque(1), 1, :usual, homes[5], none), :bounce(1)]
-  expect_model_agrees(steps.map(step => Typed { step, gaps: [:nothing, :nothing, :nothing] }))
+  expect_model_agrees(steps.map(step => plainly(step)))
 }
 
 // Steps about one book and two homes, so that most payments are followed up several times.
@@ -500,21 +499,115 @@ fn expect_correction_agrees(steps: [Typed], place: u8, fixed: Typed?) {
 
   if accepted.is_empty() { return }
   number = first_number + Int(place) % accepted.size
+  (tally, model) = correct_both(edit journal, accepted, number, fixed) else return
+  expect_same(journal, tally, model, 0)
+  expect_same(journal, json.decode_saved<Journal>(json.encode(journal)).replay(), model, 0)
+}
+
+// Corrects a journal that ends in these steps, and the model too. Returns none if both refuse.
+fn correct_both(
+  edit journal: Journal,
+  steps: [Typed],
+  number: Int,
+  fixed: Typed?,
+) -> (Tally, Model)? {
+  first_number = journal.entries.size - steps.size + 1
   event = fixed.map(typed => typed.event(number))
-  var model = Model {}, fits = event != accepted[number - first_number].event(number)
-  for at, typed in accepted {
+  var model = Model {}, fits = event != steps[number - first_number].event(number)
+  for at, typed in steps {
     // The entry keeps its own number and day.
     step = if first_number + at == number { fixed?.step else continue } else { typed.step }
     if first_number + at == number and model.needs_name(step) { fits = false }
     fits = fits and model.follow(first_number + at, step, typed.day)
   }
 
+  fits = fits and model.is_in_date_order(number)
   tally = journal.correct(number, Correction { evening: date_of(5), event }) catch _ {
     expect not fits
-    return
+    return none
   }
 
   expect fits
-  expect_same(journal, tally, model, 0)
-  expect_same(journal, json.decode_saved<Journal>(json.encode(journal)).replay(), model, 0)
+  (tally, model)
+}
+
+// What can be said of two receipts that one household pays by cheque.
+table ChequeStep | step: Step {
+  stub_1         | :stub_with(:cheque(1), 1, :usual, homes[0], none)
+  stub_2         | :stub_with(:cheque(1), 2, :usual, homes[0], none)
+  clear_1        | :clear(1)
+  clear_2        | :clear(2)
+  bounce_1       | :bounce(1)
+  bounce_2       | :bounce(2)
+  repay_1        | :repay(1, :mita, :cheque(2))
+  repay_2        | :repay(2, :mita, :cheque(2))
+  repay_1_by_upi | :repay(1, :rupa, :upi(1))
+  ask            | :ask
+}
+
+fn plainly(step: Step, day: Day = 0) -> Typed {
+  Typed { step, day, gaps: [:nothing, :nothing, :nothing] }
+}
+
+// A journal as an older build could have saved it, with its model and the steps that fitted.
+fn saved_journal(steps: [Typed]) -> (Journal, Model, List<Typed>) {
+  var journal = opening_journal(), model = Model {}, saved = List<Typed>()
+  for typed in steps {
+    number = journal.entries.size + 1
+    if not model.follow(number, typed.step, typed.day) { continue }
+    event = typed.event(number)
+    journal.entries.push(Entry { evening: date_of(typed.day), event, edition: this_edition })
+    saved.push(typed)
+  }
+
+  (journal, model, saved)
+}
+
+// Tries each choice as a new entry on each day, and as a fix of each entry, and tries each strike.
+fn expect_all_changes_agree(steps: [Typed], choices: [Step]) {
+  (journal, model, saved) = saved_journal(steps)
+  next_number = journal.entries.size + 1
+  for step in choices {
+    for day in 0..=3 {
+      var entered = copy journal, modeled = copy model
+      expect is_accepted(edit entered, plainly(step, day)) == modeled.enter(next_number, step, day)
+    }
+  }
+
+  var corrections: List<Typed?> = [none]
+  for step in choices { corrections.push(plainly(step)) }
+  for number in next_number - saved.size..next_number {
+    for fixed in corrections {
+      var corrected = copy journal
+      _ = correct_both(edit corrected, saved, number, fixed)
+    }
+  }
+}
+
+test "saved cheques, whatever their dates, take just the changes that a plain model does" (
+  story: List<(ChequeStep, Day)>,
+) {
+  steps = story.map(((each, day)) => plainly(each.step, day))
+  expect_all_changes_agree(steps, ChequeStep.all.map(each => each.step))
+}
+
+// This doesn't ask the model, which could share a mistake about dates.
+test "catching up never changes a payment that a later evening has cleared, bounced or repaid" (
+  story: List<(ChequeStep, Day)>,
+) {
+  var journal = opening_journal(), heard = List<(Receipt, Day)>()
+  for (next, day) in story {
+    before = journal.replay().shelf
+    if not is_accepted(edit journal, plainly(next.step, day)) { continue }
+    after = journal.replay().shelf
+    for (receipt, heard_on) in heard {
+      if day < heard_on {
+        expect after.books[0].leaf(receipt) == before.books[0].leaf(receipt)
+      }
+    }
+
+    if next.step is :clear(receipt) | :bounce(receipt) | :repay(receipt, _, _) {
+      heard.push((receipt, day))
+    }
+  }
 }

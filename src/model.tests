@@ -244,7 +244,26 @@ pub fn Model.needs_name(self, step: Step) -> Bool {
   step is :stub(receipt, _, _, none) | :stub_with(_, receipt, _, _, none) and @in_doubt.has(receipt)
 }
 
-// Returns whether the step should be accepted. One that's refused changes nothing.
+// Whether the clearings, bounces and repayments of this entry's receipt are in date order with it.
+// That's only asked of an entry that's being entered or fixed.
+pub fn Model.is_in_date_order(self, entry: Int) -> Bool {
+  own = @payments.first_where(each => each.entry == entry) else return true
+  history = @payments.filter(each => each.receipt == own.receipt)
+  own == history[0] or history[1..].all(
+    each => if each.entry < entry { each.day <= own.day } else { own.day <= each.day }
+  )
+}
+
+// Returns whether a new step should be accepted. One that's refused changes nothing.
+pub fn Model.enter(edit self, entry: Int, step: Step, day: Day) -> Bool {
+  var after = copy self
+  if @needs_name(step) or not after.attempt(entry, step, day) { return false }
+  if not after.is_in_date_order(entry) { return false }
+  self = after
+  true
+}
+
+// Returns whether a step that's already saved fits. One that's refused changes nothing.
 pub fn Model.follow(edit self, entry: Int, step: Step, day: Day) -> Bool {
   var after = copy self
   if not after.attempt(entry, step, day) { return false }
