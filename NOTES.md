@@ -18,7 +18,7 @@ None.
 7. Names that differ in a letter or a number are never taken for one.
 8. A new stub for a blank page that either of two collectors could have used counts only for the one
    I name.
-9. Every saved collection that once opened still opens, with the same cash for each collector.
+9. Every saved collection that once opened still opens, with the same cash and bank figures.
 10. The order in which I catch up on evenings' promises never changes the visit list.
 11. Every used receipt's amount is in exactly one place: one collector's receipted cash, or cleared,
     awaited or bounced. Together they equal all the stubs, to the paisa.
@@ -27,6 +27,8 @@ None.
 13. No UPI reference pays for two receipts: I can't enter one for a second receipt by grouping its
     digits differently. Two that were already saved that way both count, because of rule 9.
 14. UPI references that differ in a letter or a digit, leading zeros aside, are never taken for one.
+15. Catching up on an earlier evening never overturns a later evening's `cleared`, `bounced` or
+    `repaid`.
 
 ## Other rules that a user would notice
 
@@ -43,6 +45,8 @@ None.
 - If an older collection has one UPI reference on two receipts, neither may be repaid under it until
   the other's entries are fixed or struck out.
 - `repaid` without `--by`, or a REF with no letter or digit, is a wrong command line.
+- A `cleared`, `bounced` or `repaid` that's out of date order is refused for that, whatever else is
+  wrong with it. A fix that's dated after a later entry names the first such entry, and both dates.
 - A bounce counts among a household's promises by its evening, because of rule 10. So the visit
   keeps the name, amount and collector promised before the stub, and a promise from a later evening
   keeps its day and time. Otherwise the house is spelled as on the bounced stub.
@@ -93,6 +97,5 @@ None.
   `--evening` dates an entry and chooses "tomorrow", but a report always includes every entry.
 - A fix keeps the entry's number and date, and can bring back one that was struck out. A fix or a
   strike is refused if a later entry would no longer fit.
-- A saved collection with an entry that would be refused doesn't open, unless that's just for rule 8,
-  or for another receipt's UPI reference with its digits grouped differently. The message names that
-  entry, and the file is left as it is.
+- A saved collection with an entry that would be refused doesn't open, unless it's for a rule that
+  README.md says isn't checked again. The message names that entry, and the file is left as it is.

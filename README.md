@@ -72,7 +72,7 @@ You only need `--evening` to catch up on another day. It's today otherwise, or y
 | `blank NUMBERS` | You've seen that skipped receipts are still blank. They now count for whoever has the book |
 | `lost NUMBERS` | You've given up on receipts. They still count as missing, but aren't asked about |
 | `cash COLLECTOR RUPEES` | Money was handed in. The same sum twice in an evening needs `--again` |
-| `cleared NUMBER`, `bounced NUMBER` | A receipt's UPI payment or cheque is in the bank, or it failed or never came. Either may follow the other |
+| `cleared NUMBER`, `bounced NUMBER` | A receipt's UPI payment or cheque is in the bank, or it failed or never came. Either may follow the other, in date order |
 | `repaid NUMBER --by COLLECTOR` | A bounced receipt was paid again in full, and now counts for that collector. It's cash, unless you add `--upi REF` or `--cheque REF` |
 | `promise LANE HOUSE` | A household wants a visit tomorrow, or `--on DATE`. It also takes `--at TIME`, `--name`, `--amount` and `--by`. The latest evening's promise counts, in whatever order you enter them |
 | `declined LANE HOUSE` | A household won't contribute |
@@ -131,6 +131,18 @@ next day, unless it has ever declined, and the visit's notes say what bounced.
 
 If you once entered such a payment as cash, `fix` its stub with `--upi` or `--cheque`, and `strike`
 the made-up hand-in.
+
+## If catching up or a correction is refused
+
+These rules apply only to what you're entering or correcting now. A saved collection that breaks them
+still opens, and you can strike those entries, last first. `puja log` has their numbers.
+
+- **"receipt 101 was cleared, bounced or repaid on 2027-09-25".** A receipt's `cleared`, `bounced`
+  and `repaid` entries go in date order, and a fix keeps its entry's date. The same evening is fine,
+  and the stub's date and struck-out entries don't count. If the later evening's entry is how the
+  payment stands, you can leave the older one out. To put it in, or to mend a wrong date, `strike`
+  the receipt's entries back to that place, last first, and enter them again in order, each with its
+  `--evening`.
 
 ## Limits, and what you can do
 
@@ -249,5 +261,6 @@ Only tested:
   refused one saves nothing, and that two commands at once take turns.
 
 Checked on every run: that names, amounts and receipt numbers are valid, and that each saved entry
-still fits with those before it. A saved entry isn't checked again for a disputed page, nor for
-another receipt's UPI reference in a different grouping.
+still fits with those before it. A saved entry isn't checked again for a disputed page, for another
+receipt's UPI reference in a different grouping, or for the rules under "If catching up or a
+correction is refused".

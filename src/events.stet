@@ -129,7 +129,7 @@ pub spec fn Event.explains(self, number: Int) -> Bool {
 }
 
 // The used receipt whose payment this entry follows up.
-pub spec fn Event.follows_up(self) -> Number? {
+pub fn Event.follows_up(self) -> Number? {
   match self {
     :cleared(number) | :bounced(number) => number
     :repaid(repaid) => repaid.number

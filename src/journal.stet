@@ -71,7 +71,7 @@ spec fn are_registered(entries: [Entry], tally: Tally) -> Bool {
   }
 }
 
-spec fn Entry.follows_up(self) -> Number? { @current()?.follows_up() }
+fn Entry.follows_up(self) -> Number? { @current()?.follows_up() }
 
 // Whether a `cleared`, `bounced` or `repaid` at this position is in date order with its receipt's
 // others.
@@ -183,7 +183,10 @@ pub fn Journal.enter(edit self, edit tally: Tally, event: Event, evening: Date) 
   }
 
   claim if event is :repaid(entry) {
-    succeeds == ((old tally).can_repay(entry) and not (old tally).reuses_upi(event))
+    succeeds
+      == ((old tally).can_repay(entry)
+        and not (old tally).reuses_upi(event)
+        and not (old tally).is_backdated(event, evening))
   }
 
   // No UPI reference is entered for a second receipt, on this line of a sheet or on the next.
@@ -191,6 +194,7 @@ pub fn Journal.enter(edit self, edit tally: Tally, event: Event, evening: Date) 
     are_registered(@entries, tally) and every entry in @entries { not entry.shares_upi_with(event) }
   }
 
+  tally.check_next(event, evening)
   tally.apply(@entries.size + 1, event, evening, this_edition)
   proof reuse_is_unchanged(old tally, tally, event)
   tally.check_new(event)
@@ -230,6 +234,7 @@ pub fn Journal.correct(edit self, number: Int, correction: Correction) -> Tally 
 
   if not 1 <= number <= @entries.size { fail Refusal.no_such_entry(number) }
   if @entries[number - 1].current() == correction.event { fail Refusal.no_change(number) }
+  if correction.event?.follows_up() is some(receipt) { @check_dates(number - 1, receipt) }
 
   var corrected = copy self
   corrected.entries[number - 1].corrections.push(correction)
@@ -240,4 +245,22 @@ pub fn Journal.correct(edit self, number: Int, correction: Correction) -> Tally 
   if correction.event is some(event) { tally.check_new(event) }
   self = corrected
   tally
+}
+
+// Checks that the entry at this position can follow up a receipt without upsetting its date order.
+fn Journal.check_dates(self, at: Size, receipt: Number) {
+  evening = @entries[at].evening
+  var latest = evening
+  for earlier in @entries[..at] {
+    if latest < earlier.evening and earlier.follows_up() == receipt { latest = earlier.evening }
+  }
+
+  if evening < latest { fail Refusal.backdated(receipt, evening, latest) }
+
+  for position in at + 1..@entries.size {
+    later = @entries[position]
+    if later.evening < evening and later.follows_up() == receipt {
+      fail Refusal.breaks_entry(position + 1, :backdated(receipt, later.evening, evening))
+    }
+  }
 }

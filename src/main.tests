@@ -1638,3 +1638,53 @@ test "catching up on a clearing doesn't collect a cheque that bounced later" wit
     expect puja("visits", "2027-09-25").ends_with("₹5,001 bounced on receipt 101")
   })
 }
+
+fn backdated(number: Int, day: Int, latest: Int) -> Text {
+  "receipt {number} was cleared, bounced or repaid on 2027-09-{latest}, so an entry for 2027-09-{day} can't follow that"
+}
+
+test "a follow-up may share an evening, or come before its stub's or a struck entry's"
+    with scenarios {
+  with_collection(() => {
+    enter_all([cheque_stub, "bounced 101"], "2027-09-25")
+    expect refusal("enter {each("bounced 101", "repaid 101 --by Mita")}") == backdated(101, 20, 25)
+
+    _ = puja("strike 10")
+    enter_all(["cleared 101"], "2027-09-22")
+    enter_all(["bounced 101", "repaid 101 --by Mita"], "2027-09-25")
+  })
+}
+
+test "a fixed follow-up has to be in date order with those before and after it" with scenarios {
+  with_collection(() => {
+    enter_all([cheque_stub, "spoiled 102"], "2027-09-25")
+    enter_all(["spoiled 103", "bounced 101"], "2027-09-23")
+    enter_all(["spoiled 104"], "2027-09-22")
+    expect refusal("fix 10 cleared 101") == "entry 12 would no longer fit: {backdated(101, 23, 25)}"
+    expect refusal("fix 13 cleared 101", evening: "2027-09-30") == backdated(101, 22, 23)
+    _ = puja("fix 11 cleared 101")
+  })
+}
+
+// Saves entry 6, a cheque for receipt 1, and then these events on their days of September.
+fn save_cheque_and(later: [(Int, Str)]) {
+  stub = `{"stub":{"number":1,"amount":501,"lane":"SN Roy Road","house":"1","by":"Rahul Da","cheque":"7"}}`
+  entries = later.map(((day, event)) => saved_entry(event).replace("2027-09-20", "2027-09-{day}"))
+  save_collection_ending_in("{saved_entry(stub)},{entries.join(",")}")
+}
+
+test "a collection that was saved out of date order opens as it was, and can be mended"
+    with scenarios {
+  with_tool(() => {
+    save_cheque_and([(23, `{"cleared":1}`), (25, `{"bounced":1}`), (22, `{"cleared":1}`)])
+    enter_all(["spoiled 2"], "2027-09-22")
+    _ = puja("fix 6 stub 1 501 'SN Roy Road' 1 --by 'Rahul Da' --cheque 8")
+    expect puja("bank").ends_with("Collected, in cash or cleared: ₹501")
+    for command in ["enter bounced 1", "fix 10 bounced 1"] {
+      expect refusal(command, evening: "2027-09-22") == backdated(1, 22, 25)
+    }
+
+    for entry in reverse 7..=9 { _ = puja("strike {entry}") }
+    enter_all(["bounced 1"])
+  })
+}

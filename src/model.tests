@@ -249,9 +249,11 @@ pub fn Model.needs_name(self, step: Step) -> Bool {
 pub fn Model.is_in_date_order(self, entry: Int) -> Bool {
   own = @payments.first_where(each => each.entry == entry) else return true
   history = @payments.filter(each => each.receipt == own.receipt)
-  own == history[0] or history[1..].all(
-    each => if each.entry < entry { each.day <= own.day } else { own.day <= each.day }
-  )
+  own == history[0] or history[1..].all(each => if each.entry < entry {
+    each.day <= own.day
+  } else {
+    own.day <= each.day
+  })
 }
 
 // Returns whether a new step should be accepted. One that's refused changes nothing.

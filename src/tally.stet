@@ -17,6 +17,9 @@ pub type Tally {
   pub readonly shelf: Shelf = Shelf.new(),
   pub readonly cash_box: CashBox = CashBox.new(),
   pub readonly upi_register: UpiRegister = UpiRegister.new(),
+  // The latest evening of each receipt's `cleared`, `bounced` and `repaid` entries. In an older
+  // collection, that may not be the last one's.
+  pub readonly followed_up_on: Map<Number, Date> = Map(),
   pub readonly households: Households = Households.new(),
   // The treasurer's own questions, by the numbers of their entries.
   pub readonly unanswered: Map<Int, Asked> = Map(),
@@ -82,6 +85,13 @@ pub spec fn Tally.lacks_writer(self, event: Event) -> Bool {
 // Whether an entry gives a UPI reference that another receipt has, in any spelling.
 pub spec fn Tally.reuses_upi(self, event: Event) -> Bool {
   event.upi() is some((reference, number)) and @upi_register.is_anothers(reference, number)
+}
+
+// Whether this clears, bounces or repays a receipt that has had one of those on a later evening.
+pub spec fn Tally.is_backdated(self, event: Event, evening: Date) -> Bool {
+  event.follows_up() is some(number)
+    and @followed_up_on.get(number) is some(latest)
+    and evening < latest
 }
 
 spec fn Tally.has_credited(self, before: Tally, entry: StubEntry) -> Bool {
@@ -376,6 +386,11 @@ pub fn Tally.apply(edit self, entry_number: Int, event: Event, evening: Date, ed
   claim if succeeds { @keeps(old self) }
   claim if succeeds { @upi_register.has_gained(old @upi_register, event.upi()) }
 
+  if event.follows_up() is some(number) {
+    edit latest = @followed_up_on.get_or_insert(number, evening)
+    if latest < evening { latest = evening }
+  }
+
   match event {
     :collector(name) => if not @collectors.add(name) { fail Refusal.already_listed(name) }
     :lane(name) => if not @lanes.add(name) { fail Refusal.already_listed(name) }
@@ -402,8 +417,17 @@ pub fn Tally.apply(edit self, entry_number: Int, event: Event, evening: Date, ed
   }
 }
 
-// Checks an event that's being entered or fixed, once it has been applied. This isn't part of
-// `apply`, since an entry that was saved before these rules has to go on counting.
+// Checks an event that's about to be entered. This isn't part of `apply`, since an entry that was
+// saved before these rules has to go on counting.
+pub fn Tally.check_next(self, event: Event, evening: Date) {
+  if event.follows_up() is some(number)
+      and @followed_up_on.get(number) is some(latest)
+      and evening < latest {
+    fail Refusal.backdated(number, evening, latest)
+  }
+}
+
+// Checks the other rules that a saved entry is spared, once a new or fixed event has been applied.
 pub fn Tally.check_new(self, event: Event) {
   claim if @shows(event) { fails == (@reuses_upi(event) or @lacks_writer(event)) }
 
