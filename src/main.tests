@@ -1688,3 +1688,12 @@ test "a collection that was saved out of date order opens as it was, and can be 
     enter_all(["bounced 1"])
   })
 }
+
+test "correcting a repayment doesn't clear the cheque that bounced" with scenarios {
+  with_collection(() => {
+    enter_all(["stub 102 51 Kalighat 2 --cheque 9", "bounced 102", cheque_stub, "bounced 101"])
+    enter_all(["repaid 101 --by Mita --cheque 8", "cleared 101"])
+    expect refusal(each("strike 13", "fix 13 repaid 102 --by Mita --cheque 8", "fix 13 lost 103"))
+      .starts_with("entry 14 would no longer fit")
+  })
+}
