@@ -137,6 +137,15 @@ pub fn Event.follows_up(self) -> Number? {
   }
 }
 
+// The receipt that this entry makes a payment for.
+pub fn Event.pays(self) -> Number? {
+  match self {
+    :stub(stub) => stub.number
+    :repaid(repaid) => repaid.number
+    else => none
+  }
+}
+
 pub fn Event.describe(self) -> Text {
   match self {
     :collector(name) => "collector {name}"

@@ -84,6 +84,20 @@ spec fn is_in_date_order(entries: [Entry], at: Int) -> Bool {
   }
 }
 
+fn Entry.pays(self) -> Number? { @current()?.pays() }
+
+fn Entry.clears_or_bounces(self) -> Number? {
+  if @current() is some(:cleared(number) | :bounced(number)) { number } else { none }
+}
+
+// Whether the entry at this position clears or bounces the payment that was made at `owner`.
+spec fn belongs_to(entries: [Entry], at: Int, owner: Int) -> Bool {
+  0 <= owner < at < entries.size
+    and entries[at].clears_or_bounces() is some(number)
+    and entries[owner].pays() == number
+    and every between in owner + 1..at { entries[between].pays() != number }
+}
+
 pub type Journal { pub readonly entries: List<Entry> }
   // Nothing that was entered is ever erased or renumbered.
   claim every method {
@@ -231,6 +245,13 @@ pub fn Journal.correct(edit self, number: Int, correction: Correction) -> Tally 
   }
 
   claim if succeeds { is_in_date_order(@entries, number - 1) }
+
+  // No other entry's clearing or bounce moves to a different payment.
+  claim every at in 0..@entries.size {
+    every owner in 0..at {
+      at == number - 1 or belongs_to(@entries, at, owner) == belongs_to(old @entries, at, owner)
+    }
+  }
 
   if not 1 <= number <= @entries.size { fail Refusal.no_such_entry(number) }
   if @entries[number - 1].current() == correction.event { fail Refusal.no_change(number) }

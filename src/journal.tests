@@ -514,11 +514,15 @@ fn correct_both(
   first_number = journal.entries.size - steps.size + 1
   event = fixed.map(typed => typed.event(number))
   var model = Model {}, fits = event != steps[number - first_number].event(number)
+  owners = saved_journal(steps).1.owners()
   for at, typed in steps {
     // The entry keeps its own number and day.
-    step = if first_number + at == number { fixed?.step else continue } else { typed.step }
-    if first_number + at == number and model.needs_name(step) { fits = false }
-    fits = fits and model.follow(first_number + at, step, typed.day)
+    entry = first_number + at
+    step = if entry == number { fixed?.step else continue } else { typed.step }
+    if entry == number and model.needs_name(step) { fits = false }
+    fits = fits
+      and model.follow(entry, step, typed.day)
+      and (entry == number or model.owners().get(entry) == owners.get(entry))
   }
 
   fits = fits and model.is_in_date_order(number)

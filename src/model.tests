@@ -256,6 +256,20 @@ pub fn Model.is_in_date_order(self, entry: Int) -> Bool {
   })
 }
 
+// Each entry that cleared or bounced a payment, and the entry that made that payment.
+pub fn Model.owners(self) -> Map<Int, Int> {
+  var made_in = Map<Receipt, Int>(), owners = Map<Int, Int>()
+  for each in @payments {
+    if each.fate is :cleared | :bounced {
+      owners[each.entry] = made_in.get(each.receipt) else panic("it has a stub")
+    } else {
+      made_in[each.receipt] = each.entry
+    }
+  }
+
+  owners
+}
+
 // Returns whether a new step should be accepted. One that's refused changes nothing.
 pub fn Model.enter(edit self, entry: Int, step: Step, day: Day) -> Bool {
   var after = copy self
