@@ -29,6 +29,7 @@ None.
 14. UPI references that differ in a letter or a digit, leading zeros aside, are never taken for one.
 15. Catching up on an earlier evening never overturns a later evening's `cleared`, `bounced` or
     `repaid`.
+16. Correcting one entry never moves another's clearing or bounce to a different payment.
 
 ## Other rules that a user would notice
 
@@ -96,6 +97,7 @@ None.
 - Apart from that order of promises, entries take effect as they were entered, whatever their dates.
   `--evening` dates an entry and chooses "tomorrow", but a report always includes every entry.
 - A fix keeps the entry's number and date, and can bring back one that was struck out. A fix or a
-  strike is refused if a later entry would no longer fit.
+  strike is refused if a later entry would no longer fit. If a clearing or bounce would move, and
+  another entry wouldn't fit for some other reason, the earlier of the two is named.
 - A saved collection with an entry that would be refused doesn't open, unless it's for a rule that
   README.md says isn't checked again. The message names that entry, and the file is left as it is.

@@ -143,6 +143,11 @@ still opens, and you can strike those entries, last first. `puja log` has their 
   payment stands, you can leave the older one out. To put it in, or to mend a wrong date, `strike`
   the receipt's entries back to that place, last first, and enter them again in order, each with its
   `--evening`.
+- **"it would clear or bounce a different payment".** A `cleared` or `bounced` belongs to its
+  receipt's last stub or `repaid` before it, and no correction of another entry may change that.
+  `strike` the receipt's entries back to the one that's named, last first, and make your correction.
+  Then bring back those that are still true, in order, by `fix`. You needn't do that to fix a
+  payment's reference or collector, or to change it between UPI and cheque.
 
 ## Limits, and what you can do
 

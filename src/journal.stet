@@ -259,11 +259,15 @@ pub fn Journal.correct(edit self, number: Int, correction: Correction) -> Tally 
 
   var corrected = copy self
   corrected.entries[number - 1].corrections.push(correction)
+  moved = @first_moved(number - 1, correction.event?.pays())
   tally = corrected.replay() catch Conflict { entry, refusal } {
+    // The earliest entry that wouldn't fit is named, whatever its reason.
+    if moved is some(first) and first < entry { fail Refusal.breaks_entry(first, :other_payment) }
     fail if entry == number { refusal } else { Refusal.breaks_entry(entry, refusal) }
   }
 
   if correction.event is some(event) { tally.check_new(event) }
+  if moved is some(first) { fail Refusal.breaks_entry(first, :other_payment) }
   self = corrected
   tally
 }
@@ -284,4 +288,22 @@ fn Journal.check_dates(self, at: Size, receipt: Number) {
       fail Refusal.breaks_entry(position + 1, :backdated(receipt, later.evening, evening))
     }
   }
+}
+
+// The number of the first `cleared` or `bounced` that would belong to a different entry, if the one
+// at this position made a payment for `receipt`, or for none.
+fn Journal.first_moved(self, at: Size, receipt: Number?) -> Int? {
+  was = @entries[at].pays()
+  if was == receipt { return none }
+  [was, receipt].filter_map(each => @next_outcome(at, try each)).min()
+}
+
+// The number of a receipt's next `cleared` or `bounced`, unless it's paid again before that.
+fn Journal.next_outcome(self, at: Size, receipt: Number) -> Int? {
+  for position in at + 1..@entries.size {
+    if @entries[position].pays() == receipt { break }
+    if @entries[position].clears_or_bounces() == receipt { return position + 1 }
+  }
+
+  none
 }

@@ -1697,3 +1697,48 @@ test "correcting a repayment doesn't clear the cheque that bounced" with scenari
       .starts_with("entry 14 would no longer fit")
   })
 }
+
+fn moves(entry: Int) -> Text {
+  "entry {entry} would no longer fit: it would clear or bounce a different payment, so strike it first"
+}
+
+test "a payment that has cleared can be fixed, but only struck or brought back without its clearing"
+    with scenarios {
+  with_bounce(() => {
+    enter_all(["repaid 101 --by Mita --cheque 8", "cleared 101"])
+    _ = puja("fix 9 {cheque_stub}")
+    _ = puja("fix 11 repaid 101 --by Arjun --upi 9")
+    expect refusal("strike 11") == moves(12)
+
+    for entry in [12, 11] { _ = puja("strike {entry}") }
+    enter_all(["cleared 101"])
+    expect refusal("fix 11 repaid 101 --by Mita --cheque 8") == moves(13)
+
+    for command in ["strike 13", "fix 11 repaid 101 --by Mita --cheque 8", "fix 13 cleared 101"] {
+      _ = puja(command)
+    }
+
+    expect puja("book 1").contains("by Mita, cheque 8, cleared")
+  })
+}
+
+test "a correction that upsets several entries names the first" with scenarios {
+  (later, reason): (List<Str>, Text) = each(
+    (["cleared 101", "cleared 102"], moves(14)),
+    (["cleared 102", "cleared 101"], moves(14)),
+    (["cleared 101", "repaid 102 --by Mita"], moves(14)),
+    (
+      ["repaid 102 --by Mita", "cleared 101"],
+      "entry 14 would no longer fit: receipt 102 isn't bounced",
+    ),
+  )
+  with_bounce(() => {
+    enter_all([
+      "stub 102 51 Kalighat 2 --cheque 9",
+      "bounced 102",
+      "repaid 101 --by Mita --cheque 8",
+    ])
+    enter_all(later)
+    expect refusal("fix 13 repaid 102 --by Mita --cheque 8").starts_with(reason)
+  })
+}

@@ -30,6 +30,7 @@ pub type Refusal =
   | already_at_stage(Number, Stage)
   | not_bounced(Number, Leaf)
   | backdated(Number, evening: Date, latest: Date)
+  | other_payment
   | same_hand_in(HandIn)
   | visit_in_past(Date)
   | no_tomorrow(Date)
@@ -78,6 +79,7 @@ pub fn Refusal.message(self) -> Text {
     :already_at_stage(number, stage) => "receipt {number} has already {stage.name}"
     :not_bounced(number, leaf) => "receipt {number} isn't bounced. It's {leaf.describe()}"
     :backdated(number, evening, latest) => "receipt {number} was cleared, bounced or repaid on {latest}, so an entry for {evening} can't follow that"
+    :other_payment => "it would clear or bounce a different payment, so strike it first"
     :same_hand_in(HandIn { collector, amount, evening }) => "{collector} has already handed in {money.show(amount)} on {evening}. If this is more, add --again"
     :visit_in_past(due) => "{due} has already gone by"
     :no_tomorrow(evening) => "the calendar has no day after {evening}"
