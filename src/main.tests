@@ -1742,3 +1742,15 @@ test "a correction that upsets several entries names the first" with scenarios {
     expect refusal("fix 13 repaid 102 --by Mita --cheque 8").starts_with(reason)
   })
 }
+
+test "a book that was wrongly returned as finished can't go out until that's fixed" with scenarios {
+  with_collection(() => {
+    enter_all(["stub 101 51 Kalighat 1", "return 1 --next none", "blank 102-150"])
+    expect refusal("enter give 1 Mita").contains("`fix` the --next")
+
+    _ = puja("fix 10 return 1 --next 102")
+    enter_all(["give 1 Mita", "stub 102 51 Kalighat 2"])
+    expect puja("enter return 1 --next 110")
+      .ends_with("Where are receipts 103-109? Book 1 was with Mita.")
+  })
+}
