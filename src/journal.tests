@@ -519,7 +519,7 @@ fn correct_both(
     // The entry keeps its own number and day.
     entry = first_number + at
     step = if entry == number { fixed?.step else continue } else { typed.step }
-    if entry == number and model.needs_name(step) { fits = false }
+    if entry == number and model.bars(step) { fits = false }
     fits = fits
       and model.follow(entry, step, typed.day)
       and (entry == number or model.owners().get(entry) == owners.get(entry))
@@ -613,5 +613,46 @@ test "catching up never changes a payment that a later evening has cleared, boun
     if next.step is :clear(receipt) | :bounce(receipt) | :repay(receipt, _, _) {
       heard.push((receipt, day))
     }
+  }
+}
+
+// What can happen to a book as it nears its last page.
+table EndStep     | step: Step {
+  return_finished | :take_back(3, :none_left)
+  return_open     | :take_back(3, :here)
+  give_finished   | :give(3, :mita, :none_left, false)
+  give_late       | :give(3, :arjun, :none_left, true)
+  give_out        | :give(3, :rupa, none, false)
+  see_both_blank  | :mark(3, 2, :blank)
+  see_one_blank   | :mark(3, 1, :blank)
+  lose_last       | :mark(4, 1, :lost)
+  return_other    | :take_back(5, :none_left)
+}
+
+test "a book that's nearly finished takes just the changes that a plain model does" (
+  story: List<EndStep>,
+) {
+  expect_all_changes_agree(
+    story.map(each => plainly(each.step)),
+    EndStep.all.map(each => each.step),
+  )
+}
+
+// This doesn't ask the model, which could share a mistake about finished books.
+test "a collector who is given a book that ends in a blank page answers for that page" (
+  earlier: List<Typed>,
+  story: List<EndStep>,
+) {
+  var journal = saved_journal(earlier).0
+  for next in story {
+    if not is_accepted(edit journal, plainly(next.step)) { continue }
+    :give(_, to, _, _) = next.step else continue
+    if journal.replay().shelf.books[0].leaf(4) is not :blank { continue }
+
+    var unused = copy journal, used_up = copy journal
+    expect is_accepted(edit unused, plainly(:take_back(4, :here)))
+    expect is_accepted(edit used_up, plainly(:take_back(4, :none_left)))
+    shelf = used_up.replay().shelf
+    expect shelf.books[0].leaf(4) is :missing(_) and shelf.books[0].holder_at(4) == to.spelling
   }
 }

@@ -240,8 +240,15 @@ table Outcome.page(self) -> Page {
 }
 
 // Such a step can't be entered or given as a fix, but it's followed if it's already there.
-pub fn Model.needs_name(self, step: Step) -> Bool {
-  step is :stub(receipt, _, _, none) | :stub_with(_, receipt, _, _, none) and @in_doubt.has(receipt)
+pub fn Model.bars(self, step: Step) -> Bool {
+  match step {
+    :stub(receipt, _, _, none) | :stub_with(_, receipt, _, _, none) => @in_doubt.has(receipt)
+    :give(receipt, _, _, _) | :take_back(receipt, _) => {
+      last = if receipt <= 4 { 4 } else { 8 }
+      @last_passed_at.get(book_of(receipt)) == last + 1 and @pages[last] is :seen_blank
+    }
+    else => false
+  }
 }
 
 // Whether the clearings, bounces and repayments of this entry's receipt are in date order with it.
@@ -273,7 +280,7 @@ pub fn Model.owners(self) -> Map<Int, Int> {
 // Returns whether a new step should be accepted. One that's refused changes nothing.
 pub fn Model.enter(edit self, entry: Int, step: Step, day: Day) -> Bool {
   var after = copy self
-  if @needs_name(step) or not after.attempt(entry, step, day) { return false }
+  if @bars(step) or not after.attempt(entry, step, day) { return false }
   if not after.is_in_date_order(entry) { return false }
   self = after
   true
