@@ -76,6 +76,9 @@ None.
   the treasurer. A run that stops short of the book's last page stays blank.
 - That also goes for a collection that was saved before this rule. But an entry from then that went
   back to a reopened page still passes over the blank pages just before it, because of rule 9.
+- A handover of a book that was wrongly finished is refused for that, whatever else is wrong with it.
+  A correction isn't refused for making a book wrongly finished before a handover that's already
+  there.
 - A handover can't be at an earlier receipt than the last one was. Without `--late`, its `--next`
   has to be blank, with no receipt after it that's still being asked about.
 - A receipt that a collector has lost stays theirs when they give up the book, unless that handover

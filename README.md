@@ -148,6 +148,12 @@ still opens, and you can strike those entries, last first. `puja log` has their 
   `strike` the receipt's entries back to the one that's named, last first, and make your correction.
   Then bring back those that are still true, in order, by `fix`. You needn't do that to fix a
   payment's reference or collector, or to change it between UPI and cheque.
+- **"book 1 changed hands with none left, but receipt 150 was seen blank".** It can't be given or
+  returned until you `fix` the `--next` of its first handover that said `none`, as in
+  `puja fix 13 return 1 --next 102`. Do the same for any later one that was wrong too. If that page
+  was missing or lost at the time, `strike` the book's handovers back to that one, last first, and
+  enter them again. If the book really was finished, `strike` the `blank`, or enter what became of
+  the last page. A fixed handover is judged at its own place among the entries.
 
 ## Limits, and what you can do
 

@@ -423,6 +423,12 @@ pub fn Book.holder(self) -> Name? { (try @turns.last()).holder }
 // The receipt at which the book last changed hands.
 fn Book.start_of_turn(self) -> Int { @turns.last()?.start else @first }
 
+// Whether the book last changed hands with none left, though its last page has been seen blank. No
+// later handover could say how far its next holder had got.
+pub fn Book.is_wrongly_finished(self) -> Bool {
+  @start_of_turn() > @last and @leaf(@last) is :blank
+}
+
 // Who had the book when it was open at this receipt, or none if the treasurer did.
 pub fn Book.holder_at(self, number: Int) -> Name? {
   if @keepers.get(number) is some(keeper) { return keeper }

@@ -146,6 +146,15 @@ pub fn Event.pays(self) -> Number? {
   }
 }
 
+// The book that changes hands in this entry.
+pub fn Event.hands_over(self) -> Name? {
+  match self {
+    :give(give) => give.book
+    :take_back(back) => back.book
+    else => none
+  }
+}
+
 pub fn Event.describe(self) -> Text {
   match self {
     :collector(name) => "collector {name}"

@@ -3,6 +3,7 @@ import json { Json }
 import time { Date }
 import ./book { Edition, Number, this_edition }
 import ./events { Event }
+import ./names { Name }
 import ./payments { Reference }
 import ./refusals { Refusal }
 import ./tally { Tally, effect_lasts, reuse_is_unchanged }
@@ -256,6 +257,7 @@ pub fn Journal.correct(edit self, number: Int, correction: Correction) -> Tally 
   if not 1 <= number <= @entries.size { fail Refusal.no_such_entry(number) }
   if @entries[number - 1].current() == correction.event { fail Refusal.no_change(number) }
   if correction.event?.follows_up() is some(receipt) { @check_dates(number - 1, receipt) }
+  if correction.event?.hands_over() is some(name) { @check_handover(number - 1, name) }
 
   var corrected = copy self
   corrected.entries[number - 1].corrections.push(correction)
@@ -270,6 +272,16 @@ pub fn Journal.correct(edit self, number: Int, correction: Correction) -> Tally 
   if moved is some(first) { fail Refusal.breaks_entry(first, :other_payment) }
   self = corrected
   tally
+}
+
+// Checks that the entry at this position can hand over a book, as the entries before it left that.
+fn Journal.check_handover(self, at: Size, name: Name) {
+  earlier = Journal { entries: copy @entries[..at] }
+  tally = earlier.replay() catch Conflict { entry, refusal } {
+    fail Refusal.breaks_entry(entry, refusal)
+  }
+
+  tally.shelf.check_can_change_hands(name)
 }
 
 // Checks that the entry at this position can follow up a receipt without upsetting its date order.

@@ -1754,3 +1754,56 @@ test "a book that was wrongly returned as finished can't go out until that's fix
       .ends_with("Where are receipts 103-109? Book 1 was with Mita.")
   })
 }
+
+fn wrongly_finished(name: Str, last: Int) -> Text {
+  advice = "`fix` the --next of its first handover that said none"
+  "book {name} changed hands with none left, but receipt {last} was seen blank, so {advice}"
+}
+
+test "a wrongly finished book takes no handover, until one of the README's ways out"
+    with scenarios {
+  way_out: List<Str> = each(
+    ["strike 9", "fix 10 return 1 --next 101"],
+    ["strike 10", "enter return 1 --next 101"],
+    ["strike 11"],
+    ["enter spoiled 150"],
+  )
+  with_collection(() => {
+    enter_all(["lost 101-150", "return 1 --next none", "blank 101-150", "spoiled 151"])
+    for handover in ["give 1 Mita --late", "give 1 Mita --next 101", "return 1 --next none"] {
+      for command in ["enter {handover}", "fix 12 {handover}", "sheet -"] {
+        expect refusal(command, handover).ends_with(wrongly_finished("1", 150))
+      }
+    }
+
+    for command in way_out { _ = puja(command) }
+    enter_all(["give 1 Mita"])
+  })
+}
+
+test "a wrongly finished book that was saved with its next holder opens, and can be mended"
+    with scenarios {
+  events = [
+    `{"collector":"Mita"}`,
+    `{"give":{"book":"AB1","to":"Rahul Da"}}`,
+    `{"take_back":{"book":"AB1","next":"none"}}`,
+    `{"blank":"1-5"}`,
+    `{"give":{"book":"AB1","to":"Mita"}}`,
+  ]
+  with_tool(() => {
+    save_collection_ending_in(events.map(event => saved_entry(event)).join(","))
+    expect puja("enter stub 1 51 'SN Roy Road' 1").ends_with("Mita has ₹51 outstanding.")
+    for command in [
+      "enter return AB1 --next 4",
+      "enter return AB1 --next none",
+      "fix 10 give AB1 Rahulda",
+    ] {
+      expect refusal(command) == wrongly_finished("A.B. 1", 5)
+    }
+
+    // These come before the pages were seen blank.
+    _ = puja("fix 7 give AB1 Rahulda --next 1")
+    _ = puja("fix 8 return AB1 --next 1")
+    expect puja("enter return AB1 --next 4").ends_with("receipts 2-3? Book A.B. 1 was with Mita.")
+  })
+}

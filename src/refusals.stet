@@ -24,6 +24,7 @@ pub type Refusal =
   | missing_after_next(number: Int)
   | not_in_book(number: Number, book: Name)
   | before_last_handover(book: Name, start: Int)
+  | wrongly_finished(book: Name, last: Number)
   | upi_and_cheque
   | upi_taken(reference: Reference, number: Number, owner: Number)
   | no_bank_payment(Number, Leaf)
@@ -71,6 +72,10 @@ pub fn Refusal.message(self) -> Text {
     :not_in_book(number, name) => "receipt {number} isn't in book {name}"
     :before_last_handover(name, start) =>
       "book {name} was already past receipt {start - 1} when it last changed hands"
+    :wrongly_finished(name, last) => {
+      advice = "`fix` the --next of its first handover that said none"
+      "book {name} changed hands with none left, but receipt {last} was seen blank, so {advice}"
+    }
     :upi_and_cheque => "a payment takes --upi or --cheque, and not both"
     :upi_taken(reference, number, owner) =>
       "UPI {reference} is already entered for receipt {owner}, so it can't pay for {number}"

@@ -420,6 +420,7 @@ pub fn Tally.apply(edit self, entry_number: Int, event: Event, evening: Date, ed
 // Checks an event that's about to be entered. This isn't part of `apply`, since an entry that was
 // saved before these rules has to go on counting.
 pub fn Tally.check_next(self, event: Event, evening: Date) {
+  if event.hands_over() is some(name) { @shelf.check_can_change_hands(name) }
   if event.follows_up() is some(number)
       and @followed_up_on.get(number) is some(latest)
       and evening < latest {
