@@ -1807,3 +1807,14 @@ test "a wrongly finished book that was saved with its next holder opens, and can
     expect puja("enter return AB1 --next 4").ends_with("receipts 2-3? Book A.B. 1 was with Mita.")
   })
 }
+
+test "the latest evening's bounce sets the visit, wherever the second stub is typed"
+    with scenarios {
+  var entries: List<(Str, Str)> = [("bounced 101", "2027-09-25"), ("bounced 102", "2027-09-22")]
+  entries.insert(each(0, 1), ("stub 102 51 Kalighat 1 --upi 8", "2027-09-21"))
+  with_collection(() => {
+    enter_all([cheque_stub])
+    for (entry, evening) in entries { enter_all([entry], evening) }
+    expect puja("visits", "2027-09-26").ends_with("due since 2027-09-26")
+  })
+}
