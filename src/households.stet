@@ -174,7 +174,7 @@ pub spec fn Household.has_said_same(self, before: Household) -> Bool {
   @has_declined == before.has_declined and @promise == before.promise
 }
 
-// Whether a door's visit is now at this day and time, unless a later evening had set them.
+// Whether a door's promise is now for this day and time, unless a later evening had set them.
 pub spec fn Households.has_taken(
   self,
   before: Households,
@@ -183,7 +183,7 @@ pub spec fn Households.has_taken(
   due: Date,
   slot: Slot,
 ) -> Bool {
-  kept = @waiting_at(door) else return false
+  kept = @at(door).promise else return false
   if before.at(door).promise is some(was) and evening < was.evening {
     kept.evening == was.evening and kept.due == was.due and kept.slot == was.slot
   } else {

@@ -656,3 +656,28 @@ test "a collector who is given a book that ends in a blank page answers for that
     expect shelf.books[0].leaf(4) is :missing(_) and shelf.books[0].holder_at(4) == to.spelling
   }
 }
+
+fn reports_of(steps: [Typed]) -> List<Text> {
+  var journal = opening_journal()
+  for typed in steps { expect is_accepted(edit journal, typed) }
+  List.filled_by(4, today => reports.evening(journal.replay(), date_of(today)))
+}
+
+// A cheque that bounces. Its stub is typed at `turn`, and its bounce after a further `wait`.
+type BadCheque { neighbor: Neighbor, day: Day, gaps: Gaps, turn: u8, wait: u8 }
+
+// This doesn't ask the model, which could share a mistake about which bounce counts.
+test "bounces make the same reports in whatever order their evenings and stubs are entered" (
+  cheques: [BadCheque; 4],
+) {
+  var turns = List<(Int, Typed)>()
+  for at, BadCheque { neighbor, day, gaps, turn, wait } in cheques {
+    step: Step = :stub_with(:cheque(1), at + 1, :usual, homes[neighbor], none)
+    turns.push((turn, Typed { step, gaps }))
+    turns.push((Int(turn) + wait, Typed { step: :bounce(at + 1), day, gaps }))
+  }
+
+  steps = turns.sorted_by(each => each.0).map(each => each.1)
+  expect reports_of(steps)
+    == reports_of(steps.sorted_by(each => (each.step is :bounce(_), each.day)))
+}

@@ -318,9 +318,9 @@ fn Model.attempt(edit self, entry: Int, step: Step, day: Day) -> Bool {
       latest = @latest_payment(receipt) else return false
       if latest.means is :cash or latest.fate == fate { return false }
       @payments.push(Payment { ..latest, entry, day, fate })
-
-      // This is refused unless the household is left unpaid, and has never declined.
-      _ = @attempt(entry, :promise(latest.home, no_wish), day)
+      if fate is :bounced {
+        @promises.push(Promised { entry, day, home: latest.home, wish: no_wish, due: day + 1 })
+      }
     }
     :repay(receipt, by, means) => {
       latest = @latest_payment(receipt) else return false

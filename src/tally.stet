@@ -219,19 +219,20 @@ pub fn Tally.apply(edit self, entry_number: Int, event: Event, evening: Date, ed
 
   claim if succeeds and event is :promise(entry) {
     (old self).door_in(event) is some(door)
+      and not @households.is_settled(door)
       and (entry.on else evening.plus_days(1)) is some(due)
       and @households.has_taken(old @households, door, evening, due, entry.at else :any_time)
   }
 
-  // A bounce is a promise for tomorrow, unless the household has declined or has another payment.
+  // A bounce is a promise for tomorrow, which waits while the household has another payment.
   claim if succeeds and event is :bounced(_) {
     (old self).door_in(event) is some(door)
-      and if (old @households).at(door).has_declined or @shelf.payments_from(door) > 0 {
+      and @households.at(door).has_declined == (old @households).at(door).has_declined
+      and if evening.plus_days(1) is some(due) {
+        @households.has_taken(old @households, door, evening, due, :any_time)
+      } else {
         @households.is_settled(door)
           and @households.at(door).has_said_same((old @households).at(door))
-      } else {
-        evening.plus_days(1) is some(due)
-          and @households.has_taken(old @households, door, evening, due, :any_time)
       }
   }
 
