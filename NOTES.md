@@ -19,7 +19,7 @@ None.
 8. A new stub for a blank page that either of two collectors could have used counts only for the one
    I name.
 9. Every saved collection that once opened still opens, with the same cash and bank figures.
-10. The order in which I catch up on evenings' promises never changes the visit list.
+10. The order in which I catch up on evenings' promises and bounces never changes the visit list.
 11. Every used receipt's amount is in exactly one place: one collector's receipted cash, or cleared,
     awaited or bounced. Together they equal all the stubs, to the paisa.
 12. A bounce puts its household back on the visit list, unless it has ever declined or has a receipt
@@ -51,8 +51,10 @@ None.
 - A bounce counts among a household's promises by its evening, because of rule 10. So the visit
   keeps the name, amount and collector promised before the stub, and a promise from a later evening
   keeps its day and time. Otherwise the house is spelled as on the bounced stub.
-- Of a household's several bounces, the one that counts as its promise is the last to be entered,
-  whatever their dates.
+- A bounce counts that way even if the household had another payment when it was entered, or it has
+  since been cleared or repaid. So the latest evening's sets the visit, and the earliest can be when
+  the household first promised. One for 9999-12-31 is no promise, and is refused if it would leave a
+  visit to make.
 - Handing in more than the stubs show is recorded. The outstanding amount goes below zero, and is
   asked about until it's explained.
 - Any stub that isn't bounced ends a household's visits, even for less than it promised or than

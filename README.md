@@ -126,8 +126,9 @@ spaces, punctuation and symbols don't count, and Bengali digits match Western on
 `4471 0210 9034` is `447102109034`. Only the zeros that begin a whole number are ignored, so `ax0123`
 is `AX 12/3`, but `4471 210 9034` isn't `4471 0210 9034`. References are printed as they were typed.
 
-A household whose receipts are all bounced hasn't paid. The last bounce counts as its promise for the
-next day, unless it has ever declined, and the visit's notes say what bounced.
+A household whose receipts are all bounced hasn't paid. Unless it has ever declined, its bounce with
+the latest evening counts as its promise for the next day, and within one evening the last entered.
+The visit's notes say what bounced.
 
 If you once entered such a payment as cash, `fix` its stub with `--upi` or `--cheque`, and `strike`
 the made-up hand-in.

@@ -159,9 +159,21 @@ pub fn Households.promise(edit self, promise: Promise) {
   claim Household { ..@at(promise.address.door), promise: was.promise } == was
   claim @is_same_except(old self, promise.address.door)
 
-  edit household = @by_door.get_or_insert(promise.address.door, Household {})
+  household = @at(promise.address.door)
   if household.payments > 0 { fail Refusal.has_paid(promise.address) }
   if household.has_declined { fail Refusal.has_declined(promise.address) }
+  @remember(promise)
+}
+
+// Takes a promise even from a household that has paid, since its payments may all bounce.
+pub fn Households.remember(edit self, promise: Promise) {
+  proved require promise.is_of_one_evening()
+  spec was = (old self).at(promise.address.door)
+  claim @has_taken(old self, promise.address.door, promise.evening, promise.due, promise.slot)
+  claim Household { ..@at(promise.address.door), promise: was.promise } == was
+  claim @is_same_except(old self, promise.address.door)
+
+  edit household = @by_door.get_or_insert(promise.address.door, Household {})
   household.promise =
     Frozen.of(if household.promise is some(kept) { kept.merged(promise) } else { promise })
 }

@@ -1818,3 +1818,16 @@ test "the latest evening's bounce sets the visit, wherever the second stub is ty
     expect puja("visits", "2027-09-26").ends_with("due since 2027-09-26")
   })
 }
+
+test "a saved bounce on the calendar's last day opens, and another bounce sets the visit"
+    with scenarios {
+  with_collection(() => {
+    enter_all([cheque_stub, "stub 102 51 Kalighat 1 --upi 8"])
+    enter_all(["bounced 101"], "9999-12-31")
+    expect refusal("enter bounced 102", evening: "9999-12-31")
+      == "the calendar has no day after 9999-12-31"
+
+    enter_all(["bounced 102"])
+    expect puja("visits").ends_with("₹51 bounced on receipt 102")
+  })
+}

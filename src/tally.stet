@@ -617,9 +617,10 @@ fn Tally.bounce(edit self, entry_number: Int, number: Number, evening: Date) {
   }
 
   address = @set_stage(number, :bounced, evening)
-  if not @households.at(address.door).is_settled() {
-    @households.promise(Promise.plain(address, entry_number, evening, day_after(evening)))
-  }
+
+  // A bounce may be saved for the calendar's last day, so long as it leaves no visit to make.
+  if evening.plus_days(1) is none and @households.at(address.door).is_settled() { return }
+  @households.remember(Promise.plain(address, entry_number, evening, day_after(evening)))
 }
 
 fn Tally.repay(edit self, entry: Repaid, evening: Date) {
