@@ -1831,3 +1831,7 @@ test "a saved bounce on the calendar's last day opens, and another bounce sets t
     expect puja("visits").ends_with("₹51 bounced on receipt 102")
   })
 }
+
+test "striking a bounce says what was struck" with scenarios {
+  with_bounce(() => expect puja("strike 10") == "Entry 10 is struck out.\nIt was: 101 bounced")
+}
