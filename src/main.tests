@@ -1835,3 +1835,26 @@ test "a saved bounce on the calendar's last day opens, and another bounce sets t
 test "striking a bounce says what was struck" with scenarios {
   with_bounce(() => expect puja("strike 10") == "Entry 10 is struck out.\nIt was: 101 bounced")
 }
+
+test "any correction says next what the log last said of its entry" with scenarios {
+  commands = [
+    "strike 10",
+    "fix 10 cleared 101",
+    "fix 10 stub 103 5 Kalighat 3",
+    "fix 10 promise Kalighat 2 --at 6pm",
+  ]
+  first = each(commands)
+  second = each(commands.filter(command => command != first))
+  with_bounce(() => {
+    for command in [first, second, "fix 10 bounced 101"] {
+      (_, some(logged)) =
+        (puja("log").lines().last() else "").cut_text("2027-09-20  ") else panic("it's dated")
+      expect puja(command).lines().get(1)
+        == if logged == "struck out" {
+          "It was struck out."
+        } else {
+          "It was: {logged.trim_prefix("fixed: ")}"
+        }
+    }
+  })
+}
