@@ -80,7 +80,8 @@ You only need `--evening` to catch up on another day. It's today otherwise, or y
 
 `puja cash`, `bank`, `books`, `questions` and `visits` each print one part of the report.
 `puja book 1` shows a book's holders and each of its receipts, and `puja log` lists the entries by
-number. To correct one, give it again in full, or strike it out. The log keeps what it said before.
+number. To correct one, give it again in full, or strike it out. Both print what it said just before,
+as in `It was: 101 bounced`, and the log keeps that too.
 
 ```sh
 puja fix 6 stub 101 551 "Lake Road" 12A

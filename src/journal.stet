@@ -23,6 +23,11 @@ pub fn Entry.current(self) -> Event? {
   if @corrections.last() is some(latest) { latest.event } else { @event }
 }
 
+// What an entry said just before its latest correction.
+pub fn Entry.previous(self) -> Event? {
+  if @corrections.get(@corrections.size - 2) is some(earlier) { earlier.event } else { @event }
+}
+
 spec fn Entry.keeps(self, before: Entry) -> Bool {
   @evening == before.evening
     and @event == before.event

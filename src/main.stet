@@ -116,11 +116,9 @@ fn refused_line(number: Int, problem: Str) -> Failure {
 fn correct(path: Path, number: Int, correction: Correction) -> Text {
   update(path, (edit journal, edit tally) => {
     tally = journal.correct(number, correction)
-    if correction.event is some(event) {
-      "Entry {number} is now: {event.describe()}\n"
-    } else {
-      "Entry {number} is struck out.\n"
-    }
+    now = correction.event.map(event => "now: {event.describe()}") else "struck out."
+    was = journal.entries[number - 1].previous().map(event => "It was: {event.describe()}")
+    "Entry {number} is {now}\n{was else "It was struck out."}\n"
   })
 }
 

@@ -778,12 +778,19 @@ test "an entry says what it changed" with scenarios {
 test "a fix takes back all that a slip led to, and the log keeps both" with scenarios {
   with_collection(() => {
     enter_all(["promise Kalighat 1", "promise Kalighat 7", "stub 110 5001 Kalighat 1"])
-    expect puja("fix 11 stub 101 501 Kalighat 7", "2027-09-21")
-      == "Entry 11 is now: stub 101, ₹501 from 7 Kalighat\nArjun has ₹501 outstanding."
+    expect puja("fix 11 stub 101 501 Kalighat 7", "2027-09-21") == """
+      Entry 11 is now: stub 101, ₹501 from 7 Kalighat
+      It was: stub 110, ₹5,001 from 1 Kalighat
+      Arjun has ₹501 outstanding.
+      """
     expect puja("questions") == "No open questions."
     expect puja("visits").ends_with("2027\n\nKalighat\n  any time  1")
 
-    expect puja("strike 11", "2027-09-22") == "Entry 11 is struck out.\nArjun has ₹0 outstanding."
+    expect puja("strike 11", "2027-09-22") == """
+      Entry 11 is struck out.
+      It was: stub 101, ₹501 from 7 Kalighat
+      Arjun has ₹0 outstanding.
+      """
     expect puja("enter stub 101 51 Kalighat 9").starts_with("Entry 12:")
     expect puja("log").lines()[10..14] == [
       "11  2027-09-20  was: stub 110, ₹5,001 from 1 Kalighat",
@@ -823,8 +830,9 @@ test "the ways around the README's limits work" with scenarios {
     expect puja("strike 10").contains("Arjun has -₹500 outstanding.")
 
     enter_all(["collector Rupo"])
-    expect puja("fix 11 collector Rupa") == "Entry 11 is now: collector Rupa"
-    expect puja("fix 2 collector MITA") == "Entry 2 is now: collector MITA"
+    expect puja("fix 11 collector Rupa")
+      == "Entry 11 is now: collector Rupa\nIt was: collector Rupo"
+    expect puja("fix 2 collector MITA") == "Entry 2 is now: collector MITA\nIt was: collector Mita"
     expect refusal("fix 2 collector Meeta").starts_with("entry 8 would no longer fit")
 
     enter_all(["stub 102 51 Kalighat 1", "give 1 Mita --next 103"])
