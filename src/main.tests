@@ -1866,3 +1866,93 @@ test "any correction says next what the log last said of its entry" with scenari
     }
   })
 }
+
+test "catching up on bounces, with a refused strike and a wrongly finished book" with scenarios {
+  with_tool(() => {
+    write_file(
+      "evening.txt",
+      """
+        collector Arjun
+        collector Mita
+        lane "Lake Road"
+        book 1 101-150
+        give 1 Arjun
+        stub 101 5001 "Lake Road" 1 --cheque 7
+        stub 102 2001 "Lake Road" 2 --cheque 11
+        bounced 102
+        repaid 102 --by Mita --cheque 12
+        cleared 102
+        stub 103 500 "Lake Road" 3 --cheque 21
+        stub 104 300 "Lake Road" 3 --upi X1
+        return 1 --next none
+        blank 105-150
+        """,
+    )
+    expect puja("sheet evening.txt") == """
+      Entry 1: collector Arjun
+      Entry 2: collector Mita
+      Entry 3: lane Lake Road
+      Entry 4: book 1, receipts 101-150
+      Entry 5: book 1 given to Arjun
+      Entry 6: stub 101, ₹5,001 from 1 Lake Road, cheque 7
+      Entry 7: stub 102, ₹2,001 from 2 Lake Road, cheque 11
+      Entry 8: 102 bounced
+      Entry 9: 102 repaid, by Mita, cheque 12
+      Entry 10: 102 cleared
+      Entry 11: stub 103, ₹500 from 3 Lake Road, cheque 21
+      Entry 12: stub 104, ₹300 from 3 Lake Road, UPI X1
+      Entry 13: book 1 returned, next receipt none
+      Entry 14: 105-150 seen blank
+      """
+
+    write_file("evening.txt", "bounced 101\nbounced 103\n")
+    expect puja("sheet evening.txt", "2027-09-25") == "Entry 15: 101 bounced\nEntry 16: 103 bounced"
+    expect refusal("enter cleared 101", evening: "2027-09-22") == backdated(101, 22, 25)
+    expect puja("enter bounced 104", "2027-09-22") == "Entry 17: 104 bounced"
+    expect refusal("strike 9", evening: "2027-09-25") == moves(10)
+    expect refusal("enter give 1 Mita", evening: "2027-09-25") == wrongly_finished("1", 150)
+    expect puja("fix 13 return 1 --next 105", "2027-09-25") == """
+      Entry 13 is now: book 1 returned, next receipt 105
+      It was: book 1 returned, next receipt none
+      """
+    expect puja("report", "2027-09-25") == """
+      Puja collection, evening of Saturday 25 September 2027
+
+      Collector  Receipted  Handed in  Outstanding
+      Arjun             ₹0         ₹0           ₹0
+      Mita              ₹0         ₹0           ₹0
+      Total             ₹0         ₹0           ₹0
+
+      Paid by  Receipted  Cleared  Awaited  Bounced
+      UPI           ₹300       ₹0       ₹0     ₹300
+      Cheque      ₹7,502   ₹2,001       ₹0   ₹5,501
+      Total       ₹7,802   ₹2,001       ₹0   ₹5,801
+
+      Collected, in cash or cleared: ₹2,001
+
+      Not in the bank
+        2027-09-22  receipt 104, ₹300 from 3 Lake Road by Arjun, UPI X1, bounced
+        2027-09-25  receipt 101, ₹5,001 from 1 Lake Road by Arjun, cheque 7, bounced
+        2027-09-25  receipt 103, ₹500 from 3 Lake Road by Arjun, cheque 21, bounced
+
+      Book  Receipts  With           Used  Spoiled  Blank  Missing
+      1     101-150   the treasurer     4        0     46        0
+
+      No open questions.
+
+      Return visits for Sunday 26 September 2027
+
+      Lake Road
+        any time  1  ₹5,001 bounced on receipt 101
+                  3  ₹500 bounced on receipt 103, ₹300 bounced on receipt 104
+      """
+  })
+}
+
+test "two treasurers at once can't overturn a later evening, or move a clearing" with scenarios {
+  other = each("--evening 2027-09-25 enter bounced 101", "strike 11")
+  with_bounce(() => {
+    enter_all(["repaid 101 --by Mita --cheque 8"])
+    check_concurrent("--evening 2027-09-22 enter cleared 101", other, reads: ["log", "bank"])
+  })
+}

@@ -49,6 +49,11 @@ printf '%s\r' '# One book' 'collector A' 'collector B' 'lane L' 'book 1 1-999999
 timed sheet sheet.txt
 grep -q 'Where are receipts 500001-999999? Book 1 was with A' out
 "$PROGRAM" enter stub 499999 51 L 1 2>&1 | grep -q 'say who wrote it with --by'
+timed enter blank 500001-999999
+"$PROGRAM" enter return 1 --next none 2>&1 | grep -q 'receipt 999999 was seen blank'
+timed fix 9 give 1 B --next 500001
+timed enter return 1 --next none
+grep -q 'Where are receipts 500001-999999? Book 1 was with B' out
 
 # Every receipt is paid by UPI and bounces. The odd ones are from one household, and stay bounced.
 # The even ones are repaid by cheque, and clear.
@@ -73,3 +78,9 @@ timed enter repaid 1 --by A
 grep -q 'A has ₹2 outstanding' out
 "$PROGRAM" fix 5 stub 1 2 L 1 --upi "U$(echo "$receipts" | sed 's/./ &/g')" 2>&1 |
   grep -q "is already entered for receipt $receipts,"
+"$PROGRAM" --evening 2027-09-19 enter cleared 3 2>&1 | grep -q 'repaid on 2027-09-20'
+first_repaid=$(( 2 * receipts + 5 ))
+"$PROGRAM" strike "$first_repaid" 2>&1 | grep -q "entry $(( first_repaid + 1 )) would no longer fit"
+timed fix "$first_repaid" repaid 2 --by A --cheque 8
+timed fix $(( first_repaid + 1 )) return 1 --next none
+grep -q '^It was: 2 cleared$' out
