@@ -4,7 +4,7 @@ import time { Date }
 import ./book { Edition, Number, this_edition }
 import ./events { Event }
 import ./names { Name }
-import ./payments { Reference }
+import ./payments { Reference, Stage }
 import ./refusals { Refusal }
 import ./tally { Tally, effect_lasts, reuse_is_unchanged }
 
@@ -79,6 +79,17 @@ spec fn are_registered(entries: [Entry], tally: Tally) -> Bool {
 
 fn Entry.follows_up(self) -> Number? { @current()?.follows_up() }
 
+// Whether a tally has just the latest evenings on which these entries follow up each receipt.
+spec fn are_dated(entries: [Entry], tally: Tally) -> Bool {
+  opaque
+  every number: Number {
+    every day: Date {
+      tally.follow_ups.has_after(number, day)
+        == any entry in entries { entry.follows_up() == number and day < entry.evening }
+    }
+  }
+}
+
 // Whether a `cleared`, `bounced` or `repaid` at this position is in date order with its receipt's
 // others.
 spec fn is_in_date_order(entries: [Entry], at: Int) -> Bool {
@@ -102,6 +113,21 @@ spec fn belongs_to(entries: [Entry], at: Int, owner: Int) -> Bool {
     and entries[at].clears_or_bounces() is some(number)
     and entries[owner].pays() == number
     and every between in owner + 1..at { entries[between].pays() != number }
+}
+
+// Whether the entry at `later` clears or bounces a receipt that hasn't been paid again since `at`.
+spec fn is_outcome_after(entries: [Entry], at: Int, later: Int, receipt: Number) -> Bool {
+  0 <= at < later < entries.size
+    and entries[later].clears_or_bounces() == receipt
+    and every between in at + 1..later { entries[between].pays() != receipt }
+}
+
+spec fn moves_nothing(entries: [Entry], at: Int, receipt: Number?) -> Bool {
+  was = entries.get(at)?.pays()
+  was == receipt or every later in 0..entries.size {
+    (if was is some(number) { not is_outcome_after(entries, at, later, number) })
+      and if receipt is some(number) { not is_outcome_after(entries, at, later, number) }
+  }
 }
 
 pub type Journal { pub readonly entries: List<Entry> }
@@ -142,6 +168,7 @@ pub fn Journal.replay(self) -> Tally {
   }
 
   claim if succeeds { are_registered(@entries, result) }
+  claim if succeeds { are_dated(@entries, result) }
 
   // Even in an old collection, no UPI reference pays for two receipts in one grouping.
   claim if succeeds {
@@ -154,6 +181,7 @@ pub fn Journal.replay(self) -> Tally {
   for at, entry in @entries {
     invariant every earlier in @entries[..at] { earlier.is_shown_in(tally) }
     invariant are_registered(@entries[..at], tally)
+    invariant are_dated(@entries[..at], tally)
     invariant every number: Number {
       @entries[..at].count(earlier => earlier.is_stub_for(number))
         == if tally.shelf.leaf(number) is some(:used(_)) { 1 } else { 0 }
@@ -213,6 +241,19 @@ pub fn Journal.enter(edit self, edit tally: Tally, event: Event, evening: Date) 
   claim if succeeds and are_registered(old @entries, old tally) {
     are_registered(@entries, tally) and every entry in @entries { not entry.shares_upi_with(event) }
   }
+
+  // Nor does an entry overturn what a later evening said of a payment.
+  claim if succeeds and are_dated(old @entries, old tally) {
+    are_dated(@entries, tally) and is_in_date_order(@entries, result - 1)
+  }
+
+  claim if event is :cleared(number) | :bounced(number) and evening.plus_days(1) is not none {
+    stage: Stage = if event is :cleared(_) { :cleared } else { :bounced }
+    succeeds
+      == ((old tally).can_reach(number, stage) and not (old tally).is_backdated(event, evening))
+  }
+
+  claim if (old tally).passes_wrongly_finished(event) { fails }
 
   tally.check_next(event, evening)
   tally.apply(@entries.size + 1, event, evening, this_edition)
@@ -275,6 +316,11 @@ pub fn Journal.correct(edit self, number: Int, correction: Correction) -> Tally 
 
   if correction.event is some(event) { tally.check_new(event) }
   if moved is some(first) { fail Refusal.breaks_entry(first, :other_payment) }
+  prove corrected.entries.size == @entries.size and every at, entry in corrected.entries {
+    entry.evening == @entries[at].evening
+      and if at == number - 1 { entry.current() == correction.event } else { entry == @entries[at] }
+  }
+
   self = corrected
   tally
 }
@@ -291,15 +337,38 @@ fn Journal.check_handover(self, at: Size, name: Name) {
 
 // Checks that the entry at this position can follow up a receipt without upsetting its date order.
 fn Journal.check_dates(self, at: Size, receipt: Number) {
+  require at < @entries.size
+  claim succeeds == every other, entry in @entries {
+    if entry.follows_up() == receipt {
+      if other < at {
+        entry.evening <= @entries[at].evening
+      } else {
+        @entries[at].evening <= entry.evening
+      }
+    }
+  }
+
   evening = @entries[at].evening
   var latest = evening
-  for earlier in @entries[..at] {
+  for position, earlier in @entries[..at] {
+    invariant evening <= latest
+    invariant every each in @entries[..position] {
+      if each.follows_up() == receipt { each.evening <= latest }
+    }
+
+    invariant latest == evening
+      or any each in @entries[..at] { each.follows_up() == receipt and each.evening == latest }
+
     if latest < earlier.evening and earlier.follows_up() == receipt { latest = earlier.evening }
   }
 
   if evening < latest { fail Refusal.backdated(receipt, evening, latest) }
 
   for position in at + 1..@entries.size {
+    invariant every done in at + 1..position {
+      if @entries[done].follows_up() == receipt { evening <= @entries[done].evening }
+    }
+
     later = @entries[position]
     if later.evening < evening and later.follows_up() == receipt {
       fail Refusal.breaks_entry(position + 1, :backdated(receipt, later.evening, evening))
@@ -310,6 +379,9 @@ fn Journal.check_dates(self, at: Size, receipt: Number) {
 // The number of the first `cleared` or `bounced` that would belong to a different entry, if the one
 // at this position made a payment for `receipt`, or for none.
 fn Journal.first_moved(self, at: Size, receipt: Number?) -> Int? {
+  require at < @entries.size
+  claim (result is none) == moves_nothing(@entries, at, receipt)
+
   was = @entries[at].pays()
   if was == receipt { return none }
   [was, receipt].filter_map(each => @next_outcome(at, try each)).min()
@@ -317,6 +389,12 @@ fn Journal.first_moved(self, at: Size, receipt: Number?) -> Int? {
 
 // The number of a receipt's next `cleared` or `bounced`, unless it's paid again before that.
 fn Journal.next_outcome(self, at: Size, receipt: Number) -> Int? {
+  claim if result is some(entry) {
+    is_outcome_after(@entries, at, entry - 1, receipt)
+  } else {
+    every later in 0..@entries.size { not is_outcome_after(@entries, at, later, receipt) }
+  }
+
   for position in at + 1..@entries.size {
     if @entries[position].pays() == receipt { break }
     if @entries[position].clears_or_bounces() == receipt { return position + 1 }

@@ -46,6 +46,37 @@ pub spec fn is_as_entered(
 
 pub fn BankPayment.describe(self) -> Text { "{@method.label} {@reference}, {@stage.name}" }
 
+// The latest evening on which each receipt was cleared, bounced or repaid. That isn't its payment's
+// `since` if it was repaid in cash, or if an older collection has its entries out of date order.
+pub type FollowUps { latest_by_receipt: Map<Number, Date> = Map() }
+
+pub fn FollowUps.new() -> FollowUps { FollowUps {} }
+
+pub fn FollowUps.latest(self, number: Number) -> Date? { @latest_by_receipt.get(number) }
+
+pub spec fn FollowUps.has_after(self, number: Number, day: Date) -> Bool {
+  @latest(number) is some(evening) and day < evening
+}
+
+pub spec fn FollowUps.has_gained(self, before: FollowUps, receipt: Number?, evening: Date) -> Bool {
+  opaque
+  every number: Number {
+    every day: Date {
+      @has_after(number, day)
+        == (before.has_after(number, day) or (receipt == number and day < evening))
+    }
+  }
+}
+
+// Notes an entry's evening, if it follows up a receipt.
+pub fn FollowUps.add(edit self, receipt: Number?, evening: Date) {
+  claim @has_gained(old self, receipt, evening)
+
+  number = receipt else return
+  edit latest = @latest_by_receipt.get_or_insert(number, evening)
+  if latest < evening { latest = evening }
+}
+
 // A UPI reference as it was typed, and the receipt that it was given for.
 data UpiUse { reference: Reference, number: Number }
 

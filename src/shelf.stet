@@ -129,6 +129,16 @@ pub spec fn Shelf.is_disputed(self, number: Int) -> Bool {
   any each in @books { each.has(number) and each.disputed.has(number) }
 }
 
+// Whether this book last changed hands with none left, and its last page is blank.
+pub spec fn Shelf.is_wrongly_finished(self, name: Name) -> Bool {
+  opaque
+  any each in @books {
+    names.key_of(each.name) == names.key_of(name)
+      and each.turns.last()?.start == each.last + 1
+      and each.leaf(each.last) is :blank
+  }
+}
+
 pub spec fn Shelf.stub_paise(self) -> Int { @books.sum(each => each.stub_paise()) }
 
 pub spec fn Shelf.paise_in(self, place: Place) -> Int { @books.sum(each => each.paise_in(place)) }
@@ -225,6 +235,8 @@ pub fn Shelf.book_named(self, name: Name) -> read Book { @books[@position_of_boo
 
 // A name that's no book's is left for `hand_over` to refuse.
 pub fn Shelf.check_can_change_hands(self, name: Name) {
+  claim fails == @is_wrongly_finished(name)
+
   at = @position_of_book(name) catch :no_such_book(_) { return }
   if @books[at].is_wrongly_finished() {
     fail Refusal.wrongly_finished(@books[at].name, @books[at].last)

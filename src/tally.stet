@@ -5,7 +5,7 @@ import ./cash { Balance, CashBox, HandIn }
 import ./events { Event, PromiseEntry, Remark, Repaid, StubEntry }
 import ./households { Address, Detail, Door, Households, Promise }
 import ./names { Name, Roster }
-import ./payments { BankPayment, Reference, Stage, UpiRegister }
+import ./payments { BankPayment, FollowUps, Reference, Stage, UpiRegister }
 import ./refusals { Refusal }
 import ./shelf { Shelf, payment_is_counted }
 
@@ -17,9 +17,7 @@ pub type Tally {
   pub readonly shelf: Shelf = Shelf.new(),
   pub readonly cash_box: CashBox = CashBox.new(),
   pub readonly upi_register: UpiRegister = UpiRegister.new(),
-  // The latest evening of each receipt's `cleared`, `bounced` and `repaid` entries. In an older
-  // collection, that may not be the last one's.
-  pub readonly followed_up_on: Map<Number, Date> = Map(),
+  pub readonly follow_ups: FollowUps = FollowUps.new(),
   pub readonly households: Households = Households.new(),
   // The treasurer's own questions, by the numbers of their entries.
   pub readonly unanswered: Map<Int, Asked> = Map(),
@@ -89,9 +87,11 @@ pub spec fn Tally.reuses_upi(self, event: Event) -> Bool {
 
 // Whether this clears, bounces or repays a receipt that has had one of those on a later evening.
 pub spec fn Tally.is_backdated(self, event: Event, evening: Date) -> Bool {
-  event.follows_up() is some(number)
-    and @followed_up_on.get(number) is some(latest)
-    and evening < latest
+  event.follows_up() is some(number) and @follow_ups.has_after(number, evening)
+}
+
+pub spec fn Tally.passes_wrongly_finished(self, event: Event) -> Bool {
+  event.hands_over() is some(name) and @shelf.is_wrongly_finished(name)
 }
 
 spec fn Tally.has_credited(self, before: Tally, entry: StubEntry) -> Bool {
@@ -103,7 +103,7 @@ spec fn Tally.has_credited(self, before: Tally, entry: StubEntry) -> Bool {
 }
 
 // Whether a receipt's latest payment is by UPI or cheque, and isn't at this stage already.
-spec fn Tally.can_reach(self, number: Number, stage: Stage) -> Bool {
+pub spec fn Tally.can_reach(self, number: Number, stage: Stage) -> Bool {
   @stub_at(number) is some(stub) and stub.bank is some(bank) and bank.stage != stage
 }
 
@@ -119,6 +119,19 @@ spec fn Tally.has_reached(
     and was.bank is some(bank)
     and bank.stage != stage
     and @stub_at(number) == Stub { ..was, bank: BankPayment { ..bank, stage, since: evening } }
+}
+
+// A bounce is a promise for tomorrow, which waits while the household has another payment.
+spec fn Tally.has_taken_bounce(self, before: Tally, number: Number, evening: Date) -> Bool {
+  opaque
+  before.door_in(:bounced(number)) is some(door)
+    and @households.at(door).has_declined == before.households.at(door).has_declined
+    and if evening.plus_days(1) is some(due) {
+      @households.has_taken(before.households, door, evening, due, :any_time)
+    } else {
+      @households.is_settled(door)
+        and @households.at(door).has_said_same(before.households.at(door))
+    }
 }
 
 pub spec fn Tally.can_repay(self, entry: Repaid) -> Bool {
@@ -224,18 +237,7 @@ pub fn Tally.apply(edit self, entry_number: Int, event: Event, evening: Date, ed
       and @households.has_taken(old @households, door, evening, due, entry.at else :any_time)
   }
 
-  // A bounce is a promise for tomorrow, which waits while the household has another payment.
-  claim if succeeds and event is :bounced(_) {
-    (old self).door_in(event) is some(door)
-      and @households.at(door).has_declined == (old @households).at(door).has_declined
-      and if evening.plus_days(1) is some(due) {
-        @households.has_taken(old @households, door, evening, due, :any_time)
-      } else {
-        @households.is_settled(door)
-          and @households.at(door).has_said_same((old @households).at(door))
-      }
-  }
-
+  claim if succeeds and event is :bounced(number) { @has_taken_bounce(old self, number, evening) }
   claim @is_same_at_other_doors(old self, event)
 
   // A stub's cash reaches its collector and nobody else. Only a late handover moves it again.
@@ -386,12 +388,9 @@ pub fn Tally.apply(edit self, entry_number: Int, event: Event, evening: Date, ed
   claim if succeeds { @shows(event) }
   claim if succeeds { @keeps(old self) }
   claim if succeeds { @upi_register.has_gained(old @upi_register, event.upi()) }
+  claim @follow_ups.has_gained(old @follow_ups, event.follows_up(), evening)
 
-  if event.follows_up() is some(number) {
-    edit latest = @followed_up_on.get_or_insert(number, evening)
-    if latest < evening { latest = evening }
-  }
-
+  @follow_ups.add(event.follows_up(), evening)
   match event {
     :collector(name) => if not @collectors.add(name) { fail Refusal.already_listed(name) }
     :lane(name) => if not @lanes.add(name) { fail Refusal.already_listed(name) }
@@ -421,9 +420,11 @@ pub fn Tally.apply(edit self, entry_number: Int, event: Event, evening: Date, ed
 // Checks an event that's about to be entered. This isn't part of `apply`, since an entry that was
 // saved before these rules has to go on counting.
 pub fn Tally.check_next(self, event: Event, evening: Date) {
+  claim fails == (@passes_wrongly_finished(event) or @is_backdated(event, evening))
+
   if event.hands_over() is some(name) { @shelf.check_can_change_hands(name) }
   if event.follows_up() is some(number)
-      and @followed_up_on.get(number) is some(latest)
+      and @follow_ups.latest(number) is some(latest)
       and evening < latest {
     fail Refusal.backdated(number, evening, latest)
   }
@@ -615,6 +616,9 @@ fn Tally.bounce(edit self, entry_number: Int, number: Number, evening: Date) {
   claim every name: Name {
     @shelf.receipted_paise(name) == (old @shelf).receipted_paise(name)
   }
+
+  claim if succeeds { @has_taken_bounce(old self, number, evening) }
+  claim @is_same_at_other_doors(old self, :bounced(number))
 
   address = @set_stage(number, :bounced, evening)
 
