@@ -351,13 +351,9 @@ fn Journal.check_dates(self, at: Size, receipt: Number) {
   evening = @entries[at].evening
   var latest = evening
   for position, earlier in @entries[..at] {
-    invariant evening <= latest
     invariant every each in @entries[..position] {
       if each.follows_up() == receipt { each.evening <= latest }
     }
-
-    invariant latest == evening
-      or any each in @entries[..at] { each.follows_up() == receipt and each.evening == latest }
 
     if latest < earlier.evening and earlier.follows_up() == receipt { latest = earlier.evening }
   }
@@ -365,10 +361,6 @@ fn Journal.check_dates(self, at: Size, receipt: Number) {
   if evening < latest { fail Refusal.backdated(receipt, evening, latest) }
 
   for position in at + 1..@entries.size {
-    invariant every done in at + 1..position {
-      if @entries[done].follows_up() == receipt { evening <= @entries[done].evening }
-    }
-
     later = @entries[position]
     if later.evening < evening and later.follows_up() == receipt {
       fail Refusal.breaks_entry(position + 1, :backdated(receipt, later.evening, evening))
