@@ -153,9 +153,9 @@ still opens, and you can strike those entries, last first. `puja log` has their 
 - **"book 1 changed hands with none left, but receipt 150 was seen blank".** It can't be given or
   returned until you `fix` the `--next` of its first handover that said `none`, as in
   `puja fix 13 return 1 --next 102`. Do the same for any later one that was wrong too. If that page
-  was missing or lost at the time, `strike` the book's handovers back to that one, last first, and
-  enter them again. If the book really was finished, `strike` the `blank`, or enter what became of
-  the last page. A fixed handover is judged at its own place among the entries.
+  was missing or lost at the time, `strike` the book's entries back to that handover, last first, and
+  enter them again with the `blank` first. If the book really was finished, `strike` the `blank`, or
+  enter what became of the last page. A fixed handover is judged at its own place among the entries.
 
 ## Limits, and what you can do
 
@@ -187,7 +187,8 @@ still opens, and you can strike those entries, last first. `puja log` has their 
 ## What's proved, and what's tested
 
 The proofs start from entries that have been read, and stop at the figures and lists that a report is
-printed from. They cover every run that finishes, and take for granted which spellings are one name.
+printed from. They cover every run that finishes, and take for granted which spellings are one name,
+and which receipt or book an entry is about.
 
 Proved for the whole collection, whatever has been fixed or struck out:
 
@@ -210,6 +211,9 @@ Proved for the whole collection, whatever has been fixed or struck out:
   list has every other household whose promise is due, once, and nothing else.
 - Entering, fixing and striking never erase what an entry said before. A fix or a strike changes
   what just that entry says.
+- A `cleared`, `bounced` or `repaid` can't be entered or fixed out of date order with any of those
+  three that now stands for its receipt, whether that comes before it or after.
+- No fix or strike changes which stub or `repaid` another entry's clearing or bounce belongs to.
 - A command saves in at most one step, and one that only prints doesn't save.
 
 Each command works the figures out again from the saved entries. That it takes them all, in order and
@@ -220,8 +224,7 @@ under their own dates and numbers, is only tested. These rules are proved for on
   If it's cash, it's credited to them and to nobody else. Money handed in counts once, for the
   collector named.
 - A UPI payment or a cheque is awaited, and then stands as the last `cleared` or `bounced` that you
-  entered says, even if that's dated earlier than the one before. `repaid` gives a bounced receipt
-  its new payment and collector.
+  entered says. `repaid` gives a bounced receipt its new payment and collector.
 - A handover passes on just the book named. Apart from receipts that have been lost or seen blank,
   it passes on just those from its `--next` on.
 - Unless a handover is marked `--late`, it changes nobody's receipted cash, nor who answers for a
@@ -233,11 +236,13 @@ under their own dates and numbers, is only tested. These rules are proved for on
   ever entered for it. It's asked about until it's entered as a stub, or as spoiled, blank or lost.
 - If a book ends in a run of pages seen blank, `--next none` makes them missing from that evening,
   back to where the book last changed hands at most. It reopens no other page.
+- A `give` or `return` can't be entered for a book that last changed hands with none left, while its
+  last page is blank.
 - Each of your own questions stays open until it's answered.
 - A promise sets its household's day and time, unless it has one from a later evening. Only another
   entry about that household changes them.
-- A bounce counts as a promise for the next day, unless the household has declined or has a receipt
-  that isn't bounced.
+- A bounce counts as a promise for the next day, if the calendar has one. That's so even while the
+  household has another payment, so a bounce from an earlier evening never takes its place.
 - A stub, a spoiled, blank or lost receipt, a hand-in, a promise, `declined`, `cleared`, `bounced`
   or `repaid` is accepted whenever it fits the rules.
 
@@ -248,7 +253,8 @@ Only tested:
   each line of the report with a plain model's, across three collectors, two lanes, two books and
   several dates.
 - When a handover, a new name, an answer or a correction is accepted, and where a book starts if it's
-  given out without `--next`.
+  given out without `--next`. That includes refusing a fixed handover of a wrongly finished book.
+- Which date or entry a refusal names, and what a correction says that its entry was.
 - That a late handover leaves everyone with the cash that they'd have had if it had been entered on
   time. That holds only if you give `--by` for two kinds of stub, and nothing prompts you to: the
   last holder's from `--next` on, and the new holder's before it.
@@ -256,13 +262,15 @@ Only tested:
 - That a receipt that's seen blank counts for whoever has its book, or is next given it, and that
   one lost in an earlier turn stays with its collector through a late handover.
 - That a receipt goes missing only if it was jumped over, or was left at the end of a finished book.
-- Which name, amount and collector a visit keeps, and that promises make the same report in whatever
-  order their evenings are entered. (The rule for merging two evenings' promises is proved to ignore
-  their order, but not that it's the rule which gives a visit those details.)
+- Which name, amount and collector a visit keeps, and that promises or bounces make the same report
+  in whatever order their evenings are entered. (The rule for merging two evenings' promises is
+  proved to ignore their order, but not that it's the rule which gives a visit those details.)
 - That a collection which the first edition saved opens with the same cash for each collector, and
   that a stub which is already saved needs no `--by`.
 - That a collection which has one UPI reference on two receipts, in two groupings, opens with the
   same cash.
+- That a collection which was saved with payments out of date order, or with a handover of a wrongly
+  finished book, opens with the same figures and takes unrelated entries and corrections.
 - That the rules above on disputed pages and `--next none` hold for a book in a collection. Which
   pages a handover disputes or reopens is proved just for a book by itself.
 - That two spellings of a house, lane, collector, book or UPI reference are one, and that names

@@ -1773,6 +1773,7 @@ test "a wrongly finished book takes no handover, until one of the README's ways 
   way_out: List<Str> = each(
     ["strike 9", "fix 10 return 1 --next 101"],
     ["strike 10", "enter return 1 --next 101"],
+    ["strike 11", "strike 10", "enter blank 101-150", "enter return 1 --next 101"],
     ["strike 11"],
     ["enter spoiled 150"],
   )
