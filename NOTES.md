@@ -78,9 +78,8 @@ None.
   the treasurer. A run that stops short of the book's last page stays blank.
 - That also goes for a collection that was saved before this rule. But an entry from then that went
   back to a reopened page still passes over the blank pages just before it, because of rule 9.
-- A handover of a book that was wrongly finished is refused for that, whatever else is wrong with it.
-  A correction isn't refused for making a book wrongly finished before a handover that's already
-  there.
+- A handover of a finished book whose last page is seen blank is refused for that, whatever else is
+  wrong with it. Correcting an earlier entry isn't refused for leaving a saved handover like that.
 - A handover can't be at an earlier receipt than the last one was. Without `--late`, its `--next`
   has to be blank, with no receipt after it that's still being asked about.
 - A receipt that a collector has lost stays theirs when they give up the book, unless that handover
@@ -99,7 +98,7 @@ None.
 - In a sheet, quotes go around a whole name or an option's value. Any other quote or backslash is
   part of the name, so D'Souza needs no quotes.
 - An option that's given twice is refused, on the command line or in a sheet.
-- Apart from that order of promises, entries take effect as they were entered, whatever their dates.
+- Apart from that order of promises and bounces, accepted entries take effect as they were entered.
   `--evening` dates an entry and chooses "tomorrow", but a report always includes every entry.
 - A fix keeps the entry's number and date, and can bring back one that was struck out. A fix or a
   strike is refused if a later entry would no longer fit. If a clearing or bounce would move, and

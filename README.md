@@ -136,8 +136,8 @@ the made-up hand-in.
 
 ## If catching up or a correction is refused
 
-These rules apply only to what you're entering or correcting now. A saved collection that breaks them
-still opens, and you can strike those entries, last first. `puja log` has their numbers.
+These rules apply only to what you're entering or correcting now. A saved collection that breaks
+them still opens, and you can strike those entries, last first. `puja log` has their numbers.
 
 - **"receipt 101 was cleared, bounced or repaid on 2027-09-25".** A receipt's `cleared`, `bounced`
   and `repaid` entries go in date order, and a fix keeps its entry's date. The same evening is fine,
