@@ -1957,3 +1957,107 @@ test "two treasurers at once can't overturn a later evening, or move a clearing"
     check_concurrent("--evening 2027-09-22 enter cleared 101", other, reads: ["log", "bank"])
   })
 }
+
+test "three evenings in another file, with a lost receipt, a question and a strike that's undone"
+    with scenarios {
+  sheet = """
+    collector Arjun
+    collector Mita
+    lane L
+    book 1 101-150
+    give 1 Arjun
+    stub 101 500 L 1
+    stub 104 1001 L 2 --cheque 7
+    lost 102
+    cash Arjun 300
+    cash Arjun 300 --again
+    question "Who has the stamp?"
+    """
+  reply = """
+    Entry 1: collector Arjun
+    Entry 2: collector Mita
+    Entry 3: lane L
+    Entry 4: book 1, receipts 101-150
+    Entry 5: book 1 given to Arjun
+    Entry 6: stub 101, ₹500 from 1 L
+    Entry 7: stub 104, ₹1,001 from 2 L, cheque 7
+    Entry 8: 102 given up as lost
+    Entry 9: Arjun handed in ₹300
+    Entry 10: Arjun handed in ₹300 again
+    Entry 11: question: Who has the stamp?
+    Arjun has -₹100 outstanding.
+    Open question: Where is receipt 103? Book 1 was with Arjun.
+    Open question: Why has Arjun handed in ₹100 more than the stubs show?
+    Open question: Who has the stamp? (entry 11)
+    """
+  with_tool(() => {
+    expect run_command("--file kali.json --evening 2027-09-20 sheet -", input: "{sheet}\n")
+      == CommandResult { exit_code: 0, stdout: "{reply}\n" }
+    expect puja("--file kali.json questions", "2027-09-21") == """
+      Open questions
+        2027-09-20  Where is receipt 103? Book 1 was with Arjun.
+        2027-09-20  Why has Arjun handed in ₹100 more than the stubs show?
+        2027-09-20  Who has the stamp? (entry 11)
+      """
+    expect puja("--file kali.json strike 10", "2027-09-21") == """
+      Entry 10 is struck out.
+      It was: Arjun handed in ₹300 again
+      Arjun has ₹200 outstanding.
+      """
+    expect puja("--file kali.json fix 10 cash Arjun 150.50", "2027-09-22") == """
+      Entry 10 is now: Arjun handed in ₹150.50
+      It was struck out.
+      Arjun has ₹49.50 outstanding.
+      """
+
+    wrong = run_command("--file kali.json --evening 2027-09-22 enter repaid 104")
+    expect wrong.exit_code == 2 and wrong.stdout == "" and wrong.stderr.contains("--by")
+
+    expect puja("--file kali.json log", "2027-09-22") == """
+       1  2027-09-20  collector Arjun
+       2  2027-09-20  collector Mita
+       3  2027-09-20  lane L
+       4  2027-09-20  book 1, receipts 101-150
+       5  2027-09-20  book 1 given to Arjun
+       6  2027-09-20  stub 101, ₹500 from 1 L
+       7  2027-09-20  stub 104, ₹1,001 from 2 L, cheque 7
+       8  2027-09-20  102 given up as lost
+       9  2027-09-20  Arjun handed in ₹300
+      10  2027-09-20  was: Arjun handed in ₹300 again
+          2027-09-21  struck out
+          2027-09-22  fixed: Arjun handed in ₹150.50
+      11  2027-09-20  question: Who has the stamp?
+      """
+    expect puja("--file kali.json cash", "2027-09-22") == """
+      Collector  Receipted  Handed in  Outstanding
+      Arjun           ₹500    ₹450.50       ₹49.50
+      Mita              ₹0         ₹0           ₹0
+      Total           ₹500    ₹450.50       ₹49.50
+      """
+    expect puja("--file kali.json bank", "2027-09-22") == """
+      Paid by  Receipted  Cleared  Awaited  Bounced
+      UPI             ₹0       ₹0       ₹0       ₹0
+      Cheque      ₹1,001       ₹0   ₹1,001       ₹0
+      Total       ₹1,001       ₹0   ₹1,001       ₹0
+
+      Collected, in cash or cleared: ₹500
+
+      Not in the bank
+        2027-09-20  receipt 104, ₹1,001 from 2 L by Arjun, cheque 7, awaited
+      """
+  })
+}
+
+test "a fix that's wrong in itself is refused for that, and not for the clearing that it would move"
+    with scenarios {
+  with_bounce(() => {
+    enter_all(["repaid 101 --by Mita --cheque 8", "cleared 101"])
+    expect refusal("fix 11 stub 102 5 Kalighat 2 --upi 55-10") == already_entered("55-10", 101, 102)
+    expect refusal("fix 11 stub 201 5 Kalighat 2") == "receipt 201 isn't in any book"
+    expect refusal("fix 11 stub 102 5 Kalighat 2") == moves(12)
+
+    // Entry 12 would both move and no longer fit.
+    expect refusal("fix 11 cleared 101")
+      == "entry 12 would no longer fit: receipt 101 has already cleared"
+  })
+}
