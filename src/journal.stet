@@ -1,4 +1,6 @@
 // The numbered list of all that the treasurer has entered. It's the only thing that's saved.
+part admission
+
 import json { Json }
 import time { Date }
 import ./book { Edition, Number, this_edition }
@@ -6,7 +8,7 @@ import ./events { Event }
 import ./names { Name }
 import ./payments { Reference, Stage }
 import ./refusals { Refusal }
-import ./tally { Tally, effect_lasts, reuse_is_unchanged }
+import ./tally { Tally, effect_lasts }
 
 // `event` is what was first entered, whatever has been corrected since.
 pub data Entry {
@@ -87,46 +89,6 @@ spec fn are_dated(entries: [Entry], tally: Tally) -> Bool {
       tally.follow_ups.has_after(number, day)
         == any entry in entries { entry.follows_up() == number and day < entry.evening }
     }
-  }
-}
-
-// Whether a `cleared`, `bounced` or `repaid` at this position is in date order with its receipt's
-// others.
-spec fn is_in_date_order(entries: [Entry], at: Int) -> Bool {
-  own = entries.get(at) else return false
-  every other, entry in entries {
-    if own.follows_up() is some(number) and entry.follows_up() == number {
-      if other < at { entry.evening <= own.evening } else { own.evening <= entry.evening }
-    }
-  }
-}
-
-fn Entry.pays(self) -> Number? { @current()?.pays() }
-
-fn Entry.clears_or_bounces(self) -> Number? {
-  if @current() is some(:cleared(number) | :bounced(number)) { number } else { none }
-}
-
-// Whether the entry at this position clears or bounces the payment that was made at `owner`.
-spec fn belongs_to(entries: [Entry], at: Int, owner: Int) -> Bool {
-  0 <= owner < at < entries.size
-    and entries[at].clears_or_bounces() is some(number)
-    and entries[owner].pays() == number
-    and every between in owner + 1..at { entries[between].pays() != number }
-}
-
-// Whether the entry at `later` clears or bounces a receipt that hasn't been paid again since `at`.
-spec fn is_outcome_after(entries: [Entry], at: Int, later: Int, receipt: Number) -> Bool {
-  0 <= at < later < entries.size
-    and entries[later].clears_or_bounces() == receipt
-    and every between in at + 1..later { entries[between].pays() != receipt }
-}
-
-spec fn moves_nothing(entries: [Entry], at: Int, receipt: Number?) -> Bool {
-  was = entries.get(at)?.pays()
-  was == receipt or every later in 0..entries.size {
-    (if was is some(number) { not is_outcome_after(entries, at, later, number) })
-      and if receipt is some(number) { not is_outcome_after(entries, at, later, number) }
   }
 }
 
@@ -226,15 +188,15 @@ pub fn Journal.enter(edit self, edit tally: Tally, event: Event, evening: Date) 
   claim if event is :stub(entry) {
     succeeds
       == ((old tally).can_take(entry)
-        and not (old tally).lacks_writer(event)
-        and not (old tally).reuses_upi(event))
+        and not lacks_writer(old tally, event)
+        and not reuses_upi(old tally, event))
   }
 
   claim if event is :repaid(entry) {
     succeeds
       == ((old tally).can_repay(entry)
-        and not (old tally).reuses_upi(event)
-        and not (old tally).is_backdated(event, evening))
+        and not reuses_upi(old tally, event)
+        and not is_backdated(old tally, event, evening))
   }
 
   // No UPI reference is entered for a second receipt, on this line of a sheet or on the next.
@@ -250,15 +212,12 @@ pub fn Journal.enter(edit self, edit tally: Tally, event: Event, evening: Date) 
   claim if event is :cleared(number) | :bounced(number) and evening.plus_days(1) is not none {
     stage: Stage = if event is :cleared(_) { :cleared } else { :bounced }
     succeeds
-      == ((old tally).can_reach(number, stage) and not (old tally).is_backdated(event, evening))
+      == ((old tally).can_reach(number, stage) and not is_backdated(old tally, event, evening))
   }
 
-  claim if (old tally).passes_wrongly_finished(event) { fails }
+  claim if passes_wrongly_finished(old tally, event) { fails }
 
-  tally.check_next(event, evening)
-  tally.apply(@entries.size + 1, event, evening, this_edition)
-  proof reuse_is_unchanged(old tally, tally, event)
-  tally.check_new(event)
+  admit_entry(edit tally, @entries.size + 1, event, evening)
   @entries.push(Entry { evening, event, edition: this_edition })
 
   // The check saw every entry's reference, since the register has them all.
@@ -284,7 +243,7 @@ pub fn Journal.correct(edit self, number: Int, correction: Correction) -> Tally 
   }
 
   claim if succeeds { identical(result, @replay()) }
-  claim if succeeds and correction.event is some(event) { not result.lacks_writer(event) }
+  claim if succeeds and correction.event is some(event) { not lacks_writer(result, event) }
 
   // A fix never takes another receipt's UPI reference, whether that was entered earlier or later.
   claim if succeeds and correction.event is some(event) {
@@ -303,7 +262,9 @@ pub fn Journal.correct(edit self, number: Int, correction: Correction) -> Tally 
   if not 1 <= number <= @entries.size { fail Refusal.no_such_entry(number) }
   if @entries[number - 1].current() == correction.event { fail Refusal.no_change(number) }
   if correction.event?.follows_up() is some(receipt) { @check_dates(number - 1, receipt) }
-  if correction.event?.hands_over() is some(name) { @check_handover(number - 1, name) }
+  if correction.event?.hands_over() is some(name) {
+    check_not_wrongly_finished(@tally_before(number - 1), name)
+  }
 
   var corrected = copy self
   corrected.entries[number - 1].corrections.push(correction)
@@ -314,7 +275,11 @@ pub fn Journal.correct(edit self, number: Int, correction: Correction) -> Tally 
     fail if entry == number { refusal } else { Refusal.breaks_entry(entry, refusal) }
   }
 
-  if correction.event is some(event) { tally.check_new(event) }
+  if correction.event is some(event) {
+    check_upi_is_unshared(tally, event)
+    check_writer_is_known(tally, event)
+  }
+
   if moved is some(first) { fail Refusal.breaks_entry(first, :other_payment) }
   prove corrected.entries.size == @entries.size and every at, entry in corrected.entries {
     entry.evening == @entries[at].evening
@@ -325,72 +290,8 @@ pub fn Journal.correct(edit self, number: Int, correction: Correction) -> Tally 
   tally
 }
 
-// Checks that the entry at this position can hand over a book, as the entries before it left that.
-fn Journal.check_handover(self, at: Size, name: Name) {
+// The tally as the entries before this position left it.
+fn Journal.tally_before(self, at: Size) -> Tally {
   earlier = Journal { entries: copy @entries[..at] }
-  tally = earlier.replay() catch Conflict { entry, refusal } {
-    fail Refusal.breaks_entry(entry, refusal)
-  }
-
-  tally.shelf.check_can_change_hands(name)
-}
-
-// Checks that the entry at this position can follow up a receipt without upsetting its date order.
-fn Journal.check_dates(self, at: Size, receipt: Number) {
-  require at < @entries.size
-  claim succeeds == every other, entry in @entries {
-    if entry.follows_up() == receipt {
-      if other < at {
-        entry.evening <= @entries[at].evening
-      } else {
-        @entries[at].evening <= entry.evening
-      }
-    }
-  }
-
-  evening = @entries[at].evening
-  var latest = evening
-  for position, earlier in @entries[..at] {
-    invariant every each in @entries[..position] {
-      if each.follows_up() == receipt { each.evening <= latest }
-    }
-
-    if latest < earlier.evening and earlier.follows_up() == receipt { latest = earlier.evening }
-  }
-
-  if evening < latest { fail Refusal.backdated(receipt, evening, latest) }
-
-  for position in at + 1..@entries.size {
-    later = @entries[position]
-    if later.evening < evening and later.follows_up() == receipt {
-      fail Refusal.breaks_entry(position + 1, :backdated(receipt, later.evening, evening))
-    }
-  }
-}
-
-// The number of the first `cleared` or `bounced` that would belong to a different entry, if the one
-// at this position made a payment for `receipt`, or for none.
-fn Journal.first_moved(self, at: Size, receipt: Number?) -> Int? {
-  require at < @entries.size
-  claim (result is none) == moves_nothing(@entries, at, receipt)
-
-  was = @entries[at].pays()
-  if was == receipt { return none }
-  [was, receipt].filter_map(each => @next_outcome(at, try each)).min()
-}
-
-// The number of a receipt's next `cleared` or `bounced`, unless it's paid again before that.
-fn Journal.next_outcome(self, at: Size, receipt: Number) -> Int? {
-  claim if result is some(entry) {
-    is_outcome_after(@entries, at, entry - 1, receipt)
-  } else {
-    every later in 0..@entries.size { not is_outcome_after(@entries, at, later, receipt) }
-  }
-
-  for position in at + 1..@entries.size {
-    if @entries[position].pays() == receipt { break }
-    if @entries[position].clears_or_bounces() == receipt { return position + 1 }
-  }
-
-  none
+  earlier.replay() catch Conflict { entry, refusal } { fail Refusal.breaks_entry(entry, refusal) }
 }

@@ -233,16 +233,6 @@ pub fn Shelf.book_with(self, number: Number) -> read Book { @books[@position(num
 
 pub fn Shelf.book_named(self, name: Name) -> read Book { @books[@position_of_book(name)] }
 
-// A name that's no book's is left for `hand_over` to refuse.
-pub fn Shelf.check_can_change_hands(self, name: Name) {
-  claim fails == @is_wrongly_finished(name)
-
-  at = @position_of_book(name) catch :no_such_book(_) { return }
-  if @books[at].is_wrongly_finished() {
-    fail Refusal.wrongly_finished(@books[at].name, @books[at].last)
-  }
-}
-
 pub fn Shelf.mark(
   edit self,
   number: Number,

@@ -75,25 +75,6 @@ pub spec fn Tally.can_take(self, entry: StubEntry) -> Bool {
     and any name: Name { @is_credited(entry, name) }
 }
 
-// Whether this is a stub that either of two collectors could have written, and it names nobody.
-pub spec fn Tally.lacks_writer(self, event: Event) -> Bool {
-  event is :stub(entry) and entry.by is none and @shelf.is_disputed(entry.number)
-}
-
-// Whether an entry gives a UPI reference that another receipt has, in any spelling.
-pub spec fn Tally.reuses_upi(self, event: Event) -> Bool {
-  event.upi() is some((reference, number)) and @upi_register.is_anothers(reference, number)
-}
-
-// Whether this clears, bounces or repays a receipt that has had one of those on a later evening.
-pub spec fn Tally.is_backdated(self, event: Event, evening: Date) -> Bool {
-  event.follows_up() is some(number) and @follow_ups.has_after(number, evening)
-}
-
-pub spec fn Tally.passes_wrongly_finished(self, event: Event) -> Bool {
-  event.hands_over() is some(name) and @shelf.is_wrongly_finished(name)
-}
-
 spec fn Tally.has_credited(self, before: Tally, entry: StubEntry) -> Bool {
   opaque
   every name: Name {
@@ -211,13 +192,8 @@ pub proof fn effect_lasts(before: Tally, after: Tally, event: Event) {
   claim if before.shows(event) { after.shows(event) }
 }
 
-// An entry's own reference doesn't count against it, so it can be checked after it's applied.
-pub proof fn reuse_is_unchanged(before: Tally, after: Tally, event: Event) {
-  require after.upi_register.has_gained(before.upi_register, event.upi())
-  claim after.reuses_upi(event) == before.reuses_upi(event)
-}
-
-// A refused event may be partly applied, so don't use the tally after a refusal.
+// Refuses an event for the rules that every entry has to meet, even a saved one. admission.stet has
+// the others. A refused event may be partly applied, so don't use the tally after a refusal.
 pub fn Tally.apply(edit self, entry_number: Int, event: Event, evening: Date, edition: Edition) {
   claim every door: Door {
     if event is not :bounced(_) and (old self).households.is_settled(door) {
@@ -414,47 +390,6 @@ pub fn Tally.apply(edit self, entry_number: Int, event: Event, evening: Date, ed
     :answer(asked, _) => if @unanswered.swap_remove(asked) is none {
       fail Refusal.not_a_question(asked)
     }
-  }
-}
-
-// Checks an event that's about to be entered. This isn't part of `apply`, since an entry that was
-// saved before these rules has to go on counting.
-pub fn Tally.check_next(self, event: Event, evening: Date) {
-  claim fails == (@passes_wrongly_finished(event) or @is_backdated(event, evening))
-
-  if event.hands_over() is some(name) { @shelf.check_can_change_hands(name) }
-  if event.follows_up() is some(number)
-      and @follow_ups.latest(number) is some(latest)
-      and evening < latest {
-    fail Refusal.backdated(number, evening, latest)
-  }
-}
-
-// Checks the other rules that a saved entry is spared, once a new or fixed event has been applied.
-pub fn Tally.check_new(self, event: Event) {
-  claim if @shows(event) { fails == (@reuses_upi(event) or @lacks_writer(event)) }
-
-  @check_upi(event)
-  @check_writer(event)
-}
-
-fn Tally.check_upi(self, event: Event) {
-  (upi, number) = match event {
-    :stub(entry) => (entry.upi, entry.number)
-    :repaid(entry) => (entry.upi, entry.number)
-    else => return
-  }
-
-  if upi is some(reference) { @upi_register.check_unshared(reference, number) }
-}
-
-// A written receipt stays as disputed as it was, so later entries don't change the answer.
-fn Tally.check_writer(self, event: Event) {
-  claim if @shows(event) { fails == @lacks_writer(event) }
-
-  :stub(entry) = event else return
-  if entry.by is none and @shelf.book_with(entry.number).disputed.has(entry.number) {
-    fail Refusal.writer_needed(entry.number)
   }
 }
 

@@ -1,0 +1,186 @@
+// The rules that bind only what's being entered or corrected now. A replay asks none of them, since
+// a collection that was saved before they were made has to open with the same figures.
+part of journal
+
+// Applies a new entry to its tally. The first check that fails gives the refusal.
+fn admit_entry(edit tally: Tally, number: Int, event: Event, evening: Date) {
+  if event.follows_up() is some(receipt) { check_date_order(tally, receipt, evening) }
+  if event.hands_over() is some(name) { check_not_wrongly_finished(tally, name) }
+  tally.apply(number, event, evening, this_edition)
+  proof reuse_is_unchanged(old tally, tally, event)
+  check_upi_is_unshared(tally, event)
+  check_writer_is_known(tally, event)
+}
+
+// Rule 1: a receipt's `cleared`, `bounced` and `repaid` entries are in date order.
+
+// Whether this clears, bounces or repays a receipt that has had one of those on a later evening.
+spec fn is_backdated(tally: Tally, event: Event, evening: Date) -> Bool {
+  event.follows_up() is some(number) and tally.follow_ups.has_after(number, evening)
+}
+
+// Whether a `cleared`, `bounced` or `repaid` at this position is in date order with its receipt's
+// others.
+spec fn is_in_date_order(entries: [Entry], at: Int) -> Bool {
+  own = entries.get(at) else return false
+  every other, entry in entries {
+    if own.follows_up() is some(number) and entry.follows_up() == number {
+      if other < at { entry.evening <= own.evening } else { own.evening <= entry.evening }
+    }
+  }
+}
+
+fn check_date_order(tally: Tally, receipt: Number, evening: Date) {
+  claim fails == tally.follow_ups.has_after(receipt, evening)
+
+  if tally.follow_ups.latest(receipt) is some(latest) and evening < latest {
+    fail Refusal.backdated(receipt, evening, latest)
+  }
+}
+
+// Checks that the entry at this position can follow up a receipt without upsetting its date order.
+fn Journal.check_dates(self, at: Size, receipt: Number) {
+  require at < @entries.size
+  claim succeeds == every other, entry in @entries {
+    if entry.follows_up() == receipt {
+      if other < at {
+        entry.evening <= @entries[at].evening
+      } else {
+        @entries[at].evening <= entry.evening
+      }
+    }
+  }
+
+  evening = @entries[at].evening
+  var latest = evening
+  for position, earlier in @entries[..at] {
+    invariant every each in @entries[..position] {
+      if each.follows_up() == receipt { each.evening <= latest }
+    }
+
+    if latest < earlier.evening and earlier.follows_up() == receipt { latest = earlier.evening }
+  }
+
+  if evening < latest { fail Refusal.backdated(receipt, evening, latest) }
+
+  for position in at + 1..@entries.size {
+    later = @entries[position]
+    if later.evening < evening and later.follows_up() == receipt {
+      fail Refusal.breaks_entry(position + 1, :backdated(receipt, later.evening, evening))
+    }
+  }
+}
+
+// Rule 2: a book that changed hands with none left stays where it is while its last page is blank.
+
+spec fn passes_wrongly_finished(tally: Tally, event: Event) -> Bool {
+  event.hands_over() is some(name) and tally.shelf.is_wrongly_finished(name)
+}
+
+// A name that's no book's is left for `Tally.apply` to refuse.
+fn check_not_wrongly_finished(before: Tally, name: Name) {
+  claim fails == before.shelf.is_wrongly_finished(name)
+
+  named = before.shelf.book_named(name) catch :no_such_book(_) { return }
+  if named.is_wrongly_finished() { fail Refusal.wrongly_finished(named.name, named.last) }
+}
+
+// Rule 3: a UPI reference pays for one receipt, however its digits are grouped.
+
+// Whether an entry gives a UPI reference that another receipt has, in any spelling.
+spec fn reuses_upi(tally: Tally, event: Event) -> Bool {
+  event.upi() is some((reference, number)) and tally.upi_register.is_anothers(reference, number)
+}
+
+// An entry's own reference doesn't count against it, so it can be checked after it's applied.
+proof fn reuse_is_unchanged(before: Tally, after: Tally, event: Event) {
+  require after.upi_register.has_gained(before.upi_register, event.upi())
+  claim reuses_upi(after, event) == reuses_upi(before, event)
+}
+
+fn check_upi_is_unshared(after: Tally, event: Event) {
+  claim fails == reuses_upi(after, event)
+
+  (upi, number) = match event {
+    :stub(entry) => (entry.upi, entry.number)
+    :repaid(entry) => (entry.upi, entry.number)
+    else => return
+  }
+
+  if upi is some(reference) { after.upi_register.check_unshared(reference, number) }
+}
+
+// Rule 4: a stub for a disputed page says who wrote it.
+
+// Whether this is a stub that either of two collectors could have written, and it names nobody.
+spec fn lacks_writer(tally: Tally, event: Event) -> Bool {
+  event is :stub(entry) and entry.by is none and tally.shelf.is_disputed(entry.number)
+}
+
+// A written receipt stays as disputed as it was, so later entries don't change the answer.
+fn check_writer_is_known(after: Tally, event: Event) {
+  claim if after.shows(event) { fails == lacks_writer(after, event) }
+
+  :stub(entry) = event else return
+  if entry.by is none and after.shelf.book_with(entry.number).disputed.has(entry.number) {
+    fail Refusal.writer_needed(entry.number)
+  }
+}
+
+// Rule 5: a correction moves no other entry's clearing or bounce to a different payment.
+
+fn Entry.pays(self) -> Number? { @current()?.pays() }
+
+fn Entry.clears_or_bounces(self) -> Number? {
+  if @current() is some(:cleared(number) | :bounced(number)) { number } else { none }
+}
+
+// Whether the entry at this position clears or bounces the payment that was made at `owner`.
+spec fn belongs_to(entries: [Entry], at: Int, owner: Int) -> Bool {
+  0 <= owner < at < entries.size
+    and entries[at].clears_or_bounces() is some(number)
+    and entries[owner].pays() == number
+    and every between in owner + 1..at { entries[between].pays() != number }
+}
+
+// Whether the entry at `later` clears or bounces a receipt that hasn't been paid again since `at`.
+spec fn is_outcome_after(entries: [Entry], at: Int, later: Int, receipt: Number) -> Bool {
+  0 <= at < later < entries.size
+    and entries[later].clears_or_bounces() == receipt
+    and every between in at + 1..later { entries[between].pays() != receipt }
+}
+
+spec fn moves_nothing(entries: [Entry], at: Int, receipt: Number?) -> Bool {
+  was = entries.get(at)?.pays()
+  was == receipt or every later in 0..entries.size {
+    (if was is some(number) { not is_outcome_after(entries, at, later, number) })
+      and if receipt is some(number) { not is_outcome_after(entries, at, later, number) }
+  }
+}
+
+// The number of the first `cleared` or `bounced` that would belong to a different entry, if the one
+// at this position made a payment for `receipt`, or for none.
+fn Journal.first_moved(self, at: Size, receipt: Number?) -> Int? {
+  require at < @entries.size
+  claim (result is none) == moves_nothing(@entries, at, receipt)
+
+  was = @entries[at].pays()
+  if was == receipt { return none }
+  [was, receipt].filter_map(each => @next_outcome(at, try each)).min()
+}
+
+// The number of a receipt's next `cleared` or `bounced`, unless it's paid again before that.
+fn Journal.next_outcome(self, at: Size, receipt: Number) -> Int? {
+  claim if result is some(entry) {
+    is_outcome_after(@entries, at, entry - 1, receipt)
+  } else {
+    every later in 0..@entries.size { not is_outcome_after(@entries, at, later, receipt) }
+  }
+
+  for position in at + 1..@entries.size {
+    if @entries[position].pays() == receipt { break }
+    if @entries[position].clears_or_bounces() == receipt { return position + 1 }
+  }
+
+  none
+}
