@@ -4,7 +4,7 @@ part of journal
 
 // Applies a new entry to its tally. The first check that fails gives the refusal.
 fn admit_entry(edit tally: Tally, number: Int, event: Event, evening: Date) {
-  if event.follows_up() is some(receipt) { check_date_order(tally, receipt, evening) }
+  if event.follows_up() is some(receipt) { check_date_order(tally.follow_ups, receipt, evening) }
   if event.hands_over() is some(name) { check_not_wrongly_finished(tally, name) }
   tally.apply(number, event, evening, this_edition)
   proof reuse_is_unchanged(old tally, tally, event)
@@ -30,16 +30,18 @@ spec fn is_in_date_order(entries: [Entry], at: Int) -> Bool {
   }
 }
 
-fn check_date_order(tally: Tally, receipt: Number, evening: Date) {
-  claim fails == tally.follow_ups.has_after(receipt, evening)
+// Checks that an entry of this evening can come after the `earlier` ones.
+fn check_date_order(earlier: FollowUps, receipt: Number, evening: Date) {
+  claim fails == earlier.has_after(receipt, evening)
 
-  if tally.follow_ups.latest(receipt) is some(latest) and evening < latest {
+  if earlier.latest(receipt) is some(latest) and evening < latest {
     fail Refusal.backdated(receipt, evening, latest)
   }
 }
 
-// Checks that the entry at this position can follow up a receipt without upsetting its date order.
-fn Journal.check_dates(self, at: Size, receipt: Number) {
+// Checks that the entry at this position can come after the receipt's earlier ones, and each later
+// one after it. The others are saved, so they needn't be in order among themselves.
+fn Journal.check_date_order_around(self, at: Size, receipt: Number) {
   require at < @entries.size
   claim succeeds == every other, entry in @entries {
     if entry.follows_up() == receipt {
@@ -52,23 +54,37 @@ fn Journal.check_dates(self, at: Size, receipt: Number) {
   }
 
   evening = @entries[at].evening
-  var latest = evening
-  for position, earlier in @entries[..at] {
-    invariant every each in @entries[..position] {
-      if each.follows_up() == receipt { each.evening <= latest }
-    }
+  check_date_order(follow_ups_in(@entries[..at], receipt), receipt, evening)
 
-    if latest < earlier.evening and earlier.follows_up() == receipt { latest = earlier.evening }
-  }
-
-  if evening < latest { fail Refusal.backdated(receipt, evening, latest) }
-
+  var fixed = FollowUps.new()
+  fixed.add(receipt, evening)
   for position in at + 1..@entries.size {
     later = @entries[position]
-    if later.evening < evening and later.follows_up() == receipt {
-      fail Refusal.breaks_entry(position + 1, :backdated(receipt, later.evening, evening))
+    if later.follows_up() != receipt { continue }
+    check_date_order(fixed, receipt, later.evening) catch refusal {
+      fail Refusal.breaks_entry(position + 1, refusal)
     }
   }
+}
+
+fn follow_ups_in(entries: [Entry], receipt: Number) -> FollowUps {
+  claim every day: Date {
+    result.has_after(receipt, day)
+      == any entry in entries { entry.follows_up() == receipt and day < entry.evening }
+  }
+
+  var follow_ups = FollowUps.new()
+  for at, entry in entries {
+    invariant every day: Date {
+      follow_ups.has_after(receipt, day) == any earlier in entries[..at] {
+        earlier.follows_up() == receipt and day < earlier.evening
+      }
+    }
+
+    if entry.follows_up() == receipt { follow_ups.add(receipt, entry.evening) }
+  }
+
+  follow_ups
 }
 
 // Rule 2: a book that changed hands with none left stays where it is while its last page is blank.

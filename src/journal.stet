@@ -6,7 +6,7 @@ import time { Date }
 import ./book { Edition, Number, this_edition }
 import ./events { Event }
 import ./names { Name }
-import ./payments { Reference, Stage }
+import ./payments { FollowUps, Reference, Stage }
 import ./refusals { Refusal }
 import ./tally { Tally, effect_lasts }
 
@@ -21,7 +21,7 @@ pub data Entry {
 // An event of none strikes the entry out.
 pub data Correction { evening: Date, event: Event? }
 
-pub fn Entry.current(self) -> Event? {
+pub fn Entry.current(self) -> read Event? {
   if @corrections.last() is some(latest) { latest.event } else { @event }
 }
 
@@ -261,7 +261,10 @@ pub fn Journal.correct(edit self, number: Int, correction: Correction) -> Tally 
 
   if not 1 <= number <= @entries.size { fail Refusal.no_such_entry(number) }
   if @entries[number - 1].current() == correction.event { fail Refusal.no_change(number) }
-  if correction.event?.follows_up() is some(receipt) { @check_dates(number - 1, receipt) }
+  if correction.event?.follows_up() is some(receipt) {
+    @check_date_order_around(number - 1, receipt)
+  }
+
   if correction.event?.hands_over() is some(name) {
     check_not_wrongly_finished(@tally_before(number - 1), name)
   }
