@@ -12,6 +12,38 @@ fn admit_entry(edit tally: Tally, number: Int, event: Event, evening: Date) {
   check_writer_is_known(tally, event)
 }
 
+// Returns a corrected copy of this journal, and its tally. Here too the first check that fails
+// gives the refusal. So rules 1 and 2 come first, and after them the earliest entry that wouldn't
+// fit.
+fn Journal.admit_correction(self, at: Size, correction: Correction) -> (Journal, Tally) {
+  require at < @entries.size
+
+  fixed = correction.event
+  if fixed?.follows_up() is some(receipt) { @check_date_order_around(at, receipt) }
+  if fixed?.hands_over() is some(name) { check_not_wrongly_finished(@tally_before(at), name) }
+
+  var corrected = copy self
+  corrected.entries[at].corrections.push(correction)
+  tally = corrected.replay() catch Conflict { entry, refusal } {
+    @check_nothing_moves(at, fixed?.pays(), last_entry: entry - 1)
+    fail if entry == at + 1 { refusal } else { Refusal.breaks_entry(entry, refusal) }
+  }
+
+  if fixed is some(event) {
+    check_upi_is_unshared(tally, event)
+    check_writer_is_known(tally, event)
+  }
+
+  @check_nothing_moves(at, fixed?.pays(), last_entry: @entries.size)
+  (corrected, tally)
+}
+
+// The tally as the entries before this position left it.
+fn Journal.tally_before(self, at: Size) -> Tally {
+  earlier = Journal { entries: copy @entries[..at] }
+  earlier.replay() catch Conflict { entry, refusal } { fail Refusal.breaks_entry(entry, refusal) }
+}
+
 // Rule 1: a receipt's `cleared`, `bounced` and `repaid` entries are in date order.
 
 // Whether this clears, bounces or repays a receipt that has had one of those on a later evening.
@@ -174,15 +206,17 @@ spec fn moves_nothing(entries: [Entry], at: Int, receipt: Number?) -> Bool {
   }
 }
 
-// The number of the first `cleared` or `bounced` that would belong to a different entry, if the one
-// at this position made a payment for `receipt`, or for none.
-fn Journal.first_moved(self, at: Size, receipt: Number?) -> Int? {
+// Checks that no `cleared` or `bounced` up to `last_entry` would belong to a different entry, if
+// the one at this position made a payment for `receipt`, or for none.
+fn Journal.check_nothing_moves(self, at: Size, receipt: Number?, last_entry: Int) {
   require at < @entries.size
-  claim (result is none) == moves_nothing(@entries, at, receipt)
+  claim if succeeds and last_entry == @entries.size { moves_nothing(@entries, at, receipt) }
+  claim if moves_nothing(@entries, at, receipt) { succeeds }
 
   was = @entries[at].pays()
-  if was == receipt { return none }
-  [was, receipt].filter_map(each => @next_outcome(at, try each)).min()
+  if was == receipt { return }
+  first_moved = [was, receipt].filter_map(each => @next_outcome(at, try each)).min() else return
+  if first_moved <= last_entry { fail Refusal.breaks_entry(first_moved, :other_payment) }
 }
 
 // The number of a receipt's next `cleared` or `bounced`, unless it's paid again before that.

@@ -261,29 +261,8 @@ pub fn Journal.correct(edit self, number: Int, correction: Correction) -> Tally 
 
   if not 1 <= number <= @entries.size { fail Refusal.no_such_entry(number) }
   if @entries[number - 1].current() == correction.event { fail Refusal.no_change(number) }
-  if correction.event?.follows_up() is some(receipt) {
-    @check_date_order_around(number - 1, receipt)
-  }
 
-  if correction.event?.hands_over() is some(name) {
-    check_not_wrongly_finished(@tally_before(number - 1), name)
-  }
-
-  var corrected = copy self
-  corrected.entries[number - 1].corrections.push(correction)
-  moved = @first_moved(number - 1, correction.event?.pays())
-  tally = corrected.replay() catch Conflict { entry, refusal } {
-    // The earliest entry that wouldn't fit is named, whatever its reason.
-    if moved is some(first) and first < entry { fail Refusal.breaks_entry(first, :other_payment) }
-    fail if entry == number { refusal } else { Refusal.breaks_entry(entry, refusal) }
-  }
-
-  if correction.event is some(event) {
-    check_upi_is_unshared(tally, event)
-    check_writer_is_known(tally, event)
-  }
-
-  if moved is some(first) { fail Refusal.breaks_entry(first, :other_payment) }
+  (corrected, tally) = @admit_correction(number - 1, correction)
   prove corrected.entries.size == @entries.size and every at, entry in corrected.entries {
     entry.evening == @entries[at].evening
       and if at == number - 1 { entry.current() == correction.event } else { entry == @entries[at] }
@@ -291,10 +270,4 @@ pub fn Journal.correct(edit self, number: Int, correction: Correction) -> Tally 
 
   self = corrected
   tally
-}
-
-// The tally as the entries before this position left it.
-fn Journal.tally_before(self, at: Size) -> Tally {
-  earlier = Journal { entries: copy @entries[..at] }
-  earlier.replay() catch Conflict { entry, refusal } { fail Refusal.breaks_entry(entry, refusal) }
 }
