@@ -4,8 +4,11 @@ part of journal
 
 // Applies a new entry to its tally. The first check that fails gives the refusal.
 fn admit_entry(edit tally: Tally, number: Int, event: Event, evening: Date) {
-  if event.follows_up() is some(receipt) { check_date_order(tally.follow_ups, receipt, evening) }
-  if event.hands_over() is some(name) { check_not_wrongly_finished(tally, name) }
+  if event.followed_up_receipt() is some(receipt) {
+    check_date_order(tally.follow_ups, receipt, evening)
+  }
+
+  if event.handed_over_book() is some(name) { check_not_wrongly_finished(tally, name) }
   tally.apply(number, event, evening, this_edition)
   proof reuse_is_unchanged(old tally, tally, event)
   check_upi_is_unshared(tally, event)
@@ -19,13 +22,13 @@ fn Journal.admit_correction(self, at: Size, correction: Correction) -> (Journal,
   require at < @entries.size
 
   fixed = correction.event
-  if fixed?.follows_up() is some(receipt) { @check_date_order_around(at, receipt) }
-  if fixed?.hands_over() is some(name) { check_not_wrongly_finished(@tally_before(at), name) }
+  if fixed?.followed_up_receipt() is some(receipt) { @check_date_order_around(at, receipt) }
+  if fixed?.handed_over_book() is some(name) { check_not_wrongly_finished(@tally_before(at), name) }
 
   var corrected = copy self
   corrected.entries[at].corrections.push(correction)
   tally = corrected.replay() catch Conflict { entry, refusal } {
-    @check_nothing_moves(at, fixed?.pays(), last_entry: entry - 1)
+    @check_nothing_moves(at, fixed?.paid_receipt(), last_entry: entry - 1)
     fail if entry == at + 1 { refusal } else { Refusal.breaks_entry(entry, refusal) }
   }
 
@@ -34,7 +37,7 @@ fn Journal.admit_correction(self, at: Size, correction: Correction) -> (Journal,
     check_writer_is_known(tally, event)
   }
 
-  @check_nothing_moves(at, fixed?.pays(), last_entry: @entries.size)
+  @check_nothing_moves(at, fixed?.paid_receipt(), last_entry: @entries.size)
   (corrected, tally)
 }
 
@@ -48,7 +51,7 @@ fn Journal.tally_before(self, at: Size) -> Tally {
 
 // Whether this clears, bounces or repays a receipt that has had one of those on a later evening.
 spec fn is_backdated(tally: Tally, event: Event, evening: Date) -> Bool {
-  event.follows_up() is some(number) and tally.follow_ups.has_after(number, evening)
+  event.followed_up_receipt() is some(number) and tally.follow_ups.has_after(number, evening)
 }
 
 // Whether a `cleared`, `bounced` or `repaid` at this position is in date order with its receipt's
@@ -56,7 +59,7 @@ spec fn is_backdated(tally: Tally, event: Event, evening: Date) -> Bool {
 spec fn is_in_date_order(entries: [Entry], at: Int) -> Bool {
   own = entries.get(at) else return false
   every other, entry in entries {
-    if own.follows_up() is some(number) and entry.follows_up() == number {
+    if own.followed_up_receipt() is some(number) and entry.followed_up_receipt() == number {
       if other < at { entry.evening <= own.evening } else { own.evening <= entry.evening }
     }
   }
@@ -76,7 +79,7 @@ fn check_date_order(earlier: FollowUps, receipt: Number, evening: Date) {
 fn Journal.check_date_order_around(self, at: Size, receipt: Number) {
   require at < @entries.size
   claim succeeds == every other, entry in @entries {
-    if entry.follows_up() == receipt {
+    if entry.followed_up_receipt() == receipt {
       if other < at {
         entry.evening <= @entries[at].evening
       } else {
@@ -92,7 +95,7 @@ fn Journal.check_date_order_around(self, at: Size, receipt: Number) {
   fixed.add(receipt, evening)
   for position in at + 1..@entries.size {
     later = @entries[position]
-    if later.follows_up() != receipt { continue }
+    if later.followed_up_receipt() != receipt { continue }
     check_date_order(fixed, receipt, later.evening) catch refusal {
       fail Refusal.breaks_entry(position + 1, refusal)
     }
@@ -101,19 +104,20 @@ fn Journal.check_date_order_around(self, at: Size, receipt: Number) {
 
 fn follow_ups_in(entries: [Entry], receipt: Number) -> FollowUps {
   claim every day: Date {
-    result.has_after(receipt, day)
-      == any entry in entries { entry.follows_up() == receipt and day < entry.evening }
+    result.has_after(receipt, day) == any entry in entries {
+      entry.followed_up_receipt() == receipt and day < entry.evening
+    }
   }
 
   var follow_ups = FollowUps.new()
   for at, entry in entries {
     invariant every day: Date {
       follow_ups.has_after(receipt, day) == any earlier in entries[..at] {
-        earlier.follows_up() == receipt and day < earlier.evening
+        earlier.followed_up_receipt() == receipt and day < earlier.evening
       }
     }
 
-    if entry.follows_up() == receipt { follow_ups.add(receipt, entry.evening) }
+    if entry.followed_up_receipt() == receipt { follow_ups.add(receipt, entry.evening) }
   }
 
   follow_ups
@@ -122,7 +126,7 @@ fn follow_ups_in(entries: [Entry], receipt: Number) -> FollowUps {
 // Rule 2: a book that changed hands with none left stays where it is while its last page is blank.
 
 spec fn passes_wrongly_finished(tally: Tally, event: Event) -> Bool {
-  event.hands_over() is some(name) and tally.shelf.is_wrongly_finished(name)
+  event.handed_over_book() is some(name) and tally.shelf.is_wrongly_finished(name)
 }
 
 // A name that's no book's is left for `Tally.apply` to refuse.
@@ -177,29 +181,29 @@ fn check_writer_is_known(after: Tally, event: Event) {
 
 // Rule 5: a correction moves no other entry's clearing or bounce to a different payment.
 
-fn Entry.pays(self) -> Number? { @current()?.pays() }
+fn Entry.paid_receipt(self) -> Number? { @current()?.paid_receipt() }
 
-fn Entry.clears_or_bounces(self) -> Number? {
+fn Entry.cleared_or_bounced_receipt(self) -> Number? {
   if @current() is some(:cleared(number) | :bounced(number)) { number } else { none }
 }
 
 // Whether the entry at this position clears or bounces the payment that was made at `owner`.
 spec fn belongs_to(entries: [Entry], at: Int, owner: Int) -> Bool {
   0 <= owner < at < entries.size
-    and entries[at].clears_or_bounces() is some(number)
-    and entries[owner].pays() == number
-    and every between in owner + 1..at { entries[between].pays() != number }
+    and entries[at].cleared_or_bounced_receipt() is some(number)
+    and entries[owner].paid_receipt() == number
+    and every between in owner + 1..at { entries[between].paid_receipt() != number }
 }
 
 // Whether the entry at `later` clears or bounces a receipt that hasn't been paid again since `at`.
 spec fn is_outcome_after(entries: [Entry], at: Int, later: Int, receipt: Number) -> Bool {
   0 <= at < later < entries.size
-    and entries[later].clears_or_bounces() == receipt
-    and every between in at + 1..later { entries[between].pays() != receipt }
+    and entries[later].cleared_or_bounced_receipt() == receipt
+    and every between in at + 1..later { entries[between].paid_receipt() != receipt }
 }
 
 spec fn moves_nothing(entries: [Entry], at: Int, receipt: Number?) -> Bool {
-  was = entries.get(at)?.pays()
+  was = entries.get(at)?.paid_receipt()
   was == receipt or every later in 0..entries.size {
     (if was is some(number) { not is_outcome_after(entries, at, later, number) })
       and if receipt is some(number) { not is_outcome_after(entries, at, later, number) }
@@ -213,7 +217,7 @@ fn Journal.check_nothing_moves(self, at: Size, receipt: Number?, last_entry: Int
   claim if succeeds and last_entry == @entries.size { moves_nothing(@entries, at, receipt) }
   claim if moves_nothing(@entries, at, receipt) { succeeds }
 
-  was = @entries[at].pays()
+  was = @entries[at].paid_receipt()
   if was == receipt { return }
   first_moved = [was, receipt].filter_map(each => @next_outcome(at, try each)).min() else return
   if first_moved <= last_entry { fail Refusal.breaks_entry(first_moved, :other_payment) }
@@ -228,8 +232,8 @@ fn Journal.next_outcome(self, at: Size, receipt: Number) -> Int? {
   }
 
   for position in at + 1..@entries.size {
-    if @entries[position].pays() == receipt { break }
-    if @entries[position].clears_or_bounces() == receipt { return position + 1 }
+    if @entries[position].paid_receipt() == receipt { break }
+    if @entries[position].cleared_or_bounced_receipt() == receipt { return position + 1 }
   }
 
   none

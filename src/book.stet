@@ -562,8 +562,8 @@ pub fn Book.hand_over(edit self, to: Name?, next: Next?, is_late: Bool, evening:
   start = @start_of_next_turn(next)
   if not is_late and @has(start) {
     if @leaf(start) is not :blank {
-      if next is none { fail Refusal.start_not_blank(start, @leaf(start), to) }
-      fail Refusal.next_not_blank(start, @leaf(start), to)
+      if next is none { fail Refusal.default_next_not_blank(start, @leaf(start), to) }
+      fail Refusal.typed_next_not_blank(start, @leaf(start), to)
     }
 
     for number in start..@first + @leaves.size {

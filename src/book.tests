@@ -84,7 +84,7 @@ test "a returned book goes out again from where it stopped" {
 test "stubs move to the new holder only if the handover is said to be late" {
   var book = with_arjun()
   book.mark(3, stub(11, "Rupa", is_presumed: false), monday)
-  expect book.hand_over("Mita", :at(2), false, tuesday) fails :next_not_blank(2, _, _)
+  expect book.hand_over("Mita", :at(2), false, tuesday) fails :typed_next_not_blank(2, _, _)
 
   book.hand_over("Mita", :at(2), true, tuesday)
   expect book.leaves == [stub(51), stub(101, "Mita"), stub(11, "Rupa", is_presumed: false)]

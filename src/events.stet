@@ -129,7 +129,7 @@ pub spec fn Event.explains(self, number: Int) -> Bool {
 }
 
 // The used receipt whose payment this entry follows up.
-pub fn Event.follows_up(self) -> Number? {
+pub fn Event.followed_up_receipt(self) -> Number? {
   match self {
     :cleared(number) | :bounced(number) => number
     :repaid(repaid) => repaid.number
@@ -138,7 +138,7 @@ pub fn Event.follows_up(self) -> Number? {
 }
 
 // The receipt that this entry makes a payment for.
-pub fn Event.pays(self) -> Number? {
+pub fn Event.paid_receipt(self) -> Number? {
   match self {
     :stub(stub) => stub.number
     :repaid(repaid) => repaid.number
@@ -147,7 +147,7 @@ pub fn Event.pays(self) -> Number? {
 }
 
 // The book that changes hands in this entry.
-pub fn Event.hands_over(self) -> Name? {
+pub fn Event.handed_over_book(self) -> Name? {
   match self {
     :give(give) => give.book
     :take_back(back) => back.book

@@ -79,15 +79,16 @@ spec fn are_registered(entries: [Entry], tally: Tally) -> Bool {
   }
 }
 
-fn Entry.follows_up(self) -> Number? { @current()?.follows_up() }
+fn Entry.followed_up_receipt(self) -> Number? { @current()?.followed_up_receipt() }
 
 // Whether a tally has just the latest evenings on which these entries follow up each receipt.
 spec fn are_dated(entries: [Entry], tally: Tally) -> Bool {
   opaque
   every number: Number {
     every day: Date {
-      tally.follow_ups.has_after(number, day)
-        == any entry in entries { entry.follows_up() == number and day < entry.evening }
+      tally.follow_ups.has_after(number, day) == any entry in entries {
+        entry.followed_up_receipt() == number and day < entry.evening
+      }
     }
   }
 }

@@ -1,4 +1,5 @@
-// The command line, the clock and the saved file. No other module reaches outside the program.
+// The command line, the clock, the saved file, and the replies to entries and corrections. No other
+// module reaches outside the program.
 import cli
 import io
 import json

@@ -1339,7 +1339,7 @@ test "a UPI reference that two saved receipts share is refused until one gives i
   })
 }
 
-test "a saved collection is damaged if it repeats a UPI reference as no edition could have"
+test "a saved collection is damaged if it repeats a UPI reference as no older build could have"
     with scenarios {
   with_tool(() => {
     save_upi_stubs("AX 44-71", "ax44 71")

@@ -2,7 +2,7 @@
 
 pub type Rupees = Decimal(2)
 
-// One contribution or handover. The limit of a hundred crore keeps every total from overflowing.
+// One contribution or hand-in. The limit of a hundred crore keeps every total from overflowing.
 pub type Amount = Rupees where 0 < it <= 1_000_000_000, "has to be from 0.01 to 1000000000 rupees"
 
 // Writes an amount as in ₹1,25,000 or -₹10.50.

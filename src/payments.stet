@@ -159,7 +159,7 @@ pub spec fn UpiRegister.has_gained(self, before: UpiRegister, added: (Reference,
   }
 }
 
-// Refuses only what no edition could have saved. A new entry has to pass `check_unshared` too.
+// Refuses only what no older build could have saved. A new entry has to pass `check_unshared` too.
 pub fn UpiRegister.add(edit self, reference: Reference, number: Number) {
   claim succeeds == (old self).allows(reference, number)
   claim if succeeds { @has_gained(old self, (reference, number)) }

@@ -19,8 +19,8 @@ pub type Refusal =
   | already_written(Number, Leaf)
   | already_holds(book: Name, holder: Name?)
   | next_needed(book: Name, holder: Name)
-  | next_not_blank(number: Int, leaf: Leaf, to: Name?)
-  | start_not_blank(number: Int, leaf: Leaf, to: Name?)
+  | typed_next_not_blank(number: Int, leaf: Leaf, to: Name?)
+  | default_next_not_blank(number: Int, leaf: Leaf, to: Name?)  // `--next` was left out.
   | missing_after_next(number: Int)
   | not_in_book(number: Number, book: Name)
   | before_last_handover(book: Name, start: Int)
@@ -60,9 +60,9 @@ pub fn Refusal.message(self) -> Text {
     :already_holds(name, holder) => "book {name} is already with {book.describe_holder(holder)}"
     :next_needed(name, holder) =>
       "book {name} is with {holder}, so give its next blank receipt with --next"
-    :next_not_blank(number, leaf, to) =>
+    :typed_next_not_blank(number, leaf, to) =>
       "--next is the next blank receipt, but {number} is {leaf.describe()}{late_hint(to)}"
-    :start_not_blank(number, leaf, to) => {
+    :default_next_not_blank(number, leaf, to) => {
       advice = "give the book's next blank receipt with --next"
       hint = if leaf is :used(_) { late_hint(to) } else { "" }
       "receipt {number} is {leaf.describe()}, so {advice}{hint}"

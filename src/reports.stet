@@ -1,4 +1,5 @@
-// Everything that's printed for the treasurer to read.
+// The report and its parts, the log, and the balances and questions that a command has changed.
+// main.stet words the replies to entries and corrections, and refusals.stet the refusals.
 import time { Date }
 import unicode
 import zone

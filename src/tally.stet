@@ -43,7 +43,7 @@ pub spec fn Tally.door_in(self, event: Event) -> Door? {
     :stub(entry) => (entry.lane, entry.house)
     :promise(entry) => (entry.lane, entry.house)
     :declined(lane, house) => (lane, house)
-    else => return (try @stub_at(try event.follows_up())).address.door
+    else => return (try @stub_at(try event.followed_up_receipt())).address.door
   }
 
   Door { lane: try @lanes.find(lane), house: names.key_of(house) }
@@ -256,7 +256,9 @@ pub fn Tally.apply(edit self, entry_number: Int, event: Event, evening: Date, ed
 
   // No other entry changes a stub, apart from a collector who was just presumed.
   claim every number: Number {
-    if succeeds and event.follows_up() != number and (old @shelf).leaf(number) is some(:used(was)) {
+    if succeeds
+        and event.followed_up_receipt() != number
+        and (old @shelf).leaf(number) is some(:used(was)) {
       @shelf.leaf(number) is some(:used(now)) and now.keeps(was)
     }
   }
@@ -364,9 +366,9 @@ pub fn Tally.apply(edit self, entry_number: Int, event: Event, evening: Date, ed
   claim if succeeds { @shows(event) }
   claim if succeeds { @keeps(old self) }
   claim if succeeds { @upi_register.has_gained(old @upi_register, event.upi()) }
-  claim @follow_ups.has_gained(old @follow_ups, event.follows_up(), evening)
+  claim @follow_ups.has_gained(old @follow_ups, event.followed_up_receipt(), evening)
 
-  @follow_ups.add(event.follows_up(), evening)
+  @follow_ups.add(event.followed_up_receipt(), evening)
   match event {
     :collector(name) => if not @collectors.add(name) { fail Refusal.already_listed(name) }
     :lane(name) => if not @lanes.add(name) { fail Refusal.already_listed(name) }
