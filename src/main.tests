@@ -3,17 +3,17 @@ import server/scenarios {
   CommandResult, check_all_or_nothing, check_concurrent, read_file, run_command, write_file,
 }
 
-fn with_tool(scene: fn()) { scenarios.run(main, autostart: false, scene) }
+pub fn with_tool(scene: fn()) { scenarios.run(main, autostart: false, scene) }
 
 // Runs a command that has to succeed, and returns what it prints without the last line break.
-fn puja(arguments: Str, evening: Str = "2027-09-20") -> Text {
+pub fn puja(arguments: Str, evening: Str = "2027-09-20") -> Text {
   ran = run_command("--evening {evening} {arguments}")
   expect ran.stderr == "" and ran.exit_code == 0
   ran.stdout.trim_suffix("\n")
 }
 
 // Runs a command that has to be refused and to save nothing, and returns the reason.
-fn refusal(arguments: Str, input: Str = "", evening: Str = "2027-09-20") -> Text {
+pub fn refusal(arguments: Str, input: Str = "", evening: Str = "2027-09-20") -> Text {
   before = read_file("puja.json")
   ran = run_command("--evening {evening} {arguments}", input: input)
   expect ran.stdout == "" and ran.exit_code == 1 and read_file("puja.json") == before
@@ -38,104 +38,6 @@ test "--file keeps a separate collection" with scenarios {
   })
 }
 
-test "a damaged file is reported, and left as it is" with scenarios {
-  entry = `{"evening":"2027-09-20","event":{"collector":"Mita"}}`
-  damaged = each("", "\{}", `{"entries":[`, "\{\"entries\":[{entry},{entry}]}")
-  with_tool(() => {
-    write_file("puja.json", damaged)
-    ran = run_command("enter collector Arjun")
-    expect ran.exit_code == 2 and ran.stderr.starts_with("puja: the saved collection")
-    expect read_file("puja.json") == damaged
-  })
-}
-
-// A saved entry, with its corrections, as JSON.
-fn saved_entry(event: Str, corrections: Str = "") -> Text {
-  "\{\"evening\":\"2027-09-20\",\"event\":{event},\"corrections\":[{corrections}]}"
-}
-
-// Saves five entries that spell one house in two ways, and then these.
-fn save_collection_ending_in(last_entries: Text) {
-  events = [
-    `{"collector":"Rahul Da"}`,
-    `{"lane":"S.N. Roy Road"}`,
-    `{"book":["A.B. 1","1-5"]}`,
-    `{"promise":{"lane":"S.N. Roy Road","house":"7 GF"}}`,
-    `{"declined":["S.N. Roy Road","7 G.F."]}`,
-  ]
-  entries = events.map(event => saved_entry(event)).join(",")
-  write_file("puja.json", "\{\"entries\":[{entries},{last_entries}]}")
-}
-
-test "a saved entry that clashes with another spelling is named, and its file left as it is"
-    with scenarios {
-  (event, reason) = each(
-    (`{"collector":"Rahulda"}`, "Rahulda is already listed"),
-    (`{"lane":"SN Roy Road"}`, "SN Roy Road is already listed"),
-    (`{"book":["AB1","6-9"]}`, "book AB1 is already listed"),
-    (`{"promise":{"lane":"S.N. Roy Road","house":"7 GF"}}`, "7 GF S.N. Roy Road has declined"),
-  )
-  with_tool(() => {
-    save_collection_ending_in(saved_entry(event))
-    before = read_file("puja.json")
-    stderr = "puja: the saved collection is damaged at entry 6: {reason}\n"
-    for command in ["visits", "enter collector Mita"] {
-      expect run_command(command) == CommandResult { exit_code: 2, stderr }
-      expect read_file("puja.json") == before
-    }
-  })
-}
-
-test "a saved collection opens if its second spellings fit, or were struck out" with scenarios {
-  with_tool(() => {
-    save_collection_ending_in(saved_entry(`{"lane":"SN Roy Road"}`, `{"evening":"2027-09-20"}`))
-    expect puja("visits") == "No return visits for Tuesday 21 September 2027."
-    expect puja("enter collector Mita") == "Entry 7: collector Mita"
-  })
-}
-
-// The cash is what the first edition printed for these files.
-test "a collection that the first edition saved opens with the same cash" with scenarios {
-  finished = `{"take_back":{"book":"1","next":"none"}}`
-  to_mita = `{"give":{"book":"1","to":"Mita","next":"none"}}`
-  (middle, writer): (List<Str>, Str) = each(
-    ([`{"spoiled":"3"}`, `{"blank":"2"}`], "Arjun"),
-    ([finished], "Arjun"),
-    ([finished, `{"blank":"2"}`], "Mita"),
-    ([finished, `{"blank":"2"}`, `{"spoiled":"4"}`], "Arjun"),
-    ([finished, `{"blank":"3"}`, `{"lost":"4"}`, `{"blank":"2"}`, `{"lost":"3"}`], "Mita"),
-  )
-  var events: List<Str> = [
-    `{"collector":"Arjun"}`,
-    `{"collector":"Mita"}`,
-    `{"lane":"Kalighat"}`,
-    `{"book":["1","1-5"]}`,
-    `{"give":{"book":"1","to":"Arjun"}}`,
-    `{"blank":"1-5"}`,
-  ]
-  events.extend(middle)
-  events.extend([to_mita, `{"stub":{"number":2,"amount":501,"lane":"Kalighat","house":"1"}}`])
-  with_tool(() => {
-    write_file("puja.json", "\{\"entries\":[{events.map(event => saved_entry(event)).join(",")}]}")
-    expect puja("enter cash {writer} 1").ends_with("\n{writer} has ₹500 outstanding.")
-
-    // By now the file has been saved again.
-    expect puja("book 1").contains("₹501 from 1 Kalighat by {writer}")
-  })
-}
-
-test "a finished book that the first edition saved has its last pages asked about" with scenarios {
-  events = [
-    `{"give":{"book":"AB1","to":"Rahul Da"}}`,
-    `{"blank":"1-5"}`,
-    `{"take_back":{"book":"AB1","next":"none"}}`,
-  ]
-  with_tool(() => {
-    save_collection_ending_in(events.map(event => saved_entry(event)).join(","))
-    expect puja("questions").ends_with("Where are receipts 1-5? Book A.B. 1 was with Rahul Da.")
-  })
-}
-
 test "whatever fails, an entry is saved whole or not at all" with scenarios {
   with_tool(() => {
     _ = puja("enter collector Mita")
@@ -155,7 +57,7 @@ test "two commands at once act as if one ran after the other" with scenarios {
   with_tool(() => check_concurrent(first.arguments, second.arguments, reads: ["log"]))
 }
 
-fn enter_all(entries: [Str], evening: Str = "2027-09-20") {
+pub fn enter_all(entries: [Str], evening: Str = "2027-09-20") {
   for entry in entries { _ = puja("enter {entry}", evening) }
 }
 
@@ -1283,72 +1185,8 @@ test "a sheet can't group one UPI reference in two ways for two receipts" with s
   })
 }
 
-// Entries 6 and 7 pay for receipts 1 and 2 with these UPI references, and entry 8 for 3 in cash.
-fn save_upi_stubs(first: Str, second: Str) {
-  details = `"amount":501,"lane":"S.N. Roy Road","house":"1","by":"Rahul Da"`
-  events = [
-    "\{\"stub\":\{\"number\":1,{details},\"upi\":\"{first}\"}}",
-    "\{\"stub\":\{\"number\":2,{details},\"upi\":\"{second}\"}}",
-    "\{\"stub\":\{\"number\":3,{details}}}",
-  ]
-  save_collection_ending_in(events.map(event => saved_entry(event)).join(","))
-}
-
-test "a collection that was saved with one UPI reference in two groupings opens with the same cash"
-    with scenarios {
-  with_tool(() => {
-    save_upi_stubs("4471 2210 9034", "447122109034")
-    expect puja("enter cash 'Rahul Da' 1").ends_with("Rahul Da has ₹500 outstanding.")
-
-    enter_all(["cleared 1", "bounced 2", "stub 4 1 'SN Roy Road' 4 --by 'Rahul Da' --upi 77"])
-    _ = puja("fix 9 cash 'Rahul Da' 2")
-    _ = puja("strike 12")
-    expect puja("bank").contains("UPI         ₹1,002     ₹501       ₹0     ₹501\n")
-  })
-}
-
-fn already_entered(reference: Str, owner: Int, number: Int) -> Text {
+pub fn already_entered(reference: Str, owner: Int, number: Int) -> Text {
   "UPI {reference} is already entered for receipt {owner}, so it can't pay for {number}"
-}
-
-test "a UPI reference that two saved receipts share is refused until one gives it up"
-    with scenarios {
-  (own, other) = each((1, 2), (2, 1))
-  details = "51 'SN Roy Road' 1 --by 'Rahul Da'"
-  reference = each("4471-2210", "44712210", "44-71-22-10")
-  commands = [
-    "fix {own + 5} stub {own} {details} --upi {reference}",
-    "enter repaid {own} --by 'Rahul Da' --upi {reference}",
-  ]
-  with_tool(() => {
-    save_upi_stubs("4471-2210", "44712210")
-    enter_all(["bounced {own}"])
-    expect refusal("enter stub 4 {details} --upi {reference}").contains("is already entered")
-    for command in commands {
-      // A fix to a later entry's own grouping is refused from that entry's side.
-      expect refusal(command)
-        == if command.starts_with("fix 6") and reference == "44712210" {
-          "entry 7 would no longer fit: {already_entered(reference, 1, 2)}"
-        } else {
-          already_entered(reference, other, own)
-        }
-    }
-
-    _ = puja(each("strike {other + 5}", "fix {other + 5} stub {other} {details} --upi 77"))
-    for command in commands { _ = puja(command) }
-  })
-}
-
-test "a saved collection is damaged if it repeats a UPI reference as no older build could have"
-    with scenarios {
-  with_tool(() => {
-    save_upi_stubs("AX 44-71", "ax44 71")
-    ran = run_command("cash")
-    expect ran.exit_code == 2 and ran.stderr.contains("damaged at entry 7: UPI ax44 71 is already")
-
-    save_upi_stubs("4471 0210", "4471 210")
-    expect puja("bank").contains("UPI         ₹1,002")
-  })
 }
 
 test "two treasurers can't both settle one bounce" with scenarios {
@@ -1647,7 +1485,7 @@ test "catching up on a clearing doesn't collect a cheque that bounced later" wit
   })
 }
 
-fn backdated(number: Int, day: Int, latest: Int) -> Text {
+pub fn backdated(number: Int, day: Int, latest: Int) -> Text {
   "receipt {number} was cleared, bounced or repaid on 2027-09-{latest}, so an entry for 2027-09-{day} can't follow that"
 }
 
@@ -1671,29 +1509,6 @@ test "a fixed follow-up has to be in date order with those before and after it" 
     expect refusal("fix 10 cleared 101") == "entry 12 would no longer fit: {backdated(101, 23, 25)}"
     expect refusal("fix 13 cleared 101", evening: "2027-09-30") == backdated(101, 22, 23)
     _ = puja("fix 11 cleared 101")
-  })
-}
-
-// Saves entry 6, a cheque for receipt 1, and then these events on their days of September.
-fn save_cheque_and(later: [(Int, Str)]) {
-  stub = `{"stub":{"number":1,"amount":501,"lane":"SN Roy Road","house":"1","by":"Rahul Da","cheque":"7"}}`
-  entries = later.map(((day, event)) => saved_entry(event).replace("2027-09-20", "2027-09-{day}"))
-  save_collection_ending_in("{saved_entry(stub)},{entries.join(",")}")
-}
-
-test "a collection that was saved out of date order opens as it was, and can be mended"
-    with scenarios {
-  with_tool(() => {
-    save_cheque_and([(23, `{"cleared":1}`), (25, `{"bounced":1}`), (22, `{"cleared":1}`)])
-    enter_all(["spoiled 2"], "2027-09-22")
-    _ = puja("fix 6 stub 1 501 'SN Roy Road' 1 --by 'Rahul Da' --cheque 8")
-    expect puja("bank").ends_with("Collected, in cash or cleared: ₹501")
-    for command in ["enter bounced 1", "fix 10 bounced 1"] {
-      expect refusal(command, evening: "2027-09-22") == backdated(1, 22, 25)
-    }
-
-    for entry in reverse 7..=9 { _ = puja("strike {entry}") }
-    enter_all(["bounced 1"])
   })
 }
 
@@ -1763,7 +1578,7 @@ test "a book that was wrongly returned as finished can't go out until that's fix
   })
 }
 
-fn wrongly_finished(name: Str, last: Int) -> Text {
+pub fn wrongly_finished(name: Str, last: Int) -> Text {
   advice = "`fix` the --next of its first handover that said none"
   "book {name} changed hands with none left, but receipt {last} was seen blank, so {advice}"
 }
@@ -1787,33 +1602,6 @@ test "a wrongly finished book takes no handover, until one of the README's ways 
 
     for command in way_out { _ = puja(command) }
     enter_all(["give 1 Mita"])
-  })
-}
-
-test "a wrongly finished book that was saved with its next holder opens, and can be mended"
-    with scenarios {
-  events = [
-    `{"collector":"Mita"}`,
-    `{"give":{"book":"AB1","to":"Rahul Da"}}`,
-    `{"take_back":{"book":"AB1","next":"none"}}`,
-    `{"blank":"1-5"}`,
-    `{"give":{"book":"AB1","to":"Mita"}}`,
-  ]
-  with_tool(() => {
-    save_collection_ending_in(events.map(event => saved_entry(event)).join(","))
-    expect puja("enter stub 1 51 'SN Roy Road' 1").ends_with("Mita has ₹51 outstanding.")
-    for command in [
-      "enter return AB1 --next 4",
-      "enter return AB1 --next none",
-      "fix 10 give AB1 Rahulda",
-    ] {
-      expect refusal(command) == wrongly_finished("A.B. 1", 5)
-    }
-
-    // These come before the pages were seen blank.
-    _ = puja("fix 7 give AB1 Rahulda --next 1")
-    _ = puja("fix 8 return AB1 --next 1")
-    expect puja("enter return AB1 --next 4").ends_with("receipts 2-3? Book A.B. 1 was with Mita.")
   })
 }
 
