@@ -38,31 +38,12 @@ test "--file keeps a separate collection" with scenarios {
   })
 }
 
-test "whatever fails, an entry is saved whole or not at all" with scenarios {
-  with_tool(() => {
-    _ = puja("enter collector Mita")
-    check_all_or_nothing("--evening 2027-09-20 enter collector Arjun", reads: ["log"])
-  })
-}
-
-table Concurrent | arguments: Str {
-  add_mita       | "enter collector Mita"
-  add_lane       | "enter lane 'Lake Road'"
-  log            | "log"
-}
-
-test "two commands at once act as if one ran after the other" with scenarios {
-  first = each(Concurrent.all)
-  second = each(Concurrent.all)
-  with_tool(() => check_concurrent(first.arguments, second.arguments, reads: ["log"]))
-}
-
 pub fn enter_all(entries: [Str], evening: Str = "2027-09-20") {
   for entry in entries { _ = puja("enter {entry}", evening) }
 }
 
 // Starts with eight entries, which leave Arjun holding book 1 and Mita book 2.
-fn with_collection(scene: fn()) {
+pub fn with_collection(scene: fn()) {
   with_tool(() => {
     enter_all([
       "collector Arjun", "collector Mita", "lane 'Lake Road'", "lane Kalighat",
@@ -841,25 +822,6 @@ test "a sheet that isn't UTF-8 is refused, so that no name is garbled" with scen
   })
 }
 
-test "whatever fails, a sheet or a correction is saved whole or not at all" with scenarios {
-  command = each("sheet monday.txt", "strike 8")
-  with_collection(() => {
-    write_file("monday.txt", "stub 101 501 Kalighat 1\ncash Arjun 500\n")
-    check_all_or_nothing("--evening 2027-09-20 {command}", reads: ["log"])
-  })
-}
-
-test "two treasurers can't both enter one stub, or one hand-in" with scenarios {
-  (first, second) = each(
-    ("enter stub 101 501 Kalighat 1", "enter stub 101 51 Kalighat 2"),
-    ("enter cash Arjun 500", "enter cash Arjun 500"),
-    ("enter stub 101 51 Kalighat 1 --upi 7", "enter stub 151 51 Kalighat 2 --upi 7"),
-    ("enter stub 101 51 Kalighat 1 --upi 7-01", "enter stub 151 51 Kalighat 2 --upi 701"),
-    ("enter stub 101 501 Kalighat 1", "strike 7"),
-  )
-  with_collection(() => check_concurrent(first, second, reads: ["log", "cash"]))
-}
-
 test "an evening with a disputed page, a finished book, an older promise and a spoiled start"
     with scenarios {
   with_tool(() => {
@@ -1117,7 +1079,7 @@ test "a bounce takes its place among a household's promises by its evening" with
 }
 
 // Goes on to entry 10, when the UPI payment for Arjun's receipt 101 has bounced.
-fn with_bounce(scene: fn()) {
+pub fn with_bounce(scene: fn()) {
   with_collection(() => {
     enter_all(["stub 101 501 Kalighat 1 --upi 5510", "bounced 101"])
     scene()
@@ -1187,11 +1149,6 @@ test "a sheet can't group one UPI reference in two ways for two receipts" with s
 
 pub fn already_entered(reference: Str, owner: Int, number: Int) -> Text {
   "UPI {reference} is already entered for receipt {owner}, so it can't pay for {number}"
-}
-
-test "two treasurers can't both settle one bounce" with scenarios {
-  other = each("enter repaid 101 --by Arjun", "enter cleared 101")
-  with_bounce(() => check_concurrent("enter repaid 101 --by Mita", other, reads: ["log", "cash"]))
 }
 
 test "the bank counts a receipt under its latest payment alone" with scenarios {
@@ -1735,14 +1692,6 @@ test "catching up on bounces, with a refused strike and a wrongly finished book"
         any time  1  ₹5,001 bounced on receipt 101
                   3  ₹500 bounced on receipt 103, ₹300 bounced on receipt 104
       """
-  })
-}
-
-test "two treasurers at once can't overturn a later evening, or move a clearing" with scenarios {
-  other = each("--evening 2027-09-25 enter bounced 101", "strike 11")
-  with_bounce(() => {
-    enter_all(["repaid 101 --by Mita --cheque 8"])
-    check_concurrent("--evening 2027-09-22 enter cleared 101", other, reads: ["log", "bank"])
   })
 }
 
