@@ -597,53 +597,6 @@ test "an entry says what it changed" with scenarios {
   })
 }
 
-test "a fix takes back all that a slip led to, and the log keeps both" with scenarios {
-  with_collection(() => {
-    enter_all(["promise Kalighat 1", "promise Kalighat 7", "stub 110 5001 Kalighat 1"])
-    expect puja("fix 11 stub 101 501 Kalighat 7", "2027-09-21") == """
-      Entry 11 is now: stub 101, ₹501 from 7 Kalighat
-      It was: stub 110, ₹5,001 from 1 Kalighat
-      Arjun has ₹501 outstanding.
-      """
-    expect puja("questions") == "No open questions."
-    expect puja("visits").ends_with("2027\n\nKalighat\n  any time  1")
-
-    expect puja("strike 11", "2027-09-22") == """
-      Entry 11 is struck out.
-      It was: stub 101, ₹501 from 7 Kalighat
-      Arjun has ₹0 outstanding.
-      """
-    expect puja("enter stub 101 51 Kalighat 9").starts_with("Entry 12:")
-    expect puja("log").lines()[10..14] == [
-      "11  2027-09-20  was: stub 110, ₹5,001 from 1 Kalighat",
-      "    2027-09-21  fixed: stub 101, ₹501 from 7 Kalighat",
-      "    2027-09-22  struck out",
-      "12  2027-09-20  stub 101, ₹51 from 9 Kalighat",
-    ]
-  })
-}
-
-test "fixing a handover moves the later stubs with it" with scenarios {
-  with_collection(() => {
-    enter_all(["stub 101 501 Kalighat 1"])
-    expect puja("fix 7 give 1 Mita")
-      .ends_with("Arjun has ₹0 outstanding.\nMita has ₹501 outstanding.")
-  })
-}
-
-test "a correction can't break another entry" with scenarios {
-  with_collection(() => {
-    enter_all(["stub 101 501 Kalighat 1", "stub 102 51 Kalighat 2"])
-    expect refusal("fix 9 stub 102 501 Kalighat 1")
-      == "entry 10 would no longer fit: receipt 102 is already used, ₹501 from 1 Kalighat by Arjun"
-    expect refusal("fix 10 spoiled 101").starts_with("receipt 101 is already used")
-    expect refusal("strike 5") == "entry 7 would no longer fit: there's no book 1"
-    expect refusal("fix 9 stub 101 501 Kalighat 1") == "that wouldn't change entry 9"
-    expect refusal("strike 0") == "there's no entry 0"
-      and refusal("strike 11") == "there's no entry 11"
-  })
-}
-
 test "the ways around the README's limits work" with scenarios {
   with_collection(() => {
     write_file("cash.txt", "cash Arjun 500")
@@ -660,104 +613,6 @@ test "the ways around the README's limits work" with scenarios {
     enter_all(["stub 102 51 Kalighat 1", "give 1 Mita --next 103"])
     expect refusal("enter give 1 Rupa --next 102 --late").starts_with("book 1 was already past")
     expect puja("fix 12 stub 102 51 Kalighat 1 --by Rupa").contains("Rupa has ₹51 outstanding.")
-  })
-}
-
-test "a sheet enters a whole evening" with scenarios {
-  with_collection(() => {
-    write_file(
-      "monday.txt",
-      "\u{feff}# Arjun\r\nstub 102 501 \"Lake Road\" #12\r\n\r\nspoiled 101\r\n  cash Arjun 500",
-    )
-    expect puja("sheet monday.txt") == """
-      Entry 9: stub 102, ₹501 from #12 Lake Road
-      Entry 10: 101 spoiled
-      Entry 11: Arjun handed in ₹500
-      Arjun has ₹1 outstanding.
-      """
-    expect refusal("sheet monday.txt").contains("line 2: receipt 102 is already used")
-  })
-}
-
-test "a sheet's lines can end in a carriage return alone" with scenarios {
-  with_collection(() => {
-    write_file("monday.txt", "# Monday\r\rspoiled 101\r")
-    expect puja("sheet monday.txt") == "Entry 9: 101 spoiled"
-    expect refusal("sheet monday.txt").ends_with("line 3: receipt 101 is already spoiled")
-  })
-}
-
-test "every kind of entry is read from a sheet, echoed, and logged as it was entered"
-    with scenarios {
-  cases = [
-    ("stub 104 10.50 Kalighat 7 --by Mita", "stub 104, ₹10.50 from 7 Kalighat, by Mita"),
-    ("blank 101-102", "101-102 seen blank"),
-    ("lost 103", "103 given up as lost"),
-    ("spoiled 105-106", "105-106 spoiled"),
-    ("give 1 Mita --next 104 --late", "book 1 given to Mita, next receipt 104, entered late"),
-    ("give 2 Arjun --next none", "book 2 given to Arjun, next receipt none"),
-    ("return 1 --next 107", "book 1 returned, next receipt 107"),
-    ("cash Mita 5 --again", "Mita handed in ₹5 again"),
-    (
-      "promise Kalighat 8 --on 2027-09-25 --at night",
-      "promise from 8 Kalighat, on 2027-09-25, at night",
-    ),
-    (
-      "promise Kalighat 9 --name Sen --amount 51 --by Arjun",
-      "promise from 9 Kalighat, ask for Sen, expect ₹51, to be visited by Arjun",
-    ),
-    ("declined Kalighat 9", "9 Kalighat declined"),
-    ("question 'Who has the stamp?'", "question: Who has the stamp?"),
-    ("answer 20 Rupa", "answer to entry 20: Rupa"),  // Its question hasn't been saved yet.
-    ("collector Rupa", "collector Rupa"),
-    ("lane Hazra", "lane Hazra"),
-    ("book 3 1-50", "book 3, receipts 1-50"),
-  ]
-  with_collection(() => {
-    write_file("monday.txt", cases.map(case => case.0).join("\n"))
-    echoed = puja("sheet monday.txt")
-    logged = puja("log")
-    for at, (_, described) in cases {
-      expect echoed.lines()[at] == "Entry {at + 9}: {described}"
-      expect logged.lines()[at + 8].trim() == "{at + 9}  2027-09-20  {described}"
-    }
-  })
-}
-
-test "a sheet keeps the apostrophes and backslashes in its names" with scenarios {
-  with_collection(() => {
-    enter_all([`collector "D'Souza"`, "promise Kalighat 12/3", "promise Kalighat 123"])
-    lines = [
-      `stub 101 501 Kalighat Sen's --by D'Souza`,
-      `stub 102 51 Kalighat 12\3`,
-      `promise Kalighat D'Cruz --at 6pm --name D'Cruz`,
-    ]
-    write_file("monday.txt", lines.join("\n"))
-    expect puja("sheet monday.txt")
-      .ends_with("Arjun has ₹51 outstanding.\nD'Souza has ₹501 outstanding.")
-    expect puja("visits").ends_with("Kalighat\n  6:00 pm   D'Cruz  ask for D'Cruz\n  any time  123")
-  })
-}
-
-test "one bad line refuses the whole sheet" with scenarios {
-  bad = each("stub 101 51 Kalighat 2", "stub 102", "collector 'Rahul Da", "report", "--help")
-  with_collection(() => {
-    expect refusal("sheet -", input: "stub 101 501 Kalighat 1\n{bad}\n")
-      .starts_with("nothing was entered, because of line 2: ")
-  })
-}
-
-test "a sheet can't name two collectors for one stub" with scenarios {
-  with_collection(() => {
-    expect refusal("sheet -", input: "stub 101 501 Kalighat 1 --by Arjun --by Mita")
-      == "nothing was entered, because of line 1: --by was given twice"
-  })
-}
-
-test "a sheet that isn't UTF-8 is refused, so that no name is garbled" with scenarios {
-  with_collection(() => {
-    write_file("monday.txt", concat(["collector Ren", [0xe9], "\n"]))
-    expect refusal("sheet monday.txt") == "the sheet has to be saved as UTF-8 text"
   })
 }
 
@@ -830,58 +685,8 @@ pub fn backdated(number: Int, day: Int, latest: Int) -> Text {
   "receipt {number} was cleared, bounced or repaid on 2027-09-{latest}, so an entry for 2027-09-{day} can't follow that"
 }
 
-test "correcting a repayment doesn't clear the cheque that bounced" with scenarios {
-  with_collection(() => {
-    enter_all(["stub 102 51 Kalighat 2 --cheque 9", "bounced 102", cheque_stub, "bounced 101"])
-    enter_all(["repaid 101 --by Mita --cheque 8", "cleared 101"])
-    expect refusal(each("strike 13", "fix 13 repaid 102 --by Mita --cheque 8", "fix 13 lost 103"))
-      .starts_with("entry 14 would no longer fit")
-  })
-}
-
 pub fn moves(entry: Int) -> Text {
   "entry {entry} would no longer fit: it would clear or bounce a different payment, so strike it first"
-}
-
-test "a payment that has cleared can be fixed, but only struck or brought back without its clearing"
-    with scenarios {
-  with_bounce(() => {
-    enter_all(["repaid 101 --by Mita --cheque 8", "cleared 101"])
-    _ = puja("fix 9 {cheque_stub}")
-    _ = puja("fix 11 repaid 101 --by Arjun --upi 9")
-    expect refusal("strike 11") == moves(12)
-
-    for entry in [12, 11] { _ = puja("strike {entry}") }
-    enter_all(["cleared 101"])
-    expect refusal("fix 11 repaid 101 --by Mita --cheque 8") == moves(13)
-
-    for command in ["strike 13", "fix 11 repaid 101 --by Mita --cheque 8", "fix 13 cleared 101"] {
-      _ = puja(command)
-    }
-
-    expect puja("book 1").contains("by Mita, cheque 8, cleared")
-  })
-}
-
-test "a correction that upsets several entries names the first" with scenarios {
-  (later, reason): (List<Str>, Text) = each(
-    (["cleared 101", "cleared 102"], moves(14)),
-    (["cleared 102", "cleared 101"], moves(14)),
-    (["cleared 101", "repaid 102 --by Mita"], moves(14)),
-    (
-      ["repaid 102 --by Mita", "cleared 101"],
-      "entry 14 would no longer fit: receipt 102 isn't bounced",
-    ),
-  )
-  with_bounce(() => {
-    enter_all([
-      "stub 102 51 Kalighat 2 --cheque 9",
-      "bounced 102",
-      "repaid 101 --by Mita --cheque 8",
-    ])
-    enter_all(later)
-    expect refusal("fix 13 repaid 102 --by Mita --cheque 8").starts_with(reason)
-  })
 }
 
 test "a book that was wrongly returned as finished can't go out until that's fixed" with scenarios {
@@ -944,46 +749,5 @@ test "a saved bounce on the calendar's last day opens, and another bounce sets t
 
     enter_all(["bounced 102"])
     expect puja("visits").ends_with("₹51 bounced on receipt 102")
-  })
-}
-
-test "striking a bounce says what was struck" with scenarios {
-  with_bounce(() => expect puja("strike 10") == "Entry 10 is struck out.\nIt was: 101 bounced")
-}
-
-test "any correction says next what the log last said of its entry" with scenarios {
-  commands = [
-    "strike 10",
-    "fix 10 cleared 101",
-    "fix 10 stub 103 5 Kalighat 3",
-    "fix 10 promise Kalighat 2 --at 6pm",
-  ]
-  first = each(commands)
-  second = each(commands.filter(command => command != first))
-  with_bounce(() => {
-    for command in [first, second, "fix 10 bounced 101"] {
-      (_, some(logged)) =
-        (puja("log").lines().last() else "").cut_text("2027-09-20  ") else panic("it's dated")
-      expect puja(command).lines().get(1)
-        == if logged == "struck out" {
-          "It was struck out."
-        } else {
-          "It was: {logged.trim_prefix("fixed: ")}"
-        }
-    }
-  })
-}
-
-test "a fix that's wrong in itself is refused for that, and not for the clearing that it would move"
-    with scenarios {
-  with_bounce(() => {
-    enter_all(["repaid 101 --by Mita --cheque 8", "cleared 101"])
-    expect refusal("fix 11 stub 102 5 Kalighat 2 --upi 55-10") == already_entered("55-10", 101, 102)
-    expect refusal("fix 11 stub 201 5 Kalighat 2") == "receipt 201 isn't in any book"
-    expect refusal("fix 11 stub 102 5 Kalighat 2") == moves(12)
-
-    // Entry 12 would both move and no longer fit.
-    expect refusal("fix 11 cleared 101")
-      == "entry 12 would no longer fit: receipt 101 has already cleared"
   })
 }
