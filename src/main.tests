@@ -1,4 +1,5 @@
-// These tests run the real main on a simulated machine.
+// Runs the real main on a simulated machine. This file has the shared helpers, and the tests of the
+// command line, cash, questions and the report. Each other topic has a file in scenes/.
 import server/scenarios {
   CommandResult, check_all_or_nothing, check_concurrent, read_file, run_command, write_file,
 }
@@ -20,6 +21,50 @@ pub fn refusal(arguments: Str, input: Str = "", evening: Str = "2027-09-20") -> 
   ran.stderr.trim_prefix("puja: ").trim_suffix("\n")
 }
 
+pub fn enter_all(entries: [Str], evening: Str = "2027-09-20") {
+  for entry in entries { _ = puja("enter {entry}", evening) }
+}
+
+// Starts with eight entries, which leave Arjun holding book 1 and Mita book 2.
+pub fn with_collection(scene: fn()) {
+  with_tool(() => {
+    enter_all([
+      "collector Arjun", "collector Mita", "lane 'Lake Road'", "lane Kalighat",
+      "book 1 101-150", "book 2 151-200", "give 1 Arjun", "give 2 mita",
+    ])
+    scene()
+  })
+}
+
+// Goes on to entry 10, when the UPI payment for Arjun's receipt 101 has bounced.
+pub fn with_bounce(scene: fn()) {
+  with_collection(() => {
+    enter_all(["stub 101 501 Kalighat 1 --upi 5510", "bounced 101"])
+    scene()
+  })
+}
+
+pub const cheque_stub = "stub 101 5001 Kalighat 1 --cheque 7"
+
+// The refusals that several topics expect.
+
+pub fn already_entered(reference: Str, owner: Int, number: Int) -> Text {
+  "UPI {reference} is already entered for receipt {owner}, so it can't pay for {number}"
+}
+
+pub fn backdated(number: Int, day: Int, latest: Int) -> Text {
+  "receipt {number} was cleared, bounced or repaid on 2027-09-{latest}, so an entry for 2027-09-{day} can't follow that"
+}
+
+pub fn moves(entry: Int) -> Text {
+  "entry {entry} would no longer fit: it would clear or bounce a different payment, so strike it first"
+}
+
+pub fn wrongly_finished(name: Str, last: Int) -> Text {
+  advice = "`fix` the --next of its first handover that said none"
+  "book {name} changed hands with none left, but receipt {last} was seen blank, so {advice}"
+}
+
 test "entries are remembered from one evening to the next" with scenarios {
   with_tool(() => {
     expect puja("enter collector Mita") == "Entry 1: collector Mita"
@@ -35,21 +80,6 @@ test "--file keeps a separate collection" with scenarios {
     expect puja("--file kali.json log") == "1  2027-09-20  collector Mita"
     expect run_command("log")
       == CommandResult { exit_code: 2, stderr: "puja: \"puja.json\": no such file or folder\n" }
-  })
-}
-
-pub fn enter_all(entries: [Str], evening: Str = "2027-09-20") {
-  for entry in entries { _ = puja("enter {entry}", evening) }
-}
-
-// Starts with eight entries, which leave Arjun holding book 1 and Mita book 2.
-pub fn with_collection(scene: fn()) {
-  with_tool(() => {
-    enter_all([
-      "collector Arjun", "collector Mita", "lane 'Lake Road'", "lane Kalighat",
-      "book 1 101-150", "book 2 151-200", "give 1 Arjun", "give 2 mita",
-    ])
-    scene()
   })
 }
 
@@ -182,31 +212,4 @@ test "an entry says what it changed" with scenarios {
       Mita has ₹501 outstanding.
       """
   })
-}
-
-// Goes on to entry 10, when the UPI payment for Arjun's receipt 101 has bounced.
-pub fn with_bounce(scene: fn()) {
-  with_collection(() => {
-    enter_all(["stub 101 501 Kalighat 1 --upi 5510", "bounced 101"])
-    scene()
-  })
-}
-
-pub fn already_entered(reference: Str, owner: Int, number: Int) -> Text {
-  "UPI {reference} is already entered for receipt {owner}, so it can't pay for {number}"
-}
-
-pub const cheque_stub = "stub 101 5001 Kalighat 1 --cheque 7"
-
-pub fn backdated(number: Int, day: Int, latest: Int) -> Text {
-  "receipt {number} was cleared, bounced or repaid on 2027-09-{latest}, so an entry for 2027-09-{day} can't follow that"
-}
-
-pub fn moves(entry: Int) -> Text {
-  "entry {entry} would no longer fit: it would clear or bounce a different payment, so strike it first"
-}
-
-pub fn wrongly_finished(name: Str, last: Int) -> Text {
-  advice = "`fix` the --next of its first handover that said none"
-  "book {name} changed hands with none left, but receipt {last} was seen blank, so {advice}"
 }
