@@ -1,14 +1,12 @@
 // One paper receipt book: who has held it, and what has become of each receipt in it.
 import time { Date }
+import ./editions { Edition, this_edition }
 import ./households { Address, Door }
 import ./money { Amount }
 import ./names { Name }
 import ./payments { BankPayment, Place }
+import ./receipts { Next, Number, Span }
 import ./refusals { Refusal }
-import ./shelf { Span }
-
-// The number that's printed on a receipt.
-pub type Number = Int where 1 <= it <= 999_999, "has to be from 1 to 999999"
 
 // `is_presumed` says that the collector is only credited for being thought to have had the book.
 // That's in doubt until the book next changes hands on time, since a handover may be entered late.
@@ -96,28 +94,6 @@ pub spec fn Leaf.is_handed_over_as(self, after: Leaf) -> Bool {
 
 // A spell with one holder, which begins at a receipt. A holder of none is the treasurer.
 pub data Turn { holder: Name?, start: Int, evening: Date }
-
-// Where a book stands when it changes hands: its next blank receipt, if it has one.
-pub type Next = at(Number) | none_left
-
-Next is Shown {
-  fn text(self) -> Text {
-    if self is :at(number) { "{number}" } else { "none" }
-  }
-}
-
-pub Next is FromText {
-  misfit = "must be a receipt number, or none"
-
-  fn read(text: Str) -> Next? {
-    if text == "none" { :none_left } else { :at(try Number.of(try text.to_int())) }
-  }
-}
-
-// The edition of this program that made an entry. In the first, `--next none` reopened no pages.
-pub type Edition = first | second
-
-pub const this_edition = Edition.second
 
 pub type Book {
   pub readonly name: Name,

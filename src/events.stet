@@ -3,11 +3,10 @@
 import cli
 import json { Json }
 import time { Date }
-import ./book { Next, Number }
 import ./money { Amount }
 import ./names { Name }
 import ./payments { Method, Reference }
-import ./shelf { Span }
+import ./receipts { Next, Number, Span }
 import ./slots { Slot }
 
 pub type Event =

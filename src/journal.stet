@@ -3,10 +3,11 @@ part admission
 
 import json { Json }
 import time { Date }
-import ./book { Edition, Number, this_edition }
+import ./editions { Edition, this_edition }
 import ./events { Event }
 import ./names { Name }
 import ./payments { FollowUps, Reference, Stage }
+import ./receipts { Number }
 import ./refusals { Refusal }
 import ./tally { Tally, effect_lasts }
 

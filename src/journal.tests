@@ -1,6 +1,5 @@
 // Runs random evenings through the journal and through a plain model of the rules. Each step spaces
 // and punctuates its names in its own way, which the model never sees.
-import ./book { Next }
 import ./events { Cash, Give, PromiseEntry, Repaid, StubEntry, TakeBack }
 import ./households { Address }
 import ./model {
@@ -9,8 +8,8 @@ import ./model {
 }
 import ./model_printout
 import ./names { Name }
+import ./receipts { Next, Span }
 import ./reports
-import ./shelf { Span }
 import ./spellings { Gaps, group, spell }
 
 // The second house differs from the first only in its numbers, and the third only in a letter.

@@ -1,8 +1,6 @@
 // Runs the real main on a simulated machine. This file has the shared helpers, and the tests of the
 // command line, cash, questions and the report. Each other topic has a file in scenes/.
-import server/scenarios {
-  CommandResult, check_all_or_nothing, check_concurrent, read_file, run_command, write_file,
-}
+import server/scenarios { CommandResult, read_file, run_command }
 
 pub fn with_tool(scene: fn()) { scenarios.run(main, autostart: false, scene) }
 

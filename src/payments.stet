@@ -1,7 +1,7 @@
 // Money that goes straight to the bank, and so is never in a collector's cash.
 import time { Date }
-import ./book { Number }
 import ./names { Name, UpiKey }
+import ./receipts { Number }
 import ./refusals { Refusal }
 
 pub table Method | label: Str {

@@ -1,12 +1,12 @@
 // What's still unexplained. A question stays open, evening after evening, until an entry settles
 // it.
 import time { Date }
-import ./book { Book, Number }
+import ./book { Book }
 import ./cash { Balance }
 import ./events { Remark }
 import ./money { Rupees }
 import ./names { Name }
-import ./shelf { Span }
+import ./receipts { Number, Span }
 import ./tally { Tally }
 
 pub data Question { since: Date, subject: Subject }

@@ -1,12 +1,12 @@
 // Why an entry doesn't fit with those before it, and what the treasurer can do about that.
 import time { Date }
-import ./book { Leaf, Number }
+import ./book { Leaf }
 import ./cash { HandIn }
 import ./households { Address }
 import ./money
 import ./names { Name }
 import ./payments { Reference, Stage }
-import ./shelf { Span }
+import ./receipts { Number, Span }
 
 pub type Refusal =
   | already_listed(Text)

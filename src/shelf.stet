@@ -1,30 +1,12 @@
 // All the receipt books of the collection, whoever has them.
 import time { Date }
-import ./book { Book, Edition, Leaf, Next, Number, Stub, this_edition }
+import ./book { Book, Leaf, Stub }
+import ./editions { Edition, this_edition }
 import ./households { Door }
 import ./names { Name, NameKey }
 import ./payments { Place }
+import ./receipts { Next, Number, Span }
 import ./refusals { Refusal }
-
-// A run of receipts, written as 101-150, or as 101 if it's just one.
-pub data Span { first: Number, last: Number } where first <= last
-
-Span is Shown {
-  fn text(self) -> Text {
-    if @first == @last { "{@first}" } else { "{@first}-{@last}" }
-  }
-}
-
-pub Span is FromText {
-  misfit = "must be a receipt number from 1 to 999999, or a rising range such as 101-150"
-
-  fn read(text: Str) -> Span? {
-    (from, to) = text.cut('-')
-    first = try Number.of(try from.to_int())
-    last = try Number.of(try (to else from).to_int())
-    if first <= last { Span { first, last } } else { none }
-  }
-}
 
 pub type Shelf { pub readonly books: List<Book> = [], first_numbers: Map<NameKey, Number> = Map() }
   // The books are in order, and no receipt number is in two of them.

@@ -1,17 +1,12 @@
-const monday = Date { year: 2027, month: 9, day: 20 }
+import ./receipts { span }
 
-fn span(text: Str) -> Span { Span.read(text) else panic("that's a span") }
+const monday = Date { year: 2027, month: 9, day: 20 }
 
 fn two_books() -> Shelf {
   var shelf = Shelf.new()
   shelf.add("B", span("101-150"))
   shelf.add("A", span("1-50"))
   shelf
-}
-
-test "a span is one number or a rising range" {
-  expect "{span("007")} {span("1-50")}" == "7 1-50"
-  expect Span.read(each("", "0", "5-4", "5-", "-5", "1-2-3", "1-1000000")) is none
 }
 
 test "books can't share a number or a name" {

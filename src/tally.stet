@@ -1,11 +1,13 @@
 // The state of the whole collection, which is worked out afresh from the journal's entries.
 import time { Date }
-import ./book { Edition, Number, Stub }
+import ./book { Stub }
 import ./cash { Balance, CashBox, HandIn }
+import ./editions { Edition }
 import ./events { Event, PromiseEntry, Remark, Repaid, StubEntry }
 import ./households { Address, Detail, Door, Households, Promise }
 import ./names { Name, Roster }
 import ./payments { BankPayment, FollowUps, Reference, Stage, UpiRegister }
+import ./receipts { Number }
 import ./refusals { Refusal }
 import ./shelf { Shelf, payment_is_counted }
 
