@@ -1,5 +1,6 @@
 // What has reached the bank, and what hasn't. A receipt counts under its latest payment alone.
-import ./book { Book, Stub }
+import ./book { Book }
+import ./leaves { Stub }
 import ./money { Rupees }
 import ./payments { BankPayment, Method, Place }
 import ./shelf { Shelf }

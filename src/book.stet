@@ -1,96 +1,14 @@
 // One paper receipt book: who has held it, and what has become of each receipt in it.
+part summaries
+
 import time { Date }
 import ./editions { Edition, this_edition }
-import ./households { Address, Door }
-import ./money { Amount }
+import ./households { Door }
+import ./leaves { Leaf, Stub, paise_of }
 import ./names { Name }
-import ./payments { BankPayment, Place }
+import ./payments { Place }
 import ./receipts { Next, Number, Span }
 import ./refusals { Refusal }
-
-// `is_presumed` says that the collector is only credited for being thought to have had the book.
-// That's in doubt until the book next changes hands on time, since a handover may be entered late.
-pub data Stub {
-  amount: Amount,
-  collector: Name,
-  address: Address,
-  is_presumed: Bool,
-  bank: BankPayment? = none,  // This is none if it was paid in cash.
-}
-
-pub fn Stub.place(self) -> Place {
-  claim match result {
-    :cash => @bank is none
-    :bank(method, stage) => @bank?.method == method and @bank?.stage == stage
-  }
-
-  if @bank is some(bank) { :bank(bank.method, bank.stage) } else { :cash }
-}
-
-pub fn Stub.is_bounced(self) -> Bool {
-  claim result == (@place() is :bank(_, :bounced))
-
-  @bank?.stage is some(:bounced)
-}
-
-// All that a handover can change about a stub is who was presumed to have written it.
-pub spec fn Stub.keeps(self, before: Stub) -> Bool {
-  @amount == before.amount
-    and @address == before.address
-    and @bank == before.bank
-    and (before.is_presumed or self == before)
-}
-
-// No entry changes a stub's amount or address, nor more of a cash stub than a handover can.
-pub spec fn Stub.follows_from(self, before: Stub) -> Bool {
-  @amount == before.amount
-    and @address == before.address
-    and if before.bank is none { @keeps(before) }
-}
-
-// A receipt is `missing` while it's an open question, and `lost` once the search has been given up.
-pub type Leaf = used(Stub) | spoiled | blank | missing(since: Date) | lost
-
-pub type Status = used | spoiled | blank | missing
-
-pub table Leaf.status(self) -> Status {
-  :used(_)             => :used
-  :spoiled             => :spoiled
-  :blank               => :blank
-  :missing(_) or :lost => :missing
-}
-
-// Nothing can be entered over a receipt that has been written on.
-pub fn Leaf.is_written(self) -> Bool { self is :used(_) | :spoiled }
-
-pub spec fn paise_of(leaf: Leaf, collector: Name) -> Int {
-  if leaf is :used(stub) and stub.bank is none and stub.collector == collector {
-    stub.amount.units
-  } else {
-    0
-  }
-}
-
-pub spec fn Leaf.stub_paise(self) -> Int {
-  if self is :used(stub) { stub.amount.units } else { 0 }
-}
-
-pub spec fn Leaf.paise_in(self, place: Place) -> Int {
-  if self is :used(stub) and stub.place() == place { stub.amount.units } else { 0 }
-}
-
-pub spec fn Leaf.payments_from(self, door: Door) -> Int {
-  if self is :used(stub) and stub.address.door == door and not stub.is_bounced() { 1 } else { 0 }
-}
-
-// A handover closes no question, and doesn't make, lose or alter any payment.
-pub spec fn Leaf.is_handed_over_as(self, after: Leaf) -> Bool {
-  match self {
-    :used(was) => after is :used(now) and now.keeps(was)
-    :blank => after is :blank | :missing(_)
-    :spoiled | :missing(_) | :lost => after == self
-  }
-}
 
 // A spell with one holder, which begins at a receipt. A holder of none is the treasurer.
 pub data Turn { holder: Name?, start: Int, evening: Date }
@@ -659,91 +577,3 @@ fn Book.start_of_next_turn(self, next: Next?) -> Int {
   if start < earliest { fail Refusal.before_last_handover(@name, earliest) }
   start
 }
-
-pub data Counts { used: Int, spoiled: Int, blank: Int, missing: Int }
-
-pub fn Book.counts(self) -> Counts {
-  // Each receipt is in exactly one count.
-  claim result.used + result.spoiled + result.blank + result.missing == @last - @first + 1
-  claim result.used == @leaves.count(leaf => leaf is :used(_))
-  claim result.spoiled == @leaves.count(leaf => leaf is :spoiled)
-  claim result.missing == @leaves.count(leaf => leaf is :missing(_) | :lost)
-
-  var counts = Counts { used: 0, spoiled: 0, blank: @last - @first + 1 - @leaves.size, missing: 0 }
-  for at, leaf in @leaves {
-    invariant counts.used + counts.spoiled + counts.blank + counts.missing
-      == @last - @first + 1 - @leaves.size + at
-
-    match leaf.status() {
-      :used => counts.used += 1
-      :spoiled => counts.spoiled += 1
-      :blank => counts.blank += 1
-      :missing => counts.missing += 1
-    }
-  }
-
-  counts
-}
-
-// Neighboring receipts that are alike, and were in the same hands. A stub is always by itself.
-pub data Run { numbers: Span, leaf: Leaf, holder: Name? }
-
-pub fn Book.runs(self) -> List<Run> {
-  // Every receipt is in a run that says what became of it.
-  claim every number in @first..=@last {
-    any run in result {
-      run.numbers.first <= number <= run.numbers.last and run.leaf == @leaf(number)
-    }
-  }
-
-  // No receipt is in two runs, and no run says anything untrue of one.
-  claim every later in 0..result.size {
-    every earlier in 0..later { result[earlier].numbers.last < result[later].numbers.first }
-  }
-
-  claim every run in result {
-    every number in run.numbers.first..=run.numbers.last {
-      @has(number) and run.leaf == @leaf(number) and run.holder == @holder_at(number)
-    }
-  }
-
-  var runs = List<Run>()
-  for number in @first..=@last {
-    invariant if runs.last() is some(latest) { latest.numbers.last == number - 1 }
-    invariant every done in runs {
-      every inside in done.numbers.first..=done.numbers.last {
-        @has(inside) and done.leaf == @leaf(inside) and done.holder == @holder_at(inside)
-      }
-    }
-
-    leaf = @leaf(number)
-    holder = @holder_at(number)
-    if leaf is not :used(_)
-        and edit runs.last() is some(run)
-        and run.leaf == leaf
-        and run.holder == holder {
-      run.numbers.last = number
-    } else {
-      runs.push(Run { numbers: Span { first: number, last: number }, leaf, holder })
-    }
-  }
-
-  runs
-}
-
-pub fn Stub.describe(self) -> Text {
-  payment = if @bank is some(bank) { ", {bank.describe()}" } else { "" }
-  "{money.show(@amount)} from {@address.describe()} by {@collector}{payment}"
-}
-
-pub fn Leaf.describe(self) -> Text {
-  match self {
-    :used(stub) => "used, {stub.describe()}"
-    :spoiled => "spoiled"
-    :blank => "blank"
-    :missing(since) => "missing since {since}"
-    :lost => "missing, and given up as lost"
-  }
-}
-
-pub fn describe_holder(holder: Name?) -> Text { holder else "the treasurer" }

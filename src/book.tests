@@ -1,3 +1,6 @@
+import ./households { Address }
+import ./money { Amount }
+
 const monday = Date { year: 2027, month: 9, day: 20 }
 const tuesday = Date { year: 2027, month: 9, day: 21 }
 

@@ -1,6 +1,7 @@
 // What each collector has taken, handed in and still holds.
 import time { Date }
-import ./book { Book, Leaf, paise_of }
+import ./book { Book }
+import ./leaves { Leaf, paise_of }
 import ./money { Amount, Rupees }
 import ./names { Name }
 import ./refusals { Refusal }

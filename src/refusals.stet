@@ -1,12 +1,13 @@
 // Why an entry doesn't fit with those before it, and what the treasurer can do about that.
 import time { Date }
-import ./book { Leaf }
 import ./cash { HandIn }
 import ./households { Address }
+import ./leaves { Leaf }
 import ./money
 import ./names { Name }
 import ./payments { Reference, Stage }
 import ./receipts { Number, Span }
+import ./book
 
 pub type Refusal =
   | already_listed(Text)

@@ -1,8 +1,9 @@
 // All the receipt books of the collection, whoever has them.
 import time { Date }
-import ./book { Book, Leaf, Stub }
+import ./book { Book }
 import ./editions { Edition, this_edition }
 import ./households { Door }
+import ./leaves { Leaf, Stub, paise_of }
 import ./names { Name, NameKey }
 import ./payments { Place }
 import ./receipts { Next, Number, Span }
@@ -252,7 +253,7 @@ pub fn Shelf.mark(
   claim every collector: Name {
     @receipted_paise(collector)
       == (old self).receipted_paise(collector)
-        + if succeeds { book.paise_of(leaf, collector) } else { 0 }
+        + if succeeds { paise_of(leaf, collector) } else { 0 }
   }
 
   claim every door: Door {
@@ -341,7 +342,7 @@ pub fn Shelf.amend(edit self, number: Number, stub: Stub) {
 
   claim (old self).leaf(number) is some(before) and every collector: Name {
     @receipted_paise(collector) - (old self).receipted_paise(collector)
-      == book.paise_of(:used(stub), collector) - book.paise_of(before, collector)
+      == paise_of(:used(stub), collector) - paise_of(before, collector)
   }
 
   claim (old self).leaf(number) is some(before) and every door: Door {

@@ -1,10 +1,10 @@
 // The state of the whole collection, which is worked out afresh from the journal's entries.
 import time { Date }
-import ./book { Stub }
 import ./cash { Balance, CashBox, HandIn }
 import ./editions { Edition }
 import ./events { Event, PromiseEntry, Remark, Repaid, StubEntry }
 import ./households { Address, Detail, Door, Households, Promise }
+import ./leaves { Stub }
 import ./names { Name, Roster }
 import ./payments { BankPayment, FollowUps, Reference, Stage, UpiRegister }
 import ./receipts { Number }
