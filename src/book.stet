@@ -1,5 +1,5 @@
 // One paper receipt book: who has held it, and what has become of each receipt in it.
-part handovers, summaries
+part handovers, skips, summaries
 
 import time { Date }
 import ./editions { Edition, this_edition }
@@ -26,7 +26,7 @@ pub type Book {
   seen_since_return: Set<Int> = Set(),
   // Receipts that either of two collectors could have written, since they were last seen blank.
   pub readonly disputed: Set<Int> = Set(),
-  // Positions in `leaves` that `--next none` reopened, and that the first edition had as blank.
+  // Receipts that `--next none` reopened, and that the first edition had as blank.
   reopened: Set<Int> = Set(),
 }
   claim @first <= @last and @first + @leaves.size <= @last + 1
@@ -163,32 +163,32 @@ pub fn Book.mark(
 
   before = @leaf(number)
   if before.is_written() { fail Refusal.already_written(number, before) }
+  if leaf is :blank { return @see_blank(number, evening) }
 
-  at = number - @first
+  @skip_as_in(edition, number, evening)
+  put(edit @leaves, number - @first, leaf)
+}
+
+// Whoever skipped or lost this receipt can't write on it once they've given up the book.
+fn Book.see_blank(edit self, number: Number, evening: Date) {
+  proved require @has(number)
+
   holder = @holder()
   is_in_this_turn = number >= @start_of_turn()
-  opened_at = if is_in_this_turn { @start_of_turn() - @first } else { 0 }
-  if leaf is :blank {
-    @leaves.grow_to(at, :missing(evening))
-  } else if edition is :first and @start_of_turn() > @last {
-    skip_as_first_edition(edit @leaves, edit @reopened, at, evening)
-  } else {
-    skip_to(edit @leaves, opened_at, at, evening)
+  @leaves.grow_to(number - @first, :missing(evening))
+  put(edit @leaves, number - @first, :blank)
+  if is_in_this_turn {
+    _ = @keepers.swap_remove(number)
+  } else if holder is some(collector) {
+    @keepers[number] = collector
   }
 
-  if at < @leaves.size { @leaves[at] = leaf } else { @leaves.push(leaf) }
+  if holder is none { @seen_since_return.add(number) }
+  _ = @disputed.swap_remove(number)
+}
 
-  // Whoever skipped or lost this receipt can't write on it once they've given up the book.
-  if leaf is :blank {
-    if is_in_this_turn {
-      _ = @keepers.swap_remove(number)
-    } else if holder is some(collector) {
-      @keepers[number] = collector
-    }
-
-    if holder is none { @seen_since_return.add(number) }
-    _ = @disputed.swap_remove(number)
-  }
+fn put(edit pages: List<Leaf>, at: Size, leaf: Leaf) {
+  if at < pages.size { pages[at] = leaf } else { pages.push(leaf) }
 }
 
 // Changes how a used receipt stands paid.
@@ -220,86 +220,21 @@ pub fn Book.amend(edit self, number: Number, stub: Stub) {
   @leaves[number - @first] = :used(stub)
 }
 
-// Whether the stretch of blank pages that leads up to `at` has gone missing.
-spec fn has_passed_over_blanks(
-  before: [Leaf],
-  after: [Leaf],
-  opened_at: Size,
-  at: Size,
-  evening: Date,
-) -> Bool {
-  at >= before.size or every from in opened_at..at {
-    if every between in from..=at { before[between] is :blank } {
-      after.get(from) == :missing(evening)
-    }
-  }
-}
-
-// Marks as missing the receipts that someone had to pass over to get from `opened_at` to `at`.
-fn skip_to(edit leaves: List<Leaf>, opened_at: Size, at: Size, evening: Date) {
-  claim has_passed_over_blanks(old leaves, leaves, opened_at, at, evening)
-
-  if at >= leaves.size { return leaves.grow_to(at, :missing(evening)) }
-  if leaves[at] is not :blank { return }
-
-  // They've gone back to pages that were seen blank, so those just before may no longer be.
-  for earlier in reverse opened_at..at {
-    if leaves[earlier] is not :blank { break }
-    leaves[earlier] = :missing(evening)
-  }
-}
-
-// A book that has none left can't end in blank pages, so whoever gave it up is asked about them.
-fn reopen_last_run(
-  edit leaves: List<Leaf>,
-  edit reopened: Set<Int>,
-  opened_at: Size,
-  evening: Date,
-) {
-  claim leaves.size == old leaves.size and every at, was in old leaves {
-    is_in_run = opened_at <= at and every later in at..leaves.size { (old leaves)[later] is :blank }
-    leaves[at] == if is_in_run { :missing(evening) } else { was }
-  }
-
-  for at in reverse opened_at..leaves.size {
-    if leaves[at] is not :blank { break }
-    leaves[at] = :missing(evening)
-    reopened.add(at)
-  }
-}
-
-// `skip_to` in a finished book, where the stretch of blank pages takes in the reopened ones. A
-// saved entry has to pass over what it did when it was made. Otherwise other pages would be blank
-// when the book next goes out, and their stubs would count for another collector.
-fn skip_as_first_edition(
-  edit leaves: List<Leaf>,
-  edit reopened: Set<Int>,
-  at: Size,
-  evening: Date,
-) {
-  claim has_passed_over_blanks(old leaves, leaves, 0, at, evening)
-
-  for page in reverse 0..at + 1 {
-    was_reopened = reopened.swap_remove(page)
-    if leaves[page] is :blank {
-      leaves[page] = :missing(evening)
-    } else if not was_reopened {
-      break
-    }
-  }
-}
-
 // Who has the book now, or none if the treasurer does.
 pub fn Book.holder(self) -> Name? { (try @turns.last()).holder }
 
 // The receipt at which the book last changed hands.
 fn Book.start_of_turn(self) -> Int { @turns.last()?.start else @first }
 
-// Whether the book last changed hands with none left, though its last page has been seen blank. No
-// later handover could say how far its next holder had got.
-pub fn Book.is_wrongly_finished(self) -> Bool {
-  @start_of_turn() > @last and @leaf(@last) is :blank
-}
+// Whether a turn that starts here has none left, as after `--next none`.
+pub fn Book.has_none_left_at(self, start: Int) -> Bool { start > @last }
+
+// Whether the book last changed hands with none left.
+fn Book.is_finished(self) -> Bool { @has_none_left_at(@start_of_turn()) }
+
+// Whether the book is finished, though its last page has been seen blank. No later handover could
+// say how far its next holder had got.
+pub fn Book.is_wrongly_finished(self) -> Bool { @is_finished() and @leaf(@last) is :blank }
 
 // Who had the book when it was open at this receipt, or none if the treasurer did.
 pub fn Book.holder_at(self, number: Int) -> Name? {

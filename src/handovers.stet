@@ -161,11 +161,8 @@ pub fn Book.hand_over(edit self, to: Name?, next: Next?, is_late: Bool, evening:
     }
   }
 
-  opened_at = @start_of_turn() - @first
-  skip_to(edit @leaves, opened_at, start - @first, evening)
-  if start > @last {
-    reopen_last_run(edit @leaves, edit @reopened, opened_at, evening)
-  }
+  @skip_to(start, evening)
+  if @has_none_left_at(start) { @reopen_last_run(evening) }
 
   prove every at, leaf in old @leaves {
     if leaf is :used(_) { @leaves[at] == leaf }

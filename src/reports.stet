@@ -208,7 +208,12 @@ pub fn books(shelf: Shelf) -> Text {
 pub fn one_book(shown: Book) -> Text {
   var text = "Book {shown.name} is with {book.describe_holder(shown.holder())}.\n"
   for turn in shown.turns {
-    position = if shown.has(turn.start) { "at receipt {turn.start}" } else { "with none left" }
+    position = if shown.has_none_left_at(turn.start) {
+      "with none left"
+    } else {
+      "at receipt {turn.start}"
+    }
+
     text.add("On {turn.evening} it went to {book.describe_holder(turn.holder)}, {position}.\n")
   }
 
