@@ -148,22 +148,10 @@ pub fn Book.hand_over(edit self, to: Name?, next: Next?, is_late: Bool, evening:
   if to == @holder() { fail Refusal.already_holds(@name, to) }
 
   start = @start_of_next_turn(next)
-  if not is_late and @has(start) {
-    if @leaf(start) is not :blank {
-      if next is none { fail Refusal.default_next_not_blank(start, @leaf(start), to) }
-      fail Refusal.typed_next_not_blank(start, @leaf(start), to)
-    }
-
-    for number in start..@first + @leaves.size {
-      invariant every earlier in start..number { @leaf(earlier) is not :missing(_) }
-
-      if @leaf(number) is :missing(_) { fail Refusal.missing_after_next(number) }
-    }
-  }
+  if not is_late and not @has_none_left_at(start) { @check_can_start_on_time(start, to, next) }
 
   @skip_to(start, evening)
   if @has_none_left_at(start) { @reopen_last_run(evening) }
-
   prove every at, leaf in old @leaves {
     if leaf is :used(_) { @leaves[at] == leaf }
   }
@@ -175,16 +163,7 @@ pub fn Book.hand_over(edit self, to: Name?, next: Next?, is_late: Bool, evening:
     }
   }
 
-  for offset, edit leaf in @leaves[start - @first..] {
-    if edit leaf is :used(stub) and stub.is_presumed and not @keepers.has(start + offset) {
-      if is_late and to is some(collector) {
-        stub.collector = collector
-      } else {
-        stub.is_presumed = false
-      }
-    }
-  }
-
+  @move_or_confirm_stubs(start, to, is_late)
   @find_disputes()
 }
 
@@ -202,6 +181,25 @@ fn Book.start_of_next_turn(self, next: Next?) -> Int {
 
   if start < earliest { fail Refusal.before_last_handover(@name, earliest) }
   start
+}
+
+// A handover on time starts at a blank receipt, and passes on none that's being asked about.
+fn Book.check_can_start_on_time(self, start: Int, to: Name?, next: Next?) {
+  proved require @has(start)
+  claim succeeds
+    == (@leaf(start) is :blank
+      and every number in start..=@last { @leaf(number) is not :missing(_) })
+
+  if @leaf(start) is not :blank {
+    if next is none { fail Refusal.default_next_not_blank(start, @leaf(start), to) }
+    fail Refusal.typed_next_not_blank(start, @leaf(start), to)
+  }
+
+  for number in start..@first + @leaves.size {
+    invariant every earlier in start..number { @leaf(earlier) is not :missing(_) }
+
+    if @leaf(number) is :missing(_) { fail Refusal.missing_after_next(number) }
+  }
 }
 
 fn Book.begin_turn(edit self, turn: Turn, is_late: Bool) {
@@ -243,6 +241,35 @@ fn Book.begin_turn(edit self, turn: Turn, is_late: Bool) {
       }
 
       if number < turn.start and @leaf(number) is :blank { @keepers[number] = collector }
+    }
+  }
+}
+
+// A late handover gives `to` the presumed stubs that it passes on. One on time confirms them.
+fn Book.move_or_confirm_stubs(edit self, start: Int, to: Name?, is_late: Bool) {
+  proved require @first <= start <= @first + @leaves.size
+  claim identical(self, Book { ..old self, leaves: @leaves })
+  claim @leaves.size == old @leaves.size and every at, was in old @leaves {
+    is_passed = start <= @first + at and not @keepers.has(@first + at)
+    @leaves[at] == match was {
+      :used(stub) if stub.is_presumed and is_passed => :used(
+        if is_late and to is some(collector) {
+          Stub { ..stub, collector }
+        } else {
+          Stub { ..stub, is_presumed: false }
+        }
+      )
+      else => was
+    }
+  }
+
+  for offset, edit leaf in @leaves[start - @first..] {
+    if edit leaf is :used(stub) and stub.is_presumed and not @keepers.has(start + offset) {
+      if is_late and to is some(collector) {
+        stub.collector = collector
+      } else {
+        stub.is_presumed = false
+      }
     }
   }
 }

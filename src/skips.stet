@@ -19,7 +19,11 @@ fn Book.opened_at(self, number: Int) -> Int {
 // Marks as missing the receipts that someone had to pass over to get to `number`.
 fn Book.skip_to(edit self, number: Int, evening: Date) {
   proved require @first <= number <= @last + 1
+  claim identical(self, Book { ..old self, leaves: @leaves })
   claim @has_passed_over_blanks(old self, number, evening)
+  claim @leaves.size == max(old @leaves.size, number - @first) and every at, was in old @leaves {
+    @leaves[at] == was or (was is :blank and @leaves[at] == :missing(evening))
+  }
 
   at = number - @first
   if at >= @leaves.size { return @leaves.grow_to(at, :missing(evening)) }
@@ -34,6 +38,7 @@ fn Book.skip_to(edit self, number: Int, evening: Date) {
 
 // A book that has none left can't end in blank pages, so whoever gave it up is asked about them.
 fn Book.reopen_last_run(edit self, evening: Date) {
+  claim identical(self, Book { ..old self, leaves: @leaves, reopened: @reopened })
   claim @leaves.size == old @leaves.size and every at, was in old @leaves {
     is_in_run = @start_of_turn() <= @first + at
       and every later in at..@leaves.size { (old @leaves)[later] is :blank }
