@@ -112,13 +112,7 @@ pub fn Book.hand_over(edit self, to: Name?, next: Next?, is_late: Bool, evening:
     }
   }
 
-  // A handover doesn't free a written receipt to be entered again.
-  claim every number in @first..=@last {
-    if (old self).leaf(number) is :used(_) | :spoiled {
-      @leaf(number).status() == (old self).leaf(number).status()
-    }
-  }
-
+  // A handover frees no written receipt to be entered again, and closes no question.
   claim every number in @first..=@last { (old self).leaf(number).is_handed_over_as(@leaf(number)) }
 
   claim @keeps_earlier_turns(old self)

@@ -224,9 +224,6 @@ pub fn Shelf.mark(
   edition: Edition = this_edition,
 ) {
   // Any receipt that's in a book and hasn't been written on can be entered, and no other can.
-  claim succeeds
-    == (old @books).any(each => each.has(number) and not each.leaf(number).is_written())
-
   claim succeeds == (old self).can_enter(number)
   claim if fails { identical(self, old self) } else { @leaf(number) == leaf }
 

@@ -77,6 +77,14 @@ pub spec fn Tally.can_take(self, entry: StubEntry) -> Bool {
     and any name: Name { @is_credited(entry, name) }
 }
 
+// Whether a receipt now has this stub's collector and way of paying.
+spec fn Tally.has_written(self, before: Tally, entry: StubEntry, evening: Date) -> Bool {
+  @stub_at(entry.number) is some(stub)
+    and before.is_credited(entry, stub.collector)
+    and stub.is_presumed == (entry.by is none)
+    and payments.is_as_entered(stub.bank, entry.upi, entry.cheque, evening)
+}
+
 spec fn Tally.has_credited(self, before: Tally, entry: StubEntry) -> Bool {
   opaque
   every name: Name {
@@ -197,30 +205,19 @@ pub proof fn effect_lasts(before: Tally, after: Tally, event: Event) {
 // Refuses an event for the rules that every entry has to meet, even a saved one. admission.stet has
 // the others. A refused event may be partly applied, so don't use the tally after a refusal.
 pub fn Tally.apply(edit self, entry_number: Int, event: Event, evening: Date, edition: Edition) {
-  claim every door: Door {
-    if event is not :bounced(_) and (old self).households.is_settled(door) {
-      @households.is_settled(door)
-    }
+  // Every entry: it takes effect, and undoes no earlier one.
+  claim if succeeds { @shows(event) and @keeps(old self) }
+
+  // Stubs: one is accepted just when it fits, and then has its collector and its way of paying.
+  // Its cash reaches that collector and nobody else.
+  claim if event is :stub(entry) {
+    succeeds == (old self).can_take(entry)
+      and if succeeds {
+        @has_written(old self, entry, evening) and @has_credited(old self, entry)
+      }
   }
 
-  // Paying or declining settles the entry's door, a promise is kept for it, and no other changes.
-  claim if succeeds and event is :stub(_) | :cleared(_) | :repaid(_) | :declined(_, _) {
-    (old self).door_in(event) is some(door) and @households.is_settled(door)
-  }
-
-  claim if succeeds and event is :promise(entry) {
-    (old self).door_in(event) is some(door)
-      and not @households.is_settled(door)
-      and (entry.on else evening.plus_days(1)) is some(due)
-      and @households.has_taken(old @households, door, evening, due, entry.at else :any_time)
-  }
-
-  claim if succeeds and event is :bounced(number) { @has_taken_bounce(old self, number, evening) }
-  claim @is_same_at_other_doors(old self, event)
-
-  // A stub's cash reaches its collector and nobody else. Only a late handover moves it again.
-  claim if succeeds and event is :stub(entry) { @has_credited(old self, entry) }
-
+  // Only a repayment or a late handover changes anyone's receipted cash again.
   claim if event is not :stub(_) | :repaid(_) and not (event is :give(give) and give.late) {
     every name: Name {
       @shelf.receipted_paise(name) == (old @shelf).receipted_paise(name)
@@ -233,14 +230,16 @@ pub fn Tally.apply(edit self, entry_number: Int, event: Event, evening: Date, ed
       == (old @shelf).stub_paise() + if event is :stub(entry) { entry.amount.units } else { 0 }
   }
 
-  // A stub has its collector and its way of paying, and then stands as the bank last said.
-  claim if succeeds and event is :stub(entry) {
-    @stub_at(entry.number) is some(stub)
-      and (old self).is_credited(entry, stub.collector)
-      and stub.is_presumed == (entry.by is none)
-      and payments.is_as_entered(stub.bank, entry.upi, entry.cheque, evening)
+  // Only a follow-up changes a stub, apart from a collector who was just presumed.
+  claim every number: Number {
+    if succeeds
+        and event.followed_up_receipt() != number
+        and (old @shelf).leaf(number) is some(:used(was)) {
+      @shelf.leaf(number) is some(:used(now)) and now.keeps(was)
+    }
   }
 
+  // Payments: each stands as the bank last said, until it's repaid.
   claim if event is :cleared(number) | :bounced(number) {
     stage: Stage = if event is :cleared(_) { :cleared } else { :bounced }
     if succeeds {
@@ -256,48 +255,12 @@ pub fn Tally.apply(edit self, entry_number: Int, event: Event, evening: Date, ed
       and if succeeds { @has_repaid(old self, entry, evening) }
   }
 
-  // No other entry changes a stub, apart from a collector who was just presumed.
-  claim every number: Number {
-    if succeeds
-        and event.followed_up_receipt() != number
-        and (old @shelf).leaf(number) is some(:used(was)) {
-      @shelf.leaf(number) is some(:used(now)) and now.keeps(was)
-    }
-  }
+  // Their UPI references and dates are kept for admission.stet.
+  claim if succeeds { @upi_register.has_gained(old @upi_register, event.upi()) }
+  claim @follow_ups.has_gained(old @follow_ups, event.followed_up_receipt(), evening)
 
-  // Money that's handed in reaches the box once, and nothing else changes what's there.
-  claim if succeeds and event is :cash(entry) {
-    @collectors.find(entry.collector) is some(collector)
-      and @cash_box.hand_ins
-        == old @cash_box.hand_ins + [HandIn { collector, amount: entry.amount, evening }]
-  } else {
-    @cash_box.hand_ins == old @cash_box.hand_ins
-  }
-
-  // A handover passes on the book that it names. Unless it's late, no question goes with it.
-  claim if succeeds and event is :give(give) {
-    @collectors.find(give.to) is some(to)
-      and @shelf.has_passed(old @shelf, give.book, to, give.next, give.late)
-      and (give.late or @shelf.asks_same_holders(old @shelf))
-  }
-
-  claim if succeeds and event is :take_back(back) {
-    @shelf.has_passed(old @shelf, back.book, none, back.next, false)
-      and @shelf.asks_same_holders(old @shelf)
-  }
-
-  // A receipt that's jumped over goes missing, and stays so until an entry explains it.
-  claim every number: Number {
-    if succeeds and (old self).skips(event, number) { @shelf.leaf(number) == :missing(evening) }
-  }
-
-  claim every number: Number {
-    if (old @shelf).leaf(number) is some(:missing(since)) and not event.explains(number) {
-      @shelf.leaf(number) == :missing(since)
-    }
-  }
-
-  // A receipt is used or spoiled just when an entry has said so, and then can't be entered again.
+  // Receipts: one is used or spoiled just when an entry has said so, and then can't be entered
+  // again. Any other in a book can be.
   claim if succeeds {
     every number: Number {
       before = (old @shelf).leaf(number)
@@ -312,12 +275,39 @@ pub fn Tally.apply(edit self, entry_number: Int, event: Event, evening: Date, ed
     if event.explains(number) and (old @shelf).leaf(number) is some(:used(_) | :spoiled) { fails }
   }
 
-  // Seeing a receipt blank, or giving it up as lost, closes its question too.
+  claim if event is :spoiled(numbers) | :blank(numbers) | :lost(numbers) {
+    succeeds == every number in numbers.first..=numbers.last { (old @shelf).can_enter(number) }
+  }
+
+  // One that's jumped over goes missing, and stays so until an entry explains it.
+  claim every number: Number {
+    if succeeds and (old self).skips(event, number) { @shelf.leaf(number) == :missing(evening) }
+  }
+
+  claim every number: Number {
+    if (old @shelf).leaf(number) is some(:missing(since)) and not event.explains(number) {
+      @shelf.leaf(number) == :missing(since)
+    }
+  }
+
+  // Seeing it blank, or giving it up as lost, closes its question too.
   claim every number: Number {
     if succeeds and event.explains(number) {
       (@shelf.leaf(number) is some(:blank)) == (event is :blank(_))
         and (@shelf.leaf(number) is some(:lost)) == (event is :lost(_))
     }
+  }
+
+  // Handovers: one passes on the book that it names. Unless it's late, no question goes with it.
+  claim if succeeds and event is :give(give) {
+    @collectors.find(give.to) is some(to)
+      and @shelf.has_passed(old @shelf, give.book, to, give.next, give.late)
+      and (give.late or @shelf.asks_same_holders(old @shelf))
+  }
+
+  claim if succeeds and event is :take_back(back) {
+    @shelf.has_passed(old @shelf, back.book, none, back.next, false)
+      and @shelf.asks_same_holders(old @shelf)
   }
 
   // Only a handover starts a dispute, and only seeing the receipt blank ends one.
@@ -331,31 +321,40 @@ pub fn Tally.apply(edit self, entry_number: Int, event: Event, evening: Date, ed
     }
   }
 
-  // The treasurer's own question stays open until it's answered.
-  claim every entry: Int {
-    @unanswered.get(entry) == match event {
-      :question(text) if entry == entry_number => Asked { since: evening, text }
-      :answer(asked, _) if entry == asked => none
-      else => (old @unanswered).get(entry)
-    }
-  }
-
-  // None of these is refused without a reason.
-  claim if event is :stub(entry) { succeeds == (old self).can_take(entry) }
-  claim if event is :spoiled(numbers) | :blank(numbers) | :lost(numbers) {
-    succeeds == every number in numbers.first..=numbers.last { (old @shelf).can_enter(number) }
-  }
-
+  // Hand-ins: only an unconfirmed repeat is refused to a listed collector. The money reaches the
+  // box once, and nothing else changes what's there.
   claim if event is :cash(entry) and (old @collectors).find(entry.collector) is some(collector) {
     succeeds
       == (entry.again
         or not (old @cash_box.hand_ins).has(HandIn { collector, amount: entry.amount, evening }))
   }
 
+  claim if succeeds and event is :cash(entry) {
+    @collectors.find(entry.collector) is some(collector)
+      and @cash_box.hand_ins
+        == old @cash_box.hand_ins + [HandIn { collector, amount: entry.amount, evening }]
+  } else {
+    @cash_box.hand_ins == old @cash_box.hand_ins
+  }
+
+  // Households: an entry changes just its own. Paying or declining settles that, until a bounce.
+  claim @is_same_at_other_doors(old self, event)
+  claim if succeeds and event is :stub(_) | :cleared(_) | :repaid(_) | :declined(_, _) {
+    (old self).door_in(event) is some(door) and @households.is_settled(door)
+  }
+
+  claim every door: Door {
+    if event is not :bounced(_) and (old self).households.is_settled(door) {
+      @households.is_settled(door)
+    }
+  }
+
+  claim if succeeds and event is :bounced(number) { @has_taken_bounce(old self, number, evening) }
   claim if event is :declined(_, _) and (old self).door_in(event) is some(door) {
     fails == ((old @households).at(door).payments > 0)
   }
 
+  // A promise is accepted just when it fits, and is then kept for its door.
   claim if event is :promise(entry) and (old self).door_in(event) is some(door) {
     succeeds
       == (not (old @households).is_settled(door)
@@ -364,11 +363,21 @@ pub fn Tally.apply(edit self, entry_number: Int, event: Event, evening: Date, ed
         and (if entry.by is some(typed) { @collectors.find(typed) is not none }))
   }
 
-  // The entry takes effect, and undoes no earlier one.
-  claim if succeeds { @shows(event) }
-  claim if succeeds { @keeps(old self) }
-  claim if succeeds { @upi_register.has_gained(old @upi_register, event.upi()) }
-  claim @follow_ups.has_gained(old @follow_ups, event.followed_up_receipt(), evening)
+  claim if succeeds and event is :promise(entry) {
+    (old self).door_in(event) is some(door)
+      and not @households.is_settled(door)
+      and (entry.on else evening.plus_days(1)) is some(due)
+      and @households.has_taken(old @households, door, evening, due, entry.at else :any_time)
+  }
+
+  // Questions: the treasurer's own stays open until it's answered.
+  claim every entry: Int {
+    @unanswered.get(entry) == match event {
+      :question(text) if entry == entry_number => Asked { since: evening, text }
+      :answer(asked, _) if entry == asked => none
+      else => (old @unanswered).get(entry)
+    }
+  }
 
   @follow_ups.add(event.followed_up_receipt(), evening)
   match event {
@@ -473,11 +482,8 @@ fn Tally.add_stub(edit self, entry: StubEntry, evening: Date, edition: Edition) 
     @upi_register.has_gained(old @upi_register, Event.stub(entry).upi())
   }
 
-  claim if succeeds { @has_credited(old self, entry) }
   claim if succeeds {
-    @stub_at(entry.number) is some(stub)
-      and stub.is_presumed == (entry.by is none)
-      and payments.is_as_entered(stub.bank, entry.upi, entry.cheque, evening)
+    @has_written(old self, entry, evening) and @has_credited(old self, entry)
   }
 
   claim if succeeds {
