@@ -21,6 +21,10 @@ const upi_references = ["AX102", "AX12", "AY102"]
 // The days come in any order, as they do when the treasurer catches up.
 type Typed { step: Step, day: Day = 0, gaps: Gaps }
 
+fn plainly(step: Step, day: Day = 0) -> Typed {
+  Typed { step, day, gaps: [:nothing, :nothing, :nothing] }
+}
+
 fn Typed.person(self, person: Person) -> Name { spell(person.parts, @gaps) }
 fn Typed.lane(self, lane: Lane) -> Name { spell(lane.parts, @gaps) }
 fn Typed.house(self, home: Home) -> Name { spell(house_parts[home.house - 1], @gaps) }
@@ -181,6 +185,39 @@ fn is_accepted(edit journal: Journal, typed: Typed) -> Bool {
   true
 }
 
+// Enters the steps that are accepted, and leaves out the rest.
+fn journal_after(steps: [Typed]) -> Journal {
+  var journal = opening_journal()
+  for typed in steps { _ = is_accepted(edit journal, typed) }
+  journal
+}
+
+// A journal as an older build could have saved it, with its model and the steps that fitted.
+fn saved_journal(steps: [Typed], edition: Edition = this_edition) -> (Journal, Model, List<Typed>) {
+  var journal = opening_journal(), saved = List<Typed>()
+  var model = Model { is_first_edition: edition is :first }
+  for typed in steps {
+    number = journal.entries.size + 1
+    if not model.follow(number, typed.step, typed.day) { continue }
+    event = typed.event(number)
+    journal.entries.push(Entry { evening: date_of(typed.day), event, edition })
+    saved.push(typed)
+  }
+
+  (journal, model, saved)
+}
+
+// Each day's report. Every step has to be accepted, apart from a promise for a day that has gone.
+fn reports_after(steps: [Typed]) -> List<Text> {
+  var journal = opening_journal()
+  for typed in steps {
+    has_gone = typed.step is :promise(_, wish) and wish.on is some(due) and due < typed.day
+    expect is_accepted(edit journal, typed) == not has_gone
+  }
+
+  List.filled_by(4, today => reports.evening(journal.replay(), date_of(today)))
+}
+
 fn expect_model_agrees(steps: [Typed]) {
   var journal = opening_journal(), model = Model {}
   for typed in steps {
@@ -263,20 +300,11 @@ test "a household that has paid or declined is off the list, and its neighbors s
   }
 }
 
-fn reports_after(promises: [(Home, Wish, Day, Gaps)]) -> List<Text> {
-  var journal = opening_journal()
-  for (home, wish, day, gaps) in promises {
-    expect is_accepted(edit journal, Typed { step: :promise(home, wish), day, gaps })
-      == ((wish.on else day) >= day)
-  }
-
-  List.filled_by(4, today => reports.evening(journal.replay(), date_of(today)))
-}
-
 test "promises make the same reports in whatever order their evenings are entered" (
   promises: List<(Home, Wish, Day, Gaps)>,
 ) {
-  expect reports_after(promises) == reports_after(promises.sorted_by(((_, _, day, _)) => day))
+  steps = promises.map(((home, wish, day, gaps)) => Typed { step: :promise(home, wish), day, gaps })
+  expect reports_after(steps) == reports_after(steps.sorted_by(each => each.day))
 }
 
 // Adds `--by` to the stubs from `start` on that were entered since their book last changed hands on
@@ -306,8 +334,7 @@ test "entering a handover late leaves everyone with the cash that they'd have ha
   stubs: List<(Receipt, Sum, Person?)>,
   gaps: Gaps,
 ) {
-  var on_time = opening_journal()
-  for typed in earlier { _ = is_accepted(edit on_time, typed) }
+  var on_time = journal_after(earlier)
 
   // While the treasurer has a book, its stubs are refused until the handover has been entered.
   tally = on_time.replay()
@@ -350,8 +377,7 @@ test "a receipt counts for the only collector who has had it since it was seen b
   to: Person,
   gaps: Gaps,
 ) {
-  var seen = opening_journal()
-  for typed in earlier { _ = is_accepted(edit seen, typed) }
+  var seen = journal_after(earlier)
   if is_returned {
     _ = is_accepted(edit seen, Typed { step: :take_back(receipt, :here), gaps })
   }
@@ -386,8 +412,7 @@ test "a blank page that two collectors have had counts only for the one who is n
   named: Person,
   gaps: Gaps,
 ) {
-  var journal = opening_journal()
-  for typed in earlier { _ = is_accepted(edit journal, typed) }
+  var journal = journal_after(earlier)
 
   // This lets the book change hands at a later page, without passing over the blank one.
   _ = is_accepted(edit journal, Typed { step: :mark(receipt % 8 + 1, 1, :spoiled), gaps })
@@ -419,8 +444,7 @@ test "no handovers change who owes for a lost receipt, once one is entered on ti
   handovers: List<Handover>,
   gaps: Gaps,
 ) {
-  var journal = opening_journal()
-  for typed in earlier { _ = is_accepted(edit journal, typed) }
+  var journal = journal_after(earlier)
   if not is_accepted(edit journal, Typed { step: :mark(receipt, 1, :lost), gaps }) { return }
   [loser] = who_would_owe(journal, receipt, gaps) else return
 
@@ -460,14 +484,7 @@ test "entries that the first edition saved leave everyone with the cash that it 
   steps.extend(later)
   for receipt in 1..=8 { steps.push(:stub(receipt, :usual, homes[0], none)) }
 
-  var journal = opening_journal(), model = Model { is_first_edition: true }
-  for step in steps {
-    number = journal.entries.size + 1
-    if model.follow(number, step, 0) {
-      journal.entries.push(Entry { evening: date_of(0), event: Typed { step, gaps }.event(number) })
-    }
-  }
-
+  (journal, model, _) = saved_journal(steps.map(step => Typed { step, gaps }), :first)
   expect journal.replay().balances().map(row => row.receipted.units)
     == Person.all.map(person => model.receipted_paise(person))
 }
@@ -546,24 +563,6 @@ table ChequeStep | step: Step {
   repay_2        | :repay(2, :mita, :cheque(2))
   repay_1_by_upi | :repay(1, :rupa, :upi(1))
   ask            | :ask
-}
-
-fn plainly(step: Step, day: Day = 0) -> Typed {
-  Typed { step, day, gaps: [:nothing, :nothing, :nothing] }
-}
-
-// A journal as an older build could have saved it, with its model and the steps that fitted.
-fn saved_journal(steps: [Typed]) -> (Journal, Model, List<Typed>) {
-  var journal = opening_journal(), model = Model {}, saved = List<Typed>()
-  for typed in steps {
-    number = journal.entries.size + 1
-    if not model.follow(number, typed.step, typed.day) { continue }
-    event = typed.event(number)
-    journal.entries.push(Entry { evening: date_of(typed.day), event, edition: this_edition })
-    saved.push(typed)
-  }
-
-  (journal, model, saved)
 }
 
 // Tries each choice as a new entry on each day, and as a fix of each entry, and tries each strike.
@@ -656,12 +655,6 @@ test "a collector who is given a book that ends in a blank page answers for that
   }
 }
 
-fn reports_of(steps: [Typed]) -> List<Text> {
-  var journal = opening_journal()
-  for typed in steps { expect is_accepted(edit journal, typed) }
-  List.filled_by(4, today => reports.evening(journal.replay(), date_of(today)))
-}
-
 // A cheque that bounces. Its stub is typed at `turn`, and its bounce after a further `wait`.
 type BadCheque { neighbor: Neighbor, day: Day, gaps: Gaps, turn: u8, wait: u8 }
 
@@ -677,6 +670,6 @@ test "bounces make the same reports in whatever order their evenings and stubs a
   }
 
   steps = turns.sorted_by(each => each.0).map(each => each.1)
-  expect reports_of(steps)
-    == reports_of(steps.sorted_by(each => (each.step is :bounce(_), each.day)))
+  expect reports_after(steps)
+    == reports_after(steps.sorted_by(each => (each.step is :bounce(_), each.day)))
 }
