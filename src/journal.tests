@@ -53,9 +53,9 @@ fn next_of(receipt: Receipt, opening: Opening) -> Next {
 // Stubs are in lower case.
 fn Typed.event(self, entry: Int) -> Event {
   match @step {
-    :stub(number, sum, home, by) =>
-      Typed { ..self, step: :stub_with(:cash, number, sum, home, by) }.event(entry)
-    :stub_with(means, number, sum, home, by) => :stub(StubEntry {
+    :cash_stub(number, sum, home, by) =>
+      Typed { ..self, step: :stub(:cash, number, sum, home, by) }.event(entry)
+    :stub(means, number, sum, home, by) => :stub(StubEntry {
       number,
       amount: sum.amount(),
       lane: @lane(home.lane).lower_ascii(),
@@ -232,7 +232,7 @@ fn expect_model_agrees(steps: [Typed]) {
 test "the tally agrees with a plain model" (steps: List<Typed>) { expect_model_agrees(steps) }
 
 test "a visit that a bounce makes is spelled as on its stub" {
-  steps: List<Step> = [:stub_with(:cheque(1), 1, :usual, homes[5], none), :bounce(1)]
+  steps: List<Step> = [:stub(:cheque(1), 1, :usual, homes[5], none), :bounce(1)]
   expect_model_agrees(steps.map(step => plainly(step)))
 }
 
@@ -271,7 +271,7 @@ type BankStory {
 fn BankStory.steps(self) -> List<Typed> {
   var steps: List<Typed> = [Typed { step: @earlier.0.step(), day: @earlier.1, gaps: @earlier.2 }]
   for at, Payer { means, sum, neighbor, by, day, gaps } in @payers {
-    steps.push(Typed { step: :stub_with(means, at + 1, sum, homes[neighbor], by), day, gaps })
+    steps.push(Typed { step: :stub(means, at + 1, sum, homes[neighbor], by), day, gaps })
   }
 
   steps + @later.map(((step, day, gaps)) => Typed { step: step.step(), day, gaps })
@@ -292,7 +292,7 @@ test "a household that has paid or declined is off the list, and its neighbors s
     expect is_accepted(edit journal, Typed { step: :promise(home, no_wish), gaps: promised_as })
   }
 
-  step: Step = if has_paid { :stub(1, :usual, settled, none) } else { :decline(settled) }
+  step: Step = if has_paid { :stub(:cash, 1, :usual, settled, none) } else { :decline(settled) }
   expect is_accepted(edit journal, Typed { step, gaps: settled_as })
   visits = journal.replay().visits(date_of(1))
   for home in homes {
@@ -354,8 +354,8 @@ test "entering a handover late leaves everyone with the cash that they'd have ha
     // Nor can a stub be refused for a dispute that only the handover will start.
     said: Person? = if disputed.has(number) { by else to } else { by }
     named: Person? = if needs_name { said else from } else { said }
-    expect is_accepted(edit late, Typed { step: :stub(number, sum, homes[0], named), gaps })
-      == is_accepted(edit on_time, Typed { step: :stub(number, sum, homes[0], said), gaps })
+    expect is_accepted(edit late, Typed { step: :stub(:cash, number, sum, homes[0], named), gaps })
+      == is_accepted(edit on_time, Typed { step: :stub(:cash, number, sum, homes[0], said), gaps })
   }
 
   expect is_accepted(edit late, Typed { step: :give(start, to, :here, true), gaps })
@@ -366,7 +366,7 @@ test "entering a handover late leaves everyone with the cash that they'd have ha
 fn who_would_owe(journal: Journal, receipt: Receipt, gaps: Gaps, by: Person? = none) -> List<Name> {
   before = journal.replay().balances()
   var after = copy journal
-  _ = is_accepted(edit after, Typed { step: :stub(receipt, :usual, homes[0], by), gaps })
+  _ = is_accepted(edit after, Typed { step: :stub(:cash, receipt, :usual, homes[0], by), gaps })
   after.replay().balances().filter(row => not before.has(row)).map(row => row.collector)
 }
 
@@ -482,7 +482,7 @@ test "entries that the first edition saved leave everyone with the cash that it 
   for (receipt, outcome) in marks { steps.push(:mark(receipt % 4 + 1, 1, outcome)) }
   steps.push(:give(1, :rupa, none, false))
   steps.extend(later)
-  for receipt in 1..=8 { steps.push(:stub(receipt, :usual, homes[0], none)) }
+  for receipt in 1..=8 { steps.push(:stub(:cash, receipt, :usual, homes[0], none)) }
 
   (journal, model, _) = saved_journal(steps.map(step => Typed { step, gaps }), :first)
   expect journal.replay().balances().map(row => row.receipted.units)
@@ -553,8 +553,8 @@ fn correct_both(
 
 // What can be said of two receipts that one household pays by cheque.
 table ChequeStep | step: Step {
-  stub_1         | :stub_with(:cheque(1), 1, :usual, homes[0], none)
-  stub_2         | :stub_with(:cheque(1), 2, :usual, homes[0], none)
+  stub_1         | :stub(:cheque(1), 1, :usual, homes[0], none)
+  stub_2         | :stub(:cheque(1), 2, :usual, homes[0], none)
   clear_1        | :clear(1)
   clear_2        | :clear(2)
   bounce_1       | :bounce(1)
@@ -664,7 +664,7 @@ test "bounces make the same reports in whatever order their evenings and stubs a
 ) {
   var turns = List<(Int, Typed)>()
   for at, BadCheque { neighbor, day, gaps, turn, wait } in cheques {
-    step: Step = :stub_with(:cheque(1), at + 1, :usual, homes[neighbor], none)
+    step: Step = :stub(:cheque(1), at + 1, :usual, homes[neighbor], none)
     turns.push((turn, Typed { step, gaps }))
     turns.push((Int(turn) + wait, Typed { step: :bounce(at + 1), day, gaps }))
   }

@@ -52,9 +52,11 @@ pub type Means = cash | upi(Reference) | cheque(Reference) | both(Reference)
 // An answer counts back to its question's entry.
 pub type EntriesAgo = Int where 0 <= it <= 3
 
+// `cash_stub` means `stub(:cash, …)`, and is only there to be drawn. Cash is just one of the four
+// means, so without it too few random stubs would reach a collector's balance.
 pub type Step =
-  | stub(Receipt, Sum, Home, by: Person?)
-  | stub_with(Means, Receipt, Sum, Home, by: Person?)
+  | cash_stub(Receipt, Sum, Home, by: Person?)
+  | stub(Means, Receipt, Sum, Home, by: Person?)
   | mark(Receipt, Length, Outcome)  // A range may run into the next book, or past the last.
   | give(Receipt, to: Person, next: Opening?, is_late: Bool)
   | take_back(Receipt, next: Opening)
@@ -242,7 +244,7 @@ table Outcome.page(self) -> Page {
 // Such a step can't be entered or given as a fix, but it's followed if it's already there.
 pub fn Model.bars(self, step: Step) -> Bool {
   match step {
-    :stub(receipt, _, _, none) | :stub_with(_, receipt, _, _, none) => @in_doubt.has(receipt)
+    :cash_stub(receipt, _, _, none) | :stub(_, receipt, _, _, none) => @in_doubt.has(receipt)
     :give(receipt, _, _, _) | :take_back(receipt, _) => {
       last = if receipt <= 4 { 4 } else { 8 }
       @last_passed_at.get(book_of(receipt)) == last + 1 and @pages[last] is :seen_blank
@@ -296,9 +298,9 @@ pub fn Model.follow(edit self, entry: Int, step: Step, day: Day) -> Bool {
 
 fn Model.attempt(edit self, entry: Int, step: Step, day: Day) -> Bool {
   match step {
-    :stub(receipt, sum, home, by) =>
-      return @attempt(entry, :stub_with(:cash, receipt, sum, home, by), day)
-    :stub_with(means, receipt, sum, home, by) => {
+    :cash_stub(receipt, sum, home, by) =>
+      return @attempt(entry, :stub(:cash, receipt, sum, home, by), day)
+    :stub(means, receipt, sum, home, by) => {
       writer = by else @keepers[receipt] else return false
       if not @write(receipt, :used(writer, sum.amount()), day) { return false }
       if by is none { @movable.push(receipt) }
