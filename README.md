@@ -161,11 +161,18 @@ them still opens, and you can strike those entries, last first. `puja log` has t
 
 - **There's no entry for a bounced payment that reaches the bank after its receipt was repaid.** Keep
   it in sight by a `question` until the household has its money back.
+- **A bounce that's made good on a new receipt stays under "Not in the bank",** and `repaid` then
+  counts the money twice. `fix` the new stub as `spoiled`, and enter `repaid` for the bounced receipt.
+  If the new receipt has cleared, `strike` that entry first, and enter `cleared` for the repaid one.
+- **The question about extra cash closes as soon as any later stubs cover it,** even if they have
+  nothing to do with it. A `question` of your own keeps it in sight.
 - **An older collection may have one UPI reference on two receipts,** with its digits grouped in two
   ways. It still opens and counts both, and the report doesn't point them out, so look in `puja log`.
   If one payment was receipted twice, `strike` the spare receipt's later entries, last first, and
   `fix` its stub as `spoiled`. If a reference was mistyped, `fix` it. Until then, neither receipt can
   be fixed or repaid with that reference.
+- **A skipped page that the next holder uses counts for the last holder.** So does the new holder's
+  stub before `--next`, if the handover is `--late`. Enter or `fix` both kinds of stub with `--by`.
 - **`--late` doesn't move a stub that has `--by`, or that's from an earlier turn.** If the new holder
   wrote it, `fix` it with `--by` and their name.
 - **`--late` does move a stub or a lost receipt beyond a page seen blank,** though it may be the last
@@ -183,6 +190,12 @@ them still opens, and you can strike those entries, last first. `puja log` has t
 - **A forgotten handover can't go before the latest one.** Enter or `fix` that turn's stubs with
   `--by`, so that the cash is right. Its missing receipts are still put down to the holder before,
   so note who to ask in a `question`.
+- **A house that has paid can stay on the visit list under a near spelling.** "No. 16" isn't house
+  16, and ৎ typed in the older way (U+09A4 U+09CD U+200D) is another letter. `fix` the spelling. If the
+  promise was entered after the stub, that's refused, so `strike` the promise.
+- **A promise or a bounce under a mistyped later date outranks the true ones.** The report has its
+  house under "Promised for later days". A fix keeps the date, so `strike` the entry, and enter it
+  again with the right `--evening`. If the strike is refused, first strike the entry that it names.
 
 ## What's proved, and what's tested
 
