@@ -1,10 +1,12 @@
 # puja
 
-Follows every numbered receipt and every cash handover in a neighborhood's Durga Puja collection.
-Each evening the treasurer enters what came in, and `puja` prints what each collector still holds,
-what has reached the bank, which receipts are unexplained, and where to go back tomorrow.
+`puja` is a command for the treasurer of a neighborhood's Durga Puja collection. Volunteers go door to
+door with paper receipt books, and each evening you enter the stubs, promises and money that they
+bring back. It then prints what each collector still holds, what has reached the bank, which receipts
+are unexplained, and where to go back tomorrow.
 
-Build it with `stet build -o tmp/puja`, and put `tmp/puja` on your PATH.
+Build it with `stet build -o tmp/puja`, and put `tmp/puja` on your PATH. The examples on this page
+follow one another, so run them in order, starting in an empty folder.
 
 ## An evening
 
@@ -59,15 +61,52 @@ Lake Road
 
 You only need `--evening` to catch up on another day. It's today otherwise, or yesterday until 4 am.
 
+Everything is kept in `puja.json` in the current folder, or in `--file PATH`. The exit code is 1 if
+an entry is refused, 2 for a wrong command line or trouble with a file, and 3 if the command was
+carried out but its output was lost.
+
+`puja cash`, `bank`, `books`, `questions` and `visits` each print one part of the report.
+`puja book 1` shows a book's holders and each of its receipts, and `puja log` lists the entries by
+number.
+
+## Correcting an entry
+
+To correct an entry, give it again in full, or strike it out. Both commands print what it said just
+before, and the log keeps that too.
+
+```sh
+puja fix 6 stub 101 551 "Lake Road" 12A
+puja strike 14
+```
+
+```text
+Entry 6 is now: stub 101, ₹551 from 12A Lake Road
+It was: stub 101, ₹501 from 12A Lake Road
+Arjun has ₹552 outstanding.
+Entry 14 is struck out.
+It was: 17 Lake Road declined
+```
+
+## Words that this page uses
+
+- A **hand-in** is money that a collector gives you. A **handover** is a book changing hands, by
+  `give` or `return`.
+- A **turn** is one holder's time with a book, from one handover to the next.
+- A page is **disputed** if either of two collectors could have written on it. Say that Arjun leaves
+  102 blank, you enter it as `blank`, and the book goes to Mita at 104. Page 102 is then disputed
+  until you enter it as `blank` again.
+- The **first edition** is this program as it was before `--next none` made it ask about the pages
+  seen blank at the end of a book. The collections that it saved still open.
+
 ## What you can enter
 
-| `puja enter …` | When |
+| `puja enter …` | What it says |
 |-|-|
-| `collector NAME`, `lane NAME` | Before you first use that name, so that a misspelling is caught |
-| `book NAME FIRST-LAST` | For each book. Numbers run from 1 to 999999 |
+| `collector NAME`, `lane NAME` | There's a new volunteer or lane. List it before you use it, so that a misspelling is caught |
+| `book NAME FIRST-LAST` | There's a new book. Numbers run from 1 to 999999 |
 | `give BOOK COLLECTOR` | A book goes out. If another collector has it, add `--next` with its next blank receipt, or `none`. If you've already entered the new holder's stubs, add `--late` to move them |
 | `return BOOK --next NUMBER` | A book comes back. Use `--next none` if it's finished. As in `give`, the blank pages that end it are then asked about |
-| `stub NUMBER RUPEES LANE HOUSE` | A receipt was written. It counts for whoever had the book at that number, or for `--by COLLECTOR`. You need `--by` if its page was left blank when the book went to another collector beyond it, until it's seen blank again. It's cash, unless you add `--upi REF` or `--cheque REF` |
+| `stub NUMBER RUPEES LANE HOUSE` | A receipt was written. It counts for whoever had the book at that number, or for `--by COLLECTOR`. You need `--by` if its page is disputed. It's cash, unless you add `--upi REF` or `--cheque REF` |
 | `spoiled NUMBERS` | One receipt, or a range, was crossed out |
 | `blank NUMBERS` | You've seen that skipped receipts are still blank. They now count for whoever has the book |
 | `lost NUMBERS` | You've given up on receipts. They still count as missing, but aren't asked about |
@@ -78,24 +117,10 @@ You only need `--evening` to catch up on another day. It's today otherwise, or y
 | `declined LANE HOUSE` | A household won't contribute |
 | `question TEXT`, `answer ENTRY TEXT` | There's something else to find out, or you've found it out |
 
-`puja cash`, `bank`, `books`, `questions` and `visits` each print one part of the report.
-`puja book 1` shows a book's holders and each of its receipts, and `puja log` lists the entries by
-number. To correct one, give it again in full, or strike it out. Both print what it said just before,
-as in `It was: 101 bounced`, and the log keeps that too.
-
-```sh
-puja fix 6 stub 101 551 "Lake Road" 12A
-puja strike 14
-```
-
-Everything is kept in `puja.json` in the current folder, or in `--file PATH`. The exit code is 1 if
-an entry is refused, 2 for a wrong command line or trouble with a file, and 3 if the command was
-carried out but its output was lost.
-
 ## UPI payments and cheques
 
-These are no part of a collector's cash. Each is awaited until you say that it has cleared or
-bounced. To go on from the evening's first sheet:
+UPI payments and cheques are no part of a collector's cash. Each is awaited until you say that it has
+cleared or bounced. Two evenings later, Mita brings one of each:
 
 ```sh
 puja --evening 2027-09-22 sheet - <<END
@@ -113,7 +138,7 @@ UPI         ₹1,001   ₹1,001       ₹0       ₹0
 Cheque      ₹5,001       ₹0       ₹0   ₹5,001
 Total       ₹6,002   ₹1,001       ₹0   ₹5,001
 
-Collected, in cash or cleared: ₹2,754
+Collected, in cash or cleared: ₹2,804
 
 Not in the bank
   2027-09-22  receipt 107, ₹5,001 from 16 Lake Road by Mita, cheque 000123, bounced
@@ -197,104 +222,178 @@ them still opens, and you can strike those entries, last first. `puja log` has t
   house under "Promised for later days". A fix keeps the date, so `strike` the entry, and enter it
   again with the right `--evening`. If the strike is refused, first strike the entry that it names.
 
-## What's proved, and what's tested
+## What's proved, and what's only tested
 
-The proofs start from entries that have been read, and stop at the figures and lists that a report is
-printed from. They cover every run that finishes, and take for granted which spellings are one name,
-and which receipt or book an entry is about.
+The main rules are proved, which means that a computer has checked them for every possible collection,
+and not just for examples. No receipt is counted twice. Each collector's receipted cash is what they
+handed in plus what's outstanding, to the paisa. No household that has paid or declined is on the
+visit list.
 
-Proved for the whole collection, whatever has been fixed or struck out:
+Other things are only tested, which means that they were tried on many examples. They include reading
+what you type, deciding which spellings are one name, and printing the report with its totals.
+Nothing can check that what you typed is what the paper says.
+
+The rest of this section gives the details. The proofs start from entries that have been read, and
+stop at the figures and lists that a report is printed from. They cover every run that finishes, and
+take for granted which spellings are one name, and which receipt or book an entry is about.
+
+Some rules are proved **for the whole collection,** whatever has been fixed or struck out. Others are
+proved **for one entry at a time.** Each command works the figures out again from the saved entries,
+and it's only tested that it takes them all, in order and under their own dates and numbers.
+
+### Receipts and questions
+
+These rules are proved for the whole collection:
 
 - No receipt number is in two books. A book's used, spoiled, blank and missing counts add up to its
   size.
 - Each used receipt has exactly one stub entry, and has that entry's amount and household.
+- The open questions have each missing receipt that you haven't given up as lost, with its date, and
+  no other receipt. They also have any cash handed in beyond a collector's cash stubs.
+
+These are proved for one entry at a time:
+
+- A used or spoiled receipt can't be entered again.
+- A receipt that's jumped over, by a later receipt or a handover, becomes missing if nothing was
+  ever entered for it. It's asked about until it's entered as a stub, or as spoiled, blank or lost.
+- Each of your own questions stays open until it's answered.
+
+These are only tested:
+
+- Pages that were once seen blank are asked about when they're passed over again.
+- A receipt goes missing only if it was jumped over, or was left at the end of a finished book.
+
+### Cash
+
+These rules are proved for the whole collection:
+
 - Each used receipt's amount is in exactly one place: one collector's receipted cash, or cleared,
   awaited or bounced, by UPI or by cheque. Together they equal all the stub entries, to the paisa.
 - Everyone who is listed, or has any cash, has exactly one balance. The cash stubs that count for
   them equal their hand-ins plus what's outstanding, to the paisa.
-- The receipts that aren't in the bank are just those that are awaited or bounced.
-- A stub or a `repaid` can't be entered or fixed with a UPI reference that any entry now gives for
-  another receipt. Two references are one if they differ only in spaces, punctuation or symbols,
-  though which characters those are is only tested.
-- Even in an older collection, no two receipts have one UPI reference with its digits grouped in the
-  same way.
-- The open questions have each missing receipt that you haven't given up as lost, with its date, and
-  no other receipt. They also have any cash handed in beyond a collector's cash stubs.
-- A household is never on the visit list if it has declined, or has a stub that isn't bounced. The
-  list has every other household whose promise is due, once, and nothing else.
-- Entering, fixing and striking never erase what an entry said before. A fix or a strike changes
-  what just that entry says.
-- A `cleared`, `bounced` or `repaid` can't be entered or fixed out of date order with any of those
-  three that now stands for its receipt, whether that comes before it or after.
-- No fix or strike changes which stub or `repaid` another entry's clearing or bounce belongs to.
-- A command saves in at most one step, and one that only prints doesn't save.
 
-Each command works the figures out again from the saved entries. That it takes them all, in order and
-under their own dates and numbers, is only tested. These rules are proved for one entry at a time:
+These are proved for one entry at a time:
 
-- A used or spoiled receipt can't be entered again.
 - A stub counts for the collector named by `--by`, or else for whoever had the book at that number.
-  If it's cash, it's credited to them and to nobody else. Money handed in counts once, for the
-  collector named.
-- A UPI payment or a cheque is awaited, and then stands as the last `cleared` or `bounced` that you
-  entered says. `repaid` gives a bounced receipt its new payment and collector.
+  If it's cash, it's credited to them and to nobody else.
+- Money handed in counts once, for the collector named.
+
+### Handovers
+
+These rules are proved for one entry at a time:
+
 - A handover passes on just the book named. Apart from receipts that have been lost or seen blank,
   it passes on just those from its `--next` on.
 - Unless a handover is marked `--late`, it changes nobody's receipted cash, nor who answers for a
   receipt that was already missing, or that a collector had lost. Even a late one never moves a stub
   that was entered or repaid with `--by`.
-- A page is disputed just when its book is given to one collector while it stays blank and counts for
-  another, and until it's seen blank again. A stub for it can't be entered or fixed without `--by`.
-- A receipt that's jumped over, by a later receipt or a handover, becomes missing if nothing was
-  ever entered for it. It's asked about until it's entered as a stub, or as spoiled, blank or lost.
-- If a book ends in a run of pages seen blank, `--next none` makes them missing from that evening,
-  back to where the book last changed hands at most. It reopens no other page.
+- A stub for a disputed page can't be entered or fixed without `--by`.
 - A `give` or `return` can't be entered for a book that last changed hands with none left, while its
   last page is blank.
-- Each of your own questions stays open until it's answered.
+
+These are proved for a book by itself, and only tested for a book in a collection:
+
+- A page is disputed just when its book is given to one collector while it stays blank and counts for
+  another, and until it's seen blank again.
+- If a book ends in a run of pages seen blank, `--next none` makes them missing from that evening,
+  back to where the book last changed hands at most. It reopens no other page.
+
+These are only tested:
+
+- A handover is accepted just when it fits, and a book that's given out without `--next` starts where
+  it stopped. A fixed handover of a wrongly finished book is refused.
+- A late handover leaves everyone with the cash that they'd have had if it had been entered on time.
+  That holds only if you give `--by` for two kinds of stub, and nothing prompts you to: the last
+  holder's from `--next` on, and the new holder's before it.
+- A receipt that's seen blank counts for whoever has its book, or is next given it. One that was lost
+  in an earlier turn stays with its collector through a late handover.
+
+### The bank
+
+These rules are proved for the whole collection:
+
+- The receipts that aren't in the bank are just those that are awaited or bounced.
+- A `cleared`, `bounced` or `repaid` can't be entered or fixed out of date order with any of those
+  three that now stands for its receipt, whether that comes before it or after.
+- A stub or a `repaid` can't be entered or fixed with a UPI reference that any entry now gives for
+  another receipt. Two references are one if they differ only in spaces, punctuation or symbols,
+  though which characters those are is only tested.
+- Even in an older collection, no two receipts have one UPI reference with its digits grouped in the
+  same way.
+
+This is proved for one entry at a time:
+
+- A UPI payment or a cheque is awaited, and then stands as the last `cleared` or `bounced` that you
+  entered says. `repaid` gives a bounced receipt its new payment and collector.
+
+This is only tested:
+
+- UPI references that differ in a letter or a digit, leading zeros aside, are two. Every reference of
+  up to six characters from `ab012-` is compared with a plain reading of it.
+
+### Visits
+
+This rule is proved for the whole collection:
+
+- A household is never on the visit list if it has declined, or has a stub that isn't bounced. The
+  list has every other household whose promise is due, once, and nothing else.
+
+These are proved for one entry at a time:
+
 - A promise sets its household's day and time, unless it has one from a later evening. Only another
   entry about that household changes them.
 - A bounce counts as a promise for the next day, if the calendar has one. That's so even while the
   household has another payment, so a bounce from an earlier evening never takes its place.
-- A stub, a spoiled, blank or lost receipt, a hand-in, a promise, `declined`, `cleared`, `bounced`
-  or `repaid` is accepted whenever it fits the rules.
 
-Only tested:
+These are only tested:
 
-- Reading commands and sheets, the saved file's round trip, and all that's printed, including the
+- A visit keeps the latest name, amount and collector that were promised.
+- Promises or bounces make the same report in whatever order their evenings are entered. The rule for
+  merging two evenings' promises is proved to ignore their order, but it isn't proved to be the rule
+  that gives a visit its details.
+
+### Entering and correcting
+
+These rules are proved for the whole collection:
+
+- Entering, fixing and striking never erase what an entry said before. A fix or a strike changes
+  what just that entry says.
+- No fix or strike changes which stub or `repaid` another entry's clearing or bounce belongs to.
+
+These are proved for one entry at a time:
+
+- A stub, `cleared`, `bounced` or `repaid` is accepted whenever it fits the rules, if it's dated before
+  the calendar's last day.
+- The figures take any spoiled, blank or lost receipt, hand-in, promise or `declined` that fits the
+  rules. It's only tested that the command has no other reason to refuse one.
+
+These are only tested:
+
+- A new name, an answer or a correction is accepted just when it fits.
+- A refusal names the right date or entry, and a correction says what its entry was.
+- Two spellings of a house, lane, collector, book or UPI reference are one, and names that differ in
+  a letter or a number are two.
+- Commands and sheets are read as they were typed, and all that's printed is right, including the
   totals, the order of the bank's list, and the grouping and notes of visits. Random evenings compare
   each line of the report with a plain model's, across three collectors, two lanes, two books and
-  several dates.
-- When a handover, a new name, an answer or a correction is accepted, and where a book starts if it's
-  given out without `--next`. That includes refusing a fixed handover of a wrongly finished book.
-- Which date or entry a refusal names, and what a correction says that its entry was.
-- That a late handover leaves everyone with the cash that they'd have had if it had been entered on
-  time. That holds only if you give `--by` for two kinds of stub, and nothing prompts you to: the
-  last holder's from `--next` on, and the new holder's before it.
-- That pages once seen blank are asked about when they're passed over again.
-- That a receipt that's seen blank counts for whoever has its book, or is next given it, and that
-  one lost in an earlier turn stays with its collector through a late handover.
-- That a receipt goes missing only if it was jumped over, or was left at the end of a finished book.
-- Which name, amount and collector a visit keeps, and that promises or bounces make the same report
-  in whatever order their evenings are entered. (The rule for merging two evenings' promises is
-  proved to ignore their order, but not that it's the rule which gives a visit those details.)
-- That a collection which the first edition saved opens with the same cash for each collector, and
-  that a stub which is already saved needs no `--by`.
-- That a collection which has one UPI reference on two receipts, in two groupings, opens with the
-  same cash.
-- That a collection which was saved with payments out of date order, or with a handover of a wrongly
-  finished book, opens with the same figures and takes unrelated entries and corrections.
-- That the rules above on disputed pages and `--next none` hold for a book in a collection. Which
-  pages a handover disputes or reopens is proved just for a book by itself.
-- That two spellings of a house, lane, collector, book or UPI reference are one, and that names
-  which differ in a letter or a number are two. The random evenings space and punctuate every name
-  at random.
-- That UPI references which differ in a letter or a digit, leading zeros aside, are two. Every
-  reference of up to six characters from `ab012-` is compared with a plain reading of it.
-- That a command is saved whole or not at all through a kill, a power cut or a failing disk, that a
-  refused one saves nothing, and that two commands at once take turns.
+  several dates, and they space and punctuate every name at random.
 
-Checked on every run: that names, amounts and receipt numbers are valid, and that each saved entry
-still fits with those before it. A saved entry isn't checked again for a disputed page, for another
+### The saved file
+
+It's proved that a command saves in at most one step, and that one which only prints doesn't save.
+
+These rules are only tested:
+
+- A collection reads back as it was saved.
+- A command is saved whole or not at all through a kill, a power cut or a failing disk. A refused one
+  saves nothing, and two at once act as if one ran after the other.
+- A collection that the first edition saved opens with the same cash for each collector, and a stub
+  that's already saved needs no `--by`.
+- A collection that has one UPI reference on two receipts, in two groupings, opens with the same cash.
+- A collection that was saved with payments out of date order, or with a handover of a wrongly
+  finished book, opens with the same figures and takes unrelated entries and corrections.
+
+Every run checks that names, amounts and receipt numbers are valid, and that each saved entry still
+fits with those before it. A saved entry isn't checked again for a disputed page, for another
 receipt's UPI reference in a different grouping, or for the rules under "If catching up or a
 correction is refused".
