@@ -16,8 +16,8 @@ fn admit_entry(edit tally: Tally, number: Int, event: Event, evening: Date) {
 }
 
 // Returns a corrected copy of this journal, and its tally. Here too the first check that fails
-// gives the refusal. So rules 1 and 2 come first, and after them the earliest entry that wouldn't
-// fit.
+// gives the refusal. So date order and a wrongly finished book come first, and after them the
+// earliest entry that wouldn't fit.
 fn Journal.admit_correction(self, at: Size, correction: Correction) -> (Journal, Tally) {
   require at < @entries.size
 
@@ -47,7 +47,7 @@ fn Journal.tally_before(self, at: Size) -> Tally {
   earlier.replay() catch Conflict { entry, refusal } { fail Refusal.breaks_entry(entry, refusal) }
 }
 
-// Rule 1: a receipt's `cleared`, `bounced` and `repaid` entries are in date order.
+// Date order: a receipt's `cleared`, `bounced` and `repaid` entries are in date order.
 
 // Whether this clears, bounces or repays a receipt that has had one of those on a later evening.
 spec fn is_backdated(tally: Tally, event: Event, evening: Date) -> Bool {
@@ -123,7 +123,8 @@ fn follow_ups_in(entries: [Entry], receipt: Number) -> FollowUps {
   follow_ups
 }
 
-// Rule 2: a book that changed hands with none left stays where it is while its last page is blank.
+// Finished books: a book that changed hands with none left stays where it is while its last page is
+// blank.
 
 spec fn passes_wrongly_finished(tally: Tally, event: Event) -> Bool {
   event.handed_over_book() is some(name) and tally.shelf.is_wrongly_finished(name)
@@ -137,7 +138,7 @@ fn check_not_wrongly_finished(before: Tally, name: Name) {
   if named.is_wrongly_finished() { fail Refusal.wrongly_finished(named.name, named.last) }
 }
 
-// Rule 3: a UPI reference pays for one receipt, however its digits are grouped.
+// UPI references: a UPI reference pays for one receipt, however its digits are grouped.
 
 // Whether an entry gives a UPI reference that another receipt has, in any spelling.
 spec fn reuses_upi(tally: Tally, event: Event) -> Bool {
@@ -162,7 +163,7 @@ fn check_upi_is_unshared(after: Tally, event: Event) {
   if upi is some(reference) { after.upi_register.check_unshared(reference, number) }
 }
 
-// Rule 4: a stub for a disputed page says who wrote it.
+// Disputed pages: a stub for a disputed page says who wrote it.
 
 // Whether this is a stub that either of two collectors could have written, and it names nobody.
 spec fn lacks_writer(tally: Tally, event: Event) -> Bool {
@@ -179,7 +180,8 @@ fn check_writer_is_known(after: Tally, event: Event) {
   }
 }
 
-// Rule 5: a correction moves no other entry's clearing or bounce to a different payment.
+// Clearings and bounces: a correction moves no other entry's clearing or bounce to a different
+// payment.
 
 fn Entry.paid_receipt(self) -> Number? { @current()?.paid_receipt() }
 
