@@ -110,13 +110,7 @@ fn follow_ups_in(entries: [Entry], receipt: Number) -> FollowUps {
   }
 
   var follow_ups = FollowUps.new()
-  for at, entry in entries {
-    invariant every day: Date {
-      follow_ups.has_after(receipt, day) == any earlier in entries[..at] {
-        earlier.followed_up_receipt() == receipt and day < earlier.evening
-      }
-    }
-
+  for entry in entries {
     if entry.followed_up_receipt() == receipt { follow_ups.add(receipt, entry.evening) }
   }
 

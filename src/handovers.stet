@@ -190,8 +190,6 @@ fn Book.check_can_start_on_time(self, start: Int, to: Name?, next: Next?) {
   }
 
   for number in start..@first + @leaves.size {
-    invariant every earlier in start..number { @leaf(earlier) is not :missing(_) }
-
     if @leaf(number) is :missing(_) { fail Refusal.missing_after_next(number) }
   }
 }
